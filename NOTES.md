@@ -1,0 +1,17 @@
+# Notes
+
+## Open questions
+- The spec tags a token with one "loop iteration", so a tag has one iteration number, and loops
+  don't nest. Are nested loops or function calls wanted? They would need a context in the tag.
+- The spec doesn't say when an iteration stops being "in flight". Here that's when it and every
+  earlier one have finished. If a later one could give up its place first, the newest iterations
+  could take every place while an older one still waited to start.
+
+## Rules that must always hold
+1. Operands from different iterations never meet.
+2. Each token is consumed exactly once: none is lost, used twice or left behind by a finished run.
+3. The tide heights are those of a plain sequential loop, bit for bit, at every throttle setting.
+4. Each step fires everything that's ready, and no more iterations are in flight than the throttle
+   allows.
+5. A full store or a stalled graph is reported as an error, and never as a finished run.
+6. Ten million firings take seconds, and memory follows the live tokens, not the length of the run.
