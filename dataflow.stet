@@ -2,3 +2,7 @@
 // the calculation could happen at once.
 
 pub module
+
+import ./core/operations
+
+pub type Operation = operations.Operation
