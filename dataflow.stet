@@ -3,6 +3,18 @@
 
 pub module
 
+import ./core/graphs
 import ./core/operations
 
+// Building a graph.
+pub type Graph = graphs.Graph
+pub type Operand = graphs.Operand
+pub type Output = graphs.Output
+pub type BuildError = graphs.BuildError
+
+// Reading a graph back.
+pub type Instruction = graphs.Instruction
+pub type Action = graphs.Action
 pub type Operation = operations.Operation
+pub type Start = graphs.Start
+pub type Wire = graphs.Wire

@@ -1,0 +1,175 @@
+// A program for the machine: instructions, and the wires that carry tokens between them.
+//
+// An instruction can only read wires that already exist, and the calls here never give a wire two
+// tokens in one iteration. So tokens can't collide, and a graph's results don't depend on timing.
+
+import ./operations { Operation }
+
+pub type Wire { pub readonly number: Size }
+
+// A constant is part of its instruction. It's never a token, so every iteration can use it.
+pub type Operand = wire(Wire) | constant(F64)
+
+// Identifies one of a graph's streams of results.
+pub type Output { pub readonly number: Size }
+
+// What an instruction does when it fires, and where its result goes.
+pub type Action = compute(Operation, Wire) | output(Output)
+
+pub data Instruction { action: Action, left: Operand, right: Operand? }
+
+// A token that's on a wire when the run begins, in iteration 0.
+pub data Start { wire: Wire, value: F64 }
+
+pub type Graph {
+  pub readonly instructions: List<Instruction> = [],
+  pub readonly starts: List<Start> = [],
+  pub readonly wire_count: Size = 0,
+  pub readonly output_count: Size = 0,
+}
+
+// A call that fails leaves the graph as it was.
+pub type BuildError = only_constants | unknown_wire
+
+BuildError is Shown {
+  fn text(self) -> Text {
+    match self {
+      :only_constants => "an instruction needs a wire, since only a token can make it fire"
+      :unknown_wire => "that wire belongs to another graph"
+    }
+  }
+}
+
+pub fn Graph.new() -> Graph { Graph {} }
+
+// Returns a wire that has one token, in iteration 0.
+pub fn Graph.start(edit self, value: F64) -> Operand {
+  wire = @new_wire()
+  @starts.push(Start { wire, value })
+  :wire(wire)
+}
+
+// Records every token that reaches `value`.
+pub fn Graph.output(edit self, value: Operand) -> Output fails BuildError {
+  claim if fails { identical(self, old self) }
+
+  @check_operands(value, none)
+  output = Output { number: @output_count }
+  @output_count += 1
+  @instructions.push(Instruction { action: :output(output), left: value, right: none })
+  output
+}
+
+pub fn Graph.add(edit self, a: Operand, b: Operand) -> Operand fails BuildError {
+  @compute(:add, a, b)
+}
+
+pub fn Graph.subtract(edit self, a: Operand, b: Operand) -> Operand fails BuildError {
+  @compute(:subtract, a, b)
+}
+
+pub fn Graph.multiply(edit self, a: Operand, b: Operand) -> Operand fails BuildError {
+  @compute(:multiply, a, b)
+}
+
+pub fn Graph.divide(edit self, a: Operand, b: Operand) -> Operand fails BuildError {
+  @compute(:divide, a, b)
+}
+
+pub fn Graph.min(edit self, a: Operand, b: Operand) -> Operand fails BuildError {
+  @compute(:min, a, b)
+}
+
+pub fn Graph.max(edit self, a: Operand, b: Operand) -> Operand fails BuildError {
+  @compute(:max, a, b)
+}
+
+pub fn Graph.negate(edit self, a: Operand) -> Operand fails BuildError {
+  @compute(:negate, a, none)
+}
+
+pub fn Graph.abs(edit self, a: Operand) -> Operand fails BuildError { @compute(:abs, a, none) }
+pub fn Graph.floor(edit self, a: Operand) -> Operand fails BuildError { @compute(:floor, a, none) }
+pub fn Graph.sqrt(edit self, a: Operand) -> Operand fails BuildError { @compute(:sqrt, a, none) }
+
+pub fn Graph.sin(edit self, radians: Operand) -> Operand fails BuildError {
+  @compute(:sin, radians, none)
+}
+
+pub fn Graph.cos(edit self, radians: Operand) -> Operand fails BuildError {
+  @compute(:cos, radians, none)
+}
+
+// A comparison gives 1 if it holds, and otherwise 0.
+pub fn Graph.less(edit self, a: Operand, b: Operand) -> Operand fails BuildError {
+  @compute(:less, a, b)
+}
+
+pub fn Graph.equal(edit self, a: Operand, b: Operand) -> Operand fails BuildError {
+  @compute(:equal, a, b)
+}
+
+pub fn Graph.less_or_equal(edit self, a: Operand, b: Operand) -> Operand fails BuildError {
+  @compute(:less_or_equal, a, b)
+}
+
+// Passes `value` on once `trigger` has arrived too. This also turns a constant into a token.
+pub fn Graph.gate(edit self, value: Operand, trigger: Operand) -> Operand fails BuildError {
+  @compute(:gate, value, trigger)
+}
+
+fn Graph.compute(edit self, operation: Operation, left: Operand, right: Operand?) -> Operand
+    fails BuildError {
+  claim if fails { identical(self, old self) }
+
+  @check_operands(left, right)
+  wire = @new_wire()
+  @instructions.push(Instruction { action: :compute(operation, wire), left, right })
+  :wire(wire)
+}
+
+fn Graph.new_wire(edit self) -> Wire {
+  @wire_count += 1
+  Wire { number: @wire_count - 1 }
+}
+
+fn Graph.check_operands(self, left: Operand, right: Operand?) fails BuildError {
+  @check_known(left)
+  if right is some(operand) { @check_known(operand) }
+  if left is not :wire(_) and right is not some(:wire(_)) { fail :only_constants }
+}
+
+fn Graph.check_known(self, operand: Operand) fails BuildError {
+  if operand is :wire(wire) and wire.number >= @wire_count { fail :unknown_wire }
+}
+
+// Lists the starting tokens and then the numbered instructions, one on each line.
+pub fn Graph.listing(self) -> Text {
+  var text = ""
+  for start in @starts { text.add("start {start.value} -> {start.wire}\n") }
+  for number, instruction in @instructions { text.add("{number}: {instruction}\n") }
+  text
+}
+
+Wire is Shown {
+  fn text(self) -> Text { "w{@number}" }
+}
+
+Operand is Shown {
+  fn text(self) -> Text {
+    match self {
+      :wire(wire) => "{wire}"
+      :constant(value) => "{value}"
+    }
+  }
+}
+
+Instruction is Shown {
+  fn text(self) -> Text {
+    operands = if @right is some(right) { "{@left} {right}" } else { "{@left}" }
+    match @action {
+      :compute(operation, wire) => "{operation.name} {operands} -> {wire}"
+      :output(_) => "output {operands}"
+    }
+  }
+}

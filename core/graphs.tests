@@ -1,0 +1,42 @@
+test "each call adds one instruction, with its operands in order" {
+  var graph = Graph()
+  x = graph.start(3.0)
+  difference = graph.subtract(:constant(1.5), x)
+  _ = graph.output(graph.divide(graph.cos(x), difference))
+  expect graph.listing().lines() == [
+    "start 3 -> w0",
+    "0: subtract 1.5 w0 -> w1",
+    "1: cos w0 -> w2",
+    "2: divide w2 w1 -> w3",
+    "3: output w3",
+  ]
+}
+
+test "each call adds the operation that it's named after" {
+  var graph = Graph()
+  x = graph.start(0.0)
+  _ = [graph.add(x, x), graph.subtract(x, x), graph.multiply(x, x), graph.divide(x, x)]
+  _ = [graph.min(x, x), graph.max(x, x), graph.less(x, x), graph.less_or_equal(x, x)]
+  _ = [graph.equal(x, x), graph.gate(x, x), graph.negate(x), graph.abs(x)]
+  _ = [graph.floor(x), graph.sqrt(x), graph.sin(x), graph.cos(x)]
+  for number, operation in Operation.all {
+    expect graph.instructions[number].action == :compute(operation, Wire { number: number + 1 })
+  }
+}
+
+test "an instruction that no token could fire is refused" {
+  var graph = Graph()
+  expect graph.add(:constant(1.0), :constant(2.0)) fails :only_constants
+  expect graph.cos(:constant(1.0)) fails :only_constants
+  expect graph.output(:constant(1.0)) fails :only_constants
+  expect graph == Graph()
+}
+
+test "a wire that the graph doesn't have is refused" {
+  var graph = Graph(), other = Graph()
+  own = graph.start(1.0)
+  foreign = other.negate(other.start(1.0))
+  expect graph.add(own, foreign) fails :unknown_wire
+  expect graph.add(foreign, own) fails :unknown_wire
+  expect graph.output(foreign) fails :unknown_wire
+}
