@@ -4,7 +4,9 @@
 pub module
 
 import ./core/graphs
+import ./core/machines
 import ./core/operations
+import ./core/stores
 
 // Building a graph.
 pub type Graph = graphs.Graph
@@ -18,3 +20,39 @@ pub type Action = graphs.Action
 pub type Operation = operations.Operation
 pub type Start = graphs.Start
 pub type Wire = graphs.Wire
+
+// Running a graph.
+pub type Settings = machines.Settings
+pub type Statistics = machines.Statistics
+pub type RunError = machines.RunError
+pub type StoreFull = machines.StoreFull
+
+// Watching it run, a step at a time.
+pub type Machine = machines.Machine
+pub type Firing = machines.Firing
+pub type Emission = machines.Emission
+pub type Token = stores.Token
+pub type Side = stores.Side
+
+pub type Report { pub readonly statistics: Statistics, values_by_output: List<List<F64>> }
+
+// Returns the values that reached one of the graph's outputs, in order of iteration.
+pub fn Report.values(self, output: Output) -> [F64] {
+  require output.number < @values_by_output.size
+
+  @values_by_output[output.number]
+}
+
+// Runs a graph until every token has been consumed. The report keeps every output, so to watch a
+// run that's very long or may never end, step a Machine instead.
+pub fn run(graph: Graph, settings: Settings = Settings {}) -> Report fails RunError {
+  var machine = Machine(graph, settings)
+  var by_output = List.filled(graph.output_count, List<Emission>())
+  while not machine.is_finished() {
+    machine.step()
+    for emission in machine.emitted { by_output[emission.output.number].push(emission) }
+  }
+
+  values_by_output = by_output.map(emissions => emissions.map(emission => emission.value))
+  Report { statistics: machine.statistics, values_by_output }
+}

@@ -1,0 +1,72 @@
+// The length of (3, 4), divided by that 3. The 3 has to wait in the store for three steps.
+fn secant() -> (Graph, Output) {
+  var graph = Graph()
+  (x, y) = (graph.start(3.0), graph.start(4.0))
+  length = graph.sqrt(graph.add(graph.multiply(x, x), graph.multiply(y, y)))
+  output = graph.output(graph.divide(length, x))
+  (graph, output)
+}
+
+test "a run gives the outputs, and measures how much fired at once" {
+  (graph, output) = secant()
+  report = run(graph)
+  expect report.values(output) == [5.0 / 3.0]
+  expect report.statistics == Statistics { steps: 5, firings: 6, peak_firings: 2, peak_store: 1 }
+  expect report.statistics.firings_per_step() == 1.2
+}
+
+test "each step fires everything that's ready, and nothing that the same step made ready" {
+  var machine = Machine(secant().0), steps = List<List<Int>>()
+  expect machine.waiting_tokens()
+    == [Token { instruction: 4, side: :right, iteration: 0, value: 3.0 }]
+  while not machine.is_finished() {
+    machine.step()
+    steps.push(machine.fired.map(firing => firing.instruction))
+  }
+
+  expect steps == [[0, 1], [2], [3], [4], [5]]
+
+  machine.step()
+  expect machine.fired.is_empty() and machine.emitted.is_empty() and machine.statistics.steps == 5
+}
+
+test "a constant can be either operand" {
+  var graph = Graph()
+  x = graph.start(8.0)
+  left = graph.output(graph.divide(:constant(2.0), x))
+  right = graph.output(graph.divide(x, :constant(2.0)))
+  report = run(graph)
+  expect report.values(left) == [0.25] and report.values(right) == [4.0]
+}
+
+test "an empty graph finishes in no steps" {
+  statistics = run(Graph()).statistics
+  expect statistics.steps == 0 and statistics.firings_per_step() == 0.0
+}
+
+test "a store is full only when more tokens have to wait than it has room for" {
+  graph = secant().0
+  expect run(graph, Settings { store_capacity: 1 }).statistics.peak_store == 1
+
+  full = RunError.store_full(StoreFull { step: 0, needed: 1, capacity: 0 })
+  expect run(graph, Settings { store_capacity: 0 }) fails :store_full(StoreFull {
+    step: 0,
+    needed: 1,
+    capacity: 0,
+  })
+
+  expect "{full}"
+    == "the matching store is full: step 0 needs room for 1 token, and it has room for 0"
+}
+
+test "a machine that has failed stays failed" {
+  var graph = Graph()
+  x = graph.negate(graph.start(1.0))
+  _ = graph.add(x, graph.negate(x))
+
+  var machine = Machine(graph, Settings { store_capacity: 0 })
+  for _ in 0..3 {
+    expect machine.step() fails :store_full(StoreFull { step: 1, .. })
+    expect not machine.is_finished()
+  }
+}
