@@ -26,6 +26,7 @@ pub type Settings = machines.Settings
 pub type Statistics = machines.Statistics
 pub type RunError = machines.RunError
 pub type StoreFull = machines.StoreFull
+pub type Stall = machines.Stall
 
 // Watching it run, a step at a time.
 pub type Machine = machines.Machine

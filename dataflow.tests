@@ -70,3 +70,35 @@ test "a machine that has failed stays failed" {
     expect not machine.is_finished()
   }
 }
+
+test "a switch and a merge run only the branch that's chosen" {
+  (input, expected, firings) = each((-9.0, 9.0, 6), (9.0, 4.0, 7))
+  var graph = Graph()
+  x = graph.start(input)
+  is_negative = graph.less(x, :constant(0.0))
+  (negative, other) = graph.switch(is_negative, x)
+  merged =
+    graph.merge(is_negative, graph.negate(negative), graph.add(graph.sqrt(other), :constant(1.0)))
+  output = graph.output(merged)
+
+  report = run(graph)
+  expect report.values(output) == [expected] and report.statistics.firings == firings
+}
+
+test "a token whose partner went the other way stalls the graph" {
+  var graph = Graph()
+  x = graph.start(2.0)
+  (_, never_taken) = graph.switch(x, x)
+  _ = graph.add(never_taken, x)
+
+  stall = Stall { tokens: [Token { instruction: 1, side: :right, iteration: 0, value: 2.0 }] }
+  expect run(graph) fails :stalled(Stall { tokens: [Token { instruction: 1, side: :right, .. }] })
+  expect "{RunError.stalled(stall)}"
+    == "the graph stalled in iteration 0 with 1 token waiting: instruction 1 has only its right operand"
+}
+
+test "a merge that gets both branches stalls, and doesn't drop one" {
+  var graph = Graph()
+  _ = graph.output(graph.merge(graph.start(1.0), graph.start(5.0), graph.start(6.0)))
+  expect run(graph) fails :stalled(Stall { tokens: [Token { instruction: 2, side: :left, .. }] })
+}

@@ -14,7 +14,7 @@ pub type Operand = wire(Wire) | constant(F64)
 pub type Output { pub readonly number: Size }
 
 // What an instruction does when it fires, and where its result goes.
-pub type Action = compute(Operation, Wire) | output(Output)
+pub type Action = compute(Operation, Wire) | switch(Wire, Wire) | output(Output)
 
 pub data Instruction { action: Action, left: Operand, right: Operand? }
 
@@ -118,6 +118,42 @@ pub fn Graph.gate(edit self, value: Operand, trigger: Operand) -> Operand fails 
   @compute(:gate, value, trigger)
 }
 
+// Returns two wires. `value` goes to the first if `condition` is true, which is anything but zero,
+// and otherwise to the second. A wire that nothing reads gets no tokens, so either can be ignored.
+pub fn Graph.switch(edit self, condition: Operand, value: Operand) -> (Operand, Operand)
+    fails BuildError {
+  claim if fails { identical(self, old self) }
+
+  @check_operands(condition, value)
+  if_true = @new_wire()
+  if_false = @new_wire()
+  @instructions.push(Instruction {
+    action: :switch(if_true, if_false),
+    left: condition,
+    right: value,
+  })
+
+  (:wire(if_true), :wire(if_false))
+}
+
+// Joins the two branches of a switch, by passing on the one that `condition` chooses. If the other
+// one gets a token too, nothing will consume it, and the graph stalls.
+pub fn Graph.merge(edit self, condition: Operand, if_true: Operand, if_false: Operand) -> Operand
+    fails BuildError {
+  claim if fails { identical(self, old self) }
+
+  @check_known(if_true)
+  @check_known(if_false)
+
+  // Both gates write to one wire, but the switch only opens one of them in each iteration.
+  (true_trigger, false_trigger) = @switch(condition, :constant(0.0))
+  wire = @new_wire()
+  action = Action.compute(:gate, wire)
+  @instructions.push(Instruction { action, left: if_true, right: true_trigger })
+  @instructions.push(Instruction { action, left: if_false, right: false_trigger })
+  :wire(wire)
+}
+
 fn Graph.compute(edit self, operation: Operation, left: Operand, right: Operand?) -> Operand
     fails BuildError {
   claim if fails { identical(self, old self) }
@@ -169,6 +205,7 @@ Instruction is Shown {
     operands = if @right is some(right) { "{@left} {right}" } else { "{@left}" }
     match @action {
       :compute(operation, wire) => "{operation.name} {operands} -> {wire}"
+      :switch(if_true, if_false) => "switch {operands} -> {if_true} else {if_false}"
       :output(_) => "output {operands}"
     }
   }

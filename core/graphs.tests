@@ -29,6 +29,7 @@ test "an instruction that no token could fire is refused" {
   expect graph.add(:constant(1.0), :constant(2.0)) fails :only_constants
   expect graph.cos(:constant(1.0)) fails :only_constants
   expect graph.output(:constant(1.0)) fails :only_constants
+  expect graph.switch(:constant(1.0), :constant(2.0)) fails :only_constants
   expect graph == Graph()
 }
 
@@ -39,4 +40,14 @@ test "a wire that the graph doesn't have is refused" {
   expect graph.add(own, foreign) fails :unknown_wire
   expect graph.add(foreign, own) fails :unknown_wire
   expect graph.output(foreign) fails :unknown_wire
+  expect graph.switch(own, foreign) fails :unknown_wire
+  expect graph.merge(own, foreign, own) fails :unknown_wire
+  expect graph.merge(own, own, foreign) fails :unknown_wire
+}
+
+test "a merge is a switch and two gates" {
+  var graph = Graph()
+  _ = graph.merge(graph.start(1.0), :constant(5.0), :constant(6.0))
+  expect graph.listing().lines()[1..]
+    == ["0: switch w0 0 -> w1 else w2", "1: gate 5 w1 -> w3", "2: gate 6 w2 -> w3"]
 }

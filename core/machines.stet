@@ -1,6 +1,7 @@
 // The processor. It has no program counter: each step fires whatever has all its operands.
 
 import ./graphs { Action, Graph, Operand, Output }
+import ./operations { is_true }
 import ./stores { Side, Store, Token }
 
 // A setting that's none has no limit.
@@ -9,10 +10,13 @@ pub data Settings {
   store_capacity: Size? = none,
 }
 
-pub type RunError = store_full(StoreFull)
+pub type RunError = store_full(StoreFull) | stalled(Stall)
 
 // After this step, `needed` tokens had to wait. Step 0 is the arrival of the starting tokens.
 pub data StoreFull { step: Size, needed: Size, capacity: Size }
+
+// The tokens whose partners can never arrive, in order of instruction.
+pub data Stall { tokens: List<Token> } where not tokens.is_empty()
 
 RunError is Shown {
   fn text(self) -> Text {
@@ -20,6 +24,12 @@ RunError is Shown {
       :store_full(full) => {
         "the matching store is full: step {full.step} needs room for "
           + "{full.needed.with_noun("token", "tokens")}, and it has room for {full.capacity}"
+      }
+      :stalled(stall) => {
+        first = stall.tokens[0]
+        "the graph stalled in iteration {first.iteration} with "
+          + "{stall.tokens.size.with_noun("token", "tokens")} waiting: "
+          + "instruction {first.instruction} has only its {first.side.name} operand"
       }
     }
   }
@@ -109,6 +119,10 @@ pub fn Machine.step(edit self) fails RunError {
         value = operation.apply(firing.left, firing.right)
         @matcher.send(@destinations[wire.number], iteration, value)
       }
+      :switch(if_true, if_false) => {
+        wire = if is_true(firing.left) { if_true } else { if_false }
+        @matcher.send(@destinations[wire.number], iteration, firing.right)
+      }
       :output(output) => @emitted.push(Emission { output, iteration, value: firing.left })
     }
   }
@@ -124,7 +138,11 @@ pub fn Machine.step(edit self) fails RunError {
 fn Machine.end_step(edit self) fails RunError {
   needed = @store_use()
   @statistics.peak_store = max(@statistics.peak_store, needed)
-  if @settings.store_capacity is some(capacity) and needed > capacity {
+
+  // A stall comes first, since a larger store wouldn't cure it.
+  if @matcher.ready.is_empty() and needed > 0 {
+    @error = :stalled(Stall { tokens: @waiting_tokens() })
+  } else if @settings.store_capacity is some(capacity) and needed > capacity {
     @error = :store_full(StoreFull { step: @statistics.steps, needed, capacity })
   }
 
