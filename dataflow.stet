@@ -7,6 +7,7 @@ import ./core/graphs
 import ./core/machines
 import ./core/operations
 import ./core/stores
+import ./core/windows
 
 // Building a graph.
 pub type Graph = graphs.Graph
@@ -23,6 +24,7 @@ pub type Wire = graphs.Wire
 
 // Running a graph.
 pub type Settings = machines.Settings
+pub type Throttle = windows.Throttle
 pub type Statistics = machines.Statistics
 pub type RunError = machines.RunError
 pub type StoreFull = machines.StoreFull
@@ -54,6 +56,8 @@ pub fn run(graph: Graph, settings: Settings = Settings {}) -> Report fails RunEr
     for emission in machine.emitted { by_output[emission.output.number].push(emission) }
   }
 
+  // An iteration that takes a short branch can overtake one that took a long branch.
+  for edit emissions in by_output { emissions.sort_by_int(emission => emission.iteration) }
   values_by_output = by_output.map(emissions => emissions.map(emission => emission.value))
   Report { statistics: machine.statistics, values_by_output }
 }

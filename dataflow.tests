@@ -11,7 +11,8 @@ test "a run gives the outputs, and measures how much fired at once" {
   (graph, output) = secant()
   report = run(graph)
   expect report.values(output) == [5.0 / 3.0]
-  expect report.statistics == Statistics { steps: 5, firings: 6, peak_firings: 2, peak_store: 1 }
+  expect report.statistics
+    == Statistics { steps: 5, firings: 6, peak_firings: 2, peak_store: 1, peak_in_flight: 1 }
   expect report.statistics.firings_per_step() == 1.2
 }
 
@@ -101,4 +102,67 @@ test "a merge that gets both branches stalls, and doesn't drop one" {
   var graph = Graph()
   _ = graph.output(graph.merge(graph.start(1.0), graph.start(5.0), graph.start(6.0)))
   expect run(graph) fails :stalled(Stall { tokens: [Token { instruction: 2, side: :left, .. }] })
+}
+
+// Adds a loop that counts up to `count`. Returns its index, and a condition that's true until then.
+fn add_counter(edit graph: Graph, count: Int) -> (Operand, Operand) {
+  variable = graph.start(0.0)
+  is_running = graph.less(variable, :constant(F64(count)))
+  (index, _) = graph.switch(is_running, variable)
+  graph.next(variable, graph.add(index, :constant(1.0)))
+  (index, is_running)
+}
+
+// Returns `value` after that many more steps.
+fn delayed(edit graph: Graph, value: Operand, steps: Int) -> Operand {
+  var late = value
+  for _ in 0..steps { late = graph.add(late, :constant(0.0)) }
+  late
+}
+
+fn any_throttle() -> Throttle? { each(none, some(1), some(2), some(5), some(Int.max_value())) }
+
+test "a loop carries values from each iteration to the next" {
+  var graph = Graph()
+  (index, is_running) = add_counter(edit graph, 10)
+  total = graph.start(0.0)
+  (so_far, final) = graph.switch(is_running, total)
+  graph.next(total, graph.add(so_far, graph.multiply(index, index)))
+  output = graph.output(final)
+  expect run(graph, Settings { throttle: any_throttle() }).values(output) == [285.0]
+}
+
+test "early operands from many iterations each wait for their own partner" {
+  var graph = Graph()
+  (index, _) = add_counter(edit graph, 50)
+  output = graph.output(graph.multiply(index, delayed(edit graph, index, 40)))
+  report = run(graph, Settings { throttle: any_throttle() })
+  expect report.values(output) == List.filled_by(50, i => F64(i * i))
+}
+
+test "the throttle limits the iterations in flight, and so the store's use" {
+  var graph = Graph()
+  (index, _) = add_counter(edit graph, 50)
+  _ = graph.multiply(index, delayed(edit graph, index, 40))
+
+  throttle = each(1..=8)
+  statistics = run(graph, Settings { throttle }).statistics
+  expect statistics.peak_in_flight == throttle and statistics.peak_store == throttle
+  expect statistics.firings == 50 * 45 + 2
+}
+
+test "at a throttle of 1, an iteration starts in the step after the last one ends" {
+  var graph = Graph()
+  (index, _) = add_counter(edit graph, 10)
+  _ = delayed(edit graph, index, 5)
+  expect run(graph, Settings { throttle: 1 }).statistics.steps == 10 * 7 + 2
+}
+
+test "outputs are in order of iteration, even when a later one finishes first" {
+  var graph = Graph()
+  (index, _) = add_counter(edit graph, 4)
+  is_first = graph.equal(index, :constant(0.0))
+  (first, later) = graph.switch(is_first, index)
+  output = graph.output(graph.merge(is_first, delayed(edit graph, first, 30), later))
+  expect run(graph).values(output) == [0.0, 1.0, 2.0, 3.0]
 }

@@ -2,6 +2,7 @@
 //
 // An instruction can only read wires that already exist, and the calls here never give a wire two
 // tokens in one iteration. So tokens can't collide, and a graph's results don't depend on timing.
+// Only `next` leads back to an earlier wire, and its token belongs to the following iteration.
 
 import ./operations { Operation }
 
@@ -14,7 +15,7 @@ pub type Operand = wire(Wire) | constant(F64)
 pub type Output { pub readonly number: Size }
 
 // What an instruction does when it fires, and where its result goes.
-pub type Action = compute(Operation, Wire) | switch(Wire, Wire) | output(Output)
+pub type Action = compute(Operation, Wire) | switch(Wire, Wire) | next(Wire) | output(Output)
 
 pub data Instruction { action: Action, left: Operand, right: Operand? }
 
@@ -26,27 +27,47 @@ pub type Graph {
   pub readonly starts: List<Start> = [],
   pub readonly wire_count: Size = 0,
   pub readonly output_count: Size = 0,
+  awaiting_next: Set<Wire> = Set(),  // The wires from `start` that have no `next` yet.
 }
 
 // A call that fails leaves the graph as it was.
-pub type BuildError = only_constants | unknown_wire
+pub type BuildError = only_constants | unknown_wire | not_a_variable | second_next
 
 BuildError is Shown {
   fn text(self) -> Text {
     match self {
       :only_constants => "an instruction needs a wire, since only a token can make it fire"
       :unknown_wire => "that wire belongs to another graph"
+      :not_a_variable => "next can only feed a wire that start returned"
+      :second_next => "that variable already has a next value, so merge the two first"
     }
   }
 }
 
 pub fn Graph.new() -> Graph { Graph {} }
 
-// Returns a wire that has one token, in iteration 0.
+// Returns a wire that has one token, in iteration 0. Pass it to `next` to make it a loop variable.
 pub fn Graph.start(edit self, value: F64) -> Operand {
   wire = @new_wire()
   @starts.push(Start { wire, value })
+  _ = @awaiting_next.add(wire)
   :wire(wire)
+}
+
+// Makes each token on `value` the value of `variable` in the following iteration. A loop ends when
+// no token reaches its `next` instructions, so put a switch before each.
+pub fn Graph.next(edit self, variable: Operand, value: Operand) fails BuildError {
+  claim if fails { identical(self, old self) }
+
+  @check_operands(value, none)
+  @check_known(variable)
+  :wire(wire) = variable else fail :not_a_variable
+  if not @awaiting_next.has(wire) {
+    fail if @starts.any(start => start.wire == wire) { :second_next } else { :not_a_variable }
+  }
+
+  _ = @awaiting_next.swap_remove(wire)
+  @instructions.push(Instruction { action: :next(wire), left: value, right: none })
 }
 
 // Records every token that reaches `value`.
@@ -206,6 +227,7 @@ Instruction is Shown {
     match @action {
       :compute(operation, wire) => "{operation.name} {operands} -> {wire}"
       :switch(if_true, if_false) => "switch {operands} -> {if_true} else {if_false}"
+      :next(wire) => "next {operands} -> {wire}"
       :output(_) => "output {operands}"
     }
   }

@@ -51,3 +51,16 @@ test "a merge is a switch and two gates" {
   expect graph.listing().lines()[1..]
     == ["0: switch w0 0 -> w1 else w2", "1: gate 5 w1 -> w3", "2: gate 6 w2 -> w3"]
 }
+
+test "next can feed only a wire from start, and only once" {
+  var graph = Graph()
+  variable = graph.start(0.0)
+  negated = graph.negate(variable)
+  expect graph.next(negated, variable) fails :not_a_variable
+  expect graph.next(:constant(1.0), variable) fails :not_a_variable
+  expect graph.next(variable, :constant(1.0)) fails :only_constants
+  expect graph.next(:wire(Wire { number: 2 }), variable) fails :unknown_wire
+  graph.next(variable, negated)
+  expect graph.next(variable, negated) fails :second_next
+  expect graph.listing() == "start 0 -> w0\n0: negate w0 -> w1\n1: next w1 -> w0\n"
+}

@@ -3,9 +3,13 @@
 import ./graphs { Action, Graph, Operand, Output }
 import ./operations { is_true }
 import ./stores { Side, Store, Token }
+import ./windows { Throttle, Window }
 
 // A setting that's none has no limit.
 pub data Settings {
+  // How many iterations may be in flight. At 1, each finishes before the next one starts.
+  throttle: Throttle? = none,
+
   // How many tokens may be left waiting in the matching store at the end of a step.
   store_capacity: Size? = none,
 }
@@ -46,6 +50,7 @@ pub data Statistics {
   firings: Size = 0,
   peak_firings: Size = 0,
   peak_store: Size = 0,
+  peak_in_flight: Size = 0,
 }
 
 // The mean number of firings in a step, which is how many times faster the run was than firing one
@@ -71,8 +76,15 @@ pub type Machine {
 // `other_value` is none, and a token has to go through the store.
 type Destination { instruction: Size, side: Side, other_value: F64? }
 
-// Every live token is in one of these fields.
-type Matcher { store: Store = Store(), ready: List<Firing> = [] }
+// Every live token is in the store, part of a firing that's ready, or held by the throttle.
+type Matcher {
+  window: Window,
+  store: Store = Store(),
+  ready: List<Firing> = [],
+
+  // These all belong to the iteration just past the window, since only those inside it can fire.
+  held: List<(Destination, F64)> = [],
+}
 
 // Loads a graph, and delivers its starting tokens.
 pub fn Machine.new(graph: Graph, settings: Settings = Settings {}) -> Machine fails RunError {
@@ -80,7 +92,7 @@ pub fn Machine.new(graph: Graph, settings: Settings = Settings {}) -> Machine fa
     settings,
     actions: graph.instructions.map(instruction => instruction.action),
     destinations: destinations_by_wire(graph),
-    matcher: Matcher {},
+    matcher: Matcher { window: Window(settings.throttle) },
   }
 
   for start in graph.starts {
@@ -96,7 +108,10 @@ pub fn Machine.is_finished(self) -> Bool {
   @error is none and @matcher.ready.is_empty() and @matcher.store.size == 0
 }
 
-// How many tokens are in the matching store.
+// How many iterations have started and not left the throttle's window.
+pub fn Machine.in_flight(self) -> Size { @matcher.window.in_flight() }
+
+// How many tokens are in the matching store. Those that the throttle is holding aren't in it yet.
 pub fn Machine.store_use(self) -> Size { @matcher.store.size }
 
 // The tokens in the matching store, in order of iteration and then of instruction.
@@ -123,6 +138,7 @@ pub fn Machine.step(edit self) fails RunError {
         wire = if is_true(firing.left) { if_true } else { if_false }
         @matcher.send(@destinations[wire.number], iteration, firing.right)
       }
+      :next(wire) => @matcher.send_to_next(@destinations[wire.number], iteration, firing.left)
       :output(output) => @emitted.push(Emission { output, iteration, value: firing.left })
     }
   }
@@ -136,7 +152,9 @@ pub fn Machine.step(edit self) fails RunError {
 // A step's tokens all arrive at once, so the store is only measured when they're all in. Otherwise
 // its peak would depend on the order in which the simulator happened to deliver them.
 fn Machine.end_step(edit self) fails RunError {
+  @matcher.slide_window()
   needed = @store_use()
+  @statistics.peak_in_flight = max(@statistics.peak_in_flight, @in_flight())
   @statistics.peak_store = max(@statistics.peak_store, needed)
 
   // A stall comes first, since a larger store wouldn't cure it.
@@ -152,6 +170,32 @@ fn Machine.end_step(edit self) fails RunError {
 // Makes one token for each destination.
 fn Matcher.send(edit self, destinations: [Destination], iteration: Size, value: F64) {
   for destination in destinations { @deliver(destination, iteration, value) }
+}
+
+fn Matcher.send_to_next(edit self, destinations: [Destination], iteration: Size, value: F64) {
+  if iteration + 1 < @window.end { return @send(destinations, iteration + 1, value) }
+  for destination in destinations { @held.push((destination, value)) }
+}
+
+// Retires the iterations that have finished, and then starts the next one if there's room.
+fn Matcher.slide_window(edit self) {
+  @retire()
+  if @held.is_empty() or not @window.admit_next() { return }
+
+  for i in 0..@held.size {
+    (destination, value) = @held[i]
+    @deliver(destination, @window.end - 1, value)
+  }
+
+  @held.clear()
+}
+
+// Tokens never go back to an earlier iteration, so nothing more can happen in the ones before the
+// oldest that has an instruction ready.
+fn Matcher.retire(edit self) {
+  var oldest_ready = @window.end
+  for firing in @ready { oldest_ready = min(oldest_ready, firing.iteration) }
+  @window.retire_before(oldest_ready)
 }
 
 fn Matcher.deliver(edit self, destination: Destination, iteration: Size, value: F64) {
