@@ -166,3 +166,23 @@ test "outputs are in order of iteration, even when a later one finishes first" {
   output = graph.output(graph.merge(is_first, delayed(edit graph, first, 30), later))
   expect run(graph).values(output) == [0.0, 1.0, 2.0, 3.0]
 }
+
+test "a stall is reported even while an endless loop keeps the machine busy" {
+  var graph = Graph()
+  counter = graph.start(0.0)
+  graph.next(counter, graph.add(counter, :constant(1.0)))
+
+  // This is a common slip. The rate has no `next`, so only iteration 0 gets it.
+  rate = graph.start(0.5)
+  _ = graph.multiply(counter, rate)
+  expect run(graph, Settings { throttle: any_throttle() }) fails :stalled(Stall {
+    tokens: [Token { instruction: 2, side: :left, iteration: 1, .. }],
+  })
+}
+
+test "a stall is reported as one even if the store is also full" {
+  var graph = Graph()
+  x = graph.start(1.0)
+  _ = graph.merge(x, :constant(0.0), graph.negate(graph.negate(graph.negate(x))))
+  expect run(graph, Settings { store_capacity: 0 }) fails :stalled(_)
+}

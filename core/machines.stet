@@ -19,7 +19,8 @@ pub type RunError = store_full(StoreFull) | stalled(Stall)
 // After this step, `needed` tokens had to wait. Step 0 is the arrival of the starting tokens.
 pub data StoreFull { step: Size, needed: Size, capacity: Size }
 
-// The tokens whose partners can never arrive, in order of instruction.
+// The tokens whose partners can never arrive, in the first iteration that has any. They're in order
+// of instruction, and are the same at every throttle setting.
 pub data Stall { tokens: List<Token> } where not tokens.is_empty()
 
 RunError is Shown {
@@ -158,8 +159,8 @@ fn Machine.end_step(edit self) fails RunError {
   @statistics.peak_store = max(@statistics.peak_store, needed)
 
   // A stall comes first, since a larger store wouldn't cure it.
-  if @matcher.ready.is_empty() and needed > 0 {
-    @error = :stalled(Stall { tokens: @waiting_tokens() })
+  if @matcher.stall() is some(stall) {
+    @error = :stalled(stall)
   } else if @settings.store_capacity is some(capacity) and needed > capacity {
     @error = :store_full(StoreFull { step: @statistics.steps, needed, capacity })
   }
@@ -179,7 +180,7 @@ fn Matcher.send_to_next(edit self, destinations: [Destination], iteration: Size,
 
 // Retires the iterations that have finished, and then starts the next one if there's room.
 fn Matcher.slide_window(edit self) {
-  @retire()
+  @retire_finished()
   if @held.is_empty() or not @window.admit_next() { return }
 
   for i in 0..@held.size {
@@ -190,12 +191,20 @@ fn Matcher.slide_window(edit self) {
   @held.clear()
 }
 
-// Tokens never go back to an earlier iteration, so nothing more can happen in the ones before the
-// oldest that has an instruction ready.
-fn Matcher.retire(edit self) {
+fn Matcher.retire_finished(edit self) {
   var oldest_ready = @window.end
   for firing in @ready { oldest_ready = min(oldest_ready, firing.iteration) }
-  @window.retire_before(oldest_ready)
+  while @window.first < oldest_ready and not @store.has_any_in(@window.first) {
+    @window.retire_oldest()
+  }
+}
+
+// Tokens never go back to an earlier iteration. So if the oldest one has nothing ready, it never
+// will, however busy the later ones are.
+fn Matcher.stall(self) -> Stall? {
+  oldest = @window.first
+  if @window.in_flight() == 0 or @ready.any(firing => firing.iteration == oldest) { return none }
+  Stall { tokens: @store.tokens().filter(token => token.iteration == oldest) }
 }
 
 fn Matcher.deliver(edit self, destination: Destination, iteration: Size, value: F64) {

@@ -9,7 +9,11 @@ pub type Side = left | right
 pub data Token { instruction: Size, side: Side, iteration: Size, value: F64 }
 
 // The number of slots is a power of two, and at most half of them are in use.
-pub type Store { slots: List<Token?>, pub readonly size: Size }
+pub type Store {
+  slots: List<Token?>,
+  pub readonly size: Size,
+  count_by_iteration: Map<Size, Int> = Map(),  // It has no entries of 0.
+}
 
 const first_slot_count = 16
 
@@ -31,14 +35,24 @@ pub fn Store.meet(edit self, token: Token) -> Token? {
     if partner.side == token.side { panic("a wire has at most one token in each iteration") }
     remove(edit @slots, at)
     @size -= 1
+    @count(token.iteration, -1)
     return partner
   }
 
   @slots[at] = token
   @size += 1
+  @count(token.iteration, 1)
   if @size * 2 > @slots.size { @slots = doubled(@slots) }
   none
 }
+
+fn Store.count(edit self, iteration: Size, change: Int) {
+  edit count = @count_by_iteration.get_or_insert(iteration, 0)
+  count += change
+  if count == 0 { @count_by_iteration.swap_remove(iteration) }
+}
+
+pub fn Store.has_any_in(self, iteration: Size) -> Bool { @count_by_iteration.has(iteration) }
 
 // Returns the waiting tokens, in order of iteration and then of instruction.
 pub fn Store.tokens(self) -> List<Token> {

@@ -37,6 +37,9 @@ test "it agrees with a list that's searched from the start" (seed: u32, tag_coun
     }
 
     expect store.size == model.size
+    for asked in [iteration, first + rng.below(1 + Int(tag_count) / 3)] {
+      expect store.has_any_in(asked) == model.any(t => t.iteration == asked)
+    }
   }
 
   expect store.tokens() == model.sorted_by(t => (t.iteration, t.instruction))
@@ -51,5 +54,5 @@ test "a steady turnover of tokens needs no more memory" {
     }
   }
 
-  expect store.size == 100 and store.slots.size == 256
+  expect store.size == 100 and store.slots.size == 256 and store.count_by_iteration.size <= 100
 }

@@ -34,9 +34,9 @@ pub fn Window.admit_next(edit self) -> Bool {
   true
 }
 
-pub fn Window.retire_before(edit self, iteration: Size) {
-  require @first <= iteration <= @end
-  claim @first == iteration and @end == old @end and @limit == old @limit
+pub fn Window.retire_oldest(edit self) {
+  require @first < @end
+  claim @first == old @first + 1 and @end == old @end and @limit == old @limit
 
-  @first = iteration
+  @first += 1
 }
