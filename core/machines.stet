@@ -121,6 +121,11 @@ pub fn Machine.waiting_tokens(self) -> List<Token> { @matcher.store.tokens() }
 // Fires every instruction that's ready. What their results make ready fires in the next step.
 // A finished machine fires nothing, and one that has failed gives the same error again.
 pub fn Machine.step(edit self) fails RunError {
+  claim if succeeds { identical(@fired, old @matcher.ready) }
+  claim if succeeds and @settings.store_capacity is some(capacity) { @store_use() <= capacity }
+  claim if fails { not @is_finished() }
+  claim if old @error is not none { fails }
+
   if @error is some(error) { fail error }
 
   @fired.clear()
@@ -208,6 +213,21 @@ fn Matcher.stall(self) -> Stall? {
 }
 
 fn Matcher.deliver(edit self, destination: Destination, iteration: Size, value: F64) {
+  // The token either waits, or becomes its own side of one firing in its own iteration. That firing
+  // takes one token from the store if it needs a partner, and otherwise none.
+  claim if @ready.size == old @ready.size {
+    destination.other_value is none and @store.size == old @store.size + 1
+  }
+
+  claim if @ready.size != old @ready.size {
+    @ready.size == old @ready.size + 1
+      and @store.size == old @store.size - Int(destination.other_value is none)
+      and @ready.last() is some(firing)
+      and firing.instruction == destination.instruction
+      and firing.iteration == iteration
+      and identical(value, if destination.side == :left { firing.left } else { firing.right })
+  }
+
   Destination { instruction, side, other_value } = destination
   other = other_value else {
     partner = @store.meet(Token { instruction, side, iteration, value }) else return

@@ -28,6 +28,10 @@ pub fn Store.meet(edit self, token: Token) -> Token? {
   }
 
   claim if result is some(partner) { partner.side != token.side }
+  claim if result is not none {
+    any slot in old @slots { identical(slot, result) }
+  }
+
   claim @size == if result is none { old @size + 1 } else { old @size - 1 }
 
   at = find_slot(@slots, token)
