@@ -29,8 +29,11 @@ pub type Graph {
   pub readonly output_count: Size = 0,
   awaiting_next: Set<Wire> = Set(),  // The wires from `start` that have no `next` yet.
 }
+  // A call that fails leaves the graph as it was.
+  claim every pub method {
+    if fails { identical(self, old self) }
+  }
 
-// A call that fails leaves the graph as it was.
 pub type BuildError = only_constants | unknown_wire | not_a_variable | second_next
 
 BuildError is Shown {
@@ -57,8 +60,6 @@ pub fn Graph.start(edit self, value: F64) -> Operand {
 // Makes each token on `value` the value of `variable` in the following iteration. A loop ends when
 // no token reaches its `next` instructions, so put a switch before each.
 pub fn Graph.next(edit self, variable: Operand, value: Operand) fails BuildError {
-  claim if fails { identical(self, old self) }
-
   @check_operands(value, none)
   @check_known(variable)
   :wire(wire) = variable else fail :not_a_variable
@@ -72,8 +73,6 @@ pub fn Graph.next(edit self, variable: Operand, value: Operand) fails BuildError
 
 // Records every token that reaches `value`.
 pub fn Graph.output(edit self, value: Operand) -> Output fails BuildError {
-  claim if fails { identical(self, old self) }
-
   @check_operands(value, none)
   output = Output { number: @output_count }
   @output_count += 1
@@ -143,8 +142,6 @@ pub fn Graph.gate(edit self, value: Operand, trigger: Operand) -> Operand fails 
 // and otherwise to the second. A wire that nothing reads gets no tokens, so either can be ignored.
 pub fn Graph.switch(edit self, condition: Operand, value: Operand) -> (Operand, Operand)
     fails BuildError {
-  claim if fails { identical(self, old self) }
-
   @check_operands(condition, value)
   if_true = @new_wire()
   if_false = @new_wire()
@@ -161,8 +158,6 @@ pub fn Graph.switch(edit self, condition: Operand, value: Operand) -> (Operand, 
 // one gets a token too, nothing will consume it, and the graph stalls.
 pub fn Graph.merge(edit self, condition: Operand, if_true: Operand, if_false: Operand) -> Operand
     fails BuildError {
-  claim if fails { identical(self, old self) }
-
   @check_known(if_true)
   @check_known(if_false)
 
@@ -177,8 +172,6 @@ pub fn Graph.merge(edit self, condition: Operand, if_true: Operand, if_false: Op
 
 fn Graph.compute(edit self, operation: Operation, left: Operand, right: Operand?) -> Operand
     fails BuildError {
-  claim if fails { identical(self, old self) }
-
   @check_operands(left, right)
   wire = @new_wire()
   @instructions.push(Instruction { action: :compute(operation, wire), left, right })

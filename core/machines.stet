@@ -124,6 +124,7 @@ pub fn Machine.step(edit self) fails RunError {
   claim if succeeds { identical(@fired, old @matcher.ready) }
   claim if succeeds and @settings.store_capacity is some(capacity) { @store_use() <= capacity }
   claim if fails { not @is_finished() }
+  claim fails == (@error is not none)
   claim if old @error is not none { fails }
 
   if @error is some(error) { fail error }
