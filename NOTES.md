@@ -15,3 +15,16 @@
    allows.
 5. A full store or a stalled graph is reported as an error, and never as a finished run.
 6. Ten million firings take seconds, and memory follows the live tokens, not the length of the run.
+
+## Other rules
+- A step's tokens arrive together, and the store is measured after that. Partners that arrive in the
+  same step take no room, so a run fits a store exactly when its `peak_store` does.
+- Tokens that the throttle is holding back wait outside the store, and don't count toward its use.
+- Every instruction takes one step, including `switch`, `next` and `output`.
+- A stall is reported as soon as the oldest iteration in flight has nothing ready, even if later
+  ones are busy. A token that's left over when all else has finished is a stall too.
+- If one step both stalls and fills the store, the stall is reported.
+- Arithmetic follows IEEE 754, so dividing by zero isn't an error. A NaN is a true condition.
+- A wire or an output is only a number within its graph. One from another graph is refused if this
+  graph has no such number (a wire by an error, an output by a panic), and otherwise means this
+  graph's own.

@@ -1,3 +1,136 @@
 # Dataflow Tide Machine
 
-A simulated tagged-token processor, as a Stet package. SPEC.md says what it's for.
+How much of a calculation could happen at once? This Stet package simulates a tagged-token
+processor, so that you can find out. You build a graph of instructions through calls, and it runs
+with no program counter. Each value is a token, tagged with the operand that it's for and with its
+loop iteration. A token waits in the matching store until its partner arrives, and each step fires
+every instruction that's ready. A throttle limits how many iterations are in flight.
+
+## A first program
+
+Add the package to your project with `stet add PATH/TO/THIS/FOLDER local/dataflow`.
+
+```stet
+import local/dataflow { Graph, Settings }
+
+fn main() {
+  var graph = Graph()
+
+  // for i in 0..100
+  counter = graph.start(0.0)
+  (i, _) = graph.switch(graph.less(counter, :constant(100.0)), counter)
+  graph.next(counter, graph.add(i, :constant(1.0)))
+
+  // The output is the square root of i * i + 9.
+  square = graph.multiply(i, i)
+  lengths = graph.output(graph.sqrt(graph.add(square, :constant(9.0))))
+
+  for throttle in [1, 2] {
+    report = dataflow.run(graph, Settings { throttle })
+    rate = report.statistics.firings_per_step().to_fixed(2)
+    Console.print("throttle {throttle}: {rate} firings a step, length {report.values(lengths)[4]}")
+  }
+}
+```
+
+```text
+throttle 1: 1.33 firings a step, length 5
+throttle 2: 2.00 firings a step, length 5
+```
+
+## Building a graph
+
+Every value is an F64. An operand is either a wire that an earlier call returned, or a
+`:constant(x)`, which is part of its instruction and needs no token. An instruction needs at least
+one wire. A wire can have any number of readers, and each gets its own token.
+
+| Call | What it does |
+|-|-|
+| `start(x)` | Returns a wire that has one token, in iteration 0. |
+| `add`, `subtract`, `multiply`, `divide`, `min`, `max` | Arithmetic on two operands. |
+| `negate`, `abs`, `floor`, `sqrt`, `sin`, `cos` | Arithmetic on one. |
+| `less`, `less_or_equal`, `equal` | Give 1 or 0. |
+| `gate(value, trigger)` | Passes `value` on once `trigger` has arrived too. |
+| `switch(condition, value)` | Returns two wires. `value` takes the second if `condition` is 0, and otherwise the first. |
+| `merge(condition, a, b)` | Joins a switch's branches. It's made of a switch and two gates. |
+| `next(variable, value)` | Sends `value` to a wire from `start`, in the following iteration. |
+| `output(value)` | Records the wire's values, and returns a handle for reading them. |
+| `listing()` | Returns the instructions as text, with the numbers that errors use. |
+
+A loop ends when no token reaches a `next`, so send each loop variable through a switch. What leaves
+by the switch's other wire belongs to the last iteration, where code after the loop can use it. A
+value that every iteration needs has to be a constant, or a loop variable of its own. A tag has one
+iteration number, so loops don't nest: unroll an inner one, as the tide example does.
+
+## Running it
+
+`dataflow.run(graph, settings)` returns each output's `values`, in order of iteration, and
+`statistics`: `steps`, `firings`, `firings_per_step()`, `peak_firings`, `peak_store` and
+`peak_in_flight`. The settings are `throttle` and `store_capacity`, and neither has a limit unless
+you give one. A run can fail in two ways:
+
+- `:store_full` says which step left more tokens waiting than the store has room for.
+- `:stalled` lists the tokens whose partners can never arrive.
+
+To watch a run, or to limit one that may never end, make a `Machine(graph, settings)` and call
+`step()` until `is_finished()`. After each step you can read `fired`, `emitted`, `store_use()`,
+`waiting_tokens()` and `in_flight()`. `run` keeps every output, but a Machine keeps no history. Its
+memory follows the size of the graph and the most tokens that have been live at once.
+
+## The tide example
+
+[demo/tides.stet](demo/tides.stet) sums twelve invented harmonic terms for each hour of a month, and
+keeps a running mean. The demo draws the tide and the firings in each step, and prints this table.
+
+    stet build demo/main.stet -o tmp/demo && tmp/demo
+
+```text
+throttle   steps  firings/step  peak firings  peak store  in flight  plain loop
+       1  15,843          3.23            14          14          1        same
+       2   7,927          6.45            15          23          2        same
+       3   5,292          9.66            16          28          3        same
+       4   3,977         12.85            17          29          4        same
+       6   3,619         14.13            19          33          6        same
+       8   3,619         14.13            19          39          8        same
+      32   3,619         14.13            19         111         32        same
+    none   3,619         14.13            19         459        149        same
+```
+
+An hour takes 71 firings, and the running mean takes five steps to go around, so no throttle can do
+better than 71 / 5 = 14.2 firings a step. Past that point, more iterations in flight only fill the
+store.
+
+The benchmark takes a number of hours and an optional throttle. This is ten million firings:
+
+    stet build bench/main.stet -o tmp/bench && tmp/bench 141000 8
+
+On one x86-64 core, that took 0.2 s and under 1 MB, and a run ten times as long took no more memory.
+With no throttle, 85,000 tokens piled up, and it took 0.3 s and 11 MB.
+
+## What's proved
+
+These hold for every call that returns.
+
+- The store only pairs a token with one that was waiting there, for the other operand of the same
+  instruction in the same iteration. That it's the other operand is checked on every call.
+- Delivering a token either adds one to the store's count, or makes one firing, of the token's own
+  instruction and iteration and with its value. If that needs a partner, the count falls by one.
+- A step that succeeds has fired exactly the instructions that were queued as ready, and leaves the
+  store's count within its capacity. A machine that has failed fails again, and isn't finished.
+- The throttle's window of iterations is never wider than the limit that it was given, and only
+  refuses another iteration when it's full.
+- A graph-building call that fails leaves the graph as it was.
+
+## What's only tested
+
+- That the store finds every waiting partner and removes just that one, and so that each token is
+  consumed exactly once. The store is compared with a plain list.
+- That everything that's ready gets queued, that only iterations inside the window fire, that
+  errors come exactly when they should, and the statistics. Every step of random programs is
+  compared with a model that keeps its tokens in a list.
+- That outputs and stalls don't depend on the throttle. Random programs are compared with a
+  sequential interpreter.
+- That the tide heights equal a plain loop's, bit for bit, at every throttle setting.
+- Speed and memory, by test/scale.sh.
+
+Indexes and counts are checked at run time where they aren't proved to be in range.
