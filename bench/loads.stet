@@ -1,0 +1,95 @@
+// The graphs that the sweep is timed on.
+
+import dataflow { Graph, Operand, Output }
+import random
+import ../demo/tides { Harbor, Term, tide_graph }
+
+pub data Load { graph: Graph, outputs: List<Output> }
+
+// An invented tide, with one iteration for every six minutes.
+pub fn tide(term_count: Size, iterations: Size) -> Load {
+  var rng = random.new(1), terms = List<Term>()
+  for number in 0..term_count {
+    period = 10.0 * (4.0 + 24.0 * rng.float())
+    terms.push(Term { amplitude: 1.0 / F64(number + 1), period, phase: 6.0 * rng.float() })
+  }
+
+  built = tide_graph(Harbor { mean_level: 2.6, terms }, iterations)
+  Load { graph: built.graph, outputs: [built.heights, built.mean] }
+}
+
+// Each instruction reads two of the wires just before it. The last few results are carried into the
+// next iteration. It doesn't multiply, since that would soon make every value a NaN.
+pub fn irregular(size: Size, reach: Size, carried: Size, iterations: Size) -> Load {
+  var graph = Graph(), rng = random.new(2)
+  (index, is_running) = add_counter(edit graph, iterations)
+  variables = List.filled_by(carried, number => graph.start(F64(number)))
+  var wires: List<Operand> = [index]
+  for variable in variables { wires.push(graph.switch(is_running, variable).0) }
+  for _ in 0..size {
+    recent = wires.last_items(reach)
+    (a, b) = (recent[rng.below(recent.size)], recent[rng.below(recent.size)])
+    wires.push(match rng.below(4) {
+      0 => graph.add(a, b)
+      1 => graph.subtract(a, b)
+      2 => graph.min(a, b)
+      else => graph.max(a, b)
+    })
+  }
+
+  for number, variable in variables {
+    graph.next(variable, graph.cos(wires[wires.size - 1 - number]))
+  }
+
+  output = graph.output(wires[wires.size - 1])
+  Load { graph, outputs: [output] }
+}
+
+// Each variable is replaced by the mean of its two neighbors, and is output when the loop ends.
+pub fn ring(size: Size, iterations: Size) -> Load {
+  var graph = Graph()
+  (_, is_running) = add_counter(edit graph, iterations)
+  variables = List.filled_by(size, number => graph.start(F64(number * number % 101)))
+  switched = variables.map(variable => graph.switch(is_running, variable))
+  for number, variable in variables {
+    sum = graph.add(switched[(number + size - 1) % size].0, switched[(number + 1) % size].0)
+    graph.next(variable, graph.multiply(sum, :constant(0.5)))
+  }
+
+  outputs = switched.map(((_, final)) => graph.output(final))
+  Load { graph, outputs }
+}
+
+// Every branch goes its own way in each iteration, so hardly any step is like an earlier one.
+pub fn branches(count: Size, iterations: Size) -> Load {
+  var graph = Graph()
+  (index, _) = add_counter(edit graph, iterations)
+  var total = index
+  for number in 0..count {
+    wave = graph.sin(graph.multiply(index, :constant(F64(number + 2).sqrt())))
+    is_low = graph.less(wave, :constant(0.0))
+    (low, high) = graph.switch(is_low, wave)
+    total = graph.add(total, graph.merge(is_low, graph.sqrt(graph.negate(low)), high))
+  }
+
+  output = graph.output(total)
+  Load { graph, outputs: [output] }
+}
+
+// With no throttle, a great many iterations are in flight, and each has only one token.
+pub fn chain(length: Size, iterations: Size) -> Load {
+  var graph = Graph()
+  var value = add_counter(edit graph, iterations).0
+  for _ in 0..length { value = graph.add(value, :constant(1.0)) }
+  output = graph.output(value)
+  Load { graph, outputs: [output] }
+}
+
+// Adds a loop that counts up to `count`. Returns its index, and a condition that's true until then.
+fn add_counter(edit graph: Graph, count: Size) -> (Operand, Operand) {
+  variable = graph.start(0.0)
+  is_running = graph.less(variable, :constant(F64(count)))
+  (index, _) = graph.switch(is_running, variable)
+  graph.next(variable, graph.add(index, :constant(1.0)))
+  (index, is_running)
+}
