@@ -1,0 +1,194 @@
+// The machine as it was before it was tuned, with a Map for its store. The real one has to do the
+// same in every step, down to the order of the firings.
+
+import dataflow {
+  Emission, Firing, Graph, Machine, Operand, Output, RunError, Settings, Side, Stall, Statistics,
+  StoreFull, Throttle, Token,
+}
+import ./programs { graph_of, random_program }
+import ./wide_graphs { random_wide_graph }
+
+type PlainMachine {
+  graph: Graph,
+  settings: Settings,
+  readers: List<List<(Size, Side)>>,
+  store: Map<(Size, Size), Token> = Map(),
+  ready: List<Firing> = [],
+  held: List<(Size, F64)> = [],
+  first: Size = 0,
+  end: Size = 1,
+  statistics: Statistics = Statistics {},
+  fired: List<Firing> = [],
+  emitted: List<Emission> = [],
+  error: RunError? = none,
+}
+
+fn PlainMachine.new(graph: Graph, settings: Settings) -> PlainMachine {
+  var readers = List.filled(graph.wire_count, List<(Size, Side)>())
+  for number, instruction in graph.instructions {
+    if instruction.left is :wire(wire) { readers[wire.number].push((number, :left)) }
+    if instruction.right is some(:wire(wire)) { readers[wire.number].push((number, :right)) }
+  }
+
+  var machine = PlainMachine { graph, settings, readers }
+  for start in graph.starts { machine.send(start.wire.number, 0, start.value) }
+  machine.end_step()
+  machine
+}
+
+fn PlainMachine.is_running(self) -> Bool { @error is none and not @ready.is_empty() }
+
+fn PlainMachine.step(edit self) {
+  @fired = @ready.take()
+  @emitted.clear()
+  for firing in copy @fired {
+    Firing { instruction, iteration, left, right } = firing
+    match @graph.instructions[instruction].action {
+      :compute(operation, wire) => @send(wire.number, iteration, operation.apply(left, right))
+      :switch(if_true, if_false) =>
+        @send(if left == 0.0 { if_false.number } else { if_true.number }, iteration, right)
+      :next(wire) => @send(wire.number, iteration + 1, left)
+      :output(output) => @emitted.push(Emission { output, iteration, value: left })
+    }
+  }
+
+  @statistics.steps += 1
+  @statistics.firings += @fired.size
+  @statistics.peak_firings = max(@statistics.peak_firings, @fired.size)
+  @end_step()
+}
+
+fn PlainMachine.send(edit self, wire: Size, iteration: Size, value: F64) {
+  for (instruction, side) in copy @readers[wire] {
+    if iteration == @end { return @held.push((wire, value)) }
+
+    operands = @graph.instructions[instruction]
+    partner = if side == :left { operands.right else Operand.constant(0.0) } else { operands.left }
+    other = if partner is :constant(constant) {
+      constant
+    } else if @store.swap_remove((iteration, instruction)) is some(token) {
+      token.value
+    } else {
+      @store[(iteration, instruction)] = Token { instruction, side, iteration, value }
+      continue
+    }
+
+    (left, right) = if side == :left { (value, other) } else { (other, value) }
+    @ready.push(Firing { instruction, iteration, left, right })
+  }
+}
+
+fn PlainMachine.end_step(edit self) {
+  while @first < @end and not @has_ready(@first) and not @store.any((tag, _) => tag.0 == @first) {
+    @first += 1
+  }
+
+  if not @held.is_empty() and (@settings.throttle is not some(limit) or @end - @first < limit) {
+    @end += 1
+    for (wire, value) in @held.take() { @send(wire, @end - 1, value) }
+  }
+
+  @statistics.peak_in_flight = max(@statistics.peak_in_flight, @end - @first)
+  @statistics.peak_store = max(@statistics.peak_store, @store.size)
+  if @first < @end and not @has_ready(@first) {
+    @error = :stalled(Stall { tokens: @waiting().filter(token => token.iteration == @first) })
+  } else if @settings.store_capacity is some(capacity) and @store.size > capacity {
+    @error = :store_full(StoreFull { step: @statistics.steps, needed: @store.size, capacity })
+  }
+}
+
+fn PlainMachine.has_ready(self, iteration: Size) -> Bool {
+  @ready.any(firing => firing.iteration == iteration)
+}
+
+fn PlainMachine.waiting(self) -> List<Token> {
+  @store.values().sorted_by(token => (token.iteration, token.instruction))
+}
+
+// Values are compared by their bits, since `==` takes -0.0 for 0.0, and never holds of a NaN.
+fn firing_bits(firings: [Firing]) -> List<(Size, Size, u64, u64)> {
+  firings.map(f => (f.instruction, f.iteration, f.left.bits(), f.right.bits()))
+}
+
+fn emission_bits(emissions: [Emission]) -> List<(Output, Size, u64)> {
+  emissions.map(emission => (emission.output, emission.iteration, emission.value.bits()))
+}
+
+fn token_bits(tokens: [Token]) -> List<(Size, Side, Size, u64)> {
+  tokens.map(token => (token.instruction, token.side, token.iteration, token.value.bits()))
+}
+
+fn is_same_error(a: RunError?, b: RunError?) -> Bool {
+  if (a, b) is (some(:stalled(first)), some(:stalled(second))) {
+    token_bits(first.tokens) == token_bits(second.tokens)
+  } else {
+    a == b
+  }
+}
+
+fn expect_same_steps(graph: Graph, settings: Settings) {
+  var plain = PlainMachine(graph, settings)
+  var machine = Machine(graph, settings) catch error {
+    expect is_same_error(error, plain.error)
+    return
+  }
+
+  while plain.is_running() {
+    expect not machine.is_finished()
+    plain.step()
+    var error: RunError? = none
+    machine.step() catch caught { error = caught }
+    expect is_same_error(error, plain.error)
+    expect firing_bits(machine.fired) == firing_bits(plain.fired)
+    expect emission_bits(machine.emitted) == emission_bits(plain.emitted)
+    expect machine.statistics == plain.statistics
+    expect machine.store_use() == plain.store.size
+    expect machine.in_flight() == plain.end - plain.first
+    if plain.statistics.steps % 7 == 0 or not plain.is_running() {
+      expect token_bits(machine.waiting_tokens()) == token_bits(plain.waiting())
+    }
+  }
+
+  expect machine.is_finished() == (plain.error is none)
+}
+
+fn expect_same_run(graph: Graph, settings: Settings) {
+  var plain = PlainMachine(graph, settings), emissions = List<Emission>()
+  while plain.is_running() {
+    plain.step()
+    emissions.extend(plain.emitted)
+  }
+
+  report = dataflow.run(graph, settings) catch error {
+    expect is_same_error(error, plain.error)
+    return
+  }
+
+  expect plain.error is none and report.statistics == plain.statistics
+  emissions.sort_by(emission => emission.iteration)
+  for instruction in graph.instructions {
+    :output(output) = instruction.action else continue
+    own = emissions.filter(emission => emission.output == output)
+    expect report.values(output).map(value => value.bits())
+      == own.map(emission => emission.value.bits())
+  }
+}
+
+// A store with a limit fills up in some runs, and not in others.
+fn settings_of(seed: u32) -> Settings {
+  throttles: List<Throttle?> = [none, none, 1, 2, 3, 8]
+  store_capacity: Size? = if seed / 6 % 4 == 0 { Int(seed / 24 % 100) } else { none }
+  Settings { throttle: throttles[Int(seed % 6)], store_capacity }
+}
+
+test "a program with branches does what it does on the plain machine" (seed: u32, choice: u32) {
+  graph = graph_of(random_program(seed)).0
+  expect_same_steps(graph, settings_of(choice))
+  expect_same_run(graph, settings_of(choice))
+}
+
+test "a wide loop does what it does on the plain machine" (seed: u32, choice: u32) {
+  graph = random_wide_graph(seed, 40)
+  expect_same_steps(graph, settings_of(choice))
+  expect_same_run(graph, settings_of(choice))
+}
