@@ -6,6 +6,7 @@ pub module
 import ./core/graphs
 import ./core/machines
 import ./core/operations
+import ./core/recordings { Recording }
 import ./core/stores
 import ./core/windows
 
@@ -50,14 +51,15 @@ pub fn Report.values(self, output: Output) -> [F64] {
 // run that's very long or may never end, step a Machine instead.
 pub fn run(graph: Graph, settings: Settings = Settings {}) -> Report fails RunError {
   var machine = Machine(graph, settings)
-  var by_output = List.filled(graph.output_count, List<Emission>())
+  var by_output = List.filled(graph.output_count, Recording())
   while not machine.is_finished() {
     machine.step()
-    for emission in machine.emitted { by_output[emission.output.number].push(emission) }
+    for emission in machine.emitted {
+      by_output[emission.output.number].add(emission.iteration, emission.value)
+    }
   }
 
-  // An iteration that takes a short branch can overtake one that took a long branch.
-  for edit emissions in by_output { emissions.sort_by_int(emission => emission.iteration) }
-  values_by_output = by_output.map(emissions => emissions.map(emission => emission.value))
+  var values_by_output = List<List<F64>>()
+  for recording in take by_output { values_by_output.push(recordings.in_order(recording)) }
   Report { statistics: machine.statistics, values_by_output }
 }
