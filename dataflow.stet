@@ -5,6 +5,7 @@ pub module
 
 import ./core/graphs
 import ./core/machines
+import ./core/matchers
 import ./core/operations
 import ./core/recordings { Recording }
 import ./core/stores
@@ -33,8 +34,8 @@ pub type Stall = machines.Stall
 
 // Watching it run, a step at a time.
 pub type Machine = machines.Machine
-pub type Firing = machines.Firing
-pub type Emission = machines.Emission
+pub type Firing = matchers.Firing
+pub type Emission = matchers.Emission
 pub type Token = stores.Token
 pub type Side = stores.Side
 

@@ -1,9 +1,10 @@
 // The processor. It has no program counter: each step fires whatever has all its operands.
 
-import ./graphs { Action, Graph, Operand, Output }
-import ./operations { is_true }
-import ./stores { Side, Store, Token }
+import ./graphs { Graph }
+import ./matchers { Emission, Firing, Matcher }
+import ./stores { Token }
 import ./windows { Throttle, Window }
+import ./wirings { Wiring }
 
 // A setting that's none has no limit.
 pub data Settings {
@@ -40,12 +41,6 @@ RunError is Shown {
   }
 }
 
-// An instruction with its operands. If it has only one, `right` is 0.
-pub data Firing { instruction: Size, iteration: Size, left: F64, right: F64 }
-
-// A token that reached an output.
-pub data Emission { output: Output, iteration: Size, value: F64 }
-
 pub data Statistics {
   steps: Size = 0,
   firings: Size = 0,
@@ -62,8 +57,7 @@ pub fn Statistics.firings_per_step(self) -> F64 {
 
 pub type Machine {
   settings: Settings,
-  actions: List<Action>,                  // By instruction.
-  destinations: List<List<Destination>>,  // By wire.
+  wiring: Wiring,
   matcher: Matcher,
   error: RunError? = none,
   pub readonly statistics: Statistics = Statistics {},
@@ -73,33 +67,15 @@ pub type Machine {
   pub readonly emitted: List<Emission> = [],
 }
 
-// An operand that a wire leads to. If the instruction's other operand is also a wire, then
-// `other_value` is none, and a token has to go through the store.
-type Destination { instruction: Size, side: Side, other_value: F64? }
-
-// Every live token is in the store, part of a firing that's ready, or held by the throttle.
-type Matcher {
-  window: Window,
-  store: Store = Store(),
-  ready: List<Firing> = [],
-
-  // These all belong to the iteration just past the window, since only those inside it can fire.
-  held: List<(Destination, F64)> = [],
-}
-
 // Loads a graph, and delivers its starting tokens.
 pub fn Machine.new(graph: Graph, settings: Settings = Settings {}) -> Machine fails RunError {
-  var machine = Machine {
-    settings,
-    actions: graph.instructions.map(instruction => instruction.action),
-    destinations: destinations_by_wire(graph),
-    matcher: Matcher { window: Window(settings.throttle) },
-  }
-
+  wiring = Wiring(graph)
+  var matcher = Matcher(Window(settings.throttle))
   for start in graph.starts {
-    machine.matcher.send(machine.destinations[start.wire.number], 0, start.value)
+    matcher.send(wiring.destinations_of(start.wire), 0, start.value)
   }
 
+  var machine = Machine { settings, wiring, matcher }
   machine.end_step()
   machine
 }
@@ -133,23 +109,7 @@ pub fn Machine.step(edit self) fails RunError {
   @emitted.clear()
   if @is_finished() { return }
 
-  swap(edit @fired, edit @matcher.ready)
-  for firing in @fired {
-    iteration = firing.iteration
-    match @actions[firing.instruction] {
-      :compute(operation, wire) => {
-        value = operation.apply(firing.left, firing.right)
-        @matcher.send(@destinations[wire.number], iteration, value)
-      }
-      :switch(if_true, if_false) => {
-        wire = if is_true(firing.left) { if_true } else { if_false }
-        @matcher.send(@destinations[wire.number], iteration, firing.right)
-      }
-      :next(wire) => @matcher.send_to_next(@destinations[wire.number], iteration, firing.left)
-      :output(output) => @emitted.push(Emission { output, iteration, value: firing.left })
-    }
-  }
-
+  @matcher.fire(@wiring, edit @fired, edit @emitted)
   @statistics.steps += 1
   @statistics.firings += @fired.size
   @statistics.peak_firings = max(@statistics.peak_firings, @fired.size)
@@ -165,94 +125,11 @@ fn Machine.end_step(edit self) fails RunError {
   @statistics.peak_store = max(@statistics.peak_store, needed)
 
   // A stall comes first, since a larger store wouldn't cure it.
-  if @matcher.stall() is some(stall) {
-    @error = :stalled(stall)
+  if @matcher.stuck_tokens() is some(tokens) {
+    @error = :stalled(Stall { tokens })
   } else if @settings.store_capacity is some(capacity) and needed > capacity {
     @error = :store_full(StoreFull { step: @statistics.steps, needed, capacity })
   }
 
   if @error is some(error) { fail error }
-}
-
-// Makes one token for each destination.
-fn Matcher.send(edit self, destinations: [Destination], iteration: Size, value: F64) {
-  for destination in destinations { @deliver(destination, iteration, value) }
-}
-
-fn Matcher.send_to_next(edit self, destinations: [Destination], iteration: Size, value: F64) {
-  if iteration + 1 < @window.end { return @send(destinations, iteration + 1, value) }
-  for destination in destinations { @held.push((destination, value)) }
-}
-
-// Retires the iterations that have finished, and then starts the next one if there's room.
-fn Matcher.slide_window(edit self) {
-  @retire_finished()
-  if @held.is_empty() or not @window.admit_next() { return }
-
-  for i in 0..@held.size {
-    (destination, value) = @held[i]
-    @deliver(destination, @window.end - 1, value)
-  }
-
-  @held.clear()
-}
-
-fn Matcher.retire_finished(edit self) {
-  var oldest_ready = @window.end
-  for firing in @ready { oldest_ready = min(oldest_ready, firing.iteration) }
-  while @window.first < oldest_ready and not @store.has_any_in(@window.first) {
-    @window.retire_oldest()
-  }
-}
-
-// Tokens never go back to an earlier iteration. So if the oldest one has nothing ready, it never
-// will, however busy the later ones are.
-fn Matcher.stall(self) -> Stall? {
-  oldest = @window.first
-  if @window.in_flight() == 0 or @ready.any(firing => firing.iteration == oldest) { return none }
-  Stall { tokens: @store.tokens().filter(token => token.iteration == oldest) }
-}
-
-fn Matcher.deliver(edit self, destination: Destination, iteration: Size, value: F64) {
-  // The token either waits, or becomes its own side of one firing in its own iteration. That firing
-  // takes one token from the store if it needs a partner, and otherwise none.
-  claim if @ready.size == old @ready.size {
-    destination.other_value is none and @store.size == old @store.size + 1
-  }
-
-  claim if @ready.size != old @ready.size {
-    @ready.size == old @ready.size + 1
-      and @store.size == old @store.size - Int(destination.other_value is none)
-      and @ready.last() is some(firing)
-      and firing.instruction == destination.instruction
-      and firing.iteration == iteration
-      and identical(value, if destination.side == :left { firing.left } else { firing.right })
-  }
-
-  Destination { instruction, side, other_value } = destination
-  other = other_value else {
-    partner = @store.meet(Token { instruction, side, iteration, value }) else return
-    partner.value
-  }
-
-  (left, right) = if side == :left { (value, other) } else { (other, value) }
-  @ready.push(Firing { instruction, iteration, left, right })
-}
-
-fn destinations_by_wire(graph: Graph) -> List<List<Destination>> {
-  var by_wire = List.filled(graph.wire_count, List<Destination>())
-  for instruction, operands in graph.instructions {
-    left = operands.left
-    right = operands.right else :constant(0.0)
-    for (side, own, other) in [(Side.left, left, right), (Side.right, right, left)] {
-      :wire(wire) = own else continue
-      by_wire[wire.number].push(Destination { instruction, side, other_value: constant_of(other) })
-    }
-  }
-
-  by_wire
-}
-
-fn constant_of(operand: Operand) -> F64? {
-  if operand is :constant(value) { value } else { none }
 }
