@@ -49,8 +49,12 @@ pub fn Wiring.new(graph: Graph) -> Wiring {
   }
 }
 
-pub fn Wiring.destinations_of(self, wire: Wire) -> [Destination] {
-  @destinations[@bounds[wire.number]..@bounds[wire.number + 1]]
+pub fn Wiring.wire_count(self) -> Size { @bounds.size - 1 }
+
+pub fn Wiring.destinations_of(self, wire: Wire) -> [Destination] { @destinations_at(wire.number) }
+
+pub fn Wiring.destinations_at(self, wire_number: Size) -> [Destination] {
+  @destinations[@bounds[wire_number]..@bounds[wire_number + 1]]
 }
 
 fn constant_of(operand: Operand) -> F64? {
