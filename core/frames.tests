@@ -1,0 +1,73 @@
+import random
+import ./graphs { Graph }
+import ./stores { Side }
+import ./wirings { Wiring }
+
+// Every operand has a wire of its own.
+fn layout_of_pairs(count: Size) -> Layout {
+  var graph = Graph()
+  for _ in 0..count { _ = graph.add(graph.start(0.0), graph.start(0.0)) }
+  Layout(Wiring(graph))
+}
+
+fn FrameStore.put(edit self, layout: Layout, token: Token) {
+  id = @frame_of(layout, token.iteration)
+  @frames[id].put(layout, token)
+  @rest(id)
+}
+
+test "tokens stay with their own iterations as frames are shelved and reused" (seed: u32) {
+  layout = layout_of_pairs(70)
+  var rng = random.new(seed), store = FrameStore(100), model = List<List<Token>>()
+  for serial in 0..80 {
+    at = rng.below(model.size + 1)
+    if at == model.size { model.push([]) }
+    instruction = [0, 1, 31, 32, 69][rng.below(5)]
+    if model[at].any(token => token.instruction == instruction) { continue }
+
+    token = Token {
+      instruction,
+      side: Side.all[rng.below(2)],
+      iteration: 100 + at,
+      value: F64(serial),
+    }
+
+    store.put(layout, token)
+    model[at].push(token)
+  }
+
+  for at, tokens in model {
+    expect store.tokens_in(layout, 100 + at) == tokens.sorted_by(token => token.instruction)
+  }
+
+  expect store.frames.size == 1
+}
+
+test "a frame that a batch needs isn't shelved or retired" {
+  layout = layout_of_pairs(1)
+  var store = FrameStore(0)
+  busy = store.frame_of(layout, 0)
+  store.rest(busy)
+  store.frames[busy].batch_count = 1
+  expect store.frame_of(layout, 1) != busy
+  expect store.is_oldest_busy() and not store.retire_oldest()
+}
+
+test "an iteration is retired only if it has no tokens, whether or not it's shelved" {
+  layout = layout_of_pairs(1)
+  var store = FrameStore(0)
+  store.rest(store.frame_of(layout, 0))
+  store.put(layout, Token { instruction: 0, side: :left, iteration: 1, value: 1.0 })
+  if each(false, true) { store.rest(store.frame_of(layout, 2)) }
+  expect store.retire_oldest() and not store.retire_oldest()
+}
+
+test "an idle iteration takes room only for its own tokens" {
+  layout = layout_of_pairs(1000)
+  var store = FrameStore(0)
+  for iteration in 0..5000 {
+    store.put(layout, Token { instruction: 7, side: :left, iteration, value: 1.0 })
+  }
+
+  expect store.frames.size == 1 and store.shelves.map(shelf => shelf.values.size) == [4999]
+}
