@@ -1,0 +1,176 @@
+// Matches many tokens at once.
+//
+// A batch is some instructions of one iteration that became ready together. Which partners their
+// tokens meet depends only on the batch's conditions and on a few presence bits. So the tokens are
+// matched one by one the first time, and the outcome is kept as a route. Whenever the batch finds
+// the same conditions and bits again, that route delivers all its tokens, a word of bits at a time.
+
+import ./frames { Frame }
+import ./graphs { Output }
+import ./kernels { Calculation, Kernel }
+import ./layouts { Cell, Layout, Slot }
+import ./operations { is_true }
+import ./wirings { Wiring }
+
+pub type BatchId = u32
+
+// A batch's tokens all go to one iteration, so either all its members are a `next`, or none is.
+pub data Batch {
+  members: List<Member>,  // In the order that they fire.
+  is_next: Bool,
+  has_destinations: Bool,
+  kernel: Kernel,
+  outputs: List<(Output, Slot)>,
+  routes: List<Route> = [],  // The latest to be taken is first.
+}
+
+pub data Member { instruction: u32, left: Slot, right: Slot }
+
+pub data Route {
+  conditions: List<(Slot, Bool)>,
+  changes: List<Change>,
+  added_tokens: Int,  // It's negative if the store is left with fewer.
+  made_ready: List<BatchId>,
+}
+
+// In one word of presence bits, those under `mask` have to be `expected`, and `flipped` then
+// change.
+pub data Change { word: u32, mask: u64 = 0, expected: u64 = 0, flipped: u64 = 0 }
+
+pub fn Route.fits(self, frame: Frame) -> Bool {
+  @changes.all(change => frame.presence[change.word] & change.mask == change.expected)
+    and @conditions.all(((slot, holds)) => is_true(frame.values[slot]) == holds)
+}
+
+pub fn Route.deliver(self, edit frame: Frame) {
+  for change in @changes { frame.presence[change.word] ^= change.flipped }
+  frame.token_count += @added_tokens
+}
+
+// Every batch that has come up so far.
+pub type Catalog {
+  pub readonly batches: List<Batch> = [],
+  ids: Map<List<u32>, BatchId> = Map(),
+
+  // About how much memory it takes, and the most routes that any batch has.
+  pub readonly bytes: Size = 0,
+  pub readonly most_routes: Size = 0,
+}
+
+pub fn Catalog.new() -> Catalog { Catalog {} }
+
+// Divides instructions that are ready in one iteration into batches, and keeps their order.
+pub fn Catalog.batches_of(
+  edit self,
+  wiring: Wiring,
+  layout: Layout,
+  ready: [u32],
+) -> List<BatchId> {
+  var ids = List<BatchId>()
+  for instructions in ready.chunks_by(instruction => wiring.actions[instruction] is :next(_)) {
+    ids.push(@ids.get(instructions) else @add(wiring, layout, instructions))
+  }
+
+  ids
+}
+
+fn Catalog.add(edit self, wiring: Wiring, layout: Layout, instructions: [u32]) -> BatchId {
+  var calculations = List<Calculation>(), outputs = List<(Output, Slot)>(), has_destinations = false
+  for instruction in instructions {
+    Cell { left, right, result, .. } = layout.cells[instruction]
+    match wiring.actions[instruction] {
+      :compute(operation, _) => calculations.push(Calculation { operation, left, right, result })
+      :next(wire) => {
+        calculations.push(Calculation { operation: :gate, left, right, result })
+        if not wiring.destinations_of(wire).is_empty() { has_destinations = true }
+      }
+      :output(output) => outputs.push((output, left))
+      :switch(_, _) => {}
+    }
+  }
+
+  members = instructions.map(instruction => {
+    Member {
+      instruction,
+      left: layout.cells[instruction].left,
+      right: layout.cells[instruction].right,
+    }
+  })
+
+  id = u32(@batches.size)
+  is_next = wiring.actions[instructions[0]] is :next(_)
+  @batches.push(Batch { members, is_next, has_destinations, kernel: Kernel(calculations), outputs })
+  @ids[copy instructions] = id
+  @bytes += 384 + 32 * instructions.size
+  id
+}
+
+// Puts the route that fits first among a batch's routes. `frame` is the one that the tokens go to.
+pub fn Catalog.choose_route(edit self, wiring: Wiring, layout: Layout, id: BatchId, frame: Frame) {
+  at = @batches[id].routes.find_where(route => route.fits(frame)) else {
+    route = @match_tokens(wiring, layout, id, frame)
+    @bytes += 256 + 32 * route.changes.size + 8 * route.conditions.size
+    @batches[id].routes.push(route)
+    @batches[id].routes.size - 1
+  }
+
+  edit routes = @batches[id].routes
+  routes.swap(0, at)
+  @most_routes = max(@most_routes, routes.size)
+}
+
+// Follows each of a batch's tokens to its destination, and notes what it finds there.
+fn Catalog.match_tokens(
+  edit self,
+  wiring: Wiring,
+  layout: Layout,
+  id: BatchId,
+  frame: Frame,
+) -> Route {
+  var conditions = Map<Slot, Bool>(), changes = Map<u32, Change>(), ready = List<u32>()
+  var added_tokens = 0
+  for member in @batches[id].members {
+    wire = match wiring.actions[member.instruction] {
+      :compute(_, wire) | :next(wire) => wire
+      :switch(if_true, if_false) => {
+        holds = is_true(frame.values[member.left])
+        conditions[member.left] = holds
+        if holds { if_true } else { if_false }
+      }
+      :output(_) => continue
+    }
+
+    for destination in wiring.destinations_of(wire) {
+      instruction = destination.instruction
+      if destination.other_value is not none {
+        ready.push(u32(instruction))
+        continue
+      }
+
+      (word, own) = layout.bit_of(instruction, destination.side)
+      (_, partner) =
+        layout.bit_of(instruction, if destination.side == :left { :right } else { :left })
+      edit change = changes.get_or_insert(word, Change { word })
+      change.mask |= own | partner
+      change.expected = frame.presence[word] & change.mask
+      present = change.expected ^ change.flipped
+      if present & own != 0 { panic("a wire has at most one token in each iteration") }
+
+      if present & partner == 0 {
+        change.flipped ^= own
+        added_tokens += 1
+      } else {
+        change.flipped ^= partner
+        added_tokens -= 1
+        ready.push(u32(instruction))
+      }
+    }
+  }
+
+  Route {
+    conditions: conditions.map((slot, holds) => (slot, holds)),
+    changes: changes.values(),
+    added_tokens,
+    made_ready: @batches_of(wiring, layout, ready),
+  }
+}
