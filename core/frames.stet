@@ -74,6 +74,12 @@ pub fn FrameStore.frame_of(edit self, layout: Layout, iteration: Size) -> FrameI
   id
 }
 
+// The values of an iteration that has a batch, and so has a frame.
+pub fn FrameStore.values_in(self, iteration: Size) -> [F64] {
+  :framed(id) = @homes[iteration - @first] else panic("a busy iteration isn't shelved")
+  @frames[id].values
+}
+
 // Offers a frame for shelving, if no batch needs it.
 pub fn FrameStore.rest(edit self, id: FrameId) {
   edit frame = @frames[id]

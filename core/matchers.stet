@@ -24,6 +24,23 @@ pub type Matcher {
 
 pub fn Matcher.new(window: Window) -> Matcher { Matcher { window } }
 
+// Takes over a run between two steps. No token that's waiting has its partner among the others.
+pub fn Matcher.resumed(
+  window: Window,
+  waiting: [Token],
+  take ready: List<Firing>,
+  take held: List<(Destination, F64)>,
+) -> Matcher {
+  var store = Store()
+  for token in waiting {
+    if store.meet(token) is not none { panic("partners don't both wait") }
+  }
+
+  Matcher { window, store, ready, held }
+}
+
+pub fn Matcher.is_holding(self) -> Bool { not @held.is_empty() }
+
 // Fires everything that's ready, and lists it in `fired`.
 pub fn Matcher.fire(
   edit self,

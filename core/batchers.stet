@@ -1,0 +1,199 @@
+// Fires a step a batch at a time. It does just what a Matcher would, in the same order, and the two
+// can hand a run to each other between steps.
+
+import ./batches { BatchId, Catalog }
+import ./frames { FrameId, FrameStore }
+import ./layouts { Layout }
+import ./matchers { Emission, Firing, Matcher }
+import ./stores { Token }
+import ./windows { Window }
+import ./wirings { Destination, Wiring }
+
+pub type Batcher {
+  pub readonly window: Window,
+  pub readonly token_count: Size,  // In the store.
+  layout: Layout,
+  store: FrameStore,
+  catalog: Catalog = Catalog(),
+  ready: List<Ready> = [],
+  firing: List<Ready> = [],
+
+  // These have fired, and their values are in the frame just past the window. Their tokens aren't
+  // delivered until the throttle lets that iteration in.
+  held: List<BatchId> = [],
+}
+
+type Ready { frame: FrameId, batch: BatchId }
+
+// Takes over from a matcher whose throttle is holding nothing.
+pub fn Batcher.new(wiring: Wiring, take layout: Layout, matcher: Matcher) -> Batcher {
+  require not matcher.is_holding()
+
+  window = matcher.window
+  store = FrameStore(window.first)
+  var batcher = Batcher { window, token_count: matcher.store.size, layout, store }
+  batcher.load_waiting(matcher.store.tokens())
+  for firings in matcher.ready.chunks_by(firing => firing.iteration) {
+    batcher.load_ready(wiring, firings)
+  }
+
+  batcher
+}
+
+// The tokens are in order of iteration.
+fn Batcher.load_waiting(edit self, tokens: [Token]) {
+  var at = 0
+  for iteration in @window.first..@window.end {
+    id = @store.frame_of(@layout, iteration)
+    while tokens.get(at) is some(token) and token.iteration == iteration {
+      @store.frames[id].put(@layout, token)
+      at += 1
+    }
+
+    @store.rest(id)
+  }
+}
+
+// The firings are all of one iteration.
+fn Batcher.load_ready(edit self, wiring: Wiring, firings: [Firing]) {
+  id = @store.frame_of(@layout, firings[0].iteration)
+  edit frame = @store.frames[id]
+  for firing in firings {
+    cell = @layout.cells[firing.instruction]
+    frame.values[cell.left] = firing.left
+    frame.values[cell.right] = firing.right
+  }
+
+  for batch in @catalog.batches_of(
+    wiring,
+    @layout,
+    firings.map(firing => u32(firing.instruction)),
+  ) {
+    @ready.push(Ready { frame: id, batch })
+    frame.batch_count += 1
+  }
+}
+
+pub fn Batcher.to_matcher(self, wiring: Wiring) -> Matcher {
+  var ready = List<Firing>(), held = List<(Destination, F64)>()
+  @list_ready(edit ready)
+  for batch in @held {
+    values = @store.values_in(@window.end)
+    for member in @catalog.batches[batch].members {
+      :next(wire) = wiring.actions[member.instruction] else panic("only a next is held")
+      value = values[@layout.cells[member.instruction].result]
+      for destination in wiring.destinations_of(wire) { held.push((destination, value)) }
+    }
+  }
+
+  Matcher.resumed(@window, @tokens(), ready, held)
+}
+
+// About how much memory the store and the catalog take.
+pub fn Batcher.bytes(self) -> Size { @store.bytes + @catalog.bytes }
+
+pub fn Batcher.most_routes(self) -> Size { @catalog.most_routes }
+
+pub fn Batcher.has_ready(self) -> Bool { not @ready.is_empty() }
+
+// Returns the waiting tokens, in order of iteration and then of instruction.
+pub fn Batcher.tokens(self) -> List<Token> {
+  var tokens = List<Token>()
+  for iteration in @window.first..@window.end {
+    tokens.append(@store.tokens_in(@layout, iteration))
+  }
+
+  tokens
+}
+
+// Adds what the next step will fire to a list.
+pub fn Batcher.list_ready(self, edit firings: List<Firing>) {
+  for ready in @ready {
+    frame = @store.frames[ready.frame]
+    for member in @catalog.batches[ready.batch].members {
+      firings.push(Firing {
+        instruction: member.instruction,
+        iteration: frame.iteration,
+        left: frame.values[member.left],
+        right: frame.values[member.right],
+      })
+    }
+  }
+}
+
+// Fires everything that's ready, and returns how many instructions that was.
+pub fn Batcher.fire(edit self, wiring: Wiring, edit emitted: List<Emission>) -> Size {
+  swap(edit @firing, edit @ready)
+  @ready.clear()
+  var count: Size = 0
+  for i in 0..@firing.size {
+    ready = @firing[i]
+    batch = @catalog.batches[ready.batch]
+    count += batch.members.size
+    if batch.is_next {
+      @send_to_next(wiring, ready)
+      continue
+    }
+
+    edit frame = @store.frames[ready.frame]
+    batch.kernel.compute(edit frame.values)
+    for (output, slot) in batch.outputs {
+      emitted.push(Emission { output, iteration: frame.iteration, value: frame.values[slot] })
+    }
+
+    @deliver(wiring, ready)
+  }
+
+  count
+}
+
+fn Batcher.send_to_next(edit self, wiring: Wiring, ready: Ready) {
+  if @catalog.batches[ready.batch].has_destinations {
+    iteration = @store.frames[ready.frame].iteration + 1
+    id = @store.frame_of(@layout, iteration)
+    @store.frames.edit_two(ready.frame, id, (from, to) => {
+      @catalog.batches[ready.batch].kernel.carry(from.values, edit to.values)
+      to.batch_count += 1
+    })
+
+    if iteration < @window.end {
+      @deliver(wiring, Ready { frame: id, batch: ready.batch })
+    } else {
+      @held.push(ready.batch)
+    }
+  }
+
+  @store.frames[ready.frame].batch_count -= 1
+  @store.rest(ready.frame)
+}
+
+// Delivers the tokens of a batch that has fired, whose values are in the frame that they go to.
+fn Batcher.deliver(edit self, wiring: Wiring, fired: Ready) {
+  edit frame = @store.frames[fired.frame]
+  if @catalog.batches[fired.batch].routes.first() is not some(latest) or not latest.fits(frame) {
+    @catalog.choose_route(wiring, @layout, fired.batch, frame)
+  }
+
+  route = @catalog.batches[fired.batch].routes[0]
+  route.deliver(edit frame)
+  @token_count += route.added_tokens
+  for batch in route.made_ready { @ready.push(Ready { frame: fired.frame, batch }) }
+  frame.batch_count += route.made_ready.size - 1
+  if frame.batch_count == 0 { @store.rest(fired.frame) }
+}
+
+// Retires the iterations that have finished, and then starts the next one if there's room.
+pub fn Batcher.slide_window(edit self, wiring: Wiring) {
+  while @window.in_flight() > 0 and @store.retire_oldest() { @window.retire_oldest() }
+  if @held.is_empty() or not @window.admit_next() { return }
+
+  frame = @store.frame_of(@layout, @window.end - 1)
+  for i in 0..@held.size { @deliver(wiring, Ready { frame, batch: @held[i] }) }
+  @held.clear()
+}
+
+// If the oldest iteration has nothing ready, returns its tokens, whose partners can never arrive.
+pub fn Batcher.stuck_tokens(self) -> List<Token>? {
+  if @window.in_flight() == 0 or @store.is_oldest_busy() { return none }
+  @store.tokens_in(@layout, @window.first)
+}
