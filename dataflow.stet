@@ -54,7 +54,7 @@ pub fn run(graph: Graph, settings: Settings = Settings {}) -> Report fails RunEr
   var machine = Machine(graph, settings)
   var by_output = List.filled(graph.output_count, Recording())
   while not machine.is_finished() {
-    machine.step()
+    machines.advance(edit machine)
     for emission in machine.emitted {
       by_output[emission.output.number].add(emission.iteration, emission.value)
     }

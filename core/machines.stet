@@ -1,5 +1,6 @@
 // The processor. It has no program counter: each step fires whatever has all its operands.
 
+import ./engines { Engine, Policy }
 import ./graphs { Graph }
 import ./matchers { Emission, Firing, Matcher }
 import ./stores { Token }
@@ -58,7 +59,8 @@ pub fn Statistics.firings_per_step(self) -> F64 {
 pub type Machine {
   settings: Settings,
   wiring: Wiring,
-  matcher: Matcher,
+  engine: Engine,
+  policy: Policy,
   error: RunError? = none,
   pub readonly statistics: Statistics = Statistics {},
 
@@ -69,39 +71,49 @@ pub type Machine {
 
 // Loads a graph, and delivers its starting tokens.
 pub fn Machine.new(graph: Graph, settings: Settings = Settings {}) -> Machine fails RunError {
+  load(graph, settings, Policy(graph.instructions.size))
+}
+
+pub fn load(graph: Graph, settings: Settings, policy: Policy) -> Machine fails RunError {
   wiring = Wiring(graph)
   var matcher = Matcher(Window(settings.throttle))
   for start in graph.starts {
     matcher.send(wiring.destinations_of(start.wire), 0, start.value)
   }
 
-  var machine = Machine { settings, wiring, matcher }
+  var machine = Machine { settings, wiring, engine: :by_token(matcher), policy }
   machine.end_step()
   machine
 }
 
 // Whether every token has been consumed. A machine that has failed is never finished.
 pub fn Machine.is_finished(self) -> Bool {
-  @error is none and @matcher.ready.is_empty() and @matcher.store.size == 0
+  @error is none and not @engine.has_ready() and @store_use() == 0
 }
 
 // How many iterations have started and not left the throttle's window.
-pub fn Machine.in_flight(self) -> Size { @matcher.window.in_flight() }
+pub fn Machine.in_flight(self) -> Size { @engine.window().in_flight() }
 
 // How many tokens are in the matching store. Those that the throttle is holding aren't in it yet.
-pub fn Machine.store_use(self) -> Size { @matcher.store.size }
+pub fn Machine.store_use(self) -> Size { @engine.token_count() }
 
 // The tokens in the matching store, in order of iteration and then of instruction.
-pub fn Machine.waiting_tokens(self) -> List<Token> { @matcher.store.tokens() }
+pub fn Machine.waiting_tokens(self) -> List<Token> { @engine.tokens() }
 
 // Fires every instruction that's ready. What their results make ready fires in the next step.
 // A finished machine fires nothing, and one that has failed gives the same error again.
 pub fn Machine.step(edit self) fails RunError {
-  claim if succeeds { identical(@fired, old @matcher.ready) }
-  claim if succeeds and @settings.store_capacity is some(capacity) { @store_use() <= capacity }
-  claim if fails { not @is_finished() }
-  claim fails == (@error is not none)
-  claim if old @error is not none { fails }
+  tested claim if succeeds and old @engine is :by_token(matcher) {
+    identical(@fired, matcher.ready)
+  }
+
+  tested claim if succeeds and @settings.store_capacity is some(capacity) {
+    @store_use() <= capacity
+  }
+
+  tested claim if fails { not @is_finished() }
+  tested claim fails == (@error is not none)
+  tested claim if old @error is not none { fails }
 
   if @error is some(error) { fail error }
 
@@ -109,27 +121,51 @@ pub fn Machine.step(edit self) fails RunError {
   @emitted.clear()
   if @is_finished() { return }
 
-  @matcher.fire(@wiring, edit @fired, edit @emitted)
+  if @engine is :by_batch(batcher) { batcher.list_ready(edit @fired) }
+  @fire()
+}
+
+// Steps a machine until it finishes or has a good many outputs in `emitted`. This is quicker than
+// `step`, and leaves nothing of use in `fired`.
+pub fn advance(edit machine: Machine) fails RunError {
+  if machine.error is some(error) { fail error }
+
+  machine.emitted.clear()
+  while not machine.is_finished() and machine.emitted.size < 64 { machine.fire() }
+}
+
+fn Machine.fire(edit self) fails RunError {
+  count = match edit @engine {
+    :by_token(matcher) => {
+      matcher.fire(@wiring, edit @fired, edit @emitted)
+      @fired.size
+    }
+    :by_batch(batcher) => batcher.fire(@wiring, edit @emitted)
+  }
+
   @statistics.steps += 1
-  @statistics.firings += @fired.size
-  @statistics.peak_firings = max(@statistics.peak_firings, @fired.size)
+  @statistics.firings += count
+  @statistics.peak_firings = max(@statistics.peak_firings, count)
   @end_step()
 }
 
 // A step's tokens all arrive at once, so the store is only measured when they're all in. Otherwise
 // its peak would depend on the order in which the simulator happened to deliver them.
 fn Machine.end_step(edit self) fails RunError {
-  @matcher.slide_window()
+  @engine.slide_window(@wiring)
   needed = @store_use()
   @statistics.peak_in_flight = max(@statistics.peak_in_flight, @in_flight())
   @statistics.peak_store = max(@statistics.peak_store, needed)
 
   // A stall comes first, since a larger store wouldn't cure it.
-  if @matcher.stuck_tokens() is some(tokens) {
+  if @engine.stuck_tokens() is some(tokens) {
     @error = :stalled(Stall { tokens })
   } else if @settings.store_capacity is some(capacity) and needed > capacity {
     @error = :store_full(StoreFull { step: @statistics.steps, needed, capacity })
   }
 
   if @error is some(error) { fail error }
+
+  peak_tokens = @statistics.peak_store + @statistics.peak_firings
+  @engine.review(edit @policy, @wiring, @statistics.firings, peak_tokens)
 }

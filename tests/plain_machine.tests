@@ -2,9 +2,11 @@
 // same in every step, down to the order of the firings.
 
 import dataflow {
-  Emission, Firing, Graph, Machine, Operand, Output, RunError, Settings, Side, Stall, Statistics,
-  StoreFull, Throttle, Token,
+  Emission, Firing, Graph, Operand, Output, RunError, Settings, Side, Stall, Statistics, StoreFull,
+  Throttle, Token,
 }
+import ../core/engines { Policy }
+import ../core/machines
 import ./programs { graph_of, random_program }
 import ./wide_graphs { random_wide_graph }
 
@@ -126,9 +128,9 @@ fn is_same_error(a: RunError?, b: RunError?) -> Bool {
   }
 }
 
-fn expect_same_steps(graph: Graph, settings: Settings) {
+fn expect_same_steps(graph: Graph, settings: Settings, policy: Policy) {
   var plain = PlainMachine(graph, settings)
-  var machine = Machine(graph, settings) catch error {
+  var machine = machines.load(graph, settings, policy) catch error {
     expect is_same_error(error, plain.error)
     return
   }
@@ -174,6 +176,15 @@ fn expect_same_run(graph: Graph, settings: Settings) {
   }
 }
 
+fn expect_same(graph: Graph, settings: Settings) {
+  expect_same_run(graph, settings)
+
+  // These keep to batches, leave them at once, and leave them in the middle of an iteration.
+  for (base_bytes, route_limit) in [(1 << 30, 1000), (0, 1000), (1 << 30, 1)] {
+    expect_same_steps(graph, settings, Policy { next_try: 0, wait: 1, base_bytes, route_limit })
+  }
+}
+
 // A store with a limit fills up in some runs, and not in others.
 fn settings_of(seed: u32) -> Settings {
   throttles: List<Throttle?> = [none, none, 1, 2, 3, 8]
@@ -183,12 +194,10 @@ fn settings_of(seed: u32) -> Settings {
 
 test "a program with branches does what it does on the plain machine" (seed: u32, choice: u32) {
   graph = graph_of(random_program(seed)).0
-  expect_same_steps(graph, settings_of(choice))
-  expect_same_run(graph, settings_of(choice))
+  expect_same(graph, settings_of(choice))
 }
 
 test "a wide loop does what it does on the plain machine" (seed: u32, choice: u32) {
   graph = random_wide_graph(seed, 40)
-  expect_same_steps(graph, settings_of(choice))
-  expect_same_run(graph, settings_of(choice))
+  expect_same(graph, settings_of(choice))
 }
