@@ -1,8 +1,9 @@
 // Fires a step a batch at a time. It does just what a Matcher would, in the same order, and the two
 // can hand a run to each other between steps.
 
-import ./batches { BatchId, Catalog }
-import ./frames { FrameId, FrameStore }
+import hint
+import ./batches { BatchId, Catalog, Member }
+import ./frames { Frame, FrameId, FrameStore }
 import ./layouts { Layout }
 import ./matchers { Emission, Firing, Matcher }
 import ./stores { Token }
@@ -15,12 +16,18 @@ pub type Batcher {
   layout: Layout,
   store: FrameStore,
   catalog: Catalog = Catalog(),
-  ready: List<Ready> = [],
-  firing: List<Ready> = [],
+
+  // The batches from `first_ready` on are ready. Those before it have fired.
+  queue: List<Ready> = [],
+  first_ready: Size = 0,
 
   // These have fired, and their values are in the frame just past the window. Their tokens aren't
   // delivered until the throttle lets that iteration in.
   held: List<BatchId> = [],
+
+  // Whether the latest step may have finished, stalled or started an iteration, or found a new
+  // route. If it hasn't, the window needn't slide.
+  pub readonly has_news: Bool = false,
 }
 
 type Ready { frame: FrameId, batch: BatchId }
@@ -69,7 +76,7 @@ fn Batcher.load_ready(edit self, wiring: Wiring, firings: [Firing]) {
     @layout,
     firings.map(firing => u32(firing.instruction)),
   ) {
-    @ready.push(Ready { frame: id, batch })
+    @queue.push(Ready { frame: id, batch })
     frame.batch_count += 1
   }
 }
@@ -94,7 +101,7 @@ pub fn Batcher.bytes(self) -> Size { @store.bytes + @catalog.bytes }
 
 pub fn Batcher.most_routes(self) -> Size { @catalog.most_routes }
 
-pub fn Batcher.has_ready(self) -> Bool { not @ready.is_empty() }
+pub fn Batcher.has_ready(self) -> Bool { @first_ready < @queue.size }
 
 // Returns the waiting tokens, in order of iteration and then of instruction.
 pub fn Batcher.tokens(self) -> List<Token> {
@@ -106,44 +113,89 @@ pub fn Batcher.tokens(self) -> List<Token> {
   tokens
 }
 
-// Adds what the next step will fire to a list.
-pub fn Batcher.list_ready(self, edit firings: List<Firing>) {
-  for ready in @ready {
-    frame = @store.frames[ready.frame]
-    for member in @catalog.batches[ready.batch].members {
-      firings.push(Firing {
-        instruction: member.instruction,
-        iteration: frame.iteration,
-        left: frame.values[member.left],
-        right: frame.values[member.right],
-      })
-    }
+fn Batcher.list_ready(self, edit firings: List<Firing>) {
+  for ready in @queue[@first_ready..] {
+    list_firings(@catalog.batches[ready.batch].members, @store.frames[ready.frame], edit firings)
   }
 }
 
-// Fires everything that's ready, and returns how many instructions that was.
-pub fn Batcher.fire(edit self, wiring: Wiring, edit emitted: List<Emission>) -> Size {
-  swap(edit @firing, edit @ready)
-  @ready.clear()
-  var count: Size = 0
-  for i in 0..@firing.size {
-    ready = @firing[i]
-    batch = @catalog.batches[ready.batch]
-    count += batch.members.size
-    if batch.is_next {
-      @send_to_next(wiring, ready)
-      continue
-    }
+fn list_firings(members: [Member], frame: Frame, edit firings: List<Firing>) {
+  for member in members { firings.push(firing_of(member, frame)) }
+}
 
-    edit frame = @store.frames[ready.frame]
-    batch.kernel.compute(edit frame.values)
-    for (output, slot) in batch.outputs {
-      emitted.push(Emission { output, iteration: frame.iteration, value: frame.values[slot] })
-    }
+inline fn firing_of(member: Member, frame: Frame) -> Firing {
+  Firing {
+    instruction: member.instruction,
+    iteration: frame.iteration,
+    left: frame.values[member.left],
+    right: frame.values[member.right],
+  }
+}
 
-    @deliver(wiring, ready)
+// Fires everything that's ready, and returns how many instructions that was. If the step is
+// watched, they're added to `fired`.
+pub inline fn Batcher.fire(
+  edit self,
+  wiring: Wiring,
+  is_watched: Bool,
+  edit fired: List<Firing>,
+  edit emitted: List<Emission>,
+) -> Size {
+  if @first_ready >= 256 {
+    @queue.remove_range(0, @first_ready)
+    @first_ready = 0
   }
 
+  (start, end) = (@first_ready, @queue.size)
+  @first_ready = end
+  var count: Size = 0
+  for i in start..end {
+    ready = @queue[i]
+    link = @catalog.links[ready.batch]
+    edit frame = @store.frames[ready.frame]
+    bits = frame.presence[link.change.word]
+    if bits & link.change.mask == link.change.expected {
+      firing = firing_of(link.member, frame)
+      if is_watched { fired.push(firing) }
+      frame.values[link.result] = link.operation.apply(firing.left, firing.right)
+      frame.presence[link.change.word] = bits ^ link.change.flipped
+      frame.token_count += link.added_tokens
+      @token_count += link.added_tokens
+      @queue.push(Ready { frame: ready.frame, batch: link.made_ready })
+      count += 1
+    } else {
+      if is_watched {
+        list_firings(@catalog.batches[ready.batch].members, frame, edit fired)
+      }
+
+      count += @fire_batch(wiring, ready, edit emitted)
+    }
+  }
+
+  count
+}
+
+fn Batcher.fire_batch(
+  edit self,
+  wiring: Wiring,
+  ready: Ready,
+  edit emitted: List<Emission>,
+) -> Size {
+  hint.no_inline()
+  batch = @catalog.batches[ready.batch]
+  count = batch.members.size
+  if batch.is_next {
+    @send_to_next(wiring, ready)
+    return count
+  }
+
+  edit frame = @store.frames[ready.frame]
+  batch.kernel.compute(edit frame.values)
+  for (output, slot) in batch.outputs {
+    emitted.push(Emission { output, iteration: frame.iteration, value: frame.values[slot] })
+  }
+
+  @deliver(wiring, ready)
   count
 }
 
@@ -165,6 +217,7 @@ fn Batcher.send_to_next(edit self, wiring: Wiring, ready: Ready) {
 
   @store.frames[ready.frame].batch_count -= 1
   @store.rest(ready.frame)
+  @has_news = true
 }
 
 // Delivers the tokens of a batch that has fired, whose values are in the frame that they go to.
@@ -172,18 +225,23 @@ fn Batcher.deliver(edit self, wiring: Wiring, fired: Ready) {
   edit frame = @store.frames[fired.frame]
   if @catalog.batches[fired.batch].routes.first() is not some(latest) or not latest.fits(frame) {
     @catalog.choose_route(wiring, @layout, fired.batch, frame)
+    @has_news = true
   }
 
   route = @catalog.batches[fired.batch].routes[0]
   route.deliver(edit frame)
   @token_count += route.added_tokens
-  for batch in route.made_ready { @ready.push(Ready { frame: fired.frame, batch }) }
+  for batch in route.made_ready { @queue.push(Ready { frame: fired.frame, batch }) }
   frame.batch_count += route.made_ready.size - 1
-  if frame.batch_count == 0 { @store.rest(fired.frame) }
+  if frame.batch_count == 0 {
+    @store.rest(fired.frame)
+    @has_news = true
+  }
 }
 
 // Retires the iterations that have finished, and then starts the next one if there's room.
 pub fn Batcher.slide_window(edit self, wiring: Wiring) {
+  @has_news = false
   while @window.in_flight() > 0 and @store.retire_oldest() { @window.retire_oldest() }
   if @held.is_empty() or not @window.admit_next() { return }
 

@@ -34,7 +34,9 @@ test "a batcher can take over after any step, and hand back after any later one"
     returned.fire(wiring, edit fired, edit emitted)
     returned.slide_window()
     expect bits_of(returned.ready) == bits_of(matcher.ready)
-    expect batcher.fire(wiring, edit emitted) == fired.size
+    var listed = List<Firing>()
+    expect batcher.fire(wiring, true, edit listed, edit emitted) == fired.size
+    expect bits_of(listed) == bits_of(fired)
     batcher.slide_window(wiring)
     expect batcher.token_count == matcher.store.size and returned.store.size == matcher.store.size
     expect batcher.window.first == matcher.window.first and batcher.window.end == matcher.window.end

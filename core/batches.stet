@@ -9,7 +9,7 @@ import ./frames { Frame }
 import ./graphs { Output }
 import ./kernels { Calculation, Kernel }
 import ./layouts { Cell, Layout, Slot }
-import ./operations { is_true }
+import ./operations { Operation, is_true }
 import ./wirings { Wiring }
 
 pub type BatchId = u32
@@ -47,9 +47,24 @@ pub fn Route.deliver(self, edit frame: Frame) {
   frame.token_count += @added_tokens
 }
 
+// A batch and its latest route in one flat record, for the commonest kind of batch: a link in a
+// chain, which is one calculation that changes at most one word and makes one batch ready.
+pub data Link {
+  change: Change,
+  member: Member = Member { instruction: 0, left: 0, right: 0 },
+  result: Slot = 0,
+  added_tokens: i32 = 0,
+  made_ready: BatchId = 0,
+  operation: Operation = :gate,
+}
+
+// No frame has the bits that this expects.
+const not_a_link = Link { change: Change { word: 0, mask: 0, expected: 1 } }
+
 // Every batch that has come up so far.
 pub type Catalog {
   pub readonly batches: List<Batch> = [],
+  pub readonly links: List<Link> = [],  // By batch.
   ids: Map<List<u32>, BatchId> = Map(),
 
   // About how much memory it takes, and the most routes that any batch has.
@@ -100,8 +115,9 @@ fn Catalog.add(edit self, wiring: Wiring, layout: Layout, instructions: [u32]) -
   id = u32(@batches.size)
   is_next = wiring.actions[instructions[0]] is :next(_)
   @batches.push(Batch { members, is_next, has_destinations, kernel: Kernel(calculations), outputs })
+  @links.push(not_a_link)
   @ids[copy instructions] = id
-  @bytes += 384 + 32 * instructions.size
+  @bytes += 448 + 32 * instructions.size
   id
 }
 
@@ -117,6 +133,24 @@ pub fn Catalog.choose_route(edit self, wiring: Wiring, layout: Layout, id: Batch
   edit routes = @batches[id].routes
   routes.swap(0, at)
   @most_routes = max(@most_routes, routes.size)
+  @links[id] = link_of(wiring, layout, @batches[id]) else not_a_link
+}
+
+fn link_of(wiring: Wiring, layout: Layout, batch: Batch) -> Link? {
+  route = batch.routes[0]
+  [member] = batch.members else return none
+  [made_ready] = route.made_ready else return none
+  :compute(operation, _) = wiring.actions[member.instruction] else return none
+  if route.changes.size > 1 { return none }
+
+  Link {
+    change: route.changes.first() else Change { word: 0 },
+    member,
+    result: layout.cells[member.instruction].result,
+    added_tokens: i32(route.added_tokens),
+    made_ready,
+    operation,
+  }
 }
 
 // Follows each of a batch's tokens to its destination, and notes what it finds there.

@@ -121,8 +121,7 @@ pub fn Machine.step(edit self) fails RunError {
   @emitted.clear()
   if @is_finished() { return }
 
-  if @engine is :by_batch(batcher) { batcher.list_ready(edit @fired) }
-  @fire()
+  if @fire(is_watched: true) { @end_step() }
 }
 
 // Steps a machine until it finishes or has a good many outputs in `emitted`. This is quicker than
@@ -131,22 +130,31 @@ pub fn advance(edit machine: Machine) fails RunError {
   if machine.error is some(error) { fail error }
 
   machine.emitted.clear()
-  while not machine.is_finished() and machine.emitted.size < 64 { machine.fire() }
+  while not machine.is_finished() and machine.emitted.size < 64 {
+    while not machine.fire(is_watched: false) {}
+    machine.end_step()
+  }
 }
 
-fn Machine.fire(edit self) fails RunError {
-  count = match edit @engine {
+// Returns false if the step has left `end_step` nothing to do.
+inline fn Machine.fire(edit self, is_watched: Bool) -> Bool {
+  match edit @engine {
     :by_token(matcher) => {
       matcher.fire(@wiring, edit @fired, edit @emitted)
-      @fired.size
+      @statistics.add_step(@fired.size)
+      true
     }
-    :by_batch(batcher) => batcher.fire(@wiring, edit @emitted)
+    :by_batch(batcher) => {
+      @statistics.add_step(batcher.fire(@wiring, is_watched, edit @fired, edit @emitted))
+      batcher.has_news or batcher.token_count > @statistics.peak_store
+    }
   }
+}
 
-  @statistics.steps += 1
-  @statistics.firings += count
-  @statistics.peak_firings = max(@statistics.peak_firings, count)
-  @end_step()
+inline fn Statistics.add_step(edit self, firings: Size) {
+  @steps += 1
+  @firings += firings
+  @peak_firings = max(@peak_firings, firings)
 }
 
 // A step's tokens all arrive at once, so the store is only measured when they're all in. Otherwise
