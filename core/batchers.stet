@@ -2,7 +2,7 @@
 // can hand a run to each other between steps.
 
 import hint
-import ./batches { BatchId, Catalog, Member }
+import ./batches { BatchId, Catalog, Link, Member }
 import ./frames { Frame, FrameId, FrameStore }
 import ./layouts { Layout }
 import ./matchers { Emission, Firing, Matcher }
@@ -120,6 +120,7 @@ fn Batcher.list_ready(self, edit firings: List<Firing>) {
 }
 
 fn list_firings(members: [Member], frame: Frame, edit firings: List<Firing>) {
+  hint.no_inline()
   for member in members { firings.push(firing_of(member, frame)) }
 }
 
@@ -146,42 +147,62 @@ pub inline fn Batcher.fire(
     @first_ready = 0
   }
 
-  (start, end) = (@first_ready, @queue.size)
+  end = @queue.size
+  var at = @first_ready, count = end - at
   @first_ready = end
-  var count: Size = 0
-  for i in start..end {
-    ready = @queue[i]
-    link = @catalog.links[ready.batch]
-    edit frame = @store.frames[ready.frame]
-    bits = frame.presence[link.change.word]
-    if bits & link.change.mask == link.change.expected {
-      firing = firing_of(link.member, frame)
-      if is_watched { fired.push(firing) }
-      frame.values[link.result] = link.operation.apply(firing.left, firing.right)
-      frame.presence[link.change.word] = bits ^ link.change.flipped
-      frame.token_count += link.added_tokens
-      @token_count += link.added_tokens
-      @queue.push(Ready { frame: ready.frame, batch: link.made_ready })
-      count += 1
-    } else {
-      if is_watched {
-        list_firings(@catalog.batches[ready.batch].members, frame, edit fired)
-      }
+  loop {
+    (stop, added_tokens) =
+      fire_links(@catalog.links, edit @store.frames, edit @queue, at, end, is_watched, edit fired)
+    @token_count += added_tokens
+    if stop == end { return count }
 
-      count += @fire_batch(wiring, ready, edit emitted)
+    ready = @queue[stop]
+    if is_watched {
+      list_firings(@catalog.batches[ready.batch].members, @store.frames[ready.frame], edit fired)
     }
-  }
 
-  count
+    count += @fire_batch(wiring, ready, edit emitted) - 1
+    at = stop + 1
+  }
 }
 
-fn Batcher.fire_batch(
+// Fires `queue[start..end]` as far as the first batch that isn't a link, or whose route doesn't
+// fit. Returns where it stopped, and how many tokens it added to the store.
+inline fn fire_links(
+  links: [Link],
+  edit frames: [Frame],
+  edit queue: List<Ready>,
+  start: Size,
+  end: Size,
+  is_watched: Bool,
+  edit fired: List<Firing>,
+) -> (Size, Int) {
+  var added_tokens = 0
+  for at in start..end {
+    ready = queue[at]
+    link = links[ready.batch]
+    edit frame = frames[ready.frame]
+    bits = frame.presence[link.word]
+    if bits & link.mask != link.expected { return (at, added_tokens) }
+
+    frame.presence[link.word] = bits ^ link.flipped
+    frame.token_count += link.added_tokens
+    added_tokens += link.added_tokens
+    firing = firing_of(link.member, frame)
+    frame.values[link.result] = link.operation.apply(firing.left, firing.right)
+    if is_watched { fired.push(firing) }
+    queue.push(Ready { frame: ready.frame, batch: link.made_ready })
+  }
+
+  (end, added_tokens)
+}
+
+simd fn Batcher.fire_batch(
   edit self,
   wiring: Wiring,
   ready: Ready,
   edit emitted: List<Emission>,
 ) -> Size {
-  hint.no_inline()
   batch = @catalog.batches[ready.batch]
   count = batch.members.size
   if batch.is_next {
@@ -199,7 +220,7 @@ fn Batcher.fire_batch(
   count
 }
 
-fn Batcher.send_to_next(edit self, wiring: Wiring, ready: Ready) {
+simd fn Batcher.send_to_next(edit self, wiring: Wiring, ready: Ready) {
   if @catalog.batches[ready.batch].has_destinations {
     iteration = @store.frames[ready.frame].iteration + 1
     id = @store.frame_of(@layout, iteration)
@@ -221,18 +242,21 @@ fn Batcher.send_to_next(edit self, wiring: Wiring, ready: Ready) {
 }
 
 // Delivers the tokens of a batch that has fired, whose values are in the frame that they go to.
-fn Batcher.deliver(edit self, wiring: Wiring, fired: Ready) {
+inline fn Batcher.deliver(edit self, wiring: Wiring, fired: Ready) {
   edit frame = @store.frames[fired.frame]
-  if @catalog.batches[fired.batch].routes.first() is not some(latest) or not latest.fits(frame) {
-    @catalog.choose_route(wiring, @layout, fired.batch, frame)
+  loop {
+    if @catalog.batches[fired.batch].route is some(route) and route.fits(frame) {
+      route.deliver(edit frame)
+      @token_count += route.added_tokens
+      for batch in route.made_ready { @queue.push(Ready { frame: fired.frame, batch }) }
+      frame.batch_count += route.made_ready.size - 1
+      break
+    }
+
+    @catalog.change_route(wiring, @layout, fired.batch, frame)
     @has_news = true
   }
 
-  route = @catalog.batches[fired.batch].routes[0]
-  route.deliver(edit frame)
-  @token_count += route.added_tokens
-  for batch in route.made_ready { @queue.push(Ready { frame: fired.frame, batch }) }
-  frame.batch_count += route.made_ready.size - 1
   if frame.batch_count == 0 {
     @store.rest(fired.frame)
     @has_news = true
@@ -240,7 +264,7 @@ fn Batcher.deliver(edit self, wiring: Wiring, fired: Ready) {
 }
 
 // Retires the iterations that have finished, and then starts the next one if there's room.
-pub fn Batcher.slide_window(edit self, wiring: Wiring) {
+pub simd fn Batcher.slide_window(edit self, wiring: Wiring) {
   @has_news = false
   while @window.in_flight() > 0 and @store.retire_oldest() { @window.retire_oldest() }
   if @held.is_empty() or not @window.admit_next() { return }

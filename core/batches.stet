@@ -8,7 +8,7 @@
 import ./frames { Frame }
 import ./graphs { Output }
 import ./kernels { Calculation, Kernel }
-import ./layouts { Cell, Layout, Slot }
+import ./layouts { Cell, Layout, Slot, block_size }
 import ./operations { Operation, is_true }
 import ./wirings { Wiring }
 
@@ -21,7 +21,8 @@ pub data Batch {
   has_destinations: Bool,
   kernel: Kernel,
   outputs: List<(Output, Slot)>,
-  routes: List<Route> = [],  // The latest to be taken is first.
+  route: Route? = none,  // The latest that was taken.
+  other_routes: List<Route> = [],
 }
 
 pub data Member { instruction: u32, left: Slot, right: Slot }
@@ -33,24 +34,46 @@ pub data Route {
   made_ready: List<BatchId>,
 }
 
-// In one word of presence bits, those under `mask` have to be `expected`, and `flipped` then
+// In one block of presence bits, those under `mask` have to be `expected`, and `flipped` then
 // change.
-pub data Change { word: u32, mask: u64 = 0, expected: u64 = 0, flipped: u64 = 0 }
-
-pub fn Route.fits(self, frame: Frame) -> Bool {
-  @changes.all(change => frame.presence[change.word] & change.mask == change.expected)
-    and @conditions.all(((slot, holds)) => is_true(frame.values[slot]) == holds)
+pub data Change {
+  mask: Block = no_bits,
+  expected: Block = no_bits,
+  flipped: Block = no_bits,
+  first_word: u32,
 }
 
-pub fn Route.deliver(self, edit frame: Frame) {
-  for change in @changes { frame.presence[change.word] ^= change.flipped }
+pub type Block = [u64; block_size]
+
+const no_bits: Block = [0; block_size]
+
+pub inline fn Route.fits(self, frame: Frame) -> Bool {
+  for change in @changes {
+    words = frame.presence[Int(change.first_word)..Int(change.first_word) + block_size]
+    var wrong: u64 = 0
+    for k in 0..block_size { wrong |= (words[k] & change.mask[k]) ^ change.expected[k] }
+    if wrong != 0 { return false }
+  }
+
+  @conditions.all(((slot, holds)) => is_true(frame.values[slot]) == holds)
+}
+
+pub inline fn Route.deliver(self, edit frame: Frame) {
+  for change in @changes {
+    edit words = frame.presence[Int(change.first_word)..Int(change.first_word) + block_size]
+    for k in 0..block_size { words[k] ^= change.flipped[k] }
+  }
+
   frame.token_count += @added_tokens
 }
 
 // A batch and its latest route in one flat record, for the commonest kind of batch: a link in a
 // chain, which is one calculation that changes at most one word and makes one batch ready.
 pub data Link {
-  change: Change,
+  mask: u64 = 0,
+  expected: u64 = 0,
+  flipped: u64 = 0,
+  word: u32 = 0,
   member: Member = Member { instruction: 0, left: 0, right: 0 },
   result: Slot = 0,
   added_tokens: i32 = 0,
@@ -59,7 +82,7 @@ pub data Link {
 }
 
 // No frame has the bits that this expects.
-const not_a_link = Link { change: Change { word: 0, mask: 0, expected: 1 } }
+const not_a_link = Link { mask: 0, expected: 1 }
 
 // Every batch that has come up so far.
 pub type Catalog {
@@ -121,36 +144,38 @@ fn Catalog.add(edit self, wiring: Wiring, layout: Layout, instructions: [u32]) -
   id
 }
 
-// Puts the route that fits first among a batch's routes. `frame` is the one that the tokens go to.
-pub fn Catalog.choose_route(edit self, wiring: Wiring, layout: Layout, id: BatchId, frame: Frame) {
-  at = @batches[id].routes.find_where(route => route.fits(frame)) else {
-    route = @match_tokens(wiring, layout, id, frame)
-    @bytes += 256 + 32 * route.changes.size + 8 * route.conditions.size
-    @batches[id].routes.push(route)
-    @batches[id].routes.size - 1
+// Replaces a batch's route with one that fits. `frame` is the one that the tokens go to.
+pub fn Catalog.change_route(edit self, wiring: Wiring, layout: Layout, id: BatchId, frame: Frame) {
+  route = if @batches[id].other_routes.find_where(other => other.fits(frame)) is some(at) {
+    @batches[id].other_routes.swap_remove(at)
+  } else {
+    @match_tokens(wiring, layout, id, frame)
   }
 
-  edit routes = @batches[id].routes
-  routes.swap(0, at)
-  @most_routes = max(@most_routes, routes.size)
-  @links[id] = link_of(wiring, layout, @batches[id]) else not_a_link
+  edit batch = @batches[id]
+  @links[id] = link_of(wiring, layout, batch.members, route) else not_a_link
+  if replace(edit batch.route, route) is some(latest) { batch.other_routes.push(latest) }
+  @most_routes = max(@most_routes, batch.other_routes.size + 1)
 }
 
-fn link_of(wiring: Wiring, layout: Layout, batch: Batch) -> Link? {
-  route = batch.routes[0]
-  [member] = batch.members else return none
+fn link_of(wiring: Wiring, layout: Layout, members: [Member], route: Route) -> Link? {
+  [member] = members else return none
   [made_ready] = route.made_ready else return none
   :compute(operation, _) = wiring.actions[member.instruction] else return none
-  if route.changes.size > 1 { return none }
-
-  Link {
-    change: route.changes.first() else Change { word: 0 },
-    member,
-    result: layout.cells[member.instruction].result,
-    added_tokens: i32(route.added_tokens),
-    made_ready,
-    operation,
+  result = layout.cells[member.instruction].result
+  var link = Link { member, result, made_ready, operation }
+  for change in route.changes {
+    for k in 0..block_size {
+      if change.mask[k] == 0 { continue }
+      if link.mask != 0 { return none }
+      (link.mask, link.expected, link.flipped) =
+        (change.mask[k], change.expected[k], change.flipped[k])
+      link.word = change.first_word + u32(k)
+    }
   }
+
+  link.added_tokens = i32(route.added_tokens)
+  link
 }
 
 // Follows each of a batch's tokens to its destination, and notes what it finds there.
@@ -184,23 +209,25 @@ fn Catalog.match_tokens(
       (word, own) = layout.bit_of(instruction, destination.side)
       (_, partner) =
         layout.bit_of(instruction, if destination.side == :left { :right } else { :left })
-      edit change = changes.get_or_insert(word, Change { word })
-      change.mask |= own | partner
-      change.expected = frame.presence[word] & change.mask
-      present = change.expected ^ change.flipped
+      k = word % block_size
+      edit change = changes.get_or_insert(word - k, Change { first_word: word - k })
+      change.mask[k] |= own | partner
+      change.expected[k] = frame.presence[word] & change.mask[k]
+      present = change.expected[k] ^ change.flipped[k]
       if present & own != 0 { panic("a wire has at most one token in each iteration") }
 
       if present & partner == 0 {
-        change.flipped ^= own
+        change.flipped[k] ^= own
         added_tokens += 1
       } else {
-        change.flipped ^= partner
+        change.flipped[k] ^= partner
         added_tokens -= 1
         ready.push(u32(instruction))
       }
     }
   }
 
+  @bytes += 256 + 104 * changes.size + 8 * conditions.size
   Route {
     conditions: conditions.map((slot, holds) => (slot, holds)),
     changes: changes.values(),

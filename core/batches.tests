@@ -12,8 +12,11 @@ fn Bench.new(graph: Graph) -> Bench {
 // Delivers the tokens of one batch, and returns the instructions of each batch that's made ready.
 fn Bench.deliver(edit self, instructions: [u32]) -> List<List<u32>> {
   id = @catalog.batches_of(@wiring, @layout, instructions)[0]
-  @catalog.choose_route(@wiring, @layout, id, @frame)
-  route = @catalog.batches[id].routes[0]
+  if @catalog.batches[id].route is not some(latest) or not latest.fits(@frame) {
+    @catalog.change_route(@wiring, @layout, id, @frame)
+  }
+
+  route = @catalog.batches[id].route else panic("it has just been given one")
   route.deliver(edit @frame)
   route.made_ready.map(ready => @catalog.batches[ready].members.map(member => member.instruction))
 }
@@ -31,7 +34,7 @@ test "a token waits for its partner, whichever comes first" {
   for (first, second) in [(u32(0), u32(1)), (1, 0), (0, 1)] {
     expect bench.deliver([first]) == [] and bench.frame.token_count == 1
     expect bench.deliver([second]) == [[2]] and bench.frame.token_count == 0
-    expect bench.frame.presence == [0]
+    expect bench.frame.presence.all(word => word == 0)
   }
 
   expect bench.catalog.most_routes == 2
@@ -40,7 +43,7 @@ test "a token waits for its partner, whichever comes first" {
 test "partners in one batch meet without waiting" {
   var bench = Bench(two_paths())
   expect bench.deliver([0, 1]) == [[2]] and bench.frame.token_count == 0
-  expect bench.frame.presence == [0]
+  expect bench.frame.presence.all(word => word == 0)
 }
 
 test "a route is taken only while its conditions hold" {

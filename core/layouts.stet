@@ -65,8 +65,11 @@ pub fn Layout.new(wiring: Wiring) -> Layout {
   Layout { cells, blank_values: slots.values, by_position }
 }
 
+// Words of presence bits are tested and changed this many at a time.
+pub const block_size = 4
+
 // How many words of presence bits a frame has. An instruction's two bits are in the same one.
-pub fn Layout.word_count(self) -> Size { @cells.size / 32 + 1 }
+pub fn Layout.word_count(self) -> Size { (@cells.size / 32 + 1).round_up(block_size) }
 
 // Returns the number of the word that has an operand's presence bit, and that bit.
 pub fn Layout.bit_of(self, instruction: Size, side: Side) -> (u32, u64) {
