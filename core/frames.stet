@@ -2,7 +2,8 @@
 // address: the iteration picks the frame, and the destination picks a presence bit in it.
 //
 // A frame is as large as the graph, however few tokens it has. So when another one is needed, an
-// iteration that has nothing ready gives up its own, and its tokens are packed onto a shelf.
+// iteration that has nothing ready gives up its own, and its tokens are packed onto a shelf, where
+// they take one number for each wire that has any.
 
 import ./layouts { Layout, Slot }
 import ./stores { Token }
@@ -25,58 +26,73 @@ pub type FrameStore {
   free: List<FrameId> = [],  // Their presence bits are all clear.
   idle: List<FrameId> = [],  // Some of these may have become busy again.
 
-  // Where each iteration's tokens are, from `first` on.
-  homes: Deque<Home> = Deque(),
+  // The iterations are `first..end`, and the first shelf has the first of them.
   first: Size,
-  shelves: List<Shelf> = [],
-  shelf_by_words: Map<List<Word>, u16> = Map(),
-  latest_shelf: u16 = 0,
+  end: Size,
+  shelves: Deque<Shelf> = Deque(),
+  patterns: List<Pattern> = [],
+  pattern_by_words: Map<List<Word>, u16> = Map(),
+  latest_pattern: u16 = 0,
 
-  // About how much memory the frames and shelves take.
+  // About how much memory all this takes.
   pub readonly bytes: Size = 0,
 }
 
-type Home = framed(FrameId) | shelved(u16, u32)  // A shelf, and a row of it.
+const iterations_per_shelf = 64
+
+// Where some consecutive iterations' tokens are, and the values of those that aren't in a frame.
+// Values are only added, and the whole shelf is dropped when its last iteration is retired.
+type Shelf { homes: List<Home>, values: List<F64> = [] }
+
+// A shelved iteration has a pattern, and its values start at a position on its shelf.
+type Home = framed(FrameId) | shelved(u16, u32)
+
+// Which operands are waiting, and the slots of their values in ascending order. When iterations
+// pile up, they're usually all waiting for the same thing.
+type Pattern { words: List<Word>, token_count: Int, slots: List<Slot> }
 
 // A word of presence bits that isn't 0.
 type Word { number: u32, bits: u64 }
 
-// The iterations that have just these operands waiting. Each has a row of values, one for each
-// slot.
-type Shelf {
-  words: List<Word>,
-  token_count: Int,
-  slots: List<Slot>,
-  values: List<F64> = [],
-  row_count: u32 = 0,
-  free_rows: List<u32> = [],
-}
-
-pub fn FrameStore.new(first: Size) -> FrameStore { FrameStore { first } }
+pub fn FrameStore.new(first: Size) -> FrameStore { FrameStore { first, end: first } }
 
 pub fn frame_bytes(layout: Layout) -> Size { 8 * (layout.blank_values.size + layout.word_count()) }
 
 // Returns an iteration's frame, and takes its tokens off their shelf if they're on one. The
 // iteration may be the one after the newest. Call `rest` when you've finished with the frame.
 pub fn FrameStore.frame_of(edit self, layout: Layout, iteration: Size) -> FrameId {
-  at = iteration - @first
-  if @homes.get(at) is some(:framed(id)) { return id }
+  if iteration < @end and @home_of(iteration) is :framed(id) { return id }
 
   id = @vacant_frame(layout)
-  edit frame = @frames[id]
-  frame.iteration = iteration
-  if at == @homes.size {
-    @homes.push_back(:framed(id))
-  } else if replace(edit @homes[at], :framed(id)) is :shelved(shelf, row) {
-    @shelves[shelf].unpack(row, edit frame)
+  if iteration == @end and (@shelves.is_empty() or iteration % iterations_per_shelf == 0) {
+    @shelves.push_back(Shelf { homes: List.filled(iterations_per_shelf, :framed(id)) })
   }
 
+  edit shelf = @shelves[@shelf_number(iteration)]
+  edit frame = @frames[id]
+  if replace(edit shelf.homes[iteration % iterations_per_shelf], :framed(id))
+      is :shelved(pattern, at) {
+    @patterns[pattern].unpack(shelf.values[at..], edit frame)
+  }
+
+  frame.iteration = iteration
+  @end = max(@end, iteration + 1)
   id
+}
+
+inline fn FrameStore.shelf_number(self, iteration: Size) -> Int {
+  iteration / iterations_per_shelf - @first / iterations_per_shelf
+}
+
+inline fn FrameStore.home_of(self, iteration: Size) -> Home {
+  require @first <= iteration < @end
+
+  @shelves[@shelf_number(iteration)].homes[iteration % iterations_per_shelf]
 }
 
 // The values of an iteration that has a batch, and so has a frame.
 pub fn FrameStore.values_in(self, iteration: Size) -> [F64] {
-  :framed(id) = @homes[iteration - @first] else panic("a busy iteration isn't shelved")
+  :framed(id) = @home_of(iteration) else panic("a busy iteration isn't shelved")
   @frames[id].values
 }
 
@@ -89,24 +105,24 @@ pub fn FrameStore.rest(edit self, id: FrameId) {
 }
 
 pub fn FrameStore.is_oldest_busy(self) -> Bool {
-  @homes[0] is :framed(id) and @frames[id].batch_count > 0
+  @home_of(@first) is :framed(id) and @frames[id].batch_count > 0
 }
 
 // Forgets the oldest iteration, unless it still has a token or a batch.
 pub fn FrameStore.retire_oldest(edit self) -> Bool {
-  match copy @homes[0] {
+  match @home_of(@first) {
     :framed(id) => {
       if @frames[id].token_count > 0 or @frames[id].batch_count > 0 { return false }
       @free.push(id)
     }
-    :shelved(shelf, row) => {
-      if @shelves[shelf].token_count > 0 { return false }
-      @shelves[shelf].free_rows.push(row)
-    }
+    :shelved(pattern, _) => if @patterns[pattern].token_count > 0 { return false }
   }
 
-  @homes.pop_front()
   @first += 1
+  if @first % iterations_per_shelf == 0 and @shelves.pop_front() is some(shelf) {
+    @bytes -= 8 * shelf.values.size
+  }
+
   true
 }
 
@@ -120,16 +136,16 @@ pub fn Frame.put(edit self, layout: Layout, token: Token) {
 
 // Returns an iteration's waiting tokens, in order of instruction.
 pub fn FrameStore.tokens_in(self, layout: Layout, iteration: Size) -> List<Token> {
-  match @homes[iteration - @first] {
+  match @home_of(iteration) {
     :framed(id) => {
       frame = @frames[id]
       tokens_of(layout, frame.words(), iteration, slot => frame.values[slot])
     }
-    :shelved(number, row) => {
-      shelf = @shelves[number]
-      values = shelf.values.chunk(row, shelf.slots.size)
-      tokens_of(layout, shelf.words, iteration, slot => {
-        values[shelf.slots.partition_point(other => other < slot)]
+    :shelved(number, at) => {
+      pattern = @patterns[number]
+      values = @shelves[@shelf_number(iteration)].values[at..]
+      tokens_of(layout, pattern.words, iteration, slot => {
+        values[pattern.slots.partition_point(other => other < slot)]
       })
     }
   }
@@ -175,54 +191,51 @@ fn FrameStore.vacant_frame(edit self, layout: Layout) -> FrameId {
   u32(@frames.size - 1)
 }
 
-// Returns false if there's no number left for another shelf.
+// Returns false if a Home has no number for the pattern or the position.
 fn FrameStore.shelve(edit self, layout: Layout, id: FrameId) -> Bool {
-  if @shelves.get(@latest_shelf) is not some(latest) or not latest.fits(@frames[id]) {
-    @latest_shelf = @shelf_for(layout, @frames[id].words()) else return false
+  if @patterns.get(@latest_pattern) is not some(latest) or not latest.fits(@frames[id]) {
+    @latest_pattern = @pattern_for(layout, @frames[id].words()) else return false
   }
 
-  edit shelf = @shelves[@latest_shelf]
-  edit frame = @frames[id]
-  if shelf.free_rows.is_empty() { @bytes += 8 * shelf.slots.size }
-  @homes[frame.iteration - @first] = :shelved(@latest_shelf, shelf.pack(edit frame))
+  iteration = @frames[id].iteration
+  edit shelf = @shelves[@shelf_number(iteration)]
+  pattern = @patterns[@latest_pattern]
+  at = u32.of(shelf.values.size) else return false
+  place = iteration % iterations_per_shelf
+  shelf.homes[place] = :shelved(@latest_pattern, at)
+  pattern.pack(edit @frames[id], edit shelf.values)
+  if place == iterations_per_shelf - 1 { shelf.values.shrink_to_fit() }
+  @bytes += 8 * pattern.slots.size
   true
 }
 
-fn FrameStore.shelf_for(edit self, layout: Layout, take words: List<Word>) -> u16? {
-  if @shelf_by_words.get(words) is some(number) { return number }
+fn FrameStore.pattern_for(edit self, layout: Layout, take words: List<Word>) -> u16? {
+  if @pattern_by_words.get(words) is some(number) { return number }
 
-  number = try u16.of(@shelves.size)
+  number = try u16.of(@patterns.size)
   operands = words.flat_map(word => layout.operands_in(word.number, word.bits))
   var slots = operands.map(((instruction, side)) => layout.slot_of(instruction, side)).sorted()
   slots.dedup()
   @bytes += 256 + 32 * words.size + 4 * operands.size
-  @shelf_by_words[words] = number
-  @shelves.push(Shelf { words, token_count: operands.size, slots })
+  @pattern_by_words[words] = number
+  @patterns.push(Pattern { words, token_count: operands.size, slots })
   number
 }
 
 // If the counts are the same, the frame can't have a bit in any other word.
-fn Shelf.fits(self, frame: Frame) -> Bool {
+fn Pattern.fits(self, frame: Frame) -> Bool {
   frame.token_count == @token_count and @words.all(word => frame.presence[word.number] == word.bits)
 }
 
-// Moves a frame's tokens into a row, and returns its number.
-fn Shelf.pack(edit self, edit frame: Frame) -> u32 {
+// Takes the tokens out of a frame, and adds their values to a list.
+fn Pattern.pack(self, edit frame: Frame, edit values: List<F64>) {
   for word in @words { frame.presence[word.number] = 0 }
   frame.token_count = 0
-  if @free_rows.pop() is some(row) {
-    for i, slot in @slots { @values[Int(row) * @slots.size + i] = frame.values[slot] }
-    return row
-  }
-
-  for slot in @slots { @values.push(frame.values[slot]) }
-  @row_count += 1
-  @row_count - 1
+  for slot in @slots { values.push(frame.values[slot]) }
 }
 
-fn Shelf.unpack(edit self, row: u32, edit frame: Frame) {
+fn Pattern.unpack(self, values: [F64], edit frame: Frame) {
   for word in @words { frame.presence[word.number] = word.bits }
   frame.token_count = @token_count
-  for i, slot in @slots { frame.values[slot] = @values[Int(row) * @slots.size + i] }
-  @free_rows.push(row)
+  for i, slot in @slots { frame.values[slot] = values[i] }
 }

@@ -18,7 +18,7 @@ fn FrameStore.put(edit self, layout: Layout, token: Token) {
 
 test "tokens stay with their own iterations as frames are shelved and reused" (seed: u32) {
   layout = layout_of_pairs(70)
-  var rng = random.new(seed), store = FrameStore(100), model = List<List<Token>>()
+  var rng = random.new(seed), store = FrameStore(120), model = List<List<Token>>()
   for serial in 0..80 {
     at = rng.below(model.size + 1)
     if at == model.size { model.push([]) }
@@ -28,7 +28,7 @@ test "tokens stay with their own iterations as frames are shelved and reused" (s
     token = Token {
       instruction,
       side: Side.all[rng.below(2)],
-      iteration: 100 + at,
+      iteration: 120 + at,
       value: F64(serial),
     }
 
@@ -37,7 +37,7 @@ test "tokens stay with their own iterations as frames are shelved and reused" (s
   }
 
   for at, tokens in model {
-    expect store.tokens_in(layout, 100 + at) == tokens.sorted_by(token => token.instruction)
+    expect store.tokens_in(layout, 120 + at) == tokens.sorted_by(token => token.instruction)
   }
 
   expect store.frames.size == 1
@@ -69,5 +69,21 @@ test "an idle iteration takes room only for its own tokens" {
     store.put(layout, Token { instruction: 7, side: :left, iteration, value: 1.0 })
   }
 
-  expect store.frames.size == 1 and store.shelves.map(shelf => shelf.values.size) == [4999]
+  expect store.frames.size == 1 and store.shelves.map(shelf => shelf.values.size).sum() == 4999
+}
+
+test "a steady turnover of iterations needs no more memory" {
+  layout = layout_of_pairs(1)
+  var store = FrameStore(0)
+  for iteration in 0..5000 {
+    store.put(layout, Token { instruction: 0, side: :left, iteration, value: F64(iteration) })
+    if iteration < 100 { continue }
+
+    id = store.frame_of(layout, iteration - 100)
+    edit frame = store.frames[id]
+    expect frame.values[layout.slot_of(0, :left)] == F64(iteration - 100)
+    (frame.presence[0], frame.token_count) = (0, 0)
+    expect store.retire_oldest()
+    expect store.shelves.size <= 3 and store.bytes < 2048
+  }
 }
