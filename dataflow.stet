@@ -3,6 +3,7 @@
 
 pub module
 
+import ./core/engines { Policy }
 import ./core/graphs
 import ./core/machines
 import ./core/matchers
@@ -51,7 +52,8 @@ pub fn Report.values(self, output: Output) -> [F64] {
 // Runs a graph until every token has been consumed. The report keeps every output, so to watch a
 // run that's very long or may never end, step a Machine instead.
 pub fn run(graph: Graph, settings: Settings = Settings {}) -> Report fails RunError {
-  var machine = Machine(graph, settings)
+  policy = Policy { ..Policy(graph.instructions.size), keeps_order: false }
+  var machine = machines.load(graph, settings, policy)
   var by_output = List.filled(graph.output_count, Recording())
   while not machine.is_finished() {
     machines.advance(edit machine)

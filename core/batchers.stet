@@ -15,7 +15,7 @@ pub type Batcher {
   pub readonly token_count: Size,  // In the store.
   layout: Layout,
   store: FrameStore,
-  catalog: Catalog = Catalog(),
+  catalog: Catalog,
 
   // The batches from `first_ready` on are ready. Those before it have fired.
   queue: List<Ready> = [],
@@ -28,17 +28,36 @@ pub type Batcher {
   // Whether the latest step may have finished, stalled or started an iteration, or found a new
   // route. If it hasn't, the window needn't slide.
   pub readonly has_news: Bool = false,
+
+  // Whether an iteration has more batches than `most_parts`, and their order needn't be kept.
+  should_merge: Bool = false,
+  parts: List<BatchId> = [],
 }
+
+// Each loop variable that arrives by itself starts its own line of batches, and they only divide.
+const most_parts = 3
 
 type Ready { frame: FrameId, batch: BatchId }
 
 // Takes over from a matcher whose throttle is holding nothing.
-pub fn Batcher.new(wiring: Wiring, take layout: Layout, matcher: Matcher) -> Batcher {
+pub fn Batcher.new(
+  wiring: Wiring,
+  take layout: Layout,
+  matcher: Matcher,
+  keeps_order: Bool,
+) -> Batcher {
   require not matcher.is_holding()
 
   window = matcher.window
   store = FrameStore(window.first)
-  var batcher = Batcher { window, token_count: matcher.store.size, layout, store }
+  var batcher = Batcher {
+    window,
+    token_count: matcher.store.size,
+    layout,
+    store,
+    catalog: Catalog(keeps_order),
+  }
+
   batcher.load_waiting(matcher.store.tokens())
   for firings in matcher.ready.chunks_by(firing => firing.iteration) {
     batcher.load_ready(wiring, firings)
@@ -260,12 +279,38 @@ inline fn Batcher.deliver(edit self, wiring: Wiring, fired: Ready) {
   if frame.batch_count == 0 {
     @store.rest(fired.frame)
     @has_news = true
+  } else if frame.batch_count > most_parts and not @catalog.keeps_order {
+    @should_merge = true
+    @has_news = true
+  }
+}
+
+// Merges the ready batches of each iteration that has too many.
+fn Batcher.merge_batches(edit self, wiring: Wiring) {
+  @should_merge = false
+  @queue.remove_range(0, @first_ready)
+  @queue.sort_by_int(ready => ready.frame)
+  @first_ready = @queue.size
+  var at = 0
+  while at < @first_ready {
+    frame = @queue[at].frame
+    @parts.clear()
+    while at < @first_ready and @queue[at].frame == frame {
+      @parts.push(@queue[at].batch)
+      at += 1
+    }
+
+    count_before = @parts.size
+    if count_before > most_parts { @catalog.merge(wiring, @layout, edit @parts) }
+    for batch in @parts { @queue.push(Ready { frame, batch }) }
+    @store.frames[frame].batch_count += @parts.size - count_before
   }
 }
 
 // Retires the iterations that have finished, and then starts the next one if there's room.
 pub simd fn Batcher.slide_window(edit self, wiring: Wiring) {
   @has_news = false
+  if @should_merge { @merge_batches(wiring) }
   while @window.in_flight() > 0 and @store.retire_oldest() { @window.retire_oldest() }
   if @held.is_empty() or not @window.admit_next() { return }
 

@@ -24,7 +24,7 @@ test "a batcher can take over after any step, and hand back after any later one"
     steps += 1
   }
 
-  var batcher = Batcher(wiring, Layout(wiring), matcher)
+  var batcher = Batcher(wiring, Layout(wiring), matcher, keeps_order: true)
   while batcher.has_ready() and batcher.stuck_tokens() is none {
     var returned = batcher.to_matcher(wiring)
     expect bits_of(returned.ready) == bits_of(matcher.ready)

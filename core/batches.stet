@@ -89,27 +89,52 @@ pub type Catalog {
   pub readonly batches: List<Batch> = [],
   pub readonly links: List<Link> = [],  // By batch.
   ids: Map<List<u32>, BatchId> = Map(),
+  merges: Map<List<BatchId>, List<BatchId>> = Map(),
+
+  // Only a caller that watches the steps can tell in what order a step's instructions fired.
+  pub readonly keeps_order: Bool,
 
   // About how much memory it takes, and the most routes that any batch has.
   pub readonly bytes: Size = 0,
   pub readonly most_routes: Size = 0,
 }
 
-pub fn Catalog.new() -> Catalog { Catalog {} }
+pub fn Catalog.new(keeps_order: Bool) -> Catalog { Catalog { keeps_order } }
 
-// Divides instructions that are ready in one iteration into batches, and keeps their order.
+// Divides instructions that are ready in one iteration into batches. That takes at most two if
+// their order needn't be kept.
 pub fn Catalog.batches_of(
   edit self,
   wiring: Wiring,
   layout: Layout,
-  ready: [u32],
+  take ready: List<u32>,
 ) -> List<BatchId> {
+  if not @keeps_order {
+    ready.sort_by_int(instruction => (Int(is_next(wiring, instruction)) << 32) + instruction)
+  }
+
   var ids = List<BatchId>()
-  for instructions in ready.chunks_by(instruction => wiring.actions[instruction] is :next(_)) {
+  for instructions in ready.chunks_by(instruction => is_next(wiring, instruction)) {
     ids.push(@ids.get(instructions) else @add(wiring, layout, instructions))
   }
 
   ids
+}
+
+fn is_next(wiring: Wiring, instruction: u32) -> Bool { wiring.actions[instruction] is :next(_) }
+
+// Replaces some batches with as few as have the same members.
+pub fn Catalog.merge(edit self, wiring: Wiring, layout: Layout, edit parts: List<BatchId>) {
+  if @merges.get(parts) is some(known) {
+    parts.clear()
+    return parts.extend(known)
+  }
+
+  ready = parts.flat_map(id => @batches[id].members.map(member => member.instruction))
+  merged = @batches_of(wiring, layout, ready)
+  @bytes += 128 + 4 * parts.size
+  @merges[parts] = merged
+  parts = merged
 }
 
 fn Catalog.add(edit self, wiring: Wiring, layout: Layout, instructions: [u32]) -> BatchId {
@@ -136,8 +161,14 @@ fn Catalog.add(edit self, wiring: Wiring, layout: Layout, instructions: [u32]) -
   })
 
   id = u32(@batches.size)
-  is_next = wiring.actions[instructions[0]] is :next(_)
-  @batches.push(Batch { members, is_next, has_destinations, kernel: Kernel(calculations), outputs })
+  @batches.push(Batch {
+    members,
+    is_next: is_next(wiring, instructions[0]),
+    has_destinations,
+    kernel: Kernel(calculations),
+    outputs,
+  })
+
   @links.push(not_a_link)
   @ids[copy instructions] = id
   @bytes += 448 + 32 * instructions.size

@@ -1,6 +1,11 @@
 import ./graphs { Graph }
 
-type Bench { wiring: Wiring, layout: Layout, frame: Frame, catalog: Catalog = Catalog() }
+type Bench {
+  wiring: Wiring,
+  layout: Layout,
+  frame: Frame,
+  catalog: Catalog = Catalog(keeps_order: true),
+}
 
 fn Bench.new(graph: Graph) -> Bench {
   wiring = Wiring(graph)
@@ -68,4 +73,25 @@ test "a next is in a batch apart from its neighbors, and the order is kept" {
 
   var bench = Bench(graph)
   expect bench.deliver([0]) == [[1, 2], [3], [4]]
+}
+
+test "batches whose order doesn't matter merge into two, with every next in the second" {
+  var graph = Graph()
+  (a, b) = (graph.start(1.0), graph.start(2.0))
+  graph.next(a, graph.negate(a))
+  graph.next(b, graph.negate(b))
+  wiring = Wiring(graph)
+  layout = Layout(wiring)
+
+  var catalog = Catalog(keeps_order: false)
+  for _ in 0..2 {
+    var parts = List<BatchId>()
+    for instruction in reverse 0..4 {
+      parts.append(catalog.batches_of(wiring, layout, [u32(instruction)]))
+    }
+
+    catalog.merge(wiring, layout, edit parts)
+    expect parts.map(id => catalog.batches[id].members.map(member => member.instruction))
+      == [[0, 2], [1, 3]]
+  }
 }

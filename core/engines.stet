@@ -3,7 +3,7 @@
 //
 // A run starts with tokens matched one at a time, which needs no preparation. Once it has gone
 // around its loop it changes to batches. It changes back if those take too much memory or seldom
-// repeat, and tries again after a wait that doubles each time.
+// repeat, and tries again after a wait that grows each time.
 
 import ./batchers { Batcher }
 import ./frames
@@ -68,6 +68,9 @@ pub data Policy {
 
   // A batch's routes are searched in turn, so it's slower than its tokens if it has many.
   route_limit: Size = 24,
+
+  // Whether a step's firings have to come in the order that they would one at a time.
+  keeps_order: Bool = true,
 }
 
 const bytes_per_token = 128
@@ -75,7 +78,7 @@ const bytes_per_token = 128
 // Preparing batches costs about as much as a few iterations do without them.
 pub fn Policy.new(instruction_count: Size) -> Policy {
   base_bytes = 1024 * (256 + instruction_count)
-  Policy { next_try: 2048 + instruction_count, wait: base_bytes, base_bytes }
+  Policy { next_try: 2048 + instruction_count, wait: base_bytes / 32, base_bytes }
 }
 
 // Changes to the other engine if it's time to. `peak_tokens` is the most that have been live.
@@ -90,7 +93,7 @@ pub fn Engine.review(
   match self {
     :by_token(matcher) => {
       if firings < policy.next_try or matcher.is_holding() or matcher.window.end < 2 { return }
-      if batcher_for(wiring, matcher, budget) is some(batcher) {
+      if batcher_for(wiring, matcher, budget, policy.keeps_order) is some(batcher) {
         self = :by_batch(batcher)
       } else {
         policy.back_off(firings)
@@ -106,15 +109,15 @@ pub fn Engine.review(
 
 fn Policy.back_off(edit self, firings: Size) {
   @next_try = firings + @wait
-  @wait *= 2
+  @wait *= 4
 }
 
 // Returns none if the iterations that have something ready would need too many frames.
-fn batcher_for(wiring: Wiring, matcher: Matcher, budget: Size) -> Batcher? {
+fn batcher_for(wiring: Wiring, matcher: Matcher, budget: Size, keeps_order: Bool) -> Batcher? {
   if not layouts.can_lay_out(wiring) { return none }
 
   layout = Layout(wiring)
   busy = Set.of(matcher.ready.map(firing => firing.iteration))
   if busy.size > budget / frames.frame_bytes(layout) { return none }
-  Batcher(wiring, layout, matcher)
+  Batcher(wiring, layout, matcher, keeps_order)
 }

@@ -68,6 +68,10 @@ pub type Machine {
   pub readonly fired: List<Firing> = [],
   pub readonly emitted: List<Emission> = [],
 }
+  // So a step that stays under the store's peak can't have filled it.
+  claim if @error is none and @settings.store_capacity is some(capacity) {
+    @statistics.peak_store <= capacity
+  }
 
 // Loads a graph, and delivers its starting tokens.
 pub fn Machine.new(graph: Graph, settings: Settings = Settings {}) -> Machine fails RunError {

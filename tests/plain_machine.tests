@@ -176,12 +176,44 @@ fn expect_same_run(graph: Graph, settings: Settings) {
   }
 }
 
+// This is how `run` drives a machine. It may fire a step's instructions in any order.
+fn expect_same_unwatched(graph: Graph, settings: Settings, policy: Policy) {
+  var plain = PlainMachine(graph, settings)
+  var machine = machines.load(graph, settings, Policy {
+    ..policy,
+    keeps_order: false,
+  }) catch error {
+    expect is_same_error(error, plain.error)
+    return
+  }
+
+  while plain.is_running() {
+    var error: RunError? = none, emissions = List<Emission>()
+    machines.advance(edit machine) catch caught { error = caught }
+    while plain.statistics.steps < machine.statistics.steps {
+      plain.step()
+      emissions.extend(plain.emitted)
+    }
+
+    expect is_same_error(error, plain.error) and machine.statistics == plain.statistics
+    expect machine.is_finished() == (plain.error is none and not plain.is_running())
+    expect token_bits(machine.waiting_tokens()) == token_bits(plain.waiting())
+    expect in_order(machine.emitted) == in_order(emissions)
+  }
+}
+
+fn in_order(emissions: [Emission]) -> List<(Output, Size, u64)> {
+  emission_bits(emissions.sorted_by(emission => (emission.output.number, emission.iteration)))
+}
+
 fn expect_same(graph: Graph, settings: Settings) {
   expect_same_run(graph, settings)
 
   // These keep to batches, leave them at once, and leave them in the middle of an iteration.
   for (base_bytes, route_limit) in [(1 << 30, 1000), (0, 1000), (1 << 30, 1)] {
-    expect_same_steps(graph, settings, Policy { next_try: 0, wait: 1, base_bytes, route_limit })
+    policy = Policy { next_try: 0, wait: 1, base_bytes, route_limit }
+    expect_same_steps(graph, settings, policy)
+    expect_same_unwatched(graph, settings, policy)
   }
 }
 
