@@ -112,9 +112,10 @@ fn Policy.back_off(edit self, firings: Size) {
   @wait *= 4
 }
 
-// Returns none if the iterations that have something ready would need too many frames.
+// Returns none if too many iterations are in flight, or too many of them would need a frame.
 fn batcher_for(wiring: Wiring, matcher: Matcher, budget: Size, keeps_order: Bool) -> Batcher? {
   if not layouts.can_lay_out(wiring) { return none }
+  if matcher.window.in_flight() > budget / frames.iteration_bytes { return none }
 
   layout = Layout(wiring)
   busy = Set.of(matcher.ready.map(firing => firing.iteration))

@@ -40,6 +40,9 @@ pub type FrameStore {
 
 const iterations_per_shelf = 64
 
+// What an iteration takes even if it has no tokens: its home, and its share of a shelf.
+pub const iteration_bytes = 10
+
 // Where some consecutive iterations' tokens are, and the values of those that aren't in a frame.
 // Values are only added, and the whole shelf is dropped when its last iteration is retired.
 type Shelf { homes: List<Home>, values: List<F64> = [] }
@@ -76,7 +79,11 @@ pub fn FrameStore.frame_of(edit self, layout: Layout, iteration: Size) -> FrameI
   }
 
   frame.iteration = iteration
-  @end = max(@end, iteration + 1)
+  if iteration == @end {
+    @end += 1
+    @bytes += iteration_bytes
+  }
+
   id
 }
 
@@ -119,6 +126,7 @@ pub fn FrameStore.retire_oldest(edit self) -> Bool {
   }
 
   @first += 1
+  @bytes -= iteration_bytes
   if @first % iterations_per_shelf == 0 and @shelves.pop_front() is some(shelf) {
     @bytes -= 8 * shelf.values.size
   }

@@ -84,6 +84,6 @@ test "a steady turnover of iterations needs no more memory" {
     expect frame.values[layout.slot_of(0, :left)] == F64(iteration - 100)
     (frame.presence[0], frame.token_count) = (0, 0)
     expect store.retire_oldest()
-    expect store.shelves.size <= 3 and store.bytes < 2048
+    expect store.shelves.size <= 3 and store.bytes < 2048 + 100 * iteration_bytes
   }
 }

@@ -1,0 +1,69 @@
+import ./graphs { Graph, Operand }
+import ./matchers { Emission, Firing }
+
+// Adds a loop that never ends, and takes `steps` to go around. Returns its variable.
+fn add_endless_loop(edit graph: Graph, steps: Size) -> Operand {
+  variable = graph.start(0.0)
+  var value = variable
+  for _ in 1..steps { value = graph.add(value, :constant(1.0)) }
+  graph.next(variable, value)
+  variable
+}
+
+const budget = 16_000
+
+// Runs a graph with no throttle, and checks that batches are never kept when they're over budget.
+// Returns how many of the steps were in batches.
+fn steps_in_batches(graph: Graph, steps: Size) -> Int {
+  wiring = Wiring(graph)
+  var matcher = Matcher(Window(none))
+  for start in graph.starts {
+    matcher.send(wiring.destinations_of(start.wire), 0, start.value)
+  }
+
+  var engine = Engine.by_token(matcher)
+  var policy = Policy { next_try: 0, wait: 1, base_bytes: budget }
+  var fired = List<Firing>(), emitted = List<Emission>(), count = 0
+  for step in 0..steps {
+    match edit engine {
+      :by_token(by_token) => by_token.fire(wiring, edit fired, edit emitted)
+      :by_batch(batcher) => {
+        _ = batcher.fire(wiring, false, edit fired, edit emitted)
+        count += 1
+      }
+    }
+
+    engine.slide_window(wiring)
+    engine.review(edit policy, wiring, step, 0)
+    if engine is :by_batch(_) { expect engine.window().in_flight() * 8 <= budget }
+  }
+
+  count
+}
+
+test "a steady loop keeps to batches" {
+  var graph = Graph()
+  _ = add_endless_loop(edit graph, 3)
+  expect steps_in_batches(graph, 10_000) == 10_000 - 3
+}
+
+test "a graph with no loop never prepares batches" {
+  var graph = Graph()
+  var value = graph.start(0.0)
+  for _ in 0..20 { value = graph.negate(value) }
+  expect steps_in_batches(graph, 20) == 0
+}
+
+// Two tokens are live, but ever more iterations are in flight between them.
+test "memory doesn't follow the gap between a fast loop and a slow one" {
+  var graph = Graph()
+  _ = [add_endless_loop(edit graph, 1), add_endless_loop(edit graph, 4)]
+  expect 100 < steps_in_batches(graph, 20_000) < 3000
+}
+
+test "a long chain with many iterations on it leaves batches, and doesn't take a frame for each" {
+  var graph = Graph()
+  var value = add_endless_loop(edit graph, 2)
+  for _ in 0..100 { value = graph.negate(value) }
+  expect 0 < steps_in_batches(graph, 2000) < 100
+}
