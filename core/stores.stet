@@ -12,6 +12,10 @@ pub data Token { instruction: Size, side: Side, iteration: Size, value: F64 }
 pub type Store {
   slots: List<Token?>,
   pub readonly size: Size,
+
+  // Tokens mostly come in runs of one iteration, so the latest one's count is kept out of the Map.
+  latest_iteration: Size = 0,
+  latest_count: Int = 0,
   count_by_iteration: Map<Size, Int> = Map(),  // It has no entries of 0.
 }
 
@@ -51,12 +55,22 @@ pub fn Store.meet(edit self, token: Token) -> Token? {
 }
 
 fn Store.count(edit self, iteration: Size, change: Int) {
-  edit count = @count_by_iteration.get_or_insert(iteration, 0)
-  count += change
-  if count == 0 { @count_by_iteration.swap_remove(iteration) }
+  if iteration != @latest_iteration {
+    if @latest_count != 0 { @count_by_iteration[@latest_iteration] = @latest_count }
+    @latest_iteration = iteration
+    @latest_count = @count_by_iteration.swap_remove(iteration) else 0
+  }
+
+  @latest_count += change
 }
 
-pub fn Store.has_any_in(self, iteration: Size) -> Bool { @count_by_iteration.has(iteration) }
+pub fn Store.has_any_in(self, iteration: Size) -> Bool {
+  if iteration == @latest_iteration {
+    @latest_count != 0
+  } else {
+    @count_by_iteration.has(iteration)
+  }
+}
 
 // Returns the waiting tokens, in order of iteration and then of instruction.
 pub fn Store.tokens(self) -> List<Token> {
