@@ -47,6 +47,7 @@ pub fn Batcher.new(
   keeps_order: Bool,
 ) -> Batcher {
   require not matcher.is_holding()
+  claim result.token_count == matcher.store.size
 
   window = matcher.window
   store = FrameStore(window.first)
@@ -101,6 +102,8 @@ fn Batcher.load_ready(edit self, wiring: Wiring, firings: [Firing]) {
 }
 
 pub fn Batcher.to_matcher(self, wiring: Wiring) -> Matcher {
+  claim result.store.size == @token_count
+
   var ready = List<Firing>(), held = List<(Destination, F64)>()
   @list_ready(edit ready)
   for batch in @held {
@@ -112,7 +115,9 @@ pub fn Batcher.to_matcher(self, wiring: Wiring) -> Matcher {
     }
   }
 
-  Matcher.resumed(@window, @tokens(), ready, held)
+  waiting = @tokens()
+  if waiting.size != @token_count { panic("the frames have as many tokens as were counted") }
+  Matcher.resumed(@window, waiting, ready, held)
 }
 
 // About how much memory the store and the catalog take.

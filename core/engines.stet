@@ -89,6 +89,8 @@ pub fn Engine.review(
   firings: Size,
   peak_tokens: Size,
 ) {
+  claim @token_count() == old @token_count()
+
   budget = policy.base_bytes + bytes_per_token * peak_tokens
   match self {
     :by_token(matcher) => {
@@ -114,6 +116,8 @@ fn Policy.back_off(edit self, firings: Size) {
 
 // Returns none if too many iterations are in flight, or too many of them would need a frame.
 fn batcher_for(wiring: Wiring, matcher: Matcher, budget: Size, keeps_order: Bool) -> Batcher? {
+  claim if result is some(batcher) { batcher.token_count == matcher.store.size }
+
   if not layouts.can_lay_out(wiring) { return none }
   if matcher.window.in_flight() > budget / frames.iteration_bytes { return none }
 

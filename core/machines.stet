@@ -107,17 +107,11 @@ pub fn Machine.waiting_tokens(self) -> List<Token> { @engine.tokens() }
 // Fires every instruction that's ready. What their results make ready fires in the next step.
 // A finished machine fires nothing, and one that has failed gives the same error again.
 pub fn Machine.step(edit self) fails RunError {
-  tested claim if succeeds and old @engine is :by_token(matcher) {
-    identical(@fired, matcher.ready)
-  }
-
-  tested claim if succeeds and @settings.store_capacity is some(capacity) {
-    @store_use() <= capacity
-  }
-
-  tested claim if fails { not @is_finished() }
-  tested claim fails == (@error is not none)
-  tested claim if old @error is not none { fails }
+  claim if succeeds and old @engine is :by_token(matcher) { identical(@fired, matcher.ready) }
+  claim if succeeds and @settings.store_capacity is some(capacity) { @store_use() <= capacity }
+  claim if fails { not @is_finished() }
+  claim fails == (@error is not none)
+  claim if old @error is not none { fails }
 
   if @error is some(error) { fail error }
 

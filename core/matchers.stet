@@ -31,8 +31,12 @@ pub fn Matcher.resumed(
   take ready: List<Firing>,
   take held: List<(Destination, F64)>,
 ) -> Matcher {
+  claim result.store.size == waiting.size
+
   var store = Store()
-  for token in waiting {
+  for i, token in waiting {
+    invariant store.size == i
+
     if store.meet(token) is not none { panic("partners don't both wait") }
   }
 
