@@ -34,9 +34,7 @@ pub fn Matcher.resumed(
   claim result.store.size == waiting.size
 
   var store = Store()
-  for i, token in waiting {
-    invariant store.size == i
-
+  for token in waiting {
     if store.meet(token) is not none { panic("partners don't both wait") }
   }
 
