@@ -1,7 +1,6 @@
 // Fires a step a batch at a time. It does just what a Matcher would, in the same order, and the two
 // can hand a run to each other between steps.
 
-import hint
 import ./batches { BatchId, Catalog, Link, Member }
 import ./frames { Frame, FrameId, FrameStore }
 import ./layouts { Layout }
@@ -144,7 +143,6 @@ fn Batcher.list_ready(self, edit firings: List<Firing>) {
 }
 
 fn list_firings(members: [Member], frame: Frame, edit firings: List<Firing>) {
-  hint.no_inline()
   for member in members { firings.push(firing_of(member, frame)) }
 }
 

@@ -1,8 +1,6 @@
 // The arithmetic of the instruction set. Every value is an F64, and follows IEEE 754, so dividing
 // by zero gives an infinity or a NaN and not an error.
 
-import hint
-
 pub type Operation =
   | add
   | subtract
@@ -85,10 +83,7 @@ inline fn each_item(row: Row, f: fn(F64) -> F64) -> Row {
   result
 }
 
-fn apply_to_huge(operation: Operation, angle: F64) -> F64 {
-  hint.no_inline()
-  operation.apply(angle, 0.0)
-}
+fn apply_to_huge(operation: Operation, angle: F64) -> F64 { operation.apply(angle, 0.0) }
 
 inline fn are_quick_angles(row: Row) -> Bool {
   var slow: u8 = 0
