@@ -30,7 +30,7 @@ pub type Batcher {
 
   // Whether an iteration has more batches than `most_parts`, and their order needn't be kept.
   should_merge: Bool = false,
-  parts: List<BatchId> = [],
+  parts: List<BatchId> = [],  // Scratch space for merging.
 }
 
 // Each loop variable that arrives by itself starts its own line of batches, and they only divide.
@@ -90,11 +90,8 @@ fn Batcher.load_ready(edit self, wiring: Wiring, firings: [Firing]) {
     frame.values[cell.right] = firing.right
   }
 
-  for batch in @catalog.batches_of(
-    wiring,
-    @layout,
-    firings.map(firing => u32(firing.instruction)),
-  ) {
+  instructions = firings.map(firing => u32(firing.instruction))
+  for batch in @catalog.batches_of(wiring, @layout, instructions) {
     @queue.push(Ready { frame: id, batch })
     frame.batch_count += 1
   }

@@ -2,7 +2,7 @@
 
 import cpu/simd
 import ./layouts { Slot }
-import ./operations { Operation, Row, row_size }
+import ./operations { Operation, Row, apply_to_rows, row_size }
 
 // No result in a kernel is an operand in it too. So its calculations can be done in any order, and
 // it does no harm to do one twice to fill up a row.
@@ -111,7 +111,7 @@ simd fn compute_strips(strips: [Strip], edit values: [F64]) {
         [values[first.right]; row_size]
       }
 
-      put_row(edit values, first.result + at, first.operation.apply_to_rows(left, right))
+      put_row(edit values, first.result + at, apply_to_rows(first.operation, left, right))
     }
   }
 }
@@ -134,7 +134,7 @@ simd fn compute_bundles(bundles: [Bundle], edit values: [F64]) {
     var left = [0.0; row_size], right = [0.0; row_size]
     for k in 0..row_size { left[k] = values[bundle.left[k]] }
     for k in 0..row_size { right[k] = values[bundle.right[k]] }
-    result = bundle.operation.apply_to_rows(left, right)
+    result = apply_to_rows(bundle.operation, left, right)
     if bundle.has_consecutive_results {
       put_row(edit values, bundle.result[0], result)
     } else {

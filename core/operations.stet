@@ -49,8 +49,8 @@ pub const row_size = 8
 pub type Row = [F64; row_size]
 
 // Applies an operation to each pair. Each arm names its own, so that it compiles to vector code.
-pub inline fn Operation.apply_to_rows(self, left: Row, right: Row) -> Row {
-  match self {
+pub inline fn apply_to_rows(operation: Operation, left: Row, right: Row) -> Row {
+  match operation {
     :add => each_pair(:add, left, right)
     :subtract => each_pair(:subtract, left, right)
     :multiply => each_pair(:multiply, left, right)
@@ -67,7 +67,7 @@ pub inline fn Operation.apply_to_rows(self, left: Row, right: Row) -> Row {
     :sqrt => each_pair(:sqrt, left, right)
     :sin if are_quick_angles(left) => each_item(left, quick_sin)
     :cos if are_quick_angles(left) => each_item(left, quick_cos)
-    :sin | :cos => each_item(left, angle => apply_to_huge(self, angle))
+    :sin | :cos => each_item(left, angle => apply_to_huge(operation, angle))
   }
 }
 
