@@ -6,6 +6,10 @@
 - The spec doesn't say when an iteration stops being "in flight". Here that's when it and every
   earlier one have finished. If a later one could give up its place first, the newest iterations
   could take every place while an older one still waited to start.
+- The spec calls for tokens that wait in a matching store, and for no program counter. Here that's
+  taken to allow matching a batch of tokens at once, and reusing the outcome when the store's
+  presence bits and the branch conditions are the same again. Every step is still simulated, and
+  nothing fires until its operands are there. Is that within the method that's wanted?
 
 ## Rules that must always hold
 1. Operands from different iterations never meet.
@@ -28,3 +32,5 @@
 - A wire or an output is only a number within its graph. One from another graph is refused if this
   graph has no such number (a wire by an error, an output by a panic), and otherwise means this
   graph's own.
+- `fired` and `emitted` are in the order in which each firing's last operand arrived, however the
+  tokens are being matched.

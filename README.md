@@ -104,33 +104,85 @@ The benchmark takes a number of hours and an optional throttle. This is ten mill
 
     stet build bench/main.stet -o tmp/bench && tmp/bench 141000 8
 
-On one x86-64 core, that took 0.2 s and under 1 MB, and a run ten times as long took no more memory.
-With no throttle, 85,000 tokens piled up, and it took 0.3 s and 11 MB.
+On one x86-64 core, that took 0.08 s and under 1 MB, including the plain loop that checks it, and a
+run ten times as long took no more memory. With no throttle, 85,000 tokens piled up, and took 2 MB.
+
+## How tokens are matched
+
+There are two ways, which give the same steps. A run changes between them by itself
+([core/engines.stet](core/engines.stet)).
+
+- **One at a time,** in a hash table. Every run starts this way.
+- **In batches,** once a loop has gone around. Each iteration has a frame, with a slot for each value
+  and a presence bit for each operand, so a token's tag is its address. Instructions that became
+  ready together fire together, a vector at a time. The first time, their tokens are matched one by
+  one, and the outcome is kept. After that it's reused whenever the same partners' bits and the same
+  branch conditions are found, which is tested in every step. An iteration with nothing ready is
+  packed down to the values that are waiting.
+
+A run goes back to the hash table if its steps seldom repeat, or if batches need more than about
+256 KB, plus 1 KB for each instruction and 128 bytes for each token at the run's peak.
+
+[bench/sweep.stet](bench/sweep.stet) runs each of these at throttles of 1, 8, 64 and none. The times
+are for all four, and are the best of several on one core with AVX-512.
+
+    stet build bench/sweep.stet -o tmp/sweep && tmp/sweep 5
+    tmp/sweep 5 carried branches chain tiny
+
+| Part | What it runs | Before tuning | Now |
+|-|-|-|-|
+| `tide` | 37 terms for 87,600 iterations | 1.12 s, 10.9 MB | 0.20 s, 2.1 MB |
+| `watched` | The same, a step at a time | 1.11 s, 6.0 MB | 0.27 s, 1.2 MB |
+| `irregular` | 2,000 randomly wired instructions, 5,000 times | 3.12 s, 0.8 MB | 0.05 s, 1.1 MB |
+| `ring` | 1,000 loop variables, 2,500 times | 0.56 s, 1.2 MB | 0.01 s, 1.3 MB |
+| | **The sweep, which is those four** | **5.9 s, 11.2 MB** | **0.53 s, 2.2 MB** |
+| `carried` | `irregular` with 16 loop variables | 3.26 s, 10.9 MB | 0.07 s, 1.2 MB |
+| `branches` | 24 branches that seldom repeat | 0.38 s, 0.9 MB | 0.35 s, 0.9 MB |
+| `chain` | 4,000 additions in a row | 0.17 s, 0.8 MB | 0.13 s, 5.5 MB |
+| `tiny` | 20,000 runs of 67 firings | 0.13 s, 0.4 MB | 0.11 s, 0.5 MB |
+
+package.counts has branch counts for the compiler, which save about 5%. After changing the busiest
+code, take them again:
+
+    stet build bench/sweep.stet -o tmp/sweep --profile --for-package -- \
+      sh -c 'tmp/sweep 3; tmp/sweep 1 carried branches chain tiny'
 
 ## What's proved
 
 These hold for every call that returns.
 
+- A `step` that succeeds leaves the store's count within its capacity. A machine that has failed
+  fails again, and isn't finished.
+- The throttle's window of iterations is never wider than the limit that it was given, and only
+  refuses another iteration when it's full.
+- A graph-building call that fails leaves the graph as it was.
+- Changing between the two ways of matching keeps the store's count. On the way back to the hash
+  table, that's checked on every call.
+- The vector forms of `sin` and `cos` give the plain ones' bits for angles up to 200 million. That
+  larger angles are kept from them is only tested.
+
+These hold only while tokens are matched one at a time. Most of a long loop runs in batches.
+
 - The store only pairs a token with one that was waiting there, for the other operand of the same
   instruction in the same iteration. That it's the other operand is checked on every call.
 - Delivering a token either adds one to the store's count, or makes one firing, of the token's own
   instruction and iteration and with its value. If that needs a partner, the count falls by one.
-- A step that succeeds has fired exactly the instructions that were queued as ready, and leaves the
-  store's count within its capacity. A machine that has failed fails again, and isn't finished.
-- The throttle's window of iterations is never wider than the limit that it was given, and only
-  refuses another iteration when it's full.
-- A graph-building call that fails leaves the graph as it was.
+- A step that succeeds has fired exactly the instructions that were queued as ready.
 
 ## What's only tested
 
-- That the store finds every waiting partner and removes just that one, and so that each token is
-  consumed exactly once. The store is compared with a plain list.
+- Matching in batches, and its arithmetic. Random graphs are compared in every step with a plain
+  machine, down to the order of the firings and the bits of each value, and are made to change
+  between the two ways as they run. test/sweep.sh compares the built benchmark's results with those
+  from before it was tuned.
+- That the hash table finds every waiting partner and removes just that one, and so that each token
+  is consumed exactly once. It's compared with a plain list.
 - That everything that's ready gets queued, that only iterations inside the window fire, that
   errors come exactly when they should, and the statistics. Every step of random programs is
   compared with a model that keeps its tokens in a list.
 - That outputs and stalls don't depend on the throttle. Random programs are compared with a
   sequential interpreter.
 - That the tide heights equal a plain loop's, bit for bit, at every throttle setting.
-- Speed and memory, by test/scale.sh.
+- Speed and memory, by test/scale.sh and test/sweep.sh.
 
 Indexes and counts are checked at run time where they aren't proved to be in range.
