@@ -113,12 +113,12 @@ There are two ways, which give the same steps. A run changes between them by its
 ([core/engines.stet](core/engines.stet)).
 
 - **One at a time,** in a hash table. Every run starts this way.
-- **In batches,** once a loop has gone around. Each iteration has a frame, with a slot for each value
-  and a presence bit for each operand, so a token's tag is its address. Instructions that became
-  ready together fire together, a vector at a time. The first time, their tokens are matched one by
-  one, and the outcome is kept. After that it's reused whenever the same partners' bits and the same
-  branch conditions are found, which is tested in every step. An iteration with nothing ready is
-  packed down to the values that are waiting.
+- **In batches,** once a loop has gone around. Each iteration has a frame, with a slot for each
+  value and a presence bit for each operand, so a token's tag is its address. Instructions that
+  became ready together fire together, a vector at a time. The first time, their tokens are matched
+  one by one, and the outcome is kept. After that it's reused whenever the same partners' bits and
+  the same branch conditions are found, which is tested in every step. An iteration with nothing
+  ready is packed down to the values that are waiting.
 
 A run goes back to the hash table if its steps seldom repeat, or if batches need more than about
 256 KB, plus 1 KB for each instruction and 128 bytes for each token at the run's peak.
