@@ -3,37 +3,71 @@
 // It's a hash table on a token's instruction and iteration, with linear probing. A removal closes
 // its gap and leaves no tombstone, so the table only grows when more tokens wait at once.
 
+part proofs/stores
+
 pub type Side = left | right
 
 // A value and its tag: the operand that it's addressed to, and the iteration that it belongs to.
 pub data Token { instruction: Size, side: Side, iteration: Size, value: F64 }
 
-// The number of slots is a power of two, and at most half of them are in use.
-pub type Store {
-  slots: List<Token?>,
-  pub readonly size: Size,
+pub data Tag { instruction: Size, side: Side, iteration: Size }
 
-  // Tokens mostly come in runs of one iteration, so the latest one's count is kept out of the Map.
-  latest_iteration: Size = 0,
-  latest_count: Int = 0,
-  count_by_iteration: Map<Size, Int> = Map(),  // It has no entries of 0.
+pub spec fn Tag.is_on(self, token: Token) -> Bool {
+  @instruction == token.instruction and @side == token.side and @iteration == token.iteration
+}
+
+// Whether two tokens are for one instruction in one iteration.
+pub spec fn go_together(a: Token, b: Token) -> Bool {
+  a.iteration == b.iteration and a.instruction == b.instruction
+}
+
+// At most half of the slots are in use.
+pub type Store { slots: List<Token?>, pub readonly size: Size, tally: Tally = Tally {} }
+  claim is_power_of_two(@slots.size) and can_find_all(@slots) and has_no_pairs(@slots)
+  claim @size == count_all(@slots)
+  claim every iteration: Size { @tally.get(iteration) == count_in(@slots, iteration) }
+
+pub spec fn Store.count(self, tag: Tag) -> Int { count_tagged(@slots, tag) }
+
+pub spec fn Store.has(self, token: Token) -> Bool {
+  any slot in @slots { identical(slot, some(token)) }
 }
 
 const first_slot_count = 16
 
 pub fn Store.new() -> Store {
+  claim result.size == 0 and every token: Token { not result.has(token) }
+  claim every tag: Tag { result.count(tag) == 0 }
+
   Store { slots: List.filled(first_slot_count, none), size: 0 }
 }
 
 // Takes out the token's partner and returns it, or else keeps the token until its partner comes.
 pub fn Store.meet(edit self, token: Token) -> Token? {
   claim if result is some(partner) {
-    partner.iteration == token.iteration and partner.instruction == token.instruction
+    go_together(partner, token) and partner.side != token.side and (old self).has(partner)
   }
 
-  claim if result is some(partner) { partner.side != token.side }
-  claim if result is not none {
-    any slot in old @slots { identical(slot, result) }
+  // A partner that's waiting is never missed.
+  claim if result is none {
+    every other: Token {
+      if (old self).has(other) { not go_together(other, token) }
+    }
+  }
+
+  // No other token is lost, copied or changed.
+  claim every tag: Tag {
+    @count(tag)
+      == (old self).count(tag) + match result {
+        some(partner) => -Int(tag.is_on(partner))
+        none => Int(tag.is_on(token))
+      }
+  }
+
+  claim every other: Token {
+    if @has(other) {
+      (old self).has(other) or (result is none and identical(other, token))
+    }
   }
 
   claim @size == if result is none { old @size + 1 } else { old @size - 1 }
@@ -43,45 +77,83 @@ pub fn Store.meet(edit self, token: Token) -> Token? {
     if partner.side == token.side { panic("a wire has at most one token in each iteration") }
     remove(edit @slots, at)
     @size -= 1
-    @count(token.iteration, -1)
+    @tally.add(token.iteration, -1)
     return partner
   }
 
   @slots[at] = token
   @size += 1
-  @count(token.iteration, 1)
+  @tally.add(token.iteration, 1)
   if @size * 2 > @slots.size { @slots = doubled(@slots) }
   none
 }
 
-fn Store.count(edit self, iteration: Size, change: Int) {
+pub fn Store.has_any_in(self, iteration: Size) -> Bool {
+  claim result == any slot in @slots { slot is some(token) and token.iteration == iteration }
+  claim if not result {
+    every token: Token {
+      if @has(token) { token.iteration != iteration }
+    }
+  }
+
+  @tally.get(iteration) != 0
+}
+
+// Returns the waiting tokens, in order of iteration and then of instruction.
+pub fn Store.tokens(self) -> List<Token> {
+  claim result.size == @size and every token in result { @has(token) }
+  claim every tag: Tag { result.count(token => tag.is_on(token)) == @count(tag) }
+
+  proof present_tokens(@slots)
+  @slots.filter_map(slot => slot).sorted_by(token => (token.iteration, token.instruction))
+}
+
+// How many tokens each iteration has. They mostly come in runs of one iteration, so the latest
+// one's count is kept out of the Map.
+type Tally { latest_iteration: Size = 0, latest_count: Int = 0, others: Map<Size, Int> = Map() }
+  claim not @others.has(@latest_iteration)
+
+  // So it takes no memory for the iterations that have finished.
+  claim every _, count in @others { count != 0 }
+
+fn Tally.get(self, iteration: Size) -> Int {
+  if iteration == @latest_iteration { @latest_count } else { @others.get(iteration) else 0 }
+}
+
+fn Tally.add(edit self, iteration: Size, change: Int) {
+  claim every asked: Size {
+    @get(asked) == (old self).get(asked) + if asked == iteration { change } else { 0 }
+  }
+
   if iteration != @latest_iteration {
-    if @latest_count != 0 { @count_by_iteration[@latest_iteration] = @latest_count }
+    if @latest_count != 0 { @others[@latest_iteration] = @latest_count }
     @latest_iteration = iteration
-    @latest_count = @count_by_iteration.swap_remove(iteration) else 0
+    @latest_count = @others.swap_remove(iteration) else 0
   }
 
   @latest_count += change
 }
 
-pub fn Store.has_any_in(self, iteration: Size) -> Bool {
-  if iteration == @latest_iteration {
-    @latest_count != 0
-  } else {
-    @count_by_iteration.has(iteration)
-  }
-}
-
-// Returns the waiting tokens, in order of iteration and then of instruction.
-pub fn Store.tokens(self) -> List<Token> {
-  @slots.filter_map(slot => slot).sorted_by(token => (token.iteration, token.instruction))
-}
-
 // Returns the slot that has the token's partner, or else the vacant one where the token belongs.
 fn find_slot(slots: [Token?], token: Token) -> Size {
+  proved require is_power_of_two(slots.size) and can_find_all(slots)
+  claim result < slots.size and is_full_between(slots, home_of(token, slots.size), result)
+  claim if slots[result] is some(other) {
+    go_together(other, token)
+  } else {
+    every slot in slots { slot is not some(other) or not go_together(other, token) }
+  }
+
   mask = slots.size - 1
-  var at = hash(token) & mask
+  var at = home_of(token, slots.size)
+  spec home = at
   loop {
+    invariant 0 <= at < slots.size
+    invariant every k in 0..slots.size {
+      if is_between(home, k, at) { slots[k] is some(other) and not go_together(other, token) }
+    }
+
+    proof wraps(at + 1, slots.size)
     other = slots[at] else return at
     if other.iteration == token.iteration and other.instruction == token.instruction { return at }
     at = (at + 1) & mask
@@ -91,33 +163,57 @@ fn find_slot(slots: [Token?], token: Token) -> Size {
 // A search stops at a vacant slot, so each later token whose search would cross the gap moves back
 // into it.
 fn remove(edit slots: [Token?], removed: Size) {
+  proved require removed < slots.size and is_power_of_two(slots.size)
+  proved require can_find_all(slots) and has_no_pairs(slots)
+  claim is_permutation(slots, (old slots).with_item_at(removed, none))
+  claim can_find_all(slots) and has_no_pairs(slots)
+
   mask = slots.size - 1
+  slots[removed] = none
+  proof wraps(removed + 1, slots.size)
   var gap = removed, at = (removed + 1) & mask
   while slots[at] is some(token) {
-    distance_from_home = (at - hash(token)) & mask
-    if distance_from_home >= (at - gap) & mask {
-      slots[gap] = token
+    invariant 0 <= gap < slots.size and 0 <= at < slots.size and slots[gap] is none
+    invariant is_permutation(slots, (old slots).with_item_at(removed, none))
+    invariant has_no_pairs(slots) and can_find_all_but_for(slots, gap, at)
+
+    home = home_of(token, slots.size)
+    proof wraps(at - home, slots.size)
+    proof wraps(at - gap, slots.size)
+    proof wraps(at + 1, slots.size)
+    if (at - home) & mask >= (at - gap) & mask {
+      slots.swap(gap, at)
       gap = at
     }
 
     at = (at + 1) & mask
   }
-
-  slots[gap] = none
 }
 
 fn doubled(slots: [Token?]) -> List<Token?> {
+  proved require is_power_of_two(slots.size) and has_no_pairs(slots)
+  claim is_power_of_two(result.size) and can_find_all(result) and has_no_pairs(result)
+  claim have_same_tokens(result, slots)
+
   var larger = List<Token?>.filled(slots.size * 2, none)
-  for slot in slots {
+  for done, slot in slots {
+    invariant larger.size == slots.size * 2 and can_find_all(larger) and has_no_pairs(larger)
+    invariant have_same_tokens(larger, slots[..done])
+
     if slot is some(token) { larger[find_slot(larger, token)] = token }
   }
 
   larger
 }
 
+// The slot where a search for a token, or for its partner, starts.
+inline fn home_of(token: Token, slot_count: Size) -> Int {
+  hash(token.instruction, token.iteration) & (slot_count - 1)
+}
+
 // Tags are mostly consecutive numbers, which would form long runs of slots without this mixing.
-fn hash(token: Token) -> Size {
+fn hash(instruction: Size, iteration: Size) -> Size {
   odd: u64 = 0x9e37_79b9_7f4a_7c15
-  key = u64(token.iteration) *% odd +% u64(token.instruction)
+  key = u64(iteration) *% odd +% u64(instruction)
   Int(((key *% odd) ^ key.mul_high(odd)) >> 8)
 }

@@ -54,5 +54,5 @@ test "a steady turnover of tokens needs no more memory" {
     }
   }
 
-  expect store.size == 100 and store.slots.size == 256 and store.count_by_iteration.size <= 100
+  expect store.size == 100 and store.slots.size == 256 and store.tally.others.size <= 100
 }
