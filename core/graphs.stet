@@ -4,6 +4,7 @@
 // tokens in one iteration. So tokens can't collide, and a graph's results don't depend on timing.
 // Only `next` leads back to an earlier wire, and its token belongs to the following iteration.
 
+import ./meanings { Definition, is_part_of, is_start_of, operand_of, rank, reads_earlier }
 import ./operations { Operation }
 
 pub type Wire { pub readonly number: Size }
@@ -28,11 +29,35 @@ pub type Graph {
   pub readonly wire_count: Size = 0,
   pub readonly output_count: Size = 0,
   awaiting_next: Set<Wire> = Set(),  // The wires from `start` that have no `next` yet.
+  definitions: ProofOnly<List<Definition>> = proof_only([]),
 }
+  // The instructions and the starting tokens carry out the wires' definitions.
+  claim @definitions.size == @wire_count
+  claim every number, definition in @definitions { reads_earlier(definition, number) }
+  claim every instruction in @instructions { is_part_of(@definitions, instruction) }
+  claim every start in @starts { is_start_of(@definitions, start) }
+  claim every wire in @awaiting_next { @definitions.get(wire.number) is some(:variable(_, none)) }
+  claim switches_come_first(@instructions)
+
   // A call that fails leaves the graph as it was.
   claim every pub method {
     if fails { identical(self, old self) }
   }
+
+pub spec fn definitions_of(graph: Graph) -> [Definition] { graph.definitions }
+
+// Nothing reads a switch's wires until after the switch.
+pub spec fn switches_come_first(instructions: [Instruction]) -> Bool {
+  every later in 0..instructions.size {
+    every earlier in 0..later + 1 {
+      if instructions[later].action is :switch(if_true, if_false) {
+        rank(operand_of(instructions[earlier], :left)) <= min(if_true.number, if_false.number)
+          and rank(operand_of(instructions[earlier], :right))
+            <= min(if_true.number, if_false.number)
+      }
+    }
+  }
+}
 
 pub type BuildError = only_constants | unknown_wire | not_a_variable | second_next
 
@@ -51,7 +76,7 @@ pub fn Graph.new() -> Graph { Graph {} }
 
 // Returns a wire that has one token, in iteration 0. Pass it to `next` to make it a loop variable.
 pub fn Graph.start(edit self, value: F64) -> Operand {
-  wire = @new_wire()
+  wire = @new_wire(proof_only(:variable(value, none)))
   @starts.push(Start { wire, value })
   _ = @awaiting_next.add(wire)
   :wire(wire)
@@ -68,6 +93,7 @@ pub fn Graph.next(edit self, variable: Operand, value: Operand) fails BuildError
   }
 
   _ = @awaiting_next.swap_remove(wire)
+  @definitions = proof_only(meanings.with_next(@definitions, wire.number, value))
   @instructions.push(Instruction { action: :next(wire), left: value, right: none })
 }
 
@@ -143,8 +169,8 @@ pub fn Graph.gate(edit self, value: Operand, trigger: Operand) -> Operand fails 
 pub fn Graph.switch(edit self, condition: Operand, value: Operand) -> (Operand, Operand)
     fails BuildError {
   @check_operands(condition, value)
-  if_true = @new_wire()
-  if_false = @new_wire()
+  if_true = @new_wire(proof_only(:switched(condition, true, value)))
+  if_false = @new_wire(proof_only(:switched(condition, false, value)))
   @instructions.push(Instruction {
     action: :switch(if_true, if_false),
     left: condition,
@@ -163,7 +189,7 @@ pub fn Graph.merge(edit self, condition: Operand, if_true: Operand, if_false: Op
 
   // Both gates write to one wire, but the switch only opens one of them in each iteration.
   (true_trigger, false_trigger) = @switch(condition, :constant(0.0))
-  wire = @new_wire()
+  wire = @new_wire(proof_only(:merged(condition, if_true, if_false)))
   action = Action.compute(:gate, wire)
   @instructions.push(Instruction { action, left: if_true, right: true_trigger })
   @instructions.push(Instruction { action, left: if_false, right: false_trigger })
@@ -173,12 +199,15 @@ pub fn Graph.merge(edit self, condition: Operand, if_true: Operand, if_false: Op
 fn Graph.compute(edit self, operation: Operation, left: Operand, right: Operand?) -> Operand
     fails BuildError {
   @check_operands(left, right)
-  wire = @new_wire()
+  wire = @new_wire(proof_only(:computed(operation, left, right else :constant(0.0))))
   @instructions.push(Instruction { action: :compute(operation, wire), left, right })
   :wire(wire)
 }
 
-fn Graph.new_wire(edit self) -> Wire {
+fn Graph.new_wire(edit self, definition: ProofOnly<Definition>) -> Wire {
+  proved require reads_earlier(definition, @wire_count)
+
+  @definitions = proof_only(@definitions + [definition])
   @wire_count += 1
   Wire { number: @wire_count - 1 }
 }

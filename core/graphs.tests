@@ -30,7 +30,7 @@ test "an instruction that no token could fire is refused" {
   expect graph.cos(:constant(1.0)) fails :only_constants
   expect graph.output(:constant(1.0)) fails :only_constants
   expect graph.switch(:constant(1.0), :constant(2.0)) fails :only_constants
-  expect graph == Graph()
+  expect graph.listing() == "" and graph.wire_count == 0 and graph.output_count == 0
 }
 
 test "a wire that the graph doesn't have is refused" {
