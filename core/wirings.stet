@@ -1,7 +1,10 @@
 // A graph as the machine needs it: what each instruction does, and where each wire leads.
 
-import ./graphs { Action, Graph, Operand, Wire }
-import ./stores { Side }
+part proofs/wirings
+
+import ./graphs { Action, Graph, Instruction, Operand, Wire, definitions_of }
+import ./meanings { operand_of, rank, value_of }
+import ./stores { Side, Tag }
 
 // An operand that a wire leads to. If the instruction's other operand is also a wire, then
 // `other_value` is none, and a token has to go through the store.
@@ -11,34 +14,119 @@ pub type Wiring {
   pub readonly actions: List<Action>,  // By instruction.
   destinations: List<Destination>,     // In order of wire, and then of instruction.
   bounds: List<Size>,                  // Wire w has the destinations bounds[w]..bounds[w + 1].
+  pub readonly graph: ProofOnly<Graph>,
+}
+  claim @actions.size == @graph.instructions.size and @bounds.size == @graph.wire_count + 1
+  claim every at, action in @actions { identical(action, @graph.instructions[at].action) }
+  claim every wire in 0..@bounds.size - 1 {
+    @bounds[wire] <= @bounds[wire + 1] <= @destinations.size
+      and are_readers_from(
+        @graph.instructions,
+        0,
+        wire,
+        @destinations[@bounds[wire]..@bounds[wire + 1]],
+      )
+  }
+
+// Whether these are the operands that read a wire, each listed once.
+pub spec fn are_readers(
+  instructions: [Instruction],
+  wire: Int,
+  destinations: [Destination],
+) -> Bool {
+  (every destination in destinations { is_reader(instructions, wire, destination) })
+    and every tag: Tag {
+      count_for(destinations, tag)
+        == Int(rank(operand_in(instructions, tag.instruction, tag.side)) == wire + 1)
+    }
+}
+
+pub spec fn is_reader(instructions: [Instruction], wire: Int, destination: Destination) -> Bool {
+  Destination { instruction, side, other_value } = destination
+  wire >= 0
+    and rank(operand_in(instructions, instruction, side)) == wire + 1
+    and match operand_in(instructions, instruction, other_side(side)) {
+      :wire(_) => other_value is none
+      :constant(value) => identical(other_value, some(value))
+    }
+}
+
+// How many of these are the operand that a tag names.
+pub spec fn count_for(destinations: [Destination], tag: Tag) -> Int {
+  destinations.count(one => one.instruction == tag.instruction and one.side == tag.side)
+}
+
+pub spec fn operand_in(instructions: [Instruction], number: Int, side: Side) -> Operand {
+  instruction = instructions.get(number) else return :constant(0.0)
+  operand_of(instruction, side)
+}
+
+pub spec fn other_side(side: Side) -> Side {
+  if side == :left { :right } else { :left }
 }
 
 pub fn Wiring.new(graph: Graph) -> Wiring {
+  claim identical(result.graph, graph)
+
+  spec instructions = graph.instructions
   var bounds = List<Size>.filled(graph.wire_count + 1, 0), total = 0
-  for instruction in graph.instructions {
+  for done, instruction in graph.instructions {
+    invariant bounds.size == graph.wire_count + 1
+    invariant every wire, bound in bounds { bound == read_count(instructions, 2 * done, wire) }
+
+    prove every wire in 0..bounds.size {
+      read_count(instructions, 2 * done + 2, wire)
+        == read_count(instructions, 2 * done + 1, wire)
+          + Int(rank(operand_of(instruction, :right)) == wire + 1)
+    }
+
     if instruction.left is :wire(wire) { bounds[wire.number] += 1 }
     if instruction.right is some(:wire(wire)) { bounds[wire.number] += 1 }
   }
 
-  for edit bound in bounds {
+  spec counts = bounds
+  for done, edit bound in bounds {
+    invariant total == start_of(bounds, done) and is_ascending(bounds[..done])
+    invariant every wire in 0..bounds.size {
+      bounds[wire] == counts[wire] + if wire < done { start_of(bounds, wire) } else { 0 }
+    }
+
     total += bound
     bound = total
   }
 
   // Each wire's part is filled from its end, which leaves its bound at its start.
+  spec ends = bounds
   blank = Destination { instruction: 0, side: :left, other_value: none }
   var destinations = List.filled(total, blank)
+  prove is_filled_from(instructions, 2 * instructions.size, ends, bounds, destinations) by {
+    prove every wire in 0..ends.size {
+      are_readers_from(
+        instructions,
+        2 * instructions.size,
+        wire,
+        destinations[ends[wire]..ends[wire]],
+      )
+    } by {
+      has_no_readers_left(instructions, wire)
+    }
+  }
+
   for instruction, operands in reverse graph.instructions {
+    invariant is_filled_from(instructions, 2 * instruction, ends, bounds, destinations)
+
     left = operands.left
     right = operands.right else :constant(0.0)
     for (side, own, other) in [(Side.right, right, left), (Side.left, left, right)] {
-      :wire(wire) = own else continue
-      bounds[wire.number] -= 1
-      destinations[bounds[wire.number]] = Destination {
-        instruction,
-        side,
-        other_value: constant_of(other),
-      }
+      destination = Destination { instruction, side, other_value: constant_of(other) }
+      list_under(
+        own,
+        destination,
+        edit bounds,
+        edit destinations,
+        proof_only(instructions),
+        proof_only(ends),
+      )
     }
   }
 
@@ -46,6 +134,46 @@ pub fn Wiring.new(graph: Graph) -> Wiring {
     actions: graph.instructions.map(instruction => instruction.action),
     destinations,
     bounds,
+    graph: proof_only(graph),
+  }
+}
+
+// Adds an operand to the front of its wire's part of `destinations`, unless it's a constant.
+inline fn list_under(
+  operand: Operand,
+  destination: Destination,
+  edit bounds: [Size],
+  edit destinations: [Destination],
+  instructions: ProofOnly<List<Instruction>>,
+  ends: ProofOnly<List<Size>>,
+) {
+  spec at = 2 * destination.instruction + Int(destination.side == :right)
+  proved require identical(
+    operand,
+    operand_in(instructions, destination.instruction, destination.side),
+  )
+  proved require operand is not :wire(wire) or is_reader(instructions, wire.number, destination)
+  proved require is_ascending(ends)
+    and is_filled_from(instructions, at + 1, ends, bounds, destinations)
+  claim is_filled_from(instructions, at, ends, bounds, destinations)
+
+  if operand is :wire(wire) {
+    bounds[wire.number] -= 1
+    destinations[bounds[wire.number]] = destination
+  }
+
+  prove every wire in 0..ends.size {
+    are_readers_from(instructions, at, wire, destinations[bounds[wire]..ends[wire]])
+  } by {
+    spec before = (old destinations)[(old bounds)[wire]..ends[wire]]
+    spec after = destinations[bounds[wire]..ends[wire]]
+    if reads(instructions, at, wire) {
+      prove identical(after[1..], before)
+      adds_reader(instructions, at, wire, after)
+    } else {
+      prove identical(after, before)
+      skips_other(instructions, at, wire, after)
+    }
   }
 }
 
@@ -54,6 +182,8 @@ pub fn Wiring.wire_count(self) -> Size { @bounds.size - 1 }
 pub fn Wiring.destinations_of(self, wire: Wire) -> [Destination] { @destinations_at(wire.number) }
 
 pub fn Wiring.destinations_at(self, wire_number: Size) -> [Destination] {
+  claim are_readers(@graph.instructions, wire_number, result)
+
   @destinations[@bounds[wire_number]..@bounds[wire_number + 1]]
 }
 
