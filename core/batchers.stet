@@ -113,7 +113,7 @@ pub fn Batcher.to_matcher(self, wiring: Wiring) -> Matcher {
 
   waiting = @tokens()
   if waiting.size != @token_count { panic("the frames have as many tokens as were counted") }
-  Matcher.resumed(@window, waiting, ready, held)
+  Matcher.resumed(wiring, @window, waiting, ready, held)
 }
 
 // About how much memory the store and the catalog take.

@@ -11,7 +11,7 @@ test "a batcher can take over after any step, and hand back after any later one"
 ) {
   graph = random_wide_graph(seed, 12)
   wiring = Wiring(graph)
-  var matcher = Matcher(Window(if throttle % 4 == 0 { none } else { Int(throttle % 4) }))
+  var matcher = Matcher(wiring, Window(if throttle % 4 == 0 { none } else { Int(throttle % 4) }))
   for start in graph.starts {
     matcher.send(wiring.destinations_of(start.wire), 0, start.value)
   }

@@ -16,7 +16,7 @@ const budget = 16_000
 // Returns how many of the steps were in batches.
 fn steps_in_batches(graph: Graph, steps: Size) -> Int {
   wiring = Wiring(graph)
-  var matcher = Matcher(Window(none))
+  var matcher = Matcher(wiring, Window(none))
   for start in graph.starts {
     matcher.send(wiring.destinations_of(start.wire), 0, start.value)
   }

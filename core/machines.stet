@@ -80,7 +80,7 @@ pub fn Machine.new(graph: Graph, settings: Settings = Settings {}) -> Machine fa
 
 pub fn load(graph: Graph, settings: Settings, policy: Policy) -> Machine fails RunError {
   wiring = Wiring(graph)
-  var matcher = Matcher(Window(settings.throttle))
+  var matcher = Matcher(wiring, Window(settings.throttle))
   for start in graph.starts {
     matcher.send(wiring.destinations_of(start.wire), 0, start.value)
   }

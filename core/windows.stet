@@ -20,6 +20,8 @@ pub fn Window.new(limit: Throttle?) -> Window {
 
 pub fn Window.in_flight(self) -> Size { @end - @first }
 
+pub fn Window.is_full(self) -> Bool { @limit is some(limit) and @in_flight() >= limit }
+
 // Lets the next iteration in, if there's room for it.
 pub fn Window.admit_next(edit self) -> Bool {
   claim result == (@limit is not some(limit) or old @end - @first < limit)
@@ -29,7 +31,7 @@ pub fn Window.admit_next(edit self) -> Bool {
   // The harm to rule out: a machine with nothing in flight, waiting for its own throttle.
   claim @in_flight() >= 1
 
-  if @limit is some(limit) and @in_flight() >= limit { return false }
+  if @is_full() { return false }
   @end += 1
   true
 }

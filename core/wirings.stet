@@ -2,8 +2,8 @@
 
 part proofs/wirings
 
-import ./graphs { Action, Graph, Instruction, Operand, Wire, definitions_of }
-import ./meanings { operand_of, rank, value_of }
+import ./graphs { Action, Graph, Instruction, Operand, Wire }
+import ./meanings { operand_of, rank }
 import ./stores { Side, Tag }
 
 // An operand that a wire leads to. If the instruction's other operand is also a wire, then
