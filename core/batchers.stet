@@ -230,7 +230,7 @@ simd fn Batcher.fire_batch(
   }
 
   edit frame = @store.frames[ready.frame]
-  batch.kernel.compute(edit frame.values)
+  batch.kernel.compute(edit frame.values, proof_only([]))
   for (output, slot) in batch.outputs {
     emitted.push(Emission { output, iteration: frame.iteration, value: frame.values[slot] })
   }
@@ -243,8 +243,9 @@ simd fn Batcher.send_to_next(edit self, wiring: Wiring, ready: Ready) {
   if @catalog.batches[ready.batch].has_destinations {
     iteration = @store.frames[ready.frame].iteration + 1
     id = @store.frame_of(@layout, iteration)
+    goal: ProofOnly<List<F64>> = proof_only([])
     @store.frames.edit_two(ready.frame, id, (from, to) => {
-      @catalog.batches[ready.batch].kernel.carry(from.values, edit to.values)
+      @catalog.batches[ready.batch].kernel.carry(from.values, edit to.values, goal)
       to.batch_count += 1
     })
 

@@ -1,17 +1,45 @@
 // The arithmetic of instructions that fire together, arranged to be done a vector at a time.
 
+part proofs/kernels
+
 import cpu/simd
 import ./layouts { Slot }
 import ./operations { Operation, Row, apply_to_rows, row_size }
 
-// No result in a kernel is an operand in it too. So its calculations can be done in any order, and
-// it does no harm to do one twice to fill up a row.
 pub data Calculation { operation: Operation, left: Slot, right: Slot, result: Slot }
 
 pub type Kernel {
   strips: List<Strip> = [],
   bundles: List<Bundle> = [],
   singles: List<Calculation> = [],
+  pub readonly calculations: ProofOnly<List<Calculation>>,
+}
+  claim are_from(@strips, @bundles, @singles, @calculations)
+  claim every one in @calculations { is_written(@strips, @bundles, @singles, one.result) }
+
+// A slot has one value in an iteration, which is its goal. If the operands already have theirs,
+// then no result can change an operand. So the calculations can be done in any order, and it does
+// no harm to do one twice to fill up a row.
+pub spec fn can_reach(calculations: [Calculation], values: [F64], goal: [F64]) -> Bool {
+  values.size == goal.size and every one in calculations {
+    is_at_goal(values, goal, one.left)
+      and is_at_goal(values, goal, one.right)
+      and identical(
+        goal.get(one.result),
+        some(one.operation.apply(goal[one.left], goal[one.right])),
+      )
+  }
+}
+
+pub spec fn is_at_goal(values: [F64], goal: [F64], slot: Int) -> Bool {
+  0 <= slot < values.size and slot < goal.size and identical(values[slot], goal[slot])
+}
+
+// Whether every slot that has changed now has its goal.
+pub spec fn has_neared(before: [F64], after: [F64], goal: [F64]) -> Bool {
+  after.size == before.size and every slot in 0..after.size {
+    identical(after[slot], before[slot]) or is_at_goal(after, goal, slot)
+  }
 }
 
 // At least a row of calculations whose results are in consecutive slots. Each operand's slots are
@@ -30,33 +58,105 @@ type Bundle {
 const smallest_bundle = 3
 
 pub fn Kernel.new(take calculations: List<Calculation>) -> Kernel {
+  claim identical(result.calculations, old calculations)
+
+  spec given = calculations
   calculations.sort_by_int(one => (Int(one.operation) << 32) + one.result)
-  var kernel = Kernel {}
-  for alike in calculations.chunks_by(one => one.operation) {
-    var at = 0, scattered = List<Calculation>()
-    while at < alike.size {
-      if strip_at_start(alike[at..]) is some(strip) {
-        kernel.strips.push(strip)
-        at += strip.count
-      } else {
-        scattered.push(alike[at])
-        at += 1
-      }
+  var strips = List<Strip>(), bundles = List<Bundle>(), singles = List<Calculation>()
+  runs = calculations.chunks_by(one => one.operation)
+  for done, alike in runs {
+    invariant are_from(strips, bundles, singles, given)
+    invariant every run in runs[..done] {
+      every one in run { is_written(strips, bundles, singles, one.result) }
     }
 
-    for start in 0..scattered.size by row_size {
-      if scattered.size < smallest_bundle {
-        kernel.singles.extend(scattered)
-      } else {
-        kernel.bundles.push(bundle_of(scattered.first_items(start + row_size).last_items(row_size)))
-      }
+    scattered = add_strips(alike, edit strips, proof_only(given))
+    if scattered.size < smallest_bundle {
+      singles.extend(scattered)
+    } else {
+      add_bundles(scattered, edit bundles, proof_only(given))
     }
   }
 
-  kernel
+  Kernel { strips, bundles, singles, calculations: proof_only(given) }
+}
+
+// Returns the calculations that aren't in any strip.
+fn add_strips(
+  alike: [Calculation],
+  edit strips: List<Strip>,
+  given: ProofOnly<List<Calculation>>,
+) -> List<Calculation> {
+  proved require are_alike(alike, given) and every strip in strips { strip.is_from(given) }
+  claim are_alike(result, given) and every strip in strips { strip.is_from(given) }
+  claim (old strips).is_prefix_of(strips)
+  claim every one in alike { is_written(strips, [], result, one.result) }
+
+  var at = 0, scattered = List<Calculation>()
+  while at < alike.size {
+    invariant 0 <= at <= alike.size and (old strips).is_prefix_of(strips)
+    invariant every strip in strips { strip.is_from(given) }
+    invariant every one in scattered { alike.has(one) }
+    invariant every i in 0..at { is_written(strips, [], scattered, alike[i].result) }
+
+    if strip_at_start(alike[at..]) is some(strip) {
+      prove every slot: Int {
+        if strip.writes(slot) {
+          is_listed(given, strip.first.operation, strip.left_for(slot), strip.right_for(slot), slot)
+        }
+      } by {
+        prove if strip.writes(slot) { alike[at + slot - strip.first.result].result == slot }
+      }
+
+      strips.push(strip)
+      at += strip.count
+    } else {
+      scattered.push(alike[at])
+      at += 1
+    }
+  }
+
+  scattered
+}
+
+fn add_bundles(
+  alike: [Calculation],
+  edit bundles: List<Bundle>,
+  given: ProofOnly<List<Calculation>>,
+) {
+  proved require are_alike(alike, given) and every bundle in bundles { bundle.is_from(given) }
+  claim (old bundles).is_prefix_of(bundles) and every bundle in bundles { bundle.is_from(given) }
+  claim every one in alike {
+    any bundle in bundles { bundle.writes(one.result) }
+  }
+
+  var done = 0
+  while done < alike.size {
+    invariant 0 <= done <= alike.size
+    invariant (old bundles).is_prefix_of(bundles)
+      and every bundle in bundles { bundle.is_from(given) }
+    invariant every one in alike[..done] {
+      any bundle in bundles { bundle.writes(one.result) }
+    }
+
+    done = min(done + row_size, alike.size)
+    bundles.push(bundle_of(alike[max(done - row_size, 0)..done]))
+  }
 }
 
 fn strip_at_start(alike: [Calculation]) -> Strip? {
+  claim if result is some(strip) {
+    row_size <= strip.count <= alike.size
+      and strip.first == alike[0]
+      and every one in alike[..strip.count] {
+        one.left == strip.left_for(one.result) and one.right == strip.right_for(one.result)
+      }
+  }
+
+  claim if result is some(strip) {
+    every k in 0..strip.count { alike[k].result == strip.first.result + k }
+  }
+
   if alike.size < row_size { return none }
 
   first = alike[0]
@@ -66,6 +166,13 @@ fn strip_at_start(alike: [Calculation]) -> Strip? {
       and Int(next.result) == Int(first.result) + count
       and Int(next.left) == Int(first.left) + count * Int(left_moves)
       and Int(next.right) == Int(first.right) + count * Int(right_moves) {
+    invariant 1 <= count <= alike.size
+    invariant every k in 0..count {
+      alike[k].result == first.result + k
+        and alike[k].left == first.left + (if left_moves { k } else { 0 })
+        and alike[k].right == first.right + (if right_moves { k } else { 0 })
+    }
+
     count += 1
   }
 
@@ -73,6 +180,15 @@ fn strip_at_start(alike: [Calculation]) -> Strip? {
 }
 
 fn bundle_of(row: [Calculation]) -> Bundle {
+  claim result.operation == row[0].operation
+  claim every k in 0..row_size {
+    one = row[min(k, row.size - 1)]
+    result.left[k] == one.left
+      and result.right[k] == one.right
+      and result.result[k] == one.result
+      and (not result.has_consecutive_results or result.result[k] == result.result[0] + k)
+  }
+
   blank = [Slot(0); row_size]
   var bundle = Bundle { operation: row[0].operation, left: blank, right: blank, result: blank }
   for k in 0..row_size {
@@ -80,43 +196,103 @@ fn bundle_of(row: [Calculation]) -> Bundle {
     (bundle.left[k], bundle.right[k], bundle.result[k]) = (one.left, one.right, one.result)
   }
 
-  bundle.has_consecutive_results =
-    bundle.result[row_size - 1] - bundle.result[0] == row_size - 1 and row.size == row_size
+  bundle.has_consecutive_results = every k in 0..row_size {
+    Int(bundle.result[k]) == Int(bundle.result[0]) + k
+  }
+
   bundle
 }
 
-pub inline fn Kernel.compute(self, edit values: [F64]) {
-  if not @strips.is_empty() { compute_strips(@strips, edit values) }
-  if not @bundles.is_empty() { compute_bundles(@bundles, edit values) }
-  for one in @singles {
+pub inline fn Kernel.compute(self, edit values: [F64], goal: ProofOnly<List<F64>>) {
+  proved require can_reach(@calculations, values, goal)
+  claim has_neared(old values, values, goal)
+  claim every one in @calculations { is_at_goal(values, goal, one.result) }
+
+  if not @strips.is_empty() { compute_strips(@strips, edit values, @calculations, goal) }
+  if not @bundles.is_empty() { compute_bundles(@bundles, edit values, @calculations, goal) }
+  spec before = values
+  for done, one in @singles {
+    invariant has_neared(before, values, goal)
+    invariant every earlier in @singles[..done] { is_at_goal(values, goal, earlier.result) }
+
     values[one.result] = one.operation.apply(values[one.left], values[one.right])
   }
 }
 
-simd fn compute_strips(strips: [Strip], edit values: [F64]) {
-  for strip in strips {
-    first = strip.first
-    last_row = Int(strip.count) - row_size
-    for start in 0..Int(strip.count) by row_size {
-      at = min(start, last_row)
-      left = if strip.left_moves {
-        row_at(values, first.left + at)
-      } else {
-        [values[first.left]; row_size]
-      }
-
-      right = if strip.right_moves {
-        row_at(values, first.right + at)
-      } else {
-        [values[first.right]; row_size]
-      }
-
-      put_row(edit values, first.result + at, apply_to_rows(first.operation, left, right))
+simd fn compute_strips(
+  strips: [Strip],
+  edit values: [F64],
+  calculations: ProofOnly<List<Calculation>>,
+  goal: ProofOnly<List<F64>>,
+) {
+  proved require are_from(strips, [], [], calculations) and can_reach(calculations, values, goal)
+  claim has_neared(old values, values, goal)
+  claim every strip in strips {
+    every slot: Int {
+      if strip.writes(slot) { is_at_goal(values, goal, slot) }
     }
+  }
+
+  for done, strip in strips {
+    invariant has_neared(old values, values, goal)
+    invariant every earlier in strips[..done] {
+      every slot: Int {
+        if earlier.writes(slot) { is_at_goal(values, goal, slot) }
+      }
+    }
+
+    compute_strip(strip, edit values, calculations, goal)
+  }
+}
+
+inline fn compute_strip(
+  strip: Strip,
+  edit values: [F64],
+  calculations: ProofOnly<List<Calculation>>,
+  goal: ProofOnly<List<F64>>,
+) {
+  proved require strip.is_from(calculations) and can_reach(calculations, values, goal)
+  claim has_neared(old values, values, goal)
+  claim every slot: Int {
+    if strip.writes(slot) { is_at_goal(values, goal, slot) }
+  }
+
+  first = strip.first
+  last_row = Int(strip.count) - row_size
+  for start in 0..Int(strip.count) by row_size {
+    invariant has_neared(old values, values, goal)
+    invariant every slot in Int(first.result)..first.result + min(start, strip.count) {
+      is_at_goal(values, goal, slot)
+    }
+
+    at = min(start, last_row)
+    left = if strip.left_moves {
+      row_at(values, first.left + at)
+    } else {
+      [values[first.left]; row_size]
+    }
+
+    right = if strip.right_moves {
+      row_at(values, first.right + at)
+    } else {
+      [values[first.right]; row_size]
+    }
+
+    result = apply_to_rows(first.operation, left, right)
+    prove every k in 0..row_size {
+      identical(goal.get(first.result + at + k), some(result[k]))
+    } by {
+      prove strip.writes(first.result + at + k)
+    }
+
+    put_row(edit values, first.result + at, result)
   }
 }
 
 inline fn row_at(values: [F64], at: Int) -> Row {
+  claim 0 <= at <= values.size - row_size
+    and every k in 0..row_size { identical(result[k], values[at + k]) }
+
   items = values[at..at + row_size]
   var row = [0.0; row_size]
   for k in 0..row_size { row[k] = items[k] }
@@ -124,17 +300,42 @@ inline fn row_at(values: [F64], at: Int) -> Row {
 }
 
 inline fn put_row(edit values: [F64], at: Int, row: Row) {
+  claim 0 <= at <= values.size - row_size
+  claim every slot in 0..values.size {
+    identical(
+      values[slot],
+      if at <= slot < at + row_size { row[slot - at] } else { (old values)[slot] },
+    )
+  }
+
   edit items = values[at..at + row_size]
   for k in 0..row_size { items[k] = row[k] }
 }
 
-simd fn compute_bundles(bundles: [Bundle], edit values: [F64]) {
+simd fn compute_bundles(
+  bundles: [Bundle],
+  edit values: [F64],
+  calculations: ProofOnly<List<Calculation>>,
+  goal: ProofOnly<List<F64>>,
+) {
+  proved require are_from([], bundles, [], calculations) and can_reach(calculations, values, goal)
+  claim has_neared(old values, values, goal)
+  claim every bundle in bundles {
+    every k in 0..row_size { is_at_goal(values, goal, bundle.result[k]) }
+  }
+
   simd.enable_gathers()
-  for bundle in bundles {
+  for done, bundle in bundles {
+    invariant has_neared(old values, values, goal)
+    invariant every earlier in bundles[..done] {
+      every k in 0..row_size { is_at_goal(values, goal, earlier.result[k]) }
+    }
+
     var left = [0.0; row_size], right = [0.0; row_size]
     for k in 0..row_size { left[k] = values[bundle.left[k]] }
     for k in 0..row_size { right[k] = values[bundle.right[k]] }
     result = apply_to_rows(bundle.operation, left, right)
+    prove every k in 0..row_size { identical(goal.get(bundle.result[k]), some(result[k])) }
     if bundle.has_consecutive_results {
       put_row(edit values, bundle.result[0], result)
     } else {
@@ -144,8 +345,27 @@ simd fn compute_bundles(bundles: [Bundle], edit values: [F64]) {
 }
 
 // Passes each left operand on unchanged, to its result's slot in another frame.
-pub fn Kernel.carry(self, from: [F64], edit to: [F64]) {
-  for strip in @strips {
+pub fn Kernel.carry(self, from: [F64], edit to: [F64], goal: ProofOnly<List<F64>>) {
+  proved require to.size == goal.size
+  proved require every one in @calculations {
+    one.left < from.size and identical(goal.get(one.result), some(from[one.left]))
+  }
+
+  claim has_neared(old to, to, goal)
+  claim every one in @calculations { is_at_goal(to, goal, one.result) }
+
+  for done, strip in @strips {
+    invariant has_neared(old to, to, goal)
+    invariant every earlier in @strips[..done] {
+      every slot: Int {
+        if earlier.writes(slot) { is_at_goal(to, goal, slot) }
+      }
+    }
+
+    prove every slot: Int {
+      if strip.writes(slot) { identical(goal.get(slot), from.get(strip.left_for(slot))) }
+    }
+
     (left, result) = (Int(strip.first.left), Int(strip.first.result))
     edit place = to[result..result + strip.count]
     if strip.left_moves {
@@ -155,9 +375,25 @@ pub fn Kernel.carry(self, from: [F64], edit to: [F64]) {
     }
   }
 
-  for bundle in @bundles {
+  spec after_strips = to
+  for done, bundle in @bundles {
+    invariant has_neared(after_strips, to, goal)
+    invariant every earlier in @bundles[..done] {
+      every k in 0..row_size { is_at_goal(to, goal, earlier.result[k]) }
+    }
+
+    prove every k in 0..row_size {
+      identical(goal.get(bundle.result[k]), from.get(bundle.left[k]))
+    }
+
     for k in 0..row_size { to[bundle.result[k]] = from[bundle.left[k]] }
   }
 
-  for one in @singles { to[one.result] = from[one.left] }
+  spec after_bundles = to
+  for done, one in @singles {
+    invariant has_neared(after_bundles, to, goal)
+    invariant every earlier in @singles[..done] { is_at_goal(to, goal, earlier.result) }
+
+    to[one.result] = from[one.left]
+  }
 }

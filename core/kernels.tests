@@ -56,7 +56,7 @@ test "a kernel gives the bits that its calculations do one at a time" (seed: u32
       expected[one.result] = operation.apply(values[one.left], values[one.right])
     }
 
-    Kernel(calculations).compute(edit values)
+    Kernel(calculations).compute(edit values, proof_only(expected))
     expect values.map(value => value.bits()) == expected.map(value => value.bits())
   }
 }
@@ -68,6 +68,6 @@ test "carrying changes just the results' slots" (seed: u32) {
   var to = List.filled(300, -1.0), expected = List.filled(300, -1.0)
   for one in calculations { expected[one.result] = from[one.left] }
 
-  Kernel(calculations).carry(from, edit to)
+  Kernel(calculations).carry(from, edit to, proof_only(expected))
   expect to == expected
 }

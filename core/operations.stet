@@ -50,6 +50,8 @@ pub type Row = [F64; row_size]
 
 // Applies an operation to each pair. Each arm names its own, so that it compiles to vector code.
 pub inline fn apply_to_rows(operation: Operation, left: Row, right: Row) -> Row {
+  claim every k in 0..row_size { identical(result[k], operation.apply(left[k], right[k])) }
+
   match operation {
     :add => each_pair(:add, left, right)
     :subtract => each_pair(:subtract, left, right)
@@ -86,6 +88,10 @@ inline fn each_item(row: Row, f: fn(F64) -> F64) -> Row {
 fn apply_to_huge(operation: Operation, angle: F64) -> F64 { operation.apply(angle, 0.0) }
 
 inline fn are_quick_angles(row: Row) -> Bool {
+  claim if result {
+    every k in 0..row_size { row[k].abs() <= largest_quick_angle }
+  }
+
   var slow: u8 = 0
   for k in 0..row_size {
     slow |= if row[k].abs() <= largest_quick_angle { 0 } else { u8(1) << k }
