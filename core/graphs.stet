@@ -9,6 +9,8 @@ import ./operations { Operation }
 
 pub type Wire { pub readonly number: Size }
 
+pub fn wire_numbered(number: Size) -> Wire { Wire { number } }
+
 // A constant is part of its instruction. It's never a token, so every iteration can use it.
 pub type Operand = wire(Wire) | constant(F64)
 
@@ -46,7 +48,7 @@ pub type Graph {
 
 pub spec fn definitions_of(graph: Graph) -> [Definition] { graph.definitions }
 
-// Nothing reads a switch's wires until after the switch.
+// Nothing reads or writes a switch's wires until after the switch.
 pub spec fn switches_come_first(instructions: [Instruction]) -> Bool {
   every later in 0..instructions.size {
     every earlier in 0..later + 1 {
@@ -54,6 +56,9 @@ pub spec fn switches_come_first(instructions: [Instruction]) -> Bool {
         rank(operand_of(instructions[earlier], :left)) <= min(if_true.number, if_false.number)
           and rank(operand_of(instructions[earlier], :right))
             <= min(if_true.number, if_false.number)
+          and (earlier == later
+            or instructions[earlier].action is not :switch(a, b)
+            or max(a.number, b.number) < min(if_true.number, if_false.number))
       }
     }
   }

@@ -4,10 +4,15 @@
 // value in an iteration, so its tokens share one slot, and differ only in their bits. Instructions
 // that are likely to fire together get slots and bits that are side by side.
 
-import ./graphs { Action }
+part proofs/layouts
+
+import ./accounts { needs_pair, operand_at, value_at, value_on }
+import ./graphs { Action, Operand, Wire, definitions_of, wire_numbered }
+import ./meanings { Definition, is_part_of, rank, value_of }
 import ./operations { Operation }
-import ./stores { Side }
-import ./wirings { Wiring }
+import ./presence { clearing_lowest, flipping_one, ones }
+import ./stores { Side, Tag }
+import ./wirings { Wiring, count_for, other_side }
 
 pub type Slot = u32
 
@@ -19,6 +24,45 @@ pub type Layout {
   pub readonly cells: List<Cell>,        // By instruction.
   pub readonly blank_values: List<F64>,  // A new frame's slots, with the constants filled in.
   by_position: List<u32>,
+  pub readonly wiring: ProofOnly<Wiring>,
+  // By slot, the wire or constant that it was made for.
+  pub readonly origins: ProofOnly<List<Operand>>,
+  by_wire: ProofOnly<List<Slot?>>,
+}
+  claim @cells.size == @wiring.actions.size and is_order_of(@by_position, @cells)
+  claim @origins.size == @blank_values.size and has_constants(@origins, @blank_values)
+
+  // A wire's writers and its readers all use one slot.
+  claim every instruction, cell in @cells {
+    has_slots(@wiring, @by_wire, @origins, instruction, cell)
+  }
+
+  // So wires that share a slot never have different values in one iteration.
+  claim every wire: Wire {
+    if @by_wire.get(wire.number) is some(some(slot)) {
+      slot < @origins.size
+        and is_copy_of(definitions_of(@wiring.graph), :wire(wire), @origins[slot])
+    }
+  }
+
+pub spec fn has_constants(origins: [Operand], values: [F64]) -> Bool {
+  every slot, origin in origins {
+    origin is not :constant(value) or identical(values.get(slot), some(value))
+  }
+}
+
+// The one value that a slot can have in an iteration.
+pub spec fn Layout.value_in(self, slot: Int, iteration: Int) -> F64? {
+  value_on(@wiring, try @origins.get(slot), iteration)
+}
+
+// An operand's slot is for that operand's value, whatever else shares it.
+pub proof fn slot_is_for_operand(layout: Layout, instruction: Size, side: Side, iteration: Size) {
+  require instruction < layout.cells.size
+  claim 0 <= layout.slot_at(instruction, side) < layout.blank_values.size
+  claim if value_at(layout.wiring, instruction, side, iteration) is some(value) {
+    identical(layout.value_in(layout.slot_at(instruction, side), iteration), some(value))
+  }
 }
 
 // Whether every slot's number would fit in a Slot.
@@ -26,43 +70,76 @@ pub fn can_lay_out(wiring: Wiring) -> Bool {
   wiring.wire_count() + wiring.actions.size < Int(u32.max_value())
 }
 
-// What an operand reads: a wire's number, or a constant.
-type Source = wire(Size) | constant(F64)
-
 pub fn Layout.new(wiring: Wiring) -> Layout {
+  claim identical(result.wiring, wiring)
+
   sources = sources_of(wiring)
   by_position = in_likely_order(wiring, sources)
   var slots = Slots { by_wire: List.filled(wiring.wire_count(), none) }
   var cells = List.filled(by_position.size, Cell {})
   for position, instruction in by_position {
+    invariant slots.is_valid(wiring) and cells.size == by_position.size
+    invariant every at in 0..position {
+      cells[by_position[at]].position == at
+        and has_constant_slots(wiring, slots.origins, by_position[at], cells[by_position[at]])
+    }
+
     cells[instruction].position = u32(position)
     (left, right) = sources[instruction]
-    if left is :constant(value) { cells[instruction].left = slots.for_constant(value) }
-    if right is :constant(value) { cells[instruction].right = slots.for_constant(value) }
+    if left is :constant(value) {
+      cells[instruction].left = slots.for_constant(value, proof_only(wiring))
+    }
+
+    if right is :constant(value) {
+      cells[instruction].right = slots.for_constant(value, proof_only(wiring))
+    }
   }
 
-  for instruction in by_position {
+  for position, instruction in by_position {
+    invariant slots.is_valid(wiring) and is_order_of(by_position, cells)
+    invariant every at, cell in cells {
+      has_constant_slots(wiring, slots.origins, at, cell)
+        and (cell.position >= position or has_result_slot(wiring, slots.by_wire, at, cell))
+    }
+
     if wiring.actions[instruction] is :compute(_, wire) {
-      cells[instruction].result = slots.for_wire(wire.number)
+      cells[instruction].result = slots.for_wire(wire, proof_only(wiring))
     }
   }
 
   // This goes in order of instruction, so that a switch comes before whatever reads its results.
-  for instruction, edit cell in cells {
+  for instruction in 0..cells.size {
+    invariant slots.is_valid(wiring) and is_order_of(by_position, cells)
+    invariant every at, cell in cells {
+      has_constant_slots(wiring, slots.origins, at, cell)
+        and has_result_slot(wiring, slots.by_wire, at, cell)
+        and (at >= instruction or has_slots(wiring, slots.by_wire, slots.origins, at, cell))
+    }
+
+    edit cell = cells[instruction]
     (left, right) = sources[instruction]
-    if left is :wire(number) { cell.left = slots.for_wire(number) }
-    if right is :wire(number) { cell.right = slots.for_wire(number) }
+    if left is :wire(wire) { cell.left = slots.for_wire(wire, proof_only(wiring)) }
+    if right is :wire(wire) { cell.right = slots.for_wire(wire, proof_only(wiring)) }
     match wiring.actions[instruction] {
       :switch(if_true, if_false) => {
+        proof switch_copies(definitions_of(wiring.graph), if_true, slots.origins[cell.right])
+        proof switch_copies(definitions_of(wiring.graph), if_false, slots.origins[cell.right])
         slots.by_wire[if_true.number] = cell.right
         slots.by_wire[if_false.number] = cell.right
       }
-      :next(wire) => cell.result = slots.for_wire(wire.number)
+      :next(wire) => cell.result = slots.for_wire(wire, proof_only(wiring))
       :compute(_, _) | :output(_) => {}
     }
   }
 
-  Layout { cells, blank_values: slots.values, by_position }
+  Layout {
+    cells,
+    blank_values: slots.values,
+    by_position,
+    wiring: proof_only(wiring),
+    origins: slots.origins,
+    by_wire: proof_only(slots.by_wire),
+  }
 }
 
 // Words of presence bits are tested and changed this many at a time.
@@ -71,16 +148,56 @@ pub const block_size = 4
 // How many words of presence bits a frame has. An instruction's two bits are in the same one.
 pub fn Layout.word_count(self) -> Size { (@cells.size / 32 + 1).round_up(block_size) }
 
+// An operand's presence bit is at this place in this word.
+pub spec fn Layout.word_of(self, instruction: Int) -> Int {
+  if @cells.get(instruction) is some(cell) { cell.position / 32 } else { -1 }
+}
+
+pub spec fn Layout.place_of(self, instruction: Int, side: Side) -> Int {
+  claim 0 <= result < 64
+
+  cell = @cells.get(instruction) else return 0
+  2 * (cell.position % 32) + Int(side == :right)
+}
+
+// Whether an operand's bit is set in the word with this number.
+pub spec fn Layout.is_in_word(self, word: Int, bits: u64, instruction: Int, side: Side) -> Bool {
+  word >= 0 and @word_of(instruction) == word and has_bit(bits, @place_of(instruction, side))
+}
+
 // Returns the number of the word that has an operand's presence bit, and that bit.
 pub fn Layout.bit_of(self, instruction: Size, side: Side) -> (u32, u64) {
+  claim result.0 == @word_of(instruction) and result.1 == u64(1) << @place_of(instruction, side)
+
   position = @cells[instruction].position
   (position / 32, u64(1) << (2 * Int(position % 32) + Int(side == :right)))
 }
 
 // Returns the instruction and the side of each operand whose bit is set in a word.
 pub fn Layout.operands_in(self, word: Size, bits: u64) -> List<(Size, Side)> {
+  claim result.size == ones(bits)
+  claim every (instruction, side) in result { @is_in_word(word, bits, instruction, side) }
+  claim every tag: Tag {
+    result.count_of((tag.instruction, tag.side))
+      == Int(@is_in_word(word, bits, tag.instruction, tag.side))
+  }
+
   var operands = List<(Size, Side)>(), rest = bits
   while rest != 0 {
+    invariant operands.size + ones(rest) == ones(bits)
+    invariant every k in 0..64 {
+      if has_bit(rest, k) { has_bit(bits, k) }
+    }
+
+    invariant every (instruction, side) in operands { @is_in_word(word, bits, instruction, side) }
+    invariant every tag: Tag {
+      operands.count_of((tag.instruction, tag.side))
+          + Int(@is_in_word(word, rest, tag.instruction, tag.side))
+        == Int(@is_in_word(word, bits, tag.instruction, tag.side))
+    }
+
+    proof clearing_lowest(rest)
+    proof flipping_one(rest, rest.trailing_zeros())
     bit = rest.trailing_zeros()
     operands.push((@by_position[word * 32 + bit / 2], if bit % 2 == 0 { :left } else { :right }))
     rest &= rest - 1
@@ -89,37 +206,93 @@ pub fn Layout.operands_in(self, word: Size, bits: u64) -> List<(Size, Side)> {
   operands
 }
 
+pub spec fn Layout.slot_at(self, instruction: Int, side: Side) -> Int {
+  cell = @cells.get(instruction) else return -1
+  if side == :left { cell.left } else { cell.right }
+}
+
 pub fn Layout.slot_of(self, instruction: Size, side: Side) -> Slot {
   if side == :left { @cells[instruction].left } else { @cells[instruction].right }
 }
 
 // Slot 0 is the constant 0, which is the right operand of every instruction that has only one.
-type Slots { by_wire: List<Slot?>, values: List<F64> = [0.0] }
-
-fn Slots.for_constant(edit self, value: F64) -> Slot {
-  if value.bits() == 0 { 0 } else { @add(value) }
+type Slots {
+  by_wire: List<Slot?>,
+  values: List<F64> = [0.0],
+  origins: ProofOnly<List<Operand>> = proof_only([:constant(0.0)]),
 }
 
-fn Slots.for_wire(edit self, number: Size) -> Slot {
-  slot = @by_wire[number] else @add(0.0)
-  @by_wire[number] = slot
+fn Slots.for_constant(edit self, value: F64, wiring: ProofOnly<Wiring>) -> Slot {
+  proved require @is_valid(wiring)
+  claim @is_valid(wiring) and (old self).are_kept_in(self)
+  claim identical(@origins.get(result), some(:constant(value)))
+
+  if value.bits() == 0 { 0 } else { @add(:constant(value)) }
+}
+
+fn Slots.for_wire(edit self, wire: Wire, wiring: ProofOnly<Wiring>) -> Slot {
+  proved require @is_valid(wiring)
+  claim @is_valid(wiring) and (old self).are_kept_in(self)
+  claim is_slot_of(@by_wire, @origins, result, :wire(wire))
+
+  slot = @by_wire[wire.number] else @add(:wire(wire))
+  @by_wire[wire.number] = slot
   slot
 }
 
-fn Slots.add(edit self, value: F64) -> Slot {
-  @values.push(value)
+fn Slots.add(edit self, origin: Operand) -> Slot {
+  @origins = proof_only(@origins + [origin])
+  @values.push(if origin is :constant(value) { value } else { 0.0 })
   u32(@values.size - 1)
 }
 
-fn sources_of(wiring: Wiring) -> List<(Source, Source)> {
-  var sources = List.filled(wiring.actions.size, (Source.constant(0.0), Source.constant(0.0)))
+// Returns each instruction's operands.
+fn sources_of(wiring: Wiring) -> List<(Operand, Operand)> {
+  claim result.size == wiring.actions.size
+  claim every instruction in 0..result.size {
+    has_source(wiring, result, instruction, :left)
+      and has_source(wiring, result, instruction, :right)
+  }
+
+  var sources = List.filled(wiring.actions.size, (Operand.constant(0.0), Operand.constant(0.0)))
   for number in 0..wiring.wire_count() {
-    for destination in wiring.destinations_at(number) {
+    invariant sources.size == wiring.actions.size and are_noted_below(wiring, sources, number)
+
+    destinations = wiring.destinations_at(number)
+    for done, destination in destinations {
+      invariant sources.size == wiring.actions.size and are_noted_below(wiring, sources, number)
+      invariant every one in destinations[..done] {
+        is_noted(wiring, sources, one.instruction, one.side)
+      }
+
       edit pair = sources[destination.instruction]
-      if destination.side == :left { pair.0 = :wire(number) } else { pair.1 = :wire(number) }
+      wire = Operand.wire(wire_numbered(number))
+      if destination.side == :left { pair.0 = wire } else { pair.1 = wire }
       value = destination.other_value else continue
       if destination.side == :left { pair.1 = :constant(value) } else { pair.0 = :constant(value) }
     }
+
+    prove every tag: Tag {
+      if count_for(destinations, tag) == 1 { is_noted(wiring, sources, tag.instruction, tag.side) }
+    }
+  }
+
+  prove every instruction in 0..sources.size {
+    has_source(wiring, sources, instruction, :left)
+      and has_source(wiring, sources, instruction, :right)
+  } by {
+    prove is_part_of(definitions_of(wiring.graph), wiring.graph.instructions[instruction])
+    prove is_noted_below(wiring, sources, wiring.wire_count(), Tag {
+      instruction,
+      side: :left,
+      iteration: 0,
+    })
+
+    prove is_noted_below(wiring, sources, wiring.wire_count(), Tag {
+      instruction,
+      side: :right,
+      iteration: 0,
+    })
   }
 
   sources
@@ -127,7 +300,17 @@ fn sources_of(wiring: Wiring) -> List<(Source, Source)> {
 
 // Sorts the instructions by the step in which they'd fire if their iteration had all its variables
 // at once, and then by operation. A bad guess only costs speed.
-fn in_likely_order(wiring: Wiring, sources: [(Source, Source)]) -> List<u32> {
+fn in_likely_order(wiring: Wiring, sources: [(Operand, Operand)]) -> List<u32> {
+  claim result.size == wiring.actions.size
+    and every instruction in result { instruction < result.size }
+  claim every j in 0..result.size {
+    every i in 0..j { result[i] != result[j] }
+  }
+
+  claim every instruction in 0..result.size {
+    any listed in result { listed == instruction }
+  }
+
   var steps_by_wire = List<Size>.filled(wiring.wire_count(), 0), keys = List<Int>()
   for instruction, action in wiring.actions {
     (left, right) = sources[instruction]
@@ -149,8 +332,8 @@ fn in_likely_order(wiring: Wiring, sources: [(Source, Source)]) -> List<u32> {
   order
 }
 
-fn step_of(steps_by_wire: [Size], source: Source) -> Size {
-  if source is :wire(number) { steps_by_wire[number] } else { 0 }
+fn step_of(steps_by_wire: [Size], source: Operand) -> Size {
+  if source is :wire(wire) { steps_by_wire[wire.number] } else { 0 }
 }
 
 fn kind_of(action: Action) -> Int {
