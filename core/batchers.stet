@@ -49,7 +49,7 @@ pub fn Batcher.new(
   claim result.token_count == matcher.store.size
 
   window = matcher.window
-  store = FrameStore(window.first)
+  store = FrameStore(layout, window.first)
   var batcher = Batcher {
     window,
     token_count: matcher.store.size,

@@ -5,8 +5,13 @@
 // iteration that has nothing ready gives up its own, and its tokens are packed onto a shelf, where
 // they take one number for each wire that has any.
 
-import ./layouts { Layout, Slot }
-import ./stores { Token }
+part proofs/frames
+
+import ./accounts { may_wait, needs_pair, value_at }
+import ./layouts { Layout, Slot, has_constants, is_loaded, keeps_values, slot_is_for_operand }
+import ./presence { flipping_one, ones, ones_in }
+import ./stores { Side, Tag, Token }
+import ./wirings { other_side }
 
 pub type FrameId = u32
 
@@ -21,14 +26,42 @@ pub data Frame {
   is_listed_as_idle: Bool = false,
 }
 
+// Whether a token is waiting at this operand.
+pub spec fn Frame.has(self, layout: Layout, instruction: Int, side: Side) -> Bool {
+  @presence.get(layout.word_of(instruction)) is some(bits)
+    and has_bit(bits, layout.place_of(instruction, side))
+}
+
+// Each token is counted, is still without its partner, and has its own iteration's value.
+pub spec fn Frame.is_valid(self, layout: Layout) -> Bool {
+  opaque
+
+  @values.size == layout.blank_values.size
+    and has_constants(layout.origins, @values)
+    and @presence.size == layout.word_count()
+    and @token_count == ones_in(@presence)
+    and every instruction in 0..layout.cells.size {
+      every side: Side {
+        if @has(layout, instruction, side) {
+          needs_pair(layout.wiring, instruction)
+            and not @has(layout, instruction, other_side(side))
+            and is_loaded(layout, @values, @iteration, instruction, side)
+        }
+      }
+    }
+}
+
+// Where an iteration's tokens are. For one that's shelved, proofs keep its frame as it was.
+pub type Place = retired | in_frame(FrameId) | on_shelf(Frame)
+
 pub type FrameStore {
   pub frames: List<Frame> = [],
   free: List<FrameId> = [],  // Their presence bits are all clear.
   idle: List<FrameId> = [],  // Some of these may have become busy again.
 
   // The iterations are `first..end`, and the first shelf has the first of them.
-  first: Size,
-  end: Size,
+  pub readonly first: Size,
+  pub readonly end: Size,
   shelves: Deque<Shelf> = Deque(),
   patterns: List<Pattern> = [],
   pattern_by_words: Map<List<Word>, u16> = Map(),
@@ -36,6 +69,85 @@ pub type FrameStore {
 
   // About how much memory all this takes.
   pub readonly bytes: Size = 0,
+  pub readonly places: ProofOnly<List<Place>>,  // By iteration, from 0.
+  pub readonly layout: ProofOnly<Layout>,
+}
+
+pub spec fn FrameStore.is_valid(self, layout: Layout) -> Bool { @is_valid_but_for(layout, -1) }
+
+// Each iteration in flight has a frame of its own, or has been shelved. Any other frame is empty.
+pub spec fn are_placed(layout: Layout, frames: [Frame], places: [Place], first: Int) -> Bool {
+  (every iteration, place in places {
+    match place {
+      :retired => iteration < first
+      :in_frame(id) =>
+        iteration >= first and frames.get(id) is some(frame) and frame.iteration == iteration
+      :on_shelf(frame) =>
+        iteration >= first and frame.iteration == iteration and frame.is_valid(layout)
+    }
+  })
+    and every id, frame in frames {
+      frame.is_valid(layout)
+        and (is_in_use(frames, places, id) or frame.token_count == 0 and frame.batch_count <= 0)
+    }
+}
+
+pub spec fn is_in_use(frames: [Frame], places: [Place], id: Int) -> Bool {
+  frames.get(id) is some(frame)
+    and places.get(frame.iteration) is some(:in_frame(own))
+    and own == id
+}
+
+// Whether a token with this tag is waiting.
+pub spec fn has_token(layout: Layout, frames: [Frame], places: [Place], tag: Tag) -> Bool {
+  match places.get(tag.iteration) {
+    some(:in_frame(id)) =>
+      frames.get(id) is some(frame) and frame.has(layout, tag.instruction, tag.side)
+    some(:on_shelf(frame)) => frame.has(layout, tag.instruction, tag.side)
+    some(:retired) | none => false
+  }
+}
+
+pub spec fn FrameStore.has(self, layout: Layout, tag: Tag) -> Bool {
+  has_token(layout, @frames, @places, tag)
+}
+
+// How many tokens are waiting.
+pub spec fn FrameStore.total(self) -> Int {
+  @frames.sum(frame => frame.token_count) + @places.sum(place => shelved_count(place))
+}
+
+spec fn shelved_count(place: Place) -> Int {
+  if place is :on_shelf(frame) { frame.token_count } else { 0 }
+}
+
+pub spec fn FrameStore.total_in(self, iteration: Int) -> Int { @frame_for(iteration).token_count }
+
+spec fn FrameStore.frame_for(self, iteration: Int) -> Frame {
+  match @places.get(iteration) {
+    some(:in_frame(id)) if id < @frames.size => @frames[id]
+    some(:on_shelf(frame)) => frame
+    else => Frame { values: [], presence: [] }
+  }
+}
+
+// Whether a later store has the same tokens, and has left alone every frame that a batch needs.
+pub spec fn FrameStore.is_kept_in(self, layout: Layout, later: FrameStore) -> Bool {
+  later.total() == @total()
+    and (every tag: Tag { later.has(layout, tag) == @has(layout, tag) })
+    and are_undisturbed(@frames, later.frames)
+}
+
+pub spec fn are_undisturbed(before: [Frame], after: [Frame]) -> Bool {
+  before.size <= after.size and every id, frame in after {
+    if before.get(id) is some(was) {
+      frame.batch_count == was.batch_count
+        and (was.batch_count <= 0
+          or frame.iteration == was.iteration and identical(frame.values, was.values))
+    } else {
+      frame.batch_count == 0
+    }
+  }
 }
 
 const iterations_per_shelf = 64
@@ -57,16 +169,46 @@ type Pattern { words: List<Word>, token_count: Int, slots: List<Slot> }
 // A word of presence bits that isn't 0.
 type Word { number: u32, bits: u64 }
 
-pub fn FrameStore.new(first: Size) -> FrameStore { FrameStore { first, end: first } }
+pub fn FrameStore.new(layout: Layout, first: Size) -> FrameStore {
+  claim result.is_valid(layout) and every tag: Tag { not result.has(layout, tag) }
+  claim result.first == first
+    and result.end == first
+    and result.frames.is_empty()
+    and result.total() == 0
+
+  FrameStore {
+    first,
+    end: first,
+    layout: proof_only(layout),
+    places: proof_only(range_list(0, first).map(_ => Place.retired)),
+  }
+}
 
 pub fn frame_bytes(layout: Layout) -> Size { 8 * (layout.blank_values.size + layout.word_count()) }
 
 // Returns an iteration's frame, and takes its tokens off their shelf if they're on one. The
 // iteration may be the one after the newest. Call `rest` when you've finished with the frame.
 pub fn FrameStore.frame_of(edit self, layout: Layout, iteration: Size) -> FrameId {
+  proved require @is_valid(layout) and @first <= iteration <= @end
+  claim @is_valid(layout) and (old self).is_kept_in(layout, self)
+  claim @first == old @first and @end == max(old @end, iteration + 1)
+  claim is_in_use(@frames, @places, result) and @frames[result].iteration == iteration
+
   if iteration < @end and @home_of(iteration) is :framed(id) { return id }
 
   id = @vacant_frame(layout)
+  @move_in(layout, iteration, id)
+  id
+}
+
+inline fn FrameStore.move_in(edit self, layout: Layout, iteration: Size, id: FrameId) {
+  proved require @is_valid_but_for(layout, id) and @first <= iteration <= @end
+  proved require @places.get(iteration) is not some(:in_frame(_))
+  claim @is_valid(layout) and (old self).is_kept_in(layout, self)
+  claim @first == old @first and @end == max(old @end, iteration + 1)
+  claim is_in_use(@frames, @places, id) and @frames[id].iteration == iteration
+
+  spec shelved = @frame_for(iteration)
   if iteration == @end and (@shelves.is_empty() or iteration % iterations_per_shelf == 0) {
     @shelves.push_back(Shelf { homes: List.filled(iterations_per_shelf, :framed(id)) })
   }
@@ -75,16 +217,22 @@ pub fn FrameStore.frame_of(edit self, layout: Layout, iteration: Size) -> FrameI
   edit frame = @frames[id]
   if replace(edit shelf.homes[iteration % iterations_per_shelf], :framed(id))
       is :shelved(pattern, at) {
-    @patterns[pattern].unpack(shelf.values[at..], edit frame)
+    @patterns[pattern].unpack(shelf.values, at, edit frame, proof_only(layout), proof_only(shelved))
   }
 
   frame.iteration = iteration
+  prove frame.is_valid(layout)
   if iteration == @end {
     @end += 1
     @bytes += iteration_bytes
+    @places = proof_only(@places + [Place.in_frame(id)])
+  } else {
+    @places = proof_only(@places.with_item_at(iteration, :in_frame(id)))
   }
 
-  id
+  prove are_placed(layout, @frames, @places, @first)
+  prove are_free(@free, @places, @frames.size, -1)
+  prove has_homes(@shelves.items(), @first, @end, @patterns, @places)
 }
 
 inline fn FrameStore.shelf_number(self, iteration: Size) -> Int {
@@ -93,18 +241,26 @@ inline fn FrameStore.shelf_number(self, iteration: Size) -> Int {
 
 inline fn FrameStore.home_of(self, iteration: Size) -> Home {
   require @first <= iteration < @end
+  proved require @is_valid(@layout)
+  claim @shelves.get(shelf_at(@first, iteration)) is some(shelf)
+    and is_home(result, shelf.values, @patterns, @places.get(iteration))
 
   @shelves[@shelf_number(iteration)].homes[iteration % iterations_per_shelf]
 }
 
 // The values of an iteration that has a batch, and so has a frame.
 pub fn FrameStore.values_in(self, iteration: Size) -> [F64] {
+  proved require @is_valid(@layout)
+
   :framed(id) = @home_of(iteration) else panic("a busy iteration isn't shelved")
   @frames[id].values
 }
 
 // Offers a frame for shelving, if no batch needs it.
 pub fn FrameStore.rest(edit self, id: FrameId) {
+  proved require @is_valid(@layout)
+  claim @is_valid(@layout) and (old self).is_kept_in(@layout, self)
+
   edit frame = @frames[id]
   if frame.batch_count > 0 or frame.is_listed_as_idle { return }
   frame.is_listed_as_idle = true
@@ -112,11 +268,21 @@ pub fn FrameStore.rest(edit self, id: FrameId) {
 }
 
 pub fn FrameStore.is_oldest_busy(self) -> Bool {
+  proved require @is_valid(@layout)
+  claim result == any frame in @frames { frame.iteration == @first and frame.batch_count > 0 }
+
   @home_of(@first) is :framed(id) and @frames[id].batch_count > 0
 }
 
 // Forgets the oldest iteration, unless it still has a token or a batch.
 pub fn FrameStore.retire_oldest(edit self) -> Bool {
+  proved require @is_valid(@layout)
+  claim @is_valid(@layout) and (old self).is_kept_in(@layout, self)
+  claim @first == old @first + Int(result) and @end == old @end
+  claim result
+    == ((old self).total_in(old @first) == 0
+      and not any frame in old @frames { frame.iteration == old @first and frame.batch_count > 0 })
+
   match @home_of(@first) {
     :framed(id) => {
       if @frames[id].token_count > 0 or @frames[id].batch_count > 0 { return false }
@@ -125,60 +291,175 @@ pub fn FrameStore.retire_oldest(edit self) -> Bool {
     :shelved(pattern, _) => if @patterns[pattern].token_count > 0 { return false }
   }
 
+  @places = proof_only(@places.with_item_at(@first, :retired))
   @first += 1
   @bytes -= iteration_bytes
   if @first % iterations_per_shelf == 0 and @shelves.pop_front() is some(shelf) {
     @bytes -= 8 * shelf.values.size
   }
 
+  prove are_placed(@layout, @frames, @places, @first)
+  prove are_free(@free, @places, @frames.size, -1)
+  prove has_homes(@shelves.items(), @first, @end, @patterns, @places)
   true
 }
 
 // Puts in a token whose partner isn't there.
 pub fn Frame.put(edit self, layout: Layout, token: Token) {
+  proved require @is_valid(layout)
+    and may_wait(layout.wiring, token)
+    and token.iteration == @iteration
+  proved require not @has(layout, token.instruction, :left)
+    and not @has(layout, token.instruction, :right)
+  claim @is_valid(layout) and @token_count == old @token_count + 1
+  claim every instruction in 0..layout.cells.size {
+    every side: Side {
+      @has(layout, instruction, side)
+        == ((old self).has(layout, instruction, side)
+          or instruction == token.instruction and side == token.side)
+    }
+  }
+
   (word, bit) = layout.bit_of(token.instruction, token.side)
-  @presence[word] |= bit
-  @values[layout.slot_of(token.instruction, token.side)] = token.value
+  proof flipping_one(@presence[word], layout.place_of(token.instruction, token.side))
+  @presence[word] ^= bit
+  @set(layout, token.instruction, token.side, token.value)
   @token_count += 1
+}
+
+// Gives an operand's slot its value.
+pub inline fn Frame.set(edit self, layout: Layout, instruction: Size, side: Side, value: F64) {
+  proved require identical(value_at(layout.wiring, instruction, side, @iteration), some(value))
+  claim is_loaded(layout, @values, @iteration, instruction, side)
+  claim keeps_values(layout, @iteration, old @values, @values)
+
+  slot = layout.slot_of(instruction, side)
+  proof slot_is_for_operand(layout, instruction, side, @iteration)
+  @values[slot] = value
 }
 
 // Returns an iteration's waiting tokens, in order of instruction.
 pub fn FrameStore.tokens_in(self, layout: Layout, iteration: Size) -> List<Token> {
-  match @home_of(iteration) {
-    :framed(id) => {
-      frame = @frames[id]
-      tokens_of(layout, frame.words(), iteration, slot => frame.values[slot])
-    }
-    :shelved(number, at) => {
-      pattern = @patterns[number]
-      values = @shelves[@shelf_number(iteration)].values[at..]
-      tokens_of(layout, pattern.words, iteration, slot => {
-        values[pattern.slots.partition_point(other => other < slot)]
-      })
-    }
+  proved require @is_valid(layout)
+  claim result.size == @total_in(iteration)
+  claim every token in result {
+    token.iteration == iteration and may_wait(layout.wiring, token)
   }
-}
 
-fn tokens_of(
-  layout: Layout,
-  words: [Word],
-  iteration: Size,
-  value_in: fn(Slot) -> F64,
-) -> List<Token> {
-  var tokens = List<Token>()
-  for word in words {
-    for (instruction, side) in layout.operands_in(word.number, word.bits) {
-      value = value_in(layout.slot_of(instruction, side))
-      tokens.push(Token { instruction, side, iteration, value })
+  claim every tag: Tag {
+    result.count(token => tag.is_on(token)) == Int(tag.iteration == iteration and @has(layout, tag))
+  }
+
+  tokens = match @home_of(iteration) {
+    :framed(id) => tokens_in_frame(layout, @frames[id])
+    :shelved(number, at) => {
+      values = @shelves[@shelf_number(iteration)].values
+      @patterns[number].tokens(layout, values, at, iteration, proof_only(@frame_for(iteration)))
     }
   }
 
   tokens.sorted_by(token => token.instruction)
 }
 
+fn tokens_in_frame(layout: Layout, frame: Frame) -> List<Token> {
+  proved require frame.is_valid(layout)
+  claim are_tokens_of(layout, frame, result)
+
+  operands = operands_of(layout, frame.words())
+  tokens = operands.map(((instruction, side)) => {
+    Token {
+      instruction,
+      side,
+      iteration: frame.iteration,
+      value: frame.values[layout.slot_of(instruction, side)],
+    }
+  })
+
+  proof operands_are_tokens(frame.iteration, operands, tokens)
+  tokens
+}
+
+fn Pattern.tokens(
+  self,
+  layout: Layout,
+  values: [F64],
+  at: Size,
+  iteration: Size,
+  frame: ProofOnly<Frame>,
+) -> List<Token> {
+  proved require @is_valid(layout) and is_packed(self, values, at, frame)
+  proved require frame.is_valid(layout) and frame.iteration == iteration
+  claim are_tokens_of(layout, frame, result)
+
+  operands = operands_of(layout, @words)
+  tokens = operands.map(((instruction, side)) => {
+    Token {
+      instruction,
+      side,
+      iteration,
+      value: values[at + place_in(@slots, layout.slot_of(instruction, side))],
+    }
+  })
+
+  prove every i, (instruction, side) in operands {
+    identical(frame.values.get(layout.slot_at(instruction, side)), some(tokens[i].value))
+  } by {
+    spec tag = Tag { instruction, side, iteration }
+    prove is_in_words(layout, @words, tag.instruction, tag.side)
+  }
+
+  proof operands_are_tokens(frame.iteration, operands, tokens)
+  tokens
+}
+
+fn place_in(slots: [Slot], slot: Slot) -> Size {
+  claim if (every j in 0..slots.size {
+    every i in 0..j { slots[i] < slots[j] }
+  }) and slots.has(slot) {
+    slots.get(result) == slot
+  }
+
+  slots.partition_point(other => other < slot)
+}
+
+// Returns the instruction and the side of each bit that's set.
+fn operands_of(layout: Layout, words: [Word]) -> List<(Size, Side)> {
+  proved require are_ascending(words)
+  claim result.size == ones_of(words)
+  claim every (instruction, side) in result { is_in_words(layout, words, instruction, side) }
+  claim every tag: Tag {
+    result.count_of((tag.instruction, tag.side))
+      == Int(is_in_words(layout, words, tag.instruction, tag.side))
+  }
+
+  var operands = List<(Size, Side)>()
+  for done, word in words {
+    invariant operands.size == ones_of(words[..done])
+    invariant every (instruction, side) in operands {
+      is_in_words(layout, words, instruction, side)
+    }
+
+    invariant every tag: Tag {
+      operands.count_of((tag.instruction, tag.side))
+        == Int(is_in_words(layout, words[..done], tag.instruction, tag.side))
+    }
+
+    operands.append(layout.operands_in(word.number, word.bits))
+  }
+
+  operands
+}
+
 fn Frame.words(self) -> List<Word> {
+  claim are_words_of(result, @presence)
+    and are_ascending(result)
+    and ones_of(result) == ones_in(@presence)
+
   var words = List<Word>()
   for number, bits in @presence {
+    invariant are_words_of(words, @presence[..number]) and are_ascending(words)
+    invariant ones_of(words) == ones_in(@presence[..number])
+
     if bits != 0 { words.push(Word { number: u32(number), bits }) }
   }
 
@@ -186,23 +467,67 @@ fn Frame.words(self) -> List<Word> {
 }
 
 fn FrameStore.vacant_frame(edit self, layout: Layout) -> FrameId {
+  proved require @is_valid(layout)
+  claim @is_valid_but_for(layout, result) and (old self).is_kept_in(layout, self)
+  claim every iteration, place in @places {
+    place is not :in_frame(_) or (old @places)[iteration] is :in_frame(_)
+  }
+
   if @free.pop() is some(id) { return id }
 
   // The frame that went idle last is usually the one with the longest wait ahead of it.
   while @idle.pop() is some(id) {
+    invariant @is_valid(layout) and (old self).is_kept_in(layout, self)
+    invariant @free.is_empty() and identical(@places, old @places)
+
     @frames[id].is_listed_as_idle = false
     if @frames[id].batch_count == 0 and @shelve(layout, id) { return id }
   }
 
   @frames.push(Frame { values: layout.blank_values, presence: List.filled(layout.word_count(), 0) })
+  prove @frames[@frames.size - 1].is_valid(layout)
   @bytes += frame_bytes(layout)
   u32(@frames.size - 1)
 }
 
 // Returns false if a Home has no number for the pattern or the position.
 fn FrameStore.shelve(edit self, layout: Layout, id: FrameId) -> Bool {
+  proved require @is_valid(layout)
+    and @free.is_empty()
+    and id < @frames.size
+    and @frames[id].batch_count == 0
+  claim @is_valid_but_for(layout, if result { id } else { -1 })
+    and (old self).is_kept_in(layout, self)
+  claim if result {
+    every iteration, place in @places {
+      place is not :in_frame(_) or (old @places)[iteration] is :in_frame(_)
+    }
+  } else {
+    identical(@places, old @places)
+  }
+
   if @patterns.get(@latest_pattern) is not some(latest) or not latest.fits(@frames[id]) {
     @latest_pattern = @pattern_for(layout, @frames[id].words()) else return false
+  }
+
+  prove is_in_use(@frames, @places, id)
+  @move_out(layout, id)
+}
+
+inline fn FrameStore.move_out(edit self, layout: Layout, id: FrameId) -> Bool {
+  proved require @is_valid(layout)
+    and @free.is_empty()
+    and is_in_use(@frames, @places, id)
+    and @frames[id].batch_count == 0
+  proved require @patterns.get(@latest_pattern) is some(latest) and latest.is_for(@frames[id])
+  claim @is_valid_but_for(layout, if result { id } else { -1 })
+    and (old self).is_kept_in(layout, self)
+  claim if result {
+    every iteration, place in @places {
+      place is not :in_frame(_) or (old @places)[iteration] is :in_frame(_)
+    }
+  } else {
+    identical(@places, old @places)
   }
 
   iteration = @frames[id].iteration
@@ -211,39 +536,131 @@ fn FrameStore.shelve(edit self, layout: Layout, id: FrameId) -> Bool {
   at = u32.of(shelf.values.size) else return false
   place = iteration % iterations_per_shelf
   shelf.homes[place] = :shelved(@latest_pattern, at)
-  pattern.pack(edit @frames[id], edit shelf.values)
+  @places = proof_only(@places.with_item_at(iteration, :on_shelf(@frames[id])))
+  pattern.pack(edit @frames[id], edit shelf.values, proof_only(layout))
   if place == iterations_per_shelf - 1 { shelf.values.shrink_to_fit() }
   @bytes += 8 * pattern.slots.size
+  prove are_placed(layout, @frames, @places, @first)
+  prove are_free(@free, @places, @frames.size, id)
+  prove has_homes(@shelves.items(), @first, @end, @patterns, @places)
   true
 }
 
 fn FrameStore.pattern_for(edit self, layout: Layout, take words: List<Word>) -> u16? {
+  proved require @is_valid(layout) and are_ascending(words)
+  claim @is_valid(layout)
+  claim if result is some(number) {
+    @patterns.get(number) is some(pattern)
+      and pattern.words == old words
+      and pattern.token_count == ones_of(old words)
+  }
+
   if @pattern_by_words.get(words) is some(number) { return number }
 
   number = try u16.of(@patterns.size)
-  operands = words.flat_map(word => layout.operands_in(word.number, word.bits))
+  pattern = Pattern(layout, words)
+  @bytes += 256 + 32 * words.size + 4 * pattern.token_count
+  @pattern_by_words[words] = number
+  @patterns.push(pattern)
+  prove has_homes(@shelves.items(), @first, @end, @patterns, @places)
+  number
+}
+
+fn Pattern.new(layout: Layout, take words: List<Word>) -> Pattern {
+  proved require are_ascending(words)
+  claim result.is_valid(layout)
+    and result.words == old words
+    and result.token_count == ones_of(old words)
+
+  operands = operands_of(layout, words)
   var slots = operands.map(((instruction, side)) => layout.slot_of(instruction, side)).sorted()
   slots.dedup()
-  @bytes += 256 + 32 * words.size + 4 * operands.size
-  @pattern_by_words[words] = number
-  @patterns.push(Pattern { words, token_count: operands.size, slots })
-  number
+  prove every (instruction, side) in operands { slots.has(layout.slot_of(instruction, side)) }
+  Pattern { words, token_count: operands.size, slots }
 }
 
 // If the counts are the same, the frame can't have a bit in any other word.
 fn Pattern.fits(self, frame: Frame) -> Bool {
+  claim if result { @is_for(frame) }
+
   frame.token_count == @token_count and @words.all(word => frame.presence[word.number] == word.bits)
 }
 
 // Takes the tokens out of a frame, and adds their values to a list.
-fn Pattern.pack(self, edit frame: Frame, edit values: List<F64>) {
-  for word in @words { frame.presence[word.number] = 0 }
+fn Pattern.pack(self, edit frame: Frame, edit values: List<F64>, layout: ProofOnly<Layout>) {
+  proved require @is_valid(layout) and frame.is_valid(layout) and @is_for(frame)
+  claim frame.is_valid(layout) and frame.token_count == 0
+  claim (old values).is_prefix_of(values) and is_packed(self, values, old values.size, old frame)
+
+  for done, word in @words {
+    invariant frame.presence.size == old frame.presence.size
+    invariant ones_in(frame.presence) == @token_count - ones_of(@words[..done])
+    invariant every number, bits in frame.presence {
+      bits == (old frame.presence)[number]
+        or any earlier in @words[..done] { earlier.number == number }
+    }
+
+    frame.presence[word.number] = 0
+  }
+
+  prove every bits in frame.presence { bits == 0 }
   frame.token_count = 0
-  for slot in @slots { values.push(frame.values[slot]) }
+  for done, slot in @slots {
+    invariant (old values).is_prefix_of(values) and values.size == old values.size + done
+    invariant every i in 0..done {
+      identical(frame.values.get(@slots[i]), some(values[old values.size + i]))
+    }
+
+    values.push(frame.values[slot])
+  }
 }
 
-fn Pattern.unpack(self, values: [F64], edit frame: Frame) {
-  for word in @words { frame.presence[word.number] = word.bits }
+// Puts the tokens that were packed from `shelved` into an empty frame.
+fn Pattern.unpack(
+  self,
+  values: [F64],
+  at: Size,
+  edit frame: Frame,
+  layout: ProofOnly<Layout>,
+  shelved: ProofOnly<Frame>,
+) {
+  proved require @is_valid(layout)
+    and shelved.is_valid(layout)
+    and is_packed(self, values, at, shelved)
+  proved require frame.is_valid(layout) and frame.token_count == 0
+  claim frame.presence == shelved.presence and frame.token_count == shelved.token_count
+  claim Frame { ..frame, iteration: shelved.iteration }.is_valid(layout)
+
+  for done, word in @words {
+    invariant frame.presence.size == shelved.presence.size
+    invariant every number, bits in frame.presence { bits == 0 or bits == shelved.presence[number] }
+    invariant every earlier in @words[..done] { frame.presence.get(earlier.number) == earlier.bits }
+
+    frame.presence[word.number] = word.bits
+  }
+
+  prove frame.presence == shelved.presence
   frame.token_count = @token_count
-  for i, slot in @slots { frame.values[slot] = values[i] }
+  for done, slot in @slots {
+    invariant frame.values.size == shelved.values.size
+      and has_constants(layout.origins, frame.values)
+    invariant every earlier in @slots[..done] {
+      identical(frame.values.get(earlier), shelved.values.get(earlier))
+    }
+
+    frame.values[slot] = values[at + done]
+  }
+
+  prove every instruction in 0..layout.cells.size {
+    every side: Side {
+      if shelved.has(layout, instruction, side) {
+        is_loaded(layout, frame.values, shelved.iteration, instruction, side)
+      }
+    }
+  } by {
+    spec tag = Tag { instruction, side, iteration: 0 }
+    prove if shelved.has(layout, instruction, side) {
+      is_in_words(layout, @words, tag.instruction, tag.side)
+    }
+  }
 }

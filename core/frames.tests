@@ -18,7 +18,7 @@ fn FrameStore.put(edit self, layout: Layout, token: Token) {
 
 test "tokens stay with their own iterations as frames are shelved and reused" (seed: u32) {
   layout = layout_of_pairs(70)
-  var rng = random.new(seed), store = FrameStore(120), model = List<List<Token>>()
+  var rng = random.new(seed), store = FrameStore(layout, 120), model = List<List<Token>>()
   for serial in 0..80 {
     at = rng.below(model.size + 1)
     if at == model.size { model.push([]) }
@@ -45,7 +45,7 @@ test "tokens stay with their own iterations as frames are shelved and reused" (s
 
 test "a frame that a batch needs isn't shelved or retired" {
   layout = layout_of_pairs(1)
-  var store = FrameStore(0)
+  var store = FrameStore(layout, 0)
   busy = store.frame_of(layout, 0)
   store.rest(busy)
   store.frames[busy].batch_count = 1
@@ -55,7 +55,7 @@ test "a frame that a batch needs isn't shelved or retired" {
 
 test "an iteration is retired only if it has no tokens, whether or not it's shelved" {
   layout = layout_of_pairs(1)
-  var store = FrameStore(0)
+  var store = FrameStore(layout, 0)
   store.rest(store.frame_of(layout, 0))
   store.put(layout, Token { instruction: 0, side: :left, iteration: 1, value: 1.0 })
   if each(false, true) { store.rest(store.frame_of(layout, 2)) }
@@ -64,7 +64,7 @@ test "an iteration is retired only if it has no tokens, whether or not it's shel
 
 test "an idle iteration takes room only for its own tokens" {
   layout = layout_of_pairs(1000)
-  var store = FrameStore(0)
+  var store = FrameStore(layout, 0)
   for iteration in 0..5000 {
     store.put(layout, Token { instruction: 7, side: :left, iteration, value: 1.0 })
   }
@@ -74,7 +74,7 @@ test "an idle iteration takes room only for its own tokens" {
 
 test "a steady turnover of iterations needs no more memory" {
   layout = layout_of_pairs(1)
-  var store = FrameStore(0)
+  var store = FrameStore(layout, 0)
   for iteration in 0..5000 {
     store.put(layout, Token { instruction: 0, side: :left, iteration, value: F64(iteration) })
     if iteration < 100 { continue }

@@ -56,6 +56,46 @@ pub spec fn Layout.value_in(self, slot: Int, iteration: Int) -> F64? {
   value_on(@wiring, try @origins.get(slot), iteration)
 }
 
+// Whether an operand has a value in this iteration, and that's in its slot.
+pub spec fn is_loaded(
+  layout: Layout,
+  values: [F64],
+  iteration: Int,
+  instruction: Int,
+  side: Side,
+) -> Bool {
+  values.get(layout.slot_at(instruction, side)) is some(value)
+    and identical(value_at(layout.wiring, instruction, side, iteration), some(value))
+}
+
+// Whether each slot that has changed now has its one value for this iteration.
+pub spec fn keeps_values(layout: Layout, iteration: Int, before: [F64], after: [F64]) -> Bool {
+  opaque
+
+  after.size == before.size and every slot, value in after {
+    identical(value, before[slot]) or identical(layout.value_in(slot, iteration), some(value))
+  }
+}
+
+// So no result can overwrite a constant, or an operand that's still to be used.
+pub proof fn operands_are_kept(layout: Layout, iteration: Size, before: [F64], after: [F64]) {
+  about keeps_values(layout, iteration, before, after)
+
+  require keeps_values(layout, iteration, before, after)
+
+  claim after.size == before.size
+  claim if has_constants(layout.origins, before) { has_constants(layout.origins, after) }
+  claim every instruction in 0..layout.cells.size {
+    every side: Side {
+      if is_loaded(layout, before, iteration, instruction, side) {
+        is_loaded(layout, after, iteration, instruction, side)
+      }
+    }
+  } by {
+    slot_is_for_operand(layout, instruction, side, iteration)
+  }
+}
+
 // An operand's slot is for that operand's value, whatever else shares it.
 pub proof fn slot_is_for_operand(layout: Layout, instruction: Size, side: Side, iteration: Size) {
   require instruction < layout.cells.size

@@ -25,6 +25,12 @@ pub proof fn only_zero_has_no_ones(word: u64) {
   prove (word == 0) == every k in 0..64 { not has_bit(word, k) } by bits
 }
 
+pub proof fn only_zeros_have_no_ones(words: [u64]) {
+  about ones_in(words)
+  claim ones_in(words) >= 0
+  claim (ones_in(words) == 0) == every word in words { word == 0 }
+}
+
 pub proof fn flipping_one(word: u64, place: Int) {
   require 0 <= place < 64
   claim every k in 0..64 {
