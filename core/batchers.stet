@@ -53,9 +53,9 @@ pub fn Batcher.new(
   var batcher = Batcher {
     window,
     token_count: matcher.store.size,
+    catalog: Catalog(layout, keeps_order),
     layout,
     store,
-    catalog: Catalog(keeps_order),
   }
 
   batcher.load_waiting(matcher.store.tokens())
@@ -266,7 +266,7 @@ inline fn Batcher.deliver(edit self, wiring: Wiring, fired: Ready) {
   edit frame = @store.frames[fired.frame]
   loop {
     if @catalog.batches[fired.batch].route is some(route) and route.fits(frame) {
-      route.deliver(edit frame)
+      route.deliver(edit frame, proof_only(@layout), proof_only(@catalog.lists[fired.batch]))
       @token_count += route.added_tokens
       for batch in route.made_ready { @queue.push(Ready { frame: fired.frame, batch }) }
       frame.batch_count += route.made_ready.size - 1

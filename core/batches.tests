@@ -1,17 +1,12 @@
 import ./graphs { Graph }
 
-type Bench {
-  wiring: Wiring,
-  layout: Layout,
-  frame: Frame,
-  catalog: Catalog = Catalog(keeps_order: true),
-}
+type Bench { wiring: Wiring, layout: Layout, frame: Frame, catalog: Catalog }
 
 fn Bench.new(graph: Graph) -> Bench {
   wiring = Wiring(graph)
   layout = Layout(wiring)
   frame = Frame { values: layout.blank_values, presence: List.filled(layout.word_count(), 0) }
-  Bench { wiring, layout, frame }
+  Bench { wiring, layout, frame, catalog: Catalog(layout, keeps_order: true) }
 }
 
 // Delivers the tokens of one batch, and returns the instructions of each batch that's made ready.
@@ -22,7 +17,7 @@ fn Bench.deliver(edit self, instructions: [u32]) -> List<List<u32>> {
   }
 
   route = @catalog.batches[id].route else panic("it has just been given one")
-  route.deliver(edit @frame)
+  route.deliver(edit @frame, proof_only(@layout), proof_only(instructions))
   route.made_ready.map(ready => @catalog.batches[ready].members.map(member => member.instruction))
 }
 
@@ -83,7 +78,7 @@ test "batches whose order doesn't matter merge into two, with every next in the 
   wiring = Wiring(graph)
   layout = Layout(wiring)
 
-  var catalog = Catalog(keeps_order: false)
+  var catalog = Catalog(layout, keeps_order: false)
   for _ in 0..2 {
     var parts = List<BatchId>()
     for instruction in reverse 0..4 {

@@ -96,6 +96,18 @@ pub proof fn operands_are_kept(layout: Layout, iteration: Size, before: [F64], a
   }
 }
 
+pub proof fn constant_is_loaded(
+  layout: Layout,
+  values: [F64],
+  iteration: Size,
+  instruction: Size,
+  side: Side,
+) {
+  require instruction < layout.cells.size and has_constants(layout.origins, values)
+  require operand_at(layout.wiring, instruction, side) is :constant(_)
+  claim is_loaded(layout, values, iteration, instruction, side)
+}
+
 // An operand's slot is for that operand's value, whatever else shares it.
 pub proof fn slot_is_for_operand(layout: Layout, instruction: Size, side: Side, iteration: Size) {
   require instruction < layout.cells.size
