@@ -94,10 +94,12 @@ pub spec fn reaches(wiring: Wiring, wire: Wire, iteration: Int, tag: Tag) -> Boo
 
 // What the outputs among these firings give.
 pub spec fn emissions_of(wiring: Wiring, firings: [Firing]) -> [Emission] {
-  firing = firings.last() else return []
-  earlier = emissions_of(wiring, firings[..firings.size - 1])
-  some(:output(output)) = wiring.actions.get(firing.instruction) else return earlier
-  earlier + [Emission { output, iteration: firing.iteration, value: firing.left }]
+  firings.filter_map(firing => emission_of(wiring, firing))
+}
+
+pub spec fn emission_of(wiring: Wiring, firing: Firing) -> Emission? {
+  some(:output(output)) = wiring.actions.get(firing.instruction) else return none
+  Emission { output, iteration: firing.iteration, value: firing.left }
 }
 
 pub spec fn are_within(firings: [Firing], first: Int, end: Int) -> Bool {

@@ -170,8 +170,16 @@ pub inline fn Batcher.fire(
   var at = @first_ready, count = end - at
   @first_ready = end
   loop {
-    (stop, added_tokens) =
-      fire_links(@catalog.links, edit @store.frames, edit @queue, at, end, is_watched, edit fired)
+    (stop, added_tokens) = fire_links(
+      @catalog.links,
+      edit @store.frames,
+      edit @queue,
+      at,
+      end,
+      is_watched,
+      edit fired,
+      proof_only(@catalog),
+    )
     @token_count += added_tokens
     if stop == end { return count }
 
@@ -195,21 +203,18 @@ inline fn fire_links(
   end: Size,
   is_watched: Bool,
   edit fired: List<Firing>,
+  catalog: ProofOnly<Catalog>,
 ) -> (Size, Int) {
   var added_tokens = 0
   for at in start..end {
     ready = queue[at]
     link = links[ready.batch]
     edit frame = frames[ready.frame]
-    bits = frame.presence[link.word]
-    if bits & link.mask != link.expected { return (at, added_tokens) }
+    if not link.fits(frame) { return (at, added_tokens) }
 
-    frame.presence[link.word] = bits ^ link.flipped
-    frame.token_count += link.added_tokens
+    if is_watched { fired.push(firing_of(link.member, frame)) }
+    link.fire(edit frame, catalog, proof_only(ready.batch))
     added_tokens += link.added_tokens
-    firing = firing_of(link.member, frame)
-    frame.values[link.result] = link.operation.apply(firing.left, firing.right)
-    if is_watched { fired.push(firing) }
     queue.push(Ready { frame: ready.frame, batch: link.made_ready })
   }
 
@@ -230,11 +235,12 @@ simd fn Batcher.fire_batch(
   }
 
   edit frame = @store.frames[ready.frame]
-  batch.kernel.compute(edit frame.values, proof_only([]))
-  for (output, slot) in batch.outputs {
-    emitted.push(Emission { output, iteration: frame.iteration, value: frame.values[slot] })
-  }
-
+  batch.compute(
+    edit frame,
+    edit emitted,
+    proof_only(@layout),
+    proof_only(@catalog.lists[ready.batch]),
+  )
   @deliver(wiring, ready)
   count
 }
@@ -243,9 +249,9 @@ simd fn Batcher.send_to_next(edit self, wiring: Wiring, ready: Ready) {
   if @catalog.batches[ready.batch].has_destinations {
     iteration = @store.frames[ready.frame].iteration + 1
     id = @store.frame_of(@layout, iteration)
-    goal: ProofOnly<List<F64>> = proof_only([])
+    instructions: ProofOnly<List<u32>> = proof_only(@catalog.lists[ready.batch])
     @store.frames.edit_two(ready.frame, id, (from, to) => {
-      @catalog.batches[ready.batch].kernel.carry(from.values, edit to.values, goal)
+      @catalog.batches[ready.batch].carry(from, edit to, @catalog.layout, instructions)
       to.batch_count += 1
     })
 

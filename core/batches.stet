@@ -7,11 +7,18 @@
 
 part proofs/batches
 
-import ./accounts { needs_pair, operand_at, takes_token }
+import ./accounts {
+  consumed_by, emission_of, emissions_of, is_right, needs_pair, operand_at, sends, sent_by,
+  takes_token, value_at,
+}
+import ./matchers { Emission, Firing }
 import ./frames { Frame }
 import ./graphs { Output }
-import ./kernels { Calculation, Kernel }
-import ./layouts { Cell, Layout, Slot, block_size, constant_is_loaded, is_loaded }
+import ./kernels { Calculation, Kernel, can_reach, has_neared, is_at_goal }
+import ./layouts {
+  Cell, Layout, Slot, block_size, constant_is_loaded, is_loaded, keeps_values, slot_is_for_operand,
+  slot_is_for_result,
+}
 import ./operations { Operation, is_true }
 import ./presence { flipping_masked, flipping_one, ones, ones_in }
 import ./stores { Side, Tag }
@@ -193,6 +200,97 @@ pub spec fn are_alike(lists: [List<u32>], a: [BatchId], b: [BatchId]) -> Bool {
     }
 }
 
+// Does the arithmetic of a batch that has no `next`, and adds what its outputs give to `emitted`.
+pub inline fn Batch.compute(
+  self,
+  edit frame: Frame,
+  edit emitted: List<Emission>,
+  layout: ProofOnly<Layout>,
+  instructions: ProofOnly<List<u32>>,
+) {
+  spec firings = firings_of(layout, instructions, old frame.iteration)
+  proved require @is_for(layout, instructions) and not @is_next
+  proved require frame.is_valid(layout)
+    and has_operands(layout, instructions, frame.values, frame.iteration)
+  claim frame.is_valid(layout)
+    and keeps_values(layout, frame.iteration, old frame.values, frame.values)
+  claim have_fired(layout, instructions, firings, frame.values, frame.iteration)
+  claim identical(emitted, old emitted + emissions_of(layout.wiring, firings))
+
+  goal: ProofOnly<List<F64>> = proof_only(layout.goal(frame.values, frame.iteration))
+  proof has_goals(layout, self, instructions, frame, frame)
+  @kernel.compute(edit frame.values, goal)
+  proof reaches_goals(layout, self, instructions, old frame, old frame, frame)
+  proof lists_outputs(layout, instructions, frame)
+  for done, (output, slot) in @outputs {
+    invariant identical(emitted, old emitted + emissions_of(layout.wiring, firings)[..done])
+
+    emitted.push(Emission { output, iteration: frame.iteration, value: frame.values[slot] })
+  }
+}
+
+// Copies the values of a batch of `next` instructions to the following iteration's frame.
+pub inline fn Batch.carry(
+  self,
+  from: Frame,
+  edit to: Frame,
+  layout: ProofOnly<Layout>,
+  instructions: ProofOnly<List<u32>>,
+) {
+  proved require @is_for(layout, instructions) and @is_next
+  proved require from.is_valid(layout)
+    and has_operands(layout, instructions, from.values, from.iteration)
+  proved require to.is_valid(layout) and to.iteration == from.iteration + 1
+  claim to.is_valid(layout) and keeps_values(layout, to.iteration, old to.values, to.values)
+  claim have_fired(
+    layout,
+    instructions,
+    firings_of(layout, instructions, from.iteration),
+    to.values,
+    to.iteration,
+  )
+
+  goal: ProofOnly<List<F64>> = proof_only(layout.goal(to.values, to.iteration))
+  proof has_goals(layout, self, instructions, from, to)
+  @kernel.carry(from.values, edit to.values, goal)
+  proof reaches_goals(layout, self, instructions, from, old to, to)
+}
+
+// These instructions, with the operands that the graph defines for them in an iteration.
+pub spec fn firings_of(layout: Layout, instructions: [u32], iteration: Size) -> [Firing] {
+  opaque
+
+  claim result.size == instructions.size
+  claim every i, firing in result {
+    identical(firing, firing_at(layout, instructions[i], iteration))
+  }
+
+  instructions.map(instruction => firing_at(layout, instruction, iteration))
+}
+
+pub spec fn firing_at(layout: Layout, instruction: u32, iteration: Size) -> Firing {
+  Firing {
+    instruction,
+    iteration,
+    left: value_at(layout.wiring, instruction, :left, iteration) else 0.0,
+    right: value_at(layout.wiring, instruction, :right, iteration) else 0.0,
+  }
+}
+
+// Whether an iteration's frame has these firings' results, for a route to deliver.
+pub spec fn have_fired(
+  layout: Layout,
+  instructions: [u32],
+  firings: [Firing],
+  values: [F64],
+  iteration: Int,
+) -> Bool {
+  has_results(layout, instructions, values, iteration) and every tag: Tag {
+    sent_by(layout.wiring, firings, tag)
+      == if tag.iteration == iteration { arrivals(layout, instructions, values, tag) } else { 0 }
+  }
+}
+
 pub data Route {
   conditions: List<(Slot, Bool)>,
   changes: List<Change>,
@@ -279,6 +377,56 @@ pub data Link {
   added_tokens: i32 = 0,
   made_ready: BatchId = 0,
   operation: Operation = :gate,
+}
+
+pub inline fn Link.fits(self, frame: Frame) -> Bool { frame.presence[@word] & @mask == @expected }
+
+// Does a link's calculation, and delivers its tokens.
+pub inline fn Link.fire(
+  self,
+  edit frame: Frame,
+  catalog: ProofOnly<Catalog>,
+  id: ProofOnly<BatchId>,
+) {
+  spec layout = catalog.layout
+  spec instructions = catalog.lists.get(id) else []
+  proved require identical(catalog.links.get(id), some(self))
+  proved require frame.presence.get(@word) is some(bits) and bits & @mask == @expected
+  proved require frame.is_valid(layout)
+    and has_operands(layout, instructions, frame.values, frame.iteration)
+  claim keeps_values(layout, frame.iteration, old frame.values, frame.values)
+  claim have_fired(
+    layout,
+    instructions,
+    firings_of(layout, instructions, frame.iteration),
+    frame.values,
+    frame.iteration,
+  )
+  claim catalog.lists.get(@made_ready) is some(ready)
+    and is_matched(layout, instructions, Frame { ..old frame, values: frame.values }, frame, ready)
+  claim frame.token_count == old frame.token_count + @added_tokens
+
+  prove catalog.batches[id].route is some(route) and @is_for(layout, instructions, route)
+  frame.presence[@word] ^= @flipped
+  frame.token_count += @added_tokens
+  (left, right) = (frame.values[@member.left], frame.values[@member.right])
+  proof slot_is_for_result(
+    layout, @member.instruction, frame.iteration, frame.iteration, left, right,
+  )
+  frame.values[@result] = @operation.apply(left, right)
+
+  spec computed = Frame { ..old frame, values: frame.values }
+  prove keeps_values(layout, frame.iteration, old frame.values, frame.values)
+  proof results_are_in(layout, instructions, old frame, old frame, computed)
+  proof if catalog.batches[id].route is some(route) {
+    link_follows(layout, self, route, old frame.presence, frame.presence)
+    replays(layout, instructions, route.outcome, @added_tokens, computed, frame)
+    share_operands(layout, catalog.lists, route.made_ready, route.outcome.ready, frame)
+    prove every instruction: Int {
+      times_in(catalog.lists[@made_ready], instruction)
+        == times_in(route.outcome.ready, instruction)
+    }
+  }
 }
 
 // No frame has the bits that this expects.

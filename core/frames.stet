@@ -143,7 +143,9 @@ pub spec fn are_undisturbed(before: [Frame], after: [Frame]) -> Bool {
     if before.get(id) is some(was) {
       frame.batch_count == was.batch_count
         and (was.batch_count <= 0
-          or frame.iteration == was.iteration and identical(frame.values, was.values))
+          or frame.iteration == was.iteration
+            and frame.token_count == was.token_count
+            and identical(frame.values, was.values))
     } else {
       frame.batch_count == 0
     }
@@ -193,6 +195,7 @@ pub fn FrameStore.frame_of(edit self, layout: Layout, iteration: Size) -> FrameI
   claim @is_valid(layout) and (old self).is_kept_in(layout, self)
   claim @first == old @first and @end == max(old @end, iteration + 1)
   claim is_in_use(@frames, @places, result) and @frames[result].iteration == iteration
+  claim if iteration == old @end { @frames[result].token_count == 0 }
 
   if iteration < @end and @home_of(iteration) is :framed(id) { return id }
 
@@ -207,6 +210,7 @@ inline fn FrameStore.move_in(edit self, layout: Layout, iteration: Size, id: Fra
   claim @is_valid(layout) and (old self).is_kept_in(layout, self)
   claim @first == old @first and @end == max(old @end, iteration + 1)
   claim is_in_use(@frames, @places, id) and @frames[id].iteration == iteration
+  claim if iteration == old @end { @frames[id].token_count == 0 }
 
   spec shelved = @frame_for(iteration)
   if iteration == @end and (@shelves.is_empty() or iteration % iterations_per_shelf == 0) {

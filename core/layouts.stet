@@ -8,8 +8,8 @@ part proofs/layouts
 
 import ./accounts { needs_pair, operand_at, value_at, value_on }
 import ./graphs { Action, Operand, Wire, definitions_of, wire_numbered }
-import ./meanings { Definition, is_part_of, rank, value_of }
-import ./operations { Operation }
+import ./meanings { Definition, fires_rightly, is_part_of, rank, value_of }
+import ./operations { Operation, is_true }
 import ./presence { clearing_lowest, flipping_one, ones }
 import ./stores { Side, Tag }
 import ./wirings { Wiring, count_for, other_side }
@@ -106,6 +106,59 @@ pub proof fn constant_is_loaded(
   require instruction < layout.cells.size and has_constants(layout.origins, values)
   require operand_at(layout.wiring, instruction, side) is :constant(_)
   claim is_loaded(layout, values, iteration, instruction, side)
+}
+
+// A result's slot is for that result, and is the one that its readers use.
+pub proof fn slot_is_for_result(
+  layout: Layout,
+  instruction: Size,
+  iteration: Size,
+  target: Size,
+  left: F64,
+  right: F64,
+) {
+  require instruction < layout.cells.size
+  require target == iteration + Int(layout.wiring.actions[instruction] is :next(_))
+  require identical(value_at(layout.wiring, instruction, :left, iteration), some(left))
+  require identical(value_at(layout.wiring, instruction, :right, iteration), some(right))
+
+  spec cell = layout.cells[instruction]
+  claim match layout.wiring.actions[instruction] {
+    :compute(operation, wire) =>
+      layout.carries(cell.result, wire, target, operation.apply(left, right))
+    :switch(if_true, if_false) =>
+      layout.carries(cell.right, if is_true(left) { if_true } else { if_false }, target, right)
+    :next(wire) => layout.carries(cell.result, wire, target, left)
+    :output(_) => true
+  }
+
+  graph = layout.wiring.graph
+  fires_rightly(definitions_of(graph), graph.instructions[instruction], iteration, left, right)
+}
+
+// Whether a wire has this value in an iteration, and this slot.
+pub spec fn Layout.carries(self, slot: Int, wire: Wire, iteration: Int, value: F64) -> Bool {
+  0 <= slot < @blank_values.size
+    and identical(@value_in(slot, iteration), some(value))
+    and identical(value_on(@wiring, :wire(wire), iteration), some(value))
+    and every tag: Tag {
+      if operand_at(@wiring, tag.instruction, tag.side) is :wire(own) and own == wire {
+        @slot_at(tag.instruction, tag.side) == slot
+      }
+    }
+}
+
+// What the slots have once every value of an iteration is in.
+pub spec fn Layout.goal(self, values: [F64], iteration: Int) -> [F64] {
+  opaque
+
+  claim result.size == values.size
+  claim every slot, value in result {
+    identical(value, @value_in(slot, iteration) else values[slot])
+  }
+
+  range_list(0, values.size)
+    .map(slot => @value_in(slot, iteration) else (values.get(slot) else 0.0))
 }
 
 // An operand's slot is for that operand's value, whatever else shares it.

@@ -292,6 +292,21 @@ pub spec fn Link.is_for(self, layout: Layout, instructions: [u32], route: Route)
     and every word, mask in route.outcome.mask { mask == 0 or word == @word }
 }
 
+proof fn link_follows(layout: Layout, link: Link, route: Route, before: [u64], after: [u64]) {
+  require link.is_for(layout, [link.member.instruction], route)
+    and route.follows(layout, [link.member.instruction])
+  require before.size == layout.word_count()
+    and link.word < before.size
+    and before[link.word] & link.mask == link.expected
+  require after == before.with_item_at(link.word, before[link.word] ^ link.flipped)
+  claim route.outcome.has_same_bits(before) and route.outcome.is_applied(before, after)
+
+  prove route.outcome.is_valid(layout, route.added_tokens)
+  prove every word in 0..before.size {
+    word == link.word or route.outcome.before[word] ^ route.outcome.after[word] == 0
+  }
+}
+
 pub spec fn Batch.is_routed(
   self,
   layout: Layout,
@@ -383,4 +398,274 @@ proof fn follows_one_word(before: u64, after: u64, mask: u64, own: Int, partner:
     == before ^ (after ^ (u64(1) << partner)) by bits
   claim (before ^ after) ^ (u64(1) << own) == before ^ (after ^ (u64(1) << own)) by bits
   claim (before ^ after) ^ (u64(1) << partner) == before ^ (after ^ (u64(1) << partner)) by bits
+}
+
+// Whether a batch that fires in one frame has its results go to the other.
+spec fn leads_to(layout: Layout, instructions: [u32], from: Frame, to: Frame) -> Bool {
+  from.is_valid(layout)
+    and to.is_valid(layout)
+    and has_operands(layout, instructions, from.values, from.iteration)
+    and every instruction in instructions {
+      if layout.wiring.actions.get(instruction) is some(:next(_)) {
+        to.iteration == from.iteration + 1
+      } else {
+        identical(to, from)
+      }
+    }
+}
+
+// The calculation's operands are at their goals, and its result's goal is what it gives.
+spec fn has_goal(layout: Layout, one: Calculation, from: Frame, to: Frame) -> Bool {
+  from.values.get(one.left) is some(left)
+    and from.values.get(one.right) is some(right)
+    and identical(layout.value_in(one.left, from.iteration), some(left))
+    and identical(layout.value_in(one.right, from.iteration), some(right))
+    and one.result < to.values.size
+    and identical(layout.value_in(one.result, to.iteration), some(one.operation.apply(left, right)))
+}
+
+proof fn one_has_goal(
+  layout: Layout,
+  instructions: [u32],
+  instruction: u32,
+  from: Frame,
+  to: Frame,
+) {
+  require leads_to(layout, instructions, from, to) and instructions.has(instruction)
+  claim calculation_of(layout, instruction) is not some(one) or has_goal(layout, one, from, to)
+
+  prove is_loaded(layout, from.values, from.iteration, instruction, :left)
+    and is_loaded(layout, from.values, from.iteration, instruction, :right)
+
+  cell = layout.cells[instruction]
+  slot_is_for_operand(layout, instruction, :left, from.iteration)
+  slot_is_for_operand(layout, instruction, :right, from.iteration)
+  slot_is_for_result(
+    layout,
+    instruction,
+    from.iteration,
+    to.iteration,
+    from.values[cell.left],
+    from.values[cell.right],
+  )
+}
+
+proof fn has_goals(layout: Layout, batch: Batch, instructions: [u32], from: Frame, to: Frame) {
+  require batch.is_for(layout, instructions) and leads_to(layout, instructions, from, to)
+  claim every one in batch.kernel.calculations {
+    has_goal(layout, one, from, to) and (one.operation == :gate or not batch.is_next)
+  }
+
+  prove every instruction in instructions {
+    calculation_of(layout, instruction) is not some(one) or has_goal(layout, one, from, to)
+  } by {
+    one_has_goal(layout, instructions, instruction, from, to)
+  }
+}
+
+proof fn reaches_goals(
+  layout: Layout,
+  batch: Batch,
+  instructions: [u32],
+  from: Frame,
+  to: Frame,
+  after: Frame,
+) {
+  spec goal = layout.goal(to.values, to.iteration)
+
+  require batch.is_for(layout, instructions) and leads_to(layout, instructions, from, to)
+  require identical(after, Frame { ..to, values: after.values })
+    and has_neared(to.values, after.values, goal)
+  require every one in batch.kernel.calculations { is_at_goal(after.values, goal, one.result) }
+
+  claim keeps_values(layout, to.iteration, to.values, after.values) and after.is_valid(layout)
+  claim have_fired(
+    layout,
+    instructions,
+    firings_of(layout, instructions, from.iteration),
+    after.values,
+    to.iteration,
+  )
+
+  has_goals(layout, batch, instructions, from, to)
+  prove keeps_values(layout, to.iteration, to.values, after.values)
+  results_are_in(layout, instructions, from, to, after)
+}
+
+proof fn results_are_in(layout: Layout, instructions: [u32], from: Frame, to: Frame, after: Frame) {
+  spec firings = firings_of(layout, instructions, from.iteration)
+
+  require leads_to(layout, instructions, from, to)
+    and identical(after, Frame { ..to, values: after.values })
+  require keeps_values(layout, to.iteration, to.values, after.values)
+  require every instruction in instructions {
+    calculation_of(layout, instruction) is not some(one)
+      or identical(after.values.get(one.result), layout.value_in(one.result, to.iteration))
+  }
+
+  claim after.is_valid(layout)
+    and have_fired(layout, instructions, firings, after.values, to.iteration)
+
+  prove every i, instruction in instructions {
+    every tag: Tag {
+      sends(layout.wiring, firings[i], tag)
+          == (tag.iteration == to.iteration and feeds(layout, instruction, after.values, tag))
+        and (not feeds(layout, instruction, after.values, tag)
+          or is_loaded(layout, after.values, to.iteration, tag.instruction, tag.side))
+    }
+  } by {
+    prove is_loaded(layout, from.values, from.iteration, instruction, :left)
+      and is_loaded(layout, from.values, from.iteration, instruction, :right)
+    prove if is_switch(layout, instruction) {
+      is_loaded(layout, after.values, to.iteration, instruction, :left)
+        and is_loaded(layout, after.values, to.iteration, instruction, :right)
+    }
+
+    slot_is_for_result(
+      layout,
+      instruction,
+      from.iteration,
+      to.iteration,
+      firings[i].left,
+      firings[i].right,
+    )
+  }
+
+  prove every tag: Tag {
+    every end in 0..instructions.size + 1 {
+      sent_by(layout.wiring, firings[..end], tag)
+        == if tag.iteration == to.iteration {
+          arrivals(layout, instructions[..end], after.values, tag)
+        } else {
+          0
+        }
+    }
+  }
+
+  prove has_results(layout, instructions, after.values, to.iteration)
+}
+
+proof fn lists_outputs(layout: Layout, instructions: [u32], frame: Frame) {
+  spec outputs = instructions.filter_map(instruction => output_of(layout, instruction))
+  spec emissions = emissions_of(layout.wiring, firings_of(layout, instructions, frame.iteration))
+
+  require every instruction in instructions {
+    is_loaded(layout, frame.values, frame.iteration, instruction, :left)
+  }
+
+  claim emissions.size == outputs.size and every i, emission in emissions {
+    emission.output == outputs[i].0
+      and emission.iteration == frame.iteration
+      and identical(frame.values.get(outputs[i].1), some(emission.value))
+  }
+
+  if instructions.size > 0 {
+    earlier = instructions[..instructions.size - 1]
+    lists_outputs(layout, earlier, frame)
+    prove identical(
+      firings_of(layout, instructions, frame.iteration)[..earlier.size],
+      firings_of(layout, earlier, frame.iteration),
+    )
+  }
+}
+
+pub proof fn consumes_own_operands(layout: Layout, instructions: [u32], iteration: Size) {
+  spec firings = firings_of(layout, instructions, iteration)
+  claim every tag: Tag {
+    consumed_by(firings, tag)
+      == if tag.iteration == iteration { times_in(instructions, tag.instruction) } else { 0 }
+  }
+
+  prove every tag: Tag {
+    every end in 0..instructions.size + 1 {
+      consumed_by(firings[..end], tag)
+        == if tag.iteration == iteration {
+          times_in(instructions[..end], tag.instruction)
+        } else {
+          0
+        }
+    }
+  }
+}
+
+pub proof fn sends_nothing(layout: Layout, batch: Batch, instructions: [u32], iteration: Size) {
+  require batch.is_for(layout, instructions) and batch.is_next and not batch.has_destinations
+  claim every tag: Tag {
+    sent_by(layout.wiring, firings_of(layout, instructions, iteration), tag) == 0
+  }
+
+  prove every instruction in instructions {
+    every tag: Tag { not feeds(layout, instruction, [], tag) }
+  }
+
+  prove every tag: Tag {
+    every firing in firings_of(layout, instructions, iteration) {
+      not sends(layout.wiring, firing, tag)
+    }
+  }
+}
+
+pub proof fn keep_operands(
+  layout: Layout,
+  instructions: [u32],
+  iteration: Size,
+  before: [F64],
+  after: [F64],
+) {
+  about has_operands(layout, instructions, before, iteration),
+    keeps_values(layout, iteration, before, after)
+
+  require has_operands(layout, instructions, before, iteration)
+    and keeps_values(layout, iteration, before, after)
+
+  claim has_operands(layout, instructions, after, iteration)
+}
+
+pub proof fn stay_fired(
+  layout: Layout,
+  instructions: [u32],
+  firings: [Firing],
+  iteration: Size,
+  before: [F64],
+  after: [F64],
+) {
+  require every instruction in instructions {
+    layout.wiring.actions.get(instruction) is some(:next(_))
+  }
+
+  require have_fired(layout, instructions, firings, before, iteration)
+    and keeps_values(layout, iteration, before, after)
+  claim have_fired(layout, instructions, firings, after, iteration)
+
+  prove every tag: Tag {
+    arrivals(layout, instructions, after, tag) == arrivals(layout, instructions, before, tag)
+  } by {
+    count_same(
+      instructions,
+      one => feeds(layout, one, after, tag),
+      one => feeds(layout, one, before, tag),
+    )
+  }
+}
+
+pub proof fn share_operands(
+  layout: Layout,
+  lists: [List<u32>],
+  ids: [BatchId],
+  instructions: [u32],
+  frame: Frame,
+) {
+  require are_batches_of(lists, ids, instructions)
+    and has_operands(layout, instructions, frame.values, frame.iteration)
+  claim every id in ids {
+    id < lists.size and has_operands(layout, lists[id], frame.values, frame.iteration)
+  }
+
+  prove every id in ids {
+    every instruction in lists[id] { instructions.has(instruction) }
+  } by {
+    prove times_in(lists[id], instruction) > 0
+    prove times_listed(lists, ids, instruction) > 0
+    prove times_in(instructions, instruction) > 0
+  }
 }
