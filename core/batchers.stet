@@ -1,11 +1,22 @@
 // Fires a step a batch at a time. It does just what a Matcher would, in the same order, and the two
 // can hand a run to each other between steps.
 
-import ./batches { BatchId, Catalog, Link, Member }
-import ./frames { Frame, FrameId, FrameStore }
-import ./layouts { Layout }
+part proofs/batchers
+
+import ./accounts {
+  are_within, consumed_by, emission_of, emissions_of, is_right, sent_by, takes_token,
+}
+import ./batches {
+  BatchId, Catalog, Link, Member, consumes_own_operands, firings_of, has_members, has_operands,
+  have_fired, is_matched, links_fire_one, merges_operands, sends_nothing, share_operands,
+  stay_fired, times_listed,
+}
+import ./frames {
+  Frame, FrameId, FrameStore, Place, are_placed, are_undisturbed, has_token, is_in_use,
+}
+import ./layouts { Layout, keeps_values }
 import ./matchers { Emission, Firing, Matcher }
-import ./stores { Token }
+import ./stores { Tag, Token }
 import ./windows { Window }
 import ./wirings { Destination, Wiring }
 
@@ -22,7 +33,7 @@ pub type Batcher {
 
   // These have fired, and their values are in the frame just past the window. Their tokens aren't
   // delivered until the throttle lets that iteration in.
-  held: List<BatchId> = [],
+  held: List<Ready> = [],
 
   // Whether the latest step may have finished, stalled or started an iteration, or found a new
   // route. If it hasn't, the window needn't slide.
@@ -36,7 +47,23 @@ pub type Batcher {
 // Each loop variable that arrives by itself starts its own line of batches, and they only divide.
 const most_parts = 3
 
-type Ready { frame: FrameId, batch: BatchId }
+type Ready { frame: FrameId, batch: BatchId, firings: ProofOnly<List<Firing>> }
+
+pub spec fn Batcher.is_valid(self, wiring: Wiring) -> Bool { @is_valid_but_for(wiring, -1, 0) }
+
+// What will fire in the next step.
+pub spec fn Batcher.ready(self) -> [Firing] { @firings_before(@queue.size) }
+
+pub spec fn Batcher.waiting_count(self, tag: Tag) -> Int { Int(@store.has(@layout, tag)) }
+
+pub spec fn Batcher.held_count(self, tag: Tag) -> Int { sent_in(@layout.wiring, @held, tag) }
+
+// How many tokens with a tag are live.
+pub spec fn Batcher.count(self, tag: Tag) -> Int {
+  @count_with(@store.frames, @queue[min(@first_ready, @queue.size)..], tag)
+}
+
+pub fn Batcher.is_holding(self) -> Bool { not @held.is_empty() }
 
 // Takes over from a matcher whose throttle is holding nothing.
 pub fn Batcher.new(
@@ -91,10 +118,9 @@ fn Batcher.load_ready(edit self, wiring: Wiring, firings: [Firing]) {
   }
 
   instructions = firings.map(firing => u32(firing.instruction))
-  for batch in @catalog.batches_of(wiring, @layout, instructions) {
-    @queue.push(Ready { frame: id, batch })
-    frame.batch_count += 1
-  }
+  batches = @catalog.batches_of(wiring, @layout, instructions)
+  enqueue(edit @queue, id, batches, frame.iteration, proof_only(@catalog))
+  frame.batch_count += batches.size
 }
 
 pub fn Batcher.to_matcher(self, wiring: Wiring) -> Matcher {
@@ -102,9 +128,9 @@ pub fn Batcher.to_matcher(self, wiring: Wiring) -> Matcher {
 
   var ready = List<Firing>(), held = List<(Destination, F64)>()
   @list_ready(edit ready)
-  for batch in @held {
-    values = @store.values_in(@window.end)
-    for member in @catalog.batches[batch].members {
+  for sent in @held {
+    values = @store.frames[sent.frame].values
+    for member in @catalog.batches[sent.batch].members {
       :next(wire) = wiring.actions[member.instruction] else panic("only a next is held")
       value = values[@layout.cells[member.instruction].result]
       for destination in wiring.destinations_of(wire) { held.push((destination, value)) }
@@ -135,12 +161,36 @@ pub fn Batcher.tokens(self) -> List<Token> {
 
 fn Batcher.list_ready(self, edit firings: List<Firing>) {
   for ready in @queue[@first_ready..] {
-    list_firings(@catalog.batches[ready.batch].members, @store.frames[ready.frame], edit firings)
+    list_firings(
+      @catalog.batches[ready.batch].members,
+      @store.frames[ready.frame],
+      edit firings,
+      proof_only(@layout),
+      proof_only(@catalog.lists[ready.batch]),
+    )
   }
 }
 
-fn list_firings(members: [Member], frame: Frame, edit firings: List<Firing>) {
-  for member in members { firings.push(firing_of(member, frame)) }
+fn list_firings(
+  members: [Member],
+  frame: Frame,
+  edit firings: List<Firing>,
+  layout: ProofOnly<Layout>,
+  instructions: ProofOnly<List<u32>>,
+) {
+  proved require has_members(layout, instructions, members, false)
+    or has_members(layout, instructions, members, true)
+  proved require has_operands(layout, instructions, frame.values, frame.iteration)
+  claim identical(firings, old firings + firings_of(layout, instructions, frame.iteration))
+
+  for done, member in members {
+    invariant identical(
+      firings,
+      old firings + firings_of(layout, instructions, frame.iteration)[..done],
+    )
+
+    firings.push(firing_of(member, frame))
+  }
 }
 
 inline fn firing_of(member: Member, frame: Frame) -> Firing {
@@ -161,40 +211,112 @@ pub inline fn Batcher.fire(
   edit fired: List<Firing>,
   edit emitted: List<Emission>,
 ) -> Size {
+  spec ready = (old self).ready()
+  proved require @is_valid(wiring)
+  claim @is_valid(wiring) and identical(@window, old @window)
+  claim result == ready.size
+    and identical(fired, if is_watched { old fired + ready } else { old fired })
+  claim identical(emitted, old emitted + emissions_of(wiring, ready))
+  claim every tag: Tag {
+    if takes_token(wiring, tag) {
+      @count(tag) == (old self).count(tag) - consumed_by(ready, tag) + sent_by(wiring, ready, tag)
+    }
+  }
+
+  // A step with no news has left no iteration idle, and started none.
+  claim if not @has_news {
+    @is_holding() == (old self).is_holding() and every firing in ready {
+      any later in @ready() { later.iteration == firing.iteration }
+    }
+  }
+
   if @first_ready >= 256 {
     @queue.remove_range(0, @first_ready)
     @first_ready = 0
   }
 
+  prove identical(@queue[@first_ready..], (old @queue)[old @first_ready..])
+  count = @fire_queue(wiring, is_watched, edit fired, edit emitted)
+  proof if not @has_news { stays_busy(wiring, old self, self) }
+  count
+}
+
+inline fn Batcher.fire_queue(
+  edit self,
+  wiring: Wiring,
+  is_watched: Bool,
+  edit fired: List<Firing>,
+  edit emitted: List<Emission>,
+) -> Size {
+  proved require @is_valid(wiring)
+  claim @has_fired(wiring, old self, old @queue.size)
+    and @first_ready == old @queue.size
+    and result == (old self).ready().size
+  claim identical(fired, if is_watched { old fired + (old self).ready() } else { old fired })
+  claim identical(emitted, old emitted + emissions_of(wiring, (old self).ready()))
+
   end = @queue.size
-  var at = @first_ready, count = end - at
-  @first_ready = end
+  var count = 0
   loop {
-    (stop, added_tokens) = fire_links(
-      @catalog.links,
-      edit @store.frames,
-      edit @queue,
-      at,
-      end,
-      is_watched,
-      edit fired,
-      proof_only(@catalog),
+    invariant @first_ready <= end and @has_fired(wiring, old self, @first_ready)
+    invariant count == (old self).firings_before(@first_ready).size
+    invariant identical(
+      fired,
+      if is_watched { old fired + (old self).firings_before(@first_ready) } else { old fired },
     )
-    @token_count += added_tokens
-    if stop == end { return count }
+    invariant identical(
+      emitted,
+      old emitted + emissions_of(wiring, (old self).firings_before(@first_ready)),
+    )
 
-    ready = @queue[stop]
-    if is_watched {
-      list_firings(@catalog.batches[ready.batch].members, @store.frames[ready.frame], edit fired)
-    }
+    spec before_links = self
+    count += @fire_links(proof_only(wiring), end, is_watched, edit fired)
+    proof fires_on(wiring, old self, before_links, self)
+    if @first_ready == end { return count }
 
-    count += @fire_batch(wiring, ready, edit emitted) - 1
-    at = stop + 1
+    spec before_batch = self
+    count += @fire_first(wiring, is_watched, edit fired, edit emitted)
+    proof fires_on(wiring, old self, before_batch, self)
   }
 }
 
-// Fires `queue[start..end]` as far as the first batch that isn't a link, or whose route doesn't
-// fit. Returns where it stopped, and how many tokens it added to the store.
+// Fires batches as far as `end`, or the first that isn't a link or whose route doesn't fit. Returns
+// how many there were.
+inline fn Batcher.fire_links(
+  edit self,
+  wiring: ProofOnly<Wiring>,
+  end: Size,
+  is_watched: Bool,
+  edit fired: List<Firing>,
+) -> Size {
+  proved require @is_valid(wiring) and @first_ready <= end <= @queue.size
+  claim @first_ready <= end
+    and @has_fired(wiring, old self, @first_ready)
+    and result == (old self).firings_before(@first_ready).size
+  claim identical(
+    fired,
+    if is_watched { old fired + (old self).firings_before(@first_ready) } else { old fired },
+  )
+  claim emissions_of(wiring, (old self).firings_before(@first_ready)).size == 0
+
+  start = @first_ready
+  before: ProofOnly<Batcher> = proof_only(self)
+  (stop, added_tokens) = fire_links(
+    @catalog.links,
+    edit @store.frames,
+    edit @queue,
+    start,
+    end,
+    is_watched,
+    edit fired,
+    before,
+  )
+  @token_count += added_tokens
+  @first_ready = stop
+  stop - start
+}
+
+// Returns where it stopped, and how many tokens it added to the store.
 inline fn fire_links(
   links: [Link],
   edit frames: [Frame],
@@ -203,22 +325,101 @@ inline fn fire_links(
   end: Size,
   is_watched: Bool,
   edit fired: List<Firing>,
-  catalog: ProofOnly<Catalog>,
+  before: ProofOnly<Batcher>,
 ) -> (Size, Int) {
+  proved require before.is_valid(before.layout.wiring)
+    and start == before.first_ready
+    and start <= end <= queue.size
+  proved require identical(links, before.catalog.links)
+    and identical(frames, before.store.frames)
+    and identical(queue, before.queue)
+  claim result.0 <= end and before.has_linked(frames, queue, result.0, result.1)
+  claim identical(
+    fired,
+    if is_watched { old fired + before.firings_before(result.0) } else { old fired },
+  )
+
   var added_tokens = 0
   for at in start..end {
+    invariant before.has_linked(frames, queue, at, added_tokens)
+    invariant identical(
+      fired,
+      if is_watched { old fired + before.firings_before(at) } else { old fired },
+    )
+
+    spec (frames_before, queue_before) = (frames, queue)
+    proof takes_first(before.context(), frames, queue[at..], before.held, -1, 0)
     ready = queue[at]
     link = links[ready.batch]
     edit frame = frames[ready.frame]
     if not link.fits(frame) { return (at, added_tokens) }
 
+    proof links_fire_one(before.catalog, ready.batch, frame)
+    proof one_more(before.queue, start, at)
     if is_watched { fired.push(firing_of(link.member, frame)) }
-    link.fire(edit frame, catalog, proof_only(ready.batch))
+    link.fire(edit frame, proof_only(before.catalog), proof_only(ready.batch))
+    queue.push(Ready {
+      frame: ready.frame,
+      batch: link.made_ready,
+      firings: proof_only(
+        firings_of(before.layout, before.catalog.lists[link.made_ready], frame.iteration)
+      ),
+    })
+
+    proof links_one_more(
+      before,
+      frames_before,
+      queue_before,
+      frames,
+      queue[queue.size - 1],
+      at,
+      added_tokens,
+      link.added_tokens,
+    )
     added_tokens += link.added_tokens
-    queue.push(Ready { frame: ready.frame, batch: link.made_ready })
   }
 
   (end, added_tokens)
+}
+
+// Fires the first batch that's ready, and returns how many instructions it has.
+inline fn Batcher.fire_first(
+  edit self,
+  wiring: Wiring,
+  is_watched: Bool,
+  edit fired: List<Firing>,
+  edit emitted: List<Emission>,
+) -> Size {
+  proved require @is_valid(wiring) and @first_ready < @queue.size
+  claim @first_ready == old @first_ready + 1
+    and @has_fired(wiring, old self, @first_ready)
+    and result == (old self).firings_before(@first_ready).size
+  claim identical(
+    fired,
+    if is_watched { old fired + (old self).firings_before(@first_ready) } else { old fired },
+  )
+  claim identical(
+    emitted,
+    old emitted + emissions_of(wiring, (old self).firings_before(@first_ready)),
+  )
+
+  proof takes_first(@context(), @store.frames, @queue[@first_ready..], @held, -1, 0)
+  proof one_more(@queue, @first_ready, @first_ready)
+  ready = @queue[@first_ready]
+  @first_ready += 1
+  prove identical((old self).firings_before(@first_ready), ready.firings)
+  prove identical(@queue[@first_ready..], @queue[@first_ready - 1..][1..])
+  if is_watched {
+    list_firings(
+      @catalog.batches[ready.batch].members,
+      @store.frames[ready.frame],
+      edit fired,
+      proof_only(@layout),
+      proof_only(@catalog.lists[ready.batch]),
+    )
+  }
+
+  @fire_batch(wiring, ready, edit emitted)
 }
 
 simd fn Batcher.fire_batch(
@@ -227,107 +428,394 @@ simd fn Batcher.fire_batch(
   ready: Ready,
   edit emitted: List<Emission>,
 ) -> Size {
+  proved require @is_valid_but_for(wiring, ready.frame, 1)
+    and @context().is_ready(@store.frames, ready)
+  claim @is_valid(wiring) and @follows(old self) and @has_gained(old self, [], ready.firings)
+  claim result == ready.firings.size
+    and identical(emitted, old emitted + emissions_of(wiring, ready.firings))
+  claim @has_news or @is_quiet_since(old self)
+
   batch = @catalog.batches[ready.batch]
   count = batch.members.size
   if batch.is_next {
+    prove every firing in ready.firings { emission_of(wiring, firing) is none }
     @send_to_next(wiring, ready)
     return count
   }
 
-  edit frame = @store.frames[ready.frame]
   batch.compute(
-    edit frame,
+    edit @store.frames[ready.frame],
     edit emitted,
     proof_only(@layout),
     proof_only(@catalog.lists[ready.batch]),
   )
-  @deliver(wiring, ready)
+  proof changes_frame(wiring, old self, self, ready.frame, 1, 1)
+  @deliver(wiring, ready, proof_only(1))
   count
 }
 
 simd fn Batcher.send_to_next(edit self, wiring: Wiring, ready: Ready) {
-  if @catalog.batches[ready.batch].has_destinations {
-    iteration = @store.frames[ready.frame].iteration + 1
-    id = @store.frame_of(@layout, iteration)
-    instructions: ProofOnly<List<u32>> = proof_only(@catalog.lists[ready.batch])
-    @store.frames.edit_two(ready.frame, id, (from, to) => {
-      @catalog.batches[ready.batch].carry(from, edit to, @catalog.layout, instructions)
-      to.batch_count += 1
-    })
+  proved require @is_valid_but_for(wiring, ready.frame, 1)
+    and @context().is_ready(@store.frames, ready)
+  proved require @catalog.batches[ready.batch].is_next
+  claim @is_valid(wiring)
+    and @follows(old self)
+    and @has_gained(old self, [], ready.firings)
+    and @has_news
 
-    if iteration < @window.end {
-      @deliver(wiring, Ready { frame: id, batch: ready.batch })
+  if @catalog.batches[ready.batch].has_destinations {
+    sent = @carry(proof_only(wiring), ready)
+    if @store.frames[sent.frame].iteration < @window.end {
+      @deliver(wiring, sent, proof_only(1))
     } else {
-      @held.push(ready.batch)
+      proof holds_one(@context(), @store.frames, @queue[@first_ready..], @held, sent)
+      @held.push(sent)
     }
+  } else {
+    proof sends_nothing(
+      @layout,
+      @catalog.batches[ready.batch],
+      @catalog.lists[ready.batch],
+      @store.frames[ready.frame].iteration,
+    )
+    @store.frames[ready.frame].batch_count -= 1
+    proof changes_frame(wiring, old self, self, ready.frame, 1, 0)
+  }
+
+  prove @is_valid(wiring) and @follows(old self) and @has_gained(old self, [], ready.firings)
+  @rest(ready.frame, proof_only(wiring), proof_only(-1), proof_only(0))
+}
+
+// Moves a batch of `next` instructions, and its values, to the following iteration's frame.
+inline fn Batcher.carry(edit self, wiring: ProofOnly<Wiring>, ready: Ready) -> Ready {
+  proved require @is_valid_but_for(wiring, ready.frame, 1)
+    and @context().is_ready(@store.frames, ready)
+  proved require @catalog.batches[ready.batch].is_next
+  claim result.batch == ready.batch and identical(result.firings, ready.firings)
+  claim @store.is_valid(@layout)
+    and @store.total() == @token_count
+    and every tag: Tag { @store.has(@layout, tag) == (old @store).has(@layout, tag) }
+  claim @context().fits(@store.frames, @queue[@first_ready..], @held, result.frame, 1)
+  claim @store.first == old @store.first
+    and @store.frames.get(result.frame) is some(frame)
+    and frame.iteration <= @window.end
+    and @store.end == max(old @store.end, frame.iteration + 1)
+    and (frame.iteration < @window.end or frame.token_count == 0)
+    and is_carried(
+      @layout,
+      @catalog.lists[ready.batch],
+      ready.firings,
+      frame.values,
+      frame.iteration,
+    )
+
+  spec (context, queue) = (@context(), @queue[@first_ready..])
+  proof keeps_frames_busy(context, @store.frames, queue, @held, ready.frame, 1)
+  id = @store.frame_of(@layout, @store.frames[ready.frame].iteration + 1)
+  spec found = @store.frames
+  proof is_undisturbed(context, context, old @store.frames, found, queue, @held, ready.frame, 1)
+  proof keeps_frames_busy(context, found, queue, @held, ready.frame, 1)
+  prove found[id].iteration < @window.end or found[id].token_count == 0 by {
+    prove @held.size == 0
+      or context.is_held(found, @held[0]) and is_in_use(found, @store.places, @held[0].frame)
   }
 
   @store.frames[ready.frame].batch_count -= 1
-  @store.rest(ready.frame)
+  spec left = @store.frames
+  proof edits_frame(context, found, left, queue, [], @held, ready.frame, 1, 0)
+  proof stays_placed(@layout, found, left, @store.places, @store.first, ready.frame)
+  proof has_none_in_transit(context, left, queue, @held, ready.frame, id)
+
+  instructions: ProofOnly<List<u32>> = proof_only(@catalog.lists[ready.batch])
+  @store.frames.edit_two(ready.frame, id, (from, to) => {
+    @catalog.batches[ready.batch].carry(from, edit to, @catalog.layout, instructions)
+    to.batch_count += 1
+  })
+
+  proof edits_frame(context, left, @store.frames, queue, [], @held, id, 0, 1)
+  proof stays_placed(@layout, left, @store.frames, @store.places, @store.first, id)
+  Ready { ..ready, frame: id }
+}
+
+// Notes that a frame may have gone idle.
+inline fn Batcher.rest(
+  edit self,
+  id: FrameId,
+  wiring: ProofOnly<Wiring>,
+  busy: ProofOnly<Int>,
+  in_transit: ProofOnly<Int>,
+) {
+  proved require @is_valid_but_for(wiring, busy, in_transit)
+    and (busy < @store.frames.size or in_transit == 0)
+  claim @is_valid_but_for(wiring, busy, in_transit)
+    and (old @store).is_kept_in(@layout, @store)
+    and @has_news
+
+  @store.rest(id)
   @has_news = true
+  proof stays_valid(wiring, old self, self, busy, in_transit)
 }
 
 // Delivers the tokens of a batch that has fired, whose values are in the frame that they go to.
-inline fn Batcher.deliver(edit self, wiring: Wiring, fired: Ready) {
-  edit frame = @store.frames[fired.frame]
-  loop {
-    if @catalog.batches[fired.batch].route is some(route) and route.fits(frame) {
-      route.deliver(edit frame, proof_only(@layout), proof_only(@catalog.lists[fired.batch]))
-      @token_count += route.added_tokens
-      for batch in route.made_ready { @queue.push(Ready { frame: fired.frame, batch }) }
-      frame.batch_count += route.made_ready.size - 1
-      break
-    }
+inline fn Batcher.deliver(edit self, wiring: Wiring, fired: Ready, in_transit: ProofOnly<Int>) {
+  proved require in_transit >= 1
+    and @is_valid_but_for(wiring, fired.frame, in_transit)
+    and @can_deliver(fired)
+  claim @is_valid_but_for(wiring, fired.frame, in_transit - 1)
+    and @follows(old self)
+    and @has_gained(old self, [], fired.firings)
+  claim identical(@held, old @held) and (@has_news or @is_quiet_since(old self))
+  claim in_transit == 1 or @has_same_values(old self, fired.frame)
 
-    @catalog.change_route(wiring, @layout, fired.batch, frame)
+  loop {
+    invariant @is_valid_but_for(wiring, fired.frame, in_transit)
+      and (old @catalog).grows_into(@catalog)
+    invariant identical(@store, old @store)
+      and identical(@queue, old @queue)
+      and @token_count == old @token_count
+    invariant @has_news or not old @has_news
+
+    if @take_route(proof_only(wiring), fired, in_transit) { break }
+
+    spec before = self
+    @catalog.change_route(wiring, @layout, fired.batch, @store.frames[fired.frame])
     @has_news = true
+    proof stays_valid(wiring, before, self, fired.frame, in_transit)
   }
 
-  if frame.batch_count == 0 {
-    @store.rest(fired.frame)
-    @has_news = true
-  } else if frame.batch_count > most_parts and not @catalog.keeps_order {
+  proof keeps_frames_busy(
+    @context(),
+    @store.frames,
+    @queue[@first_ready..],
+    @held,
+    fired.frame,
+    in_transit - 1,
+  )
+  batch_count = @store.frames[fired.frame].batch_count
+  if batch_count == 0 {
+    @rest(fired.frame, proof_only(wiring), proof_only(fired.frame), proof_only(in_transit - 1))
+  } else if batch_count > most_parts and not @catalog.keeps_order {
     @should_merge = true
     @has_news = true
   }
 }
 
+// Delivers them by the batch's latest route, unless that doesn't fit.
+inline fn Batcher.take_route(
+  edit self,
+  wiring: ProofOnly<Wiring>,
+  fired: Ready,
+  in_transit: ProofOnly<Int>,
+) -> Bool {
+  proved require in_transit >= 1
+    and @is_valid_but_for(wiring, fired.frame, in_transit)
+    and @can_deliver(fired)
+  claim if not result { identical(self, old self) }
+  claim if result {
+    @is_valid_but_for(wiring, fired.frame, in_transit - 1)
+      and @follows(old self)
+      and @has_gained(old self, [], fired.firings)
+      and is_edit_of(@layout, old @store.frames, @store.frames, fired.frame)
+      and @has_same_values(old self, fired.frame)
+  }
+
+  proof keeps_frames_busy(
+    @context(),
+    @store.frames,
+    @queue[@first_ready..],
+    @held,
+    fired.frame,
+    in_transit,
+  )
+  edit frame = @store.frames[fired.frame]
+  route = @catalog.batches[fired.batch].route else return false
+  if not route.fits(frame) { return false }
+
+  route.deliver(edit frame, proof_only(@layout), proof_only(@catalog.lists[fired.batch]))
+  @token_count += route.added_tokens
+  enqueue(edit @queue, fired.frame, route.made_ready, frame.iteration, proof_only(@catalog))
+  frame.batch_count += route.made_ready.size - 1
+  proof share_operands(@layout, @catalog.lists, route.made_ready, route.outcome.ready, frame)
+  proof adds_batches(
+    wiring,
+    old self,
+    self,
+    fired.frame,
+    route.made_ready,
+    in_transit,
+    in_transit - 1,
+  )
+  true
+}
+
+inline fn enqueue(
+  edit queue: List<Ready>,
+  frame: FrameId,
+  batches: [BatchId],
+  iteration: Size,
+  catalog: ProofOnly<Catalog>,
+) {
+  claim (old queue).is_prefix_of(queue)
+    and are_entries(catalog, queue[old queue.size..], frame, iteration, batches)
+
+  for done, batch in batches {
+    invariant (old queue).is_prefix_of(queue)
+      and are_entries(catalog, queue[old queue.size..], frame, iteration, batches[..done])
+
+    queue.push(Ready {
+      frame,
+      batch,
+      firings: proof_only(firings_of(catalog.layout, catalog.lists.get(batch) else [], iteration)),
+    })
+  }
+}
+
 // Merges the ready batches of each iteration that has too many.
 fn Batcher.merge_batches(edit self, wiring: Wiring) {
+  proved require @is_valid(wiring)
+  claim @is_valid(wiring) and @has_gained(old self, [], []) and identical(@window, old @window)
+
   @should_merge = false
   @queue.remove_range(0, @first_ready)
+  @first_ready = 0
   @queue.sort_by_int(ready => ready.frame)
-  @first_ready = @queue.size
-  var at = 0
-  while at < @first_ready {
-    frame = @queue[at].frame
-    @parts.clear()
-    while at < @first_ready and @queue[at].frame == frame {
-      @parts.push(@queue[at].batch)
-      at += 1
+  proof reorders(@context(), @store.frames, (old @queue)[old @first_ready..], @queue, @held)
+  end = @queue.size
+  while @first_ready < end {
+    invariant @is_valid(wiring)
+      and @has_gained(old self, [], [])
+      and end <= @queue.size
+      and identical(@window, old @window)
+
+    @merge_first(wiring, end)
+  }
+}
+
+// Moves the first frame's batches to the back of the queue, and merges them if there are too many.
+inline fn Batcher.merge_first(edit self, wiring: Wiring, end: Size) {
+  proved require @is_valid(wiring) and @first_ready < end <= @queue.size
+  claim @is_valid(wiring)
+    and @has_gained(old self, [], [])
+    and end <= @queue.size
+    and identical(@window, old @window)
+
+  id = @queue[@first_ready].frame
+  proof takes_first(@context(), @store.frames, @queue[@first_ready..], @held, -1, 0)
+  proof has_none_in_transit(@context(), @store.frames, @queue[@first_ready..], @held, -1, id)
+  spec frame = @store.frames[id]
+  @parts.clear()
+  while @first_ready < end and @queue[@first_ready].frame == id {
+    invariant @first_ready <= end
+      and @context().fits(@store.frames, @queue[@first_ready..], @held, id, @parts.size)
+    invariant every part in @parts {
+      part < @catalog.lists.size
+        and has_operands(@layout, @catalog.lists[part], frame.values, frame.iteration)
     }
 
-    count_before = @parts.size
-    if count_before > most_parts { @catalog.merge(wiring, @layout, edit @parts) }
-    for batch in @parts { @queue.push(Ready { frame, batch }) }
-    @store.frames[frame].batch_count += @parts.size - count_before
+    invariant every tag: Tag {
+      consumed_in(@queue[old @first_ready..], tag)
+        == consumed_in(@queue[@first_ready..], tag)
+          + if tag.iteration == frame.iteration {
+            times_listed(@catalog.lists, @parts, tag.instruction)
+          } else {
+            0
+          }
+    }
+
+    proof takes_first(@context(), @store.frames, @queue[@first_ready..], @held, id, @parts.size)
+    proof consumes_own_operands(
+      @layout,
+      @catalog.lists[@queue[@first_ready].batch],
+      frame.iteration,
+    )
+    prove identical(@queue[@first_ready + 1..], @queue[@first_ready..][1..])
+    @parts.push(@queue[@first_ready].batch)
+    @first_ready += 1
   }
+
+  spec taken = self
+  count_before = @parts.size
+  if count_before > most_parts {
+    @catalog.merge(wiring, @layout, edit @parts)
+    proof merges_operands(@layout, taken.catalog.lists, @catalog.lists, taken.parts, @parts, frame)
+    proof stays_valid(wiring, taken, self, id, count_before)
+  }
+
+  spec merged = self
+  enqueue(edit @queue, id, @parts, @store.frames[id].iteration, proof_only(@catalog))
+  @store.frames[id].batch_count += @parts.size - count_before
+  proof adds_batches(wiring, merged, self, id, @parts, count_before, 0)
 }
 
 // Retires the iterations that have finished, and then starts the next one if there's room.
 pub simd fn Batcher.slide_window(edit self, wiring: Wiring) {
+  proved require @is_valid(wiring)
+  claim @is_valid(wiring) and @window.limit == old @window.limit
+  claim not @is_holding() or @window.is_full()
+  claim every tag: Tag {
+    if takes_token(wiring, tag) { @count(tag) == (old self).count(tag) }
+  }
+
   @has_news = false
   if @should_merge { @merge_batches(wiring) }
-  while @window.in_flight() > 0 and @store.retire_oldest() { @window.retire_oldest() }
-  if @held.is_empty() or not @window.admit_next() { return }
+  while @window.in_flight() > 0 and @retire_oldest(proof_only(wiring)) {
+    invariant @is_valid(wiring)
+      and @has_gained(old self, [], [])
+      and @window.limit == old @window.limit
+  }
 
-  frame = @store.frame_of(@layout, @window.end - 1)
-  for i in 0..@held.size { @deliver(wiring, Ready { frame, batch: @held[i] }) }
-  @held.clear()
+  if @is_holding() and not @window.is_full() { @admit_held(wiring) }
+}
+
+inline fn Batcher.retire_oldest(edit self, wiring: ProofOnly<Wiring>) -> Bool {
+  proved require @is_valid(wiring) and @window.in_flight() > 0
+  claim @is_valid(wiring) and @has_gained(old self, [], []) and @window.limit == old @window.limit
+
+  is_retired = @store.retire_oldest()
+  if is_retired { @window.retire_oldest() }
+  proof stays_valid(wiring, old self, self, -1, 0)
+  is_retired
+}
+
+inline fn Batcher.admit_held(edit self, wiring: Wiring) {
+  proved require @is_valid(wiring) and @is_holding() and not @window.is_full()
+  claim @is_valid(wiring)
+    and @has_gained(old self, [], [])
+    and @window.limit == old @window.limit
+    and not @is_holding()
+
+  var held = @held.take()
+  _ = @window.admit_next()
+  spec (admitted, id) = (self, held[0].frame)
+  proof admits(wiring, old self, self)
+  for done, fired in held {
+    invariant @is_valid_but_for(wiring, id, held.size - done)
+      and @follows(admitted)
+      and not @is_holding()
+    invariant done == held.size or @has_same_values(admitted, id)
+    invariant every tag: Tag {
+      if takes_token(wiring, tag) {
+        @count(tag) == admitted.count(tag) + sent_in(wiring, held[..done], tag)
+      }
+    }
+
+    @deliver(wiring, fired, proof_only(held.size - done))
+  }
+
+  proof has_none_in_transit(@context(), @store.frames, @queue[@first_ready..], @held, id, -1)
+
+  // This keeps the list's memory for the next iteration.
+  held.clear()
+  @held = held
 }
 
 // If the oldest iteration has nothing ready, returns its tokens, whose partners can never arrive.
 pub fn Batcher.stuck_tokens(self) -> List<Token>? {
+  proved require @is_valid(@layout.wiring)
+  claim (result is none)
+    == (@window.in_flight() == 0 or any firing in @ready() { firing.iteration == @window.first })
+
+  proof describes_ready(self, @layout.wiring)
   if @window.in_flight() == 0 or @store.is_oldest_busy() { return none }
   @store.tokens_in(@layout, @window.first)
 }

@@ -112,6 +112,10 @@ pub spec fn FrameStore.has(self, layout: Layout, tag: Tag) -> Bool {
   has_token(layout, @frames, @places, tag)
 }
 
+pub spec fn FrameStore.with_frames(self, frames: List<Frame>) -> FrameStore {
+  FrameStore { ..self, frames }
+}
+
 // How many tokens are waiting.
 pub spec fn FrameStore.total(self) -> Int {
   @frames.sum(frame => frame.token_count) + @places.sum(place => shelved_count(place))
@@ -250,14 +254,6 @@ inline fn FrameStore.home_of(self, iteration: Size) -> Home {
     and is_home(result, shelf.values, @patterns, @places.get(iteration))
 
   @shelves[@shelf_number(iteration)].homes[iteration % iterations_per_shelf]
-}
-
-// The values of an iteration that has a batch, and so has a frame.
-pub fn FrameStore.values_in(self, iteration: Size) -> [F64] {
-  proved require @is_valid(@layout)
-
-  :framed(id) = @home_of(iteration) else panic("a busy iteration isn't shelved")
-  @frames[id].values
 }
 
 // Offers a frame for shelving, if no batch needs it.

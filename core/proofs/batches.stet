@@ -669,3 +669,58 @@ pub proof fn share_operands(
     prove times_in(instructions, instruction) > 0
   }
 }
+
+// A link is one instruction, which isn't an output.
+pub proof fn links_fire_one(catalog: Catalog, id: BatchId, frame: Frame) {
+  spec firings = firings_of(catalog.layout, catalog.lists.get(id) else [], frame.iteration)
+
+  require catalog.links.get(id) is some(link)
+    and frame.presence.get(link.word) is some(bits)
+    and bits & link.mask == link.expected
+  require has_operands(catalog.layout, catalog.lists[id], frame.values, frame.iteration)
+
+  spec member = catalog.links[id].member
+  claim firings.size == 1
+    and emission_of(catalog.layout.wiring, firings[0]) is none
+    and firings[0].instruction == member.instruction
+  claim identical(frame.values.get(member.left), some(firings[0].left))
+    and identical(frame.values.get(member.right), some(firings[0].right))
+
+  prove catalog.batches[id].route is some(route)
+    and catalog.links[id].is_for(catalog.layout, catalog.lists[id], route)
+  prove catalog.lists[id][0] == member.instruction
+}
+
+pub proof fn merges_operands(
+  layout: Layout,
+  lists: [List<u32>],
+  longer: [List<u32>],
+  parts: [BatchId],
+  merged: [BatchId],
+  frame: Frame,
+) {
+  require lists.is_prefix_of(longer) and are_alike(longer, parts, merged)
+  require every id in parts {
+    id < lists.size and has_operands(layout, lists[id], frame.values, frame.iteration)
+  }
+
+  claim every id in merged {
+    id < longer.size and has_operands(layout, longer[id], frame.values, frame.iteration)
+  }
+
+  claim every instruction: Int {
+    times_listed(longer, merged, instruction) == times_listed(lists, parts, instruction)
+  }
+
+  batches_keep_their_numbers(lists, longer, parts)
+  prove every id in merged {
+    every instruction in longer[id] {
+      any part in parts { lists[part].has(instruction) }
+    }
+  } by {
+    prove times_in(longer[id], instruction) > 0
+    prove times_listed(longer, merged, instruction) > 0
+    prove times_listed(lists, parts, instruction) > 0
+    prove any part in parts { times_in(lists[part], instruction) > 0 }
+  }
+}
