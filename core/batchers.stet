@@ -4,21 +4,23 @@
 part proofs/batchers
 
 import ./accounts {
-  are_within, consumed_by, emission_of, emissions_of, is_right, sent_by, takes_token,
+  are_within, consumed_by, emission_of, emissions_of, is_due, is_right, may_wait, sent_by,
+  takes_token,
 }
 import ./batches {
-  BatchId, Catalog, Link, Member, consumes_own_operands, firings_of, has_members, has_operands,
-  have_fired, is_matched, links_fire_one, merges_operands, sends_nothing, share_operands,
-  stay_fired, times_listed,
+  BatchId, Catalog, Link, Member, arrivals, feeds, has_results, consumes_own_operands, firings_of,
+  has_members, has_operands, have_fired, is_matched, links_fire_one, merges_operands, sends_nothing,
+  share_operands, stay_fired, times_listed,
 }
 import ./frames {
   Frame, FrameId, FrameStore, Place, are_placed, are_undisturbed, has_token, is_in_use,
+  totals_add_up, totals_start_and_end,
 }
 import ./layouts { Layout, keeps_values }
-import ./matchers { Emission, Firing, Matcher }
-import ./stores { Tag, Token }
+import ./matchers { Emission, Firing, Matcher, are_held, count_held, count_to }
+import ./stores { Side, Tag, Token, are_in_order }
 import ./windows { Window }
-import ./wirings { Destination, Wiring }
+import ./wirings { Destination, Wiring, count_for }
 
 pub type Batcher {
   pub readonly window: Window,
@@ -51,6 +53,8 @@ type Ready { frame: FrameId, batch: BatchId, firings: ProofOnly<List<Firing>> }
 
 pub spec fn Batcher.is_valid(self, wiring: Wiring) -> Bool { @is_valid_but_for(wiring, -1, 0) }
 
+pub spec fn Batcher.wiring(self) -> Wiring { @layout.wiring }
+
 // What will fire in the next step.
 pub spec fn Batcher.ready(self) -> [Firing] { @firings_before(@queue.size) }
 
@@ -73,10 +77,16 @@ pub fn Batcher.new(
   keeps_order: Bool,
 ) -> Batcher {
   require not matcher.is_holding()
-  claim result.token_count == matcher.store.size
+  proved require identical(matcher.wiring, wiring) and identical(layout.wiring, wiring)
+  claim result.is_valid(wiring) and identical(result.window, matcher.window)
+  claim result.token_count == matcher.store.size and not result.is_holding()
+  claim every tag: Tag {
+    result.waiting_count(tag) == matcher.store.count(tag)
+      and consumed_by(result.ready(), tag) == consumed_by(matcher.ready, tag)
+  }
 
   window = matcher.window
-  store = FrameStore(layout, window.first)
+  store = store_with(layout, window, matcher.store.tokens())
   var batcher = Batcher {
     window,
     token_count: matcher.store.size,
@@ -85,61 +95,193 @@ pub fn Batcher.new(
     store,
   }
 
-  batcher.load_waiting(matcher.store.tokens())
-  for firings in matcher.ready.chunks_by(firing => firing.iteration) {
+  prove batcher.is_valid(wiring)
+  runs = matcher.ready.chunks_by(firing => firing.iteration)
+  for done, firings in runs {
+    invariant batcher.is_valid(wiring) and identical(batcher.window, window)
+    invariant batcher.token_count == matcher.store.size and not batcher.is_holding()
+    invariant every tag: Tag {
+      batcher.waiting_count(tag) == matcher.store.count(tag)
+        and batcher.count(tag)
+          == matcher.store.count(tag) + consumed_by(runs[..done].flat_map(run => run), tag)
+    }
+
     batcher.load_ready(wiring, firings)
   }
 
+  prove identical(runs.flat_map(run => run), matcher.ready)
+  proof describes_ready(batcher, wiring)
   batcher
 }
 
 // The tokens are in order of iteration.
-fn Batcher.load_waiting(edit self, tokens: [Token]) {
-  var at = 0
-  for iteration in @window.first..@window.end {
-    id = @store.frame_of(@layout, iteration)
+fn store_with(layout: Layout, window: Window, tokens: [Token]) -> FrameStore {
+  proved require every token in tokens {
+    may_wait(layout.wiring, token) and window.first <= token.iteration < window.end
+  }
+
+  proved require are_in_order(tokens)
+  claim result.is_valid(layout) and result.first == window.first and result.end == window.end
+  claim has_just(layout, result, tokens)
+
+  var store = FrameStore(layout, window.first), at = 0
+  for iteration in window.first..window.end {
+    invariant store.is_valid(layout) and store.first == window.first and store.end == iteration
+    invariant 0 <= at <= tokens.size and has_just(layout, store, tokens[..at])
+    invariant at == tokens.size or tokens[at].iteration >= iteration
+
+    id = store.frame_of(layout, iteration)
     while tokens.get(at) is some(token) and token.iteration == iteration {
-      @store.frames[id].put(@layout, token)
+      invariant store.is_valid(layout)
+        and store.first == window.first
+        and store.end == iteration + 1
+      invariant is_in_use(store.frames, store.places, id)
+        and store.frames[id].iteration == iteration
+      invariant 0 <= at <= tokens.size and has_just(layout, store, tokens[..at])
+      invariant at == tokens.size or tokens[at].iteration >= iteration
+
+      spec before = store.frames
+      prove every side: Side { not store.frames[id].has(layout, token.instruction, side) } by {
+        spec tag = Tag { instruction: token.instruction, side, iteration }
+        prove tokens[..at].count(one => tag.is_on(one)) == 0
+        prove not store.has(layout, tag)
+      }
+
+      store.frames[id].put(layout, token)
+      proof stays_placed(layout, before, store.frames, store.places, store.first, id)
       at += 1
     }
 
-    @store.rest(id)
+    store.rest(id)
   }
+
+  store
 }
 
 // The firings are all of one iteration.
 fn Batcher.load_ready(edit self, wiring: Wiring, firings: [Firing]) {
-  id = @store.frame_of(@layout, firings[0].iteration)
-  edit frame = @store.frames[id]
-  for firing in firings {
-    cell = @layout.cells[firing.instruction]
-    frame.values[cell.left] = firing.left
-    frame.values[cell.right] = firing.right
+  proved require @is_valid(wiring)
+    and not @is_holding()
+    and are_within(firings, @window.first, @window.end)
+  proved require every firing in firings {
+    is_right(wiring, firing) and firing.iteration == firings[0].iteration
   }
 
-  instructions = firings.map(firing => u32(firing.instruction))
-  batches = @catalog.batches_of(wiring, @layout, instructions)
-  enqueue(edit @queue, id, batches, frame.iteration, proof_only(@catalog))
+  claim @is_valid(wiring) and identical(@window, old @window)
+  claim every tag: Tag {
+    @waiting_count(tag) == (old self).waiting_count(tag)
+      and @count(tag) == (old self).count(tag) + consumed_by(firings, tag)
+  }
+
+  iteration = firings[0].iteration
+  ready = firings.map(firing => u32(firing.instruction))
+  spec instructions = ready
+  id = @store.frame_of(@layout, iteration)
+  batches = @catalog.batches_of(wiring, @layout, ready)
+  proof stays_valid(wiring, old self, self, -1, 0)
+  proof has_none_in_transit(@context(), @store.frames, @queue[@first_ready..], @held, -1, id)
+
+  spec found = self
+  edit frame = @store.frames[id]
+  frame.load(@layout, firings)
+  enqueue(edit @queue, id, batches, iteration, proof_only(@catalog))
   frame.batch_count += batches.size
+  prove has_operands(@layout, instructions, frame.values, iteration)
+  proof share_operands(@layout, @catalog.lists, batches, instructions, frame)
+  proof adds_batches(wiring, found, self, id, batches, 0, 0)
+  proof stays_placed(@layout, found.store.frames, @store.frames, @store.places, @store.first, id)
+  proof consumes_own_operands(@layout, instructions, iteration)
+  prove identical(firings, firings_of(@layout, instructions, iteration))
 }
 
 pub fn Batcher.to_matcher(self, wiring: Wiring) -> Matcher {
-  claim result.store.size == @token_count
-
-  var ready = List<Firing>(), held = List<(Destination, F64)>()
-  @list_ready(edit ready)
-  for sent in @held {
-    values = @store.frames[sent.frame].values
-    for member in @catalog.batches[sent.batch].members {
-      :next(wire) = wiring.actions[member.instruction] else panic("only a next is held")
-      value = values[@layout.cells[member.instruction].result]
-      for destination in wiring.destinations_of(wire) { held.push((destination, value)) }
-    }
+  proved require @is_valid(wiring)
+  claim identical(result.wiring, wiring)
+    and identical(result.window, @window)
+    and identical(result.ready, @ready())
+  claim result.store.size == @token_count and (@is_holding() or not result.is_holding())
+  claim every tag: Tag {
+    result.store.count(tag) == @waiting_count(tag) and result.held_count(tag) == @held_count(tag)
   }
 
-  waiting = @tokens()
-  if waiting.size != @token_count { panic("the frames have as many tokens as were counted") }
-  Matcher.resumed(wiring, @window, waiting, ready, held)
+  proof describes_ready(self, wiring)
+  Matcher.resumed(wiring, @window, @tokens(), @list_ready(), @list_held(wiring))
+}
+
+fn Batcher.list_held(self, wiring: Wiring) -> List<(Destination, F64)> {
+  proved require @is_valid(wiring)
+  claim are_held(wiring, result, @window.end) and (@is_holding() or result.is_empty())
+  claim every tag: Tag { count_held(result, @window.end, tag) == @held_count(tag) }
+
+  proof keeps_frames_busy(@context(), @store.frames, @queue[@first_ready..], @held, -1, 0)
+  var held = List<(Destination, F64)>()
+  for done, sent in @held {
+    invariant are_held(wiring, held, @window.end) and (done > 0 or held.is_empty())
+    invariant every tag: Tag {
+      count_held(held, @window.end, tag) == sent_in(wiring, @held[..done], tag)
+    }
+
+    list_results(
+      wiring,
+      @layout,
+      @catalog.batches[sent.batch].members,
+      @store.frames[sent.frame],
+      edit held,
+      proof_only(@catalog.lists[sent.batch]),
+    )
+  }
+
+  held
+}
+
+// Adds the tokens that a batch of `next` instructions has carried to a frame.
+fn list_results(
+  wiring: Wiring,
+  layout: Layout,
+  members: [Member],
+  frame: Frame,
+  edit held: List<(Destination, F64)>,
+  instructions: ProofOnly<List<u32>>,
+) {
+  proved require identical(layout.wiring, wiring) and are_held(wiring, held, frame.iteration)
+  proved require has_members(layout, instructions, members, false)
+    or has_members(layout, instructions, members, true)
+  proved require has_results(layout, instructions, frame.values, frame.iteration)
+  claim are_held(wiring, held, frame.iteration)
+  claim every tag: Tag {
+    count_to(held, tag)
+      == count_to(old held, tag) + arrivals(layout, instructions, frame.values, tag)
+  }
+
+  for done, member in members {
+    invariant are_held(wiring, held, frame.iteration)
+    invariant every tag: Tag {
+      count_to(held, tag)
+        == count_to(old held, tag) + arrivals(layout, instructions[..done], frame.values, tag)
+    }
+
+    :next(wire) = wiring.actions[member.instruction] else panic("only a next is held")
+    value = frame.values[layout.cells[member.instruction].result]
+    destinations = wiring.destinations_of(wire)
+    prove every destination in destinations {
+      is_due(wiring, destination, frame.iteration, value)
+    } by {
+      spec tag = Tag { instruction: destination.instruction, side: destination.side, iteration: 0 }
+      prove feeds(layout, instructions[done], frame.values, tag)
+      prove arrivals(layout, instructions, frame.values, tag) > 0
+      prove layout.slot_at(tag.instruction, tag.side) == layout.cells[member.instruction].result
+    }
+
+    spec before = held
+    for listed, destination in destinations {
+      invariant are_held(wiring, held, frame.iteration)
+      invariant every tag: Tag {
+        count_to(held, tag) == count_to(before, tag) + count_for(destinations[..listed], tag)
+      }
+
+      held.push((destination, value))
+    }
+  }
 }
 
 // About how much memory the store and the catalog take.
@@ -151,16 +293,49 @@ pub fn Batcher.has_ready(self) -> Bool { @first_ready < @queue.size }
 
 // Returns the waiting tokens, in order of iteration and then of instruction.
 pub fn Batcher.tokens(self) -> List<Token> {
+  proved require @is_valid(@wiring())
+  claim result.size == @token_count
+  claim every token in result {
+    may_wait(@wiring(), token) and @window.first <= token.iteration < @window.end
+  }
+
+  claim every tag: Tag {
+    result.count(token => tag.is_on(token)) == @waiting_count(tag)
+  }
+
+  proof totals_start_and_end(@store, @layout)
   var tokens = List<Token>()
   for iteration in @window.first..@window.end {
+    invariant tokens.size == @store.total_before(iteration)
+    invariant every token in tokens {
+      may_wait(@wiring(), token) and @window.first <= token.iteration < iteration
+    }
+
+    invariant every tag: Tag {
+      tokens.count(token => tag.is_on(token))
+        == if tag.iteration < iteration { @waiting_count(tag) } else { 0 }
+    }
+
+    proof totals_add_up(@store, @layout, iteration)
     tokens.append(@store.tokens_in(@layout, iteration))
   }
 
+  proof waits_within_window(self, @wiring())
   tokens
 }
 
-fn Batcher.list_ready(self, edit firings: List<Firing>) {
-  for ready in @queue[@first_ready..] {
+fn Batcher.list_ready(self) -> List<Firing> {
+  proved require @is_valid(@wiring())
+  claim identical(result, @ready())
+
+  proof keeps_frames_busy(@context(), @store.frames, @queue[@first_ready..], @held, -1, 0)
+  var firings = List<Firing>()
+  for at in @first_ready..@queue.size {
+    invariant identical(firings, @firings_before(at))
+
+    ready = @queue[at]
+    proof one_more(@queue, @first_ready, at)
+    prove @context().is_ready(@store.frames, @queue[@first_ready..][at - @first_ready])
     list_firings(
       @catalog.batches[ready.batch].members,
       @store.frames[ready.frame],
@@ -169,6 +344,8 @@ fn Batcher.list_ready(self, edit firings: List<Firing>) {
       proof_only(@catalog.lists[ready.batch]),
     )
   }
+
+  firings
 }
 
 fn list_firings(
@@ -811,11 +988,11 @@ inline fn Batcher.admit_held(edit self, wiring: Wiring) {
 
 // If the oldest iteration has nothing ready, returns its tokens, whose partners can never arrive.
 pub fn Batcher.stuck_tokens(self) -> List<Token>? {
-  proved require @is_valid(@layout.wiring)
+  proved require @is_valid(@wiring())
   claim (result is none)
     == (@window.in_flight() == 0 or any firing in @ready() { firing.iteration == @window.first })
 
-  proof describes_ready(self, @layout.wiring)
+  proof describes_ready(self, @wiring())
   if @window.in_flight() == 0 or @store.is_oldest_busy() { return none }
   @store.tokens_in(@layout, @window.first)
 }

@@ -7,7 +7,8 @@
 
 part proofs/frames
 
-import ./accounts { may_wait, needs_pair, value_at }
+import ./accounts { is_right, may_wait, needs_pair, value_at }
+import ./matchers { Firing }
 import ./layouts { Layout, Slot, has_constants, is_loaded, keeps_values, slot_is_for_operand }
 import ./presence { flipping_one, ones, ones_in }
 import ./stores { Side, Tag, Token }
@@ -312,6 +313,7 @@ pub fn Frame.put(edit self, layout: Layout, token: Token) {
   proved require not @has(layout, token.instruction, :left)
     and not @has(layout, token.instruction, :right)
   claim @is_valid(layout) and @token_count == old @token_count + 1
+  claim keeps_values(layout, @iteration, old @values, @values)
   claim every instruction in 0..layout.cells.size {
     every side: Side {
       @has(layout, instruction, side)
@@ -327,8 +329,32 @@ pub fn Frame.put(edit self, layout: Layout, token: Token) {
   @token_count += 1
 }
 
+// Puts in the operands of some firings that are ready.
+pub fn Frame.load(edit self, layout: Layout, firings: [Firing]) {
+  proved require @is_valid(layout)
+  proved require every firing in firings {
+    is_right(layout.wiring, firing) and firing.iteration == @iteration
+  }
+
+  claim @is_valid(layout) and keeps_values(layout, @iteration, old @values, @values)
+  claim every firing in firings { @is_ready(layout, firing.instruction) }
+
+  for done, firing in firings {
+    invariant keeps_values(layout, @iteration, old @values, @values)
+    invariant every earlier in firings[..done] { @is_ready(layout, earlier.instruction) }
+
+    @set(layout, firing.instruction, :left, firing.left)
+    @set(layout, firing.instruction, :right, firing.right)
+  }
+}
+
+pub spec fn Frame.is_ready(self, layout: Layout, instruction: Int) -> Bool {
+  is_loaded(layout, @values, @iteration, instruction, :left)
+    and is_loaded(layout, @values, @iteration, instruction, :right)
+}
+
 // Gives an operand's slot its value.
-pub inline fn Frame.set(edit self, layout: Layout, instruction: Size, side: Side, value: F64) {
+inline fn Frame.set(edit self, layout: Layout, instruction: Size, side: Side, value: F64) {
   proved require identical(value_at(layout.wiring, instruction, side, @iteration), some(value))
   claim is_loaded(layout, @values, @iteration, instruction, side)
   claim keeps_values(layout, @iteration, old @values, @values)

@@ -36,14 +36,21 @@ pub type Matcher {
 
   claim every firing in @ready { is_right(@wiring, firing) }
   claim are_within(@ready, @window.first, @window.end)
-  claim every (destination, value) in @held { is_due(@wiring, destination, @window.end, value) }
+  claim are_held(@wiring, @held, @window.end)
 
 // How many tokens with a tag the throttle is holding.
 pub spec fn Matcher.held_count(self, tag: Tag) -> Int { count_held(@held, @window.end, tag) }
 
 pub spec fn count_held(held: [(Destination, F64)], iteration: Int, tag: Tag) -> Int {
-  if tag.iteration != iteration { return 0 }
+  if tag.iteration == iteration { count_to(held, tag) } else { 0 }
+}
+
+pub spec fn count_to(held: [(Destination, F64)], tag: Tag) -> Int {
   held.count(one => one.0.instruction == tag.instruction and one.0.side == tag.side)
+}
+
+pub spec fn are_held(wiring: Wiring, held: [(Destination, F64)], iteration: Int) -> Bool {
+  every (destination, value) in held { is_due(wiring, destination, iteration, value) }
 }
 
 // How many tokens with a tag are live.
@@ -72,9 +79,7 @@ pub fn Matcher.resumed(
 
   proved require every firing in ready { is_right(wiring, firing) }
   proved require are_within(ready, window.first, window.end)
-  proved require every (destination, value) in held {
-    is_due(wiring, destination, window.end, value)
-  }
+  proved require are_held(wiring, held, window.end)
 
   claim identical(result.wiring, wiring) and identical(result.window, window)
   claim identical(result.ready, ready) and result.is_holding() == not held.is_empty()

@@ -21,6 +21,17 @@ pub spec fn go_together(a: Token, b: Token) -> Bool {
   a.iteration == b.iteration and a.instruction == b.instruction
 }
 
+// Whether tokens are in order of iteration and then of instruction, so that no two are partners.
+pub spec fn are_in_order(tokens: [Token]) -> Bool {
+  every j in 0..tokens.size {
+    every i in 0..j {
+      tokens[i].iteration < tokens[j].iteration
+        or tokens[i].iteration == tokens[j].iteration
+          and tokens[i].instruction < tokens[j].instruction
+    }
+  }
+}
+
 // At most half of the slots are in use.
 pub type Store { slots: List<Token?>, pub readonly size: Size, tally: Tally = Tally {} }
   claim is_power_of_two(@slots.size) and can_find_all(@slots) and has_no_pairs(@slots)
@@ -101,11 +112,19 @@ pub fn Store.has_any_in(self, iteration: Size) -> Bool {
 
 // Returns the waiting tokens, in order of iteration and then of instruction.
 pub fn Store.tokens(self) -> List<Token> {
+  claim are_in_order(result)
   claim result.size == @size and every token in result { @has(token) }
   claim every tag: Tag { result.count(token => tag.is_on(token)) == @count(tag) }
 
   proof present_tokens(@slots)
-  @slots.filter_map(slot => slot).sorted_by(token => (token.iteration, token.instruction))
+  tokens = @slots.filter_map(slot => slot).sorted_by(token => (token.iteration, token.instruction))
+  proof stay_apart(@slots)
+  proof permutation_all_pairs(
+    tokens,
+    @slots.filter_map(slot => slot),
+    (a, b) => not go_together(a, b),
+  )
+  tokens
 }
 
 // How many tokens each iteration has. They mostly come in runs of one iteration, so the latest

@@ -730,3 +730,41 @@ proof fn stays_busy(wiring: Wiring, before: Batcher, after: Batcher) {
 spec fn is_busy(frames: [Frame], iteration: Int) -> Bool {
   any frame in frames { frame.iteration == iteration and frame.batch_count > 0 }
 }
+
+// Whether a store has these tokens, and no others, and no batches.
+spec fn has_just(layout: Layout, store: FrameStore, tokens: [Token]) -> Bool {
+  store.total() == tokens.size
+    and (every frame in store.frames { frame.batch_count == 0 })
+    and every tag: Tag {
+      Int(store.has(layout, tag)) == tokens.count(token => tag.is_on(token))
+    }
+}
+
+// Only a token that the throttle is holding is outside the window.
+pub proof fn waits_within_window(batcher: Batcher, wiring: Wiring) {
+  require batcher.is_valid(wiring)
+  claim every tag: Tag {
+    batcher.waiting_count(tag) == 0 or batcher.window.first <= tag.iteration < batcher.window.end
+  }
+
+  claim batcher.store.total_before(batcher.window.end) == batcher.token_count
+
+  (store, end) = (batcher.store, batcher.window.end)
+  totals_start_and_end(store, batcher.layout)
+  if batcher.is_holding() {
+    keeps_frames_busy(
+      batcher.context(),
+      store.frames,
+      batcher.queue[batcher.first_ready..],
+      batcher.held,
+      -1,
+      0,
+    )
+    frame = store.frames[batcher.held[0].frame]
+    prove is_in_use(store.frames, store.places, batcher.held[0].frame)
+      and frame.token_count == 0
+      and frame.iteration == end
+    prove every bits in frame.presence { bits == 0 }
+    totals_add_up(store, batcher.layout, end)
+  }
+}

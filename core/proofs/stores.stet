@@ -72,3 +72,15 @@ proof fn present_tokens(slots: [Token?]) {
     slots.filter_map(slot => slot).count(token => tag.is_on(token)) == count_tagged(slots, tag)
   }
 }
+
+proof fn stay_apart(slots: [Token?]) {
+  spec tokens = slots.filter_map(slot => slot)
+
+  require has_no_pairs(slots)
+
+  claim every j in 0..tokens.size {
+    every i in 0..j { not go_together(tokens[i], tokens[j]) }
+  }
+
+  if slots.size > 0 { stay_apart(slots[..slots.size - 1]) }
+}
