@@ -1,6 +1,6 @@
 // The terms in which both ways of matching account for their tokens. Only claims use these.
 
-import ./graphs { Operand, Wire, definitions_of }
+import ./graphs { Operand, Start, Wire, definitions_of }
 import ./matchers { Emission, Firing }
 import ./meanings { value_of }
 import ./operations { is_true }
@@ -72,6 +72,22 @@ pub spec fn consumed_by(firings: [Firing], tag: Tag) -> Int {
 // How many tokens with a tag these firings send.
 pub spec fn sent_by(wiring: Wiring, firings: [Firing], tag: Tag) -> Int {
   firings.count(firing => sends(wiring, firing, tag))
+}
+
+// How many tokens with a tag are there when a run begins.
+pub spec fn started_by(wiring: Wiring, starts: [Start], tag: Tag) -> Int {
+  starts.count(start => reaches(wiring, start.wire, 0, tag))
+}
+
+// How many tokens with a tag have been made in a run, if this is everything that has fired.
+pub spec fn made_by(wiring: Wiring, history: [Firing], tag: Tag) -> Int {
+  started_by(wiring, wiring.graph.starts, tag) + sent_by(wiring, history, tag)
+}
+
+pub spec fn are_all_consumed(wiring: Wiring, history: [Firing]) -> Bool {
+  every tag: Tag {
+    if takes_token(wiring, tag) { consumed_by(history, tag) == made_by(wiring, history, tag) }
+  }
 }
 
 // A firing sends one token to each reader of its result. That stays in the firing's own iteration,

@@ -69,6 +69,17 @@ pub spec fn Batcher.count(self, tag: Tag) -> Int {
 
 pub fn Batcher.is_holding(self) -> Bool { not @held.is_empty() }
 
+pub spec fn Batcher.has_taken_over(self, matcher: Matcher) -> Bool {
+  @is_valid(matcher.wiring)
+    and identical(@window, matcher.window)
+    and @token_count == matcher.store.size
+    and not @is_holding()
+    and every tag: Tag {
+      @waiting_count(tag) == matcher.store.count(tag)
+        and consumed_by(@ready(), tag) == consumed_by(matcher.ready, tag)
+    }
+}
+
 // Takes over from a matcher whose throttle is holding nothing.
 pub fn Batcher.new(
   wiring: Wiring,
@@ -78,12 +89,7 @@ pub fn Batcher.new(
 ) -> Batcher {
   require not matcher.is_holding()
   proved require identical(matcher.wiring, wiring) and identical(layout.wiring, wiring)
-  claim result.is_valid(wiring) and identical(result.window, matcher.window)
-  claim result.token_count == matcher.store.size and not result.is_holding()
-  claim every tag: Tag {
-    result.waiting_count(tag) == matcher.store.count(tag)
-      and consumed_by(result.ready(), tag) == consumed_by(matcher.ready, tag)
-  }
+  claim result.has_taken_over(matcher)
 
   window = matcher.window
   store = store_with(layout, window, matcher.store.tokens())
@@ -991,6 +997,13 @@ pub fn Batcher.stuck_tokens(self) -> List<Token>? {
   proved require @is_valid(@wiring())
   claim (result is none)
     == (@window.in_flight() == 0 or any firing in @ready() { firing.iteration == @window.first })
+
+  claim if result is some(tokens) {
+    every tag: Tag {
+      tokens.count(token => tag.is_on(token))
+        == if tag.iteration == @window.first { @waiting_count(tag) } else { 0 }
+    }
+  }
 
   proof describes_ready(self, @wiring())
   if @window.in_flight() == 0 or @store.is_oldest_busy() { return none }

@@ -5,15 +5,82 @@
 // around its loop it changes to batches. It changes back if those take too much memory or seldom
 // repeat, and tries again after a wait that grows each time.
 
-import ./batchers { Batcher }
+part proofs/engines
+
+import ./accounts {
+  are_within, consumed_by, emissions_of, is_right, may_wait, needs_pair, sent_by, takes_token,
+}
+import ./batchers { Batcher, describes_ready, waits_within_window }
 import ./frames
 import ./layouts { Layout }
-import ./matchers { Matcher }
-import ./stores { Token }
+import ./matchers { Emission, Firing, Matcher }
+import ./stores { Tag, Token, has_what_it_counts }
 import ./windows { Window }
-import ./wirings { Wiring }
+import ./wirings { Wiring, other_side }
 
 pub type Engine = by_token(Matcher) | by_batch(Batcher)
+
+pub spec fn Engine.is_valid(self, wiring: Wiring) -> Bool {
+  match self {
+    :by_token(matcher) => identical(matcher.wiring, wiring)
+    :by_batch(batcher) => batcher.is_valid(wiring)
+  }
+}
+
+// What will fire in the next step.
+pub spec fn Engine.ready(self) -> [Firing] {
+  match self {
+    :by_token(matcher) => matcher.ready
+    :by_batch(batcher) => batcher.ready()
+  }
+}
+
+// How many tokens with a tag are in the store.
+pub spec fn Engine.waiting_count(self, tag: Tag) -> Int {
+  match self {
+    :by_token(matcher) => matcher.store.count(tag)
+    :by_batch(batcher) => batcher.waiting_count(tag)
+  }
+}
+
+// How many the throttle is holding.
+pub spec fn Engine.held_count(self, tag: Tag) -> Int {
+  match self {
+    :by_token(matcher) => matcher.held_count(tag)
+    :by_batch(batcher) => batcher.held_count(tag)
+  }
+}
+
+// How many are live: waiting, held, or part of a firing that's ready.
+pub spec fn Engine.count(self, tag: Tag) -> Int {
+  match self {
+    :by_token(matcher) => matcher.count(tag)
+    :by_batch(batcher) => batcher.count(tag)
+  }
+}
+
+pub spec fn Engine.is_holding(self) -> Bool {
+  match self {
+    :by_token(matcher) => matcher.is_holding()
+    :by_batch(batcher) => batcher.is_holding()
+  }
+}
+
+// Whether the oldest iteration in flight has nothing ready.
+pub spec fn Engine.is_stuck(self) -> Bool {
+  @window().in_flight() > 0 and every firing in @ready() { firing.iteration != @window().first }
+}
+
+// Whether the throttle only holds tokens back because it has no room for their iteration.
+pub spec fn Engine.is_fair(self) -> Bool { not @is_holding() or @window().is_full() }
+
+// Whether these are the oldest iteration's waiting tokens.
+pub spec fn Engine.has_in_oldest(self, tokens: [Token]) -> Bool {
+  every tag: Tag {
+    tokens.count(token => tag.is_on(token))
+      == if tag.iteration == @window().first { @waiting_count(tag) } else { 0 }
+  }
+}
 
 pub fn Engine.window(self) -> Window {
   match self {
@@ -36,21 +103,79 @@ pub fn Engine.token_count(self) -> Size {
   }
 }
 
-pub fn Engine.tokens(self) -> List<Token> {
+pub fn Engine.tokens(self, wiring: ProofOnly<Wiring>) -> List<Token> {
+  proved require @is_valid(wiring)
+  claim result.size == @token_count() and every token in result { may_wait(wiring, token) }
+  claim every tag: Tag {
+    result.count(token => tag.is_on(token)) == @waiting_count(tag)
+  }
+
   match self {
     :by_token(matcher) => matcher.store.tokens()
     :by_batch(batcher) => batcher.tokens()
   }
 }
 
+// Fires everything that's ready. Returns how many instructions that was, and whether the step has
+// news for the window. Unless it's watched, it may leave nothing of use in `fired`.
+pub inline fn Engine.fire(
+  edit self,
+  wiring: Wiring,
+  is_watched: Bool,
+  edit fired: List<Firing>,
+  edit emitted: List<Emission>,
+) -> (Size, Bool) {
+  spec ready = (old self).ready()
+  proved require @is_valid(wiring) and (fired.is_empty() or not is_watched)
+  claim @is_valid(wiring) and identical(@window(), (old self).window())
+  claim result.0 == ready.size and (identical(fired, ready) or not is_watched)
+  claim identical(emitted, old emitted + emissions_of(wiring, ready))
+  claim every tag: Tag {
+    if takes_token(wiring, tag) {
+      @count(tag) == (old self).count(tag) - consumed_by(ready, tag) + sent_by(wiring, ready, tag)
+    }
+  }
+
+  // A step with no news hasn't stalled, finished an iteration or left one waiting to start.
+  claim if not result.1 {
+    @is_holding() == (old self).is_holding() and every firing in ready {
+      any later in @ready() { later.iteration == firing.iteration }
+    }
+  }
+
+  match edit self {
+    :by_token(matcher) => {
+      matcher.fire(wiring, edit fired, edit emitted)
+      (fired.size, true)
+    }
+    :by_batch(batcher) => {
+      count = batcher.fire(wiring, is_watched, edit fired, edit emitted)
+      (count, batcher.has_news)
+    }
+  }
+}
+
 pub fn Engine.slide_window(edit self, wiring: Wiring) {
+  proved require @is_valid(wiring)
+  claim @is_valid(wiring) and @is_fair() and @window().limit == (old self).window().limit
+  claim every tag: Tag {
+    if takes_token(wiring, tag) { @count(tag) == (old self).count(tag) }
+  }
+
   match edit self {
     :by_token(matcher) => matcher.slide_window()
     :by_batch(batcher) => batcher.slide_window(wiring)
   }
 }
 
-pub fn Engine.stuck_tokens(self) -> List<Token>? {
+pub fn Engine.stuck_tokens(self, wiring: ProofOnly<Wiring>) -> List<Token>? {
+  proved require @is_valid(wiring)
+  claim if result is some(tokens) {
+    @is_stuck() and @has_in_oldest(tokens)
+  } else {
+    not @is_stuck()
+  }
+
   match self {
     :by_token(matcher) => matcher.stuck_tokens()
     :by_batch(batcher) => batcher.stuck_tokens()
@@ -89,7 +214,16 @@ pub fn Engine.review(
   firings: Size,
   peak_tokens: Size,
 ) {
-  claim @token_count() == old @token_count()
+  proved require @is_valid(wiring) and @is_fair() and not @is_stuck()
+  claim @is_valid(wiring) and @is_fair() and not @is_stuck()
+  claim @token_count() == old @token_count() and identical(@window(), (old self).window())
+
+  // Every token is still waiting, ready or held, as it was.
+  claim every tag: Tag {
+    @waiting_count(tag) == (old self).waiting_count(tag)
+      and @held_count(tag) == (old self).held_count(tag)
+      and consumed_by(@ready(), tag) == consumed_by((old self).ready(), tag)
+  }
 
   budget = policy.base_bytes + bytes_per_token * peak_tokens
   match self {
@@ -97,6 +231,7 @@ pub fn Engine.review(
       if firings < policy.next_try or matcher.is_holding() or matcher.window.end < 2 { return }
       if batcher_for(wiring, matcher, budget, policy.keeps_order) is some(batcher) {
         self = :by_batch(batcher)
+        proof keeps_oldest_busy(old self, self)
       } else {
         policy.back_off(firings)
       }
@@ -116,7 +251,8 @@ fn Policy.back_off(edit self, firings: Size) {
 
 // Returns none if too many iterations are in flight, or too many of them would need a frame.
 fn batcher_for(wiring: Wiring, matcher: Matcher, budget: Size, keeps_order: Bool) -> Batcher? {
-  claim if result is some(batcher) { batcher.token_count == matcher.store.size }
+  proved require identical(matcher.wiring, wiring)
+  claim if result is some(batcher) { batcher.has_taken_over(matcher) }
 
   if not layouts.can_lay_out(wiring) { return none }
   if matcher.window.in_flight() > budget / frames.iteration_bytes { return none }

@@ -1,9 +1,13 @@
 // The processor. It has no program counter: each step fires whatever has all its operands.
 
-import ./engines { Engine, Policy }
+import ./accounts {
+  are_all_consumed, are_within, consumed_by, emissions_of, is_right, made_by, may_wait, started_by,
+  takes_token, value_on,
+}
+import ./engines { Engine, Policy, describes, never_has_both_waiting }
 import ./graphs { Graph }
 import ./matchers { Emission, Firing, Matcher }
-import ./stores { Token }
+import ./stores { Tag, Token, go_together, tag_of }
 import ./windows { Throttle, Window }
 import ./wirings { Wiring }
 
@@ -67,11 +71,65 @@ pub type Machine {
   // These two describe only the latest step, so that a long run needs no more memory.
   pub readonly fired: List<Firing> = [],
   pub readonly emitted: List<Emission> = [],
+
+  history: ProofOnly<List<Firing>> = proof_only([]),  // Everything that has fired.
 }
-  // So a step that stays under the store's peak can't have filled it.
-  claim if @error is none and @settings.store_capacity is some(capacity) {
-    @statistics.peak_store <= capacity
+  claim @engine.is_valid(@wiring)
+    and @engine.is_fair()
+    and @engine.window().limit == @settings.throttle
+  claim is_measured(@engine, @statistics) and @statistics.firings == @history.size
+
+  // A stall or a full store is never missed, and never reported falsely.
+  claim is_verdict(@error, @engine, @statistics, @settings)
+
+  // Operands of different iterations have never met: each had its own iteration's value.
+  claim every firing in @history { is_right(@wiring, firing) }
+
+  // No token has been lost or used twice.
+  claim every tag: Tag {
+    if takes_token(@wiring, tag) {
+      made_by(@wiring, @history, tag) == consumed_by(@history, tag) + @engine.count(tag)
+    }
   }
+
+// So a step that stays under the store's peak can't have filled it.
+spec fn is_verdict(
+  error: RunError?,
+  engine: Engine,
+  statistics: Statistics,
+  settings: Settings,
+) -> Bool {
+  match error {
+    none => not engine.is_stuck() and fits(statistics, settings)
+    some(:stalled(stall)) => engine.is_stuck() and engine.has_in_oldest(stall.tokens)
+    some(:store_full(full)) => {
+      not engine.is_stuck()
+        and full.step == statistics.steps
+        and full.needed == engine.token_count()
+        and is_over(full, settings)
+    }
+  }
+}
+
+spec fn is_measured(engine: Engine, statistics: Statistics) -> Bool {
+  engine.token_count() <= statistics.peak_store
+    and engine.window().in_flight() <= statistics.peak_in_flight
+    and (engine.window().limit is not some(limit) or statistics.peak_in_flight <= limit)
+}
+
+pub spec fn settings_of(machine: Machine) -> Settings { machine.settings }
+pub spec fn wiring_of(machine: Machine) -> Wiring { machine.wiring }
+pub spec fn history_of(machine: Machine) -> [Firing] { machine.history }
+
+// Whether a run has kept within the limits of its settings.
+pub spec fn fits(statistics: Statistics, settings: Settings) -> Bool {
+  (settings.store_capacity is not some(capacity) or statistics.peak_store <= capacity)
+    and (settings.throttle is not some(limit) or statistics.peak_in_flight <= limit)
+}
+
+pub spec fn is_over(full: StoreFull, settings: Settings) -> Bool {
+  settings.store_capacity == full.capacity and full.needed > full.capacity
+}
 
 // Loads a graph, and delivers its starting tokens.
 pub fn Machine.new(graph: Graph, settings: Settings = Settings {}) -> Machine fails RunError {
@@ -79,74 +137,170 @@ pub fn Machine.new(graph: Graph, settings: Settings = Settings {}) -> Machine fa
 }
 
 pub fn load(graph: Graph, settings: Settings, policy: Policy) -> Machine fails RunError {
+  claim if succeeds {
+    identical(wiring_of(result).graph, graph)
+      and settings_of(result) == settings
+      and history_of(result).size == 0
+  }
+
+  claim if fails :store_full(full) { is_over(full, settings) }
+
   wiring = Wiring(graph)
   var matcher = Matcher(wiring, Window(settings.throttle))
-  for start in graph.starts {
+  for done, start in graph.starts {
+    invariant identical(matcher.wiring, wiring)
+      and identical(matcher.window, Window(settings.throttle))
+    invariant every tag: Tag {
+      if takes_token(wiring, tag) {
+        matcher.count(tag) == started_by(wiring, graph.starts[..done], tag)
+      }
+    }
+
+    prove identical(value_on(wiring, :wire(start.wire), 0), some(start.value))
     matcher.send(wiring.destinations_of(start.wire), 0, start.value)
   }
 
-  var machine = Machine { settings, wiring, engine: :by_token(matcher), policy }
-  machine.end_step()
-  machine
+  var engine = Engine.by_token(matcher), statistics = Statistics {}, current_policy = policy
+  if end_step(edit engine, edit statistics, edit current_policy, wiring, settings) is some(error) {
+    fail error
+  }
+
+  Machine { settings, wiring, engine, policy: current_policy, statistics }
 }
 
 // Whether every token has been consumed. A machine that has failed is never finished.
 pub fn Machine.is_finished(self) -> Bool {
+  claim result == (@error is none and @engine.ready().size == 0)
+  claim if result { are_all_consumed(@wiring, @history) }
+
+  proof describes(@engine, @wiring)
   @error is none and not @engine.has_ready() and @store_use() == 0
 }
 
 // How many iterations have started and not left the throttle's window.
-pub fn Machine.in_flight(self) -> Size { @engine.window().in_flight() }
+pub fn Machine.in_flight(self) -> Size {
+  claim if @settings.throttle is some(limit) { result <= limit }
+
+  @engine.window().in_flight()
+}
 
 // How many tokens are in the matching store. Those that the throttle is holding aren't in it yet.
 pub fn Machine.store_use(self) -> Size { @engine.token_count() }
 
 // The tokens in the matching store, in order of iteration and then of instruction.
-pub fn Machine.waiting_tokens(self) -> List<Token> { @engine.tokens() }
+pub fn Machine.waiting_tokens(self) -> List<Token> {
+  claim result.size == @store_use()
+  claim every tag: Tag {
+    result.count(token => tag.is_on(token)) == @engine.waiting_count(tag)
+  }
+
+  // Each has its own iteration's value, and needs a partner that isn't there.
+  claim every token in result { may_wait(@wiring, token) }
+  claim every a in result {
+    every b in result { a.side == b.side or not go_together(a, b) }
+  }
+
+  tokens = @engine.tokens(proof_only(@wiring))
+  prove every a in tokens {
+    every b in tokens { a.side == b.side or not go_together(a, b) }
+  } by {
+    spec (own, other) = (tag_of(a), tag_of(b))
+    prove tokens.count(token => own.is_on(token)) > 0
+      and tokens.count(token => other.is_on(token)) > 0
+    never_has_both_waiting(@engine, @wiring, own)
+  }
+
+  tokens
+}
 
 // Fires every instruction that's ready. What their results make ready fires in the next step.
 // A finished machine fires nothing, and one that has failed gives the same error again.
 pub fn Machine.step(edit self) fails RunError {
-  claim if succeeds and old @engine is :by_token(matcher) { identical(@fired, matcher.ready) }
+  spec window = (old @engine).window()
+  claim if old @error is none {
+    identical(@fired, (old @engine).ready())
+      and identical(@history, old @history + @fired)
+      and identical(@emitted, emissions_of(@wiring, @fired))
+      and are_within(@fired, window.first, window.end)
+  }
+
   claim if succeeds and @settings.store_capacity is some(capacity) { @store_use() <= capacity }
   claim if fails { not @is_finished() }
   claim fails == (@error is not none)
-  claim if old @error is not none { fails }
+  claim if fails error { identical(@error, some(error)) }
+  claim if old @error is not none { fails and identical(self, old self) }
 
   if @error is some(error) { fail error }
 
+  proof describes(@engine, @wiring)
   @fired.clear()
   @emitted.clear()
-  if @is_finished() { return }
-
-  if @fire(is_watched: true) { @end_step() }
+  if not @is_finished() { _ = @take_step(is_watched: true) }
 }
 
 // Steps a machine until it finishes or has a good many outputs in `emitted`. This is quicker than
 // `step`, and leaves nothing of use in `fired`.
 pub fn advance(edit machine: Machine) fails RunError {
+  spec done = (old machine.history).size
+  claim identical(machine.wiring, old machine.wiring) and machine.settings == old machine.settings
+  claim if succeeds {
+    (old machine.history).is_prefix_of(machine.history)
+      and identical(machine.emitted, emissions_of(machine.wiring, machine.history[done..]))
+  }
+
+  claim fails == (machine.error is not none)
+  claim if fails error { identical(machine.error, some(error)) }
+
   if machine.error is some(error) { fail error }
 
   machine.emitted.clear()
   while not machine.is_finished() and machine.emitted.size < 64 {
-    while not machine.fire(is_watched: false) {}
-    machine.end_step()
+    invariant machine.has_advanced(old machine)
+
+    loop {
+      invariant machine.has_advanced(old machine) and machine.engine.ready().size > 0
+
+      spec before = machine.history
+      has_ended = machine.take_step(is_watched: false)
+      prove identical(machine.history[done..], before[done..] + machine.history[before.size..])
+      if has_ended { break }
+    }
   }
 }
 
-// Returns false if the step has left `end_step` nothing to do.
-inline fn Machine.fire(edit self, is_watched: Bool) -> Bool {
-  match edit @engine {
-    :by_token(matcher) => {
-      matcher.fire(@wiring, edit @fired, edit @emitted)
-      @statistics.add_step(@fired.size)
-      true
-    }
-    :by_batch(batcher) => {
-      @statistics.add_step(batcher.fire(@wiring, is_watched, edit @fired, edit @emitted))
-      batcher.has_news or batcher.token_count > @statistics.peak_store
-    }
+spec fn Machine.has_advanced(self, before: Machine) -> Bool {
+  @error is none
+    and before.history.is_prefix_of(@history)
+    and identical(@emitted, emissions_of(@wiring, @history[before.history.size..]))
+}
+
+// Returns false if it could skip the end of the step, which means that more is ready.
+inline fn Machine.take_step(edit self, is_watched: Bool) -> Bool fails RunError {
+  spec ready = (old @engine).ready()
+  proved require @error is none
+    and @engine.ready().size > 0
+    and (@fired.is_empty() or not is_watched)
+  claim identical(@history, old @history + ready) and (identical(@fired, ready) or not is_watched)
+  claim identical(@emitted, old @emitted + emissions_of(@wiring, ready))
+  claim @statistics.steps == old @statistics.steps + 1
+    and @statistics.peak_firings == max(old @statistics.peak_firings, ready.size)
+  claim has_new_peaks(@engine, old @statistics, @statistics)
+  claim fails == (@error is not none)
+  claim if fails error { identical(@error, some(error)) }
+  claim if succeeds and not result { @engine.ready().size > 0 }
+
+  proof describes(@engine, @wiring)
+  (firings, has_news) = @engine.fire(@wiring, is_watched, edit @fired, edit @emitted)
+  @history = proof_only(@history + ready)
+  @statistics.add_step(firings)
+  if not has_news and @engine.token_count() <= @statistics.peak_store { return false }
+
+  if end_step(edit @engine, edit @statistics, edit @policy, @wiring, @settings) is some(error) {
+    @error = error
+    fail error
   }
+
+  true
 }
 
 inline fn Statistics.add_step(edit self, firings: Size) {
@@ -155,23 +309,44 @@ inline fn Statistics.add_step(edit self, firings: Size) {
   @peak_firings = max(@peak_firings, firings)
 }
 
+spec fn has_new_peaks(engine: Engine, before: Statistics, after: Statistics) -> Bool {
+  after.peak_store == max(before.peak_store, engine.token_count())
+    and after.peak_in_flight == max(before.peak_in_flight, engine.window().in_flight())
+}
+
 // A step's tokens all arrive at once, so the store is only measured when they're all in. Otherwise
 // its peak would depend on the order in which the simulator happened to deliver them.
-fn Machine.end_step(edit self) fails RunError {
-  @engine.slide_window(@wiring)
-  needed = @store_use()
-  @statistics.peak_in_flight = max(@statistics.peak_in_flight, @in_flight())
-  @statistics.peak_store = max(@statistics.peak_store, needed)
-
-  // A stall comes first, since a larger store wouldn't cure it.
-  if @engine.stuck_tokens() is some(tokens) {
-    @error = :stalled(Stall { tokens })
-  } else if @settings.store_capacity is some(capacity) and needed > capacity {
-    @error = :store_full(StoreFull { step: @statistics.steps, needed, capacity })
+fn end_step(
+  edit engine: Engine,
+  edit statistics: Statistics,
+  edit policy: Policy,
+  wiring: Wiring,
+  settings: Settings,
+) -> RunError? {
+  proved require engine.is_valid(wiring)
+    and engine.window().limit == settings.throttle
+    and fits(statistics, settings)
+  claim engine.is_valid(wiring) and engine.is_fair() and engine.window().limit == settings.throttle
+  claim has_new_peaks(engine, old statistics, statistics)
+    and is_verdict(result, engine, statistics, settings)
+  claim every tag: Tag {
+    if takes_token(wiring, tag) { engine.count(tag) == (old engine).count(tag) }
   }
 
-  if @error is some(error) { fail error }
+  engine.slide_window(wiring)
+  needed = engine.token_count()
+  statistics.peak_in_flight = max(statistics.peak_in_flight, engine.window().in_flight())
+  statistics.peak_store = max(statistics.peak_store, needed)
 
-  peak_tokens = @statistics.peak_store + @statistics.peak_firings
-  @engine.review(edit @policy, @wiring, @statistics.firings, peak_tokens)
+  // A stall comes first, since a larger store wouldn't cure it.
+  if engine.stuck_tokens(proof_only(wiring)) is some(tokens) { return :stalled(Stall { tokens }) }
+  if settings.store_capacity is some(capacity) and needed > capacity {
+    return :store_full(StoreFull { step: statistics.steps, needed, capacity })
+  }
+
+  proof describes(engine, wiring)
+  peak_tokens = statistics.peak_store + statistics.peak_firings
+  engine.review(edit policy, wiring, statistics.firings, peak_tokens)
+  proof describes(engine, wiring)
+  none
 }

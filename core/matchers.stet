@@ -261,6 +261,13 @@ pub fn Matcher.stuck_tokens(self) -> List<Token>? {
   claim (result is none)
     == (@window.in_flight() == 0 or any firing in @ready { firing.iteration == @window.first })
 
+  claim if result is some(tokens) {
+    every tag: Tag {
+      tokens.count(token => tag.is_on(token))
+        == if tag.iteration == @window.first { @store.count(tag) } else { 0 }
+    }
+  }
+
   oldest = @window.first
   if @window.in_flight() == 0 or @ready.any(firing => firing.iteration == oldest) { return none }
   @store.tokens().filter(token => token.iteration == oldest)

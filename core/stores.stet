@@ -16,6 +16,10 @@ pub spec fn Tag.is_on(self, token: Token) -> Bool {
   @instruction == token.instruction and @side == token.side and @iteration == token.iteration
 }
 
+pub spec fn tag_of(token: Token) -> Tag {
+  Tag { instruction: token.instruction, side: token.side, iteration: token.iteration }
+}
+
 // Whether two tokens are for one instruction in one iteration.
 pub spec fn go_together(a: Token, b: Token) -> Bool {
   a.iteration == b.iteration and a.instruction == b.instruction

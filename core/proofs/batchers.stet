@@ -748,6 +748,7 @@ pub proof fn waits_within_window(batcher: Batcher, wiring: Wiring) {
   }
 
   claim batcher.store.total_before(batcher.window.end) == batcher.token_count
+  claim batcher.window.in_flight() > 0 or batcher.token_count == 0
 
   (store, end) = (batcher.store, batcher.window.end)
   totals_start_and_end(store, batcher.layout)

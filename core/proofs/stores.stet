@@ -84,3 +84,19 @@ proof fn stay_apart(slots: [Token?]) {
 
   if slots.size > 0 { stay_apart(slots[..slots.size - 1]) }
 }
+
+pub proof fn has_what_it_counts(store: Store) {
+  claim every tag: Tag {
+    store.count(tag) >= 0
+      and (store.count(tag) == 0 or any token: Token { tag.is_on(token) and store.has(token) })
+  }
+
+  claim store.size == 0 or any token: Token { store.has(token) }
+  claim every a: Token {
+    every b: Token {
+      if store.has(a) and store.has(b) and go_together(a, b) { a.side == b.side }
+    }
+  }
+
+  prove every slot in store.slots { slot is not some(token) or store.has(token) }
+}
