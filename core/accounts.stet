@@ -1,6 +1,6 @@
 // The terms in which both ways of matching account for their tokens. Only claims use these.
 
-import ./graphs { Operand, Start, Wire, definitions_of }
+import ./graphs { Graph, Operand, Start, Wire, definitions_of }
 import ./matchers { Emission, Firing }
 import ./meanings { value_of }
 import ./operations { is_true }
@@ -88,6 +88,29 @@ pub spec fn are_all_consumed(wiring: Wiring, history: [Firing]) -> Bool {
   every tag: Tag {
     if takes_token(wiring, tag) { consumed_by(history, tag) == made_by(wiring, history, tag) }
   }
+}
+
+// Whether each operand has consumed one token in each iteration in which the graph gives it a
+// value, and none in any other.
+pub spec fn is_whole_run(wiring: Wiring, history: [Firing]) -> Bool {
+  every tag: Tag {
+    if takes_token(wiring, tag) {
+      consumed_by(history, tag)
+        == Int(value_at(wiring, tag.instruction, tag.side, tag.iteration) is not none)
+    }
+  }
+}
+
+// Whether the graph gives a token's operand a value in its iteration, and the other operand none.
+pub spec fn has_no_partner(graph: Graph, token: Token) -> Bool {
+  Token { instruction, side, iteration, .. } = token
+  value_of(definitions_of(graph), operand_in(graph.instructions, instruction, side), iteration)
+      is not none
+    and value_of(
+      definitions_of(graph),
+      operand_in(graph.instructions, instruction, other_side(side)),
+      iteration,
+    ) is none
 }
 
 // A firing sends one token to each reader of its result. That stays in the firing's own iteration,

@@ -14,9 +14,9 @@ import ./batchers { Batcher, describes_ready, waits_within_window }
 import ./frames
 import ./layouts { Layout }
 import ./matchers { Emission, Firing, Matcher }
-import ./stores { Tag, Token, has_what_it_counts }
+import ./stores { Tag, Token, has_what_it_counts, partner_of }
 import ./windows { Window }
-import ./wirings { Wiring, other_side }
+import ./wirings { Wiring }
 
 pub type Engine = by_token(Matcher) | by_batch(Batcher)
 

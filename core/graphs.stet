@@ -4,7 +4,9 @@
 // tokens in one iteration. So tokens can't collide, and a graph's results don't depend on timing.
 // Only `next` leads back to an earlier wire, and its token belongs to the following iteration.
 
-import ./meanings { Definition, is_part_of, is_start_of, operand_of, rank, reads_earlier }
+import ./meanings {
+  Definition, has_writer, start_count, is_part_of, is_start_of, operand_of, rank, reads_earlier,
+}
 import ./operations { Operation }
 
 pub type Wire { pub readonly number: Size }
@@ -31,22 +33,48 @@ pub type Graph {
   pub readonly wire_count: Size = 0,
   pub readonly output_count: Size = 0,
   awaiting_next: Set<Wire> = Set(),  // The wires from `start` that have no `next` yet.
-  definitions: ProofOnly<List<Definition>> = proof_only([]),
+  origins: ProofOnly<Origins> = proof_only(Origins { definitions: [], writers: [] }),
 }
   // The instructions and the starting tokens carry out the wires' definitions.
-  claim @definitions.size == @wire_count
-  claim every number, definition in @definitions { reads_earlier(definition, number) }
-  claim every instruction in @instructions { is_part_of(@definitions, instruction) }
-  claim every start in @starts { is_start_of(@definitions, start) }
-  claim every wire in @awaiting_next { @definitions.get(wire.number) is some(:variable(_, none)) }
+  claim @origins.definitions.size == @wire_count
+  claim every number, definition in @origins.definitions { reads_earlier(definition, number) }
+  claim every instruction in @instructions { is_part_of(@origins.definitions, instruction) }
+  claim every start in @starts { is_start_of(@origins.definitions, start) }
+  claim every wire in @awaiting_next {
+    @origins.definitions.get(wire.number) is some(:variable(_, none))
+  }
   claim switches_come_first(@instructions)
+
+  // No call gives a wire a second source of tokens, or two outputs one number.
+  claim @origins.writers.size == @wire_count
+  claim every wire, writer in @origins.writers {
+    has_writer(@instructions, @origins.definitions, wire, writer)
+  }
+  claim every wire, definition in @origins.definitions {
+    start_count(@starts, wire) == Int(definition is :variable(_, _))
+  }
+  claim are_numbered(@instructions, @output_count)
 
   // A call that fails leaves the graph as it was.
   claim every pub method {
     if fails { identical(self, old self) }
   }
 
-pub spec fn definitions_of(graph: Graph) -> [Definition] { graph.definitions }
+// By wire, its definition and the number of the instruction that writes it.
+spec data Origins { definitions: List<Definition>, writers: List<Int> }
+
+pub spec fn writers_of(graph: Graph) -> [Int] { graph.origins.writers }
+pub spec fn definitions_of(graph: Graph) -> [Definition] { graph.origins.definitions }
+
+pub spec fn are_numbered(instructions: [Instruction], output_count: Int) -> Bool {
+  every later, instruction in instructions {
+    if instruction.action is :output(output) {
+      output.number < output_count and every earlier in instructions[..later] {
+        earlier.action is not :output(other) or other.number < output.number
+      }
+    }
+  }
+}
 
 // Nothing reads or writes a switch's wires until after the switch.
 pub spec fn switches_come_first(instructions: [Instruction]) -> Bool {
@@ -81,7 +109,12 @@ pub fn Graph.new() -> Graph { Graph {} }
 
 // Returns a wire that has one token, in iteration 0. Pass it to `next` to make it a loop variable.
 pub fn Graph.start(edit self, value: F64) -> Operand {
-  wire = @new_wire(proof_only(:variable(value, none)))
+  wire = new_wire(
+    edit @wire_count,
+    edit @origins,
+    proof_only(@instructions.size),
+    proof_only(:variable(value, none)),
+  )
   @starts.push(Start { wire, value })
   _ = @awaiting_next.add(wire)
   :wire(wire)
@@ -98,7 +131,12 @@ pub fn Graph.next(edit self, variable: Operand, value: Operand) fails BuildError
   }
 
   _ = @awaiting_next.swap_remove(wire)
-  @definitions = proof_only(meanings.with_next(@definitions, wire.number, value))
+  @origins = proof_only(
+    Origins {
+      definitions: meanings.with_next(@origins.definitions, wire.number, value),
+      writers: @origins.writers.with_item_at(wire.number, @instructions.size),
+    }
+  )
   @instructions.push(Instruction { action: :next(wire), left: value, right: none })
 }
 
@@ -174,8 +212,18 @@ pub fn Graph.gate(edit self, value: Operand, trigger: Operand) -> Operand fails 
 pub fn Graph.switch(edit self, condition: Operand, value: Operand) -> (Operand, Operand)
     fails BuildError {
   @check_operands(condition, value)
-  if_true = @new_wire(proof_only(:switched(condition, true, value)))
-  if_false = @new_wire(proof_only(:switched(condition, false, value)))
+  if_true = new_wire(
+    edit @wire_count,
+    edit @origins,
+    proof_only(@instructions.size),
+    proof_only(:switched(condition, true, value)),
+  )
+  if_false = new_wire(
+    edit @wire_count,
+    edit @origins,
+    proof_only(@instructions.size),
+    proof_only(:switched(condition, false, value)),
+  )
   @instructions.push(Instruction {
     action: :switch(if_true, if_false),
     left: condition,
@@ -194,7 +242,12 @@ pub fn Graph.merge(edit self, condition: Operand, if_true: Operand, if_false: Op
 
   // Both gates write to one wire, but the switch only opens one of them in each iteration.
   (true_trigger, false_trigger) = @switch(condition, :constant(0.0))
-  wire = @new_wire(proof_only(:merged(condition, if_true, if_false)))
+  wire = new_wire(
+    edit @wire_count,
+    edit @origins,
+    proof_only(@instructions.size),
+    proof_only(:merged(condition, if_true, if_false)),
+  )
   action = Action.compute(:gate, wire)
   @instructions.push(Instruction { action, left: if_true, right: true_trigger })
   @instructions.push(Instruction { action, left: if_false, right: false_trigger })
@@ -204,17 +257,28 @@ pub fn Graph.merge(edit self, condition: Operand, if_true: Operand, if_false: Op
 fn Graph.compute(edit self, operation: Operation, left: Operand, right: Operand?) -> Operand
     fails BuildError {
   @check_operands(left, right)
-  wire = @new_wire(proof_only(:computed(operation, left, right else :constant(0.0))))
+  wire = new_wire(
+    edit @wire_count,
+    edit @origins,
+    proof_only(@instructions.size),
+    proof_only(:computed(operation, left, right else :constant(0.0))),
+  )
   @instructions.push(Instruction { action: :compute(operation, wire), left, right })
   :wire(wire)
 }
 
-fn Graph.new_wire(edit self, definition: ProofOnly<Definition>) -> Wire {
-  proved require reads_earlier(definition, @wire_count)
-
-  @definitions = proof_only(@definitions + [definition])
-  @wire_count += 1
-  Wire { number: @wire_count - 1 }
+// The instruction that writes it has to be added next.
+fn new_wire(
+  edit count: Size,
+  edit origins: ProofOnly<Origins>,
+  writer: ProofOnly<Int>,
+  definition: ProofOnly<Definition>,
+) -> Wire {
+  origins = proof_only(
+    Origins { definitions: origins.definitions + [definition], writers: origins.writers + [writer] }
+  )
+  count += 1
+  Wire { number: count - 1 }
 }
 
 fn Graph.check_operands(self, left: Operand, right: Operand?) fails BuildError {

@@ -1,13 +1,18 @@
 // The processor. It has no program counter: each step fires whatever has all its operands.
 
+part proofs/machines
+
 import ./accounts {
-  are_all_consumed, are_within, consumed_by, emissions_of, is_right, made_by, may_wait, started_by,
-  takes_token, value_on,
+  has_no_partner, is_whole_run, needs_pair, operand_at, reaches, sends, value_at, are_all_consumed,
+  are_within, consumed_by, emissions_of, is_right, made_by, may_wait, started_by, takes_token,
+  value_on,
 }
 import ./engines { Engine, Policy, describes, never_has_both_waiting }
-import ./graphs { Graph }
+import ./graphs { Graph, Operand, Wire, definitions_of, writers_of }
+import ./meanings { has_writer, is_part_of, is_writer, rank, start_count, writes }
+import ./operations { is_true }
 import ./matchers { Emission, Firing, Matcher }
-import ./stores { Tag, Token, go_together, tag_of }
+import ./stores { Tag, Token, go_together, partner_of, tag_of }
 import ./windows { Throttle, Window }
 import ./wirings { Wiring }
 
@@ -86,11 +91,24 @@ pub type Machine {
   claim every firing in @history { is_right(@wiring, firing) }
 
   // No token has been lost or used twice.
-  claim every tag: Tag {
-    if takes_token(@wiring, tag) {
-      made_by(@wiring, @history, tag) == consumed_by(@history, tag) + @engine.count(tag)
+  claim is_balanced(@engine, @wiring, @history)
+
+// Every token that has been made has been consumed or is still live.
+spec fn is_balanced(engine: Engine, wiring: Wiring, history: [Firing]) -> Bool {
+  every tag: Tag {
+    if takes_token(wiring, tag) {
+      made_by(wiring, history, tag) == consumed_by(history, tag) + engine.count(tag)
     }
   }
+}
+
+// Whether an error is the fault of the graph or the settings, and not of the machine.
+pub spec fn is_deserved(error: RunError, graph: Graph, settings: Settings) -> Bool {
+  match error {
+    :stalled(stall) => every token in stall.tokens { has_no_partner(graph, token) }
+    :store_full(full) => is_over(full, settings)
+  }
+}
 
 // So a step that stays under the store's peak can't have filled it.
 spec fn is_verdict(
@@ -127,7 +145,7 @@ pub spec fn fits(statistics: Statistics, settings: Settings) -> Bool {
     and (settings.throttle is not some(limit) or statistics.peak_in_flight <= limit)
 }
 
-pub spec fn is_over(full: StoreFull, settings: Settings) -> Bool {
+spec fn is_over(full: StoreFull, settings: Settings) -> Bool {
   settings.store_capacity == full.capacity and full.needed > full.capacity
 }
 
@@ -143,7 +161,7 @@ pub fn load(graph: Graph, settings: Settings, policy: Policy) -> Machine fails R
       and history_of(result).size == 0
   }
 
-  claim if fails :store_full(full) { is_over(full, settings) }
+  claim if fails error { is_deserved(error, graph, settings) }
 
   wiring = Wiring(graph)
   var matcher = Matcher(wiring, Window(settings.throttle))
@@ -162,6 +180,7 @@ pub fn load(graph: Graph, settings: Settings, policy: Policy) -> Machine fails R
 
   var engine = Engine.by_token(matcher), statistics = Statistics {}, current_policy = policy
   if end_step(edit engine, edit statistics, edit current_policy, wiring, settings) is some(error) {
+    proof if error is :stalled(stall) { stalls_for_good(engine, wiring, [], stall.tokens) }
     fail error
   }
 
@@ -171,9 +190,10 @@ pub fn load(graph: Graph, settings: Settings, policy: Policy) -> Machine fails R
 // Whether every token has been consumed. A machine that has failed is never finished.
 pub fn Machine.is_finished(self) -> Bool {
   claim result == (@error is none and @engine.ready().size == 0)
-  claim if result { are_all_consumed(@wiring, @history) }
+  claim if result { is_whole_run(@wiring, @history) }
 
   proof describes(@engine, @wiring)
+  proof if @error is none and not @engine.has_ready() { finishes_all(@wiring, @history) }
   @error is none and not @engine.has_ready() and @store_use() == 0
 }
 
@@ -227,10 +247,13 @@ pub fn Machine.step(edit self) fails RunError {
   claim if succeeds and @settings.store_capacity is some(capacity) { @store_use() <= capacity }
   claim if fails { not @is_finished() }
   claim fails == (@error is not none)
-  claim if fails error { identical(@error, some(error)) }
+  claim if fails error {
+    identical(@error, some(error)) and is_deserved(error, @wiring.graph, @settings)
+  }
+
   claim if old @error is not none { fails and identical(self, old self) }
 
-  if @error is some(error) { fail error }
+  @report_error()
 
   proof describes(@engine, @wiring)
   @fired.clear()
@@ -249,9 +272,9 @@ pub fn advance(edit machine: Machine) fails RunError {
   }
 
   claim fails == (machine.error is not none)
-  claim if fails error { identical(machine.error, some(error)) }
+  claim if fails error { is_deserved(error, machine.wiring.graph, machine.settings) }
 
-  if machine.error is some(error) { fail error }
+  machine.report_error()
 
   machine.emitted.clear()
   while not machine.is_finished() and machine.emitted.size < 64 {
@@ -286,7 +309,10 @@ inline fn Machine.take_step(edit self, is_watched: Bool) -> Bool fails RunError 
     and @statistics.peak_firings == max(old @statistics.peak_firings, ready.size)
   claim has_new_peaks(@engine, old @statistics, @statistics)
   claim fails == (@error is not none)
-  claim if fails error { identical(@error, some(error)) }
+  claim if fails error {
+    identical(@error, some(error)) and is_deserved(error, @wiring.graph, @settings)
+  }
+
   claim if succeeds and not result { @engine.ready().size > 0 }
 
   proof describes(@engine, @wiring)
@@ -295,12 +321,22 @@ inline fn Machine.take_step(edit self, is_watched: Bool) -> Bool fails RunError 
   @statistics.add_step(firings)
   if not has_news and @engine.token_count() <= @statistics.peak_store { return false }
 
-  if end_step(edit @engine, edit @statistics, edit @policy, @wiring, @settings) is some(error) {
-    @error = error
-    fail error
+  @error = end_step(edit @engine, edit @statistics, edit @policy, @wiring, @settings)
+  @report_error()
+  true
+}
+
+inline fn Machine.report_error(self) fails RunError {
+  claim fails == (@error is not none)
+  claim if fails error {
+    identical(@error, some(error)) and is_deserved(error, @wiring.graph, @settings)
   }
 
-  true
+  proof if @error is some(:stalled(stall)) {
+    stalls_for_good(@engine, @wiring, @history, stall.tokens)
+  }
+
+  if @error is some(error) { fail error }
 }
 
 inline fn Statistics.add_step(edit self, firings: Size) {

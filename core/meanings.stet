@@ -91,10 +91,64 @@ pub spec fn is_part_of(wires: [Definition], instruction: Instruction) -> Bool {
       identical(wires.get(if_true.number), some(:switched(left, true, right)))
         and identical(wires.get(if_false.number), some(:switched(left, false, right)))
     }
-    :next(wire) =>
-      wires.get(wire.number) is some(:variable(_, some(next))) and identical(next, left)
-    :output(_) => true
+    :next(wire) => wires.get(wire.number) is some(:variable(_, some(next)))
+      and identical(next, left)
+      and instruction.right is none
+    :output(_) => instruction.right is none
   }
+}
+
+pub spec fn writes(instruction: Instruction, wire: Int) -> Bool {
+  match instruction.action {
+    :compute(_, own) | :next(own) => own.number == wire
+    :switch(if_true, if_false) => if_true.number == wire or if_false.number == wire
+    :output(_) => false
+  }
+}
+
+// Whether the instruction `first` writes a wire, and no other does but a merge's second gate.
+pub spec fn has_writer(
+  instructions: [Instruction],
+  wires: [Definition],
+  wire: Int,
+  first: Int,
+) -> Bool {
+  definition = wires.get(wire) else return false
+  (every at, instruction in instructions {
+    writes(instruction, wire) == is_writer(definition, first, at)
+  })
+    and match definition {
+      :variable(_, none) => true
+      :merged(_, _, _) => is_gate(instructions, wires, first, wire, true)
+        and is_gate(instructions, wires, first + 1, wire, false)
+      else => 0 <= first < instructions.size
+    }
+}
+
+pub spec fn is_writer(definition: Definition, first: Int, instruction: Int) -> Bool {
+  match definition {
+    :variable(_, none) => false
+    :merged(_, _, _) => instruction == first or instruction == first + 1
+    else => instruction == first
+  }
+}
+
+spec fn is_gate(
+  instructions: [Instruction],
+  wires: [Definition],
+  at: Int,
+  wire: Int,
+  side: Bool,
+) -> Bool {
+  instructions.get(at) is some(gate)
+    and gate.right is some(:wire(trigger))
+    and trigger.number < wire
+    and wires.get(trigger.number) is some(:switched(_, own, :constant(_)))
+    and own == side
+}
+
+pub spec fn start_count(starts: [Start], wire: Int) -> Int {
+  starts.count(start => start.wire.number == wire)
 }
 
 // An instruction that fires on the right operands gives its wire the right value.

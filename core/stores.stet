@@ -20,6 +20,10 @@ pub spec fn tag_of(token: Token) -> Tag {
   Tag { instruction: token.instruction, side: token.side, iteration: token.iteration }
 }
 
+pub spec fn partner_of(tag: Tag) -> Tag {
+  Tag { ..tag, side: if tag.side == :left { :right } else { :left } }
+}
+
 // Whether two tokens are for one instruction in one iteration.
 pub spec fn go_together(a: Token, b: Token) -> Bool {
   a.iteration == b.iteration and a.instruction == b.instruction

@@ -749,6 +749,9 @@ pub proof fn waits_within_window(batcher: Batcher, wiring: Wiring) {
 
   claim batcher.store.total_before(batcher.window.end) == batcher.token_count
   claim batcher.window.in_flight() > 0 or batcher.token_count == 0
+  claim every tag: Tag {
+    batcher.held_count(tag) == 0 or tag.iteration == batcher.window.end
+  }
 
   (store, end) = (batcher.store, batcher.window.end)
   totals_start_and_end(store, batcher.layout)
@@ -767,5 +770,10 @@ pub proof fn waits_within_window(batcher: Batcher, wiring: Wiring) {
       and frame.iteration == end
     prove every bits in frame.presence { bits == 0 }
     totals_add_up(store, batcher.layout, end)
+    prove every one in batcher.held {
+      every tag: Tag {
+        tag.iteration == end or sent_by(wiring, one.firings, tag) == 0
+      }
+    }
   }
 }

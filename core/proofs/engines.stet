@@ -16,7 +16,7 @@ pub proof fn describes(engine: Engine, wiring: Wiring) {
       and engine.waiting_count(tag) >= 0
       and engine.held_count(tag) >= 0
       and (engine.waiting_count(tag) == 0 or window.first <= tag.iteration < window.end)
-      and (engine.held_count(tag) == 0 or engine.is_holding())
+      and (engine.held_count(tag) == 0 or engine.is_holding() and tag.iteration == window.end)
   }
 
   claim window.in_flight() > 0 or engine.token_count() == 0
@@ -33,8 +33,7 @@ pub proof fn describes(engine: Engine, wiring: Wiring) {
 // So an instruction that has all its operands is ready, and not waiting.
 pub proof fn never_has_both_waiting(engine: Engine, wiring: Wiring, tag: Tag) {
   require engine.is_valid(wiring) and engine.waiting_count(tag) > 0
-  claim needs_pair(wiring, tag.instruction)
-    and engine.waiting_count(Tag { ..tag, side: other_side(tag.side) }) == 0
+  claim needs_pair(wiring, tag.instruction) and engine.waiting_count(partner_of(tag)) == 0
 
   if engine is :by_token(matcher) { has_what_it_counts(matcher.store) }
 }
