@@ -3,12 +3,12 @@
 
 pub module
 
-import ./core/engines { Policy }
+import ./core/accounts { has_no_partner }
 import ./core/graphs
 import ./core/machines
 import ./core/matchers
 import ./core/operations
-import ./core/recordings { Recording }
+import ./core/runs
 import ./core/stores
 import ./core/windows
 
@@ -52,17 +52,29 @@ pub fn Report.values(self, output: Output) -> [F64] {
 // Runs a graph until every token has been consumed. The report keeps every output, so to watch a
 // run that's very long or may never end, step a Machine instead.
 pub fn run(graph: Graph, settings: Settings = Settings {}) -> Report fails RunError {
-  policy = Policy { ..Policy(graph.instructions.size), keeps_order: false }
-  var machine = machines.load(graph, settings, policy)
-  var by_output = List.filled(graph.output_count, Recording())
-  while not machine.is_finished() {
-    machines.advance(edit machine)
-    for emission in machine.emitted {
-      by_output[emission.output.number].add(emission.iteration, emission.value)
-    }
+  // What the graph defines doesn't depend on the settings. So every run that succeeds gives the
+  // same values, and none succeeds if a token could be left without its partner.
+  claim if succeeds { runs.are_outputs_of(graph, result.values_by_output) }
+  claim if succeeds {
+    every token: Token { not has_no_partner(graph, token) }
   }
 
-  var values_by_output = List<List<F64>>()
-  for recording in take by_output { values_by_output.push(recordings.in_order(recording)) }
-  Report { statistics: machine.statistics, values_by_output }
+  claim if fails :stalled(stall) {
+    every token in stall.tokens { has_no_partner(graph, token) }
+  }
+
+  claim if succeeds and settings.throttle is some(limit) {
+    result.statistics.peak_in_flight <= limit
+  }
+
+  claim if succeeds and settings.store_capacity is some(capacity) {
+    result.statistics.peak_store <= capacity
+  }
+
+  claim if fails :store_full(full) {
+    settings.store_capacity == full.capacity and full.needed > full.capacity
+  }
+
+  (statistics, values_by_output) = runs.run(graph, settings)
+  Report { statistics, values_by_output }
 }

@@ -104,8 +104,12 @@ pub spec fn is_whole_run(wiring: Wiring, history: [Firing]) -> Bool {
 // Whether the graph gives a token's operand a value in its iteration, and the other operand none.
 pub spec fn has_no_partner(graph: Graph, token: Token) -> Bool {
   Token { instruction, side, iteration, .. } = token
-  value_of(definitions_of(graph), operand_in(graph.instructions, instruction, side), iteration)
-      is not none
+  operand_in(graph.instructions, instruction, side) is :wire(_)
+    and value_of(
+      definitions_of(graph),
+      operand_in(graph.instructions, instruction, side),
+      iteration,
+    ) is not none
     and value_of(
       definitions_of(graph),
       operand_in(graph.instructions, instruction, other_side(side)),

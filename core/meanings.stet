@@ -44,6 +44,26 @@ pub spec fn value_of(wires: [Definition], operand: Operand, iteration: Int) -> F
   }
 }
 
+// The values that an operand has, from one iteration to the next.
+pub spec data Stream { wires: List<Definition>, operand: Operand }
+
+pub spec fn Stream.value(self, iteration: Int) -> F64? { value_of(@wires, @operand, iteration) }
+
+pub spec fn Stream.values_before(self, end: Int) -> [F64] {
+  if end <= 0 { return [] }
+  earlier = @values_before(end - 1)
+  if @value(end - 1) is some(value) { earlier + [value] } else { earlier }
+}
+
+pub spec fn Stream.ends_by(self, end: Int) -> Bool {
+  every iteration: Size { iteration < end or @value(iteration) is none }
+}
+
+// Whether these are all its values, in order of iteration.
+pub spec fn Stream.has_just(self, values: [F64]) -> Bool {
+  any end: Int { @ends_by(end) and identical(values, @values_before(end)) }
+}
+
 // An operand only depends on those with a lower rank.
 pub spec fn rank(operand: Operand) -> Int {
   if operand is :wire(wire) { wire.number + 1 } else { 0 }

@@ -1,0 +1,116 @@
+// Runs a machine to its end, and collects what reaches each output.
+
+part proofs/runs
+
+import ./accounts {
+  consumed_by, emission_of, emissions_of, has_no_partner, is_right, is_whole_run, takes_token,
+}
+import ./engines { Policy }
+import ./graphs { Graph, definitions_of }
+import ./machines {
+  RunError, Settings, Statistics, fits, history_of, is_deserved, settings_of, wiring_of,
+}
+import ./matchers { Emission, Firing }
+import ./meanings { Stream, is_part_of }
+import ./recordings { Recording }
+import ./stores { Tag, Token, partner_of, tag_of }
+import ./wirings { Wiring }
+
+// Whether each output has the values that the graph defines for it, in order of iteration.
+pub spec fn are_outputs_of(graph: Graph, values_by_output: [List<F64>]) -> Bool {
+  every at, instruction in graph.instructions {
+    if instruction.action is :output(output) {
+      values_by_output.get(output.number) is some(values) and stream_to(graph, at).has_just(values)
+    }
+  }
+}
+
+spec fn stream_to(graph: Graph, instruction: Int) -> Stream {
+  operand = if graph.instructions.get(instruction) is some(reader) {
+    reader.left
+  } else {
+    :constant(0.0)
+  }
+
+  Stream { wires: definitions_of(graph), operand }
+}
+
+// Returns the run's statistics, and each output's values.
+pub fn run(graph: Graph, settings: Settings) -> (Statistics, List<List<F64>>) fails RunError {
+  claim if succeeds { fits(result.0, settings) and are_outputs_of(graph, result.1) }
+  claim if succeeds {
+    every token: Token { not has_no_partner(graph, token) }
+  }
+
+  claim if fails error { is_deserved(error, graph, settings) }
+
+  policy = Policy { ..Policy(graph.instructions.size), keeps_order: false }
+  var machine = machines.load(graph, settings, policy)
+  spec wiring = wiring_of(machine)
+  var by_output = List.filled(graph.output_count, Recording())
+  while not machine.is_finished() {
+    invariant identical(wiring_of(machine), wiring) and settings_of(machine) == settings
+    invariant have_recorded(graph, by_output, emissions_of(wiring, history_of(machine)))
+
+    spec before = history_of(machine)
+    machines.advance(edit machine)
+    spec since = history_of(machine)[before.size..]
+    proof emits_rightly(wiring, since)
+    record(
+      edit by_output,
+      machine.emitted,
+      proof_only(graph),
+      proof_only(emissions_of(wiring, before)),
+    )
+    prove identical(history_of(machine), before + since)
+    prove identical(
+      emissions_of(wiring, before + since),
+      emissions_of(wiring, before) + machine.emitted,
+    )
+  }
+
+  proof records_all(wiring, history_of(machine), by_output)
+  proof leaves_none_waiting(wiring, history_of(machine))
+  (machine.statistics, values_of(by_output))
+}
+
+inline fn record(
+  edit by_output: [Recording],
+  emitted: [Emission],
+  graph: ProofOnly<Graph>,
+  earlier: ProofOnly<List<Emission>>,
+) {
+  proved require have_recorded(graph, by_output, earlier)
+    and every emission in emitted { is_defined(graph, emission) }
+  claim have_recorded(graph, by_output, earlier + emitted)
+
+  for done, emission in emitted {
+    invariant have_recorded(graph, by_output, earlier + emitted[..done])
+
+    by_output[emission.output.number].add(emission.iteration, emission.value)
+  }
+}
+
+fn values_of(take by_output: List<Recording>) -> List<List<F64>> {
+  spec all = old by_output
+  claim result.size == all.size
+  claim every number, values in result {
+    every stream: Stream {
+      if all[number].is_all_of(stream) { stream.has_just(values) }
+    }
+  }
+
+  var values_by_output = List<List<F64>>()
+  for done, recording in take by_output {
+    invariant values_by_output.size == done
+    invariant every number, values in values_by_output {
+      every stream: Stream {
+        if all[number].is_all_of(stream) { stream.has_just(values) }
+      }
+    }
+
+    values_by_output.push(recordings.in_order(recording))
+  }
+
+  values_by_output
+}
