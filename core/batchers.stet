@@ -8,8 +8,8 @@ import ./accounts {
   takes_token,
 }
 import ./batches {
-  BatchId, Catalog, Link, Member, arrivals, feeds, has_results, consumes_own_operands, firings_of,
-  has_members, has_operands, have_fired, is_matched, links_fire_one, merges_operands, sends_nothing,
+  BatchId, Catalog, Link, Member, arrivals, consumes_own_operands, feeds, firings_of, has_members,
+  has_operands, has_results, have_fired, is_matched, links_fire_one, merges_operands, sends_nothing,
   share_operands, stay_fired, times_listed,
 }
 import ./frames {
@@ -101,11 +101,9 @@ pub fn Batcher.new(
     store,
   }
 
-  prove batcher.is_valid(wiring)
   runs = matcher.ready.chunks_by(firing => firing.iteration)
   for done, firings in runs {
     invariant batcher.is_valid(wiring) and identical(batcher.window, window)
-    invariant batcher.token_count == matcher.store.size and not batcher.is_holding()
     invariant every tag: Tag {
       batcher.waiting_count(tag) == matcher.store.count(tag)
         and batcher.count(tag)
@@ -192,10 +190,8 @@ fn Batcher.load_ready(edit self, wiring: Wiring, firings: [Firing]) {
   frame.load(@layout, firings)
   enqueue(edit @queue, id, batches, iteration, proof_only(@catalog))
   frame.batch_count += batches.size
-  prove has_operands(@layout, instructions, frame.values, iteration)
   proof share_operands(@layout, @catalog.lists, batches, instructions, frame)
   proof adds_batches(wiring, found, self, id, batches, 0, 0)
-  proof stays_placed(@layout, found.store.frames, @store.frames, @store.places, @store.first, id)
   proof consumes_own_operands(@layout, instructions, iteration)
   prove identical(firings, firings_of(@layout, instructions, iteration))
 }
@@ -222,7 +218,6 @@ fn Batcher.list_held(self, wiring: Wiring) -> List<(Destination, F64)> {
   proof keeps_frames_busy(@context(), @store.frames, @queue[@first_ready..], @held, -1, 0)
   var held = List<(Destination, F64)>()
   for done, sent in @held {
-    invariant are_held(wiring, held, @window.end) and (done > 0 or held.is_empty())
     invariant every tag: Tag {
       count_held(held, @window.end, tag) == sent_in(wiring, @held[..done], tag)
     }
@@ -260,7 +255,6 @@ fn list_results(
   }
 
   for done, member in members {
-    invariant are_held(wiring, held, frame.iteration)
     invariant every tag: Tag {
       count_to(held, tag)
         == count_to(old held, tag) + arrivals(layout, instructions[..done], frame.values, tag)
@@ -280,7 +274,6 @@ fn list_results(
 
     spec before = held
     for listed, destination in destinations {
-      invariant are_held(wiring, held, frame.iteration)
       invariant every tag: Tag {
         count_to(held, tag) == count_to(before, tag) + count_for(destinations[..listed], tag)
       }
@@ -313,9 +306,6 @@ pub fn Batcher.tokens(self) -> List<Token> {
   var tokens = List<Token>()
   for iteration in @window.first..@window.end {
     invariant tokens.size == @store.total_before(iteration)
-    invariant every token in tokens {
-      may_wait(@wiring(), token) and @window.first <= token.iteration < iteration
-    }
 
     invariant every tag: Tag {
       tokens.count(token => tag.is_on(token))
@@ -334,14 +324,11 @@ fn Batcher.list_ready(self) -> List<Firing> {
   proved require @is_valid(@wiring())
   claim identical(result, @ready())
 
-  proof keeps_frames_busy(@context(), @store.frames, @queue[@first_ready..], @held, -1, 0)
   var firings = List<Firing>()
   for at in @first_ready..@queue.size {
     invariant identical(firings, @firings_before(at))
 
     ready = @queue[at]
-    proof one_more(@queue, @first_ready, at)
-    prove @context().is_ready(@store.frames, @queue[@first_ready..][at - @first_ready])
     list_firings(
       @catalog.batches[ready.batch].members,
       @store.frames[ready.frame],
@@ -366,14 +353,7 @@ fn list_firings(
   proved require has_operands(layout, instructions, frame.values, frame.iteration)
   claim identical(firings, old firings + firings_of(layout, instructions, frame.iteration))
 
-  for done, member in members {
-    invariant identical(
-      firings,
-      old firings + firings_of(layout, instructions, frame.iteration)[..done],
-    )
-
-    firings.push(firing_of(member, frame))
-  }
+  for member in members { firings.push(firing_of(member, frame)) }
 }
 
 inline fn firing_of(member: Member, frame: Frame) -> Firing {
@@ -418,7 +398,6 @@ pub inline fn Batcher.fire(
     @first_ready = 0
   }
 
-  prove identical(@queue[@first_ready..], (old @queue)[old @first_ready..])
   count = @fire_queue(wiring, is_watched, edit fired, edit emitted)
   proof if not @has_news { stays_busy(wiring, old self, self) }
   count
@@ -441,7 +420,6 @@ inline fn Batcher.fire_queue(
   end = @queue.size
   var count = 0
   loop {
-    invariant @first_ready <= end and @has_fired(wiring, old self, @first_ready)
     invariant count == (old self).firings_before(@first_ready).size
     invariant identical(
       fired,
@@ -587,11 +565,9 @@ inline fn Batcher.fire_first(
   )
 
   proof takes_first(@context(), @store.frames, @queue[@first_ready..], @held, -1, 0)
-  proof one_more(@queue, @first_ready, @first_ready)
   ready = @queue[@first_ready]
   @first_ready += 1
   prove identical((old self).firings_before(@first_ready), ready.firings)
-  prove identical(@queue[@first_ready..], @queue[@first_ready - 1..][1..])
   if is_watched {
     list_firings(
       @catalog.batches[ready.batch].members,
@@ -632,7 +608,6 @@ simd fn Batcher.fire_batch(
     proof_only(@layout),
     proof_only(@catalog.lists[ready.batch]),
   )
-  proof changes_frame(wiring, old self, self, ready.frame, 1, 1)
   @deliver(wiring, ready, proof_only(1))
   count
 }
@@ -693,7 +668,6 @@ inline fn Batcher.carry(edit self, wiring: ProofOnly<Wiring>, ready: Ready) -> R
     )
 
   spec (context, queue) = (@context(), @queue[@first_ready..])
-  proof keeps_frames_busy(context, @store.frames, queue, @held, ready.frame, 1)
   id = @store.frame_of(@layout, @store.frames[ready.frame].iteration + 1)
   spec found = @store.frames
   proof is_undisturbed(context, context, old @store.frames, found, queue, @held, ready.frame, 1)
@@ -706,7 +680,6 @@ inline fn Batcher.carry(edit self, wiring: ProofOnly<Wiring>, ready: Ready) -> R
   @store.frames[ready.frame].batch_count -= 1
   spec left = @store.frames
   proof edits_frame(context, found, left, queue, [], @held, ready.frame, 1, 0)
-  proof stays_placed(@layout, found, left, @store.places, @store.first, ready.frame)
   proof has_none_in_transit(context, left, queue, @held, ready.frame, id)
 
   instructions: ProofOnly<List<u32>> = proof_only(@catalog.lists[ready.batch])
@@ -736,7 +709,6 @@ inline fn Batcher.rest(
 
   @store.rest(id)
   @has_news = true
-  proof stays_valid(wiring, old self, self, busy, in_transit)
 }
 
 // Delivers the tokens of a batch that has fired, whose values are in the frame that they go to.
@@ -756,7 +728,6 @@ inline fn Batcher.deliver(edit self, wiring: Wiring, fired: Ready, in_transit: P
     invariant identical(@store, old @store)
       and identical(@queue, old @queue)
       and @token_count == old @token_count
-    invariant @has_news or not old @has_news
 
     if @take_route(proof_only(wiring), fired, in_transit) { break }
 
@@ -802,14 +773,6 @@ inline fn Batcher.take_route(
       and @has_same_values(old self, fired.frame)
   }
 
-  proof keeps_frames_busy(
-    @context(),
-    @store.frames,
-    @queue[@first_ready..],
-    @held,
-    fired.frame,
-    in_transit,
-  )
   edit frame = @store.frames[fired.frame]
   route = @catalog.batches[fired.batch].route else return false
   if not route.fits(frame) { return false }
@@ -841,10 +804,7 @@ inline fn enqueue(
   claim (old queue).is_prefix_of(queue)
     and are_entries(catalog, queue[old queue.size..], frame, iteration, batches)
 
-  for done, batch in batches {
-    invariant (old queue).is_prefix_of(queue)
-      and are_entries(catalog, queue[old queue.size..], frame, iteration, batches[..done])
-
+  for batch in batches {
     queue.push(Ready {
       frame,
       batch,
@@ -864,14 +824,7 @@ fn Batcher.merge_batches(edit self, wiring: Wiring) {
   @queue.sort_by_int(ready => ready.frame)
   proof reorders(@context(), @store.frames, (old @queue)[old @first_ready..], @queue, @held)
   end = @queue.size
-  while @first_ready < end {
-    invariant @is_valid(wiring)
-      and @has_gained(old self, [], [])
-      and end <= @queue.size
-      and identical(@window, old @window)
-
-    @merge_first(wiring, end)
-  }
+  while @first_ready < end { @merge_first(wiring, end) }
 }
 
 // Moves the first frame's batches to the back of the queue, and merges them if there are too many.
@@ -884,7 +837,6 @@ inline fn Batcher.merge_first(edit self, wiring: Wiring, end: Size) {
 
   id = @queue[@first_ready].frame
   proof takes_first(@context(), @store.frames, @queue[@first_ready..], @held, -1, 0)
-  proof has_none_in_transit(@context(), @store.frames, @queue[@first_ready..], @held, -1, id)
   spec frame = @store.frames[id]
   @parts.clear()
   while @first_ready < end and @queue[@first_ready].frame == id {
@@ -911,7 +863,6 @@ inline fn Batcher.merge_first(edit self, wiring: Wiring, end: Size) {
       @catalog.lists[@queue[@first_ready].batch],
       frame.iteration,
     )
-    prove identical(@queue[@first_ready + 1..], @queue[@first_ready..][1..])
     @parts.push(@queue[@first_ready].batch)
     @first_ready += 1
   }
@@ -956,7 +907,6 @@ inline fn Batcher.retire_oldest(edit self, wiring: ProofOnly<Wiring>) -> Bool {
 
   is_retired = @store.retire_oldest()
   if is_retired { @window.retire_oldest() }
-  proof stays_valid(wiring, old self, self, -1, 0)
   is_retired
 }
 
@@ -975,7 +925,6 @@ inline fn Batcher.admit_held(edit self, wiring: Wiring) {
     invariant @is_valid_but_for(wiring, id, held.size - done)
       and @follows(admitted)
       and not @is_holding()
-    invariant done == held.size or @has_same_values(admitted, id)
     invariant every tag: Tag {
       if takes_token(wiring, tag) {
         @count(tag) == admitted.count(tag) + sent_in(wiring, held[..done], tag)

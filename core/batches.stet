@@ -8,17 +8,16 @@
 part proofs/batches
 
 import ./accounts {
-  consumed_by, emission_of, emissions_of, is_right, needs_pair, operand_at, sends, sent_by,
-  takes_token, value_at,
+  consumed_by, emission_of, emissions_of, needs_pair, operand_at, sends, sent_by, takes_token,
+  value_at,
 }
-import ./matchers { Emission, Firing }
 import ./frames { Frame }
 import ./graphs { Output }
-import ./kernels { Calculation, Kernel, can_reach, has_neared, is_at_goal }
+import ./kernels { Calculation, Kernel, has_neared, is_at_goal }
 import ./layouts {
-  Cell, Layout, Slot, block_size, constant_is_loaded, is_loaded, keeps_values, slot_is_for_operand,
-  slot_is_for_result,
+  Cell, Layout, Slot, block_size, constant_is_loaded, is_loaded, keeps_values, slot_is_for_result,
 }
+import ./matchers { Emission, Firing }
 import ./operations { Operation, is_true }
 import ./presence { flipping_masked, flipping_one, ones, ones_in }
 import ./stores { Side, Tag }
@@ -315,14 +314,7 @@ const no_bits: Block = [0; block_size]
 pub inline fn Route.fits(self, frame: Frame) -> Bool {
   claim if result { @is_open(frame) }
 
-  for done, change in @changes {
-    invariant every earlier in @changes[..done] {
-      every k in 0..block_size {
-        frame.presence.get(earlier.first_word + k) is some(bits)
-          and bits & earlier.mask[k] == earlier.expected[k]
-      }
-    }
-
+  for change in @changes {
     words = frame.presence[Int(change.first_word)..Int(change.first_word) + block_size]
     var wrong: u64 = 0
     for k in 0..block_size { wrong |= (words[k] & change.mask[k]) ^ change.expected[k] }
@@ -346,7 +338,6 @@ pub inline fn Route.deliver(
 
   prove @outcome.has_same_bits(frame.presence)
   for done, change in @changes {
-    invariant frame.presence.size == old frame.presence.size
     invariant every word, bits in frame.presence {
       bits
         == (old frame.presence)[word]
@@ -416,7 +407,6 @@ pub inline fn Link.fire(
   frame.values[@result] = @operation.apply(left, right)
 
   spec computed = Frame { ..old frame, values: frame.values }
-  prove keeps_values(layout, frame.iteration, old frame.values, frame.values)
   proof results_are_in(layout, instructions, old frame, old frame, computed)
   proof if catalog.batches[id].route is some(route) {
     link_follows(layout, self, route, old frame.presence, frame.presence)
@@ -488,16 +478,11 @@ pub fn Catalog.batches_of(
   runs = ready.chunks_by(instruction => is_next(wiring, instruction))
   for done, instructions in runs {
     invariant (old self).grows_into(self) and ids.size == done
-    invariant every i, id in ids { @lists.get(id) == runs[i] }
 
     ids.push(@ids.get(instructions) else @add(wiring, layout, instructions))
   }
 
   proof runs_are_batches(@lists, ids, ready.chunks_by(instruction => is_next(wiring, instruction)))
-  prove ready.chunks_by(instruction => is_next(wiring, instruction)).flat_map(run => run) == ready
-  prove every instruction: Int {
-    times_in(ready, instruction) == times_in(old ready, instruction)
-  }
 
   ids
 }
@@ -547,7 +532,6 @@ fn Catalog.add(edit self, wiring: Wiring, layout: Layout, instructions: [u32]) -
   @lists = proof_only(@lists + [instructions])
   @ids[copy instructions] = id
   @bytes += 448 + 32 * instructions.size
-  prove (old @lists).is_prefix_of(@lists)
   id
 }
 
@@ -605,7 +589,6 @@ pub fn Catalog.change_route(edit self, wiring: Wiring, layout: Layout, id: Batch
     @match_tokens(wiring, layout, id, frame)
   }
 
-  prove route.is_for(layout, @lists, @lists[id])
   edit batch = @batches[id]
   @links[id] = link_of(wiring, layout, batch.members, route, proof_only(@lists[id])) else not_a_link
   if replace(edit batch.route, route) is some(latest) { batch.other_routes.push(latest) }

@@ -8,8 +8,8 @@
 part proofs/frames
 
 import ./accounts { is_right, may_wait, needs_pair, value_at }
+import ./layouts { Layout, Slot, has_constants, is_loaded, keeps_values }
 import ./matchers { Firing }
-import ./layouts { Layout, Slot, has_constants, is_loaded, keeps_values, slot_is_for_operand }
 import ./presence { flipping_one, ones, ones_in }
 import ./stores { Side, Tag, Token }
 import ./wirings { other_side }
@@ -339,10 +339,7 @@ pub fn Frame.load(edit self, layout: Layout, firings: [Firing]) {
   claim @is_valid(layout) and keeps_values(layout, @iteration, old @values, @values)
   claim every firing in firings { @is_ready(layout, firing.instruction) }
 
-  for done, firing in firings {
-    invariant keeps_values(layout, @iteration, old @values, @values)
-    invariant every earlier in firings[..done] { @is_ready(layout, earlier.instruction) }
-
+  for firing in firings {
     @set(layout, firing.instruction, :left, firing.left)
     @set(layout, firing.instruction, :right, firing.right)
   }
@@ -360,7 +357,6 @@ inline fn Frame.set(edit self, layout: Layout, instruction: Size, side: Side, va
   claim keeps_values(layout, @iteration, old @values, @values)
 
   slot = layout.slot_of(instruction, side)
-  proof slot_is_for_operand(layout, instruction, side, @iteration)
   @values[slot] = value
 }
 
@@ -459,19 +455,7 @@ fn operands_of(layout: Layout, words: [Word]) -> List<(Size, Side)> {
   }
 
   var operands = List<(Size, Side)>()
-  for done, word in words {
-    invariant operands.size == ones_of(words[..done])
-    invariant every (instruction, side) in operands {
-      is_in_words(layout, words, instruction, side)
-    }
-
-    invariant every tag: Tag {
-      operands.count_of((tag.instruction, tag.side))
-        == Int(is_in_words(layout, words[..done], tag.instruction, tag.side))
-    }
-
-    operands.append(layout.operands_in(word.number, word.bits))
-  }
+  for word in words { operands.append(layout.operands_in(word.number, word.bits)) }
 
   operands
 }
@@ -483,9 +467,6 @@ fn Frame.words(self) -> List<Word> {
 
   var words = List<Word>()
   for number, bits in @presence {
-    invariant are_words_of(words, @presence[..number]) and are_ascending(words)
-    invariant ones_of(words) == ones_in(@presence[..number])
-
     if bits != 0 { words.push(Word { number: u32(number), bits }) }
   }
 
@@ -588,7 +569,6 @@ fn FrameStore.pattern_for(edit self, layout: Layout, take words: List<Word>) -> 
   @bytes += 256 + 32 * words.size + 4 * pattern.token_count
   @pattern_by_words[words] = number
   @patterns.push(pattern)
-  prove has_homes(@shelves.items(), @first, @end, @patterns, @places)
   number
 }
 
@@ -619,7 +599,6 @@ fn Pattern.pack(self, edit frame: Frame, edit values: List<F64>, layout: ProofOn
   claim (old values).is_prefix_of(values) and is_packed(self, values, old values.size, old frame)
 
   for done, word in @words {
-    invariant frame.presence.size == old frame.presence.size
     invariant ones_in(frame.presence) == @token_count - ones_of(@words[..done])
     invariant every number, bits in frame.presence {
       bits == (old frame.presence)[number]
@@ -633,9 +612,6 @@ fn Pattern.pack(self, edit frame: Frame, edit values: List<F64>, layout: ProofOn
   frame.token_count = 0
   for done, slot in @slots {
     invariant (old values).is_prefix_of(values) and values.size == old values.size + done
-    invariant every i in 0..done {
-      identical(frame.values.get(@slots[i]), some(values[old values.size + i]))
-    }
 
     values.push(frame.values[slot])
   }
@@ -657,10 +633,8 @@ fn Pattern.unpack(
   claim frame.presence == shelved.presence and frame.token_count == shelved.token_count
   claim Frame { ..frame, iteration: shelved.iteration }.is_valid(layout)
 
-  for done, word in @words {
-    invariant frame.presence.size == shelved.presence.size
+  for word in @words {
     invariant every number, bits in frame.presence { bits == 0 or bits == shelved.presence[number] }
-    invariant every earlier in @words[..done] { frame.presence.get(earlier.number) == earlier.bits }
 
     frame.presence[word.number] = word.bits
   }

@@ -5,7 +5,7 @@
 // Only `next` leads back to an earlier wire, and its token belongs to the following iteration.
 
 import ./meanings {
-  Definition, has_writer, start_count, is_part_of, is_start_of, operand_of, rank, reads_earlier,
+  Definition, has_writer, is_part_of, is_start_of, operand_of, rank, reads_earlier, start_count,
 }
 import ./operations { Operation }
 

@@ -94,11 +94,6 @@ fn add_strips(
 
   var at = 0, scattered = List<Calculation>()
   while at < alike.size {
-    invariant 0 <= at <= alike.size and (old strips).is_prefix_of(strips)
-    invariant every strip in strips { strip.is_from(given) }
-    invariant every one in scattered { alike.has(one) }
-    invariant every i in 0..at { is_written(strips, [], scattered, alike[i].result) }
-
     if strip_at_start(alike[at..]) is some(strip) {
       prove every slot: Int {
         if strip.writes(slot) {
@@ -133,11 +128,6 @@ fn add_bundles(
   var done = 0
   while done < alike.size {
     invariant 0 <= done <= alike.size
-    invariant (old bundles).is_prefix_of(bundles)
-      and every bundle in bundles { bundle.is_from(given) }
-    invariant every one in alike[..done] {
-      any bundle in bundles { bundle.writes(one.result) }
-    }
 
     done = min(done + row_size, alike.size)
     bundles.push(bundle_of(alike[max(done - row_size, 0)..done]))
@@ -166,13 +156,6 @@ fn strip_at_start(alike: [Calculation]) -> Strip? {
       and Int(next.result) == Int(first.result) + count
       and Int(next.left) == Int(first.left) + count * Int(left_moves)
       and Int(next.right) == Int(first.right) + count * Int(right_moves) {
-    invariant 1 <= count <= alike.size
-    invariant every k in 0..count {
-      alike[k].result == first.result + k
-        and alike[k].left == first.left + (if left_moves { k } else { 0 })
-        and alike[k].right == first.right + (if right_moves { k } else { 0 })
-    }
-
     count += 1
   }
 
@@ -233,16 +216,7 @@ simd fn compute_strips(
     }
   }
 
-  for done, strip in strips {
-    invariant has_neared(old values, values, goal)
-    invariant every earlier in strips[..done] {
-      every slot: Int {
-        if earlier.writes(slot) { is_at_goal(values, goal, slot) }
-      }
-    }
-
-    compute_strip(strip, edit values, calculations, goal)
-  }
+  for strip in strips { compute_strip(strip, edit values, calculations, goal) }
 }
 
 inline fn compute_strip(
@@ -261,9 +235,6 @@ inline fn compute_strip(
   last_row = Int(strip.count) - row_size
   for start in 0..Int(strip.count) by row_size {
     invariant has_neared(old values, values, goal)
-    invariant every slot in Int(first.result)..first.result + min(start, strip.count) {
-      is_at_goal(values, goal, slot)
-    }
 
     at = min(start, last_row)
     left = if strip.left_moves {
@@ -355,15 +326,10 @@ pub fn Kernel.carry(self, from: [F64], edit to: [F64], goal: ProofOnly<List<F64>
   claim every one in @calculations { is_at_goal(to, goal, one.result) }
 
   for done, strip in @strips {
-    invariant has_neared(old to, to, goal)
     invariant every earlier in @strips[..done] {
       every slot: Int {
         if earlier.writes(slot) { is_at_goal(to, goal, slot) }
       }
-    }
-
-    prove every slot: Int {
-      if strip.writes(slot) { identical(goal.get(slot), from.get(strip.left_for(slot))) }
     }
 
     (left, result) = (Int(strip.first.left), Int(strip.first.result))
@@ -382,17 +348,12 @@ pub fn Kernel.carry(self, from: [F64], edit to: [F64], goal: ProofOnly<List<F64>
       every k in 0..row_size { is_at_goal(to, goal, earlier.result[k]) }
     }
 
-    prove every k in 0..row_size {
-      identical(goal.get(bundle.result[k]), from.get(bundle.left[k]))
-    }
-
     for k in 0..row_size { to[bundle.result[k]] = from[bundle.left[k]] }
   }
 
   spec after_bundles = to
-  for done, one in @singles {
+  for one in @singles {
     invariant has_neared(after_bundles, to, goal)
-    invariant every earlier in @singles[..done] { is_at_goal(to, goal, earlier.result) }
 
     to[one.result] = from[one.left]
   }

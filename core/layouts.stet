@@ -8,11 +8,11 @@ part proofs/layouts
 
 import ./accounts { needs_pair, operand_at, value_at, value_on }
 import ./graphs { Action, Operand, Wire, definitions_of, wire_numbered }
-import ./meanings { Definition, fires_rightly, is_part_of, rank, value_of }
+import ./meanings { Definition, fires_rightly, rank, value_of }
 import ./operations { Operation, is_true }
 import ./presence { clearing_lowest, flipping_one, ones }
 import ./stores { Side, Tag }
-import ./wirings { Wiring, count_for, other_side }
+import ./wirings { Wiring, other_side }
 
 pub type Slot = u32
 
@@ -91,8 +91,6 @@ pub proof fn operands_are_kept(layout: Layout, iteration: Size, before: [F64], a
         is_loaded(layout, after, iteration, instruction, side)
       }
     }
-  } by {
-    slot_is_for_operand(layout, instruction, side, iteration)
   }
 }
 
@@ -294,7 +292,6 @@ pub fn Layout.operands_in(self, word: Size, bits: u64) -> List<(Size, Side)> {
       if has_bit(rest, k) { has_bit(bits, k) }
     }
 
-    invariant every (instruction, side) in operands { @is_in_word(word, bits, instruction, side) }
     invariant every tag: Tag {
       operands.count_of((tag.instruction, tag.side))
           + Int(@is_in_word(word, rest, tag.instruction, tag.side))
@@ -361,8 +358,6 @@ fn sources_of(wiring: Wiring) -> List<(Operand, Operand)> {
 
   var sources = List.filled(wiring.actions.size, (Operand.constant(0.0), Operand.constant(0.0)))
   for number in 0..wiring.wire_count() {
-    invariant sources.size == wiring.actions.size and are_noted_below(wiring, sources, number)
-
     destinations = wiring.destinations_at(number)
     for done, destination in destinations {
       invariant sources.size == wiring.actions.size and are_noted_below(wiring, sources, number)
@@ -376,17 +371,12 @@ fn sources_of(wiring: Wiring) -> List<(Operand, Operand)> {
       value = destination.other_value else continue
       if destination.side == :left { pair.1 = :constant(value) } else { pair.0 = :constant(value) }
     }
-
-    prove every tag: Tag {
-      if count_for(destinations, tag) == 1 { is_noted(wiring, sources, tag.instruction, tag.side) }
-    }
   }
 
   prove every instruction in 0..sources.size {
     has_source(wiring, sources, instruction, :left)
       and has_source(wiring, sources, instruction, :right)
   } by {
-    prove is_part_of(definitions_of(wiring.graph), wiring.graph.instructions[instruction])
     prove is_noted_below(wiring, sources, wiring.wire_count(), Tag {
       instruction,
       side: :left,

@@ -3,15 +3,14 @@
 part proofs/machines
 
 import ./accounts {
-  has_no_partner, is_whole_run, needs_pair, operand_at, reaches, sends, value_at, are_all_consumed,
-  are_within, consumed_by, emissions_of, is_right, made_by, may_wait, started_by, takes_token,
-  value_on,
+  are_all_consumed, are_within, consumed_by, emissions_of, has_no_partner, is_right, is_whole_run,
+  made_by, may_wait, needs_pair, operand_at, started_by, takes_token, value_at, value_on,
 }
 import ./engines { Engine, Policy, describes, never_has_both_waiting }
 import ./graphs { Graph, Operand, Wire, definitions_of, writers_of }
+import ./matchers { Emission, Firing, Matcher }
 import ./meanings { has_writer, is_part_of, is_writer, rank, start_count, writes }
 import ./operations { is_true }
-import ./matchers { Emission, Firing, Matcher }
 import ./stores { Tag, Token, go_together, partner_of, tag_of }
 import ./windows { Throttle, Window }
 import ./wirings { Wiring }
@@ -166,8 +165,6 @@ pub fn load(graph: Graph, settings: Settings, policy: Policy) -> Machine fails R
   wiring = Wiring(graph)
   var matcher = Matcher(wiring, Window(settings.throttle))
   for done, start in graph.starts {
-    invariant identical(matcher.wiring, wiring)
-      and identical(matcher.window, Window(settings.throttle))
     invariant every tag: Tag {
       if takes_token(wiring, tag) {
         matcher.count(tag) == started_by(wiring, graph.starts[..done], tag)
@@ -225,8 +222,6 @@ pub fn Machine.waiting_tokens(self) -> List<Token> {
     every b in tokens { a.side == b.side or not go_together(a, b) }
   } by {
     spec (own, other) = (tag_of(a), tag_of(b))
-    prove tokens.count(token => own.is_on(token)) > 0
-      and tokens.count(token => other.is_on(token)) > 0
     never_has_both_waiting(@engine, @wiring, own)
   }
 
@@ -281,8 +276,6 @@ pub fn advance(edit machine: Machine) fails RunError {
     invariant machine.has_advanced(old machine)
 
     loop {
-      invariant machine.has_advanced(old machine) and machine.engine.ready().size > 0
-
       spec before = machine.history
       has_ended = machine.take_step(is_watched: false)
       prove identical(machine.history[done..], before[done..] + machine.history[before.size..])

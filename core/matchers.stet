@@ -90,17 +90,7 @@ pub fn Matcher.resumed(
   }
 
   var store = Store()
-  for done, token in waiting {
-    invariant every tag: Tag {
-      store.count(tag) == waiting[..done].count(one => tag.is_on(one))
-    }
-
-    invariant every one: Token {
-      if store.has(one) {
-        may_wait(wiring, one) and window.first <= one.iteration < window.end
-      }
-    }
-
+  for token in waiting {
     if store.meet(token) is not none { panic("partners don't both wait") }
   }
 
@@ -173,15 +163,7 @@ pub fn Matcher.send(edit self, destinations: [Destination], iteration: Size, val
     }
   }
 
-  for done, destination in destinations {
-    invariant every tag: Tag {
-      if takes_token(@wiring, tag) {
-        @count(tag) == (old self).count(tag) + count_sent(destinations[..done], iteration, tag)
-      }
-    }
-
-    @deliver(destination, iteration, value)
-  }
+  for destination in destinations { @deliver(destination, iteration, value) }
 }
 
 fn Matcher.send_to_next(edit self, destinations: [Destination], iteration: Size, value: F64) {

@@ -21,8 +21,6 @@ spec fn ones_below(word: u64, end: Int) -> Int {
 pub proof fn only_zero_has_no_ones(word: u64) {
   about ones(word)
   claim (ones(word) == 0) == (word == 0)
-
-  prove (word == 0) == every k in 0..64 { not has_bit(word, k) } by bits
 }
 
 pub proof fn only_zeros_have_no_ones(words: [u64]) {
@@ -40,7 +38,6 @@ pub proof fn flipping_one(word: u64, place: Int) {
   claim ones(word ^ (u64(1) << place)) == ones(word) + if has_bit(word, place) { -1 } else { 1 }
 
   spec after = word ^ (u64(1) << place)
-  prove every k in 0..64 { has_bit(after, k) == (has_bit(word, k) != (k == place)) } by bits
   prove every end in 0..65 {
     ones_below(after, end)
       == ones_below(word, end)
@@ -54,10 +51,6 @@ pub proof fn flipping_masked(word: u64, mask: u64, flipped: u64) {
   claim ones(word ^ flipped) - ones(word) == ones((word & mask) ^ flipped) - ones(word & mask)
 
   spec seen = word & mask
-  prove every k in 0..64 {
-    Int(has_bit(word ^ flipped, k)) - Int(has_bit(word, k))
-      == Int(has_bit(seen ^ flipped, k)) - Int(has_bit(seen, k))
-  } by bits
 
   prove every end in 0..65 {
     ones_below(word ^ flipped, end) - ones_below(word, end)

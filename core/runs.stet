@@ -2,16 +2,14 @@
 
 part proofs/runs
 
-import ./accounts {
-  consumed_by, emission_of, emissions_of, has_no_partner, is_right, is_whole_run, takes_token,
-}
+import ./accounts { consumed_by, emission_of, emissions_of, has_no_partner, is_right, is_whole_run }
 import ./engines { Policy }
 import ./graphs { Graph, definitions_of }
 import ./machines {
   RunError, Settings, Statistics, fits, history_of, is_deserved, settings_of, wiring_of,
 }
 import ./matchers { Emission, Firing }
-import ./meanings { Stream, is_part_of }
+import ./meanings { Stream }
 import ./recordings { Recording }
 import ./stores { Tag, Token, partner_of, tag_of }
 import ./wirings { Wiring }
@@ -101,16 +99,7 @@ fn values_of(take by_output: List<Recording>) -> List<List<F64>> {
   }
 
   var values_by_output = List<List<F64>>()
-  for done, recording in take by_output {
-    invariant values_by_output.size == done
-    invariant every number, values in values_by_output {
-      every stream: Stream {
-        if all[number].is_all_of(stream) { stream.has_just(values) }
-      }
-    }
-
-    values_by_output.push(recordings.in_order(recording))
-  }
+  for recording in take by_output { values_by_output.push(recordings.in_order(recording)) }
 
   values_by_output
 }

@@ -127,11 +127,6 @@ pub fn Store.tokens(self) -> List<Token> {
   proof present_tokens(@slots)
   tokens = @slots.filter_map(slot => slot).sorted_by(token => (token.iteration, token.instruction))
   proof stay_apart(@slots)
-  proof permutation_all_pairs(
-    tokens,
-    @slots.filter_map(slot => slot),
-    (a, b) => not go_together(a, b),
-  )
   tokens
 }
 
@@ -175,7 +170,6 @@ fn find_slot(slots: [Token?], token: Token) -> Size {
   var at = home_of(token, slots.size)
   spec home = at
   loop {
-    invariant 0 <= at < slots.size
     invariant every k in 0..slots.size {
       if is_between(home, k, at) { slots[k] is some(other) and not go_together(other, token) }
     }
@@ -224,7 +218,6 @@ fn doubled(slots: [Token?]) -> List<Token?> {
 
   var larger = List<Token?>.filled(slots.size * 2, none)
   for done, slot in slots {
-    invariant larger.size == slots.size * 2 and can_find_all(larger) and has_no_pairs(larger)
     invariant have_same_tokens(larger, slots[..done])
 
     if slot is some(token) { larger[find_slot(larger, token)] = token }

@@ -71,25 +71,14 @@ pub fn Wiring.new(graph: Graph) -> Wiring {
   spec instructions = graph.instructions
   var bounds = List<Size>.filled(graph.wire_count + 1, 0), total = 0
   for done, instruction in graph.instructions {
-    invariant bounds.size == graph.wire_count + 1
     invariant every wire, bound in bounds { bound == read_count(instructions, 2 * done, wire) }
-
-    prove every wire in 0..bounds.size {
-      read_count(instructions, 2 * done + 2, wire)
-        == read_count(instructions, 2 * done + 1, wire)
-          + Int(rank(operand_of(instruction, :right)) == wire + 1)
-    }
 
     if instruction.left is :wire(wire) { bounds[wire.number] += 1 }
     if instruction.right is some(:wire(wire)) { bounds[wire.number] += 1 }
   }
 
-  spec counts = bounds
   for done, edit bound in bounds {
     invariant total == start_of(bounds, done) and is_ascending(bounds[..done])
-    invariant every wire in 0..bounds.size {
-      bounds[wire] == counts[wire] + if wire < done { start_of(bounds, wire) } else { 0 }
-    }
 
     total += bound
     bound = total
@@ -99,18 +88,7 @@ pub fn Wiring.new(graph: Graph) -> Wiring {
   spec ends = bounds
   blank = Destination { instruction: 0, side: :left, other_value: none }
   var destinations = List.filled(total, blank)
-  prove is_filled_from(instructions, 2 * instructions.size, ends, bounds, destinations) by {
-    prove every wire in 0..ends.size {
-      are_readers_from(
-        instructions,
-        2 * instructions.size,
-        wire,
-        destinations[ends[wire]..ends[wire]],
-      )
-    } by {
-      has_no_readers_left(instructions, wire)
-    }
-  }
+  prove is_filled_from(instructions, 2 * instructions.size, ends, bounds, destinations)
 
   for instruction, operands in reverse graph.instructions {
     invariant is_filled_from(instructions, 2 * instruction, ends, bounds, destinations)
@@ -165,15 +143,8 @@ inline fn list_under(
   prove every wire in 0..ends.size {
     are_readers_from(instructions, at, wire, destinations[bounds[wire]..ends[wire]])
   } by {
-    spec before = (old destinations)[(old bounds)[wire]..ends[wire]]
     spec after = destinations[bounds[wire]..ends[wire]]
-    if reads(instructions, at, wire) {
-      prove identical(after[1..], before)
-      adds_reader(instructions, at, wire, after)
-    } else {
-      prove identical(after, before)
-      skips_other(instructions, at, wire, after)
-    }
+    if reads(instructions, at, wire) { adds_reader(instructions, at, wire, after) }
   }
 }
 

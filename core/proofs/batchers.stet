@@ -114,16 +114,6 @@ proof fn one_more(batches: [Ready], start: Int, at: Int) {
     firings_in(batches[start..at + 1]),
     firings_in(batches[start..at]) + batches[at].firings,
   )
-
-  prove identical(batches[start..at + 1], batches[start..at] + [batches[at]])
-}
-
-proof fn joins(wiring: Wiring, a: [Ready], b: [Ready]) {
-  claim identical(firings_in(a + b), firings_in(a) + firings_in(b))
-  claim identical(
-    emissions_of(wiring, firings_in(a + b)),
-    emissions_of(wiring, firings_in(a)) + emissions_of(wiring, firings_in(b)),
-  )
 }
 
 // Every batch's frame counts it.
@@ -147,9 +137,6 @@ proof fn keeps_frames_busy(
   claim every at, frame in frames {
     frame.batch_count >= if at == id { in_transit } else { 0 }
   }
-
-  prove every one in ready { users(ready, one.frame) > 0 }
-  prove every one in held { users(held, one.frame) > 0 }
 }
 
 proof fn takes_first(
@@ -167,9 +154,6 @@ proof fn takes_first(
   claim every tag: Tag {
     consumed_in(ready, tag) == consumed_by(ready[0].firings, tag) + consumed_in(ready[1..], tag)
   }
-
-  keeps_frames_busy(context, frames, ready, held, id, in_transit)
-  prove identical(ready, [ready[0]] + ready[1..])
 }
 
 proof fn has_none_in_transit(
@@ -202,12 +186,6 @@ proof fn edits_frame(
   require after[id].batch_count - before[id].batch_count == added.size + in_transit - was_in_transit
   require every one in added { one.frame == id and context.is_ready(after, one) }
   claim context.fits(after, ready + added, held, id, in_transit)
-
-  prove every one in ready { context.is_ready(after, one) }
-  prove every one in held { context.is_held(after, one) }
-  prove every at in 0..after.size {
-    users(added, at) == if at == id { added.size } else { 0 }
-  }
 }
 
 spec fn is_edit_of(layout: Layout, before: [Frame], after: [Frame], id: Int) -> Bool {
@@ -263,7 +241,6 @@ proof fn is_undisturbed(
   claim now.fits(after, ready, held, id, in_transit)
 
   keeps_frames_busy(was, before, ready, held, id, in_transit)
-  prove every at in before.size..after.size { users(ready, at) == 0 and users(held, at) == 0 }
 }
 
 // Whether a later batcher is as sound as this one, and has only had its store rearranged.
@@ -473,7 +450,6 @@ proof fn fires_on(wiring: Wiring, first: Batcher, second: Batcher, third: Batche
     second.queue[second.first_ready..third.first_ready],
   )
   prove identical(first.queue[first.first_ready..third.first_ready], a + b)
-  joins(wiring, a, b)
 }
 
 // Whether these are the frames and the queue after the links before `at` have fired.
@@ -629,9 +605,6 @@ proof fn adds_batches(
     id,
   )
   counts_entries(after.catalog, added, id, after.store.frames[id].iteration, ids)
-  if in_transit == 0 {
-    has_none_in_transit(context, after.store.frames, ready + added, before.held, id, -1)
-  }
 }
 
 // One frame's values or its count of batches have changed.
@@ -722,8 +695,6 @@ proof fn stays_busy(wiring: Wiring, before: Batcher, after: Batcher) {
   } by {
     describes_ready(before, wiring)
     describes_ready(after, wiring)
-    prove is_busy(before.store.frames, firing.iteration)
-    prove is_busy(after.store.frames, firing.iteration)
   }
 }
 

@@ -170,11 +170,6 @@ proof fn replays_bits(
     } else {
       is_set(layout, after, instruction, side) == is_set(layout, before, instruction, side)
     }
-  } by {
-    spec word = layout.word_of(tag.instruction)
-    if 0 <= word < before.size {
-      replays_one_word(before[word], outcome.before[word], outcome.after[word], outcome.mask[word])
-    }
   }
 
   prove every word in 0..before.size {
@@ -216,7 +211,6 @@ proof fn replays(
           + arrivals(layout, instructions, before.values, tag)
     }
   } by {
-    prove outcome.accounts_for(layout, tag)
     count_same(
       instructions,
       one => feeds(layout, one, outcome.values, tag),
@@ -244,7 +238,6 @@ proof fn replays(
       is_loaded(layout, after.values, after.iteration, instruction, side)
     }
   } by {
-    prove times_in(outcome.ready, instruction) > 0
     if not takes_token(layout.wiring, Tag { instruction, side, iteration: 0 }) {
       constant_is_loaded(layout, after.values, after.iteration, instruction, side)
     }
@@ -302,9 +295,6 @@ proof fn link_follows(layout: Layout, link: Link, route: Route, before: [u64], a
   claim route.outcome.has_same_bits(before) and route.outcome.is_applied(before, after)
 
   prove route.outcome.is_valid(layout, route.added_tokens)
-  prove every word in 0..before.size {
-    word == link.word or route.outcome.before[word] ^ route.outcome.after[word] == 0
-  }
 }
 
 pub spec fn Batch.is_routed(
@@ -331,13 +321,6 @@ proof fn runs_are_batches(lists: [List<u32>], ids: [BatchId], runs: [List<u32>])
   }
 }
 
-proof fn batches_keep_their_numbers(lists: [List<u32>], longer: [List<u32>], ids: [BatchId]) {
-  require lists.is_prefix_of(longer) and every id in ids { id < lists.size }
-  claim every instruction: Int {
-    times_listed(longer, ids, instruction) == times_listed(lists, ids, instruction)
-  }
-}
-
 pub proof fn stay_batches_of(
   lists: [List<u32>],
   longer: [List<u32>],
@@ -349,8 +332,6 @@ pub proof fn stay_batches_of(
   require lists.is_prefix_of(longer) and are_batches_of(lists, ids, instructions)
 
   claim are_batches_of(longer, ids, instructions)
-
-  batches_keep_their_numbers(lists, longer, ids)
 }
 
 proof fn stay_alike(lists: [List<u32>], longer: [List<u32>], a: [BatchId], b: [BatchId]) {
@@ -359,9 +340,6 @@ proof fn stay_alike(lists: [List<u32>], longer: [List<u32>], a: [BatchId], b: [B
   require lists.is_prefix_of(longer) and are_alike(lists, a, b)
 
   claim are_alike(longer, a, b)
-
-  batches_keep_their_numbers(lists, longer, a)
-  batches_keep_their_numbers(lists, longer, b)
 }
 
 spec fn Draft.is_valid(self, layout: Layout, frame: Frame) -> Bool {
@@ -438,8 +416,6 @@ proof fn one_has_goal(
     and is_loaded(layout, from.values, from.iteration, instruction, :right)
 
   cell = layout.cells[instruction]
-  slot_is_for_operand(layout, instruction, :left, from.iteration)
-  slot_is_for_operand(layout, instruction, :right, from.iteration)
   slot_is_for_result(
     layout,
     instruction,
@@ -488,7 +464,6 @@ proof fn reaches_goals(
   )
 
   has_goals(layout, batch, instructions, from, to)
-  prove keeps_values(layout, to.iteration, to.values, after.values)
   results_are_in(layout, instructions, from, to, after)
 }
 
@@ -516,10 +491,6 @@ proof fn results_are_in(layout: Layout, instructions: [u32], from: Frame, to: Fr
   } by {
     prove is_loaded(layout, from.values, from.iteration, instruction, :left)
       and is_loaded(layout, from.values, from.iteration, instruction, :right)
-    prove if is_switch(layout, instruction) {
-      is_loaded(layout, after.values, to.iteration, instruction, :left)
-        and is_loaded(layout, after.values, to.iteration, instruction, :right)
-    }
 
     slot_is_for_result(
       layout,
@@ -529,17 +500,6 @@ proof fn results_are_in(layout: Layout, instructions: [u32], from: Frame, to: Fr
       firings[i].left,
       firings[i].right,
     )
-  }
-
-  prove every tag: Tag {
-    every end in 0..instructions.size + 1 {
-      sent_by(layout.wiring, firings[..end], tag)
-        == if tag.iteration == to.iteration {
-          arrivals(layout, instructions[..end], after.values, tag)
-        } else {
-          0
-        }
-    }
   }
 
   prove has_results(layout, instructions, after.values, to.iteration)
@@ -562,10 +522,6 @@ proof fn lists_outputs(layout: Layout, instructions: [u32], frame: Frame) {
   if instructions.size > 0 {
     earlier = instructions[..instructions.size - 1]
     lists_outputs(layout, earlier, frame)
-    prove identical(
-      firings_of(layout, instructions, frame.iteration)[..earlier.size],
-      firings_of(layout, earlier, frame.iteration),
-    )
   }
 }
 
@@ -575,27 +531,12 @@ pub proof fn consumes_own_operands(layout: Layout, instructions: [u32], iteratio
     consumed_by(firings, tag)
       == if tag.iteration == iteration { times_in(instructions, tag.instruction) } else { 0 }
   }
-
-  prove every tag: Tag {
-    every end in 0..instructions.size + 1 {
-      consumed_by(firings[..end], tag)
-        == if tag.iteration == iteration {
-          times_in(instructions[..end], tag.instruction)
-        } else {
-          0
-        }
-    }
-  }
 }
 
 pub proof fn sends_nothing(layout: Layout, batch: Batch, instructions: [u32], iteration: Size) {
   require batch.is_for(layout, instructions) and batch.is_next and not batch.has_destinations
   claim every tag: Tag {
     sent_by(layout.wiring, firings_of(layout, instructions, iteration), tag) == 0
-  }
-
-  prove every instruction in instructions {
-    every tag: Tag { not feeds(layout, instruction, [], tag) }
   }
 
   prove every tag: Tag {
@@ -636,16 +577,6 @@ pub proof fn stay_fired(
   require have_fired(layout, instructions, firings, before, iteration)
     and keeps_values(layout, iteration, before, after)
   claim have_fired(layout, instructions, firings, after, iteration)
-
-  prove every tag: Tag {
-    arrivals(layout, instructions, after, tag) == arrivals(layout, instructions, before, tag)
-  } by {
-    count_same(
-      instructions,
-      one => feeds(layout, one, after, tag),
-      one => feeds(layout, one, before, tag),
-    )
-  }
 }
 
 pub proof fn share_operands(
@@ -665,8 +596,6 @@ pub proof fn share_operands(
     every instruction in lists[id] { instructions.has(instruction) }
   } by {
     prove times_in(lists[id], instruction) > 0
-    prove times_listed(lists, ids, instruction) > 0
-    prove times_in(instructions, instruction) > 0
   }
 }
 
@@ -688,7 +617,6 @@ pub proof fn links_fire_one(catalog: Catalog, id: BatchId, frame: Frame) {
 
   prove catalog.batches[id].route is some(route)
     and catalog.links[id].is_for(catalog.layout, catalog.lists[id], route)
-  prove catalog.lists[id][0] == member.instruction
 }
 
 pub proof fn merges_operands(
@@ -712,7 +640,6 @@ pub proof fn merges_operands(
     times_listed(longer, merged, instruction) == times_listed(lists, parts, instruction)
   }
 
-  batches_keep_their_numbers(lists, longer, parts)
   prove every id in merged {
     every instruction in longer[id] {
       any part in parts { lists[part].has(instruction) }
@@ -720,7 +647,5 @@ pub proof fn merges_operands(
   } by {
     prove times_in(longer[id], instruction) > 0
     prove times_listed(longer, merged, instruction) > 0
-    prove times_listed(lists, parts, instruction) > 0
-    prove any part in parts { times_in(lists[part], instruction) > 0 }
   }
 }

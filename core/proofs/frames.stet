@@ -148,37 +148,11 @@ pub proof fn totals_add_up(store: FrameStore, layout: Layout, iteration: Int) {
   require store.is_valid(layout) and store.first <= iteration < store.end
   claim store.total_before(iteration + 1)
     == store.total_before(iteration) + store.total_in(iteration)
-
-  if store.places[iteration] is :in_frame(id) {
-    sum_differs_at(
-      store.frames,
-      id,
-      frame => if frame.iteration < iteration { frame.token_count } else { 0 },
-      frame => if frame.iteration < iteration + 1 { frame.token_count } else { 0 },
-    )
-  } else {
-    sum_same(
-      store.frames,
-      frame => if frame.iteration < iteration { frame.token_count } else { 0 },
-      frame => if frame.iteration < iteration + 1 { frame.token_count } else { 0 },
-    )
-  }
 }
 
 pub proof fn totals_start_and_end(store: FrameStore, layout: Layout) {
   require store.is_valid(layout)
   claim store.total_before(store.first) == 0 and store.total_before(store.end) == store.total()
-
-  sum_same(
-    store.frames,
-    frame => if frame.iteration < store.first { frame.token_count } else { 0 },
-    _ => 0,
-  )
-  sum_same(
-    store.frames,
-    frame => if frame.iteration < store.end { frame.token_count } else { 0 },
-    frame => frame.token_count,
-  )
 }
 
 pub spec fn FrameStore.total_before(self, end: Int) -> Int { total_before(@frames, @places, end) }

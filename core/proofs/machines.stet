@@ -55,19 +55,6 @@ spec fn can_fire(wiring: Wiring, instruction: Int, iteration: Int) -> Bool {
 proof fn gets_what_is_written(wiring: Wiring, history: [Firing], tag: Tag) {
   claim operand_at(wiring, tag.instruction, tag.side) is not :wire(wire)
     or made_by(wiring, history, tag) == times_written(wiring, history, wire, tag.iteration)
-
-  if operand_at(wiring, tag.instruction, tag.side) is :wire(wire) {
-    count_same(
-      history,
-      firing => sends(wiring, firing, tag),
-      firing => gives(wiring, firing, wire, tag.iteration),
-    )
-    count_same(
-      wiring.graph.starts,
-      start => reaches(wiring, start.wire, 0, tag),
-      start => start.wire == wire and tag.iteration == 0,
-    )
-  }
 }
 
 proof fn fires_if_fed(wiring: Wiring, history: [Firing], instruction: Size, iteration: Size) {
@@ -81,10 +68,6 @@ proof fn fires_if_fed(wiring: Wiring, history: [Firing], instruction: Size, iter
     (Tag { instruction, side: :left, iteration }, Tag { instruction, side: :right, iteration })
   gets_what_is_written(wiring, history, left)
   gets_what_is_written(wiring, history, right)
-  prove is_part_of(definitions_of(wiring.graph), wiring.graph.instructions[instruction])
-  prove consumed_by(history, left) == times_fired(history, instruction, iteration)
-  prove consumed_by(history, right) == times_fired(history, instruction, iteration)
-  prove takes_token(wiring, left) or takes_token(wiring, right)
 }
 
 // A wire is written once in each iteration in which the graph gives it a value, and in no other.
@@ -173,10 +156,7 @@ proof fn fires_once(wiring: Wiring, history: [Firing], tag: Tag) {
       == Int(value_at(wiring, tag.instruction, tag.side, tag.iteration) is not none)
   }
 
-  prove is_part_of(definitions_of(wiring.graph), wiring.graph.instructions[tag.instruction])
-
   writes_once(wiring, history, operand_at(wiring, tag.instruction, :left), tag.iteration)
-  writes_once(wiring, history, operand_at(wiring, tag.instruction, :right), tag.iteration)
   fires_if_fed(wiring, history, tag.instruction, tag.iteration)
   gets_what_is_written(wiring, history, tag)
 }

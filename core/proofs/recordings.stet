@@ -67,15 +67,6 @@ proof fn do_not_overlap(values: [F64], stretches: [Stretch], stream: Stream) {
   require are_all_of(values, stretches, stream) and is_in_order(stretches)
   claim every j in 0..stretches.size {
     every i in 0..j { stretches[i].end() <= stretches[j].first_iteration }
-  } by {
-    spec iteration = stretches[j].first_iteration
-    prove identical(stretches, stretches[..j] + stretches[j..])
-    prove times_covered(stretches[j..], iteration) > 0 by {
-      prove stretches[j..][0] == stretches[j]
-    }
-
-    prove times_covered(stretches[..j], iteration) == 0
-    prove stretches[..j][i] == stretches[i]
   }
 }
 
@@ -92,9 +83,6 @@ proof fn join_in_order(values: [F64], stretches: [Stretch], stream: Stream, coun
     (last, before) = (stretches[count - 1], reach_of(stretches, count - 1))
     join_in_order(values, stretches, stream, count - 1)
     do_not_overlap(values, stretches, stream)
-    prove every iteration in before..last.first_iteration { stream.value(iteration) is none } by {
-      prove times_covered(stretches, iteration) == 0
-    }
 
     prove every end in before..last.first_iteration + 1 {
       identical(stream.values_before(end), stream.values_before(before))
@@ -106,8 +94,6 @@ proof fn join_in_order(values: [F64], stretches: [Stretch], stream: Stream, coun
         stream.values_before(before) + values[last.at..last.at + done],
       )
     }
-
-    prove identical(stretches[..count], stretches[..count - 1] + [last])
   }
 }
 
@@ -115,10 +101,5 @@ proof fn join_all(values: [F64], stretches: [Stretch], stream: Stream) {
   require are_all_of(values, stretches, stream) and is_in_order(stretches)
   claim stream.has_just(joined(values, stretches))
 
-  end = reach_of(stretches, stretches.size)
   join_in_order(values, stretches, stream, stretches.size)
-  do_not_overlap(values, stretches, stream)
-  prove stream.ends_by(end) by {
-    prove every iteration: Size { iteration < end or times_covered(stretches, iteration) == 0 }
-  }
 }

@@ -37,10 +37,6 @@ proof fn outputs_differ(graph: Graph, a: Int, b: Int, number: Int) {
   require is_output(graph, a, number) and is_output(graph, b, number)
 
   claim a == b
-
-  if a != b {
-    prove identical(graph.instructions[..max(a, b)][min(a, b)], graph.instructions[min(a, b)])
-  }
 }
 
 proof fn emits_rightly(wiring: Wiring, firings: [Firing]) {
@@ -61,7 +57,6 @@ proof fn emits_each_time(wiring: Wiring, firings: [Firing], tag: Tag, number: In
 
   if firings.last() is some(last) {
     emits_each_time(wiring, firings[..firings.size - 1], tag, number)
-    prove is_output(wiring.graph, last.instruction, number) == (last.instruction == tag.instruction)
   }
 }
 
@@ -77,14 +72,12 @@ proof fn records_all(wiring: Wiring, history: [Firing], by_output: [Recording]) 
     }
   } by {
     if instruction.action is :output(output) {
-      prove is_part_of(definitions_of(graph), instruction) and is_output(graph, at, output.number)
       prove every iteration: Size {
         by_output[output.number].count(iteration)
           == Int(stream_to(graph, at).value(iteration) is not none)
       } by {
         spec tag = Tag { instruction: at, side: :left, iteration }
         emits_each_time(wiring, history, tag, output.number)
-        prove takes_token(wiring, tag)
       }
     }
   }

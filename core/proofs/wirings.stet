@@ -60,22 +60,9 @@ spec fn is_ascending(ends: [Size]) -> Bool {
   }
 }
 
-proof fn skips_other(instructions: [Instruction], at: Int, wire: Int, destinations: [Destination]) {
-  require at >= 0 and not reads(instructions, at, wire)
-  require are_readers_from(instructions, at + 1, wire, destinations)
-  claim are_readers_from(instructions, at, wire, destinations)
-}
-
 proof fn adds_reader(instructions: [Instruction], at: Int, wire: Int, destinations: [Destination]) {
   require destinations.size > 0 and is_reader(instructions, wire, destinations[0])
   require at == 2 * destinations[0].instruction + Int(destinations[0].side == :right)
   require are_readers_from(instructions, at + 1, wire, destinations[1..])
   claim are_readers_from(instructions, at, wire, destinations)
-
-  prove identical(destinations, [destinations[0]] + destinations[1..])
-}
-
-proof fn has_no_readers_left(instructions: [Instruction], wire: Int) {
-  require wire >= 0
-  claim are_readers_from(instructions, 2 * instructions.size, wire, [])
 }
