@@ -87,3 +87,20 @@ test "a steady turnover of iterations needs no more memory" {
     expect store.shelves.size <= 3 and store.bytes < 2048 + 100 * iteration_bytes
   }
 }
+
+test "an iteration keeps its frame when there's no number left for its pattern" {
+  layout = layout_of_pairs(2)
+  var store = FrameStore(layout, 0)
+  store.patterns = List.filled(1 << 16, Pattern(layout, []))
+  tokens = List.filled_by(3, iteration => Token {
+    instruction: 1,
+    side: :left,
+    iteration,
+    value: F64(iteration),
+  })
+
+  for token in tokens { store.put(layout, token) }
+
+  expect store.frames.size == 3
+  for token in tokens { expect store.tokens_in(layout, token.iteration) == [token] }
+}

@@ -71,3 +71,17 @@ test "carrying changes just the results' slots" (seed: u32) {
   Kernel(calculations).carry(from, edit to, proof_only(expected))
   expect to == expected
 }
+
+test "results aren't taken to be consecutive because of the first and the last" {
+  calculations = [1, 1, 3, 4, 5, 6, 7, 8].map(result => Calculation {
+    operation: :negate,
+    left: 0,
+    right: 0,
+    result: u32(result),
+  })
+
+  var values: List<F64> = [1.0, 0.0, 0.0, 0.0, 0.0, 0.0, 0.0, 0.0, 0.0]
+  expected: List<F64> = [1.0, -1.0, 0.0, -1.0, -1.0, -1.0, -1.0, -1.0, -1.0]
+  Kernel(calculations).compute(edit values, proof_only(expected))
+  expect values == expected
+}

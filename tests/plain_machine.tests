@@ -8,7 +8,7 @@ import dataflow {
 import ../core/engines { Policy }
 import ../core/machines
 import ./programs { graph_of, random_program }
-import ./wide_graphs { random_wide_graph }
+import ./wide_graphs { random_tangle, random_wide_graph }
 
 type PlainMachine {
   graph: Graph,
@@ -232,4 +232,34 @@ test "a program with branches does what it does on the plain machine" (seed: u32
 test "a wide loop does what it does on the plain machine" (seed: u32, choice: u32) {
   graph = random_wide_graph(seed, 40)
   expect_same(graph, settings_of(choice))
+}
+
+// The claims only cover calls that return, so these look for a panic or a hang. The random loops
+// are too short to fill a shelf, which has 64 iterations.
+test "a slow loop behind a fast one does what it does on the plain machine" {
+  var graph = Graph()
+  (counter, total) = (graph.start(0.0), graph.start(0.0))
+  is_running = graph.less(counter, :constant(200.0))
+  (index, _) = graph.switch(is_running, counter)
+  graph.next(counter, graph.add(index, :constant(1.0)))
+
+  // What waits for the slow loop depends on the iteration, so the shelves have several patterns.
+  (so_far, final) = graph.switch(is_running, total)
+  is_low = graph.less(graph.sin(index), :constant(0.0))
+  (low, high) = graph.switch(is_low, so_far)
+  var sum = graph.merge(is_low, graph.add(low, graph.switch(is_low, index).0), high)
+  for _ in 0..8 { sum = graph.add(sum, :constant(0.5)) }
+  graph.next(total, sum)
+  _ = [graph.output(sum), graph.output(final)]
+
+  expect_same(graph, Settings { throttle: each(none, some(63), some(64), some(65)) })
+}
+
+// Callers can reach a merge's inner wires through `instructions`, and can wire anything to
+// anything.
+test "a graph that's wired at random does what it does on the plain machine" (
+  seed: u32,
+  choice: u32,
+) {
+  expect_same(random_tangle(seed), settings_of(choice))
 }

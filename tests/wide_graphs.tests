@@ -109,3 +109,45 @@ fn Builder.pick_number(edit self) -> F64 {
   odd = [0.0, -0.0, 1.0, 2e8, 205778994.2853982, 1e300, 5e-324, F64.infinity(), F64.nan()]
   if @rng.chance(0.1) { odd[@rng.below(odd.size)] } else { 8.0 * @rng.float() - 4.0 }
 }
+
+// A short loop whose operands are picked with no regard for branches. Many of these stall.
+pub fn random_tangle(seed: Int) -> Graph {
+  var builder = Builder { rng: random.new(seed) }
+  builder.add_tangle()
+  builder.graph
+}
+
+fn Builder.add_tangle(edit self) {
+  counter = @graph.start(0.0)
+  is_running = @graph.less(counter, :constant(8.0))
+  (index, _) = @graph.switch(is_running, counter)
+  @graph.next(counter, @graph.add(index, :constant(1.0)))
+  @wires = [is_running, counter, index]
+  for _ in 0..@rng.below(8) {
+    wire = @pick_wire()
+    other = if @rng.chance(0.5) { Operand.constant(@pick_number()) } else { @pick_wire() }
+    match @rng.below(4) {
+      0 => @wires.push(@graph.subtract(other, wire))
+      1 => {
+        (if_true, if_false) = if @rng.chance(0.5) {
+          @graph.switch(wire, other)
+        } else {
+          @graph.switch(other, wire)
+        }
+
+        @wires.extend([if_true, if_false])
+      }
+      2 => {
+        @wires.push(@graph.merge(wire, other, :constant(1.0)))
+        if @graph.instructions.last()?.right is some(trigger) { @wires.push(trigger) }
+      }
+      else => {
+        variable = @graph.start(@pick_number())
+        @graph.next(variable, wire)
+        @wires.push(variable)
+      }
+    }
+
+    if @rng.chance(0.5) { _ = @graph.output(@pick_wire()) }
+  }
+}
