@@ -353,6 +353,7 @@ fn list_firings(
   proved require has_operands(layout, instructions, frame.values, frame.iteration)
   claim identical(firings, old firings + firings_of(layout, instructions, frame.iteration))
 
+  firings.reserve(members.size)
   for member in members { firings.push(firing_of(member, frame)) }
 }
 
@@ -418,9 +419,11 @@ inline fn Batcher.fire_queue(
   claim identical(emitted, old emitted + emissions_of(wiring, (old self).ready()))
 
   end = @queue.size
-  var count = 0
+
+  // Each batch counts as one until it has fired, so the links needn't be counted.
+  var count = end - @first_ready
   loop {
-    invariant count == (old self).firings_before(@first_ready).size
+    invariant count == (old self).firings_before(@first_ready).size + end - @first_ready
     invariant identical(
       fired,
       if is_watched { old fired + (old self).firings_before(@first_ready) } else { old fired },
@@ -431,42 +434,40 @@ inline fn Batcher.fire_queue(
     )
 
     spec before_links = self
-    count += @fire_links(proof_only(wiring), end, is_watched, edit fired)
+    @fire_links(proof_only(wiring), end, is_watched, edit fired)
     proof fires_on(wiring, old self, before_links, self)
     if @first_ready == end { return count }
 
     spec before_batch = self
-    count += @fire_first(wiring, is_watched, edit fired, edit emitted)
+    count += @fire_first(wiring, is_watched, edit fired, edit emitted) - 1
     proof fires_on(wiring, old self, before_batch, self)
   }
 }
 
-// Fires batches as far as `end`, or the first that isn't a link or whose route doesn't fit. Returns
-// how many there were.
+// Fires batches as far as `end`, or the first that isn't a link or whose route doesn't fit.
 inline fn Batcher.fire_links(
   edit self,
   wiring: ProofOnly<Wiring>,
   end: Size,
   is_watched: Bool,
   edit fired: List<Firing>,
-) -> Size {
+) {
   proved require @is_valid(wiring) and @first_ready <= end <= @queue.size
   claim @first_ready <= end
     and @has_fired(wiring, old self, @first_ready)
-    and result == (old self).firings_before(@first_ready).size
+    and (old self).firings_before(@first_ready).size == @first_ready - old @first_ready
   claim identical(
     fired,
     if is_watched { old fired + (old self).firings_before(@first_ready) } else { old fired },
   )
   claim emissions_of(wiring, (old self).firings_before(@first_ready)).size == 0
 
-  start = @first_ready
   before: ProofOnly<Batcher> = proof_only(self)
   (stop, added_tokens) = fire_links(
     @catalog.links,
     edit @store.frames,
     edit @queue,
-    start,
+    @first_ready,
     end,
     is_watched,
     edit fired,
@@ -474,7 +475,6 @@ inline fn Batcher.fire_links(
   )
   @token_count += added_tokens
   @first_ready = stop
-  stop - start
 }
 
 // Returns where it stopped, and how many tokens it added to the store.
@@ -517,8 +517,9 @@ inline fn fire_links(
 
     proof links_fire_one(before.catalog, ready.batch, frame)
     proof one_more(before.queue, start, at)
-    if is_watched { fired.push(firing_of(link.member, frame)) }
+    firing = firing_of(link.member, frame)
     link.fire(edit frame, proof_only(before.catalog), proof_only(ready.batch))
+    if is_watched { fired.push(firing) }
     queue.push(Ready {
       frame: ready.frame,
       batch: link.made_ready,

@@ -398,9 +398,9 @@ pub inline fn Link.fire(
   claim frame.token_count == old frame.token_count + @added_tokens
 
   prove catalog.batches[id].route is some(route) and @is_for(layout, instructions, route)
+  (left, right) = (frame.values[@member.left], frame.values[@member.right])
   frame.presence[@word] ^= @flipped
   frame.token_count += @added_tokens
-  (left, right) = (frame.values[@member.left], frame.values[@member.right])
   proof slot_is_for_result(
     layout, @member.instruction, frame.iteration, frame.iteration, left, right,
   )
