@@ -4,8 +4,8 @@
 part proofs/batchers
 
 import ./accounts {
-  are_within, consumed_by, emission_of, emissions_of, is_due, is_right, may_wait, sent_by,
-  takes_token,
+  are_within, consumed_by, emission_of, emissions_of, is_due, is_right, may_wait, needs_pair,
+  sent_by, takes_token,
 }
 import ./batches {
   BatchId, Catalog, Link, Member, arrivals, consumes_own_operands, feeds, firings_of, has_members,
@@ -14,11 +14,11 @@ import ./batches {
 }
 import ./frames {
   Frame, FrameId, FrameStore, Place, are_placed, are_undisturbed, has_token, is_in_use,
-  totals_add_up, totals_start_and_end,
+  totals_add_up, totals_start_and_end, waits_alone,
 }
 import ./layouts { Layout, keeps_values }
 import ./matchers { Emission, Firing, Matcher, are_held, count_held, count_to }
-import ./stores { Side, Tag, Token, are_in_order }
+import ./stores { Side, Tag, Token, are_in_order, partner_of }
 import ./windows { Window }
 import ./wirings { Destination, Wiring, count_for }
 

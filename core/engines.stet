@@ -10,7 +10,7 @@ part proofs/engines
 import ./accounts {
   are_within, consumed_by, emissions_of, is_right, may_wait, needs_pair, sent_by, takes_token,
 }
-import ./batchers { Batcher, describes_ready, waits_within_window }
+import ./batchers { Batcher, describes_ready, keeps_partners_apart, waits_within_window }
 import ./frames
 import ./layouts { Layout }
 import ./matchers { Emission, Firing, Matcher }

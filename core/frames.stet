@@ -11,7 +11,7 @@ import ./accounts { is_right, may_wait, needs_pair, value_at }
 import ./layouts { Layout, Slot, has_constants, is_loaded, keeps_values }
 import ./matchers { Firing }
 import ./presence { flipping_one, ones, ones_in }
-import ./stores { Side, Tag, Token }
+import ./stores { Side, Tag, Token, partner_of }
 import ./wirings { other_side }
 
 pub type FrameId = u32

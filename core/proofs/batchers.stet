@@ -748,3 +748,10 @@ pub proof fn waits_within_window(batcher: Batcher, wiring: Wiring) {
     }
   }
 }
+
+pub proof fn keeps_partners_apart(batcher: Batcher, wiring: Wiring, tag: Tag) {
+  require batcher.is_valid(wiring) and batcher.waiting_count(tag) > 0
+  claim needs_pair(wiring, tag.instruction) and batcher.waiting_count(partner_of(tag)) == 0
+
+  waits_alone(batcher.store, batcher.layout, tag)
+}

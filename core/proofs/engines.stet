@@ -35,7 +35,10 @@ pub proof fn never_has_both_waiting(engine: Engine, wiring: Wiring, tag: Tag) {
   require engine.is_valid(wiring) and engine.waiting_count(tag) > 0
   claim needs_pair(wiring, tag.instruction) and engine.waiting_count(partner_of(tag)) == 0
 
-  if engine is :by_token(matcher) { has_what_it_counts(matcher.store) }
+  match engine {
+    :by_token(matcher) => has_what_it_counts(matcher.store)
+    :by_batch(batcher) => keeps_partners_apart(batcher, wiring, tag)
+  }
 }
 
 proof fn keeps_oldest_busy(before: Engine, after: Engine) {

@@ -185,3 +185,13 @@ proof fn operands_are_tokens(iteration: Int, operands: [(Size, Side)], tokens: [
     operands_are_tokens(iteration, operands[..tokens.size - 1], tokens[..tokens.size - 1])
   }
 }
+
+pub proof fn waits_alone(store: FrameStore, layout: Layout, tag: Tag) {
+  require store.is_valid(layout) and store.has(layout, tag)
+  claim needs_pair(layout.wiring, tag.instruction) and not store.has(layout, partner_of(tag))
+
+  // Without this step, the search may run out in a program that imports the package.
+  prove store.frame_for(tag.iteration).is_valid(layout)
+    and store.frame_for(tag.iteration).has(layout, tag.instruction, tag.side)
+    and not store.frame_for(tag.iteration).has(layout, tag.instruction, other_side(tag.side))
+}
