@@ -45,6 +45,7 @@ pub type Report { pub readonly statistics: Statistics, values_by_output: List<Li
 // Returns the values that reached one of the graph's outputs, in order of iteration.
 pub fn Report.values(self, output: Output) -> [F64] {
   require output.number < @values_by_output.size
+  claim identical(result, @values_by_output[output.number])
 
   @values_by_output[output.number]
 }

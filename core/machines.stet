@@ -150,6 +150,12 @@ spec fn is_over(full: StoreFull, settings: Settings) -> Bool {
 
 // Loads a graph, and delivers its starting tokens.
 pub fn Machine.new(graph: Graph, settings: Settings = Settings {}) -> Machine fails RunError {
+  claim if succeeds {
+    identical(result.wiring.graph, graph) and result.settings == settings
+  }
+
+  claim if fails error { is_deserved(error, graph, settings) }
+
   load(graph, settings, Policy(graph.instructions.size))
 }
 
