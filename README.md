@@ -149,40 +149,61 @@ code, take them again:
 
 ## What's proved
 
-These hold for every call that returns.
+[core/meanings.stet](core/meanings.stet) defines each wire's value in each iteration, with no
+tokens, steps or throttle, and the machine is proved against that. All of this holds for every graph
+and setting, in both ways of matching, and for `run` as well as `step`.
 
-- A `step` that succeeds leaves the store's count within its capacity. A machine that has failed
-  fails again, and isn't finished.
-- The throttle's window of iterations is never wider than the limit that it was given, and only
-  refuses another iteration when it's full.
+- **Results.** If `run` succeeds, each output has just the values that the graph defines for it, in
+  order of iteration. So they're the same at every throttle setting.
+- **Iterations never mix.** Every firing has the operands that the graph defines for its own
+  iteration. Its result stays in that iteration, or goes to the following one for `next`.
+- **Each token is consumed exactly once.** After every step, each token that has been made is
+  waiting, held, ready or consumed, and is only one of those. A finished run has none left.
+- **A step fires everything that's ready,** and nothing else. An instruction is never left with both
+  its operands waiting.
+- **The throttle.** Only iterations inside its window fire, the window is never wider than the
+  limit, and tokens are only held back while it's full.
+- **Errors.** A step fails exactly when the oldest iteration has nothing ready, or more tokens are
+  waiting than the store has room for. The tokens in a stall are ones whose partners the graph never
+  gives a value, and `run` never succeeds on a graph that has such a token. A machine that has
+  failed gives the same error again, and isn't finished.
+- **The shortcuts.** A route or a link does what matching its tokens one by one would. Shelving,
+  reusing a frame, merging batches and changing between the two ways all keep every token. A step
+  that skips its end hasn't stalled, finished an iteration or filled the store. Wires that share a
+  slot never have different values in one iteration, so no result overwrites an operand, and the
+  vector arithmetic gives the plain results.
 - A graph-building call that fails leaves the graph as it was.
-- Changing between the two ways of matching keeps the store's count. On the way back to the hash
-  table, that's checked on every call.
-- The vector forms of `sin` and `cos` give the plain ones' bits for angles up to 200 million. That
-  larger angles are kept from them is only tested.
 
-These hold only while tokens are matched one at a time. Most of a long loop runs in batches.
+The main claims are on `run` in [dataflow.stet](dataflow.stet) and on `Machine` in
+[core/machines.stet](core/machines.stet). Their terms are in
+[core/accounts.stet](core/accounts.stet), and the lemmas are in core/proofs/. A program that imports
+the package proves part of this again, which takes a minute or two the first time.
 
-- The store only pairs a token with one that was waiting there, for the other operand of the same
-  instruction in the same iteration. That it's the other operand is checked on every call.
-- Delivering a token either adds one to the store's count, or makes one firing, of the token's own
-  instruction and iteration and with its value. If that needs a partner, the count falls by one.
-- A step that succeeds has fired exactly the instructions that were queued as ready.
+### Where the proofs stop
+
+- They cover calls that return. They don't show that a call never panics or hangs.
+- The definition and the machine share `Operation.apply` and `is_true`, so a slip in one of those
+  would be in both.
+- They start from the graph as it was built, and not from the calls that built it.
+- They count all NaNs as one value, and take std's claims as given.
+
+## What's checked at run time
+
+- That no operand gets a second token while its first is waiting.
+- That a stall lists at least one token, and so that a finished iteration has left the window.
+- Indexes and counts, where they aren't proved to be in range.
 
 ## What's only tested
 
-- Matching in batches, and its arithmetic. Random graphs are compared in every step with a plain
-  machine, down to the order of the firings and the bits of each value, and are made to change
-  between the two ways as they run. test/sweep.sh compares the built benchmark's results with those
-  from before it was tuned.
-- That the hash table finds every waiting partner and removes just that one, and so that each token
-  is consumed exactly once. It's compared with a plain list.
-- That everything that's ready gets queued, that only iterations inside the window fire, that
-  errors come exactly when they should, and the statistics. Every step of random programs is
-  compared with a model that keeps its tokens in a list.
-- That outputs and stalls don't depend on the throttle. Random programs are compared with a
-  sequential interpreter.
-- That the tide heights equal a plain loop's, bit for bit, at every throttle setting.
-- Speed and memory, by test/scale.sh and test/sweep.sh.
-
-Indexes and counts are checked at run time where they aren't proved to be in range.
+- That each operation does the right arithmetic, and that each building call adds the operation that
+  it's named after, with its operands in order. Random programs are also compared with a sequential
+  interpreter.
+- That the tide graph's heights equal the plain loop's, bit for bit.
+- That the machine doesn't panic or hang, the order of `fired`, `emitted` and the tokens that are
+  listed, the values in a stall, and the statistics that a run ends with. Random graphs are compared
+  in every step with a plain machine and with a list of tokens, and are made to change between the
+  two ways as they run.
+- That every throttle setting reports the same stall.
+- Speed and memory, including when a run changes between the two ways. test/scale.sh and
+  test/sweep.sh run the built benchmarks, and compare the sweep's results with those from before it
+  was tuned.
