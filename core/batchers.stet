@@ -269,7 +269,6 @@ fn list_results(
       spec tag = Tag { instruction: destination.instruction, side: destination.side, iteration: 0 }
       prove feeds(layout, instructions[done], frame.values, tag)
       prove arrivals(layout, instructions, frame.values, tag) > 0
-      prove layout.slot_at(tag.instruction, tag.side) == layout.cells[member.instruction].result
     }
 
     spec before = held

@@ -645,7 +645,6 @@ pub proof fn merges_operands(
       any part in parts { lists[part].has(instruction) }
     }
   } by {
-    prove times_in(longer[id], instruction) > 0
     prove times_listed(longer, merged, instruction) > 0
   }
 }
