@@ -1,0 +1,54 @@
+// Time and memory on graphs of awkward shapes. A test that does far too much work fails by running
+// into the test runner's own limit.
+
+import dataflow { Graph, Machine, Operand, Settings }
+import sim
+
+// Returns `value` after that many more steps.
+fn delayed(edit graph: Graph, value: Operand, steps: Int) -> Operand {
+  var late = value
+  for _ in 0..steps { late = graph.add(late, :constant(0.0)) }
+  late
+}
+
+// Adds a loop that counts up to `count`, and goes around in four steps. Returns its index.
+fn add_counter(edit graph: Graph, count: Int) -> Operand {
+  variable = graph.start(0.0)
+  (index, _) = graph.switch(graph.less(variable, :constant(F64(count))), variable)
+  graph.next(variable, graph.add(index, :constant(1.0)))
+  index
+}
+
+// Returns a condition that holds in about half the iterations. Each `number` gives a different one.
+fn add_coin(edit graph: Graph, index: Operand, number: Int) -> Operand {
+  angle = graph.multiply(graph.multiply(index, index), :constant(F64(number + 2).sqrt()))
+  graph.less(graph.sin(angle), :constant(0.0))
+}
+
+// A copy has to allocate all that the machine holds, whatever the machine thinks that is.
+fn bytes_in(machine: Machine) -> Int {
+  var copies = List<Machine>()
+  sim.bytes_allocated(() => copies.push(machine))
+}
+
+test "a wire with many readers doesn't take more memory for each way that the branches go" {
+  var graph = Graph()
+  index = add_counter(edit graph, 400)
+  for number in 0..12 {
+    condition = delayed(edit graph, add_coin(edit graph, index, number), number)
+    _ = delayed(edit graph, graph.switch(condition, :constant(1.0)).0, 12 - number)
+  }
+
+  // This is calculated in the step in which the branches end.
+  popular = delayed(edit graph, index, 17)
+  for _ in 0..4000 {
+    graph.next(graph.start(0.0), popular)
+    _ = graph.negate(popular)
+  }
+
+  var machine = Machine(graph, Settings { throttle: 1 })
+  while not machine.is_finished() { machine.step() }
+
+  // README.md allows this graph's batches about 10 MB, and the rest of the machine takes 1 MB.
+  expect bytes_in(machine) < 12_000_000
+}
