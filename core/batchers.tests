@@ -1,4 +1,6 @@
-import ../tests/wide_graphs { random_wide_graph }
+import ../tests/costs { bytes_in }
+import ./windows { Throttle }
+import ../tests/wide_graphs { random_fanned_graph, random_wide_graph }
 
 fn bits_of(firings: [Firing]) -> List<(Size, Size, u64, u64)> {
   firings.map(f => (f.instruction, f.iteration, f.left.bits(), f.right.bits()))
@@ -44,4 +46,28 @@ test "a batcher can take over after any step, and hand back after any later one"
 
   expect (batcher.stuck_tokens() is none) == (matcher.stuck_tokens() is none)
   expect batcher.has_ready() == not matcher.ready.is_empty()
+}
+
+// The limit on memory is only as good as this count.
+test "a batcher never holds much more memory than it counts" (seed: u32, throttle: u8) {
+  graph = random_fanned_graph(seed, 12)
+  wiring = Wiring(graph)
+  var matcher = Matcher(wiring, Window(Throttle.of(throttle % 4)))
+  for start in graph.starts {
+    matcher.send(wiring.destinations_of(start.wire), 0, start.value)
+  }
+
+  var batcher = Batcher(wiring, Layout(wiring), matcher, keeps_order: each(true, false))
+  var fired = List<Firing>(), emitted = List<Emission>()
+  while batcher.has_ready() and batcher.stuck_tokens() is none {
+    (measured, counted) = (bytes_in(batcher.catalog.batches), batcher.catalog.bytes)
+    _ = batcher.fire(wiring, false, edit fired, edit emitted)
+    batcher.slide_window(wiring)
+    expect bytes_in(batcher.store) <= 2 * batcher.store.bytes + 2048
+    expect bytes_in(batcher.catalog) <= 2 * batcher.catalog.bytes + 2048
+
+    // In a total, what's overcounted could hide what's left out. This leaves out the Maps, since
+    // they grow in jumps.
+    expect bytes_in(batcher.catalog.batches) - measured <= 2 * (batcher.catalog.bytes - counted)
+  }
 }

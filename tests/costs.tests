@@ -25,10 +25,11 @@ fn add_coin(edit graph: Graph, index: Operand, number: Int) -> Operand {
   graph.less(graph.sin(angle), :constant(0.0))
 }
 
-// A copy has to allocate all that the machine holds, whatever the machine thinks that is.
-fn bytes_in(machine: Machine) -> Int {
-  var copies = List<Machine>()
-  sim.bytes_allocated(() => copies.push(machine))
+// How much memory a value really holds, which is what a copy of it has to allocate.
+pub fn bytes_in<T: Owned + Copy>(value: T) -> Int {
+  var copies = List<T>()
+  copies.reserve(1)
+  sim.bytes_allocated(() => copies.push(value))
 }
 
 test "a wire with many readers doesn't take more memory for each way that the branches go" {

@@ -110,6 +110,27 @@ fn Builder.pick_number(edit self) -> F64 {
   if @rng.chance(0.1) { odd[@rng.below(odd.size)] } else { 8.0 * @rng.float() - 4.0 }
 }
 
+// A wide loop in which a few wires also have a great many readers, of mixed kinds.
+pub fn random_fanned_graph(seed: Int, iterations: Size) -> Graph {
+  var builder = Builder { rng: random.new(seed) }
+  builder.add_loop(iterations)
+  for _ in 0..=builder.rng.below(2) { builder.add_fan() }
+  builder.graph
+}
+
+fn Builder.add_fan(edit self) {
+  (wire, other) = (@pick_wire(), @pick_wire())
+  kinds = List.filled_by(2 + @rng.below(2), _ => @rng.below(5))
+  for number in 0..@rng.below(600) {
+    match kinds[number % kinds.size] {
+      0 => _ = @graph.add(wire, other)
+      1 => _ = @graph.switch(wire, :constant(1.0))
+      2 => _ = @graph.output(wire)
+      else => @graph.next(@graph.start(0.0), wire)
+    }
+  }
+}
+
 // A short loop whose operands are picked with no regard for branches. Many of these stall.
 pub fn random_tangle(seed: Int) -> Graph {
   var builder = Builder { rng: random.new(seed) }
