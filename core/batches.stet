@@ -311,6 +311,11 @@ pub type Block = [u64; block_size]
 
 const no_bits: Block = [0; block_size]
 
+// About how much memory it takes.
+fn Route.bytes(self) -> Size {
+  256 + 8 * @conditions.size + 104 * @changes.size + 4 * @made_ready.size
+}
+
 pub inline fn Route.fits(self, frame: Frame) -> Bool {
   claim if result { @is_open(frame) }
 
@@ -695,7 +700,6 @@ fn Catalog.match_tokens(
     }
   }
 
-  @bytes += 256 + 104 * draft.changes.size + 8 * conditions.size
   spec changes = draft.changes
   route = Route {
     conditions: conditions.map((slot, holds) => (slot, holds)),
@@ -705,6 +709,7 @@ fn Catalog.match_tokens(
     outcome: draft.outcome,
   }
 
+  @bytes += route.bytes()
   prove every word, mask in route.outcome.mask { mask == 0 or is_covered(route.changes, word) } by {
     prove mask == 0 or changes.has(u32(word) - u32(word) % block_size)
   }
