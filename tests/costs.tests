@@ -53,3 +53,23 @@ test "a wire with many readers doesn't take more memory for each way that the br
   // README.md allows this graph's batches about 10 MB, and the rest of the machine takes 1 MB.
   expect bytes_in(machine) < 12_000_000
 }
+
+// Steps a graph to its end, and returns the total of the tokens that were listed after each step.
+fn list_every_step(graph: Graph) -> Int {
+  var machine = Machine(graph), total = 0
+  while not machine.is_finished() {
+    machine.step()
+    total += machine.waiting_tokens().size
+  }
+
+  total
+}
+
+test "a store that was once very full is quick to list when it's empty" {
+  var graph = Graph()
+  early = graph.start(1.0)
+  late = graph.negate(early)
+  for _ in 0..100_000 { _ = graph.add(early, late) }
+  _ = delayed(edit graph, late, 100_000)
+  expect list_every_step(graph) == 0
+}
