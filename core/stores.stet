@@ -46,6 +46,9 @@ pub type Store { slots: List<Token?>, pub readonly size: Size, tally: Tally = Ta
   claim @size == count_all(@slots)
   claim every iteration: Size { @tally.get(iteration) == count_in(@slots, iteration) }
 
+  // Its slots, which `tokens` has to go through, follow the tokens that are waiting now.
+  claim @slots.size <= max(1024, 16 * @size)
+
 pub spec fn Store.count(self, tag: Tag) -> Int { count_tagged(@slots, tag) }
 
 pub spec fn Store.has(self, token: Token) -> Bool {
