@@ -1,7 +1,8 @@
 // The matching store, where a token waits for its partner.
 //
 // It's a hash table on a token's instruction and iteration, with linear probing. A removal closes
-// its gap and leaves no tombstone, so the table only grows when more tokens wait at once.
+// its gap and leaves no tombstone, so the table's size only has to follow the tokens that are
+// waiting.
 
 part proofs/stores
 
@@ -57,6 +58,9 @@ pub spec fn Store.has(self, token: Token) -> Bool {
 
 const first_slot_count = 16
 
+// A table this small never shrinks, since a loop may fill and empty it in every iteration.
+const kept_slot_count = 1024
+
 pub fn Store.new() -> Store {
   claim result.size == 0 and every token: Token { not result.has(token) }
   claim every tag: Tag { result.count(tag) == 0 }
@@ -100,13 +104,14 @@ pub fn Store.meet(edit self, token: Token) -> Token? {
     remove(edit @slots, at)
     @size -= 1
     @tally.add(token.iteration, -1)
+    if @slots.size > max(kept_slot_count, 16 * @size) { @slots = resized(@slots, @slots.size / 2) }
     return partner
   }
 
   @slots[at] = token
   @size += 1
   @tally.add(token.iteration, 1)
-  if @size * 2 > @slots.size { @slots = doubled(@slots) }
+  if @size * 2 > @slots.size { @slots = resized(@slots, @slots.size * 2) }
   none
 }
 
@@ -214,19 +219,19 @@ fn remove(edit slots: [Token?], removed: Size) {
   }
 }
 
-fn doubled(slots: [Token?]) -> List<Token?> {
-  proved require is_power_of_two(slots.size) and has_no_pairs(slots)
-  claim is_power_of_two(result.size) and can_find_all(result) and has_no_pairs(result)
+fn resized(slots: [Token?], slot_count: Size) -> List<Token?> {
+  proved require is_power_of_two(slot_count) and has_no_pairs(slots)
+  claim result.size == slot_count and can_find_all(result) and has_no_pairs(result)
   claim have_same_tokens(result, slots)
 
-  var larger = List<Token?>.filled(slots.size * 2, none)
+  var moved = List<Token?>.filled(slot_count, none)
   for done, slot in slots {
-    invariant have_same_tokens(larger, slots[..done])
+    invariant have_same_tokens(moved, slots[..done])
 
-    if slot is some(token) { larger[find_slot(larger, token)] = token }
+    if slot is some(token) { moved[find_slot(moved, token)] = token }
   }
 
-  larger
+  moved
 }
 
 // The slot where a search for a token, or for its partner, starts.

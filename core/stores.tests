@@ -56,3 +56,15 @@ test "a steady turnover of tokens needs no more memory" {
 
   expect store.size == 100 and store.slots.size == 256 and store.tally.others.size <= 100
 }
+
+test "every token is still found while a large table shrinks" (seed: u32) {
+  var rng = random.new(seed), store = Store()
+  var iterations = List.filled_by(3000, iteration => iteration)
+  for iteration in iterations { _ = store.meet(token(0, :left, iteration)) }
+  rng.shuffle(edit iterations)
+  for iteration in iterations {
+    expect store.meet(token(0, :right, iteration)) == token(0, :left, iteration)
+  }
+
+  expect store.slots.size == kept_slot_count
+}
