@@ -11,11 +11,12 @@ fn delayed(edit graph: Graph, value: Operand, steps: Int) -> Operand {
   late
 }
 
-// Adds a loop that counts up to `count`, and goes around in four steps. Returns its index.
-fn add_counter(edit graph: Graph, count: Int) -> Operand {
+// Adds a loop that counts up to `count`, and goes around in `4 + delay` steps. Returns its index.
+fn add_counter(edit graph: Graph, count: Int, delay: Int = 0) -> Operand {
   variable = graph.start(0.0)
   (index, _) = graph.switch(graph.less(variable, :constant(F64(count))), variable)
-  graph.next(variable, graph.add(index, :constant(1.0)))
+  following = delayed(edit graph, graph.add(index, :constant(1.0)), delay)
+  graph.next(variable, following)
   index
 }
 
@@ -72,4 +73,10 @@ test "a store that was once very full is quick to list when it's empty" {
   for _ in 0..100_000 { _ = graph.add(early, late) }
   _ = delayed(edit graph, late, 100_000)
   expect list_every_step(graph) == 0
+}
+
+test "a few tokens are quick to list, however far a fast loop is ahead of a slow one" {
+  var graph = Graph()
+  _ = [add_counter(edit graph, 20_000), add_counter(edit graph, 20_000, delay: 12)]
+  expect list_every_step(graph) == 40_000
 }
