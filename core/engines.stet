@@ -82,6 +82,14 @@ pub spec fn Engine.has_in_oldest(self, tokens: [Token]) -> Bool {
   }
 }
 
+// How many slots or iterations `tokens` has to look in.
+spec fn Engine.places_to_search(self) -> Int {
+  match self {
+    :by_token(matcher) => matcher.store.slot_count()
+    :by_batch(batcher) => batcher.window.in_flight()
+  }
+}
+
 pub fn Engine.window(self) -> Window {
   match self {
     :by_token(matcher) => matcher.window
@@ -224,6 +232,10 @@ pub fn Engine.review(
       and @held_count(tag) == (old self).held_count(tag)
       and consumed_by(@ready(), tag) == consumed_by((old self).ready(), tag)
   }
+
+  // A caller who watches the steps can list the waiting tokens without a search through far more
+  // empty places.
+  claim if policy.keeps_order { @places_to_search() <= max(1024, 16 * @token_count()) }
 
   budget = policy.base_bytes + bytes_per_token * peak_tokens
   match self {

@@ -50,6 +50,8 @@ pub type Store { slots: List<Token?>, pub readonly size: Size, tally: Tally = Ta
   // Its slots, which `tokens` has to go through, follow the tokens that are waiting now.
   claim @slots.size <= max(1024, 16 * @size)
 
+pub spec fn Store.slot_count(self) -> Int { @slots.size }
+
 pub spec fn Store.count(self, tag: Tag) -> Int { count_tagged(@slots, tag) }
 
 pub spec fn Store.has(self, token: Token) -> Bool {
