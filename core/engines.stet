@@ -2,8 +2,8 @@
 // memory.
 //
 // A run starts with tokens matched one at a time, which needs no preparation. Once it has gone
-// around its loop it changes to batches. It changes back if those take too much memory or seldom
-// repeat, and tries again after a wait that grows each time.
+// around its loop it changes to batches. It changes back if those take too much memory, seldom
+// repeat or are mostly empty, and tries again after a wait that grows each time.
 
 part proofs/engines
 
@@ -202,7 +202,8 @@ pub data Policy {
   // A batch's routes are searched in turn, so it's slower than its tokens if it has many.
   route_limit: Size = 24,
 
-  // Whether a step's firings have to come in the order that they would one at a time.
+  // Whether a step's firings have to come in the order that they would one at a time. They do
+  // if a caller is watching the steps.
   keeps_order: Bool = true,
 }
 
@@ -238,9 +239,11 @@ pub fn Engine.review(
   claim if policy.keeps_order { @places_to_search() <= max(1024, 16 * @token_count()) }
 
   budget = policy.base_bytes + bytes_per_token * peak_tokens
+  is_sparse = policy.keeps_order and @has_sparse_window()
   match self {
     :by_token(matcher) => {
       if firings < policy.next_try or matcher.is_holding() or matcher.window.end < 2 { return }
+      if is_sparse { return }
       if batcher_for(wiring, matcher, budget, policy.keeps_order) is some(batcher) {
         self = :by_batch(batcher)
         proof keeps_oldest_busy(old self, self)
@@ -249,12 +252,16 @@ pub fn Engine.review(
       }
     }
     :by_batch(batcher) => {
-      if batcher.bytes() <= budget and batcher.most_routes() <= policy.route_limit { return }
+      is_within_limits = batcher.bytes() <= budget and batcher.most_routes() <= policy.route_limit
+      if is_within_limits and not is_sparse { return }
       self = :by_token(batcher.to_matcher(wiring))
       policy.back_off(firings)
     }
   }
 }
+
+// To list its tokens, a batcher visits every iteration in flight, even one that has none.
+fn Engine.has_sparse_window(self) -> Bool { @window().in_flight() > max(128, 4 * @token_count()) }
 
 fn Policy.back_off(edit self, firings: Size) {
   @next_try = firings + @wait

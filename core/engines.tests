@@ -22,7 +22,7 @@ fn steps_in_batches(graph: Graph, steps: Size) -> Int {
   }
 
   var engine = Engine.by_token(matcher)
-  var policy = Policy { next_try: 0, wait: 1, base_bytes: budget }
+  var policy = Policy { next_try: 0, wait: 1, base_bytes: budget, keeps_order: each(true, false) }
   var fired = List<Firing>(), emitted = List<Emission>(), count = 0
   for step in 0..steps {
     match edit engine {
