@@ -1,4 +1,4 @@
-// The graphs that the sweep is timed on.
+// The graphs that the benchmarks are timed on.
 
 import dataflow { Graph, Operand, Output }
 import random
@@ -82,6 +82,21 @@ pub fn chain(length: Size, iterations: Size) -> Load {
   var value = add_counter(edit graph, iterations).0
   for _ in 0..length { value = graph.add(value, :constant(1.0)) }
   output = graph.output(value)
+  Load { graph, outputs: [output] }
+}
+
+// A sum of about half the indexes falls behind its counter. So iterations pile up, and they aren't
+// all waiting for the same thing.
+pub fn backlog(iterations: Size) -> Load {
+  var graph = Graph()
+  (index, is_running) = add_counter(edit graph, iterations)
+  total = graph.start(0.0)
+  (so_far, final) = graph.switch(is_running, total)
+  is_wanted = graph.less(graph.sin(graph.multiply(index, :constant(3.0))), :constant(0.0))
+  (growing, kept) = graph.switch(is_wanted, so_far)
+  (wanted, _) = graph.switch(is_wanted, index)
+  graph.next(total, graph.merge(is_wanted, graph.add(growing, wanted), kept))
+  output = graph.output(final)
   Load { graph, outputs: [output] }
 }
 
