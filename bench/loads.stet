@@ -100,6 +100,17 @@ pub fn backlog(iterations: Size) -> Load {
   Load { graph, outputs: [output] }
 }
 
+// A wide branch that's taken just once, beside a narrow one that keeps changing.
+pub fn rare_branch(width: Size, iterations: Size) -> Load {
+  var graph = Graph()
+  (index, _) = add_counter(edit graph, iterations)
+  is_low = graph.less(graph.sin(graph.multiply(index, :constant(3.0))), :constant(0.0))
+  output = graph.output(graph.switch(is_low, index).0)
+  (rare, _) = graph.switch(graph.equal(index, :constant(F64(iterations / 8))), is_low)
+  for _ in 0..width { _ = graph.add(rare, rare) }
+  Load { graph, outputs: [output] }
+}
+
 // Adds a loop that counts up to `count`. Returns its index, and a condition that's true until then.
 fn add_counter(edit graph: Graph, count: Size) -> (Operand, Operand) {
   variable = graph.start(0.0)
