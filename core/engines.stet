@@ -239,7 +239,7 @@ pub fn Engine.review(
   claim if policy.keeps_order { @places_to_search() <= max(1024, 16 * @token_count()) }
 
   budget = policy.base_bytes + bytes_per_token * peak_tokens
-  is_sparse = policy.keeps_order and @has_sparse_window()
+  is_sparse = @has_sparse_frames(wiring, firings) or (policy.keeps_order and @has_sparse_window())
   match self {
     :by_token(matcher) => {
       if firings < policy.next_try or matcher.is_holding() or matcher.window.end < 2 { return }
@@ -258,6 +258,12 @@ pub fn Engine.review(
       policy.back_off(firings)
     }
   }
+}
+
+// Whether the mean iteration fires only a tiny part of the graph. Shelving a frame or trying a
+// route can go through the presence bits for all of it.
+fn Engine.has_sparse_frames(self, wiring: Wiring, firings: Size) -> Bool {
+  firings < wiring.actions.size / 512 * @window().end
 }
 
 // To list its tokens, a batcher visits every iteration in flight, even one that has none.
