@@ -21,19 +21,22 @@
 =Catalog_add#9233e77a 232a2189 8192 1ccc80b78280000001
 =Catalog_batches_of#48e61be3 7310191d 8192 000280585b80000180cb108710dd87a256860001801b7487bb34860001801b7482abc380000179585b80bb3480000080
 =Catalog_change_route#906101f2 9a3d4b26 8192 4039801b748100017d1b7480463f7f1b74845ee983a3b87f00016abb347f00017d1b747f4de07fbb347d00017d00010100017d00027d000101bb347d00018010dd8090e801f0800100010110dd01000101000001585b807a028000017f00017c10dd8000017700018055c980
-=Catalog_match_tokens#add61a92 07d3d05f 8192 5d0d801b748743298710dd86000186000180000186a6fa84000182000182000184585b871b748a21e488bb34870000013eee80cdcb801b7482bb348030fd80000001
+=Catalog_match_tokens#add61a92 7c108645 8192 5d0d801b748743298710dd86000186000180000186a6fa84000182000182000184585b871b748a21e488bb34870000010001801b7482bb3480775880b78280000001
 =Catalog_merge#3446b475 564c24e0 8192 abc38000008000016a1b746f40396e1b7474bb3474bb346e948d6a6f946a000001
 =Draft_follow#8dc8bb78 d63b59ad 131072 10dd80abc37f00017d00017da2c17f000001035a7f76967f30f77ffc727d585b7ffc727c2a3280
 =Draft_new#ef61cc1c 62aef67a 8192 30fd80
+=Route_bytes#7eeb16d8 51ab8cb0 8192 ff3380
 =is_next#f47cfdb8 419bd639 524288 909d801b748010dd80000079000080
-=link_of#84e13d28 c592e131 8192 10dd8010dd7f6e577f40397f1b74800001791b747e10dd7da3b87a00006c594e79bb347dbb3479987d7f00007400007300007b
+=link_of#84e13d28 c592e131 8192 10dd8010dd7f6e577f40397f1b748000017a1b747e10dd7da3b87a00006c594e79bb347dbb3479987d7f00007400007300007b
 @./core/engines
 =Engine_has_ready#49483cc3 f1c814b1 33554432 00038022f7792a3280000001
-=Engine_review#1f515429 b1be5ba0 4194304 683e801b747d3e806d1b745f00007dcb105f8e3f5f00015f585b5500015f000001d15a7ed15a7e00007e43af5b000060000001
+=Engine_has_sparse_frames#ce770987 54dc2332 4194304 e15b80
+=Engine_has_sparse_window#bc98c1ad 405650a8 2097152 ed6780
+=Engine_review#1f515429 c687b0b9 4194304 de7c80000280585b7c0001800003801b747d3e806d1b745f00007d00025f000001cb105f8e3f5f00015f585b5500015f000001d15a7e29df7e00027e00027e00007e43af5b000060000001
 =Engine_slide_window#b429405f b132792a 4194304 000380585b7d585b7e000080000001
 =Engine_stuck_tokens#1bf3e6c2 88e450cd 4194304 0003802a327d2a327e000001
 =Engine_token_count#570ce949 fe233303 33554432 000380000078000080000001
-=Engine_window#37e41efc fe233303 4194304 00038000007d00007e000001
+=Engine_window#37e41efc fe233303 16777216 00038000007d00007f000001
 =Policy_new#e6df52e4 f8596eca 65536 300b800ad880b78280000001000001
 =batcher_for#35ce6264 6cdc466a 64 3e8080a7da80000001585b801b748fbb348fb6c080000076f4a980000001
 @./core/frames
@@ -121,15 +124,15 @@
 =values_of#2a2fb483 96709370 65536 dbd3801b74822273800001801b748336e382000080
 @./core/stores
 =Store_has_any_in#df14c316 5d204aa7 262144 2f4f80
-=Store_meet#ea9e7701 634cc1eb 8388608 abc38010dd7e00000164d67e6f947e00000193a27ed9127e585b6100007e000001
+=Store_meet#ea9e7701 77e9c8e3 8388608 abc38010dd7e00000164d67e12f37e90bc5a00007e00000193a27ed9127e6f756200007e000001
 =Store_new#2fabe269 4f99c18e 65536 2a3280
 =Store_tokens#270fa2c1 8069a9a3 64 0001801b749410dd94000190bb34941b748000017f1b7490000290000101bb349000017f00017f2a3280
 =Tally_add#338e496f 209bba93 8388608 a3b880a3b87b585b7babc37b00017b00017bb2a980
 =Tally_get#a59998e0 fb36a33b 262144 10dd8000007dabc37f00010100007f
-=doubled#c54e19dd aae053ec 256 95b8801b749010dd90585b8ebb3490000080
 =find_slot#0d298c8b ae2c43dc 8388608 1ae6809e658110dd7f10dd7e00007e3c807c00007e
 =hash#68f80922 5fbb0316 16777216 16d180
 =remove#4a8a6901 311f94a7 4194304 fb998010dd81b59e7e00017a3c807e000080
+=resized#737e5136 200e51e6 256 0001801b749110dd91585b8ebb3491000080
 @./core/windows
 =Window_admit_next#9724f3c2 208b85d4 2097152 3e808000000193a280b78280000001
 =Window_in_flight#92491233 78e9e6fb 16777216 70f680b78280000001
