@@ -19,6 +19,29 @@ test "a comparison gives 1 or 0, and a NaN is neither less than nor equal to any
   expect lefts.map(left => Operation.equal.apply(left, 2.0)) == [0.0, 1.0, 0.0, 0.0]
 }
 
+// The proofs share `apply` with the machine, so only tests can tell one operation from another.
+test "min and max give the smaller and the larger operand, in either order" {
+  (low, high) = each((2.0, 7.0), (-7.0, 2.0), (-0.0, 0.0))
+  (left, right) = each((low, high), (high, low))
+  expect Operation.min.apply(left, right).bits() == low.bits()
+  expect Operation.max.apply(left, right).bits() == high.bits()
+}
+
+test "min and max pass on a NaN" {
+  (left, right) = each((F64.nan(), 1.0), (1.0, F64.nan()))
+  expect each(Operation.min, Operation.max).apply(left, right).is_nan()
+}
+
+test "negate, abs and floor are right for a positive number too" {
+  expect [Operation.negate, :abs, :floor].map(one => one.apply(2.75, 0.0)) == [-2.75, 2.75, 2.0]
+}
+
+test "sin and cos have their known values at one radian each way" {
+  sign = each(1.0, -1.0)
+  expect Operation.sin.apply(sign, 0.0).round_to(12) == sign * 0.841470984808
+  expect Operation.cos.apply(sign, 0.0).round_to(12) == 0.540302305868
+}
+
 test "a huge angle still has a sine and a cosine" {
   expect each(Operation.sin, Operation.cos).apply(1e300, 0.0).abs() <= 1.0
 }
