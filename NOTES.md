@@ -1,8 +1,17 @@
 # Notes
 
 ## Open questions
+- Should a wire or an output from another graph always be refused? Today it's taken for this graph's
+  own of the same number, so `b.add(wire_of_a, wire_of_b)` can give a wrong answer with no error.
+  Each would have to carry a mark of its graph, and then couldn't be used with a rebuilt one.
+- Should tokens that the throttle holds back count toward the store? They don't, so 1,000 loop
+  variables can pass through a store with room for 1, and a low throttle's `peak_store` leaves them
+  out.
+- Does memory have to fall when the live tokens do? The hash table shrinks, but frames and lists
+  keep their largest size, which saves allocating them again in each iteration.
 - The spec tags a token with one "loop iteration", so a tag has one iteration number, and loops
-  don't nest. Are nested loops or function calls wanted? They would need a context in the tag.
+  don't nest. Are nested loops or function calls wanted? They would need a context in the tag. So
+  would combining the results of two loops of different lengths, which stalls today.
 - The spec doesn't say when an iteration stops being "in flight". Here that's when it and every
   earlier one have finished. If a later one could give up its place first, the newest iterations
   could take every place while an older one still waited to start.
@@ -28,7 +37,9 @@
 - A stall is reported as soon as the oldest iteration in flight has nothing ready, even if later
   ones are busy. A token that's left over when all else has finished is a stall too.
 - If one step both stalls and fills the store, the stall is reported.
-- Arithmetic follows IEEE 754, so dividing by zero isn't an error. A NaN is a true condition.
+- Arithmetic follows IEEE 754, so dividing by zero isn't an error. A NaN is a true condition, and
+  `min` and `max` give one if either operand is one.
+- A merge's condition has to be a wire, even if its branches are.
 - A wire or an output is only a number within its graph. One from another graph is refused if this
   graph has no such number (a wire by an error, an output by a panic), and otherwise means this
   graph's own.

@@ -42,7 +42,8 @@ throttle 2: 2.00 firings a step, length 5
 
 Every value is an F64. An operand is either a wire that an earlier call returned, or a
 `:constant(x)`, which is part of its instruction and needs no token. An instruction needs at least
-one wire. A wire can have any number of readers, and each gets its own token.
+one wire. A wire can have any number of readers, and each gets its own token. Use a wire or an
+output only with the graph that gave it, since a mix-up often isn't noticed.
 
 | Call | What it does |
 |-|-|
@@ -120,8 +121,14 @@ There are two ways, which give the same steps. A run changes between them by its
   the same branch conditions are found, which is tested in every step. An iteration with nothing
   ready is packed down to the values that are waiting.
 
-A run goes back to the hash table if its steps seldom repeat, or if batches need more than about
-256 KB, plus 1 KB for each instruction and 128 bytes for each token at the run's peak.
+A run keeps to the hash table, or goes back to it, if:
+
+- Its steps seldom repeat.
+- Batches need more than about 256 KB, plus 1 KB for each instruction and 128 bytes for each token
+  at the run's peak.
+- Its mean iteration fires fewer than one in 512 of the graph's instructions.
+- It's a Machine with over 128 iterations in flight, and over four for each waiting token. Batches
+  would make `waiting_tokens()` slow there.
 
 [bench/sweep.stet](bench/sweep.stet) runs each of these at throttles of 1, 8, 64 and none. The times
 are for all four, and are the best of several on one core with AVX-512.
@@ -172,6 +179,7 @@ and setting, in both ways of matching, and for `run` as well as `step`.
   that skips its end hasn't stalled, finished an iteration or filled the store. Wires that share a
   slot never have different values in one iteration, so no result overwrites an operand, and the
   vector arithmetic gives the plain results.
+- **The hash table's size.** Beyond 1,024 slots, it has at most 16 for each token that's waiting.
 - A graph-building call that fails leaves the graph as it was.
 
 The main claims are on `run` in [dataflow.stet](dataflow.stet) and on `Machine` in
@@ -185,6 +193,9 @@ the package proves part of this again, which takes a minute or two the first tim
 - The definition and the machine share `Operation.apply` and `is_true`, so a slip in one of those
   would be in both.
 - They start from the graph as it was built, and not from the calls that built it.
+- Each step of `run` is proved, but of the numbers that it returns, only that they're within the
+  limits, or over the store's in an error. A slip that ran it at a lower throttle than you asked
+  for, or reported other statistics, would be left to the tests.
 - They count all NaNs as one value, and take std's claims as given.
 
 ## What's checked at run time
@@ -204,6 +215,5 @@ the package proves part of this again, which takes a minute or two the first tim
   in every step with a plain machine and with a list of tokens, and are made to change between the
   two ways as they run.
 - That every throttle setting reports the same stall.
-- Speed and memory, including when a run changes between the two ways. test/scale.sh and
-  test/sweep.sh run the built benchmarks, and compare the sweep's results with those from before it
-  was tuned.
+- Speed, and the rest of the memory. The scripts in test/ run the built benchmarks, and compare the
+  sweep's results with those from before it was tuned. tests/costs.tests tries awkward shapes.
