@@ -1,9 +1,9 @@
 # Notes
 
 ## Open questions
-- Should a wire or an output from another graph always be refused? Today it's taken for this graph's
-  own of the same number, so `b.add(wire_of_a, wire_of_b)` can give a wrong answer with no error.
-  Each would have to carry a mark of its graph, and then couldn't be used with a rebuilt one.
+- The ticket on mixed-up graphs asks that correct callers compile unchanged. One form can't: a wire
+  and an output now have a private field, so the pattern `Wire { number }` or `Output { number }`
+  needs a `..`. Without that field they'd equal another graph's. Is that acceptable?
 - Should tokens that the throttle holds back count toward the store? They don't, so 1,000 loop
   variables can pass through a store with room for 1, and a low throttle's `peak_store` leaves them
   out.
@@ -28,6 +28,9 @@
    allows.
 5. A full store or a stalled graph is reported as an error, and never as a finished run.
 6. Ten million firings take seconds, and memory follows the live tokens, not the length of the run.
+7. No graph or report takes a wire or an output that doesn't belong to it, as README.md defines
+   that, but for a chance of less than one in 10^18.
+8. A wire or an output that does belong is never refused as another graph's.
 
 ## Other rules
 - A step's tokens arrive together, and the store is measured after that. Partners that arrive in the
@@ -40,8 +43,9 @@
 - Arithmetic follows IEEE 754, so dividing by zero isn't an error. A NaN is a true condition, and
   `min` and `max` give one if either operand is one.
 - A merge's condition has to be a wire, even if its branches are.
-- A wire or an output is only a number within its graph. One from another graph is refused if this
-  graph has no such number (a wire by an error, an output by a panic), and otherwise means this
-  graph's own.
+- `:unknown_wire` comes before any other error that the same call could give.
+- A merge is one call, so its inner wires belong only to graphs that made that merge, and not to one
+  that made the same switch by itself.
+- As arguments, all NaNs are the same NaN, since Stet can't tell them apart.
 - `fired` and `emitted` are in the order in which each firing's last operand arrived, however the
   tokens are being matched.

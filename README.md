@@ -42,8 +42,7 @@ throttle 2: 2.00 firings a step, length 5
 
 Every value is an F64. An operand is either a wire that an earlier call returned, or a
 `:constant(x)`, which is part of its instruction and needs no token. An instruction needs at least
-one wire. A wire can have any number of readers, and each gets its own token. Use a wire or an
-output only with the graph that gave it, since a mix-up often isn't noticed.
+one wire. A wire can have any number of readers, and each gets its own token.
 
 | Call | What it does |
 |-|-|
@@ -62,6 +61,21 @@ A loop ends when no token reaches a `next`, so send each loop variable through a
 by the switch's other wire belongs to the last iteration, where code after the loop can use it. A
 value that every iteration needs has to be a constant, or a loop variable of its own. A tag has one
 iteration number, so loops don't nest: unroll an inner one, as the tide example does.
+
+### Two graphs side by side
+
+A wire or an output belongs to a graph just when that graph was built by the same calls, with the
+same arguments and in the same order, up to and including the call that returned it. Calls that
+failed don't count, and nor do later ones. As arguments, 0 and -0 differ, and a NaN matches a NaN. So
+you can use a wire or an output with a copy of its graph, or with one that you've built again.
+
+A building call refuses a wire that doesn't belong with `:unknown_wire`, and `Report.values` panics
+for such an output. Those that you read back from a graph or from `emitted` equal the ones that its
+calls returned, and no others. There are two limits:
+
+- Two graphs that begin alike share their first wires, so a mix-up of those isn't noticed.
+- Each wire and output carries a 64-bit hash of its calls, its *mark*. So a mix-up can slip through
+  by pure chance, less than once in 10^18.
 
 ## Running it
 
@@ -180,6 +194,8 @@ and setting, in both ways of matching, and for `run` as well as `step`.
   slot never have different values in one iteration, so no result overwrites an operand, and the
   vector arithmetic gives the plain results.
 - **The hash table's size.** Beyond 1,024 slots, it has at most 16 for each token that's waiting.
+- **Wires.** A graph's starts and instructions only have wires and outputs whose numbers and marks
+  are its own, and no later call changes those.
 - A graph-building call that fails leaves the graph as it was.
 
 The main claims are on `run` in [dataflow.stet](dataflow.stet) and on `Machine` in
@@ -202,6 +218,7 @@ the package proves part of this again, which takes a minute or two the first tim
 
 - That no operand gets a second token while its first is waiting.
 - That a stall lists at least one token, and so that a finished iteration has left the window.
+- That an output given to `Report.values` has the number and mark of one of the graph's.
 - Indexes and counts, where they aren't proved to be in range.
 
 ## What's only tested
@@ -209,7 +226,10 @@ the package proves part of this again, which takes a minute or two the first tim
 - That each operation does the right arithmetic, and that each building call adds the operation that
   it's named after, with its operands in order. Random programs are also compared with a sequential
   interpreter.
-- That the tide graph's heights equal the plain loop's, bit for bit.
+- That a wire or an output is refused just when it doesn't belong. Graphs that are nearly alike are
+  compared with a model that keeps every call. The odds of a slip assume that SipHash acts as a
+  random function.
+ equal the plain loop's, bit for bit.
 - That the machine doesn't panic or hang, the order of `fired`, `emitted` and the tokens that are
   listed, the values in a stall, and the statistics that a run ends with. Random graphs are compared
   in every step with a plain machine and with a list of tokens, and are made to change between the

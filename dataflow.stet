@@ -40,11 +40,16 @@ pub type Emission = matchers.Emission
 pub type Token = stores.Token
 pub type Side = stores.Side
 
-pub type Report { pub readonly statistics: Statistics, values_by_output: List<List<F64>> }
+pub type Report {
+  pub readonly statistics: Statistics,
+  outputs: List<Output>,
+  values_by_output: List<List<F64>>,
+}
 
-// Returns the values that reached one of the graph's outputs, in order of iteration.
+// Returns the values that reached one of the graph's outputs, in order of iteration. It panics if
+// the output belongs to another graph.
 pub fn Report.values(self, output: Output) -> [F64] {
-  require output.number < @values_by_output.size
+  require @outputs.get(output.number) == output
   claim identical(result, @values_by_output[output.number])
 
   @values_by_output[output.number]
@@ -60,6 +65,7 @@ pub fn run(graph: Graph, settings: Settings = Settings {}) -> Report fails RunEr
     every token: Token { not has_no_partner(graph, token) }
   }
 
+  claim if succeeds { result.outputs == graphs.outputs_of(graph) }
   claim if fails :stalled(stall) {
     every token in stall.tokens { has_no_partner(graph, token) }
   }
@@ -77,5 +83,5 @@ pub fn run(graph: Graph, settings: Settings = Settings {}) -> Report fails RunEr
   }
 
   (statistics, values_by_output) = runs.run(graph, settings)
-  Report { statistics, values_by_output }
+  Report { statistics, outputs: graphs.outputs_of(graph), values_by_output }
 }

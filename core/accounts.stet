@@ -1,6 +1,6 @@
 // The terms in which both ways of matching account for their tokens. Only claims use these.
 
-import ./graphs { Graph, Operand, Start, Wire, definitions_of }
+import ./graphs { Graph, Operand, Start, definitions_of }
 import ./matchers { Emission, Firing }
 import ./meanings { value_of }
 import ./operations { is_true }
@@ -76,7 +76,7 @@ pub spec fn sent_by(wiring: Wiring, firings: [Firing], tag: Tag) -> Int {
 
 // How many tokens with a tag are there when a run begins.
 pub spec fn started_by(wiring: Wiring, starts: [Start], tag: Tag) -> Int {
-  starts.count(start => reaches(wiring, start.wire, 0, tag))
+  starts.count(start => reaches(wiring, start.wire.number, 0, tag))
 }
 
 // How many tokens with a tag have been made in a run, if this is everything that has fired.
@@ -129,10 +129,10 @@ pub spec fn sends(wiring: Wiring, firing: Firing, tag: Tag) -> Bool {
   }
 }
 
-pub spec fn reaches(wiring: Wiring, wire: Wire, iteration: Int, tag: Tag) -> Bool {
+pub spec fn reaches(wiring: Wiring, wire: Int, iteration: Int, tag: Tag) -> Bool {
   tag.iteration == iteration
     and operand_at(wiring, tag.instruction, tag.side) is :wire(own)
-    and own.number == wire.number
+    and own.number == wire
 }
 
 // What the outputs among these firings give.

@@ -15,7 +15,7 @@ test "a batcher can take over after any step, and hand back after any later one"
   wiring = Wiring(graph)
   var matcher = Matcher(wiring, Window(if throttle % 4 == 0 { none } else { Int(throttle % 4) }))
   for start in graph.starts {
-    matcher.send(wiring.destinations_of(start.wire), 0, start.value)
+    matcher.send(wiring.destinations_of(start.wire.number), 0, start.value)
   }
 
   var fired = List<Firing>(), emitted = List<Emission>(), steps = 0
@@ -54,7 +54,7 @@ test "a batcher never holds much more memory than it counts" (seed: u32, throttl
   wiring = Wiring(graph)
   var matcher = Matcher(wiring, Window(Throttle.of(throttle % 4)))
   for start in graph.starts {
-    matcher.send(wiring.destinations_of(start.wire), 0, start.value)
+    matcher.send(wiring.destinations_of(start.wire.number), 0, start.value)
   }
 
   var batcher = Batcher(wiring, Layout(wiring), matcher, keeps_order: each(true, false))

@@ -104,8 +104,8 @@ pub spec fn is_unread_next(layout: Layout, instruction: Int) -> Bool {
 pub spec fn feeds(layout: Layout, instruction: Int, values: [F64], tag: Tag) -> Bool {
   :wire(read) = operand_at(layout.wiring, tag.instruction, tag.side) else return false
   match layout.wiring.actions.get(instruction) {
-    some(:compute(_, wire)) | some(:next(wire)) => read == wire
-    some(:switch(if_true, if_false)) => read
+    some(:compute(_, wire)) | some(:next(wire)) => read.number == wire
+    some(:switch(if_true, if_false)) => read.number
       == if choice_of(layout, instruction, values) { if_true } else { if_false }
     some(:output(_)) | none => false
   }
@@ -536,7 +536,7 @@ fn Catalog.add(edit self, wiring: Wiring, layout: Layout, instructions: [u32]) -
   @links.push(not_a_link)
   @lists = proof_only(@lists + [instructions])
   @ids[copy instructions] = id
-  @bytes += 448 + 32 * instructions.size
+  @bytes += 448 + 32 * instructions.size + 8 * @batches[id].outputs.size
   id
 }
 
@@ -691,7 +691,7 @@ fn Catalog.match_tokens(
       invariant draft.is_valid(layout, frame)
         and identical(draft.outcome.sent, sent + destinations[..followed])
 
-      draft.follow(layout, frame, destination, proof_only(wire.number))
+      draft.follow(layout, frame, destination, proof_only(wire))
     }
 
     prove every tag: Tag {

@@ -18,7 +18,7 @@ fn steps_in_batches(graph: Graph, steps: Size) -> Int {
   wiring = Wiring(graph)
   var matcher = Matcher(wiring, Window(none))
   for start in graph.starts {
-    matcher.send(wiring.destinations_of(start.wire), 0, start.value)
+    matcher.send(wiring.destinations_of(start.wire.number), 0, start.value)
   }
 
   var engine = Engine.by_token(matcher)

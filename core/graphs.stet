@@ -3,21 +3,30 @@
 // An instruction can only read wires that already exist, and the calls here never give a wire two
 // tokens in one iteration. So tokens can't collide, and a graph's results don't depend on timing.
 // Only `next` leads back to an earlier wire, and its token belongs to the following iteration.
+//
+// A wire or an output has the mark of the calls that led to it, up to and including the one that
+// returned it. It belongs to every graph that began with those calls, and to no other.
 
+import ./marks { Digest, Mark }
 import ./meanings {
   Definition, has_writer, is_part_of, is_start_of, operand_of, rank, reads_earlier, start_count,
 }
 import ./operations { Operation }
 
-pub type Wire { pub readonly number: Size }
+pub type Wire { pub readonly number: Size, mark: Mark }
 
-pub fn wire_numbered(number: Size) -> Wire { Wire { number } }
+Wire is Equal
+
+// A wire's values depend only on its number, so a proof can use this in place of the real one.
+pub spec fn wire_numbered(number: Size) -> Operand { :wire(Wire { number, mark: 0 }) }
 
 // A constant is part of its instruction. It's never a token, so every iteration can use it.
 pub type Operand = wire(Wire) | constant(F64)
 
 // Identifies one of a graph's streams of results.
-pub type Output { pub readonly number: Size }
+pub type Output { pub readonly number: Size, mark: Mark }
+
+Output is Equal
 
 // What an instruction does when it fires, and where its result goes.
 pub type Action = compute(Operation, Wire) | switch(Wire, Wire) | next(Wire) | output(Output)
@@ -32,7 +41,10 @@ pub type Graph {
   pub readonly starts: List<Start> = [],
   pub readonly wire_count: Size = 0,
   pub readonly output_count: Size = 0,
-  awaiting_next: Set<Wire> = Set(),  // The wires from `start` that have no `next` yet.
+  wires: List<Wire> = [],            // By number.
+  outputs: List<Output> = [],        // By number.
+  digest: Digest = Digest(),         // Of the calls that have succeeded.
+  awaiting_next: Set<Size> = Set(),  // The wires from `start` that have no `next` yet.
   origins: ProofOnly<Origins> = proof_only(Origins { definitions: [], writers: [] }),
 }
   // The instructions and the starting tokens carry out the wires' definitions.
@@ -40,9 +52,7 @@ pub type Graph {
   claim every number, definition in @origins.definitions { reads_earlier(definition, number) }
   claim every instruction in @instructions { is_part_of(@origins.definitions, instruction) }
   claim every start in @starts { is_start_of(@origins.definitions, start) }
-  claim every wire in @awaiting_next {
-    @origins.definitions.get(wire.number) is some(:variable(_, none))
-  }
+  claim every wire in @awaiting_next { @origins.definitions.get(wire) is some(:variable(_, none)) }
   claim switches_come_first(@instructions)
 
   // No call gives a wire a second source of tokens, or two outputs one number.
@@ -55,6 +65,15 @@ pub type Graph {
   }
   claim are_numbered(@instructions, @output_count)
 
+  // No call lets in a wire that the graph didn't make, or forgets one that it did.
+  claim @wires.size == @wire_count and every number, wire in @wires { wire.number == number }
+  claim @outputs.size == @output_count
+  claim every start in @starts { is_among(@wires, :wire(start.wire)) }
+  claim every instruction in @instructions { uses_only(@wires, @outputs, instruction) }
+  claim every pub method {
+    (old @wires).is_prefix_of(@wires) and (old @outputs).is_prefix_of(@outputs)
+  }
+
   // A call that fails leaves the graph as it was.
   claim every pub method {
     if fails { identical(self, old self) }
@@ -63,8 +82,30 @@ pub type Graph {
 // By wire, its definition and the number of the instruction that writes it.
 spec data Origins { definitions: List<Definition>, writers: List<Int> }
 
+pub fn outputs_of(graph: Graph) -> [Output] { graph.outputs }
+
 pub spec fn writers_of(graph: Graph) -> [Int] { graph.origins.writers }
 pub spec fn definitions_of(graph: Graph) -> [Definition] { graph.origins.definitions }
+
+// Whether an operand is a constant, or one of these wires.
+spec fn is_among(wires: [Wire], operand: Operand) -> Bool {
+  operand is not :wire(wire) or wires.get(wire.number) == wire
+}
+
+spec fn has_foreign(graph: Graph, operands: [Operand]) -> Bool {
+  any operand in operands { not is_among(graph.wires, operand) }
+}
+
+spec fn uses_only(wires: [Wire], outputs: [Output], instruction: Instruction) -> Bool {
+  is_among(wires, operand_of(instruction, :left))
+    and is_among(wires, operand_of(instruction, :right))
+    and match instruction.action {
+      :compute(_, wire) | :next(wire) => is_among(wires, :wire(wire))
+      :switch(if_true, if_false) =>
+        is_among(wires, :wire(if_true)) and is_among(wires, :wire(if_false))
+      :output(output) => outputs.get(output.number) == output
+    }
+}
 
 pub spec fn are_numbered(instructions: [Instruction], output_count: Int) -> Bool {
   every later, instruction in instructions {
@@ -109,28 +150,34 @@ pub fn Graph.new() -> Graph { Graph {} }
 
 // Returns a wire that has one token, in iteration 0. Pass it to `next` to make it a loop variable.
 pub fn Graph.start(edit self, value: F64) -> Operand {
+  @digest.add(:start, [:constant(value)])
   wire = new_wire(
     edit @wire_count,
+    edit @wires,
+    @digest.mark(),
     edit @origins,
     proof_only(@instructions.size),
     proof_only(:variable(value, none)),
   )
   @starts.push(Start { wire, value })
-  _ = @awaiting_next.add(wire)
+  _ = @awaiting_next.add(wire.number)
   :wire(wire)
 }
 
 // Makes each token on `value` the value of `variable` in the following iteration. A loop ends when
 // no token reaches its `next` instructions, so put a switch before each.
 pub fn Graph.next(edit self, variable: Operand, value: Operand) fails BuildError {
-  @check_operands(value, none)
+  claim (fails :unknown_wire) == has_foreign(old self, [variable, value])
+
   @check_known(variable)
+  @check_operands(value, none)
   :wire(wire) = variable else fail :not_a_variable
-  if not @awaiting_next.has(wire) {
+  if not @awaiting_next.has(wire.number) {
     fail if @starts.any(start => start.wire == wire) { :second_next } else { :not_a_variable }
   }
 
-  _ = @awaiting_next.swap_remove(wire)
+  @digest.add(:next, [variable, value])
+  _ = @awaiting_next.swap_remove(wire.number)
   @origins = proof_only(
     Origins {
       definitions: meanings.with_next(@origins.definitions, wire.number, value),
@@ -142,8 +189,12 @@ pub fn Graph.next(edit self, variable: Operand, value: Operand) fails BuildError
 
 // Records every token that reaches `value`.
 pub fn Graph.output(edit self, value: Operand) -> Output fails BuildError {
+  claim (fails :unknown_wire) == has_foreign(old self, [value])
+
   @check_operands(value, none)
-  output = Output { number: @output_count }
+  @digest.add(:output, [value])
+  output = Output { number: @output_count, mark: @digest.mark() }
+  @outputs.push(output)
   @output_count += 1
   @instructions.push(Instruction { action: :output(output), left: value, right: none })
   output
@@ -211,15 +262,29 @@ pub fn Graph.gate(edit self, value: Operand, trigger: Operand) -> Operand fails 
 // and otherwise to the second. A wire that nothing reads gets no tokens, so either can be ignored.
 pub fn Graph.switch(edit self, condition: Operand, value: Operand) -> (Operand, Operand)
     fails BuildError {
+  claim (fails :unknown_wire) == has_foreign(old self, [condition, value])
+
   @check_operands(condition, value)
+  @digest.add(:switch, [condition, value])
+  @add_switch(condition, value)
+}
+
+fn Graph.add_switch(edit self, condition: Operand, value: Operand) -> (Operand, Operand) {
+  proved require is_among(@wires, condition) and is_among(@wires, value)
+  proved require condition is :wire(_) or value is :wire(_)
+
   if_true = new_wire(
     edit @wire_count,
+    edit @wires,
+    @digest.mark(),
     edit @origins,
     proof_only(@instructions.size),
     proof_only(:switched(condition, true, value)),
   )
   if_false = new_wire(
     edit @wire_count,
+    edit @wires,
+    @digest.mark(),
     edit @origins,
     proof_only(@instructions.size),
     proof_only(:switched(condition, false, value)),
@@ -237,13 +302,19 @@ pub fn Graph.switch(edit self, condition: Operand, value: Operand) -> (Operand, 
 // one gets a token too, nothing will consume it, and the graph stalls.
 pub fn Graph.merge(edit self, condition: Operand, if_true: Operand, if_false: Operand) -> Operand
     fails BuildError {
+  claim (fails :unknown_wire) == has_foreign(old self, [condition, if_true, if_false])
+
   @check_known(if_true)
   @check_known(if_false)
+  @check_operands(condition, none)
+  @digest.add(:merge, [condition, if_true, if_false])
 
   // Both gates write to one wire, but the switch only opens one of them in each iteration.
-  (true_trigger, false_trigger) = @switch(condition, :constant(0.0))
+  (true_trigger, false_trigger) = @add_switch(condition, :constant(0.0))
   wire = new_wire(
     edit @wire_count,
+    edit @wires,
+    @digest.mark(),
     edit @origins,
     proof_only(@instructions.size),
     proof_only(:merged(condition, if_true, if_false)),
@@ -256,9 +327,14 @@ pub fn Graph.merge(edit self, condition: Operand, if_true: Operand, if_false: Op
 
 fn Graph.compute(edit self, operation: Operation, left: Operand, right: Operand?) -> Operand
     fails BuildError {
+  claim (fails :unknown_wire) == has_foreign(old self, [left, right else left])
+
   @check_operands(left, right)
+  @digest.add(:compute(operation), [left, right else :constant(0.0)])
   wire = new_wire(
     edit @wire_count,
+    edit @wires,
+    @digest.mark(),
     edit @origins,
     proof_only(@instructions.size),
     proof_only(:computed(operation, left, right else :constant(0.0))),
@@ -270,6 +346,8 @@ fn Graph.compute(edit self, operation: Operation, left: Operand, right: Operand?
 // The instruction that writes it has to be added next.
 fn new_wire(
   edit count: Size,
+  edit wires: List<Wire>,
+  mark: Mark,
   edit origins: ProofOnly<Origins>,
   writer: ProofOnly<Int>,
   definition: ProofOnly<Definition>,
@@ -277,8 +355,10 @@ fn new_wire(
   origins = proof_only(
     Origins { definitions: origins.definitions + [definition], writers: origins.writers + [writer] }
   )
+  wire = Wire { number: count, mark }
+  wires.push(wire)
   count += 1
-  Wire { number: count - 1 }
+  wire
 }
 
 fn Graph.check_operands(self, left: Operand, right: Operand?) fails BuildError {
@@ -288,7 +368,7 @@ fn Graph.check_operands(self, left: Operand, right: Operand?) fails BuildError {
 }
 
 fn Graph.check_known(self, operand: Operand) fails BuildError {
-  if operand is :wire(wire) and wire.number >= @wire_count { fail :unknown_wire }
+  if operand is :wire(wire) and @wires.get(wire.number) != wire { fail :unknown_wire }
 }
 
 // Lists the starting tokens and then the numbered instructions, one on each line.

@@ -7,12 +7,12 @@
 part proofs/layouts
 
 import ./accounts { needs_pair, operand_at, value_at, value_on }
-import ./graphs { Action, Operand, Wire, definitions_of, wire_numbered }
+import ./graphs { Operand, definitions_of, wire_numbered }
 import ./meanings { Definition, fires_rightly, rank, value_of }
 import ./operations { Operation, is_true }
 import ./presence { clearing_lowest, flipping_one, ones }
 import ./stores { Side, Tag }
-import ./wirings { Wiring, other_side }
+import ./wirings { BareAction, Wiring, other_side }
 
 pub type Slot = u32
 
@@ -38,10 +38,10 @@ pub type Layout {
   }
 
   // So wires that share a slot never have different values in one iteration.
-  claim every wire: Wire {
-    if @by_wire.get(wire.number) is some(some(slot)) {
+  claim every wire: Size {
+    if @by_wire.get(wire) is some(some(slot)) {
       slot < @origins.size
-        and is_copy_of(definitions_of(@wiring.graph), :wire(wire), @origins[slot])
+        and is_copy_of(definitions_of(@wiring.graph), wire_numbered(wire), @origins[slot])
     }
   }
 
@@ -135,12 +135,12 @@ pub proof fn slot_is_for_result(
 }
 
 // Whether a wire has this value in an iteration, and this slot.
-pub spec fn Layout.carries(self, slot: Int, wire: Wire, iteration: Int, value: F64) -> Bool {
+pub spec fn Layout.carries(self, slot: Int, wire: Size, iteration: Int, value: F64) -> Bool {
   0 <= slot < @blank_values.size
     and identical(@value_in(slot, iteration), some(value))
-    and identical(value_on(@wiring, :wire(wire), iteration), some(value))
+    and identical(value_on(@wiring, wire_numbered(wire), iteration), some(value))
     and every tag: Tag {
-      if operand_at(@wiring, tag.instruction, tag.side) is :wire(own) and own == wire {
+      if operand_at(@wiring, tag.instruction, tag.side) is :wire(own) and own.number == wire {
         @slot_at(tag.instruction, tag.side) == slot
       }
     }
@@ -227,8 +227,8 @@ pub fn Layout.new(wiring: Wiring) -> Layout {
       :switch(if_true, if_false) => {
         proof switch_copies(definitions_of(wiring.graph), if_true, slots.origins[cell.right])
         proof switch_copies(definitions_of(wiring.graph), if_false, slots.origins[cell.right])
-        slots.by_wire[if_true.number] = cell.right
-        slots.by_wire[if_false.number] = cell.right
+        slots.by_wire[if_true] = cell.right
+        slots.by_wire[if_false] = cell.right
       }
       :next(wire) => cell.result = slots.for_wire(wire, proof_only(wiring))
       :compute(_, _) | :output(_) => {}
@@ -329,36 +329,39 @@ fn Slots.for_constant(edit self, value: F64, wiring: ProofOnly<Wiring>) -> Slot 
   claim @is_valid(wiring) and (old self).are_kept_in(self)
   claim identical(@origins.get(result), some(:constant(value)))
 
-  if value.bits() == 0 { 0 } else { @add(:constant(value)) }
+  if value.bits() == 0 { 0 } else { @add(value, proof_only(:constant(value))) }
 }
 
-fn Slots.for_wire(edit self, wire: Wire, wiring: ProofOnly<Wiring>) -> Slot {
+fn Slots.for_wire(edit self, wire: Size, wiring: ProofOnly<Wiring>) -> Slot {
   proved require @is_valid(wiring)
   claim @is_valid(wiring) and (old self).are_kept_in(self)
-  claim is_slot_of(@by_wire, @origins, result, :wire(wire))
+  claim is_slot_of(@by_wire, @origins, result, wire_numbered(wire))
 
-  slot = @by_wire[wire.number] else @add(:wire(wire))
-  @by_wire[wire.number] = slot
+  slot = @by_wire[wire] else @add(0.0, proof_only(wire_numbered(wire)))
+  @by_wire[wire] = slot
   slot
 }
 
-fn Slots.add(edit self, origin: Operand) -> Slot {
+fn Slots.add(edit self, blank_value: F64, origin: ProofOnly<Operand>) -> Slot {
   @origins = proof_only(@origins + [origin])
-  @values.push(if origin is :constant(value) { value } else { 0.0 })
+  @values.push(blank_value)
   u32(@values.size - 1)
 }
 
+// An operand, with just the number of its wire.
+type Source = wire(Size) | constant(F64)
+
 // Returns each instruction's operands.
-fn sources_of(wiring: Wiring) -> List<(Operand, Operand)> {
+fn sources_of(wiring: Wiring) -> List<(Source, Source)> {
   claim result.size == wiring.actions.size
   claim every instruction in 0..result.size {
     has_source(wiring, result, instruction, :left)
       and has_source(wiring, result, instruction, :right)
   }
 
-  var sources = List.filled(wiring.actions.size, (Operand.constant(0.0), Operand.constant(0.0)))
+  var sources = List.filled(wiring.actions.size, (Source.constant(0.0), Source.constant(0.0)))
   for number in 0..wiring.wire_count() {
-    destinations = wiring.destinations_at(number)
+    destinations = wiring.destinations_of(number)
     for done, destination in destinations {
       invariant sources.size == wiring.actions.size and are_noted_below(wiring, sources, number)
       invariant every one in destinations[..done] {
@@ -366,7 +369,7 @@ fn sources_of(wiring: Wiring) -> List<(Operand, Operand)> {
       }
 
       edit pair = sources[destination.instruction]
-      wire = Operand.wire(wire_numbered(number))
+      wire = Source.wire(number)
       if destination.side == :left { pair.0 = wire } else { pair.1 = wire }
       value = destination.other_value else continue
       if destination.side == :left { pair.1 = :constant(value) } else { pair.0 = :constant(value) }
@@ -395,7 +398,7 @@ fn sources_of(wiring: Wiring) -> List<(Operand, Operand)> {
 
 // Sorts the instructions by the step in which they'd fire if their iteration had all its variables
 // at once, and then by operation. A bad guess only costs speed.
-fn in_likely_order(wiring: Wiring, sources: [(Operand, Operand)]) -> List<u32> {
+fn in_likely_order(wiring: Wiring, sources: [(Source, Source)]) -> List<u32> {
   claim result.size == wiring.actions.size
     and every instruction in result { instruction < result.size }
   claim every j in 0..result.size {
@@ -411,10 +414,10 @@ fn in_likely_order(wiring: Wiring, sources: [(Operand, Operand)]) -> List<u32> {
     (left, right) = sources[instruction]
     step = 1 + max(step_of(steps_by_wire, left), step_of(steps_by_wire, right))
     match action {
-      :compute(_, wire) => steps_by_wire[wire.number] = step
+      :compute(_, wire) => steps_by_wire[wire] = step
       :switch(if_true, if_false) => {
-        steps_by_wire[if_true.number] = step
-        steps_by_wire[if_false.number] = step
+        steps_by_wire[if_true] = step
+        steps_by_wire[if_false] = step
       }
       :next(_) | :output(_) => {}
     }
@@ -427,10 +430,10 @@ fn in_likely_order(wiring: Wiring, sources: [(Operand, Operand)]) -> List<u32> {
   order
 }
 
-fn step_of(steps_by_wire: [Size], source: Operand) -> Size {
-  if source is :wire(wire) { steps_by_wire[wire.number] } else { 0 }
+fn step_of(steps_by_wire: [Size], source: Source) -> Size {
+  if source is :wire(wire) { steps_by_wire[wire] } else { 0 }
 }
 
-fn kind_of(action: Action) -> Int {
+fn kind_of(action: BareAction) -> Int {
   if action is :compute(operation, _) { Int(operation) } else { Operation.all.size }
 }

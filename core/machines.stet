@@ -7,7 +7,7 @@ import ./accounts {
   made_by, may_wait, needs_pair, operand_at, started_by, takes_token, value_at, value_on,
 }
 import ./engines { Engine, Policy, describes, never_has_both_waiting }
-import ./graphs { Graph, Operand, Wire, definitions_of, writers_of }
+import ./graphs { Graph, Operand, definitions_of, writers_of }
 import ./matchers { Emission, Firing, Matcher }
 import ./meanings { has_writer, is_part_of, is_writer, rank, start_count, writes }
 import ./operations { is_true }
@@ -178,7 +178,7 @@ pub fn load(graph: Graph, settings: Settings, policy: Policy) -> Machine fails R
     }
 
     prove identical(value_on(wiring, :wire(start.wire), 0), some(start.value))
-    matcher.send(wiring.destinations_of(start.wire), 0, start.value)
+    matcher.send(wiring.destinations_of(start.wire.number), 0, start.value)
   }
 
   var engine = Engine.by_token(matcher), statistics = Statistics {}, current_policy = policy

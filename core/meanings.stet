@@ -1,6 +1,6 @@
 // What a graph calculates, with no tokens, steps or throttle. Only claims use this.
 
-import ./graphs { Instruction, Operand, Start }
+import ./graphs { Instruction, Operand, Start, wire_numbered }
 import ./operations { Operation, is_true }
 import ./stores { Side }
 
@@ -41,6 +41,18 @@ pub spec fn value_of(wires: [Definition], operand: Operand, iteration: Int) -> F
       holds = is_true(try value_of(wires, condition, iteration))
       value_of(wires, if holds { if_true } else { if_false }, iteration)
     }
+  }
+}
+
+// A wire's mark makes no difference to its values.
+pub proof fn marks_are_ignored(wires: [Definition], operand: Operand, iteration: Int) {
+  about value_of(wires, operand, iteration)
+
+  claim if operand is :wire(wire) {
+    identical(
+      value_of(wires, operand, iteration),
+      value_of(wires, wire_numbered(wire.number), iteration),
+    )
   }
 }
 

@@ -2,22 +2,35 @@
 
 part proofs/wirings
 
-import ./graphs { Action, Graph, Instruction, Operand, Wire }
+import ./graphs { Action, Graph, Instruction, Operand, Output }
 import ./meanings { operand_of, rank }
+import ./operations { Operation }
 import ./stores { Side, Tag }
 
 // An operand that a wire leads to. If the instruction's other operand is also a wire, then
 // `other_value` is none, and a token has to go through the store.
 pub data Destination { instruction: Size, side: Side, other_value: F64? }
 
+// An action with just the numbers of its wires, since their marks would only slow a run.
+pub type BareAction = compute(Operation, Size) | switch(Size, Size) | next(Size) | output(Output)
+
+pub fn bare(action: Action) -> BareAction {
+  match action {
+    :compute(operation, wire) => :compute(operation, wire.number)
+    :switch(if_true, if_false) => :switch(if_true.number, if_false.number)
+    :next(wire) => :next(wire.number)
+    :output(output) => :output(output)
+  }
+}
+
 pub type Wiring {
-  pub readonly actions: List<Action>,  // By instruction.
-  destinations: List<Destination>,     // In order of wire, and then of instruction.
-  bounds: List<Size>,                  // Wire w has the destinations bounds[w]..bounds[w + 1].
+  pub readonly actions: List<BareAction>,  // By instruction.
+  destinations: List<Destination>,         // In order of wire, and then of instruction.
+  bounds: List<Size>,                      // Wire w has the destinations bounds[w]..bounds[w + 1].
   pub readonly graph: ProofOnly<Graph>,
 }
   claim @actions.size == @graph.instructions.size and @bounds.size == @graph.wire_count + 1
-  claim every at, action in @actions { identical(action, @graph.instructions[at].action) }
+  claim every at, action in @actions { identical(action, bare(@graph.instructions[at].action)) }
   claim every wire in 0..@bounds.size - 1 {
     @bounds[wire] <= @bounds[wire + 1] <= @destinations.size
       and are_readers_from(
@@ -70,9 +83,14 @@ pub fn Wiring.new(graph: Graph) -> Wiring {
 
   spec instructions = graph.instructions
   var bounds = List<Size>.filled(graph.wire_count + 1, 0), total = 0
+  var actions = List<BareAction>()
+  actions.reserve_exact(graph.instructions.size)
   for done, instruction in graph.instructions {
+    invariant actions.size == done
+      and every at, action in actions { identical(action, bare(instructions[at].action)) }
     invariant every wire, bound in bounds { bound == read_count(instructions, 2 * done, wire) }
 
+    actions.push(bare(instruction.action))
     if instruction.left is :wire(wire) { bounds[wire.number] += 1 }
     if instruction.right is some(:wire(wire)) { bounds[wire.number] += 1 }
   }
@@ -108,12 +126,7 @@ pub fn Wiring.new(graph: Graph) -> Wiring {
     }
   }
 
-  Wiring {
-    actions: graph.instructions.map(instruction => instruction.action),
-    destinations,
-    bounds,
-    graph: proof_only(graph),
-  }
+  Wiring { actions, destinations, bounds, graph: proof_only(graph) }
 }
 
 // Adds an operand to the front of its wire's part of `destinations`, unless it's a constant.
@@ -150,9 +163,7 @@ inline fn list_under(
 
 pub fn Wiring.wire_count(self) -> Size { @bounds.size - 1 }
 
-pub fn Wiring.destinations_of(self, wire: Wire) -> [Destination] { @destinations_at(wire.number) }
-
-pub fn Wiring.destinations_at(self, wire_number: Size) -> [Destination] {
+pub fn Wiring.destinations_of(self, wire_number: Size) -> [Destination] {
   claim are_readers(@graph.instructions, wire_number, result)
 
   @destinations[@bounds[wire_number]..@bounds[wire_number + 1]]

@@ -17,10 +17,9 @@ proof fn is_own_copy(wires: [Definition], operand: Operand) {
   claim is_copy_of(wires, operand, operand)
 }
 
-proof fn switch_copies(wires: [Definition], wire: Wire, origin: Operand) {
-  require wires.get(wire.number) is some(:switched(_, _, value))
-    and is_copy_of(wires, value, origin)
-  claim is_copy_of(wires, :wire(wire), origin)
+proof fn switch_copies(wires: [Definition], wire: Size, origin: Operand) {
+  require wires.get(wire) is some(:switched(_, _, value)) and is_copy_of(wires, value, origin)
+  claim is_copy_of(wires, wire_numbered(wire), origin)
 }
 
 // Whether each instruction has a position of its own.
@@ -35,21 +34,28 @@ spec fn is_order_of(by_position: [u32], cells: [Cell]) -> Bool {
 
 spec fn has_source(
   wiring: Wiring,
-  sources: [(Operand, Operand)],
+  sources: [(Source, Source)],
   instruction: Int,
   side: Side,
 ) -> Bool {
   sources.get(instruction) is some(pair)
     and identical(
       if side == :left { pair.0 } else { pair.1 },
-      operand_at(wiring, instruction, side),
+      source_of(operand_at(wiring, instruction, side)),
     )
+}
+
+spec fn source_of(operand: Operand) -> Source {
+  match operand {
+    :wire(wire) => :wire(wire.number)
+    :constant(value) => :constant(value)
+  }
 }
 
 // Whether `sources` has an operand that's a wire, and any constant beside it.
 spec fn is_noted(
   wiring: Wiring,
-  sources: [(Operand, Operand)],
+  sources: [(Source, Source)],
   instruction: Int,
   side: Side,
 ) -> Bool {
@@ -58,12 +64,12 @@ spec fn is_noted(
       or has_source(wiring, sources, instruction, other_side(side)))
 }
 
-spec fn is_noted_below(wiring: Wiring, sources: [(Operand, Operand)], wire: Int, tag: Tag) -> Bool {
+spec fn is_noted_below(wiring: Wiring, sources: [(Source, Source)], wire: Int, tag: Tag) -> Bool {
   not (1 <= rank(operand_at(wiring, tag.instruction, tag.side)) <= wire)
     or is_noted(wiring, sources, tag.instruction, tag.side)
 }
 
-spec fn are_noted_below(wiring: Wiring, sources: [(Operand, Operand)], wire: Int) -> Bool {
+spec fn are_noted_below(wiring: Wiring, sources: [(Source, Source)], wire: Int) -> Bool {
   every tag: Tag { is_noted_below(wiring, sources, wire, tag) }
 }
 
@@ -73,10 +79,10 @@ spec fn Slots.is_valid(self, wiring: Wiring) -> Bool {
     and @origins.size == @values.size
     and identical(@origins.get(0), some(:constant(0.0)))
     and has_constants(@origins, @values)
-    and every wire: Wire {
-      if @by_wire.get(wire.number) is some(some(slot)) {
+    and every wire: Size {
+      if @by_wire.get(wire) is some(some(slot)) {
         slot < @origins.size
-          and is_copy_of(definitions_of(wiring.graph), :wire(wire), @origins[slot])
+          and is_copy_of(definitions_of(wiring.graph), wire_numbered(wire), @origins[slot])
       }
     }
 }
@@ -106,10 +112,10 @@ spec fn has_slots(
     and is_slot_of(by_wire, origins, cell.right, operand_at(wiring, instruction, :right))
     and match wiring.actions.get(instruction) {
       some(:compute(_, wire)) | some(:next(wire)) =>
-        is_slot_of(by_wire, origins, cell.result, :wire(wire))
+        is_slot_of(by_wire, origins, cell.result, wire_numbered(wire))
       some(:switch(if_true, if_false)) => {
-        is_slot_of(by_wire, origins, cell.right, :wire(if_true))
-          and is_slot_of(by_wire, origins, cell.right, :wire(if_false))
+        is_slot_of(by_wire, origins, cell.right, wire_numbered(if_true))
+          and is_slot_of(by_wire, origins, cell.right, wire_numbered(if_false))
       }
       else => true
     }
@@ -128,5 +134,5 @@ spec fn has_constant_slots(
 
 spec fn has_result_slot(wiring: Wiring, by_wire: [Slot?], instruction: Int, cell: Cell) -> Bool {
   wiring.actions.get(instruction) is not some(:compute(_, wire))
-    or is_slot_of(by_wire, [], cell.result, :wire(wire))
+    or is_slot_of(by_wire, [], cell.result, wire_numbered(wire))
 }

@@ -16,12 +16,12 @@ spec fn is_spent(wiring: Wiring, history: [Firing], last: Int) -> Bool {
 }
 
 // How many times a wire has been given a value in an iteration.
-spec fn times_written(wiring: Wiring, history: [Firing], wire: Wire, iteration: Int) -> Int {
-  wiring.graph.starts.count(start => start.wire == wire and iteration == 0)
+spec fn times_written(wiring: Wiring, history: [Firing], wire: Int, iteration: Int) -> Int {
+  wiring.graph.starts.count(start => start.wire.number == wire and iteration == 0)
     + history.count(firing => gives(wiring, firing, wire, iteration))
 }
 
-spec fn gives(wiring: Wiring, firing: Firing, wire: Wire, iteration: Int) -> Bool {
+spec fn gives(wiring: Wiring, firing: Firing, wire: Int, iteration: Int) -> Bool {
   match wiring.actions.get(firing.instruction) {
     some(:compute(_, own)) => own == wire and firing.iteration == iteration
     some(:switch(if_true, if_false)) => wire
@@ -39,7 +39,7 @@ spec fn is_written_once(
   iteration: Int,
 ) -> Bool {
   operand is not :wire(wire)
-    or times_written(wiring, history, wire, iteration)
+    or times_written(wiring, history, wire.number, iteration)
       == Int(value_on(wiring, operand, iteration) is not none)
 }
 
@@ -54,7 +54,7 @@ spec fn can_fire(wiring: Wiring, instruction: Int, iteration: Int) -> Bool {
 
 proof fn gets_what_is_written(wiring: Wiring, history: [Firing], tag: Tag) {
   claim operand_at(wiring, tag.instruction, tag.side) is not :wire(wire)
-    or made_by(wiring, history, tag) == times_written(wiring, history, wire, tag.iteration)
+    or made_by(wiring, history, tag) == times_written(wiring, history, wire.number, tag.iteration)
 }
 
 proof fn fires_if_fed(wiring: Wiring, history: [Firing], instruction: Size, iteration: Size) {
@@ -76,30 +76,31 @@ proof fn writes_once(wiring: Wiring, history: [Firing], operand: Operand, iterat
   decreases (iteration, rank(operand))
   claim is_written_once(wiring, history, operand, iteration)
 
-  if operand is :wire(wire) {
+  if operand is :wire(marked) {
+    wire = marked.number
     (graph, wires) = (wiring.graph, definitions_of(wiring.graph))
-    writer = writers_of(graph)[wire.number]
-    prove has_writer(graph.instructions, wires, wire.number, writer)
-    prove graph.starts.count(start => start.wire == wire and iteration == 0)
-        == Int(iteration == 0 and wires[wire.number] is :variable(_, _)) by {
+    writer = writers_of(graph)[wire]
+    prove has_writer(graph.instructions, wires, wire, writer)
+    prove graph.starts.count(start => start.wire.number == wire and iteration == 0)
+        == Int(iteration == 0 and wires[wire] is :variable(_, _)) by {
       count_same(
         graph.starts,
-        start => start.wire == wire and iteration == 0,
-        start => start.wire.number == wire.number and iteration == 0,
+        start => start.wire.number == wire and iteration == 0,
+        start => start.wire.number == wire and iteration == 0,
       )
-      prove start_count(graph.starts, wire.number) == Int(wires[wire.number] is :variable(_, _))
+      prove start_count(graph.starts, wire) == Int(wires[wire] is :variable(_, _))
     }
 
     prove every firing in history {
       if gives(wiring, firing, wire, iteration) {
-        is_writer(wires[wire.number], writer, firing.instruction)
+        is_writer(wires[wire], writer, firing.instruction)
       }
     }
 
-    if wires[wire.number] is :variable(_, next) {
+    if wires[wire] is :variable(_, next) {
       if next is not none and iteration > 0 {
         prove is_part_of(wires, graph.instructions[writer])
-          and writes(graph.instructions[writer], wire.number)
+          and writes(graph.instructions[writer], wire)
         writes_once(wiring, history, operand_at(wiring, writer, :left), iteration - 1)
         writes_once(wiring, history, operand_at(wiring, writer, :right), iteration - 1)
         fires_if_fed(wiring, history, writer, iteration - 1)
@@ -118,13 +119,13 @@ proof fn writes_once(wiring: Wiring, history: [Firing], operand: Operand, iterat
       }
     } else {
       prove is_part_of(wires, graph.instructions[writer])
-        and writes(graph.instructions[writer], wire.number)
+        and writes(graph.instructions[writer], wire)
       writes_once(wiring, history, operand_at(wiring, writer, :left), iteration)
       writes_once(wiring, history, operand_at(wiring, writer, :right), iteration)
       fires_if_fed(wiring, history, writer, iteration)
-      if wires[wire.number] is :merged(_, _, _) {
+      if wires[wire] is :merged(_, _, _) {
         prove is_part_of(wires, graph.instructions[writer + 1])
-          and writes(graph.instructions[writer + 1], wire.number)
+          and writes(graph.instructions[writer + 1], wire)
         writes_once(wiring, history, operand_at(wiring, writer + 1, :left), iteration)
         writes_once(wiring, history, operand_at(wiring, writer + 1, :right), iteration)
         fires_if_fed(wiring, history, writer + 1, iteration)
@@ -133,7 +134,7 @@ proof fn writes_once(wiring: Wiring, history: [Firing], operand: Operand, iterat
             == times_fired(history[..end], writer, iteration)
               + times_fired(history[..end], writer + 1, iteration)
         }
-      } else if wires[wire.number] is :switched(condition, side, _)
+      } else if wires[wire] is :switched(condition, side, _)
           and (value_on(wiring, condition, iteration) is not some(value)
             or is_true(value) != side) {
         prove every firing in history { not gives(wiring, firing, wire, iteration) }
