@@ -1,4 +1,4 @@
-import dataflow { Settings, Throttle }
+import dataflow { Machine, Settings, Statistics, StoreFull, Throttle }
 
 fn expect_plain_results(harbor: Harbor, hours: Size, throttle: Throttle?) {
   tide = tide_graph(harbor, hours)
@@ -52,4 +52,39 @@ test "a throttle lets the tide fit a store that would otherwise fill" {
   expect dataflow.run(graph, Settings { store_capacity: 64 }) fails :store_full(_)
   expect dataflow.run(graph, Settings { store_capacity: 64, throttle: 8 }).statistics.peak_store
     <= 64
+}
+
+// Steps a machine to its end.
+fn stepped(graph: Graph, settings: Settings) -> Statistics {
+  var machine = Machine(graph, settings)
+  while not machine.is_finished() { machine.step() }
+  machine.statistics
+}
+
+test "a run and a stepped machine end alike at a throttle of 120" {
+  graph = tide_graph(gull_harbor, 720).graph
+  expected = Statistics {
+    steps: 3619,
+    firings: 51_124,
+    peak_firings: 19,
+    peak_store: 375,
+    peak_in_flight: 120,
+  }
+
+  settings = Settings { throttle: 120, store_capacity: each(none, some(375)) }
+  expect dataflow.run(graph, settings).statistics == expected
+  expect stepped(graph, settings) == expected
+
+  too_small = Settings { throttle: 120, store_capacity: 374 }
+  expect dataflow.run(graph, too_small) fails :store_full(StoreFull {
+    step: 2318,
+    needed: 375,
+    capacity: 374,
+  })
+
+  expect stepped(graph, too_small) fails :store_full(StoreFull {
+    step: 2318,
+    needed: 375,
+    capacity: 374,
+  })
 }
