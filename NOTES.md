@@ -31,6 +31,7 @@
 7. No graph or report takes a wire or an output that doesn't belong to it, as README.md defines
    that, but for a chance of less than one in 10^18.
 8. A wire or an output that does belong is never refused as another graph's.
+9. `run` and a stepped `Machine` end with the same statistics or the same error, at every setting.
 
 ## Other rules
 - A step's tokens arrive together, and the store is measured after that. Partners that arrive in the

@@ -188,6 +188,9 @@ and setting, in both ways of matching, and for `run` as well as `step`.
   waiting than the store has room for. The tokens in a stall are ones whose partners the graph never
   gives a value, and `run` never succeeds on a graph that has such a token. A machine that has
   failed gives the same error again, and isn't finished.
+- **Statistics.** A machine's statistics are the totals and peaks of the steps that it has taken.
+  `run` returns just the statistics or the error that its own machine ended with, and that machine
+  has the graph and the settings that you gave.
 - **The shortcuts.** A route or a link does what matching its tokens one by one would. Shelving,
   reusing a frame, merging batches and changing between the two ways all keep every token. A step
   that skips its end hasn't stalled, finished an iteration or filled the store. Wires that share a
@@ -209,9 +212,9 @@ the package proves part of this again, which takes a minute or two the first tim
 - The definition and the machine share `Operation.apply` and `is_true`, so a slip in one of those
   would be in both.
 - They start from the graph as it was built, and not from the calls that built it.
-- Each step of `run` is proved, but of the numbers that it returns, only that they're within the
-  limits, or over the store's in an error. A slip that ran it at a lower throttle than you asked
-  for, or reported other statistics, would be left to the tests.
+- The claims on statistics are about one machine at a time. The one inside `run` may fire a step's
+  instructions in another order than yours, and change to batches at other times. That the two still
+  end alike is only tested.
 - They count all NaNs as one value, and take std's claims as given.
 
 ## What's checked at run time
@@ -231,9 +234,9 @@ the package proves part of this again, which takes a minute or two the first tim
   random function.
  equal the plain loop's, bit for bit.
 - That the machine doesn't panic or hang, the order of `fired`, `emitted` and the tokens that are
-  listed, the values in a stall, and the statistics that a run ends with. Random graphs are compared
-  in every step with a plain machine and with a list of tokens, and are made to change between the
-  two ways as they run.
+  listed, and the values in a stall. Random graphs are compared in every step with a plain machine
+  and with a list of tokens, and are made to change between the two ways as they run.
+- That `run` and a Machine that you step end with the same statistics or the same error.
 - That every throttle setting reports the same stall.
 - Speed, and the rest of the memory. The scripts in test/ run the built benchmarks, and compare the
   sweep's results with those from before it was tuned. tests/costs.tests tries awkward shapes.

@@ -70,6 +70,13 @@ pub fn run(graph: Graph, settings: Settings = Settings {}) -> Report fails RunEr
     every token in stall.tokens { has_no_partner(graph, token) }
   }
 
+  // It reports just what a machine with this graph and these settings ended with.
+  claim if succeeds {
+    runs.machine_finished_with(graph, settings, result.statistics)
+  }
+
+  claim if fails error { runs.machine_failed_with(graph, settings, error) }
+
   claim if succeeds and settings.throttle is some(limit) {
     result.statistics.peak_in_flight <= limit
   }

@@ -77,11 +77,15 @@ pub type Machine {
   pub readonly emitted: List<Emission> = [],
 
   history: ProofOnly<List<Firing>> = proof_only([]),  // Everything that has fired.
+  measures: ProofOnly<List<Measure>>,  // By step. Step 0 is the arrival of the starting tokens.
 }
   claim @engine.is_valid(@wiring)
     and @engine.is_fair()
     and @engine.window().limit == @settings.throttle
   claim is_measured(@engine, @statistics) and @statistics.firings == @history.size
+
+  // The statistics are those of the steps that it has taken, however it was driven.
+  claim sums_up(@statistics, @measures)
 
   // A stall or a full store is never missed, and never reported falsely.
   claim is_verdict(@error, @engine, @statistics, @settings)
@@ -134,6 +138,32 @@ spec fn is_measured(engine: Engine, statistics: Statistics) -> Bool {
     and (engine.window().limit is not some(limit) or statistics.peak_in_flight <= limit)
 }
 
+// How much a step fired, and how much it left waiting and in flight.
+spec data Measure { firings: Int, store_use: Int, in_flight: Int }
+
+spec fn measure_of(engine: Engine, firings: Int) -> Measure {
+  Measure { firings, store_use: engine.token_count(), in_flight: engine.window().in_flight() }
+}
+
+spec fn peaks_of(measures: [Measure]) -> Measure {
+  last = measures.last() else return Measure { firings: 0, store_use: 0, in_flight: 0 }
+  earlier = peaks_of(measures[..measures.size - 1])
+  Measure {
+    firings: max(earlier.firings, last.firings),
+    store_use: max(earlier.store_use, last.store_use),
+    in_flight: max(earlier.in_flight, last.in_flight),
+  }
+}
+
+spec fn sums_up(statistics: Statistics, measures: [Measure]) -> Bool {
+  peaks = peaks_of(measures)
+  statistics.steps == measures.size - 1
+    and statistics.firings == measures.sum(measure => measure.firings)
+    and statistics.peak_firings == peaks.firings
+    and statistics.peak_store == peaks.store_use
+    and statistics.peak_in_flight == peaks.in_flight
+}
+
 pub spec fn settings_of(machine: Machine) -> Settings { machine.settings }
 pub spec fn wiring_of(machine: Machine) -> Wiring { machine.wiring }
 pub spec fn history_of(machine: Machine) -> [Firing] { machine.history }
@@ -164,6 +194,7 @@ pub fn load(graph: Graph, settings: Settings, policy: Policy) -> Machine fails R
     identical(wiring_of(result).graph, graph)
       and settings_of(result) == settings
       and history_of(result).size == 0
+      and result.measures == [measure_of(result.engine, 0)]
   }
 
   claim if fails error { is_deserved(error, graph, settings) }
@@ -187,7 +218,14 @@ pub fn load(graph: Graph, settings: Settings, policy: Policy) -> Machine fails R
     fail error
   }
 
-  Machine { settings, wiring, engine, policy: current_policy, statistics }
+  Machine {
+    settings,
+    wiring,
+    engine,
+    policy: current_policy,
+    statistics,
+    measures: proof_only([measure_of(engine, 0)]),
+  }
 }
 
 // Whether every token has been consumed. A machine that has failed is never finished.
@@ -273,7 +311,10 @@ pub fn advance(edit machine: Machine) fails RunError {
   }
 
   claim fails == (machine.error is not none)
-  claim if fails error { is_deserved(error, machine.wiring.graph, machine.settings) }
+  claim if fails error {
+    identical(machine.error, some(error))
+      and is_deserved(error, machine.wiring.graph, machine.settings)
+  }
 
   machine.report_error()
 
@@ -307,6 +348,7 @@ inline fn Machine.take_step(edit self, is_watched: Bool) -> Bool fails RunError 
   claim @statistics.steps == old @statistics.steps + 1
     and @statistics.peak_firings == max(old @statistics.peak_firings, ready.size)
   claim has_new_peaks(@engine, old @statistics, @statistics)
+  claim @measures == old @measures + [measure_of(@engine, ready.size)]
   claim fails == (@error is not none)
   claim if fails error {
     identical(@error, some(error)) and is_deserved(error, @wiring.graph, @settings)
@@ -318,9 +360,13 @@ inline fn Machine.take_step(edit self, is_watched: Bool) -> Bool fails RunError 
   (firings, has_news) = @engine.fire(@wiring, is_watched, edit @fired, edit @emitted)
   @history = proof_only(@history + ready)
   @statistics.add_step(firings)
-  if not has_news and @engine.token_count() <= @statistics.peak_store { return false }
+  if not has_news and @engine.token_count() <= @statistics.peak_store {
+    @measures = proof_only(@measures + [measure_of(@engine, firings)])
+    return false
+  }
 
   @error = end_step(edit @engine, edit @statistics, edit @policy, @wiring, @settings)
+  @measures = proof_only(@measures + [measure_of(@engine, firings)])
   @report_error()
   true
 }

@@ -6,7 +6,7 @@ import ./accounts { consumed_by, emission_of, emissions_of, has_no_partner, is_r
 import ./engines { Policy }
 import ./graphs { Graph, definitions_of }
 import ./machines {
-  RunError, Settings, Statistics, fits, history_of, is_deserved, settings_of, wiring_of,
+  Machine, RunError, Settings, Statistics, fits, history_of, is_deserved, settings_of, wiring_of,
 }
 import ./matchers { Emission, Firing }
 import ./meanings { Stream }
@@ -33,6 +33,31 @@ spec fn stream_to(graph: Graph, instruction: Int) -> Stream {
   Stream { wires: definitions_of(graph), operand }
 }
 
+spec fn is_for(machine: Machine, graph: Graph, settings: Settings) -> Bool {
+  identical(wiring_of(machine).graph, graph) and settings_of(machine) == settings
+}
+
+// Whether a machine with this graph and these settings has finished with these statistics.
+pub spec fn machine_finished_with(
+  graph: Graph,
+  settings: Settings,
+  statistics: Statistics,
+) -> Bool {
+  any Machine.is_finished(machine) returned true {
+    is_for(machine, graph, settings) and machine.statistics == statistics
+  }
+}
+
+// Whether such a machine has given this error, as it was loaded or in a step.
+pub spec fn machine_failed_with(graph: Graph, settings: Settings, error: RunError) -> Bool {
+  (any machines.load(loaded, used, _) failed own {
+    identical(loaded, graph) and used == settings and identical(own, error)
+  })
+    or any machines.advance(machine) failed own {
+      is_for(machine, graph, settings) and identical(own, error)
+    }
+}
+
 // Returns the run's statistics, and each output's values.
 pub fn run(graph: Graph, settings: Settings) -> (Statistics, List<List<F64>>) fails RunError {
   claim if succeeds { fits(result.0, settings) and are_outputs_of(graph, result.1) }
@@ -41,6 +66,8 @@ pub fn run(graph: Graph, settings: Settings) -> (Statistics, List<List<F64>>) fa
   }
 
   claim if fails error { is_deserved(error, graph, settings) }
+  claim if succeeds { machine_finished_with(graph, settings, result.0) }
+  claim if fails error { machine_failed_with(graph, settings, error) }
 
   policy = Policy { ..Policy(graph.instructions.size), keeps_order: false }
   var machine = machines.load(graph, settings, policy)

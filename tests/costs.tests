@@ -12,7 +12,7 @@ fn delayed(edit graph: Graph, value: Operand, steps: Int) -> Operand {
 }
 
 // Adds a loop that counts up to `count`, and goes around in `4 + delay` steps. Returns its index.
-fn add_counter(edit graph: Graph, count: Int, delay: Int = 0) -> Operand {
+pub fn add_counter(edit graph: Graph, count: Int, delay: Int = 0) -> Operand {
   variable = graph.start(0.0)
   (index, _) = graph.switch(graph.less(variable, :constant(F64(count))), variable)
   following = delayed(edit graph, graph.add(index, :constant(1.0)), delay)

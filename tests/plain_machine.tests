@@ -120,7 +120,7 @@ fn token_bits(tokens: [Token]) -> List<(Size, Side, Size, u64)> {
   tokens.map(token => (token.instruction, token.side, token.iteration, token.value.bits()))
 }
 
-fn is_same_error(a: RunError?, b: RunError?) -> Bool {
+pub fn is_same_error(a: RunError?, b: RunError?) -> Bool {
   if (a, b) is (some(:stalled(first)), some(:stalled(second))) {
     token_bits(first.tokens) == token_bits(second.tokens)
   } else {

@@ -1,0 +1,51 @@
+// `run` and a stepped Machine change between the two ways of matching at different times. They
+// still have to end alike, even with hundreds of iterations in flight.
+
+import dataflow { Graph, Machine, RunError, Settings, Statistics, Throttle }
+import random
+import ../demo/tides { gull_harbor, tide_graph }
+import ./costs { add_counter }
+import ./plain_machine { is_same_error }
+import ./wide_graphs { random_wide_graph }
+
+// Returns the statistics, unless both fail.
+fn expect_same_ending(graph: Graph, settings: Settings) -> Statistics? {
+  var ran: Statistics? = none, run_error: RunError? = none
+  { ran = dataflow.run(graph, settings).statistics } catch error { run_error = error }
+
+  var stepped: Statistics? = none, step_error: RunError? = none
+  {
+    var machine = Machine(graph, settings)
+    while not machine.is_finished() { machine.step() }
+    stepped = machine.statistics
+  } catch error {
+    step_error = error
+  }
+
+  expect ran == stepped and is_same_error(run_error, step_error)
+  ran
+}
+
+// A fast loop draws ahead of a slow one. If they're joined, its tokens pile up in the store.
+fn two_speeds(count: Size, is_joined: Bool) -> Graph {
+  var graph = Graph()
+  (fast, slow) = (add_counter(edit graph, count), add_counter(edit graph, count, delay: 8))
+  if is_joined { _ = graph.output(graph.add(fast, slow)) }
+  graph
+}
+
+test "a run and a stepped machine end with the same statistics or error" (seed: u32) {
+  var rng = random.new(seed)
+  graph = match rng.below(3) {
+    0 => tide_graph(gull_harbor, rng.below(720)).graph
+    1 => two_speeds(rng.below(1500), is_joined: rng.chance(0.5))
+    else => random_wide_graph(seed, rng.below(300))
+  }
+
+  for throttle in [none, Throttle.of(1 + rng.below(32)), Throttle.of(1 + rng.below(600))] {
+    peak = expect_same_ending(graph, Settings { throttle })?.peak_store else 100
+    for capacity in [peak, peak - 1, rng.below(peak + 1)] {
+      _ = expect_same_ending(graph, Settings { throttle, store_capacity: Size.of(capacity) })
+    }
+  }
+}
