@@ -60,7 +60,8 @@ one wire. A wire can have any number of readers, and each gets its own token.
 A loop ends when no token reaches a `next`, so send each loop variable through a switch. What leaves
 by the switch's other wire belongs to the last iteration, where code after the loop can use it. A
 value that every iteration needs has to be a constant, or a loop variable of its own. A tag has one
-iteration number, so loops don't nest: unroll an inner one, as the tide example does.
+iteration number, so loops don't nest: unroll an inner one, as the tide example does. For the same
+reason, combining the results of two loops of different lengths stalls.
 
 ### Two graphs side by side
 
@@ -81,7 +82,8 @@ calls returned, and no others. There are two limits:
 
 `dataflow.run(graph, settings)` returns each output's `values`, in order of iteration, and
 `statistics`: `steps`, `firings`, `firings_per_step()`, `peak_firings`, `peak_store` and
-`peak_in_flight`. The settings are `throttle` and `store_capacity`, and neither has a limit unless
+`peak_in_flight`. Tokens that the throttle holds back don't count toward the store, so `peak_store`
+leaves them out. The settings are `throttle` and `store_capacity`, and neither has a limit unless
 you give one. A run can fail in two ways:
 
 - `:store_full` says which step left more tokens waiting than the store has room for.

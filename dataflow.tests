@@ -186,3 +186,17 @@ test "a stall is reported as one even if the store is also full" {
   _ = graph.merge(x, :constant(0.0), graph.negate(graph.negate(graph.negate(x))))
   expect run(graph, Settings { store_capacity: 0 }) fails :stalled(_)
 }
+
+test "the results of two loops of different lengths never meet" {
+  var graph = Graph(), finals = List<Operand>()
+  for count in [2.0, 3.0] {
+    variable = graph.start(0.0)
+    (index, final) = graph.switch(graph.less(variable, :constant(count)), variable)
+    graph.next(variable, graph.add(index, :constant(1.0)))
+    finals.push(final)
+  }
+
+  _ = graph.output(graph.add(finals[0], finals[1]))
+  expect run(graph, Settings { throttle: any_throttle() }) fails :stalled(stall)
+    and stall.tokens == [Token { instruction: 8, side: :left, iteration: 2, value: 2.0 }]
+}
