@@ -1,6 +1,6 @@
 @./bench/loads
 =chain#88c9f636 aeecb4e8 1 8251800001801b7498abc398bb3498000001abc380000080000001000001
-=irregular#487d8c38 75bc0d41 4 b390800001801b748525c1840001801b7485abc384bb34840000011b74967a1896abc392000192000001abc392000192000001abc392000192000001abc392000192bb34960000010001801b7485c68784abc384bb34840000010000018ef680000080000001000001
+=irregular#487d8c38 fea35c84 4 b390800001801b748525c1840001801b7485abc384bb34840000011b74967a1896abc392000192000001abc392000192000001abc392000192000001abc392000192bb34960000010001801b7485882f84abc384bb34840000010000018ef680000080000001000001
 =ring#2cee6617 907f3ffe 2 8251800001801b7494722c940001801b7494abc39400019400010110dd94bb349400010100018010dd800001801b74942fb594abc394abc394bb34940000010000010000010001801b7494abc39400019400010110dd94bb349400010100018010dd80000080000001000001000001
 @./core/batchers
 =Batcher_bytes#1db75555 a6cece4b 4194304 93a280b78280000001
@@ -18,10 +18,10 @@
 =store_with#6a003aae 080f38f4 64 585b801b7487585b87cb10901b749010dd90e4cf90c64187000080
 @./core/batches
 =Batch_new#bbea72b9 8f359ea1 8192 0001801b7487117c87000186abc380000180000180bb34870000010001801b7487ccc087dc0d80
-=Catalog_add#9233e77a 232a2189 8192 1ccc80b78280000001
+=Catalog_add#9233e77a 6a9e2f7d 8192 ece880b78280000001
 =Catalog_batches_of#48e61be3 7310191d 8192 000280585b80000180cb108710dd87a256860001801b7487bb34860001801b7482abc380000179585b80bb3480000080
 =Catalog_change_route#906101f2 9a3d4b26 8192 4039801b748100017d1b7480463f7f1b74845ee983a3b87f00016abb347f00017d1b747f4de07fbb347d00017d00010100017d00027d000101bb347d00018010dd8090e801f0800100010110dd01000101000001585b807a028000017f00017c10dd8000017700018055c980
-=Catalog_match_tokens#add61a92 7c108645 8192 5d0d801b748743298710dd86000186000180000186a6fa84000182000182000184585b871b748a21e488bb34870000010001801b7482bb3480775880b78280000001
+=Catalog_match_tokens#add61a92 cc321b73 8192 5d0d801b748743298710dd86000186000180000186a6fa84000184585b871b748a21e488bb34870000010001801b7482bb3480775880b78280000001
 =Catalog_merge#3446b475 564c24e0 8192 abc38000008000016a1b746f40396e1b7474bb3474bb346e948d6a6f946a000001
 =Draft_follow#8dc8bb78 d63b59ad 131072 10dd80abc37f00017d00017da2c17f000001035a7f76967f30f77ffc727d585b7ffc727c2a3280
 =Draft_new#ef61cc1c 62aef67a 8192 30fd80
@@ -59,19 +59,20 @@
 =tokens_in_frame#ac833c65 a839ac47 256 43af801b74843e5b83000080
 @./core/graphs
 =Graph_add#4bb7ce86 226fa55c 8192 abc380000080000001
-=Graph_check_known#1eec0ba9 82026d77 32768 10dd80cb1080000001000080
+=Graph_add_switch#c8be6e9d 410fc727 2048 be0680
+=Graph_check_known#1eec0ba9 d02c521c 32768 10dd80cb10801b7480585b80000280000001000080
 =Graph_check_operands#8ac7085d eb46da35 16384 abc38010dd80abc37f00017f00000110dd8010dd7410dd74000080000001000001
-=Graph_compute#1e9fcb02 dedacb88 16384 abc38004ab80000001
+=Graph_compute#1e9fcb02 0fe53098 16384 abc38010dd80000180000174396880000001
 =Graph_max#a3a1e18f 226fa55c 1024 abc380000080000001
 =Graph_min#716ca2e0 226fa55c 1024 abc380000080000001
 =Graph_multiply#ba1b234b 226fa55c 2048 abc380000080000001
-=Graph_next#2b353d06 190c6eb1 2048 abc380abc38010dd80abc38030fd800001011b74013e8001000101bb3401000101000201000101000101000001000001000001000001
-=Graph_output#65d91c26 a1e850b6 2048 abc38093a280b78280000001000001
-=Graph_start#41de379d cad7507a 2048 a11280
+=Graph_next#2b353d06 54d5adb1 2048 abc380abc38010dd80abc38004ab800001011b74013e8001000101bb3401000101000201000101000101000001000001000001000001
+=Graph_output#65d91c26 e6c94f13 2048 abc380a36f80b78280000001000001
+=Graph_start#41de379d 1a4e926d 2048 e09280
 =Graph_subtract#48574b66 226fa55c 1024 abc380000080000001
-=Graph_switch#f3674c88 41313c96 2048 abc380e09280000001
-=new_wire#04ce4557 8f52f1fa 16384 7e3480102580000001
-=wire_numbered#46126612 00000000 131072 000080
+=Graph_switch#f3674c88 6f62fd25 2048 abc38030fd80000001
+=new_wire#04ce4557 56297d26 16384 7e3480b78280000001
+=outputs_of#ef4e3fa0 00000000 65536 000080
 @./core/kernels
 =Kernel_carry#adf6a74a 96dc046d 4194304 0001801b74807f3672463f72988c01bb34720001801b74800001741b747a1f837abb34740001801b74821f8380000080
 =Kernel_new#a3ad156f ba2d525e 8192 585b80cb108610dd86a3b8860001811b7486bb34860001801b748270278100018043af7dbb34812a3280
@@ -87,23 +88,27 @@
 =Layout_operands_in#17046905 6820e44f 2048 000180a3b887bed686000183000185cb1d86000080
 =Layout_slot_of#93bd10d7 64b10fc9 65536 10dd80cacd7ecacd7e
 =Layout_word_count#cf35109a 3d3958b1 1024 f42f80cb1080cb1080c78a8054b3801b7401cb1001d029018cd101090301bb3401000101f080010001801b7401cb1001d029018cd101090301bb340100010110dd01f08001bb3401000080
-=Slots_add#aa59d5df ef097169 131072 abc38000017de21680
-=Slots_for_constant#22aa3ddc 714bf94e 65536 aab08000007d2a327f
-=Slots_for_wire#fe449870 2e67abcc 262144 9e658000017f585b7d000080
+=Slots_add#aa59d5df 6002949b 131072 6b1280
+=Slots_for_constant#22aa3ddc 016e7864 65536 aab08000007d30fd7f
+=Slots_for_wire#fe449870 43e21230 262144 9e658000017f43af7d000080
 =in_likely_order#4a857d44 c4158ed9 64 585b801b7496888696d07895cdcb95000001d0788f2dad8f000001825e960000010001801b74965725962a3280
 =kind_of#009f1161 59304aae 131072 10dd8000007f00007c
-=sources_of#40c08b8d 9b99725a 64 585b801b7496585b961b74988d269700019500019310dd9710dd94000194000189000194bb3497bb3496000080
+=sources_of#40c08b8d 5cc6ba15 64 585b801b7496585b961b74989e659700019500019310dd9710dd94000194000189000194bb3497bb3496000080
 =step_of#4e07c6f6 7fbf93aa 262144 10dd80cacd7f00007c
 @./core/machines
 =Machine_is_finished#ee2404e5 21e6d4cb 33554432 10dd803e80801a7070000080
-=Machine_step#1d9f6568 bf37088c 8388608 10dd8000010100018010dd803e8080000380585b66cb1080cb1073cb1073756973000173000173000001000001f0808043af811b7484c0d4836c6e83bb3483f0807695b801dbd3782d86019d69011aff78ffa10167450100010151e50162eb018da101605c01585b01585b01000283000183788b8300000100017e0001809dac8186b981cb1080cdcb807e3480356280b42580d15a80000180abc37a00010100017a10dd7a00017a00010110dd800001800000800000010000010000010000016d977ec54d7eb70b7e000001000001000001
+=Machine_step#1d9f6568 e441d293 8388608 10dd8000010100018010dd803e8080000380585b66cb1080cb1073cb1073756973000173000173000001000001f0808043af811b7484c0d4836c6e83bb3483f0807695b801dbd3782d86019d69011aff78ffa10167450100010151e50162eb018da101605c01585b01585b01000283000183788b8300000100017e0001809dac8186b981cb1080cdcb807e3480356280b42580d15a80585b8082517a00010100017a10dd7a00017a00010110dd800001800000800000010000010000010000016d977ec54d7eb70b7e000001000001000001
 =Machine_store_use#f16c2cb1 4f99c18e 8388608 2a3280
-=advance#15d42ec4 7663e162 65536 10dd8000010100018010dd800001803e808c1b748c000390585b8acb1090cb1083cb1083756983000183000183000001000001f0809043af911b7494c0d4936c6e92bb3492f0808595b801dbd3872d86019d69011aff87ffa10167450100010151e50162eb018da101605c01585b01585b7b000292000101788b9200000100018e0001909dac9186b991cb1090cdcb907e3490356290b42590d15a90000190abc38c00010100018c10dd8c00018c00010110dd900002900000010000010000010000016d978e4af901b70b8e000001000001000080000001
+=advance#15d42ec4 4d334a8d 65536 10dd8000010100018010dd800001803e808c1b748c000390585b8acb1090cb1083cb1083756983000183000183000001000001f0809043af911b7494c0d4936c6e92bb3492f0808595b801dbd3872d86019d69011aff87ffa10167450100010151e50162eb018da101605c01585b01585b7b000292000101788b9200000100018e0001909dac9186b991cb1090cdcb907e3490356290b42590d15a90585b9082518c00010100018c10dd8c00018c00010110dd900002900000010000010000010000016d978e4af901b70b8e000001000001000080000001
 =end_step#f722fdd2 a8ca2588 4194304 567f809daa0110dd801b740100000193a2806f9480000001
-=load#06b7209d f5e217e4 65536 ba8a801b748321e482abc3800000012a3280
+=load#06b7209d e88eb49e 65536 ba8a801b748321e482abc38000000130fd80
+@./core/marks
+=Digest_add#f61126fb 6572155d 16384 585b801b7483000382c93b81e0097d9d2d8200000130fd80
+=Digest_mark#9e7fad1d 00000000 16384 000080
+=code_of#c3177009 6fa54bb1 16384 00078000007900007900007900007900006baf387f000001
 @./core/matchers
 =Matcher_deliver#37022803 3dac3a7b 33554432 10dd8000017fabc37d00017b10dd7f00017f00017900007f00007b
-=Matcher_fire#eb2d6e8a 44f8207d 2097152 0001801b7487f0a087001186bb3485f0807995b880dbd3782d86719d69711aff7fffa10167450100017f51e57c62eb018da101605c7c585b7e585b7b43af860000013e808100017f00017f43af8143af7b00017abb3487000001000080
+=Matcher_fire#eb2d6e8a b514cc2e 2097152 0001801b7487f0a087001186bb3485f0807995b880dbd3782d86719d69711aff7fffa10167450100017f51e57c62eb018da101605c7c585b7e585b7b43af860000013e808143af8143af7b00017abb3487000001000080
 =Matcher_is_holding#d9378b4d f0e05795 8192 22f780
 =Matcher_new#eb5a9532 62aef67a 65536 30fd80
 =Matcher_resumed#be6931ca 5adf7599 16 585b801b748babc38b000001bb348b2a3280
@@ -140,12 +145,13 @@
 =Window_new#7d4e6f37 00000000 65536 000080
 =Window_retire_oldest#c9c5bb91 ddb0f0f7 2097152 f9e580
 @./core/wirings
-=Wiring_destinations_at#c6282ad9 455dd3bf 16777216 e76180
-=Wiring_destinations_of#0a16a3bc 4f99c18e 16777216 2a3280
-=Wiring_new#fa739348 04a867fd 65536 bb34801b748910dd8990418810dd8910dd88904187bb34890001801b748993a2893d0c890000010001801b7489f578890001880001850001891b748cfd098b87c58a2dad8a000001bb348b0001801b7489bb34892a3280
+=Wiring_destinations_of#0a16a3bc 455dd3bf 16777216 e76180
+=Wiring_new#fa739348 2ab70171 65536 bb34801b7489abc38990418810dd8910dd88904187bb34890001801b748993a2893d0c890000010001801b7489f578890001880001850001891b748cfd098b87c58a2dad8a000001bb348b2a3280
+=bare#7b1f2eae 401eb70f 1048576 00058000007f000079000079000079000001
 =constant_of#3d18acda 59304aae 2097152 10dd8000007d00007f
 @./dataflow
-=Report_values#aa8a53d2 00000000 131072 000080
-=run#3db99192 226fa55c 65536 abc380000080000001
+=Report_values#aa8a53d2 cbb3154d 131072 cacd80
+=Report_values_term#aa8a53d2 db8abd3b 131072 cb10801b74802a3280000001
+=run#3db99192 9f56ef05 65536 abc3802a3280000001
 @./demo/tides
 =tide_graph#a5a757c1 a2642b21 4 db8180abc380abc380abc380abc3800001801b748a82518aabc38aabc38aabc38aabc38abb348a000001000001000001000001000001825180abc380abc380abc380abc380abc380abc380000080000001000001000001000001000001000001000001000001000001000001000001000001
