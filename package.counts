@@ -59,20 +59,22 @@
 =tokens_in_frame#ac833c65 a839ac47 256 43af801b74843e5b83000080
 @./core/graphs
 =Graph_add#4bb7ce86 226fa55c 8192 abc380000080000001
-=Graph_add_switch#c8be6e9d 410fc727 2048 be0680
+=Graph_add_switch#c8be6e9d 0cf8c9cf 2048 fe4580
 =Graph_check_known#1eec0ba9 d02c521c 32768 10dd80cb10801b7480585b80000280000001000080
 =Graph_check_operands#8ac7085d eb46da35 16384 abc38010dd80abc37f00017f00000110dd8010dd7410dd74000080000001000001
-=Graph_compute#1e9fcb02 0fe53098 16384 abc38010dd80000180000174396880000001
+=Graph_compute#1e9fcb02 fc0877a2 16384 abc38010dd80000180000174e09280000001
 =Graph_max#a3a1e18f 226fa55c 1024 abc380000080000001
 =Graph_min#716ca2e0 226fa55c 1024 abc380000080000001
 =Graph_multiply#ba1b234b 226fa55c 2048 abc380000080000001
-=Graph_next#2b353d06 54d5adb1 2048 abc380abc38010dd80abc38004ab800001011b74013e8001000101bb3401000101000201000101000101000001000001000001000001
-=Graph_output#65d91c26 e6c94f13 2048 abc380a36f80b78280000001000001
+=Graph_next#2b353d06 7c5e4f80 2048 abc380abc38010dd80abc380a112800001011b74013e8001000101bb3401000101000201000101000101000001000001000001000001
+=Graph_output#65d91c26 6ec05973 2048 abc380a36f806f9480000001000001
 =Graph_start#41de379d 1a4e926d 2048 e09280
 =Graph_subtract#48574b66 226fa55c 1024 abc380000080000001
 =Graph_switch#f3674c88 6f62fd25 2048 abc38030fd80000001
+=add_instruction#9d4223e4 2718cca3 16384 10dd803f5e80cdcb8000000110dd8010dd7f3f5e7ecdcb7e000001000080
 =new_wire#04ce4557 56297d26 16384 7e3480b78280000001
 =outputs_of#ef4e3fa0 00000000 65536 000080
+=reader_counts_of#ae4d4d2c 00000000 65536 000080
 @./core/kernels
 =Kernel_carry#adf6a74a 96dc046d 4194304 0001801b74807f3672463f72988c01bb34720001801b74800001741b747a1f837abb34740001801b74821f8380000080
 =Kernel_new#a3ad156f ba2d525e 8192 585b80cb108610dd86a3b8860001811b7486bb34860001801b748270278100018043af7dbb34812a3280
@@ -146,7 +148,7 @@
 =Window_retire_oldest#c9c5bb91 ddb0f0f7 2097152 f9e580
 @./core/wirings
 =Wiring_destinations_of#0a16a3bc 455dd3bf 16777216 e76180
-=Wiring_new#fa739348 2ab70171 65536 bb34801b7489abc38990418810dd8910dd88904187bb34890001801b748993a2893d0c890000010001801b7489f578890001880001850001891b748cfd098b87c58a2dad8a000001bb348b2a3280
+=Wiring_new#fa739348 1195493e 65536 0d85801b748993a2893d0c890000010001801b74898ef6890001880001850001891b748cfd098b87c58acdcb8a000001bb348b2a3280
 =bare#7b1f2eae 401eb70f 1048576 00058000007f000079000079000079000001
 =constant_of#3d18acda 59304aae 2097152 10dd8000007d00007f
 @./dataflow

@@ -43,6 +43,7 @@ pub type Graph {
   pub readonly output_count: Size = 0,
   wires: List<Wire> = [],            // By number.
   outputs: List<Output> = [],        // By number.
+  reader_counts: List<Size> = [],    // By wire. These save each run a pass over the instructions.
   digest: Digest = Digest(),         // Of the calls that have succeeded.
   awaiting_next: Set<Size> = Set(),  // The wires from `start` that have no `next` yet.
   origins: ProofOnly<Origins> = proof_only(Origins { definitions: [], writers: [] }),
@@ -74,6 +75,8 @@ pub type Graph {
     (old @wires).is_prefix_of(@wires) and (old @outputs).is_prefix_of(@outputs)
   }
 
+  claim @reader_counts.size == @wire_count and are_counted(@instructions, @reader_counts)
+
   // A call that fails leaves the graph as it was.
   claim every pub method {
     if fails { identical(self, old self) }
@@ -83,6 +86,7 @@ pub type Graph {
 spec data Origins { definitions: List<Definition>, writers: List<Int> }
 
 pub fn outputs_of(graph: Graph) -> [Output] { graph.outputs }
+pub fn reader_counts_of(graph: Graph) -> [Size] { graph.reader_counts }
 
 pub spec fn writers_of(graph: Graph) -> [Int] { graph.origins.writers }
 pub spec fn definitions_of(graph: Graph) -> [Definition] { graph.origins.definitions }
@@ -105,6 +109,16 @@ spec fn uses_only(wires: [Wire], outputs: [Output], instruction: Instruction) ->
         is_among(wires, :wire(if_true)) and is_among(wires, :wire(if_false))
       :output(output) => outputs.get(output.number) == output
     }
+}
+
+// How many of these instructions' operands read this wire.
+pub spec fn reader_count(instructions: [Instruction], wire: Int) -> Int {
+  instructions.count(one => rank(operand_of(one, :left)) == wire + 1)
+    + instructions.count(one => rank(operand_of(one, :right)) == wire + 1)
+}
+
+spec fn are_counted(instructions: [Instruction], reader_counts: [Size]) -> Bool {
+  every wire, count in reader_counts { count == reader_count(instructions, wire) }
 }
 
 pub spec fn are_numbered(instructions: [Instruction], output_count: Int) -> Bool {
@@ -154,6 +168,7 @@ pub fn Graph.start(edit self, value: F64) -> Operand {
   wire = new_wire(
     edit @wire_count,
     edit @wires,
+    edit @reader_counts,
     @digest.mark(),
     edit @origins,
     proof_only(@instructions.size),
@@ -184,7 +199,11 @@ pub fn Graph.next(edit self, variable: Operand, value: Operand) fails BuildError
       writers: @origins.writers.with_item_at(wire.number, @instructions.size),
     }
   )
-  @instructions.push(Instruction { action: :next(wire), left: value, right: none })
+  add_instruction(edit @instructions, edit @reader_counts, Instruction {
+    action: :next(wire),
+    left: value,
+    right: none,
+  })
 }
 
 // Records every token that reaches `value`.
@@ -196,7 +215,12 @@ pub fn Graph.output(edit self, value: Operand) -> Output fails BuildError {
   output = Output { number: @output_count, mark: @digest.mark() }
   @outputs.push(output)
   @output_count += 1
-  @instructions.push(Instruction { action: :output(output), left: value, right: none })
+  add_instruction(edit @instructions, edit @reader_counts, Instruction {
+    action: :output(output),
+    left: value,
+    right: none,
+  })
+
   output
 }
 
@@ -276,6 +300,7 @@ fn Graph.add_switch(edit self, condition: Operand, value: Operand) -> (Operand, 
   if_true = new_wire(
     edit @wire_count,
     edit @wires,
+    edit @reader_counts,
     @digest.mark(),
     edit @origins,
     proof_only(@instructions.size),
@@ -284,12 +309,13 @@ fn Graph.add_switch(edit self, condition: Operand, value: Operand) -> (Operand, 
   if_false = new_wire(
     edit @wire_count,
     edit @wires,
+    edit @reader_counts,
     @digest.mark(),
     edit @origins,
     proof_only(@instructions.size),
     proof_only(:switched(condition, false, value)),
   )
-  @instructions.push(Instruction {
+  add_instruction(edit @instructions, edit @reader_counts, Instruction {
     action: :switch(if_true, if_false),
     left: condition,
     right: value,
@@ -314,14 +340,25 @@ pub fn Graph.merge(edit self, condition: Operand, if_true: Operand, if_false: Op
   wire = new_wire(
     edit @wire_count,
     edit @wires,
+    edit @reader_counts,
     @digest.mark(),
     edit @origins,
     proof_only(@instructions.size),
     proof_only(:merged(condition, if_true, if_false)),
   )
   action = Action.compute(:gate, wire)
-  @instructions.push(Instruction { action, left: if_true, right: true_trigger })
-  @instructions.push(Instruction { action, left: if_false, right: false_trigger })
+  add_instruction(edit @instructions, edit @reader_counts, Instruction {
+    action,
+    left: if_true,
+    right: true_trigger,
+  })
+
+  add_instruction(edit @instructions, edit @reader_counts, Instruction {
+    action,
+    left: if_false,
+    right: false_trigger,
+  })
+
   :wire(wire)
 }
 
@@ -334,12 +371,18 @@ fn Graph.compute(edit self, operation: Operation, left: Operand, right: Operand?
   wire = new_wire(
     edit @wire_count,
     edit @wires,
+    edit @reader_counts,
     @digest.mark(),
     edit @origins,
     proof_only(@instructions.size),
     proof_only(:computed(operation, left, right else :constant(0.0))),
   )
-  @instructions.push(Instruction { action: :compute(operation, wire), left, right })
+  add_instruction(edit @instructions, edit @reader_counts, Instruction {
+    action: :compute(operation, wire),
+    left,
+    right,
+  })
+
   :wire(wire)
 }
 
@@ -347,6 +390,7 @@ fn Graph.compute(edit self, operation: Operation, left: Operand, right: Operand?
 fn new_wire(
   edit count: Size,
   edit wires: List<Wire>,
+  edit reader_counts: List<Size>,
   mark: Mark,
   edit origins: ProofOnly<Origins>,
   writer: ProofOnly<Int>,
@@ -357,8 +401,19 @@ fn new_wire(
   )
   wire = Wire { number: count, mark }
   wires.push(wire)
+  reader_counts.push(0)
   count += 1
   wire
+}
+
+fn add_instruction(
+  edit instructions: List<Instruction>,
+  edit reader_counts: [Size],
+  instruction: Instruction,
+) {
+  if instruction.left is :wire(wire) { reader_counts[wire.number] += 1 }
+  if instruction.right is some(:wire(wire)) { reader_counts[wire.number] += 1 }
+  instructions.push(instruction)
 }
 
 fn Graph.check_operands(self, left: Operand, right: Operand?) fails BuildError {

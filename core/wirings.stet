@@ -83,16 +83,11 @@ pub fn Wiring.new(graph: Graph) -> Wiring {
 
   spec instructions = graph.instructions
   var bounds = List<Size>.filled(graph.wire_count + 1, 0), total = 0
-  var actions = List<BareAction>()
-  actions.reserve_exact(graph.instructions.size)
-  for done, instruction in graph.instructions {
-    invariant actions.size == done
-      and every at, action in actions { identical(action, bare(instructions[at].action)) }
-    invariant every wire, bound in bounds { bound == read_count(instructions, 2 * done, wire) }
-
-    actions.push(bare(instruction.action))
-    if instruction.left is :wire(wire) { bounds[wire.number] += 1 }
-    if instruction.right is some(:wire(wire)) { bounds[wire.number] += 1 }
+  bounds[..graph.wire_count].copy_from(graphs.reader_counts_of(graph))
+  prove every wire, bound in bounds {
+    bound == read_count(instructions, 2 * instructions.size, wire)
+  } by {
+    counts_agree(instructions, instructions.size, wire)
   }
 
   for done, edit bound in bounds {
@@ -108,9 +103,15 @@ pub fn Wiring.new(graph: Graph) -> Wiring {
   var destinations = List.filled(total, blank)
   prove is_filled_from(instructions, 2 * instructions.size, ends, bounds, destinations)
 
+  var actions = List.filled(graph.instructions.size, BareAction.next(0))
   for instruction, operands in reverse graph.instructions {
+    invariant every at in instruction..actions.size {
+      identical(actions[at], bare(instructions[at].action))
+    }
+
     invariant is_filled_from(instructions, 2 * instruction, ends, bounds, destinations)
 
+    actions[instruction] = bare(operands.action)
     left = operands.left
     right = operands.right else :constant(0.0)
     for (side, own, other) in [(Side.right, right, left), (Side.left, left, right)] {

@@ -19,6 +19,13 @@ spec fn read_count(instructions: [Instruction], end: Int, wire: Int) -> Int {
   read_count(instructions, end - 1, wire) + Int(reads(instructions, end - 1, wire))
 }
 
+proof fn counts_agree(instructions: [Instruction], end: Size, wire: Int) {
+  require end <= instructions.size
+  claim read_count(instructions, 2 * end, wire) == graphs.reader_count(instructions[..end], wire)
+
+  if end > 0 { counts_agree(instructions, end - 1, wire) }
+}
+
 // Whether these are the readers of a wire, among the operands from `at` on.
 spec fn are_readers_from(
   instructions: [Instruction],
