@@ -67,8 +67,8 @@ reason, combining the results of two loops of different lengths stalls.
 
 A wire or an output belongs to a graph just when that graph was built by the same calls, with the
 same arguments and in the same order, up to and including the call that returned it. Calls that
-failed don't count, and nor do later ones. As arguments, 0 and -0 differ, and a NaN matches a NaN. So
-you can use a wire or an output with a copy of its graph, or with one that you've built again.
+failed don't count, and nor do later ones. As arguments, 0 and -0 differ, and a NaN matches a NaN.
+So you can use a wire or an output with a copy of its graph, or with one that you've built again.
 
 A building call refuses a wire that doesn't belong with `:unknown_wire`, and `Report.values` panics
 for such an output. Those that you read back from a graph or from `emitted` equal the ones that its
@@ -156,12 +156,12 @@ are for all four, and are the best of several on one core with AVX-512.
 |-|-|-|-|
 | `tide` | 37 terms for 87,600 iterations | 1.12 s, 10.9 MB | 0.20 s, 2.1 MB |
 | `watched` | The same, a step at a time | 1.11 s, 6.0 MB | 0.27 s, 1.2 MB |
-| `irregular` | 2,000 randomly wired instructions, 5,000 times | 3.12 s, 0.8 MB | 0.05 s, 1.1 MB |
-| `ring` | 1,000 loop variables, 2,500 times | 0.56 s, 1.2 MB | 0.01 s, 1.3 MB |
-| | **The sweep, which is those four** | **5.9 s, 11.2 MB** | **0.53 s, 2.2 MB** |
-| `carried` | `irregular` with 16 loop variables | 3.26 s, 10.9 MB | 0.07 s, 1.2 MB |
+| `irregular` | 2,000 randomly wired instructions, 5,000 times | 3.12 s, 0.8 MB | 0.05 s, 1.2 MB |
+| `ring` | 1,000 loop variables, 2,500 times | 0.56 s, 1.2 MB | 0.01 s, 1.8 MB |
+| | **The sweep, which is those four** | **5.9 s, 11.2 MB** | **0.53 s, 2.4 MB** |
+| `carried` | `irregular` with 16 loop variables | 3.26 s, 10.9 MB | 0.07 s, 1.3 MB |
 | `branches` | 24 branches that seldom repeat | 0.38 s, 0.9 MB | 0.35 s, 0.9 MB |
-| `chain` | 4,000 additions in a row | 0.17 s, 0.8 MB | 0.13 s, 5.5 MB |
+| `chain` | 4,000 additions in a row | 0.17 s, 0.8 MB | 0.13 s, 5.7 MB |
 | `tiny` | 20,000 runs of 67 firings | 0.13 s, 0.4 MB | 0.11 s, 0.5 MB |
 
 package.counts has branch counts for the compiler, which save about 5%. After changing the busiest
