@@ -234,7 +234,7 @@ the package proves part of this again, which takes a minute or two the first tim
 - That a wire or an output is refused just when it doesn't belong. Graphs that are nearly alike are
   compared with a model that keeps every call. The odds of a slip assume that SipHash acts as a
   random function.
- equal the plain loop's, bit for bit.
+- That the tide graph's heights equal the plain loop's, bit for bit.
 - That the machine doesn't panic or hang, the order of `fired`, `emitted` and the tokens that are
   listed, and the values in a stall. Random graphs are compared in every step with a plain machine
   and with a list of tokens, and are made to change between the two ways as they run.
