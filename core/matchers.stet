@@ -1,7 +1,7 @@
 // Matches tokens one at a time.
 
 import ./accounts {
-  are_within, consumed_by, emissions_of, is_due, is_right, may_wait, sent_by, takes_token,
+  are_within, consumed_by, emissions_of, is_due, is_right, may_wait, sends, sent_by, takes_token,
 }
 import ./graphs { Output, definitions_of }
 import ./meanings { fires_rightly }
@@ -127,26 +127,45 @@ pub fn Matcher.fire(
       }
     }
 
-    iteration = firing.iteration
-    proof fires_rightly(
-      definitions_of(wiring.graph),
-      wiring.graph.instructions[firing.instruction],
-      iteration,
-      firing.left,
-      firing.right,
-    )
-    match wiring.actions[firing.instruction] {
-      :compute(operation, wire) => {
-        value = operation.apply(firing.left, firing.right)
-        @send(wiring.destinations_of(wire), iteration, value)
-      }
-      :switch(if_true, if_false) => {
-        wire = if is_true(firing.left) { if_true } else { if_false }
-        @send(wiring.destinations_of(wire), iteration, firing.right)
-      }
-      :next(wire) => @send_to_next(wiring.destinations_of(wire), iteration, firing.left)
-      :output(output) => emitted.push(Emission { output, iteration, value: firing.left })
+    @complete(wiring, firing, edit emitted)
+  }
+}
+
+// Sends a firing's result to its readers, or emits it.
+pub inline fn Matcher.complete(
+  edit self,
+  wiring: Wiring,
+  firing: Firing,
+  edit emitted: List<Emission>,
+) {
+  proved require identical(wiring, @wiring) and is_right(wiring, firing)
+  proved require @window.first <= firing.iteration < @window.end
+  claim identical(emitted, old emitted + emissions_of(wiring, [firing]))
+  claim every tag: Tag {
+    if takes_token(wiring, tag) {
+      @count(tag) == (old self).count(tag) + Int(sends(wiring, firing, tag))
     }
+  }
+
+  iteration = firing.iteration
+  proof fires_rightly(
+    definitions_of(wiring.graph),
+    wiring.graph.instructions[firing.instruction],
+    iteration,
+    firing.left,
+    firing.right,
+  )
+  match wiring.actions[firing.instruction] {
+    :compute(operation, wire) => {
+      value = operation.apply(firing.left, firing.right)
+      @send(wiring.destinations_of(wire), iteration, value)
+    }
+    :switch(if_true, if_false) => {
+      wire = if is_true(firing.left) { if_true } else { if_false }
+      @send(wiring.destinations_of(wire), iteration, firing.right)
+    }
+    :next(wire) => @send_to_next(wiring.destinations_of(wire), iteration, firing.left)
+    :output(output) => emitted.push(Emission { output, iteration, value: firing.left })
   }
 }
 

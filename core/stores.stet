@@ -6,6 +6,8 @@
 
 part proofs/stores
 
+import ./tallies { Tally }
+
 pub type Side = left | right
 
 // A value and its tag: the operand that it's addressed to, and the iteration that it belongs to.
@@ -42,7 +44,7 @@ pub spec fn are_in_order(tokens: [Token]) -> Bool {
 }
 
 // At most half of the slots are in use.
-pub type Store { slots: List<Token?>, pub readonly size: Size, tally: Tally = Tally {} }
+pub type Store { slots: List<Token?>, pub readonly size: Size, tally: Tally = Tally() }
   claim is_power_of_two(@slots.size) and can_find_all(@slots) and has_no_pairs(@slots)
   claim @size == count_all(@slots)
   claim every iteration: Size { @tally.get(iteration) == count_in(@slots, iteration) }
@@ -138,32 +140,6 @@ pub fn Store.tokens(self) -> List<Token> {
   tokens = @slots.filter_map(slot => slot).sorted_by(token => (token.iteration, token.instruction))
   proof stay_apart(@slots)
   tokens
-}
-
-// How many tokens each iteration has. They mostly come in runs of one iteration, so the latest
-// one's count is kept out of the Map.
-type Tally { latest_iteration: Size = 0, latest_count: Int = 0, others: Map<Size, Int> = Map() }
-  claim not @others.has(@latest_iteration)
-
-  // So it takes no memory for the iterations that have finished.
-  claim every _, count in @others { count != 0 }
-
-fn Tally.get(self, iteration: Size) -> Int {
-  if iteration == @latest_iteration { @latest_count } else { @others.get(iteration) else 0 }
-}
-
-fn Tally.add(edit self, iteration: Size, change: Int) {
-  claim every asked: Size {
-    @get(asked) == (old self).get(asked) + if asked == iteration { change } else { 0 }
-  }
-
-  if iteration != @latest_iteration {
-    if @latest_count != 0 { @others[@latest_iteration] = @latest_count }
-    @latest_iteration = iteration
-    @latest_count = @others.swap_remove(iteration) else 0
-  }
-
-  @latest_count += change
 }
 
 // Returns the slot that has the token's partner, or else the vacant one where the token belongs.
