@@ -10,6 +10,7 @@ import ./core/matchers
 import ./core/operations
 import ./core/runs
 import ./core/stores
+import ./core/timings
 import ./core/windows
 
 // Building a graph.
@@ -28,6 +29,7 @@ pub type Wire = graphs.Wire
 // Running a graph.
 pub type Settings = machines.Settings
 pub type Throttle = windows.Throttle
+pub type Processors = timings.Processors
 pub type Statistics = machines.Statistics
 pub type RunError = machines.RunError
 pub type StoreFull = machines.StoreFull

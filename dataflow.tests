@@ -11,8 +11,16 @@ test "a run gives the outputs, and measures how much fired at once" {
   (graph, output) = secant()
   report = run(graph)
   expect report.values(output) == [5.0 / 3.0]
-  expect report.statistics
-    == Statistics { steps: 5, firings: 6, peak_firings: 2, peak_store: 1, peak_in_flight: 1 }
+  expect report.statistics == Statistics {
+    steps: 5,
+    firings: 6,
+    peak_firings: 2,
+    peak_store: 1,
+    peak_in_flight: 1,
+    busy_steps: 6,
+    peak_busy: 2,
+  }
+
   expect report.statistics.firings_per_step() == 1.2
 }
 

@@ -4,6 +4,9 @@
 // A run starts with tokens matched one at a time, which needs no preparation. Once it has gone
 // around its loop it changes to batches. It changes back if those take too much memory, seldom
 // repeat or are mostly empty, and tries again after a wait that grows each time.
+//
+// Batches fire everything that's ready in one step. If the settings rule that out, the run is
+// scheduled instead, and matches its tokens one at a time throughout.
 
 part proofs/engines
 
@@ -14,16 +17,19 @@ import ./batchers { Batcher, describes_ready, keeps_partners_apart, waits_within
 import ./frames
 import ./layouts { Layout }
 import ./matchers { Emission, Firing, Matcher }
+import ./schedulers { Activity, Scheduler }
 import ./stores { Tag, Token, has_what_it_counts, partner_of }
 import ./windows { Window }
 import ./wirings { Wiring }
+import ./timings { Timing }
 
-pub type Engine = by_token(Matcher) | by_batch(Batcher)
+pub type Engine = by_token(Matcher) | by_batch(Batcher) | scheduled(Scheduler)
 
 pub spec fn Engine.is_valid(self, wiring: Wiring) -> Bool {
   match self {
     :by_token(matcher) => identical(matcher.wiring, wiring)
     :by_batch(batcher) => batcher.is_valid(wiring)
+    :scheduled(scheduler) => identical(scheduler.matcher.wiring, wiring)
   }
 }
 
@@ -32,6 +38,7 @@ pub spec fn Engine.ready(self) -> [Firing] {
   match self {
     :by_token(matcher) => matcher.ready
     :by_batch(batcher) => batcher.ready()
+    :scheduled(scheduler) => scheduler.active()
   }
 }
 
@@ -40,6 +47,7 @@ pub spec fn Engine.waiting_count(self, tag: Tag) -> Int {
   match self {
     :by_token(matcher) => matcher.store.count(tag)
     :by_batch(batcher) => batcher.waiting_count(tag)
+    :scheduled(scheduler) => scheduler.matcher.store.count(tag)
   }
 }
 
@@ -48,6 +56,7 @@ pub spec fn Engine.held_count(self, tag: Tag) -> Int {
   match self {
     :by_token(matcher) => matcher.held_count(tag)
     :by_batch(batcher) => batcher.held_count(tag)
+    :scheduled(scheduler) => scheduler.matcher.held_count(tag)
   }
 }
 
@@ -56,6 +65,7 @@ pub spec fn Engine.count(self, tag: Tag) -> Int {
   match self {
     :by_token(matcher) => matcher.count(tag)
     :by_batch(batcher) => batcher.count(tag)
+    :scheduled(scheduler) => scheduler.count(tag)
   }
 }
 
@@ -63,6 +73,7 @@ pub spec fn Engine.is_holding(self) -> Bool {
   match self {
     :by_token(matcher) => matcher.is_holding()
     :by_batch(batcher) => batcher.is_holding()
+    :scheduled(scheduler) => scheduler.matcher.is_holding()
   }
 }
 
@@ -87,13 +98,19 @@ spec fn Engine.places_to_search(self) -> Int {
   match self {
     :by_token(matcher) => matcher.store.slot_count()
     :by_batch(batcher) => batcher.window.in_flight()
+    :scheduled(scheduler) => scheduler.matcher.store.slot_count()
   }
+}
+
+pub fn Engine.new(timing: Timing, take matcher: Matcher) -> Engine {
+  if timing.is_ideal() { :by_token(matcher) } else { :scheduled(Scheduler(timing, matcher)) }
 }
 
 pub fn Engine.window(self) -> Window {
   match self {
     :by_token(matcher) => matcher.window
     :by_batch(batcher) => batcher.window
+    :scheduled(scheduler) => scheduler.matcher.window
   }
 }
 
@@ -101,6 +118,7 @@ pub fn Engine.has_ready(self) -> Bool {
   match self {
     :by_token(matcher) => not matcher.ready.is_empty()
     :by_batch(batcher) => batcher.has_ready()
+    :scheduled(scheduler) => scheduler.has_active()
   }
 }
 
@@ -108,6 +126,7 @@ pub fn Engine.token_count(self) -> Size {
   match self {
     :by_token(matcher) => matcher.store.size
     :by_batch(batcher) => batcher.token_count
+    :scheduled(scheduler) => scheduler.matcher.store.size
   }
 }
 
@@ -121,22 +140,23 @@ pub fn Engine.tokens(self, wiring: ProofOnly<Wiring>) -> List<Token> {
   match self {
     :by_token(matcher) => matcher.store.tokens()
     :by_batch(batcher) => batcher.tokens()
+    :scheduled(scheduler) => scheduler.matcher.store.tokens()
   }
 }
 
-// Fires everything that's ready. Returns how many instructions that was, and whether the step has
-// news for the window. Unless it's watched, it may leave nothing of use in `fired`.
+// Takes a step. Returns what it did, and whether it has news for the window. Unless it's watched,
+// it may leave nothing of use in `fired`.
 pub inline fn Engine.fire(
   edit self,
   wiring: Wiring,
   is_watched: Bool,
   edit fired: List<Firing>,
   edit emitted: List<Emission>,
-) -> (Size, Bool) {
+) -> (Activity, Bool) {
   spec ready = (old self).ready()
   proved require @is_valid(wiring) and (fired.is_empty() or not is_watched)
   claim @is_valid(wiring) and identical(@window(), (old self).window())
-  claim result.0 == ready.size and (identical(fired, ready) or not is_watched)
+  claim result.0.firings == ready.size and (identical(fired, ready) or not is_watched)
   claim identical(emitted, old emitted + emissions_of(wiring, ready))
   claim every tag: Tag {
     if takes_token(wiring, tag) {
@@ -154,14 +174,17 @@ pub inline fn Engine.fire(
   match edit self {
     :by_token(matcher) => {
       matcher.fire(wiring, edit fired, edit emitted)
-      (fired.size, true)
+      (ideal_activity(fired.size), true)
     }
     :by_batch(batcher) => {
       count = batcher.fire(wiring, is_watched, edit fired, edit emitted)
-      (count, batcher.has_news)
+      (ideal_activity(count), batcher.has_news)
     }
+    :scheduled(scheduler) => (scheduler.fire(wiring, edit fired, edit emitted), true)
   }
 }
+
+fn ideal_activity(firings: Size) -> Activity { Activity { firings, busy: firings, queued: 0 } }
 
 pub fn Engine.slide_window(edit self, wiring: Wiring) {
   proved require @is_valid(wiring)
@@ -173,6 +196,7 @@ pub fn Engine.slide_window(edit self, wiring: Wiring) {
   match edit self {
     :by_token(matcher) => matcher.slide_window()
     :by_batch(batcher) => batcher.slide_window(wiring)
+    :scheduled(scheduler) => scheduler.slide_window()
   }
 }
 
@@ -187,6 +211,7 @@ pub fn Engine.stuck_tokens(self, wiring: ProofOnly<Wiring>) -> List<Token>? {
   match self {
     :by_token(matcher) => matcher.stuck_tokens()
     :by_batch(batcher) => batcher.stuck_tokens()
+    :scheduled(scheduler) => scheduler.stuck_tokens()
   }
 }
 
@@ -257,6 +282,7 @@ pub fn Engine.review(
       self = :by_token(batcher.to_matcher(wiring))
       policy.back_off(firings)
     }
+    :scheduled(_) => {}
   }
 }
 

@@ -31,6 +31,7 @@ fn steps_in_batches(graph: Graph, steps: Size) -> Int {
         _ = batcher.fire(wiring, false, edit fired, edit emitted)
         count += 1
       }
+      :scheduled(_) => panic("only its settings make a run scheduled")
     }
 
     engine.slide_window(wiring)

@@ -11,7 +11,9 @@ import ./graphs { Graph, Operand, definitions_of, writers_of }
 import ./matchers { Emission, Firing, Matcher }
 import ./meanings { has_writer, is_part_of, is_writer, rank, start_count, writes }
 import ./operations { is_true }
+import ./schedulers { Activity }
 import ./stores { Tag, Token, go_together, partner_of, tag_of }
+import ./timings { Processors, Timing }
 import ./windows { Throttle, Window }
 import ./wirings { Wiring }
 
@@ -22,7 +24,12 @@ pub data Settings {
 
   // How many tokens may be left waiting in the matching store at the end of a step.
   store_capacity: Size? = none,
+
+  // What's ready waits in a queue until one of these is free.
+  processors: Processors? = none,
 }
+
+fn Settings.timing(self) -> Timing { Timing { processors: @processors } }
 
 pub type RunError = store_full(StoreFull) | stalled(Stall)
 
@@ -56,6 +63,10 @@ pub data Statistics {
   peak_firings: Size = 0,
   peak_store: Size = 0,
   peak_in_flight: Size = 0,
+  busy_steps: Size = 0,  // The busy processors, summed over all steps.
+  peak_busy: Size = 0,
+  peak_queue: Size = 0,
+  processors: Processors? = none,  // The run's setting, which `utilization` needs.
 }
 
 // The mean number of firings in a step, which is how many times faster the run was than firing one
@@ -63,6 +74,14 @@ pub data Statistics {
 pub fn Statistics.firings_per_step(self) -> F64 {
   if @steps == 0 { 0.0 } else { F64(@firings) / F64(@steps) }
 }
+
+// The mean number of busy processors in a step. It's 0 before the first step.
+pub fn Statistics.busy_per_step(self) -> F64 {
+  if @steps == 0 { 0.0 } else { F64(@busy_steps) / F64(@steps) }
+}
+
+// The share of the processors' time that they were busy, or none if there's no limit on them.
+pub fn Statistics.utilization(self) -> F64? { @busy_per_step() / F64(try @processors) }
 
 pub type Machine {
   settings: Settings,
@@ -72,9 +91,11 @@ pub type Machine {
   error: RunError? = none,
   pub readonly statistics: Statistics = Statistics {},
 
-  // These two describe only the latest step, so that a long run needs no more memory.
+  // These describe only the latest step, so that a long run needs no more memory.
   pub readonly fired: List<Firing> = [],
   pub readonly emitted: List<Emission> = [],
+  pub readonly busy: Size = 0,    // How many processors were busy.
+  pub readonly queued: Size = 0,  // How many firings were ready, and found no processor free.
 
   history: ProofOnly<List<Firing>> = proof_only([]),  // Everything that has fired.
   measures: ProofOnly<List<Measure>>,  // By step. Step 0 is the arrival of the starting tokens.
@@ -212,7 +233,8 @@ pub fn load(graph: Graph, settings: Settings, policy: Policy) -> Machine fails R
     matcher.send(wiring.destinations_of(start.wire.number), 0, start.value)
   }
 
-  var engine = Engine.by_token(matcher), statistics = Statistics {}, current_policy = policy
+  var engine = Engine(settings.timing(), matcher), current_policy = policy
+  var statistics = Statistics { processors: settings.processors }
   if end_step(edit engine, edit statistics, edit current_policy, wiring, settings) is some(error) {
     proof if error is :stalled(stall) { stalls_for_good(engine, wiring, [], stall.tokens) }
     fail error
@@ -272,8 +294,9 @@ pub fn Machine.waiting_tokens(self) -> List<Token> {
   tokens
 }
 
-// Fires every instruction that's ready. What their results make ready fires in the next step.
-// A finished machine fires nothing, and one that has failed gives the same error again.
+// Starts what's ready on the processors that are free. What the step's results make ready can start
+// in the next one. A finished machine fires nothing, and one that has failed gives the same error
+// again.
 pub fn Machine.step(edit self) fails RunError {
   spec window = (old @engine).window()
   claim if old @error is none {
@@ -297,11 +320,13 @@ pub fn Machine.step(edit self) fails RunError {
   proof describes(@engine, @wiring)
   @fired.clear()
   @emitted.clear()
+  @busy = 0
+  @queued = 0
   if not @is_finished() { _ = @take_step(is_watched: true) }
 }
 
 // Steps a machine until it finishes or has a good many outputs in `emitted`. This is quicker than
-// `step`, and leaves nothing of use in `fired`.
+// `step`, and leaves nothing of use in `fired`, `busy` or `queued`.
 pub fn advance(edit machine: Machine) fails RunError {
   spec done = (old machine.history).size
   claim identical(machine.wiring, old machine.wiring) and machine.settings == old machine.settings
@@ -357,9 +382,15 @@ inline fn Machine.take_step(edit self, is_watched: Bool) -> Bool fails RunError 
   claim if succeeds and not result { @engine.ready().size > 0 }
 
   proof describes(@engine, @wiring)
-  (firings, has_news) = @engine.fire(@wiring, is_watched, edit @fired, edit @emitted)
+  (activity, has_news) = @engine.fire(@wiring, is_watched, edit @fired, edit @emitted)
+  if is_watched {
+    @busy = activity.busy
+    @queued = activity.queued
+  }
+
+  spec firings = activity.firings
   @history = proof_only(@history + ready)
-  @statistics.add_step(firings)
+  @statistics.add_step(activity)
   if not has_news and @engine.token_count() <= @statistics.peak_store {
     @measures = proof_only(@measures + [measure_of(@engine, firings)])
     return false
@@ -384,10 +415,13 @@ inline fn Machine.report_error(self) fails RunError {
   if @error is some(error) { fail error }
 }
 
-inline fn Statistics.add_step(edit self, firings: Size) {
+inline fn Statistics.add_step(edit self, activity: Activity) {
   @steps += 1
-  @firings += firings
-  @peak_firings = max(@peak_firings, firings)
+  @firings += activity.firings
+  @busy_steps += activity.busy
+  @peak_firings = max(@peak_firings, activity.firings)
+  @peak_busy = max(@peak_busy, activity.busy)
+  @peak_queue = max(@peak_queue, activity.queued)
 }
 
 spec fn has_new_peaks(engine: Engine, before: Statistics, after: Statistics) -> Bool {

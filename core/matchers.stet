@@ -99,6 +99,10 @@ pub fn Matcher.resumed(
 
 pub fn Matcher.is_holding(self) -> Bool { not @held.is_empty() }
 
+// Hands over a firing that's ready. The caller has to keep its iteration in the window until it has
+// passed it to `complete`.
+pub fn Matcher.pop_ready(edit self) -> Firing? { @ready.pop() }
+
 // Fires everything that's ready, and lists it in `fired`.
 pub fn Matcher.fire(
   edit self,
@@ -212,15 +216,16 @@ spec fn count_sent(destinations: [Destination], iteration: Int, tag: Tag) -> Int
   if tag.iteration == iteration { count_for(destinations, tag) } else { 0 }
 }
 
-// Retires the iterations that have finished, and then starts the next one if there's room.
-pub fn Matcher.slide_window(edit self) {
+// Retires the iterations that have finished, and then starts the next one if there's room. `kept`
+// is one that hasn't, since the caller has yet to complete one of its firings.
+pub fn Matcher.slide_window(edit self, kept: Size? = none) {
   claim identical(@wiring, old @wiring) and @window.limit == old @window.limit
   claim not @is_holding() or @window.is_full()
   claim every tag: Tag {
     if takes_token(@wiring, tag) { @count(tag) == (old self).count(tag) }
   }
 
-  @retire_finished()
+  @retire_finished(kept)
   if @held.is_empty() or @window.is_full() { return }
 
   var held = @held.take()
@@ -243,13 +248,14 @@ pub fn Matcher.slide_window(edit self) {
   @held = held
 }
 
-fn Matcher.retire_finished(edit self) {
+fn Matcher.retire_finished(edit self, kept: Size?) {
   claim @window.end == old @window.end and @window.limit == old @window.limit
   claim @window.in_flight() == 0
+    or kept is some(iteration) and iteration <= @window.first
     or @store.has_any_in(@window.first)
     or any firing in @ready { firing.iteration == @window.first }
 
-  var oldest_ready = @window.end
+  var oldest_ready = kept else @window.end
   for firing in @ready { oldest_ready = min(oldest_ready, firing.iteration) }
   while @window.first < oldest_ready and not @store.has_any_in(@window.first) {
     @window.retire_oldest()

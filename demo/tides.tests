@@ -69,6 +69,8 @@ test "a run and a stepped machine end alike at a throttle of 120" {
     peak_firings: 19,
     peak_store: 375,
     peak_in_flight: 120,
+    busy_steps: 51_124,
+    peak_busy: 19,
   }
 
   settings = Settings { throttle: 120, store_capacity: each(none, some(375)) }

@@ -1,10 +1,11 @@
-// The machine as it was before it was tuned, with a Map for its store. The real one has to do the
-// same in every step, down to the order of the firings.
+// The machine with no tuning: a Map for its store, and a list for its queue. The real one has to do
+// the same in every step, down to the order of the firings.
 
 import dataflow {
   Emission, Firing, Graph, Operand, Output, RunError, Settings, Side, Stall, Statistics, StoreFull,
-  Throttle, Token,
+  Processors, Throttle, Token,
 }
+import random
 import ../core/engines { Policy }
 import ../core/machines
 import ./programs { graph_of, random_program }
@@ -22,6 +23,8 @@ type PlainMachine {
   statistics: Statistics = Statistics {},
   fired: List<Firing> = [],
   emitted: List<Emission> = [],
+  busy: Size = 0,
+  queued: Size = 0,
   error: RunError? = none,
 }
 
@@ -33,6 +36,7 @@ fn PlainMachine.new(graph: Graph, settings: Settings) -> PlainMachine {
   }
 
   var machine = PlainMachine { graph, settings, readers }
+  machine.statistics.processors = settings.processors
   for start in graph.starts { machine.send(start.wire.number, 0, start.value) }
   machine.end_step()
   machine
@@ -41,7 +45,14 @@ fn PlainMachine.new(graph: Graph, settings: Settings) -> PlainMachine {
 fn PlainMachine.is_running(self) -> Bool { @error is none and not @ready.is_empty() }
 
 fn PlainMachine.step(edit self) {
-  @fired = @ready.take()
+  if @settings.processors is not none { @ready.sort_by(place_of) }
+  @fired.clear()
+  for firing in @ready.take() {
+    if @settings.processors == @fired.size { @ready.push(firing) } else { @fired.push(firing) }
+  }
+
+  @busy = @fired.size
+  @queued = @ready.size
   @emitted.clear()
   for firing in copy @fired {
     Firing { instruction, iteration, left, right } = firing
@@ -57,8 +68,13 @@ fn PlainMachine.step(edit self) {
   @statistics.steps += 1
   @statistics.firings += @fired.size
   @statistics.peak_firings = max(@statistics.peak_firings, @fired.size)
+  @statistics.busy_steps += @busy
+  @statistics.peak_busy = max(@statistics.peak_busy, @busy)
+  @statistics.peak_queue = max(@statistics.peak_queue, @queued)
   @end_step()
 }
+
+fn place_of(firing: Firing) -> (Size, Size) { (firing.iteration, firing.instruction) }
 
 fn PlainMachine.send(edit self, wire: Size, iteration: Size, value: F64) {
   for (instruction, side) in copy @readers[wire] {
@@ -144,6 +160,7 @@ fn expect_same_steps(graph: Graph, settings: Settings, policy: Policy) {
     expect firing_bits(machine.fired) == firing_bits(plain.fired)
     expect emission_bits(machine.emitted) == emission_bits(plain.emitted)
     expect machine.statistics == plain.statistics
+    expect machine.busy == plain.busy and machine.queued == plain.queued
     expect machine.store_use() == plain.store.size
     expect machine.in_flight() == plain.end - plain.first
     if plain.statistics.steps % 7 == 0 or not plain.is_running() {
@@ -262,4 +279,27 @@ test "a graph that's wired at random does what it does on the plain machine" (
   choice: u32,
 ) {
   expect_same(random_tangle(seed), settings_of(choice))
+}
+
+// Adds a limit on the processors to some settings.
+pub fn with_random_timing(settings: Settings, seed: u32) -> Settings {
+  var rng = random.new(seed)
+  limits: List<Processors?> = [none, none, 1, 2, 3, 5, 16, Int.max_value()]
+  Settings { ..settings, processors: limits[rng.below(limits.size)] }
+}
+
+test "a scheduled run does what it does on the plain machine" (seed: u32, choice: u32) {
+  graph = match each(0..3) {
+    0 => graph_of(random_program(seed)).0
+    1 => random_wide_graph(seed, 12)
+    else => random_tangle(seed)
+  }
+
+  settings = with_random_timing(settings_of(choice), seed +% choice)
+  expect_same_run(graph, settings)
+
+  // Any other run would change to batches at once.
+  policy = Policy { next_try: 0, wait: 1, base_bytes: 1 << 30 }
+  expect_same_steps(graph, settings, policy)
+  expect_same_unwatched(graph, settings, policy)
 }

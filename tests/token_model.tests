@@ -108,6 +108,8 @@ fn compare_steps(graph: Graph, settings: Settings) {
     statistics.steps += 1
     statistics.firings += ready.size
     statistics.peak_firings = max(statistics.peak_firings, ready.size)
+    statistics.busy_steps += ready.size
+    statistics.peak_busy = max(statistics.peak_busy, ready.size)
 
     machine.step() catch error {
       expect some(error) == model.error(statistics.steps)

@@ -27,6 +27,7 @@ pub proof fn describes(engine: Engine, wiring: Wiring) {
       describes_ready(batcher, wiring)
       waits_within_window(batcher, wiring)
     }
+    :scheduled(scheduler) => has_what_it_counts(scheduler.matcher.store)
   }
 }
 
@@ -38,6 +39,7 @@ pub proof fn never_has_both_waiting(engine: Engine, wiring: Wiring, tag: Tag) {
   match engine {
     :by_token(matcher) => has_what_it_counts(matcher.store)
     :by_batch(batcher) => keeps_partners_apart(batcher, wiring, tag)
+    :scheduled(scheduler) => has_what_it_counts(scheduler.matcher.store)
   }
 }
 
