@@ -30,6 +30,8 @@ pub type Wire = graphs.Wire
 pub type Settings = machines.Settings
 pub type Throttle = windows.Throttle
 pub type Processors = timings.Processors
+pub type Latencies = timings.Latencies
+pub type Latency = timings.Latency
 pub type Statistics = machines.Statistics
 pub type RunError = machines.RunError
 pub type StoreFull = machines.StoreFull

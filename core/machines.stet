@@ -13,7 +13,7 @@ import ./meanings { has_writer, is_part_of, is_writer, rank, start_count, writes
 import ./operations { is_true }
 import ./schedulers { Activity }
 import ./stores { Tag, Token, go_together, partner_of, tag_of }
-import ./timings { Processors, Timing }
+import ./timings { Latencies, Processors, Timing }
 import ./windows { Throttle, Window }
 import ./wirings { Wiring }
 
@@ -27,9 +27,17 @@ pub data Settings {
 
   // What's ready waits in a queue until one of these is free.
   processors: Processors? = none,
+
+  // How many steps each kind of instruction runs for.
+  latencies: Latencies = Latencies {},
+
+  // A pipelined processor is busy only in a firing's first step, and any other in all of them.
+  pipelined: Bool = false,
 }
 
-fn Settings.timing(self) -> Timing { Timing { processors: @processors } }
+fn Settings.timing(self) -> Timing {
+  Timing { processors: @processors, latencies: @latencies, pipelined: @pipelined }
+}
 
 pub type RunError = store_full(StoreFull) | stalled(Stall)
 

@@ -1,21 +1,27 @@
-// Shares a limited number of processors among the firings that are ready.
+// Shares a limited number of processors among the firings that are ready, and delivers each one's
+// result when it has run for its latency.
 
 import ./accounts { consumed_by }
 import ./matchers { Emission, Firing, Matcher }
 import ./stores { Tag, Token }
 import ./tallies { Tally }
-import ./timings { Timing }
+import ./timings { Timing, latency_of }
 import ./wirings { Wiring }
 
 // How many firings a step started, how many processors it kept busy, and how many firings it left
 // queued.
 pub data Activity { firings: Size, busy: Size, queued: Size }
 
+// A firing that has started. Its result arrives at the end of `last_step`.
+type Running { firing: Firing, last_step: Size }
+
 pub type Scheduler {
   pub readonly timing: Timing,
   pub readonly matcher: Matcher,  // What it has ready joins the queue when the next step begins.
   queue: Heap<Firing> = Heap(),
-  tally: Tally = Tally(),  // Of the queue, so that no step has to search it.
+  running: Heap<Running> = Heap(),
+  tally: Tally = Tally(),       // Of both heaps, so that no step has to search them.
+  pub readonly step: Size = 0,  // The latest one.
 }
 
 pub fn Scheduler.new(timing: Timing, take matcher: Matcher) -> Scheduler {
@@ -29,14 +35,12 @@ pub fn Scheduler.fire(
   edit fired: List<Firing>,
   edit emitted: List<Emission>,
 ) -> Activity {
+  @step += 1
   @queue_ready()
-  @start(edit fired)
-  for firing in fired {
-    @tally.add(firing.iteration, -1)
-    @matcher.complete(wiring, firing, edit emitted)
-  }
-
-  Activity { firings: fired.size, busy: fired.size, queued: @queue.size }
+  still_busy = if @timing.pipelined { 0 } else { @running.size }
+  @start(wiring, still_busy, edit fired)
+  @complete_due(wiring, edit emitted)
+  Activity { firings: fired.size, busy: still_busy + fired.size, queued: @queue.size }
 }
 
 fn Scheduler.queue_ready(edit self) {
@@ -46,11 +50,21 @@ fn Scheduler.queue_ready(edit self) {
   }
 }
 
-fn Scheduler.start(edit self, edit fired: List<Firing>) {
+fn Scheduler.start(edit self, wiring: Wiring, still_busy: Size, edit fired: List<Firing>) {
   fired.clear()
-  while @timing.processors is not some(limit) or fired.size < limit {
+  while @timing.processors is not some(limit) or still_busy + fired.size < limit {
     firing = @queue.pop(goes_before) else return
+    latency = latency_of(@timing.latencies, wiring.actions[firing.instruction])
+    @running.push(Running { firing, last_step: @step + latency - 1 }, ends_before)
     fired.push(firing)
+  }
+}
+
+fn Scheduler.complete_due(edit self, wiring: Wiring, edit emitted: List<Emission>) {
+  while @running.peek() is some(Running { firing, last_step }) and last_step == @step {
+    @matcher.complete(wiring, firing, edit emitted)
+    @tally.add(firing.iteration, -1)
+    @running.pop(ends_before)
   }
 }
 
@@ -60,9 +74,11 @@ pub fn Scheduler.stuck_tokens(self) -> List<Token>? {
   if @tally.get(@matcher.window.first) != 0 { none } else { @matcher.stuck_tokens() }
 }
 
-pub fn Scheduler.has_active(self) -> Bool { not (@queue.is_empty() and @matcher.ready.is_empty()) }
+pub fn Scheduler.has_active(self) -> Bool {
+  not (@queue.is_empty() and @running.is_empty() and @matcher.ready.is_empty())
+}
 
-// The oldest iteration with a firing that's queued.
+// The oldest iteration with a firing that's queued or running.
 fn Scheduler.oldest_active(self) -> Size? {
   for iteration in @matcher.window.first..@matcher.window.end {
     if @tally.get(iteration) != 0 { return iteration }
@@ -75,7 +91,13 @@ fn goes_before(a: Firing, b: Firing) -> Bool {
   a.iteration < b.iteration or a.iteration == b.iteration and a.instruction < b.instruction
 }
 
-pub spec fn Scheduler.active(self) -> [Firing] { @matcher.ready + @queue.items() }
+fn ends_before(a: Running, b: Running) -> Bool {
+  a.last_step < b.last_step or a.last_step == b.last_step and goes_before(a.firing, b.firing)
+}
+
+pub spec fn Scheduler.active(self) -> [Firing] {
+  @matcher.ready + @queue.items() + @running.items().map(one => one.firing)
+}
 
 pub spec fn Scheduler.count(self, tag: Tag) -> Int {
   @matcher.store.count(tag) + consumed_by(@active(), tag) + @matcher.held_count(tag)

@@ -1,9 +1,9 @@
-// The machine with no tuning: a Map for its store, and a list for its queue. The real one has to do
-// the same in every step, down to the order of the firings.
+// The machine with no tuning: a Map for its store, and lists for all the rest. The real one has to
+// do the same in every step, down to the order of the firings.
 
 import dataflow {
-  Emission, Firing, Graph, Operand, Output, RunError, Settings, Side, Stall, Statistics, StoreFull,
-  Processors, Throttle, Token,
+  Emission, Firing, Graph, Latencies, Latency, Operand, Output, RunError, Settings, Side, Stall,
+  Statistics, StoreFull, Processors, Throttle, Token,
 }
 import random
 import ../core/engines { Policy }
@@ -17,6 +17,8 @@ type PlainMachine {
   readers: List<List<(Size, Side)>>,
   store: Map<(Size, Size), Token> = Map(),
   ready: List<Firing> = [],
+  running: List<(Firing, Size)> = [],  // With the step in which each started.
+  latencies: List<Latency>,            // By instruction.
   held: List<(Size, F64)> = [],
   first: Size = 0,
   end: Size = 1,
@@ -35,26 +37,49 @@ fn PlainMachine.new(graph: Graph, settings: Settings) -> PlainMachine {
     if instruction.right is some(:wire(wire)) { readers[wire.number].push((number, :right)) }
   }
 
-  var machine = PlainMachine { graph, settings, readers }
+  latencies = graph.instructions.map(one => latency_named("{one}".cut(' ').0, settings.latencies))
+  var machine = PlainMachine { graph, settings, readers, latencies }
   machine.statistics.processors = settings.processors
   for start in graph.starts { machine.send(start.wire.number, 0, start.value) }
   machine.end_step()
   machine
 }
 
-fn PlainMachine.is_running(self) -> Bool { @error is none and not @ready.is_empty() }
+// This goes by the names that are printed, so that it shares no table with the real machine.
+fn latency_named(kind: Str, latencies: Latencies) -> Latency {
+  printed = "{latencies}"
+  rest = printed.cut_text(" {kind}: ").1 else panic("{kind} has no latency")
+  rest.cut(' ').0.trim_suffix(",").to_int() else panic("a latency is a number")
+}
+
+fn PlainMachine.is_running(self) -> Bool { @error is none and @ready.size + @running.size > 0 }
 
 fn PlainMachine.step(edit self) {
-  if @settings.processors is not none { @ready.sort_by(place_of) }
+  step = @statistics.steps + 1
+  is_sorted = @settings.processors is not none or @settings.latencies != Latencies {}
+  if is_sorted { @ready.sort_by(place_of) }
+  @busy = if @settings.pipelined { 0 } else { @running.size }
   @fired.clear()
   for firing in @ready.take() {
-    if @settings.processors == @fired.size { @ready.push(firing) } else { @fired.push(firing) }
+    if @settings.processors == @busy {
+      @ready.push(firing)
+    } else {
+      @busy += 1
+      @fired.push(firing)
+      @running.push((firing, step))
+    }
   }
 
-  @busy = @fired.size
   @queued = @ready.size
+  var ended = List<Firing>()
+  for (firing, started) in @running.take() {
+    has_ended = step == started + @latencies[firing.instruction] - 1
+    if has_ended { ended.push(firing) } else { @running.push((firing, started)) }
+  }
+
+  if is_sorted { ended.sort_by(place_of) }
   @emitted.clear()
-  for firing in copy @fired {
+  for firing in ended {
     Firing { instruction, iteration, left, right } = firing
     match @graph.instructions[instruction].action {
       :compute(operation, wire) => @send(wire.number, iteration, operation.apply(left, right))
@@ -97,7 +122,7 @@ fn PlainMachine.send(edit self, wire: Size, iteration: Size, value: F64) {
 }
 
 fn PlainMachine.end_step(edit self) {
-  while @first < @end and not @has_ready(@first) and not @store.any((tag, _) => tag.0 == @first) {
+  while @first < @end and not @is_active(@first) and not @store.any((tag, _) => tag.0 == @first) {
     @first += 1
   }
 
@@ -108,15 +133,16 @@ fn PlainMachine.end_step(edit self) {
 
   @statistics.peak_in_flight = max(@statistics.peak_in_flight, @end - @first)
   @statistics.peak_store = max(@statistics.peak_store, @store.size)
-  if @first < @end and not @has_ready(@first) {
+  if @first < @end and not @is_active(@first) {
     @error = :stalled(Stall { tokens: @waiting().filter(token => token.iteration == @first) })
   } else if @settings.store_capacity is some(capacity) and @store.size > capacity {
     @error = :store_full(StoreFull { step: @statistics.steps, needed: @store.size, capacity })
   }
 }
 
-fn PlainMachine.has_ready(self, iteration: Size) -> Bool {
+fn PlainMachine.is_active(self, iteration: Size) -> Bool {
   @ready.any(firing => firing.iteration == iteration)
+    or @running.any(((firing, _)) => firing.iteration == iteration)
 }
 
 fn PlainMachine.waiting(self) -> List<Token> {
@@ -281,11 +307,41 @@ test "a graph that's wired at random does what it does on the plain machine" (
   expect_same(random_tangle(seed), settings_of(choice))
 }
 
-// Adds a limit on the processors to some settings.
+// Picks the processors, the latencies and whether they're pipelined.
 pub fn with_random_timing(settings: Settings, seed: u32) -> Settings {
   var rng = random.new(seed)
   limits: List<Processors?> = [none, none, 1, 2, 3, 5, 16, Int.max_value()]
-  Settings { ..settings, processors: limits[rng.below(limits.size)] }
+  Settings {
+    ..settings,
+    processors: limits[rng.below(limits.size)],
+    latencies: random_latencies(edit rng),
+    pipelined: rng.chance(0.5),
+  }
+}
+
+fn random_latencies(edit rng: random.Rng) -> Latencies {
+  longest = [1, 2, 4, 12][rng.below(4)]
+  Latencies {
+    add: 1 + rng.below(longest),
+    subtract: 1 + rng.below(longest),
+    multiply: 1 + rng.below(longest),
+    divide: 1 + rng.below(longest),
+    min: 1 + rng.below(longest),
+    max: 1 + rng.below(longest),
+    less: 1 + rng.below(longest),
+    less_or_equal: 1 + rng.below(longest),
+    equal: 1 + rng.below(longest),
+    gate: 1 + rng.below(longest),
+    negate: 1 + rng.below(longest),
+    abs: 1 + rng.below(longest),
+    floor: 1 + rng.below(longest),
+    sqrt: 1 + rng.below(longest),
+    sin: 1 + rng.below(longest),
+    cos: 1 + rng.below(longest),
+    switch: 1 + rng.below(longest),
+    next: 1 + rng.below(longest),
+    output: 1 + rng.below(longest),
+  }
 }
 
 test "a scheduled run does what it does on the plain machine" (seed: u32, choice: u32) {
