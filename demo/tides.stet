@@ -1,6 +1,6 @@
 // The worked example: an invented harbor's tide, as a dataflow graph and as a plain loop.
 
-import dataflow { Graph, Output }
+import dataflow { Graph, Latencies, Output }
 import math { tau }
 
 // One harmonic term, in meters, hours and radians.
@@ -29,6 +29,9 @@ pub const gull_harbor = Harbor {
     Term { amplitude: 0.06, period: 8800.0, phase: 1.4 },
   ],
 }
+
+// Invented times for the tide's arithmetic, in steps.
+pub const tide_latencies = Latencies { add: 3, subtract: 3, multiply: 4, divide: 12, cos: 20 }
 
 // `heights` gets a value for each hour, and `mean` gets their mean when the loop ends.
 pub data TideGraph { graph: Graph, heights: Output, mean: Output }

@@ -1,8 +1,8 @@
-import dataflow { Machine, Settings, Statistics, StoreFull, Throttle }
+import dataflow { Latencies, Machine, Processors, Settings, Statistics, StoreFull, Throttle }
 
-fn expect_plain_results(harbor: Harbor, hours: Size, throttle: Throttle?) {
+fn expect_plain_results(harbor: Harbor, hours: Size, settings: Settings) {
   tide = tide_graph(harbor, hours)
-  report = dataflow.run(tide.graph, Settings { throttle })
+  report = dataflow.run(tide.graph, settings)
   heights = List.filled_by(hours, hour => plain_height(harbor, hour))
   expect report.values(tide.heights).map(bits_of) == heights.map(bits_of)
 
@@ -19,12 +19,19 @@ fn bits_of(value: F64) -> u64? {
 // Nothing is held back at the last of these, so no higher setting could behave differently.
 test "the heights are the plain loop's, bit for bit, at every throttle setting" {
   hours = each(0, 1, 2, 48)
-  for throttle in 1..=hours + 1 { expect_plain_results(gull_harbor, hours, throttle) }
-  expect_plain_results(gull_harbor, hours, none)
+  for throttle in 1..=hours + 1 {
+    expect_plain_results(gull_harbor, hours, Settings { throttle })
+  }
+
+  expect_plain_results(gull_harbor, hours, Settings {})
 }
 
 test "that holds for any harbor" (harbor: Harbor, hours: u8, throttle: Throttle?) {
-  expect_plain_results(harbor, hours, throttle)
+  expect_plain_results(harbor, hours, Settings { throttle })
+}
+
+test "and on any processors, with any latencies" (settings: Settings) {
+  expect_plain_results(gull_harbor, 6, Settings { ..settings, store_capacity: none })
 }
 
 test "one term makes a wave of its own amplitude and period" {
@@ -90,3 +97,44 @@ test "a run and a stepped machine end alike at a throttle of 120" {
     capacity: 374,
   })
 }
+
+test "a month on limited processors takes the steps that it should, run whole or stepped" {
+  // The columns are steps, busy steps, and the peaks of busy, queue, firings, store and in flight.
+  (timing, row) = each(
+    (Settings {}, [3619, 51_124, 19, 0, 19, 39, 8]),
+    (Settings { processors: 14 }, [4334, 51_124, 14, 6, 14, 26, 5]),
+    (timed(none), [14_470, 313_924, 76, 0, 25, 55, 8]),
+    (timed(1), [313_924, 313_924, 1, 14, 1, 3, 2]),
+    (timed(16), [19_725, 313_924, 16, 14, 14, 20, 5]),
+    (Settings { ..timed(2), pipelined: true }, [25_676, 51_124, 2, 16, 2, 15, 4]),
+  )
+  settings = Settings { ..timing, throttle: 8 }
+  expected = Statistics {
+    steps: row[0],
+    firings: 51_124,
+    busy_steps: row[1],
+    peak_busy: row[2],
+    peak_queue: row[3],
+    peak_firings: row[4],
+    peak_store: row[5],
+    peak_in_flight: row[6],
+    processors: settings.processors,
+  }
+
+  tide = tide_graph(gull_harbor, 720)
+  expect dataflow.run(tide.graph, settings).statistics == expected
+  expect_plain_results(gull_harbor, 720, settings)
+
+  var machine = Machine(tide.graph, settings), heights = List<F64>()
+  while not machine.is_finished() {
+    machine.step()
+    for emission in machine.emitted {
+      if emission.output == tide.heights { heights.push(emission.value) }
+    }
+  }
+
+  expect machine.statistics == expected
+  expect heights == List.filled_by(720, hour => plain_height(gull_harbor, hour))
+}
+
+fn timed(processors: Processors?) -> Settings { Settings { processors, latencies: tide_latencies } }

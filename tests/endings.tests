@@ -5,8 +5,9 @@ import dataflow { Graph, Machine, RunError, Settings, Statistics, Throttle }
 import random
 import ../demo/tides { gull_harbor, tide_graph }
 import ./costs { add_counter }
-import ./plain_machine { is_same_error }
-import ./wide_graphs { random_wide_graph }
+import ./plain_machine { is_same_error, with_random_timing }
+import ./programs { graph_of, random_program }
+import ./wide_graphs { random_tangle, random_wide_graph }
 
 // Returns the statistics, unless both fail.
 fn expect_same_ending(graph: Graph, settings: Settings) -> Statistics? {
@@ -47,5 +48,31 @@ test "a run and a stepped machine end with the same statistics or error" (seed: 
     for capacity in [peak, peak - 1, rng.below(peak + 1)] {
       _ = expect_same_ending(graph, Settings { throttle, store_capacity: Size.of(capacity) })
     }
+  }
+}
+
+test "no setting changes the outputs, the number of firings or a stall's tokens" (
+  seed: u32,
+  choice: u32,
+) {
+  graph = match each(0..3) {
+    0 => graph_of(random_program(seed)).0
+    1 => random_wide_graph(seed, 30)
+    else => random_tangle(seed)
+  }
+
+  settings = with_random_timing(Settings { throttle: Throttle.of(choice % 5) }, seed +% choice)
+  _ = expect_same_ending(graph, settings)
+  ideal = dataflow.run(graph) catch stall {
+    expect dataflow.run(graph, settings) fails error and is_same_error(error, stall)
+    return
+  }
+
+  report = dataflow.run(graph, settings)
+  expect report.statistics.firings == ideal.statistics.firings
+  for instruction in graph.instructions {
+    :output(output) = instruction.action else continue
+    expect report.values(output).map(value => value.bits())
+      == ideal.values(output).map(value => value.bits())
   }
 }
