@@ -17,7 +17,7 @@ type Running { firing: Firing, last_step: Size }
 
 pub type Scheduler {
   pub readonly timing: Timing,
-  pub readonly matcher: Matcher,  // What it has ready joins the queue when the next step begins.
+  pub readonly matcher: Matcher,  // Whatever it makes ready is moved to the queue.
   queue: Heap<Firing> = Heap(),
   running: Heap<Running> = Heap(),
   tally: Tally = Tally(),       // Of both heaps, so that no step has to search them.
@@ -25,7 +25,9 @@ pub type Scheduler {
 }
 
 pub fn Scheduler.new(timing: Timing, take matcher: Matcher) -> Scheduler {
-  Scheduler { timing, matcher }
+  var scheduler = Scheduler { timing, matcher }
+  scheduler.queue_ready()
+  scheduler
 }
 
 // Takes a step, and lists what it started in `fired`.
@@ -36,11 +38,12 @@ pub fn Scheduler.fire(
   edit emitted: List<Emission>,
 ) -> Activity {
   @step += 1
-  @queue_ready()
   still_busy = if @timing.pipelined { 0 } else { @running.size }
   @start(wiring, still_busy, edit fired)
+  activity = Activity { firings: fired.size, busy: still_busy + fired.size, queued: @queue.size }
   @complete_due(wiring, edit emitted)
-  Activity { firings: fired.size, busy: still_busy + fired.size, queued: @queue.size }
+  @queue_ready()
+  activity
 }
 
 fn Scheduler.queue_ready(edit self) {
@@ -68,17 +71,19 @@ fn Scheduler.complete_due(edit self, wiring: Wiring, edit emitted: List<Emission
   }
 }
 
-pub fn Scheduler.slide_window(edit self) { @matcher.slide_window(kept: @oldest_active()) }
+pub fn Scheduler.slide_window(edit self) {
+  @matcher.slide_window(kept: @oldest_active())
+  @queue_ready()
+}
 
 pub fn Scheduler.stuck_tokens(self) -> List<Token>? {
   if @tally.get(@matcher.window.first) != 0 { none } else { @matcher.stuck_tokens() }
 }
 
-pub fn Scheduler.has_active(self) -> Bool {
-  not (@queue.is_empty() and @running.is_empty() and @matcher.ready.is_empty())
-}
+pub fn Scheduler.has_active(self) -> Bool { not (@queue.is_empty() and @running.is_empty()) }
 
-// The oldest iteration with a firing that's queued or running.
+// The oldest iteration with a firing that's queued or running. Those that the search passes are
+// about to be retired, unless one has stalled, so none is passed twice.
 fn Scheduler.oldest_active(self) -> Size? {
   for iteration in @matcher.window.first..@matcher.window.end {
     if @tally.get(iteration) != 0 { return iteration }
@@ -96,7 +101,7 @@ fn ends_before(a: Running, b: Running) -> Bool {
 }
 
 pub spec fn Scheduler.active(self) -> [Firing] {
-  @matcher.ready + @queue.items() + @running.items().map(one => one.firing)
+  @queue.items() + @running.items().map(one => one.firing)
 }
 
 pub spec fn Scheduler.count(self, tag: Tag) -> Int {

@@ -1,7 +1,7 @@
 // Time and memory on graphs of awkward shapes. A test that does far too much work fails by running
 // into the test runner's own limit.
 
-import dataflow { Graph, Machine, Operand, Settings }
+import dataflow { Graph, Latencies, Machine, Operand, Settings }
 import sim
 
 // Returns `value` after that many more steps.
@@ -79,4 +79,12 @@ test "a few tokens are quick to list, however far a fast loop is ahead of a slow
   var graph = Graph()
   _ = [add_counter(edit graph, 20_000), add_counter(edit graph, 20_000, delay: 12)]
   expect list_every_step(graph) == 40_000
+}
+
+test "a step with latencies is quick and small, however far a fast loop is ahead of a slow one" {
+  var graph = Graph()
+  _ = [add_counter(edit graph, 40_000), add_counter(edit graph, 40_000, delay: 4)]
+  var machine = Machine(graph, Settings { latencies: Latencies { add: 2 } })
+  while not machine.is_finished() { machine.step() }
+  expect machine.statistics.peak_in_flight > 20_000 and bytes_in(machine) < 10_000
 }
