@@ -355,6 +355,7 @@ pub fn advance(edit machine: Machine) fails RunError {
   while not machine.is_finished() and machine.emitted.size < 64 {
     invariant machine.has_advanced(old machine)
 
+    machine.skip_waiting()
     loop {
       spec before = machine.history
       has_ended = machine.take_step(is_watched: false)
@@ -368,6 +369,13 @@ spec fn Machine.has_advanced(self, before: Machine) -> Bool {
   @error is none
     and before.history.is_prefix_of(@history)
     and identical(@emitted, emissions_of(@wiring, @history[before.history.size..]))
+}
+
+// Takes the steps in which firings only run all at once, so that long latencies cost no time.
+inline fn Machine.skip_waiting(edit self) {
+  if edit @engine is :scheduled(scheduler) and scheduler.wait() is some((steps, activity)) {
+    @statistics.add_steps(steps, activity)
+  }
 }
 
 // Returns false if it could skip the end of the step, which means that more is ready.
@@ -398,7 +406,7 @@ inline fn Machine.take_step(edit self, is_watched: Bool) -> Bool fails RunError 
 
   spec firings = activity.firings
   @history = proof_only(@history + ready)
-  @statistics.add_step(activity)
+  @statistics.add_steps(1, activity)
   if not has_news and @engine.token_count() <= @statistics.peak_store {
     @measures = proof_only(@measures + [measure_of(@engine, firings)])
     return false
@@ -423,10 +431,10 @@ inline fn Machine.report_error(self) fails RunError {
   if @error is some(error) { fail error }
 }
 
-inline fn Statistics.add_step(edit self, activity: Activity) {
-  @steps += 1
-  @firings += activity.firings
-  @busy_steps += activity.busy
+inline fn Statistics.add_steps(edit self, steps: Size, activity: Activity) {
+  @steps += steps
+  @firings += steps * activity.firings
+  @busy_steps += steps * activity.busy
   @peak_firings = max(@peak_firings, activity.firings)
   @peak_busy = max(@peak_busy, activity.busy)
   @peak_queue = max(@peak_queue, activity.queued)

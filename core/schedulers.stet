@@ -38,12 +38,28 @@ pub fn Scheduler.fire(
   edit emitted: List<Emission>,
 ) -> Activity {
   @step += 1
-  still_busy = if @timing.pipelined { 0 } else { @running.size }
+  still_busy = @still_busy()
   @start(wiring, still_busy, edit fired)
   activity = Activity { firings: fired.size, busy: still_busy + fired.size, queued: @queue.size }
   @complete_due(wiring, edit emitted)
   @queue_ready()
   activity
+}
+
+// Takes all the steps from here on in which nothing would start or end. Returns how many there
+// were, and what each of them did.
+pub fn Scheduler.wait(edit self) -> (Size, Activity)? {
+  busy = @still_busy()
+  if not @queue.is_empty() and @timing.has_free(busy) { return none }
+  steps = (try @running.peek()).last_step - @step - 1
+  if steps == 0 { return none }
+  @step += steps
+  (steps, Activity { firings: 0, busy, queued: @queue.size })
+}
+
+// How many processors the next step will find busy.
+fn Scheduler.still_busy(self) -> Size {
+  if @timing.pipelined { 0 } else { @running.size }
 }
 
 fn Scheduler.queue_ready(edit self) {
@@ -55,7 +71,7 @@ fn Scheduler.queue_ready(edit self) {
 
 fn Scheduler.start(edit self, wiring: Wiring, still_busy: Size, edit fired: List<Firing>) {
   fired.clear()
-  while @timing.processors is not some(limit) or still_busy + fired.size < limit {
+  while @timing.has_free(still_busy + fired.size) {
     firing = @queue.pop(goes_before) else return
     latency = latency_of(@timing.latencies, wiring.actions[firing.instruction])
     @running.push(Running { firing, last_step: @step + latency - 1 }, ends_before)

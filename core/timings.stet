@@ -58,3 +58,6 @@ pub data Timing { processors: Processors?, latencies: Latencies, pipelined: Bool
 
 // Whether every step can both start and end everything that's ready.
 pub fn Timing.is_ideal(self) -> Bool { @processors is none and @latencies == Latencies {} }
+
+// Whether a processor is free while this many are busy.
+pub fn Timing.has_free(self, busy: Int) -> Bool { @processors is not some(limit) or busy < limit }

@@ -88,3 +88,14 @@ test "a step with latencies is quick and small, however far a fast loop is ahead
   while not machine.is_finished() { machine.step() }
   expect machine.statistics.peak_in_flight > 20_000 and bytes_in(machine) < 10_000
 }
+
+test "a longer run on limited processors takes no more memory" {
+  var graph = Graph()
+  _ = graph.output(graph.cos(add_counter(edit graph, 1_000_000)))
+  latencies = Latencies { add: 3, cos: 20 }
+  var machine = Machine(graph, Settings { processors: 2, latencies, pipelined: each(false, true) })
+  for _ in 0..1000 { machine.step() }
+  early = bytes_in(machine)
+  for _ in 0..200_000 { machine.step() }
+  expect bytes_in(machine) < early + 1000
+}

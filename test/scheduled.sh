@@ -1,0 +1,16 @@
+#!/bin/sh
+# Ten million firings with latencies take seconds, however long the queue.
+set -e
+
+work=$(mktemp -d)
+trap 'rm -r "$work"' EXIT
+stet build bench/scheduled.stet -o "$work/scheduled"
+
+"$work/scheduled" > "$work/out"
+cat "$work/out"
+while read -r _ ms _; do
+  test "$ms" -lt 20000
+done < "$work/out"
+
+grep -q '^tide: .* 10011004 firings, 61476004 steps,' "$work/out"
+grep -q '^negates: .* 666668 steps, 2000000 busy, peak queue 999997$' "$work/out"
