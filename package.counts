@@ -29,12 +29,14 @@
 =is_next#f47cfdb8 419bd639 524288 909d801b748010dd80000079000080
 =link_of#84e13d28 c592e131 8192 10dd8010dd7f6e577f40397f1b748000017a1b747e10dd7da3b87a00006c594e79bb347dbb3479987d7f00007400007300007b
 @./core/engines
-=Engine_has_ready#49483cc3 f1c814b1 33554432 00038022f7792a3280000001
+=Engine_has_ready#49483cc3 0570e99f 33554432 00038010dd7910dd70bb01010001700000792a3280000001
 =Engine_has_sparse_frames#ce770987 54dc2332 4194304 e15b80
 =Engine_has_sparse_window#bc98c1ad 405650a8 2097152 ed6780
-=Engine_review#1f515429 c687b0b9 4194304 de7c80000280585b7c0001800003801b747d3e806d1b745f00007d00025f000001cb105f8e3f5f00015f585b5500015f000001d15a7e29df7e00027e00027e00007e43af5b000060000001
-=Engine_slide_window#b429405f b132792a 4194304 000380585b7d585b7e000080000001
-=Engine_stuck_tokens#1bf3e6c2 88e450cd 4194304 0003802a327d2a327e000001
+=Engine_is_scheduled#c6b54eae 35fa07e5 16777216 10dd80253e7a000080
+=Engine_new#46fcd5d8 f7ab4e2a 65536 3e808000008030fd01
+=Engine_review#1f515429 864fbf72 4194304 de7c80000280585b7c00018010dd8010dd7d10dd8010dd7d1b747d3e806d1b745f00007d00025f000001cb105f8e3f5f00015f585b5500015f00000110dd7ed15a7e29df7e00027e00027e00007e43af5b000160000060000001
+=Engine_slide_window#b429405f 5acb4455 4194304 10dd8010dd7d585b7d10dd7e10dd01ba8a0110dd7e585b7e00017e000080000001
+=Engine_stuck_tokens#1bf3e6c2 2ff19cf3 4194304 10dd8010dd7d3e800100000110dd802a327d10dd7e2a327e000001
 =Engine_token_count#570ce949 fe233303 33554432 000380000078000080000001
 =Engine_window#37e41efc fe233303 16777216 00038000007d00007f000001
 =Policy_new#e6df52e4 f8596eca 65536 300b800ad880b78280000001000001
@@ -99,11 +101,12 @@
 =step_of#4e07c6f6 7fbf93aa 262144 10dd80cacd7f00007c
 @./core/machines
 =Machine_is_finished#ee2404e5 21e6d4cb 33554432 10dd803e80801a7070000080
-=Machine_step#1d9f6568 e441d293 8388608 10dd8000010100018010dd803e8080000380585b66cb1080cb1073cb1073756973000173000173000001000001f0808043af811b7484c0d4836c6e83bb3483f0807695b801dbd3782d86019d69011aff78ffa10167450100010151e50162eb018da101605c01585b01585b01000283000183788b8300000100017e0001809dac8186b981cb1080cdcb807e3480356280b42580d15a80585b8082517a00010100017a10dd7a00017a00010110dd800001800000800000010000010000010000016d977ec54d7eb70b7e000001000001000001
+=Machine_step#1d9f6568 c78e9cea 8388608 10dd8000010100018010dd803e80800001013e8080abc301000101000001000380585b66cb1080cb1073cb1073756973000173000173000001000001f0808043af811b7484c0d4836c6e83bb3483f0807695b801dbd3782d86019d69011aff78ffa10167450100010151e50162eb018da101605c01585b01585b01000283000183788b8300000100017e0001809dac8186b981cb1080cdcb800002800001807e348035628075698000015e000280d15a80585b8082517a00010100017a10dd7a00017a00010110dd800001800001800000800000010000010000010000016d977ec54d7eb70b7e000001000001000001
 =Machine_store_use#f16c2cb1 4f99c18e 8388608 2a3280
-=advance#15d42ec4 4d334a8d 65536 10dd8000010100018010dd800001803e808c1b748c000390585b8acb1090cb1083cb1083756983000183000183000001000001f0809043af911b7494c0d4936c6e92bb3492f0808595b801dbd3872d86019d69011aff87ffa10167450100010151e50162eb018da101605c01585b01585b7b000292000101788b9200000100018e0001909dac9186b991cb1090cdcb907e3490356290b42590d15a90585b9082518c00010100018c10dd8c00018c00010110dd900002900000010000010000010000016d978e4af901b70b8e000001000001000080000001
+=Settings_timing#a3e2dbff 00000000 65536 000080
+=advance#15d42ec4 c98c49f4 65536 10dd8000010100018010dd800001803e808c1b748c3e808c825101000101000001000390585b8acb1090cb1083cb1083756983000183000183000001000001f0809043af911b7494c0d4936c6e92bb3492f0808595b801dbd3872d86019d69011aff87ffa10167450100010151e50162eb018da101605c01585b01585b7b000292000101788b9200000100018e0001909dac9186b991cb1090cdcb900002900001017e3490356290756990000184000290d15a90585b9082518c00010100018c10dd8c00018c00010110dd9000029000018c0000010000010000010000016d978e4af901b70b8e000001000001000080000001
 =end_step#f722fdd2 a8ca2588 4194304 567f809daa0110dd801b740100000193a2806f9480000001
-=load#06b7209d e88eb49e 65536 ba8a801b748321e482abc38000000130fd80
+=load#06b7209d ddd0bac4 65536 ba8a801b748321e482fd098000000130fd80
 @./core/marks
 =Digest_add#f61126fb 6572155d 16384 585b801b7483000382c93b81e0097d9d2d8200000130fd80
 =Digest_mark#9e7fad1d 00000000 16384 000080
@@ -114,7 +117,7 @@
 =Matcher_is_holding#d9378b4d f0e05795 8192 22f780
 =Matcher_new#eb5a9532 62aef67a 65536 30fd80
 =Matcher_resumed#be6931ca 5adf7599 16 585b801b748babc38b000001bb348b2a3280
-=Matcher_retire_finished#72bf3d11 b8edde8d 2097152 0001801b748733f8871b74803e807a585b7a000080
+=Matcher_retire_finished#72bf3d11 e5951c31 2097152 10dd800001010001800001801b748733f8871b74803e807a1aff7a000080
 =Matcher_send#02578b71 b4a98213 16777216 0001801b7482c64181000080
 =Matcher_send_to_next#0d1672d1 c2072986 524288 345080b6847d00017f1b7482bb348100007f
 =Matcher_slide_window#8a6b5d7f 3a9b17e2 2097152 abc3803e807e000080585b791b747d36e37c000079
@@ -134,12 +137,16 @@
 =Store_meet#ea9e7701 77e9c8e3 8388608 abc38010dd7e00000164d67e12f37e90bc5a00007e00000193a27ed9127e6f756200007e000001
 =Store_new#2fabe269 4f99c18e 65536 2a3280
 =Store_tokens#270fa2c1 8069a9a3 64 0001801b749410dd94000190bb34941b748000017f1b7490000290000101bb349000017f00017f2a3280
-=Tally_add#338e496f 209bba93 8388608 a3b880a3b87b585b7babc37b00017b00017bb2a980
-=Tally_get#a59998e0 fb36a33b 262144 10dd8000007dabc37f00010100007f
 =find_slot#0d298c8b ae2c43dc 8388608 1ae6809e658110dd7f10dd7e00007e3c807c00007e
 =hash#68f80922 5fbb0316 16777216 16d180
 =remove#4a8a6901 311f94a7 4194304 fb998010dd81b59e7e00017a3c807e000080
 =resized#737e5136 200e51e6 256 0001801b749110dd91585b8ebb3491000080
+@./core/tallies
+=Tally_add#23eaef01 209bba93 8388608 a3b880a3b87b585b7babc37b00017b00017bb2a980
+=Tally_get#db6a849c fb36a33b 262144 10dd8000007dabc37f00010100007f
+=Tally_new#590b0d2b 4f99c18e 65536 2a3280
+@./core/timings
+=Timing_is_ideal#560aa3de 52a0584b 65536 10dd802a3280000001
 @./core/windows
 =Window_admit_next#9724f3c2 208b85d4 2097152 3e808000000193a280b78280000001
 =Window_in_flight#92491233 78e9e6fb 16777216 70f680b78280000001

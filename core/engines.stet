@@ -23,57 +23,54 @@ import ./windows { Window }
 import ./wirings { Wiring }
 import ./timings { Timing }
 
-pub type Engine = by_token(Matcher) | by_batch(Batcher) | scheduled(Scheduler)
+// A scheduler takes over each firing as soon as it's ready. It has no case of its own, since a
+// third case would slow every step of every run.
+pub type Engine = by_token(Matcher, Scheduler?) | by_batch(Batcher)
 
 pub spec fn Engine.is_valid(self, wiring: Wiring) -> Bool {
   match self {
-    :by_token(matcher) => identical(matcher.wiring, wiring)
+    :by_token(matcher, _) => identical(matcher.wiring, wiring)
     :by_batch(batcher) => batcher.is_valid(wiring)
-    :scheduled(scheduler) => identical(scheduler.matcher.wiring, wiring)
   }
 }
 
 // What will fire in the next step.
 pub spec fn Engine.ready(self) -> [Firing] {
   match self {
-    :by_token(matcher) => matcher.ready
+    :by_token(matcher, none) => matcher.ready
+    :by_token(_, some(scheduler)) => scheduler.active()
     :by_batch(batcher) => batcher.ready()
-    :scheduled(scheduler) => scheduler.active()
   }
 }
 
 // How many tokens with a tag are in the store.
 pub spec fn Engine.waiting_count(self, tag: Tag) -> Int {
   match self {
-    :by_token(matcher) => matcher.store.count(tag)
+    :by_token(matcher, _) => matcher.store.count(tag)
     :by_batch(batcher) => batcher.waiting_count(tag)
-    :scheduled(scheduler) => scheduler.matcher.store.count(tag)
   }
 }
 
 // How many the throttle is holding.
 pub spec fn Engine.held_count(self, tag: Tag) -> Int {
   match self {
-    :by_token(matcher) => matcher.held_count(tag)
+    :by_token(matcher, _) => matcher.held_count(tag)
     :by_batch(batcher) => batcher.held_count(tag)
-    :scheduled(scheduler) => scheduler.matcher.held_count(tag)
   }
 }
 
 // How many are live: waiting, held, or part of a firing that's ready.
 pub spec fn Engine.count(self, tag: Tag) -> Int {
   match self {
-    :by_token(matcher) => matcher.count(tag)
+    :by_token(matcher, _) => matcher.count(tag)
     :by_batch(batcher) => batcher.count(tag)
-    :scheduled(scheduler) => scheduler.count(tag)
   }
 }
 
 pub spec fn Engine.is_holding(self) -> Bool {
   match self {
-    :by_token(matcher) => matcher.is_holding()
+    :by_token(matcher, _) => matcher.is_holding()
     :by_batch(batcher) => batcher.is_holding()
-    :scheduled(scheduler) => scheduler.matcher.is_holding()
   }
 }
 
@@ -96,37 +93,44 @@ pub spec fn Engine.has_in_oldest(self, tokens: [Token]) -> Bool {
 // How many slots or iterations `tokens` has to look in.
 spec fn Engine.places_to_search(self) -> Int {
   match self {
-    :by_token(matcher) => matcher.store.slot_count()
+    :by_token(matcher, _) => matcher.store.slot_count()
     :by_batch(batcher) => batcher.window.in_flight()
-    :scheduled(scheduler) => scheduler.matcher.store.slot_count()
   }
 }
 
 pub fn Engine.new(timing: Timing, take matcher: Matcher) -> Engine {
-  if timing.is_ideal() { :by_token(matcher) } else { :scheduled(Scheduler(timing, matcher)) }
+  if timing.is_ideal() { return :by_token(matcher, none) }
+  var scheduler = Scheduler(timing)
+  hand_over(edit matcher, edit scheduler)
+  :by_token(matcher, scheduler)
 }
+
+fn hand_over(edit matcher: Matcher, edit scheduler: Scheduler) {
+  scheduler.add(matcher.ready)
+  matcher.clear_ready()
+}
+
+pub fn Engine.is_scheduled(self) -> Bool { self is :by_token(_, some(_)) }
 
 pub fn Engine.window(self) -> Window {
   match self {
-    :by_token(matcher) => matcher.window
+    :by_token(matcher, _) => matcher.window
     :by_batch(batcher) => batcher.window
-    :scheduled(scheduler) => scheduler.matcher.window
   }
 }
 
 pub fn Engine.has_ready(self) -> Bool {
   match self {
-    :by_token(matcher) => not matcher.ready.is_empty()
+    :by_token(matcher, scheduler) =>
+      not matcher.ready.is_empty() or scheduler is some(own) and not own.is_empty()
     :by_batch(batcher) => batcher.has_ready()
-    :scheduled(scheduler) => scheduler.has_active()
   }
 }
 
 pub fn Engine.token_count(self) -> Size {
   match self {
-    :by_token(matcher) => matcher.store.size
+    :by_token(matcher, _) => matcher.store.size
     :by_batch(batcher) => batcher.token_count
-    :scheduled(scheduler) => scheduler.matcher.store.size
   }
 }
 
@@ -138,25 +142,24 @@ pub fn Engine.tokens(self, wiring: ProofOnly<Wiring>) -> List<Token> {
   }
 
   match self {
-    :by_token(matcher) => matcher.store.tokens()
+    :by_token(matcher, _) => matcher.store.tokens()
     :by_batch(batcher) => batcher.tokens()
-    :scheduled(scheduler) => scheduler.matcher.store.tokens()
   }
 }
 
-// Takes a step. Returns what it did, and whether it has news for the window. Unless it's watched,
-// it may leave nothing of use in `fired`.
+// Fires everything that's ready. Returns how many instructions that was, and whether the step has
+// news for the window. Unless it's watched, it may leave nothing of use in `fired`.
 pub inline fn Engine.fire(
   edit self,
   wiring: Wiring,
   is_watched: Bool,
   edit fired: List<Firing>,
   edit emitted: List<Emission>,
-) -> (Activity, Bool) {
+) -> (Size, Bool) {
   spec ready = (old self).ready()
   proved require @is_valid(wiring) and (fired.is_empty() or not is_watched)
   claim @is_valid(wiring) and identical(@window(), (old self).window())
-  claim result.0.firings == ready.size and (identical(fired, ready) or not is_watched)
+  claim result.0 == ready.size and (identical(fired, ready) or not is_watched)
   claim identical(emitted, old emitted + emissions_of(wiring, ready))
   claim every tag: Tag {
     if takes_token(wiring, tag) {
@@ -172,19 +175,30 @@ pub inline fn Engine.fire(
   }
 
   match edit self {
-    :by_token(matcher) => {
+    :by_token(matcher, _) => {
       matcher.fire(wiring, edit fired, edit emitted)
-      (ideal_activity(fired.size), true)
+      (fired.size, true)
     }
     :by_batch(batcher) => {
       count = batcher.fire(wiring, is_watched, edit fired, edit emitted)
-      (ideal_activity(count), batcher.has_news)
+      (count, batcher.has_news)
     }
-    :scheduled(scheduler) => (scheduler.fire(wiring, edit fired, edit emitted), true)
   }
 }
 
-fn ideal_activity(firings: Size) -> Activity { Activity { firings, busy: firings, queued: 0 } }
+// Starts what the scheduler has processors for, and delivers the results of the firings that end.
+pub fn Engine.fire_scheduled(
+  edit self,
+  wiring: Wiring,
+  edit fired: List<Firing>,
+  edit emitted: List<Emission>,
+) -> Activity {
+  :by_token(matcher, some(scheduler)) = edit self else panic("this run is scheduled")
+  activity = scheduler.take_step(wiring, edit fired)
+  for firing in scheduler.ended { matcher.complete(wiring, firing, edit emitted) }
+  hand_over(edit matcher, edit scheduler)
+  activity
+}
 
 pub fn Engine.slide_window(edit self, wiring: Wiring) {
   proved require @is_valid(wiring)
@@ -194,9 +208,12 @@ pub fn Engine.slide_window(edit self, wiring: Wiring) {
   }
 
   match edit self {
-    :by_token(matcher) => matcher.slide_window()
+    :by_token(matcher, none) => matcher.slide_window()
+    :by_token(matcher, some(scheduler)) => {
+      matcher.slide_window(kept: scheduler.oldest_in(matcher.window))
+      hand_over(edit matcher, edit scheduler)
+    }
     :by_batch(batcher) => batcher.slide_window(wiring)
-    :scheduled(scheduler) => scheduler.slide_window()
   }
 }
 
@@ -209,9 +226,9 @@ pub fn Engine.stuck_tokens(self, wiring: ProofOnly<Wiring>) -> List<Token>? {
   }
 
   match self {
-    :by_token(matcher) => matcher.stuck_tokens()
+    :by_token(matcher, some(scheduler)) if scheduler.has_any_in(matcher.window.first) => none
+    :by_token(matcher, _) => matcher.stuck_tokens()
     :by_batch(batcher) => batcher.stuck_tokens()
-    :scheduled(scheduler) => scheduler.stuck_tokens()
   }
 }
 
@@ -266,7 +283,8 @@ pub fn Engine.review(
   budget = policy.base_bytes + bytes_per_token * peak_tokens
   is_sparse = @has_sparse_frames(wiring, firings) or (policy.keeps_order and @has_sparse_window())
   match self {
-    :by_token(matcher) => {
+    :by_token(_, some(_)) => {}
+    :by_token(matcher, none) => {
       if firings < policy.next_try or matcher.is_holding() or matcher.window.end < 2 { return }
       if is_sparse { return }
       if batcher_for(wiring, matcher, budget, policy.keeps_order) is some(batcher) {
@@ -279,10 +297,9 @@ pub fn Engine.review(
     :by_batch(batcher) => {
       is_within_limits = batcher.bytes() <= budget and batcher.most_routes() <= policy.route_limit
       if is_within_limits and not is_sparse { return }
-      self = :by_token(batcher.to_matcher(wiring))
+      self = :by_token(batcher.to_matcher(wiring), none)
       policy.back_off(firings)
     }
-    :scheduled(_) => {}
   }
 }
 

@@ -328,9 +328,14 @@ pub fn Machine.step(edit self) fails RunError {
   proof describes(@engine, @wiring)
   @fired.clear()
   @emitted.clear()
-  @busy = 0
-  @queued = 0
-  if not @is_finished() { _ = @take_step(is_watched: true) }
+  if @is_finished() {
+    @busy = 0
+    @queued = 0
+  } else if @engine.is_scheduled() {
+    @take_scheduled_step()
+  } else {
+    _ = @take_step(is_watched: true)
+  }
 }
 
 // Steps a machine until it finishes or has a good many outputs in `emitted`. This is quicker than
@@ -355,7 +360,12 @@ pub fn advance(edit machine: Machine) fails RunError {
   while not machine.is_finished() and machine.emitted.size < 64 {
     invariant machine.has_advanced(old machine)
 
-    machine.skip_waiting()
+    if machine.engine.is_scheduled() {
+      machine.skip_waiting()
+      machine.take_scheduled_step()
+      continue
+    }
+
     loop {
       spec before = machine.history
       has_ended = machine.take_step(is_watched: false)
@@ -372,13 +382,23 @@ spec fn Machine.has_advanced(self, before: Machine) -> Bool {
 }
 
 // Takes the steps in which firings only run all at once, so that long latencies cost no time.
-inline fn Machine.skip_waiting(edit self) {
-  if edit @engine is :scheduled(scheduler) and scheduler.wait() is some((steps, activity)) {
+fn Machine.skip_waiting(edit self) {
+  if edit @engine is :by_token(_, some(scheduler)) and scheduler.wait() is some((steps, activity)) {
     @statistics.add_steps(steps, activity)
   }
 }
 
-// Returns false if it could skip the end of the step, which means that more is ready.
+fn Machine.take_scheduled_step(edit self) fails RunError {
+  activity = @engine.fire_scheduled(@wiring, edit @fired, edit @emitted)
+  @busy = activity.busy
+  @queued = activity.queued
+  @statistics.add_steps(1, activity)
+  @error = end_step(edit @engine, edit @statistics, edit @policy, @wiring, @settings)
+  @report_error()
+}
+
+// Fires everything that's ready. Returns false if it could skip the end of the step, which means
+// that more is ready.
 inline fn Machine.take_step(edit self, is_watched: Bool) -> Bool fails RunError {
   spec ready = (old @engine).ready()
   proved require @error is none
@@ -398,15 +418,10 @@ inline fn Machine.take_step(edit self, is_watched: Bool) -> Bool fails RunError 
   claim if succeeds and not result { @engine.ready().size > 0 }
 
   proof describes(@engine, @wiring)
-  (activity, has_news) = @engine.fire(@wiring, is_watched, edit @fired, edit @emitted)
-  if is_watched {
-    @busy = activity.busy
-    @queued = activity.queued
-  }
-
-  spec firings = activity.firings
+  (firings, has_news) = @engine.fire(@wiring, is_watched, edit @fired, edit @emitted)
+  if is_watched { @busy = firings }
   @history = proof_only(@history + ready)
-  @statistics.add_steps(1, activity)
+  @statistics.add_ideal_step(firings)
   if not has_news and @engine.token_count() <= @statistics.peak_store {
     @measures = proof_only(@measures + [measure_of(@engine, firings)])
     return false
@@ -431,7 +446,19 @@ inline fn Machine.report_error(self) fails RunError {
   if @error is some(error) { fail error }
 }
 
-inline fn Statistics.add_steps(edit self, steps: Size, activity: Activity) {
+// Unless a run is scheduled, it has one busy processor for each firing. Using `add_steps` for it
+// too would cost about 5%.
+inline fn Statistics.add_ideal_step(edit self, firings: Size) {
+  @steps += 1
+  @firings += firings
+  @busy_steps = @firings
+  if firings > @peak_firings {
+    @peak_firings = firings
+    @peak_busy = firings
+  }
+}
+
+fn Statistics.add_steps(edit self, steps: Size, activity: Activity) {
   @steps += steps
   @firings += steps * activity.firings
   @busy_steps += steps * activity.busy

@@ -99,9 +99,9 @@ pub fn Matcher.resumed(
 
 pub fn Matcher.is_holding(self) -> Bool { not @held.is_empty() }
 
-// Hands over a firing that's ready. The caller has to keep its iteration in the window until it has
-// passed it to `complete`.
-pub fn Matcher.pop_ready(edit self) -> Firing? { @ready.pop() }
+// Forgets what's ready, for a caller that has taken it over. The caller has to keep each firing's
+// iteration in the window until it has passed it to `complete`.
+pub fn Matcher.clear_ready(edit self) { @ready.clear() }
 
 // Fires everything that's ready, and lists it in `fired`.
 pub fn Matcher.fire(

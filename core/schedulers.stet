@@ -1,11 +1,10 @@
-// Shares a limited number of processors among the firings that are ready, and delivers each one's
-// result when it has run for its latency.
+// Shares a limited number of processors among the firings that are ready, and hands each one back
+// when it has run for its latency.
 
-import ./accounts { consumed_by }
-import ./matchers { Emission, Firing, Matcher }
-import ./stores { Tag, Token }
+import ./matchers { Firing }
 import ./tallies { Tally }
 import ./timings { Timing, latency_of }
+import ./windows { Window }
 import ./wirings { Wiring }
 
 // How many firings a step started, how many processors it kept busy, and how many firings it left
@@ -17,33 +16,30 @@ type Running { firing: Firing, last_step: Size }
 
 pub type Scheduler {
   pub readonly timing: Timing,
-  pub readonly matcher: Matcher,  // Whatever it makes ready is moved to the queue.
   queue: Heap<Firing> = Heap(),
   running: Heap<Running> = Heap(),
-  tally: Tally = Tally(),       // Of both heaps, so that no step has to search them.
-  pub readonly step: Size = 0,  // The latest one.
+  tally: Tally = Tally(),  // Of both heaps, so that no step has to search them.
+
+  // The latest step, and the firings that ended in it.
+  pub readonly step: Size = 0,
+  pub readonly ended: List<Firing> = [],
 }
 
-pub fn Scheduler.new(timing: Timing, take matcher: Matcher) -> Scheduler {
-  var scheduler = Scheduler { timing, matcher }
-  scheduler.queue_ready()
-  scheduler
+pub fn Scheduler.new(timing: Timing) -> Scheduler { Scheduler { timing } }
+
+pub fn Scheduler.add(edit self, ready: [Firing]) {
+  for firing in ready {
+    @queue.push(firing, goes_before)
+    @tally.add(firing.iteration, 1)
+  }
 }
 
 // Takes a step, and lists what it started in `fired`.
-pub fn Scheduler.fire(
-  edit self,
-  wiring: Wiring,
-  edit fired: List<Firing>,
-  edit emitted: List<Emission>,
-) -> Activity {
-  @step += 1
+pub fn Scheduler.take_step(edit self, wiring: Wiring, edit fired: List<Firing>) -> Activity {
   still_busy = @still_busy()
   @start(wiring, still_busy, edit fired)
-  activity = Activity { firings: fired.size, busy: still_busy + fired.size, queued: @queue.size }
-  @complete_due(wiring, edit emitted)
-  @queue_ready()
-  activity
+  @end_step()
+  Activity { firings: fired.size, busy: still_busy + fired.size, queued: @queue.size }
 }
 
 // Takes all the steps from here on in which nothing would start or end. Returns how many there
@@ -62,47 +58,35 @@ fn Scheduler.still_busy(self) -> Size {
   if @timing.pipelined { 0 } else { @running.size }
 }
 
-fn Scheduler.queue_ready(edit self) {
-  while @matcher.pop_ready() is some(firing) {
-    @queue.push(firing, goes_before)
-    @tally.add(firing.iteration, 1)
-  }
-}
-
 fn Scheduler.start(edit self, wiring: Wiring, still_busy: Size, edit fired: List<Firing>) {
   fired.clear()
   while @timing.has_free(still_busy + fired.size) {
     firing = @queue.pop(goes_before) else return
     latency = latency_of(@timing.latencies, wiring.actions[firing.instruction])
-    @running.push(Running { firing, last_step: @step + latency - 1 }, ends_before)
+    @running.push(Running { firing, last_step: @step + latency }, ends_before)
     fired.push(firing)
   }
 }
 
-fn Scheduler.complete_due(edit self, wiring: Wiring, edit emitted: List<Emission>) {
+fn Scheduler.end_step(edit self) {
+  @step += 1
+  @ended.clear()
   while @running.peek() is some(Running { firing, last_step }) and last_step == @step {
-    @matcher.complete(wiring, firing, edit emitted)
+    @ended.push(firing)
     @tally.add(firing.iteration, -1)
     @running.pop(ends_before)
   }
 }
 
-pub fn Scheduler.slide_window(edit self) {
-  @matcher.slide_window(kept: @oldest_active())
-  @queue_ready()
-}
+pub fn Scheduler.is_empty(self) -> Bool { @queue.is_empty() and @running.is_empty() }
 
-pub fn Scheduler.stuck_tokens(self) -> List<Token>? {
-  if @tally.get(@matcher.window.first) != 0 { none } else { @matcher.stuck_tokens() }
-}
-
-pub fn Scheduler.has_active(self) -> Bool { not (@queue.is_empty() and @running.is_empty()) }
+pub fn Scheduler.has_any_in(self, iteration: Size) -> Bool { @tally.get(iteration) != 0 }
 
 // The oldest iteration with a firing that's queued or running. Those that the search passes are
 // about to be retired, unless one has stalled, so none is passed twice.
-fn Scheduler.oldest_active(self) -> Size? {
-  for iteration in @matcher.window.first..@matcher.window.end {
-    if @tally.get(iteration) != 0 { return iteration }
+pub fn Scheduler.oldest_in(self, window: Window) -> Size? {
+  for iteration in window.first..window.end {
+    if @has_any_in(iteration) { return iteration }
   }
 
   none
@@ -118,8 +102,4 @@ fn ends_before(a: Running, b: Running) -> Bool {
 
 pub spec fn Scheduler.active(self) -> [Firing] {
   @queue.items() + @running.items().map(one => one.firing)
-}
-
-pub spec fn Scheduler.count(self, tag: Tag) -> Int {
-  @matcher.store.count(tag) + consumed_by(@active(), tag) + @matcher.held_count(tag)
 }

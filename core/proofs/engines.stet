@@ -22,12 +22,11 @@ pub proof fn describes(engine: Engine, wiring: Wiring) {
   claim window.in_flight() > 0 or engine.token_count() == 0
 
   match engine {
-    :by_token(matcher) => has_what_it_counts(matcher.store)
+    :by_token(matcher, _) => has_what_it_counts(matcher.store)
     :by_batch(batcher) => {
       describes_ready(batcher, wiring)
       waits_within_window(batcher, wiring)
     }
-    :scheduled(scheduler) => has_what_it_counts(scheduler.matcher.store)
   }
 }
 
@@ -37,9 +36,8 @@ pub proof fn never_has_both_waiting(engine: Engine, wiring: Wiring, tag: Tag) {
   claim needs_pair(wiring, tag.instruction) and engine.waiting_count(partner_of(tag)) == 0
 
   match engine {
-    :by_token(matcher) => has_what_it_counts(matcher.store)
+    :by_token(matcher, _) => has_what_it_counts(matcher.store)
     :by_batch(batcher) => keeps_partners_apart(batcher, wiring, tag)
-    :scheduled(scheduler) => has_what_it_counts(scheduler.matcher.store)
   }
 }
 
