@@ -1,8 +1,9 @@
-// Predicts a month of tides, and shows what the throttle does to speed and to the store.
+// Predicts a month of tides, and shows what the throttle and the processors do to speed and to the
+// store.
 
-import dataflow { Graph, Machine, Settings, Throttle }
+import dataflow { Graph, Latencies, Machine, Settings, Throttle }
 import unicode
-import ./tides { TideGraph, gull_harbor, plain_height, tide_graph }
+import ./tides { TideGraph, gull_harbor, plain_height, tide_graph, tide_latencies }
 
 const hours = 30 * 24
 const chart_width = 72
@@ -14,6 +15,7 @@ fn main() {
   print_throttle_table(tide)
   print_profiles(tide.graph)
   print_small_store(tide.graph)
+  print_processor_table(tide)
 }
 
 fn print_tide(tide: TideGraph) {
@@ -31,7 +33,6 @@ fn print_tide(tide: TideGraph) {
 }
 
 fn print_throttle_table(tide: TideGraph) {
-  plain = List.filled_by(hours, hour => plain_height(gull_harbor, hour))
   var rows: List<List<Text>> = [
     ["throttle", "steps", "firings/step", "peak firings", "peak store", "in flight", "plain loop"],
   ]
@@ -45,10 +46,54 @@ fn print_throttle_table(tide: TideGraph) {
       "{statistics.peak_firings}",
       "{statistics.peak_store}",
       "{statistics.peak_in_flight}",
-      if report.values(tide.heights) == plain { "same" } else { "DIFFERENT" },
+      compare_with_plain_loop(report.values(tide.heights)),
     ])
   }
 
+  print_table(rows)
+}
+
+fn print_processor_table(tide: TideGraph) {
+  Latencies { add, subtract, multiply, divide, cos, .. } = tide_latencies
+  Console.print(
+    "\nAt a throttle of 8, where add takes {add} steps, subtract {subtract}, multiply {multiply}, "
+      + "divide {divide} and cos {cos}.\nEach speedup is over one processor of the same kind."
+  )
+
+  var rows: List<List<Text>> = [
+    [
+      "processors", "pipelined", "steps", "speedup", "utilization", "peak queue", "peak store",
+      "plain loop",
+    ],
+  ]
+  for pipelined in [false, true] {
+    single = Settings { throttle: 8, processors: 1, latencies: tide_latencies, pipelined }
+    single_steps = dataflow.run(tide.graph, single).statistics.steps
+    for processors in [some(1), some(2), some(4), some(8), some(16), some(32), none] {
+      report = dataflow.run(tide.graph, Settings { ..single, processors })
+      statistics = report.statistics
+      rows.push([
+        if processors is some(count) { "{count}" } else { "unlimited" },
+        if pipelined { "yes" } else { "no" },
+        statistics.steps.with_commas(),
+        (F64(single_steps) / F64(statistics.steps)).to_fixed(2),
+        if statistics.utilization() is some(share) { share.to_fixed(3) } else { "-" },
+        "{statistics.peak_queue}",
+        "{statistics.peak_store}",
+        compare_with_plain_loop(report.values(tide.heights)),
+      ])
+    }
+  }
+
+  print_table(rows)
+}
+
+fn compare_with_plain_loop(heights: [F64]) -> Text {
+  plain = List.filled_by(hours, hour => plain_height(gull_harbor, hour))
+  if heights == plain { "same" } else { "DIFFERENT" }
+}
+
+fn print_table(rows: [List<Text>]) {
   Console.print("\n{unicode.format_table(rows, List.filled(rows[0].size, :right)).trim_end()}")
 }
 
