@@ -17,7 +17,7 @@ import ./batchers { Batcher, describes_ready, keeps_partners_apart, waits_within
 import ./frames
 import ./layouts { Layout }
 import ./matchers { Emission, Firing, Matcher }
-import ./schedulers { Activity, Scheduler }
+import ./schedulers { Activity, Scheduler, Work, is_front_of, keeps_time, uses_processors }
 import ./stores { Tag, Token, has_what_it_counts, partner_of }
 import ./windows { Window }
 import ./wirings { Wiring }
@@ -29,13 +29,36 @@ pub type Engine = by_token(Matcher, Scheduler?) | by_batch(Batcher)
 
 pub spec fn Engine.is_valid(self, wiring: Wiring) -> Bool {
   match self {
-    :by_token(matcher, _) => identical(matcher.wiring, wiring)
+    :by_token(matcher, none) => identical(matcher.wiring, wiring)
+    :by_token(matcher, some(scheduler)) => identical(matcher.wiring, wiring)
+      and matcher.ready.is_empty()
+      and can_complete(matcher, scheduler.active())
     :by_batch(batcher) => batcher.is_valid(wiring)
   }
 }
 
-// What will fire in the next step.
+spec fn can_complete(matcher: Matcher, firings: [Firing]) -> Bool {
+  are_within(firings, matcher.window.first, matcher.window.end)
+    and every firing in firings { is_right(matcher.wiring, firing) }
+}
+
+// What its scheduler is doing, if it has one.
+pub spec fn Engine.work(self) -> Work? {
+  if self is :by_token(_, some(scheduler)) { scheduler.work() } else { none }
+}
+
+// What its scheduler's latest step ended.
+pub spec fn Engine.ended(self) -> [Firing] {
+  if @work() is some(work) { work.ended } else { [] }
+}
+
+// What has its operands, and hasn't started.
 pub spec fn Engine.ready(self) -> [Firing] {
+  if self is :by_token(_, some(scheduler)) { scheduler.queued() } else { @active() }
+}
+
+// What's ready or running. Without a scheduler, all of it starts and ends in the next step.
+pub spec fn Engine.active(self) -> [Firing] {
   match self {
     :by_token(matcher, none) => matcher.ready
     :by_token(_, some(scheduler)) => scheduler.active()
@@ -59,10 +82,11 @@ pub spec fn Engine.held_count(self, tag: Tag) -> Int {
   }
 }
 
-// How many are live: waiting, held, or part of a firing that's ready.
+// How many are live: waiting, held, or part of a firing that's ready or running.
 pub spec fn Engine.count(self, tag: Tag) -> Int {
   match self {
-    :by_token(matcher, _) => matcher.count(tag)
+    :by_token(matcher, none) => matcher.count(tag)
+    :by_token(matcher, some(scheduler)) => matcher.count(tag) + consumed_by(scheduler.active(), tag)
     :by_batch(batcher) => batcher.count(tag)
   }
 }
@@ -74,9 +98,9 @@ pub spec fn Engine.is_holding(self) -> Bool {
   }
 }
 
-// Whether the oldest iteration in flight has nothing ready.
+// Whether the oldest iteration in flight has nothing ready or running.
 pub spec fn Engine.is_stuck(self) -> Bool {
-  @window().in_flight() > 0 and every firing in @ready() { firing.iteration != @window().first }
+  @window().in_flight() > 0 and every firing in @active() { firing.iteration != @window().first }
 }
 
 // Whether the throttle only holds tokens back because it has no room for their iteration.
@@ -99,6 +123,14 @@ spec fn Engine.places_to_search(self) -> Int {
 }
 
 pub fn Engine.new(timing: Timing, take matcher: Matcher) -> Engine {
+  claim result.is_valid(old matcher.wiring) and identical(result.window(), old matcher.window)
+  claim every tag: Tag { result.count(tag) == (old matcher).count(tag) }
+  claim if result.work() is some(work) {
+    work.timing == timing and work.step == 0 and work.running.size == 0
+  }
+
+  claim (result.work() is none) == timing.is_ideal()
+
   if timing.is_ideal() { return :by_token(matcher, none) }
   var scheduler = Scheduler(timing)
   hand_over(edit matcher, edit scheduler)
@@ -106,6 +138,14 @@ pub fn Engine.new(timing: Timing, take matcher: Matcher) -> Engine {
 }
 
 fn hand_over(edit matcher: Matcher, edit scheduler: Scheduler) {
+  proved require can_complete(matcher, scheduler.active())
+  claim can_complete(matcher, scheduler.active()) and matcher.ready.is_empty()
+  claim identical(scheduler.work(), (old scheduler).work())
+  claim every tag: Tag {
+    matcher.count(tag) + consumed_by(scheduler.active(), tag)
+      == (old matcher).count(tag) + consumed_by((old scheduler).active(), tag)
+  }
+
   scheduler.add(matcher.ready)
   matcher.clear_ready()
 }
@@ -119,7 +159,7 @@ pub fn Engine.window(self) -> Window {
   }
 }
 
-pub fn Engine.has_ready(self) -> Bool {
+pub fn Engine.has_active(self) -> Bool {
   match self {
     :by_token(matcher, scheduler) =>
       not matcher.ready.is_empty() or scheduler is some(own) and not own.is_empty()
@@ -156,9 +196,9 @@ pub inline fn Engine.fire(
   edit fired: List<Firing>,
   edit emitted: List<Emission>,
 ) -> (Size, Bool) {
-  spec ready = (old self).ready()
-  proved require @is_valid(wiring) and (fired.is_empty() or not is_watched)
-  claim @is_valid(wiring) and identical(@window(), (old self).window())
+  spec ready = (old self).active()
+  proved require @is_valid(wiring) and @work() is none and (fired.is_empty() or not is_watched)
+  claim @is_valid(wiring) and @work() is none and identical(@window(), (old self).window())
   claim result.0 == ready.size and (identical(fired, ready) or not is_watched)
   claim identical(emitted, old emitted + emissions_of(wiring, ready))
   claim every tag: Tag {
@@ -170,7 +210,7 @@ pub inline fn Engine.fire(
   // A step with no news hasn't stalled, finished an iteration or left one waiting to start.
   claim if not result.1 {
     @is_holding() == (old self).is_holding() and every firing in ready {
-      any later in @ready() { later.iteration == firing.iteration }
+      any later in @active() { later.iteration == firing.iteration }
     }
   }
 
@@ -193,16 +233,54 @@ pub fn Engine.fire_scheduled(
   edit fired: List<Firing>,
   edit emitted: List<Emission>,
 ) -> Activity {
+  proved require @is_valid(wiring) and @work() is not none
+  claim @is_valid(wiring) and identical(@window(), (old self).window())
+  claim is_scheduled_step(old self, @work(), wiring, fired, result.busy, result.queued)
+  claim result.firings == fired.size
+  claim identical(emitted, old emitted + emissions_of(wiring, @ended()))
+  claim every firing in @ended() { is_right(wiring, firing) }
+  claim every tag: Tag {
+    if takes_token(wiring, tag) {
+      @count(tag)
+        == (old self).count(tag) - consumed_by(@ended(), tag) + sent_by(wiring, @ended(), tag)
+    }
+  }
+
   :by_token(matcher, some(scheduler)) = edit self else panic("this run is scheduled")
   activity = scheduler.take_step(wiring, edit fired)
-  for firing in scheduler.ended { matcher.complete(wiring, firing, edit emitted) }
+  prove every tag: Tag {
+    consumed_by(scheduler.active() + scheduler.ended, tag) == consumed_by((old self).active(), tag)
+  }
+
+  prove can_complete(matcher, scheduler.active() + scheduler.ended)
+  matcher.complete(wiring, scheduler.ended, edit emitted)
   hand_over(edit matcher, edit scheduler)
   activity
+}
+
+// Whether a step has kept the rules on what starts, what's busy and what ends.
+pub spec fn is_scheduled_step(
+  engine: Engine,
+  next_work: Work?,
+  wiring: Wiring,
+  fired: [Firing],
+  busy: Int,
+  queued: Int,
+) -> Bool {
+  (some(before), some(after)) = (engine.work(), next_work) else return false
+  is_front_of(fired, engine.ready())
+    and are_within(fired, engine.window().first, engine.window().end)
+    and queued == engine.ready().size - fired.size
+    and busy == before.busy_with(fired.size)
+    and uses_processors(before.timing.processors, busy, queued)
+    and keeps_time(before, after, wiring, fired)
+    and after.running.size + after.ended.size == before.running.size + fired.size
 }
 
 pub fn Engine.slide_window(edit self, wiring: Wiring) {
   proved require @is_valid(wiring)
   claim @is_valid(wiring) and @is_fair() and @window().limit == (old self).window().limit
+  claim identical(@work(), (old self).work())
   claim every tag: Tag {
     if takes_token(wiring, tag) { @count(tag) == (old self).count(tag) }
   }
@@ -268,12 +346,13 @@ pub fn Engine.review(
   proved require @is_valid(wiring) and @is_fair() and not @is_stuck()
   claim @is_valid(wiring) and @is_fair() and not @is_stuck()
   claim @token_count() == old @token_count() and identical(@window(), (old self).window())
+  claim identical(@work(), (old self).work())
 
-  // Every token is still waiting, ready or held, as it was.
+  // Every token is still waiting, active or held, as it was.
   claim every tag: Tag {
     @waiting_count(tag) == (old self).waiting_count(tag)
       and @held_count(tag) == (old self).held_count(tag)
-      and consumed_by(@ready(), tag) == consumed_by((old self).ready(), tag)
+      and consumed_by(@active(), tag) == consumed_by((old self).active(), tag)
   }
 
   // A caller who watches the steps can list the waiting tokens without a search through far more

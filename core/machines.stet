@@ -6,12 +6,12 @@ import ./accounts {
   are_all_consumed, are_within, consumed_by, emissions_of, has_no_partner, is_right, is_whole_run,
   made_by, may_wait, needs_pair, operand_at, started_by, takes_token, value_at, value_on,
 }
-import ./engines { Engine, Policy, describes, never_has_both_waiting }
+import ./engines { Engine, Policy, describes, is_scheduled_step, never_has_both_waiting }
 import ./graphs { Graph, Operand, definitions_of, writers_of }
 import ./matchers { Emission, Firing, Matcher }
 import ./meanings { has_writer, is_part_of, is_writer, rank, start_count, writes }
 import ./operations { is_true }
-import ./schedulers { Activity }
+import ./schedulers { Activity, Work, uses_processors }
 import ./stores { Tag, Token, go_together, partner_of, tag_of }
 import ./timings { Latencies, Processors, Timing }
 import ./windows { Throttle, Window }
@@ -105,16 +105,23 @@ pub type Machine {
   pub readonly busy: Size = 0,    // How many processors were busy.
   pub readonly queued: Size = 0,  // How many firings were ready, and found no processor free.
 
-  history: ProofOnly<List<Firing>> = proof_only([]),  // Everything that has fired.
+  history: ProofOnly<List<Firing>> = proof_only([]),  // Every firing that has ended.
   measures: ProofOnly<List<Measure>>,  // By step. Step 0 is the arrival of the starting tokens.
 }
   claim @engine.is_valid(@wiring)
     and @engine.is_fair()
     and @engine.window().limit == @settings.throttle
-  claim is_measured(@engine, @statistics) and @statistics.firings == @history.size
+  claim is_measured(@engine, @statistics)
+    and is_on_schedule(@engine.work(), @statistics, @settings, @history)
 
   // The statistics are those of the steps that it has taken, however it was driven.
-  claim sums_up(@statistics, @measures)
+  claim sums_up(@statistics, @measures) and @statistics.processors == @settings.processors
+
+  // No step has had more processors busy than there are, or left one free while a firing was
+  // queued.
+  claim every measure in @measures {
+    uses_processors(@settings.processors, measure.busy, measure.queued)
+  }
 
   // A stall or a full store is never missed, and never reported falsely.
   claim is_verdict(@error, @engine, @statistics, @settings)
@@ -122,8 +129,34 @@ pub type Machine {
   // Operands of different iterations have never met: each had its own iteration's value.
   claim every firing in @history { is_right(@wiring, firing) }
 
+  claim @engine.is_scheduled() or @queued == 0
+
   // No token has been lost or used twice.
   claim is_balanced(@engine, @wiring, @history)
+
+// A run is scheduled just if its settings call for that, and every firing that has been counted has
+// ended or is still running.
+spec fn is_on_schedule(
+  work: Work?,
+  statistics: Statistics,
+  settings: Settings,
+  history: [Firing],
+) -> Bool {
+  (work is none) == settings.timing().is_ideal() and match work {
+    none => {
+      statistics.firings == history.size
+        and statistics.busy_steps == statistics.firings
+        and statistics.peak_busy == statistics.peak_firings
+    }
+    some(Work { timing, step, running, .. }) => {
+      statistics.firings == history.size + running.size
+        and step == statistics.steps
+        and timing.processors == settings.processors
+        and timing.latencies == settings.latencies
+        and timing.pipelined == settings.pipelined
+    }
+  }
+}
 
 // Every token that has been made has been consumed or is still live.
 spec fn is_balanced(engine: Engine, wiring: Wiring, history: [Firing]) -> Bool {
@@ -167,20 +200,32 @@ spec fn is_measured(engine: Engine, statistics: Statistics) -> Bool {
     and (engine.window().limit is not some(limit) or statistics.peak_in_flight <= limit)
 }
 
-// How much a step fired, and how much it left waiting and in flight.
-spec data Measure { firings: Int, store_use: Int, in_flight: Int }
+// How much a step fired and kept busy, and how much it left queued, waiting and in flight.
+spec data Measure { firings: Int, busy: Int, queued: Int, store_use: Int, in_flight: Int }
 
-spec fn measure_of(engine: Engine, firings: Int) -> Measure {
-  Measure { firings, store_use: engine.token_count(), in_flight: engine.window().in_flight() }
+spec fn measure_of(engine: Engine, firings: Int, busy: Int, queued: Int) -> Measure {
+  Measure {
+    firings,
+    busy,
+    queued,
+    store_use: engine.token_count(),
+    in_flight: engine.window().in_flight(),
+  }
 }
 
 spec fn peaks_of(measures: [Measure]) -> Measure {
-  last = measures.last() else return Measure { firings: 0, store_use: 0, in_flight: 0 }
-  earlier = peaks_of(measures[..measures.size - 1])
+  last = measures.last()
+    else return Measure { firings: 0, busy: 0, queued: 0, store_use: 0, in_flight: 0 }
+  higher_of(peaks_of(measures[..measures.size - 1]), last)
+}
+
+spec fn higher_of(a: Measure, b: Measure) -> Measure {
   Measure {
-    firings: max(earlier.firings, last.firings),
-    store_use: max(earlier.store_use, last.store_use),
-    in_flight: max(earlier.in_flight, last.in_flight),
+    firings: max(a.firings, b.firings),
+    busy: max(a.busy, b.busy),
+    queued: max(a.queued, b.queued),
+    store_use: max(a.store_use, b.store_use),
+    in_flight: max(a.in_flight, b.in_flight),
   }
 }
 
@@ -188,7 +233,10 @@ spec fn sums_up(statistics: Statistics, measures: [Measure]) -> Bool {
   peaks = peaks_of(measures)
   statistics.steps == measures.size - 1
     and statistics.firings == measures.sum(measure => measure.firings)
+    and statistics.busy_steps == measures.sum(measure => measure.busy)
     and statistics.peak_firings == peaks.firings
+    and statistics.peak_busy == peaks.busy
+    and statistics.peak_queue == peaks.queued
     and statistics.peak_store == peaks.store_use
     and statistics.peak_in_flight == peaks.in_flight
 }
@@ -223,7 +271,7 @@ pub fn load(graph: Graph, settings: Settings, policy: Policy) -> Machine fails R
     identical(wiring_of(result).graph, graph)
       and settings_of(result) == settings
       and history_of(result).size == 0
-      and result.measures == [measure_of(result.engine, 0)]
+      and result.measures == [measure_of(result.engine, 0, 0, 0)]
   }
 
   claim if fails error { is_deserved(error, graph, settings) }
@@ -254,18 +302,18 @@ pub fn load(graph: Graph, settings: Settings, policy: Policy) -> Machine fails R
     engine,
     policy: current_policy,
     statistics,
-    measures: proof_only([measure_of(engine, 0)]),
+    measures: proof_only([measure_of(engine, 0, 0, 0)]),
   }
 }
 
 // Whether every token has been consumed. A machine that has failed is never finished.
 pub fn Machine.is_finished(self) -> Bool {
-  claim result == (@error is none and @engine.ready().size == 0)
+  claim result == (@error is none and @engine.active().size == 0)
   claim if result { is_whole_run(@wiring, @history) }
 
   proof describes(@engine, @wiring)
-  proof if @error is none and not @engine.has_ready() { finishes_all(@wiring, @history) }
-  @error is none and not @engine.has_ready() and @store_use() == 0
+  proof if @error is none and not @engine.has_active() { finishes_all(@wiring, @history) }
+  @error is none and not @engine.has_active() and @store_use() == 0
 }
 
 // How many iterations have started and not left the throttle's window.
@@ -307,11 +355,20 @@ pub fn Machine.waiting_tokens(self) -> List<Token> {
 // again.
 pub fn Machine.step(edit self) fails RunError {
   spec window = (old @engine).window()
-  claim if old @error is none {
+  spec is_scheduled = (old @engine).is_scheduled() and (old @engine).active().size > 0
+  claim if old @error is none and not is_scheduled {
     identical(@fired, (old @engine).ready())
       and identical(@history, old @history + @fired)
       and identical(@emitted, emissions_of(@wiring, @fired))
       and are_within(@fired, window.first, window.end)
+      and @busy == @fired.size
+      and @queued == 0
+  }
+
+  claim if old @error is none and is_scheduled {
+    is_scheduled_step(old @engine, @engine.work(), @wiring, @fired, @busy, @queued)
+      and identical(@history, old @history + @engine.ended())
+      and identical(@emitted, emissions_of(@wiring, @engine.ended()))
   }
 
   claim if succeeds and @settings.store_capacity is some(capacity) { @store_use() <= capacity }
@@ -362,7 +419,9 @@ pub fn advance(edit machine: Machine) fails RunError {
 
     if machine.engine.is_scheduled() {
       machine.skip_waiting()
+      spec before = machine.history
       machine.take_scheduled_step()
+      prove identical(machine.history[done..], before[done..] + machine.history[before.size..])
       continue
     }
 
@@ -381,41 +440,61 @@ spec fn Machine.has_advanced(self, before: Machine) -> Bool {
     and identical(@emitted, emissions_of(@wiring, @history[before.history.size..]))
 }
 
-// Takes the steps in which firings only run all at once, so that long latencies cost no time.
+// Takes the steps in which nothing starts or ends in one go, so that long latencies cost no time.
 fn Machine.skip_waiting(edit self) {
+  proved require @error is none
+  claim identical(@engine.active(), (old @engine).active())
+
   if edit @engine is :by_token(_, some(scheduler)) and scheduler.wait() is some((steps, activity)) {
     @statistics.add_steps(steps, activity)
+    spec measure = measure_of(@engine, 0, activity.busy, activity.queued)
+    @measures = proof_only(with_repeats(@measures, measure, steps))
   }
 }
 
 fn Machine.take_scheduled_step(edit self) fails RunError {
+  proved require @error is none and @engine.is_scheduled() and @engine.active().size > 0
+  claim is_scheduled_step(old @engine, @engine.work(), @wiring, @fired, @busy, @queued)
+  claim identical(@history, old @history + @engine.ended())
+  claim identical(@emitted, old @emitted + emissions_of(@wiring, @engine.ended()))
+  claim @measures == old @measures + [measure_of(@engine, @fired.size, @busy, @queued)]
+  claim fails == (@error is not none)
+  claim if fails error {
+    identical(@error, some(error)) and is_deserved(error, @wiring.graph, @settings)
+  }
+
   activity = @engine.fire_scheduled(@wiring, edit @fired, edit @emitted)
+  @history = proof_only(@history + @engine.ended())
   @busy = activity.busy
   @queued = activity.queued
   @statistics.add_steps(1, activity)
   @error = end_step(edit @engine, edit @statistics, edit @policy, @wiring, @settings)
+  @measures = proof_only(@measures + [measure_of(@engine, @fired.size, @busy, @queued)])
   @report_error()
 }
 
 // Fires everything that's ready. Returns false if it could skip the end of the step, which means
 // that more is ready.
 inline fn Machine.take_step(edit self, is_watched: Bool) -> Bool fails RunError {
-  spec ready = (old @engine).ready()
+  spec ready = (old @engine).active()
   proved require @error is none
-    and @engine.ready().size > 0
+    and not @engine.is_scheduled()
+    and @engine.active().size > 0
     and (@fired.is_empty() or not is_watched)
-  claim identical(@history, old @history + ready) and (identical(@fired, ready) or not is_watched)
+  claim identical(@history, old @history + ready)
+    and (identical(@fired, ready) and @busy == ready.size or not is_watched)
+  claim not @engine.is_scheduled()
   claim identical(@emitted, old @emitted + emissions_of(@wiring, ready))
   claim @statistics.steps == old @statistics.steps + 1
     and @statistics.peak_firings == max(old @statistics.peak_firings, ready.size)
   claim has_new_peaks(@engine, old @statistics, @statistics)
-  claim @measures == old @measures + [measure_of(@engine, ready.size)]
+  claim @measures == old @measures + [measure_of(@engine, ready.size, ready.size, 0)]
   claim fails == (@error is not none)
   claim if fails error {
     identical(@error, some(error)) and is_deserved(error, @wiring.graph, @settings)
   }
 
-  claim if succeeds and not result { @engine.ready().size > 0 }
+  claim if succeeds and not result { @engine.active().size > 0 }
 
   proof describes(@engine, @wiring)
   (firings, has_news) = @engine.fire(@wiring, is_watched, edit @fired, edit @emitted)
@@ -423,12 +502,12 @@ inline fn Machine.take_step(edit self, is_watched: Bool) -> Bool fails RunError 
   @history = proof_only(@history + ready)
   @statistics.add_ideal_step(firings)
   if not has_news and @engine.token_count() <= @statistics.peak_store {
-    @measures = proof_only(@measures + [measure_of(@engine, firings)])
+    @measures = proof_only(@measures + [measure_of(@engine, firings, firings, 0)])
     return false
   }
 
   @error = end_step(edit @engine, edit @statistics, edit @policy, @wiring, @settings)
-  @measures = proof_only(@measures + [measure_of(@engine, firings)])
+  @measures = proof_only(@measures + [measure_of(@engine, firings, firings, 0)])
   @report_error()
   true
 }
@@ -485,6 +564,7 @@ fn end_step(
     and engine.window().limit == settings.throttle
     and fits(statistics, settings)
   claim engine.is_valid(wiring) and engine.is_fair() and engine.window().limit == settings.throttle
+  claim identical(engine.work(), (old engine).work())
   claim has_new_peaks(engine, old statistics, statistics)
     and is_verdict(result, engine, statistics, settings)
   claim every tag: Tag {

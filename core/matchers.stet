@@ -1,7 +1,7 @@
 // Matches tokens one at a time.
 
 import ./accounts {
-  are_within, consumed_by, emissions_of, is_due, is_right, may_wait, sends, sent_by, takes_token,
+  are_within, consumed_by, emissions_of, is_due, is_right, may_wait, sent_by, takes_token,
 }
 import ./graphs { Output, definitions_of }
 import ./meanings { fires_rightly }
@@ -122,54 +122,54 @@ pub fn Matcher.fire(
 
   fired.clear()
   swap(edit fired, edit @ready)
-  for done, firing in fired {
-    invariant identical(emitted, old emitted + emissions_of(wiring, fired[..done]))
-    invariant every tag: Tag {
-      if takes_token(wiring, tag) {
-        @count(tag)
-          == (old self).count(tag) - consumed_by(fired, tag) + sent_by(wiring, fired[..done], tag)
-      }
-    }
-
-    @complete(wiring, firing, edit emitted)
-  }
+  @complete(wiring, fired, edit emitted)
 }
 
-// Sends a firing's result to its readers, or emits it.
+// Sends each firing's result to its readers, or emits it.
 pub inline fn Matcher.complete(
   edit self,
   wiring: Wiring,
-  firing: Firing,
+  firings: [Firing],
   edit emitted: List<Emission>,
 ) {
-  proved require identical(wiring, @wiring) and is_right(wiring, firing)
-  proved require @window.first <= firing.iteration < @window.end
-  claim identical(emitted, old emitted + emissions_of(wiring, [firing]))
+  proved require identical(wiring, @wiring) and every firing in firings { is_right(wiring, firing) }
+  proved require are_within(firings, @window.first, @window.end)
+  claim identical(emitted, old emitted + emissions_of(wiring, firings))
+  claim identical(@wiring, wiring) and identical(@window, old @window)
   claim every tag: Tag {
     if takes_token(wiring, tag) {
-      @count(tag) == (old self).count(tag) + Int(sends(wiring, firing, tag))
+      @count(tag) == (old self).count(tag) + sent_by(wiring, firings, tag)
     }
   }
 
-  iteration = firing.iteration
-  proof fires_rightly(
-    definitions_of(wiring.graph),
-    wiring.graph.instructions[firing.instruction],
-    iteration,
-    firing.left,
-    firing.right,
-  )
-  match wiring.actions[firing.instruction] {
-    :compute(operation, wire) => {
-      value = operation.apply(firing.left, firing.right)
-      @send(wiring.destinations_of(wire), iteration, value)
+  for done, firing in firings {
+    invariant identical(emitted, old emitted + emissions_of(wiring, firings[..done]))
+    invariant every tag: Tag {
+      if takes_token(wiring, tag) {
+        @count(tag) == (old self).count(tag) + sent_by(wiring, firings[..done], tag)
+      }
     }
-    :switch(if_true, if_false) => {
-      wire = if is_true(firing.left) { if_true } else { if_false }
-      @send(wiring.destinations_of(wire), iteration, firing.right)
+
+    iteration = firing.iteration
+    proof fires_rightly(
+      definitions_of(wiring.graph),
+      wiring.graph.instructions[firing.instruction],
+      iteration,
+      firing.left,
+      firing.right,
+    )
+    match wiring.actions[firing.instruction] {
+      :compute(operation, wire) => {
+        value = operation.apply(firing.left, firing.right)
+        @send(wiring.destinations_of(wire), iteration, value)
+      }
+      :switch(if_true, if_false) => {
+        wire = if is_true(firing.left) { if_true } else { if_false }
+        @send(wiring.destinations_of(wire), iteration, firing.right)
+      }
+      :next(wire) => @send_to_next(wiring.destinations_of(wire), iteration, firing.left)
+      :output(output) => emitted.push(Emission { output, iteration, value: firing.left })
     }
-    :next(wire) => @send_to_next(wiring.destinations_of(wire), iteration, firing.left)
-    :output(output) => emitted.push(Emission { output, iteration, value: firing.left })
   }
 }
 
@@ -221,6 +221,8 @@ spec fn count_sent(destinations: [Destination], iteration: Int, tag: Tag) -> Int
 pub fn Matcher.slide_window(edit self, kept: Size? = none) {
   claim identical(@wiring, old @wiring) and @window.limit == old @window.limit
   claim not @is_holding() or @window.is_full()
+  claim @window.end >= old @window.end
+  claim if kept is some(iteration) { @window.first <= max(old @window.first, iteration) }
   claim every tag: Tag {
     if takes_token(@wiring, tag) { @count(tag) == (old self).count(tag) }
   }
@@ -250,6 +252,7 @@ pub fn Matcher.slide_window(edit self, kept: Size? = none) {
 
 fn Matcher.retire_finished(edit self, kept: Size?) {
   claim @window.end == old @window.end and @window.limit == old @window.limit
+  claim if kept is some(iteration) { @window.first <= max(old @window.first, iteration) }
   claim @window.in_flight() == 0
     or kept is some(iteration) and iteration <= @window.first
     or @store.has_any_in(@window.first)

@@ -7,12 +7,12 @@ pub proof fn describes(engine: Engine, wiring: Wiring) {
 
   require engine.is_valid(wiring)
 
-  claim every firing in engine.ready() { is_right(wiring, firing) }
-  claim are_within(engine.ready(), window.first, window.end)
-  claim engine.has_ready() == (engine.ready().size > 0)
+  claim every firing in engine.active() { is_right(wiring, firing) }
+  claim are_within(engine.active(), window.first, window.end)
+  claim engine.has_active() == (engine.active().size > 0)
   claim every tag: Tag {
     engine.count(tag)
-        == engine.waiting_count(tag) + consumed_by(engine.ready(), tag) + engine.held_count(tag)
+        == engine.waiting_count(tag) + consumed_by(engine.active(), tag) + engine.held_count(tag)
       and engine.waiting_count(tag) >= 0
       and engine.held_count(tag) >= 0
       and (engine.waiting_count(tag) == 0 or window.first <= tag.iteration < window.end)
@@ -43,14 +43,14 @@ pub proof fn never_has_both_waiting(engine: Engine, wiring: Wiring, tag: Tag) {
 
 proof fn keeps_oldest_busy(before: Engine, after: Engine) {
   require every tag: Tag {
-    consumed_by(after.ready(), tag) == consumed_by(before.ready(), tag)
+    consumed_by(after.active(), tag) == consumed_by(before.active(), tag)
   }
 
-  claim every firing in before.ready() {
-    any same in after.ready() { same.iteration == firing.iteration }
+  claim every firing in before.active() {
+    any same in after.active() { same.iteration == firing.iteration }
   } by {
     spec tag = Tag { instruction: firing.instruction, side: :left, iteration: firing.iteration }
-    prove consumed_by(before.ready(), tag) > 0
-    prove consumed_by(after.ready(), tag) > 0
+    prove consumed_by(before.active(), tag) > 0
+    prove consumed_by(after.active(), tag) > 0
   }
 }

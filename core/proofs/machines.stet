@@ -215,3 +215,15 @@ proof fn is_spent_when_stuck(engine: Engine, wiring: Wiring, history: [Firing]) 
     if engine.waiting_count(tag) > 0 { never_has_both_waiting(engine, wiring, tag) }
   }
 }
+
+// Adds this many steps that are all alike.
+spec fn with_repeats(measures: [Measure], measure: Measure, steps: Int) -> [Measure] {
+  claim result.size == measures.size + max(steps, 0)
+  claim every one in result { one == measure or measures.has(one) }
+  claim result.sum(one => one.firings)
+    == measures.sum(one => one.firings) + max(steps, 0) * measure.firings
+  claim result.sum(one => one.busy) == measures.sum(one => one.busy) + max(steps, 0) * measure.busy
+  claim if steps > 0 { peaks_of(result) == higher_of(peaks_of(measures), measure) }
+
+  if steps <= 0 { measures } else { with_repeats(measures, measure, steps - 1) + [measure] }
+}
