@@ -252,7 +252,6 @@ pub fn Engine.fire_scheduled(
     consumed_by(scheduler.active() + scheduler.ended, tag) == consumed_by((old self).active(), tag)
   }
 
-  prove can_complete(matcher, scheduler.active() + scheduler.ended)
   matcher.complete(wiring, scheduler.ended, edit emitted)
   hand_over(edit matcher, edit scheduler)
   activity

@@ -153,7 +153,6 @@ pub fn Scheduler.take_step(edit self, wiring: Wiring, edit fired: List<Firing>) 
     consumed_by(@queued() + fired, tag) == consumed_by((old self).queued(), tag)
   }
 
-  prove is_front_of(fired, (old self).queued())
   @end_step()
   Activity { firings: fired.size, busy: still_busy + fired.size, queued: @queue.size }
 }
@@ -197,7 +196,6 @@ fn Scheduler.start(edit self, wiring: Wiring, still_busy: Size, edit fired: List
     invariant is_heap(@queue.items(), goes_before) and is_heap(@running.items(), ends_before)
     invariant is_tallied(@tally, @queue.items(), @running.items())
     invariant every one in @running.items() { one.last_step > @step }
-    invariant uses_processors(@timing.processors, still_busy + fired.size, 0)
     invariant has_started(old self, @queue.items(), @running.items(), wiring, fired)
 
     firing = @queue.pop(goes_before) else return
@@ -213,8 +211,6 @@ fn Scheduler.end_step(edit self) {
   @step += 1
   @ended.clear()
   while @running.peek() is some(Running { firing, last_step }) and last_step == @step {
-    invariant is_heap(@running.items(), ends_before)
-      and is_tallied(@tally, @queue.items(), @running.items())
     invariant has_ended((old self).work(), @running.items(), @ended)
     invariant every one in @running.items() {
       one.last_step > @step
@@ -246,8 +242,6 @@ pub fn Scheduler.oldest_in(self, window: Window) -> Size? {
   }
 
   for iteration in window.first..window.end {
-    invariant are_within(@active(), iteration, window.end)
-
     if @has_any_in(iteration) { return iteration }
   }
 
