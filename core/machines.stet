@@ -113,6 +113,7 @@ pub type Machine {
     and @engine.window().limit == @settings.throttle
   claim is_measured(@engine, @statistics)
     and is_on_schedule(@engine.work(), @statistics, @settings, @history)
+  claim @engine.is_scheduled() or @queued == 0
 
   // The statistics are those of the steps that it has taken, however it was driven.
   claim sums_up(@statistics, @measures) and @statistics.processors == @settings.processors
@@ -129,8 +130,6 @@ pub type Machine {
   // Operands of different iterations have never met: each had its own iteration's value.
   claim every firing in @history { is_right(@wiring, firing) }
 
-  claim @engine.is_scheduled() or @queued == 0
-
   // No token has been lost or used twice.
   claim is_balanced(@engine, @wiring, @history)
 
@@ -142,20 +141,21 @@ spec fn is_on_schedule(
   settings: Settings,
   history: [Firing],
 ) -> Bool {
-  (work is none) == settings.timing().is_ideal() and match work {
-    none => {
-      statistics.firings == history.size
-        and statistics.busy_steps == statistics.firings
-        and statistics.peak_busy == statistics.peak_firings
+  (work is none) == (settings.processors is none and settings.latencies == Latencies {})
+    and match work {
+      none => {
+        statistics.firings == history.size
+          and statistics.busy_steps == statistics.firings
+          and statistics.peak_busy == statistics.peak_firings
+      }
+      some(Work { timing, step, running, .. }) => {
+        statistics.firings == history.size + running.size
+          and step == statistics.steps
+          and timing.processors == settings.processors
+          and timing.latencies == settings.latencies
+          and timing.pipelined == settings.pipelined
+      }
     }
-    some(Work { timing, step, running, .. }) => {
-      statistics.firings == history.size + running.size
-        and step == statistics.steps
-        and timing.processors == settings.processors
-        and timing.latencies == settings.latencies
-        and timing.pipelined == settings.pipelined
-    }
-  }
 }
 
 // Every token that has been made has been consumed or is still live.
@@ -310,6 +310,9 @@ pub fn load(graph: Graph, settings: Settings, policy: Policy) -> Machine fails R
 pub fn Machine.is_finished(self) -> Bool {
   claim result == (@error is none and @engine.active().size == 0)
   claim if result { is_whole_run(@wiring, @history) }
+
+  // No run finishes while a firing that it has counted has yet to deliver its result.
+  claim if result { @statistics.firings == @history.size }
 
   proof describes(@engine, @wiring)
   proof if @error is none and not @engine.has_active() { finishes_all(@wiring, @history) }
