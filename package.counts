@@ -29,7 +29,7 @@
 =is_next#f47cfdb8 419bd639 524288 909d801b748010dd80000079000080
 =link_of#84e13d28 c592e131 8192 10dd8010dd7f6e577f40397f1b748000017a1b747e10dd7da3b87a00006c594e79bb347dbb3479987d7f00007400007300007b
 @./core/engines
-=Engine_has_ready#49483cc3 0570e99f 33554432 00038010dd7910dd70bb01010001700000792a3280000001
+=Engine_has_active#3d092d88 0570e99f 33554432 00038010dd7910dd70bb01010001700000792a3280000001
 =Engine_has_sparse_frames#ce770987 54dc2332 4194304 e15b80
 =Engine_has_sparse_window#bc98c1ad 405650a8 2097152 ed6780
 =Engine_is_scheduled#c6b54eae 35fa07e5 16777216 10dd80253e7a000080
