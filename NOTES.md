@@ -1,7 +1,8 @@
 # Notes
 
 ## Open questions
-None.
+- The demo's "speedup over one such processor" is read as one of the same kind, so the pipelined
+  rows are compared with one pipelined processor. Is that what was meant?
 
 ## Rules that must always hold
 1. Operands from different iterations never meet.

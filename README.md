@@ -4,7 +4,8 @@ How much of a calculation could happen at once? This Stet package simulates a ta
 processor, so that you can find out. You build a graph of instructions through calls, and it runs
 with no program counter. Each value is a token, tagged with the operand that it's for and with its
 loop iteration. A token waits in the matching store until its partner arrives, and each step fires
-every instruction that's ready. A throttle limits how many iterations are in flight.
+every instruction that's ready. A throttle limits how many iterations are in flight. You can also
+limit the processors, and make instructions take time, to see how many processors are worth building.
 
 ## A first program
 
@@ -81,10 +82,10 @@ calls returned, and no others. There are two limits:
 ## Running it
 
 `dataflow.run(graph, settings)` returns each output's `values`, in order of iteration, and
-`statistics`: `steps`, `firings`, `firings_per_step()`, `peak_firings`, `peak_store` and
+`statistics`, such as `steps`, `firings`, `firings_per_step()`, `peak_firings`, `peak_store` and
 `peak_in_flight`. Tokens that the throttle holds back don't count toward the store, so `peak_store`
-leaves them out. The settings are `throttle` and `store_capacity`, and neither has a limit unless
-you give one. A run can fail in two ways:
+leaves them out. The settings `throttle` and `store_capacity` have no limit unless you give one. A
+run can fail in two ways:
 
 - `:store_full` says which step left more tokens waiting than the store has room for.
 - `:stalled` lists the tokens whose partners can never arrive.
@@ -93,6 +94,42 @@ To watch a run, or to limit one that may never end, make a `Machine(graph, setti
 `step()` until `is_finished()`. After each step you can read `fired`, `emitted`, `store_use()`,
 `waiting_tokens()` and `in_flight()`. `run` keeps every output, but a Machine keeps no history. Its
 memory follows the size of the graph and the most tokens that have been live at once.
+
+### Processors and latencies
+
+Three more settings combine freely with those:
+
+| Setting | What it is | Default |
+|-|-|-|
+| `processors` | How many there are, from 1 up. | No limit |
+| `latencies` | How many steps each kind of instruction runs for, from 1 to 1,000. | 1 for each |
+| `pipelined` | Whether a processor is busy only in a firing's first step, and not in all of them. | `false` |
+
+```stet
+Settings { processors: 4, latencies: Latencies { multiply: 4, cos: 20 }, pipelined: true }
+```
+
+The kinds have the names that a listing gives them, so a merge is timed as its switch and gates.
+
+- A step starts as many ready instructions as there are free processors: the oldest iteration first,
+  and then the lowest instruction number. The rest are *queued*. Nothing is interrupted.
+- A firing is counted, and listed in `fired`, in the step that it starts. With latency L, one that
+  starts in step s runs until the end of step s + L - 1, when its result arrives or is emitted. A
+  step in which nothing starts still counts.
+- Queued and running firings take no room in the store, and their iterations have neither finished
+  nor stalled.
+- If processors are limited or any latency is above 1, `fired` and `emitted` are in order of
+  iteration, and then of instruction.
+
+| Statistic | What it is |
+|-|-|
+| `busy_steps` | The busy processors, summed over all steps. |
+| `peak_busy` | The most that were busy in one step. |
+| `peak_queue` | The most firings that one step left queued. |
+| `busy_per_step()` | The mean of busy processors in a step, or 0 before the first. |
+| `utilization()` | That mean divided by `processors`, which the statistics keep. It's none with no limit. |
+
+A Machine also has `busy` and `queued` for its latest step, which both begin at 0.
 
 ## The tide example
 
@@ -124,6 +161,45 @@ The benchmark takes a number of hours and an optional throttle. This is ten mill
 On one x86-64 core, that took 0.08 s and under 1 MB, including the plain loop that checks it, and a
 run ten times as long took no more memory. With no throttle, 85,000 tokens piled up, and took 2 MB.
 
+### How many processors are worth building?
+
+The demo's second table has a throttle of 8. Add and subtract take 3 steps, multiply 4, divide 12
+and cos 20. Each speedup is over one processor of the same kind.
+
+```text
+processors  pipelined    steps  speedup  utilization  peak queue  peak store  plain loop
+         1         no  313,924     1.00        1.000          14           3        same
+         2         no  156,985     2.00        1.000          14           8        same
+         4         no   78,515     4.00        1.000          13           8        same
+         8         no   39,275     7.99        0.999          13          12        same
+        16         no   19,725    15.92        0.995          14          20        same
+        32         no   14,470    21.69        0.678          13          36        same
+ unlimited         no   14,470    21.69            -           0          55        same
+         1        yes   51,153     1.00        0.999          15           8        same
+         2        yes   25,676     1.99        0.996          16          15        same
+         4        yes   14,470     3.54        0.883          19          31        same
+         8        yes   14,470     3.54        0.442          20          48        same
+        16        yes   14,470     3.54        0.221           7          55        same
+        32        yes   14,470     3.54        0.110           0          55        same
+ unlimited        yes   14,470     3.54            -           0          55        same
+```
+
+- **Processors pay until the loop is the limit.** The running mean now takes 20 steps to go around,
+  and an hour is 436 steps of work. So the speedup is nearly perfect up to 16 processors, but can't
+  pass 436 / 20 = 21.8. Of 32 processors, a third are idle.
+- **Pipelining gets there with far fewer.** An hour then keeps a processor busy for only 71 steps,
+  and 71 / 20 is under 4. Four pipelined processors are as quick as any number of either kind. Their
+  speedup looks small because one is already six times as quick as a plain one.
+- **A queue needn't mean that you need more.** With 32 plain processors, firings still queue, and the
+  run is no longer for it. Adding more only fills the store with results that came early.
+
+[bench/scheduled.stet](bench/scheduled.stet) times large runs at these settings. Ten million of the
+tide's firings took 1 to 2 s, even with latencies of 1,000, since `run` takes the steps in which
+nothing starts or ends in one go. Ten million firings took about 4 s with a million queued, and up
+to 9 s with over two million running at once.
+
+    stet build bench/scheduled.stet -o tmp/scheduled && tmp/scheduled
+
 ## How tokens are matched
 
 There are two ways, which give the same steps. A run changes between them by itself
@@ -139,6 +215,8 @@ There are two ways, which give the same steps. A run changes between them by its
 
 A run keeps to the hash table, or goes back to it, if:
 
+- Its processors are limited, or any latency is above 1. Its firings then go through a scheduler
+  ([core/schedulers.stet](core/schedulers.stet)).
 - Its steps seldom repeat.
 - Batches need more than about 256 KB, plus 1 KB for each instruction and 128 bytes for each token
   at the run's peak.
@@ -177,19 +255,23 @@ tokens, steps or throttle, and the machine is proved against that. All of this h
 and setting, in both ways of matching, and for `run` as well as `step`.
 
 - **Results.** If `run` succeeds, each output has just the values that the graph defines for it, in
-  order of iteration. So they're the same at every throttle setting.
+  order of iteration. So they're the same at every setting.
 - **Iterations never mix.** Every firing has the operands that the graph defines for its own
   iteration. Its result stays in that iteration, or goes to the following one for `next`.
 - **Each token is consumed exactly once.** After every step, each token that has been made is
-  waiting, held, ready or consumed, and is only one of those. A finished run has none left.
-- **A step fires everything that's ready,** and nothing else. An instruction is never left with both
-  its operands waiting.
+  waiting, held, part of a firing that's ready or running, or consumed, and is only one of those. A
+  finished run has none left.
+- **A step starts all that it can of what's ready,** and nothing else. No step has more processors
+  busy than there are, or leaves one free while a firing is queued. The oldest iteration goes first,
+  and then the lowest instruction. An instruction is never left with both its operands waiting.
+- **Latencies.** A firing delivers its result once, after exactly its latency, unless the run has
+  failed by then. No run finishes before that.
 - **The throttle.** Only iterations inside its window fire, the window is never wider than the
   limit, and tokens are only held back while it's full.
-- **Errors.** A step fails exactly when the oldest iteration has nothing ready, or more tokens are
-  waiting than the store has room for. The tokens in a stall are ones whose partners the graph never
-  gives a value, and `run` never succeeds on a graph that has such a token. A machine that has
-  failed gives the same error again, and isn't finished.
+- **Errors.** A step fails exactly when the oldest iteration has nothing ready or running, or more
+  tokens are waiting than the store has room for. The tokens in a stall are ones whose partners the
+  graph never gives a value, and `run` never succeeds on a graph that has such a token. A machine
+  that has failed gives the same error again, and isn't finished.
 - **Statistics.** A machine's statistics are the totals and peaks of the steps that it has taken.
   `run` returns just the statistics or the error that its own machine ended with, and that machine
   has the graph and the settings that you gave.
@@ -205,14 +287,15 @@ and setting, in both ways of matching, and for `run` as well as `step`.
 
 The main claims are on `run` in [dataflow.stet](dataflow.stet) and on `Machine` in
 [core/machines.stet](core/machines.stet). Their terms are in
-[core/accounts.stet](core/accounts.stet), and the lemmas are in core/proofs/. A program that imports
-the package proves part of this again, which takes a minute or two the first time.
+[core/accounts.stet](core/accounts.stet) and [core/schedulers.stet](core/schedulers.stet), and the
+lemmas are in core/proofs/. A program that imports the package proves part of this again, which takes
+a minute or two the first time.
 
 ### Where the proofs stop
 
 - They cover calls that return. They don't show that a call never panics or hangs.
 - The definition and the machine share `Operation.apply` and `is_true`, so a slip in one of those
-  would be in both.
+  would be in both. So would one in `latency_of`, which looks up an instruction's latency.
 - They start from the graph as it was built, and not from the calls that built it.
 - The claims on statistics are about one machine at a time. The one inside `run` may fire a step's
   instructions in another order than yours, and change to batches at other times. That the two still
@@ -236,9 +319,12 @@ the package proves part of this again, which takes a minute or two the first tim
   random function.
 - That the tide graph's heights equal the plain loop's, bit for bit.
 - That the machine doesn't panic or hang, the order of `fired`, `emitted` and the tokens that are
-  listed, and the values in a stall. Random graphs are compared in every step with a plain machine
-  and with a list of tokens, and are made to change between the two ways as they run.
+  listed, and the values in a stall. Random graphs are compared in every step with a plain machine,
+  on random processors and latencies too. Without those, they're also compared with a list of tokens,
+  and are made to change between the two ways as they run.
 - That `run` and a Machine that you step end with the same statistics or the same error.
-- That every throttle setting reports the same stall.
+- That every setting gives the same number of firings, or reports the same stall.
+- That each kind of instruction takes the latency that has its name, and the arithmetic of the means
+  and the utilization.
 - Speed, and the rest of the memory. The scripts in test/ run the built benchmarks, and compare the
   sweep's results with those from before it was tuned. tests/costs.tests tries awkward shapes.

@@ -45,7 +45,7 @@ pub type RunError = store_full(StoreFull) | stalled(Stall)
 pub data StoreFull { step: Size, needed: Size, capacity: Size }
 
 // The tokens whose partners can never arrive, in the first iteration that has any. They're in order
-// of instruction, and are the same at every throttle setting.
+// of instruction, and are the same at every setting.
 pub data Stall { tokens: List<Token> } where not tokens.is_empty()
 
 RunError is Shown {
@@ -78,7 +78,7 @@ pub data Statistics {
 }
 
 // The mean number of firings in a step, which is how many times faster the run was than firing one
-// instruction at a time. It's 0 before the first step.
+// instruction in each step. It's 0 before the first step.
 pub fn Statistics.firings_per_step(self) -> F64 {
   if @steps == 0 { 0.0 } else { F64(@firings) / F64(@steps) }
 }
