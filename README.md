@@ -196,7 +196,7 @@ processors  pipelined    steps  speedup  utilization  peak queue  peak store  pl
 [bench/scheduled.stet](bench/scheduled.stet) times large runs at these settings. Ten million of the
 tide's firings took 1 to 2 s, even with latencies of 1,000, since `run` takes the steps in which
 nothing starts or ends in one go. Ten million firings took about 4 s with a million queued, and up
-to 9 s with over two million running at once.
+to 9 s with half a million running at once.
 
     stet build bench/scheduled.stet -o tmp/scheduled && tmp/scheduled
 

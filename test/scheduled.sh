@@ -9,7 +9,7 @@ stet build bench/scheduled.stet -o "$work/scheduled"
 "$work/scheduled" > "$work/out"
 cat "$work/out"
 while read -r name ms _; do
-  # With millions running at once, the heap is far larger than the cache, and this takes 5 to 9 s.
+  # With half a million firings running at once, that load takes 5 to 9 s.
   if [ "$name" = running: ]; then limit=40000; else limit=20000; fi
   test "$ms" -lt "$limit"
 done < "$work/out"
