@@ -1,8 +1,7 @@
 # Notes
 
 ## Open questions
-- The demo's "speedup over one such processor" is read as one of the same kind, so the pipelined
-  rows are compared with one pipelined processor. Is that what was meant?
+None.
 
 ## Rules that must always hold
 1. Operands from different iterations never meet.
@@ -19,8 +18,11 @@
 9. `run` and a stepped `Machine` end with the same statistics or the same error, at every setting.
 10. No step has more processors busy than there are, or leaves one free while a firing is queued.
 11. Every firing delivers its result once, after exactly its latency, and no run finishes before then.
-12. Given room in the store, no setting changes an output's values, a finished run's number of
-    firings, or a stall's tokens.
+12. Given room in the store and enough steps, no setting changes an output's values, a finished
+    run's number of firings, or a stall's tokens.
+13. No run takes more steps than its `step_limit`, or runs out of steps before it.
+14. A run that finishes, stalls or fills the store within its `step_limit` gives just what it gives
+    with no limit.
 
 ## Other rules
 - A step's tokens arrive together, and the store is measured after that. Partners that arrive in the
@@ -33,6 +35,9 @@
   if later ones are busy. A token that's left over when all else has finished is a stall too.
 - An error ends a run at once, so firings that are still queued or running deliver nothing.
 - If one step both stalls and fills the store, the stall is reported.
+- A Machine runs out of steps in the call that takes its last step, and not in the one after.
+- An output that's still queued or running when the steps run out hasn't emitted, so it doesn't count
+  toward `latest`.
 - Arithmetic follows IEEE 754, so dividing by zero isn't an error. A NaN is a true condition, and
   `min` and `max` give one if either operand is one.
 - A merge's condition has to be a wire, even if its branches are.
