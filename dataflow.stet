@@ -32,10 +32,12 @@ pub type Throttle = windows.Throttle
 pub type Processors = timings.Processors
 pub type Latencies = timings.Latencies
 pub type Latency = timings.Latency
+pub type StepLimit = machines.StepLimit
 pub type Statistics = machines.Statistics
 pub type RunError = machines.RunError
 pub type StoreFull = machines.StoreFull
 pub type Stall = machines.Stall
+pub type OutOfSteps = machines.OutOfSteps
 
 // Watching it run, a step at a time.
 pub type Machine = machines.Machine
@@ -60,7 +62,7 @@ pub fn Report.values(self, output: Output) -> [F64] {
 }
 
 // Runs a graph until every token has been consumed. The report keeps every output, so to watch a
-// run that's very long or may never end, step a Machine instead.
+// run that's very long, step a Machine instead. Give one that may never end a `step_limit`.
 pub fn run(graph: Graph, settings: Settings = Settings {}) -> Report fails RunError {
   // What the graph defines doesn't depend on the settings. So every run that succeeds gives the
   // same values, and none succeeds if a token could be left without its partner.

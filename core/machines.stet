@@ -17,6 +17,8 @@ import ./timings { Latencies, Processors, Timing }
 import ./windows { Throttle, Window }
 import ./wirings { Wiring }
 
+pub type StepLimit = Int where 1 <= it
+
 // A setting that's none has no limit.
 pub data Settings {
   // How many iterations may be in flight. At 1, each finishes before the next one starts.
@@ -33,13 +35,16 @@ pub data Settings {
 
   // A pipelined processor is busy only in a firing's first step, and any other in all of them.
   pipelined: Bool = false,
+
+  // A run fails if it has taken this many steps and hasn't finished.
+  step_limit: StepLimit? = none,
 }
 
 fn Settings.timing(self) -> Timing {
   Timing { processors: @processors, latencies: @latencies, pipelined: @pipelined }
 }
 
-pub type RunError = store_full(StoreFull) | stalled(Stall)
+pub type RunError = store_full(StoreFull) | stalled(Stall) | out_of_steps(OutOfSteps)
 
 // After this step, `needed` tokens had to wait. Step 0 is the arrival of the starting tokens.
 pub data StoreFull { step: Size, needed: Size, capacity: Size }
@@ -47,6 +52,9 @@ pub data StoreFull { step: Size, needed: Size, capacity: Size }
 // The tokens whose partners can never arrive, in the first iteration that has any. They're in order
 // of instruction, and are the same at every setting.
 pub data Stall { tokens: List<Token> } where not tokens.is_empty()
+
+// The run had taken as many steps as its limit allows, and hadn't finished.
+pub data OutOfSteps { statistics: Statistics }
 
 RunError is Shown {
   fn text(self) -> Text {
@@ -61,6 +69,8 @@ RunError is Shown {
           + "{stall.tokens.size.with_noun("token", "tokens")} waiting: "
           + "instruction {first.instruction} has only its {first.side.name} operand"
       }
+      :out_of_steps(out) =>
+        "the run hadn't finished after {out.statistics.steps.with_noun("step", "steps")}"
     }
   }
 }
@@ -172,6 +182,7 @@ pub spec fn is_deserved(error: RunError, graph: Graph, settings: Settings) -> Bo
   match error {
     :stalled(stall) => every token in stall.tokens { has_no_partner(graph, token) }
     :store_full(full) => is_over(full, settings)
+    :out_of_steps(out) => settings.step_limit == out.statistics.steps
   }
 }
 
@@ -191,6 +202,7 @@ spec fn is_verdict(
         and full.needed == engine.token_count()
         and is_over(full, settings)
     }
+    some(:out_of_steps(out)) => out.statistics == statistics
   }
 }
 
@@ -444,11 +456,13 @@ spec fn Machine.has_advanced(self, before: Machine) -> Bool {
 }
 
 // Takes the steps in which nothing starts or ends in one go, so that long latencies cost no time.
+// It stops short of the last step that the limit allows, since that one has to report the error.
 fn Machine.skip_waiting(edit self) {
   proved require @error is none
   claim identical(@engine.active(), (old @engine).active())
 
-  if edit @engine is :by_token(_, some(scheduler)) and scheduler.wait() is some((steps, activity)) {
+  if edit @engine is :by_token(_, some(scheduler))
+      and scheduler.wait(deadline: @settings.step_limit) is some((steps, activity)) {
     @statistics.add_steps(steps, activity)
     spec measure = measure_of(@engine, 0, activity.busy, activity.queued)
     @measures = proof_only(with_repeats(@measures, measure, steps))
@@ -504,7 +518,9 @@ inline fn Machine.take_step(edit self, is_watched: Bool) -> Bool fails RunError 
   if is_watched { @busy = firings }
   @history = proof_only(@history + ready)
   @statistics.add_ideal_step(firings)
-  if not has_news and @engine.token_count() <= @statistics.peak_store {
+  if not has_news
+      and @engine.token_count() <= @statistics.peak_store
+      and @settings.step_limit != @statistics.steps {
     @measures = proof_only(@measures + [measure_of(@engine, firings, firings, 0)])
     return false
   }
@@ -583,6 +599,10 @@ fn end_step(
   if engine.stuck_tokens(proof_only(wiring)) is some(tokens) { return :stalled(Stall { tokens }) }
   if settings.store_capacity is some(capacity) and needed > capacity {
     return :store_full(StoreFull { step: statistics.steps, needed, capacity })
+  }
+
+  if settings.step_limit == statistics.steps and engine.has_active() {
+    return :out_of_steps(OutOfSteps { statistics })
   }
 
   proof describes(engine, wiring)

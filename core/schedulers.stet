@@ -157,9 +157,9 @@ pub fn Scheduler.take_step(edit self, wiring: Wiring, edit fired: List<Firing>) 
   Activity { firings: fired.size, busy: still_busy + fired.size, queued: @queue.size }
 }
 
-// Takes all the steps from here on in which nothing would start or end. Returns how many there
-// were, and what each of them did.
-pub fn Scheduler.wait(edit self) -> (Size, Activity)? {
+// Takes all the steps from here on in which nothing would start or end, but not `deadline` or any
+// after it. Returns how many there were, and what each of them did.
+pub fn Scheduler.wait(edit self, deadline: Int?) -> (Size, Activity)? {
   spec before = (old self).work()
   claim identical(@queued(), (old self).queued())
   claim identical(@work(), Work { ..before, step: before.step + (result?.0 else 0) })
@@ -173,7 +173,8 @@ pub fn Scheduler.wait(edit self) -> (Size, Activity)? {
 
   busy = @still_busy()
   if not @queue.is_empty() and @timing.has_free(busy) { return none }
-  steps = (try @running.peek()).last_step - @step - 1
+  next_end = (try @running.peek()).last_step
+  steps = min(next_end, deadline else next_end) - @step - 1
   if steps == 0 { return none }
   @step += steps
   (steps, Activity { firings: 0, busy, queued: @queue.size })

@@ -31,7 +31,11 @@ test "that holds for any harbor" (harbor: Harbor, hours: u8, throttle: Throttle?
 }
 
 test "and on any processors, with any latencies" (settings: Settings) {
-  expect_plain_results(gull_harbor, 6, Settings { ..settings, store_capacity: none })
+  unlimited = Settings { ..settings, store_capacity: none, step_limit: none }
+  expect_plain_results(gull_harbor, 6, unlimited)
+
+  steps = dataflow.run(tide_graph(gull_harbor, 6).graph, unlimited).statistics.steps
+  expect_plain_results(gull_harbor, 6, Settings { ..unlimited, step_limit: steps })
 }
 
 test "one term makes a wave of its own amplitude and period" {

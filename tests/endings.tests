@@ -1,7 +1,7 @@
 // `run` and a stepped Machine change between the two ways of matching at different times. They
 // still have to end alike, even with hundreds of iterations in flight.
 
-import dataflow { Graph, Machine, RunError, Settings, Statistics, Throttle }
+import dataflow { Graph, Machine, RunError, Settings, Statistics, StepLimit, Throttle }
 import random
 import ../demo/tides { gull_harbor, tide_graph }
 import ./costs { add_counter }
@@ -74,5 +74,66 @@ test "no setting changes the outputs, the number of firings or a stall's tokens"
     :output(output) = instruction.action else continue
     expect report.values(output).map(value => value.bits())
       == ideal.values(output).map(value => value.bits())
+  }
+}
+
+test "a run and a stepped machine run out of steps alike" (seed: u32) {
+  var rng = random.new(seed)
+  graph = match rng.below(3) {
+    0 => tide_graph(gull_harbor, rng.below(720)).graph
+    1 => two_speeds(rng.below(1500), is_joined: rng.chance(0.5))
+    else => random_wide_graph(seed, rng.below(300))
+  }
+
+  for throttle in [none, Throttle.of(1 + rng.below(32))] {
+    steps = expect_same_ending(graph, Settings { throttle })?.steps else 1000
+    for limit in [steps - 1, rng.below(steps)] {
+      _ = expect_same_ending(graph, Settings { throttle, step_limit: StepLimit.of(limit) })
+    }
+  }
+}
+
+test "a limit changes nothing if the run ends within it, and otherwise stops it just there" (
+  seed: u32,
+  choice: u32,
+) {
+  graph = each(graph_of(random_program(seed)).0, random_wide_graph(seed, 30), random_tangle(seed))
+  ideal = Settings { throttle: Throttle.of(choice % 5), store_capacity: Size.of(choice % 200) }
+  settings = each(ideal, with_random_timing(ideal, seed +% choice))
+  needed = steps_to_end(graph, settings)
+  for step_limit in [needed - 1, needed, needed + 1, Int.max_value()] {
+    if step_limit < 1 { continue }
+    limited = Settings { ..settings, step_limit }
+    if step_limit < needed {
+      expect dataflow.run(graph, limited) fails :out_of_steps(out)
+        and out.statistics.steps == step_limit
+    } else {
+      expect_same_result(graph, settings, limited)
+    }
+  }
+}
+
+// How many steps a run takes to finish or to fail.
+fn steps_to_end(graph: Graph, settings: Settings) -> Size {
+  var machine = Machine(graph, settings) catch _ { return 0 }
+  while not machine.is_finished() {
+    machine.step() catch _ { break }
+  }
+
+  machine.statistics.steps
+}
+
+fn expect_same_result(graph: Graph, settings: Settings, other: Settings) {
+  expected = dataflow.run(graph, settings) catch expected_error {
+    expect dataflow.run(graph, other) fails error and is_same_error(error, expected_error)
+    return
+  }
+
+  report = dataflow.run(graph, other)
+  expect report.statistics == expected.statistics
+  for instruction in graph.instructions {
+    :output(output) = instruction.action else continue
+    expect report.values(output).map(value => value.bits())
+      == expected.values(output).map(value => value.bits())
   }
 }

@@ -2,8 +2,8 @@
 // do the same in every step, down to the order of the firings.
 
 import dataflow {
-  Emission, Firing, Graph, Latencies, Latency, Operand, Output, RunError, Settings, Side, Stall,
-  Statistics, StoreFull, Processors, Throttle, Token,
+  Emission, Firing, Graph, Latencies, Latency, Operand, OutOfSteps, Output, RunError, Settings,
+  Side, Stall, Statistics, StoreFull, Processors, Throttle, Token,
 }
 import random
 import ../core/engines { Policy }
@@ -137,6 +137,8 @@ fn PlainMachine.end_step(edit self) {
     @error = :stalled(Stall { tokens: @waiting().filter(token => token.iteration == @first) })
   } else if @settings.store_capacity is some(capacity) and @store.size > capacity {
     @error = :store_full(StoreFull { step: @statistics.steps, needed: @store.size, capacity })
+  } else if @settings.step_limit is some(limit) and @statistics.steps >= limit and @is_running() {
+    @error = :out_of_steps(OutOfSteps { statistics: @statistics })
   }
 }
 
@@ -358,4 +360,25 @@ test "a scheduled run does what it does on the plain machine" (seed: u32, choice
   policy = Policy { next_try: 0, wait: 1, base_bytes: 1 << 30 }
   expect_same_steps(graph, settings, policy)
   expect_same_unwatched(graph, settings, policy)
+}
+
+test "a run with a limit on its steps does what it does on the plain machine" (
+  seed: u32,
+  choice: u32,
+) {
+  graph = match each(0..3) {
+    0 => graph_of(random_program(seed)).0
+    1 => random_wide_graph(seed, 12)
+    else => random_tangle(seed)
+  }
+
+  ideal = settings_of(choice)
+  settings = each(ideal, with_random_timing(ideal, seed +% choice))
+  var plain = PlainMachine(graph, settings)
+  while plain.is_running() { plain.step() }
+
+  // The limit is the step in which the run would have ended, or any before that.
+  needed = max(1, plain.statistics.steps)
+  var rng = random.new(choice)
+  expect_same(graph, Settings { ..settings, step_limit: each(needed, 1 + rng.below(needed)) })
 }

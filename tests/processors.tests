@@ -26,7 +26,7 @@ fn emitting(steps: [Machine]) -> List<Size> {
 }
 
 // (x + 1) + 10x - x, whose three terms are all ready at once.
-fn three_terms() -> (Graph, Output) {
+pub fn three_terms() -> (Graph, Output) {
   var graph = Graph()
   x = graph.start(2.0)
   (a, b, c) = (graph.add(x, :constant(1.0)), graph.multiply(x, :constant(10.0)), graph.negate(x))
