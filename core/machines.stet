@@ -8,6 +8,7 @@ import ./accounts {
 }
 import ./engines { Engine, Policy, describes, is_scheduled_step, never_has_both_waiting }
 import ./graphs { Graph, Operand, definitions_of, writers_of }
+import ./latest { Latest }
 import ./matchers { Emission, Firing, Matcher }
 import ./meanings { has_writer, is_part_of, is_writer, rank, start_count, writes }
 import ./operations { is_true }
@@ -54,7 +55,13 @@ pub data StoreFull { step: Size, needed: Size, capacity: Size }
 pub data Stall { tokens: List<Token> } where not tokens.is_empty()
 
 // The run had taken as many steps as its limit allows, and hadn't finished.
-pub data OutOfSteps { statistics: Statistics }
+pub data OutOfSteps {
+  statistics: Statistics,
+
+  // The highest iteration that each output has emitted, with its value there. These are in the
+  // order in which the outputs were added, and leave out any that has emitted nothing.
+  latest: List<Emission>,
+}
 
 RunError is Shown {
   fn text(self) -> Text {
@@ -107,6 +114,7 @@ pub type Machine {
   engine: Engine,
   policy: Policy,
   error: RunError? = none,
+  latest: Latest?,  // Of all that came before `emitted`. Only a run with a step limit keeps this.
   pub readonly statistics: Statistics = Statistics {},
 
   // These describe only the latest step, so that a long run needs no more memory.
@@ -313,6 +321,7 @@ pub fn load(graph: Graph, settings: Settings, policy: Policy) -> Machine fails R
     wiring,
     engine,
     policy: current_policy,
+    latest: settings.step_limit.map(_ => Latest(graph.output_count)),
     statistics,
     measures: proof_only([measure_of(engine, 0, 0, 0)]),
   }
@@ -399,7 +408,7 @@ pub fn Machine.step(edit self) fails RunError {
 
   proof describes(@engine, @wiring)
   @fired.clear()
-  @emitted.clear()
+  @clear_emitted()
   if @is_finished() {
     @busy = 0
     @queued = 0
@@ -428,7 +437,7 @@ pub fn advance(edit machine: Machine) fails RunError {
 
   machine.report_error()
 
-  machine.emitted.clear()
+  machine.clear_emitted()
   while not machine.is_finished() and machine.emitted.size < 64 {
     invariant machine.has_advanced(old machine)
 
@@ -453,6 +462,11 @@ spec fn Machine.has_advanced(self, before: Machine) -> Bool {
   @error is none
     and before.history.is_prefix_of(@history)
     and identical(@emitted, emissions_of(@wiring, @history[before.history.size..]))
+}
+
+inline fn Machine.clear_emitted(edit self) {
+  if edit @latest is some(latest) { latest.add(@emitted) }
+  @emitted.clear()
 }
 
 // Takes the steps in which nothing starts or ends in one go, so that long latencies cost no time.
@@ -486,6 +500,7 @@ fn Machine.take_scheduled_step(edit self) fails RunError {
   @queued = activity.queued
   @statistics.add_steps(1, activity)
   @error = end_step(edit @engine, edit @statistics, edit @policy, @wiring, @settings)
+    else out_of_steps(@engine, @statistics, @settings, @latest, @emitted)
   @measures = proof_only(@measures + [measure_of(@engine, @fired.size, @busy, @queued)])
   @report_error()
 }
@@ -526,6 +541,7 @@ inline fn Machine.take_step(edit self, is_watched: Bool) -> Bool fails RunError 
   }
 
   @error = end_step(edit @engine, edit @statistics, edit @policy, @wiring, @settings)
+    else out_of_steps(@engine, @statistics, @settings, @latest, @emitted)
   @measures = proof_only(@measures + [measure_of(@engine, firings, firings, 0)])
   @report_error()
   true
@@ -601,13 +617,24 @@ fn end_step(
     return :store_full(StoreFull { step: statistics.steps, needed, capacity })
   }
 
-  if settings.step_limit == statistics.steps and engine.has_active() {
-    return :out_of_steps(OutOfSteps { statistics })
-  }
-
   proof describes(engine, wiring)
   peak_tokens = statistics.peak_store + statistics.peak_firings
   engine.review(edit policy, wiring, statistics.firings, peak_tokens)
   proof describes(engine, wiring)
   none
+}
+
+// Returns the error for a step that neither stalled nor filled the store, if it was the last that's
+// allowed and the run hasn't finished.
+inline fn out_of_steps(
+  engine: Engine,
+  statistics: Statistics,
+  settings: Settings,
+  earlier: Latest?,
+  emitted: [Emission],
+) -> RunError? {
+  if settings.step_limit != statistics.steps or not engine.has_active() { return none }
+  var latest = copy earlier else panic("a run with a limit keeps its latest outputs")
+  latest.add(emitted)
+  :out_of_steps(OutOfSteps { statistics, latest: latest.entries() })
 }

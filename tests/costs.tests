@@ -99,3 +99,13 @@ test "a longer run on limited processors takes no more memory" {
   for _ in 0..200_000 { machine.step() }
   expect bytes_in(machine) < early + 1000
 }
+
+test "a machine with a limit on its steps takes no more memory as it emits more" {
+  var graph = Graph()
+  _ = graph.output(add_counter(edit graph, 1_000_000))
+  var machine = Machine(graph, Settings { step_limit: 1_000_000 })
+  for _ in 0..10_000 { machine.step() }
+  early = bytes_in(machine)
+  for _ in 0..200_000 { machine.step() }
+  expect bytes_in(machine) < early + 1000
+}

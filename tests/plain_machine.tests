@@ -25,6 +25,7 @@ type PlainMachine {
   statistics: Statistics = Statistics {},
   fired: List<Firing> = [],
   emitted: List<Emission> = [],
+  all_emitted: List<Emission> = [],
   busy: Size = 0,
   queued: Size = 0,
   error: RunError? = none,
@@ -90,6 +91,7 @@ fn PlainMachine.step(edit self) {
     }
   }
 
+  @all_emitted.extend(@emitted)
   @statistics.steps += 1
   @statistics.firings += @fired.size
   @statistics.peak_firings = max(@statistics.peak_firings, @fired.size)
@@ -138,8 +140,19 @@ fn PlainMachine.end_step(edit self) {
   } else if @settings.store_capacity is some(capacity) and @store.size > capacity {
     @error = :store_full(StoreFull { step: @statistics.steps, needed: @store.size, capacity })
   } else if @settings.step_limit is some(limit) and @statistics.steps >= limit and @is_running() {
-    @error = :out_of_steps(OutOfSteps { statistics: @statistics })
+    @error = :out_of_steps(OutOfSteps { statistics: @statistics, latest: @latest() })
   }
+}
+
+fn PlainMachine.latest(self) -> List<Emission> {
+  var latest = List<Emission>()
+  for instruction in @graph.instructions {
+    :output(output) = instruction.action else continue
+    own = @all_emitted.filter(emission => emission.output == output)
+    if own.max_by(emission => emission.iteration) is some(highest) { latest.push(highest) }
+  }
+
+  latest
 }
 
 fn PlainMachine.is_active(self, iteration: Size) -> Bool {
@@ -167,6 +180,9 @@ fn token_bits(tokens: [Token]) -> List<(Size, Side, Size, u64)> {
 pub fn is_same_error(a: RunError?, b: RunError?) -> Bool {
   if (a, b) is (some(:stalled(first)), some(:stalled(second))) {
     token_bits(first.tokens) == token_bits(second.tokens)
+  } else if (a, b) is (some(:out_of_steps(first)), some(:out_of_steps(second))) {
+    first.statistics == second.statistics
+      and emission_bits(first.latest) == emission_bits(second.latest)
   } else {
     a == b
   }
@@ -200,11 +216,8 @@ fn expect_same_steps(graph: Graph, settings: Settings, policy: Policy) {
 }
 
 fn expect_same_run(graph: Graph, settings: Settings) {
-  var plain = PlainMachine(graph, settings), emissions = List<Emission>()
-  while plain.is_running() {
-    plain.step()
-    emissions.extend(plain.emitted)
-  }
+  var plain = PlainMachine(graph, settings)
+  while plain.is_running() { plain.step() }
 
   report = dataflow.run(graph, settings) catch error {
     expect is_same_error(error, plain.error)
@@ -212,7 +225,7 @@ fn expect_same_run(graph: Graph, settings: Settings) {
   }
 
   expect plain.error is none and report.statistics == plain.statistics
-  emissions.sort_by(emission => emission.iteration)
+  emissions = plain.all_emitted.sorted_by(emission => emission.iteration)
   for instruction in graph.instructions {
     :output(output) = instruction.action else continue
     own = emissions.filter(emission => emission.output == output)

@@ -1,7 +1,8 @@
 // Small runs with a limit on their steps, which were worked out by hand.
 
 import dataflow {
-  Graph, Latencies, Machine, OutOfSteps, Output, RunError, Settings, StepLimit, StoreFull, Token,
+  Emission, Graph, Latencies, Machine, OutOfSteps, Output, RunError, Settings, StepLimit, StoreFull,
+  Token,
 }
 import ./processors { three_terms }
 
@@ -29,11 +30,12 @@ fn endless_count() -> (Graph, Output) {
 }
 
 test "an endless loop runs out of steps" {
-  (step_limit, firings) = each((100, 150), (101, 152), (1, 2))
-  (graph, _) = endless_count()
+  (step_limit, firings, iteration) = each((100, 150, 49), (101, 152, 50), (1, 2, 0))
+  (graph, output) = endless_count()
   out = run_out(graph, Settings { step_limit })
   expect out.statistics.firings == firings
   expect out.statistics.peak_firings == 2 and out.statistics.peak_store == 0
+  expect out.latest == [Emission { output, iteration, value: F64(iteration) }]
 }
 
 test "the error says how many steps were taken" {
@@ -48,10 +50,11 @@ test "Newton's method never makes the square equal 2" {
   (root, guess) = graph.switch(graph.equal(graph.multiply(x, x), :constant(2.0)), x)
   sum = graph.add(guess, graph.divide(:constant(2.0), guess))
   graph.next(x, graph.multiply(sum, :constant(0.5)))
-  _ = [graph.output(root), graph.output(guess)]
+  (_, guesses) = (graph.output(root), graph.output(guess))
 
   out = run_out(graph, Settings { step_limit: 70 })
   expect out.statistics.firings == 80
+  expect out.latest == [Emission { output: guesses, iteration: 9, value: 1.414213562373095 }]
 }
 
 test "a run that finishes in its last step succeeds" {
@@ -59,19 +62,50 @@ test "a run that finishes in its last step succeeds" {
   counter = graph.start(0.0)
   (i, _) = graph.switch(graph.less(counter, :constant(2.0)), counter)
   graph.next(counter, graph.add(i, :constant(1.0)))
-  _ = [graph.output(graph.negate(i)), graph.output(i)]
+  (negated, plain) = (graph.output(graph.negate(i)), graph.output(i))
 
   statistics = dataflow.run(graph, Settings { step_limit: 10 }).statistics
   expect statistics.steps == 10 and statistics.firings == 16
   expect run_out(graph, Settings { step_limit: 9 }).statistics.firings == 15
-  expect run_out(graph, Settings { step_limit: 7 }).statistics.firings == 12
+
+  out = run_out(graph, Settings { step_limit: 7 })
+  expect out.statistics.firings == 12
+  expect out.latest.map(entry => (entry.output, entry.iteration, entry.value.bits()))
+    == [(negated, 0, (-0.0).bits()), (plain, 1, (1.0).bits())]
+}
+
+test "an output's latest is its highest iteration, even if a lower one was emitted after it" {
+  var graph = Graph()
+  counter = graph.start(0.0)
+  graph.next(counter, graph.add(counter, :constant(1.0)))
+  (later, first) = graph.switch(counter, counter)
+  var sum = first
+  for _ in 0..3 { sum = graph.add(sum, :constant(10.0)) }
+  output = graph.output(graph.merge(counter, later, sum))
+
+  var machine = Machine(graph)
+  for _ in 0..6 { machine.step() }
+  expect machine.emitted == [Emission { output, iteration: 0, value: 30.0 }]
+
+  out = run_out(graph, Settings { step_limit: 6 })
+  expect out.statistics.firings == 20
+  expect out.latest == [Emission { output, iteration: 1, value: 1.0 }]
+}
+
+test "an output that was last heard from long ago is still among the latest" {
+  var (graph, counts) = endless_count()
+  once = graph.output(graph.start(7.0))
+  expect run_out(graph, Settings { step_limit: 10_000 }).latest == [
+    Emission { output: counts, iteration: 4999, value: 4999.0 },
+    Emission { output: once, iteration: 0, value: 7.0 },
+  ]
 }
 
 test "a limit combines with a limit on processors" {
   (graph, output) = three_terms()
   out = run_out(graph, Settings { processors: 2, step_limit: 3 })
   expect out.statistics.firings == 5 and out.statistics.busy_steps == 5
-  expect out.statistics.peak_queue == 1
+  expect out.statistics.peak_queue == 1 and out.latest.is_empty()
   expect dataflow.run(graph, Settings { processors: 2, step_limit: 4 }).values(output) == [21.0]
 }
 
@@ -105,6 +139,7 @@ test "a run can run out of steps while it's only waiting for a firing to end" {
   step_limit = each(1, 2, 3, 500, 999)
   out = run_out(graph, Settings { ..slow, step_limit })
   expect out.statistics.firings == 1 and out.statistics.busy_steps == step_limit
+  expect out.latest.is_empty()
 }
 
 test "a machine that has run out of steps takes no more" {
