@@ -2,6 +2,7 @@
 
 part proofs/machines
 
+import hint
 import ./accounts {
   are_all_consumed, are_within, consumed_by, emissions_of, has_no_partner, is_right, is_whole_run,
   made_by, may_wait, needs_pair, operand_at, started_by, takes_token, value_at, value_on,
@@ -114,7 +115,7 @@ pub type Machine {
   engine: Engine,
   policy: Policy,
   error: RunError? = none,
-  latest: Latest?,  // Of all that came before `emitted`. Only a run with a step limit keeps this.
+  latest: Latest,  // This is empty unless there's a step limit.
   pub readonly statistics: Statistics = Statistics {},
 
   // These describe only the latest step, so that a long run needs no more memory.
@@ -321,7 +322,7 @@ pub fn load(graph: Graph, settings: Settings, policy: Policy) -> Machine fails R
     wiring,
     engine,
     policy: current_policy,
-    latest: settings.step_limit.map(_ => Latest(graph.output_count)),
+    latest: Latest(if settings.step_limit is none { 0 } else { graph.output_count }),
     statistics,
     measures: proof_only([measure_of(engine, 0, 0, 0)]),
   }
@@ -408,14 +409,16 @@ pub fn Machine.step(edit self) fails RunError {
 
   proof describes(@engine, @wiring)
   @fired.clear()
-  @clear_emitted()
+  @emitted.clear()
   if @is_finished() {
     @busy = 0
     @queued = 0
   } else if @engine.is_scheduled() {
     @take_scheduled_step()
+  } else if @settings.step_limit is not none {
+    @take_limited_step(is_watched: true)
   } else {
-    _ = @take_step(is_watched: true)
+    _ = @take_step(is_watched: true, is_limited: false)
   }
 }
 
@@ -437,7 +440,7 @@ pub fn advance(edit machine: Machine) fails RunError {
 
   machine.report_error()
 
-  machine.clear_emitted()
+  machine.emitted.clear()
   while not machine.is_finished() and machine.emitted.size < 64 {
     invariant machine.has_advanced(old machine)
 
@@ -449,9 +452,16 @@ pub fn advance(edit machine: Machine) fails RunError {
       continue
     }
 
+    if machine.settings.step_limit is not none {
+      spec before = machine.history
+      machine.take_limited_step(is_watched: false)
+      prove identical(machine.history[done..], before[done..] + machine.history[before.size..])
+      continue
+    }
+
     loop {
       spec before = machine.history
-      has_ended = machine.take_step(is_watched: false)
+      has_ended = machine.take_step(is_watched: false, is_limited: false)
       prove identical(machine.history[done..], before[done..] + machine.history[before.size..])
       if has_ended { break }
     }
@@ -462,11 +472,6 @@ spec fn Machine.has_advanced(self, before: Machine) -> Bool {
   @error is none
     and before.history.is_prefix_of(@history)
     and identical(@emitted, emissions_of(@wiring, @history[before.history.size..]))
-}
-
-inline fn Machine.clear_emitted(edit self) {
-  if edit @latest is some(latest) { latest.add(@emitted) }
-  @emitted.clear()
 }
 
 // Takes the steps in which nothing starts or ends in one go, so that long latencies cost no time.
@@ -494,20 +499,32 @@ fn Machine.take_scheduled_step(edit self) fails RunError {
     identical(@error, some(error)) and is_deserved(error, @wiring.graph, @settings)
   }
 
+  earlier = @emitted.size
   activity = @engine.fire_scheduled(@wiring, edit @fired, edit @emitted)
+  if @settings.step_limit is not none { @latest.add(@emitted[earlier..]) }
   @history = proof_only(@history + @engine.ended())
   @busy = activity.busy
   @queued = activity.queued
   @statistics.add_steps(1, activity)
   @error = end_step(edit @engine, edit @statistics, edit @policy, @wiring, @settings)
-    else out_of_steps(@engine, @statistics, @settings, @latest, @emitted)
+  if @settings.step_limit == @statistics.steps and @error is none {
+    @error = out_of_steps(@engine, @statistics, @latest)
+  }
+
   @measures = proof_only(@measures + [measure_of(@engine, @fired.size, @busy, @queued)])
   @report_error()
 }
 
+// This has its own copy of `take_step`, since looking for a limit there would cost other runs up to
+// 3%.
+fn Machine.take_limited_step(edit self, is_watched: Bool) fails RunError {
+  hint.no_inline()
+  _ = @take_step(is_watched, is_limited: true)
+}
+
 // Fires everything that's ready. Returns false if it could skip the end of the step, which means
 // that more is ready.
-inline fn Machine.take_step(edit self, is_watched: Bool) -> Bool fails RunError {
+inline fn Machine.take_step(edit self, is_watched: Bool, is_limited: Bool) -> Bool fails RunError {
   spec ready = (old @engine).active()
   proved require @error is none
     and not @engine.is_scheduled()
@@ -529,19 +546,20 @@ inline fn Machine.take_step(edit self, is_watched: Bool) -> Bool fails RunError 
   claim if succeeds and not result { @engine.active().size > 0 }
 
   proof describes(@engine, @wiring)
+  earlier = @emitted.size
   (firings, has_news) = @engine.fire(@wiring, is_watched, edit @fired, edit @emitted)
+  if is_limited { @latest.add(@emitted[earlier..]) }
   if is_watched { @busy = firings }
   @history = proof_only(@history + ready)
   @statistics.add_ideal_step(firings)
-  if not has_news
-      and @engine.token_count() <= @statistics.peak_store
-      and @settings.step_limit != @statistics.steps {
+  is_last = is_limited and @settings.step_limit == @statistics.steps
+  if not is_last and not has_news and @engine.token_count() <= @statistics.peak_store {
     @measures = proof_only(@measures + [measure_of(@engine, firings, firings, 0)])
     return false
   }
 
   @error = end_step(edit @engine, edit @statistics, edit @policy, @wiring, @settings)
-    else out_of_steps(@engine, @statistics, @settings, @latest, @emitted)
+  if is_last and @error is none { @error = out_of_steps(@engine, @statistics, @latest) }
   @measures = proof_only(@measures + [measure_of(@engine, firings, firings, 0)])
   @report_error()
   true
@@ -624,17 +642,8 @@ fn end_step(
   none
 }
 
-// Returns the error for a step that neither stalled nor filled the store, if it was the last that's
-// allowed and the run hasn't finished.
-inline fn out_of_steps(
-  engine: Engine,
-  statistics: Statistics,
-  settings: Settings,
-  earlier: Latest?,
-  emitted: [Emission],
-) -> RunError? {
-  if settings.step_limit != statistics.steps or not engine.has_active() { return none }
-  var latest = copy earlier else panic("a run with a limit keeps its latest outputs")
-  latest.add(emitted)
+// Returns the error for a run that has taken its last step, unless that finished it.
+fn out_of_steps(engine: Engine, statistics: Statistics, latest: Latest) -> RunError? {
+  if not engine.has_active() { return none }
   :out_of_steps(OutOfSteps { statistics, latest: latest.entries() })
 }
