@@ -95,6 +95,9 @@ pub fn run(graph: Graph, settings: Settings = Settings {}) -> Report fails RunEr
     settings.store_capacity == full.capacity and full.needed > full.capacity
   }
 
+  claim if succeeds and settings.step_limit is some(limit) { result.statistics.steps <= limit }
+  claim if fails :out_of_steps(out) { settings.step_limit == out.statistics.steps }
+
   (statistics, values_by_output) = runs.run(graph, settings)
   Report { statistics, outputs: graphs.outputs_of(graph), values_by_output }
 }

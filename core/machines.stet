@@ -9,7 +9,7 @@ import ./accounts {
 }
 import ./engines { Engine, Policy, describes, is_scheduled_step, never_has_both_waiting }
 import ./graphs { Graph, Operand, definitions_of, writers_of }
-import ./latest { Latest }
+import ./latest { Latest, are_latest }
 import ./matchers { Emission, Firing, Matcher }
 import ./meanings { has_writer, is_part_of, is_writer, rank, start_count, writes }
 import ./operations { is_true }
@@ -146,6 +146,15 @@ pub type Machine {
   // A stall or a full store is never missed, and never reported falsely.
   claim is_verdict(@error, @engine, @statistics, @settings)
 
+  // No run takes more steps than its limit, or runs out of steps before it or once it has finished.
+  claim keeps_to_limit(@settings.step_limit, @statistics.steps, @engine.active().size > 0, @error)
+
+  // A run that's out of steps says just where each output had got to.
+  claim @settings.step_limit is none or @latest.is_of(emissions_of(@wiring, @history))
+  claim if @error is some(:out_of_steps(out)) {
+    are_latest(out.latest, emissions_of(@wiring, @history))
+  }
+
   // Operands of different iterations have never met: each had its own iteration's value.
   claim every firing in @history { is_right(@wiring, firing) }
 
@@ -175,6 +184,15 @@ spec fn is_on_schedule(
           and timing.pipelined == settings.pipelined
       }
     }
+}
+
+spec fn keeps_to_limit(limit: StepLimit?, steps: Int, has_work: Bool, error: RunError?) -> Bool {
+  is_out = limit == steps and has_work
+  (limit is not some(last) or steps <= last) and match error {
+    none => not is_out
+    some(:out_of_steps(_)) => is_out
+    some(:stalled(_) | :store_full(_)) => true
+  }
 }
 
 // Every token that has been made has been consumed or is still live.
@@ -211,7 +229,9 @@ spec fn is_verdict(
         and full.needed == engine.token_count()
         and is_over(full, settings)
     }
-    some(:out_of_steps(out)) => out.statistics == statistics
+    some(:out_of_steps(out)) => {
+      not engine.is_stuck() and fits(statistics, settings) and out.statistics == statistics
+    }
   }
 }
 
@@ -270,6 +290,7 @@ pub spec fn history_of(machine: Machine) -> [Firing] { machine.history }
 pub spec fn fits(statistics: Statistics, settings: Settings) -> Bool {
   (settings.store_capacity is not some(capacity) or statistics.peak_store <= capacity)
     and (settings.throttle is not some(limit) or statistics.peak_in_flight <= limit)
+    and (settings.step_limit is not some(limit) or statistics.steps <= limit)
 }
 
 spec fn is_over(full: StoreFull, settings: Settings) -> Bool {
@@ -501,14 +522,18 @@ fn Machine.take_scheduled_step(edit self) fails RunError {
 
   earlier = @emitted.size
   activity = @engine.fire_scheduled(@wiring, edit @fired, edit @emitted)
-  if @settings.step_limit is not none { @latest.add(@emitted[earlier..]) }
+  if @settings.step_limit is not none {
+    @latest.add(@emitted[earlier..], proof_only(emissions_of(@wiring, @history)))
+  }
+
   @history = proof_only(@history + @engine.ended())
   @busy = activity.busy
   @queued = activity.queued
   @statistics.add_steps(1, activity)
   @error = end_step(edit @engine, edit @statistics, edit @policy, @wiring, @settings)
   if @settings.step_limit == @statistics.steps and @error is none {
-    @error = out_of_steps(@engine, @statistics, @latest)
+    @error =
+      out_of_steps(@engine, @statistics, @latest, proof_only(emissions_of(@wiring, @history)))
   }
 
   @measures = proof_only(@measures + [measure_of(@engine, @fired.size, @busy, @queued)])
@@ -518,6 +543,21 @@ fn Machine.take_scheduled_step(edit self) fails RunError {
 // This has its own copy of `take_step`, since looking for a limit there would cost other runs up to
 // 3%.
 fn Machine.take_limited_step(edit self, is_watched: Bool) fails RunError {
+  spec ready = (old @engine).active()
+  proved require @error is none
+    and @settings.step_limit is not none
+    and not @engine.is_scheduled()
+    and @engine.active().size > 0
+    and (@fired.is_empty() or not is_watched)
+  claim identical(@history, old @history + ready)
+    and (identical(@fired, ready) and @busy == ready.size or not is_watched)
+  claim not @engine.is_scheduled()
+  claim identical(@emitted, old @emitted + emissions_of(@wiring, ready))
+  claim fails == (@error is not none)
+  claim if fails error {
+    identical(@error, some(error)) and is_deserved(error, @wiring.graph, @settings)
+  }
+
   hint.no_inline()
   _ = @take_step(is_watched, is_limited: true)
 }
@@ -527,6 +567,7 @@ fn Machine.take_limited_step(edit self, is_watched: Bool) fails RunError {
 inline fn Machine.take_step(edit self, is_watched: Bool, is_limited: Bool) -> Bool fails RunError {
   spec ready = (old @engine).active()
   proved require @error is none
+    and is_limited == (@settings.step_limit is not none)
     and not @engine.is_scheduled()
     and @engine.active().size > 0
     and (@fired.is_empty() or not is_watched)
@@ -548,7 +589,10 @@ inline fn Machine.take_step(edit self, is_watched: Bool, is_limited: Bool) -> Bo
   proof describes(@engine, @wiring)
   earlier = @emitted.size
   (firings, has_news) = @engine.fire(@wiring, is_watched, edit @fired, edit @emitted)
-  if is_limited { @latest.add(@emitted[earlier..]) }
+  if is_limited {
+    @latest.add(@emitted[earlier..], proof_only(emissions_of(@wiring, @history)))
+  }
+
   if is_watched { @busy = firings }
   @history = proof_only(@history + ready)
   @statistics.add_ideal_step(firings)
@@ -559,7 +603,11 @@ inline fn Machine.take_step(edit self, is_watched: Bool, is_limited: Bool) -> Bo
   }
 
   @error = end_step(edit @engine, edit @statistics, edit @policy, @wiring, @settings)
-  if is_last and @error is none { @error = out_of_steps(@engine, @statistics, @latest) }
+  if is_last and @error is none {
+    @error =
+      out_of_steps(@engine, @statistics, @latest, proof_only(emissions_of(@wiring, @history)))
+  }
+
   @measures = proof_only(@measures + [measure_of(@engine, firings, firings, 0)])
   @report_error()
   true
@@ -620,6 +668,7 @@ fn end_step(
   claim identical(engine.work(), (old engine).work())
   claim has_new_peaks(engine, old statistics, statistics)
     and is_verdict(result, engine, statistics, settings)
+  claim result is not some(:out_of_steps(_))
   claim every tag: Tag {
     if takes_token(wiring, tag) { engine.count(tag) == (old engine).count(tag) }
   }
@@ -643,7 +692,14 @@ fn end_step(
 }
 
 // Returns the error for a run that has taken its last step, unless that finished it.
-fn out_of_steps(engine: Engine, statistics: Statistics, latest: Latest) -> RunError? {
+fn out_of_steps(
+  engine: Engine,
+  statistics: Statistics,
+  latest: Latest,
+  emissions: ProofOnly<List<Emission>>,
+) -> RunError? {
+  proved require latest.is_of(emissions)
+
   if not engine.has_active() { return none }
-  :out_of_steps(OutOfSteps { statistics, latest: latest.entries() })
+  :out_of_steps(OutOfSteps { statistics, latest: latest.entries(emissions) })
 }

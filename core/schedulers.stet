@@ -165,6 +165,7 @@ pub fn Scheduler.wait(edit self, deadline: Int?) -> (Size, Activity)? {
   claim identical(@work(), Work { ..before, step: before.step + (result?.0 else 0) })
   claim if result is some((steps, activity)) {
     steps > 0
+      and (deadline is not some(last) or @step < last)
       and activity.firings == 0
       and activity.busy == before.busy_with(0)
       and activity.queued == @queued().size
@@ -175,7 +176,7 @@ pub fn Scheduler.wait(edit self, deadline: Int?) -> (Size, Activity)? {
   if not @queue.is_empty() and @timing.has_free(busy) { return none }
   next_end = (try @running.peek()).last_step
   steps = min(next_end, deadline else next_end) - @step - 1
-  if steps == 0 { return none }
+  if steps <= 0 { return none }
   @step += steps
   (steps, Activity { firings: 0, busy, queued: @queue.size })
 }
