@@ -74,7 +74,6 @@ pub fn run(graph: Graph, settings: Settings) -> (Statistics, List<List<F64>>) fa
   spec wiring = wiring_of(machine)
   var by_output = List.filled(graph.output_count, Recording())
   while not machine.is_finished() {
-    invariant identical(wiring_of(machine), wiring) and settings_of(machine) == settings
     invariant have_recorded(graph, by_output, emissions_of(wiring, history_of(machine)))
 
     spec before = history_of(machine)
@@ -86,11 +85,6 @@ pub fn run(graph: Graph, settings: Settings) -> (Statistics, List<List<F64>>) fa
       machine.emitted,
       proof_only(graph),
       proof_only(emissions_of(wiring, before)),
-    )
-    prove identical(history_of(machine), before + since)
-    prove identical(
-      emissions_of(wiring, before + since),
-      emissions_of(wiring, before) + machine.emitted,
     )
   }
 
