@@ -38,6 +38,7 @@ None.
 - A Machine runs out of steps in the call that takes its last step, and not in the one after.
 - An output that's still queued or running when the steps run out hasn't emitted, so it doesn't count
   toward `latest`.
+- An error's text writes a large count of steps as it does one of tokens: "after 1,000 steps".
 - Arithmetic follows IEEE 754, so dividing by zero isn't an error. A NaN is a true condition, and
   `min` and `max` give one if either operand is one.
 - A merge's condition has to be a wire, even if its branches are.

@@ -84,16 +84,68 @@ calls returned, and no others. There are two limits:
 `dataflow.run(graph, settings)` returns each output's `values`, in order of iteration, and
 `statistics`, such as `steps`, `firings`, `firings_per_step()`, `peak_firings`, `peak_store` and
 `peak_in_flight`. Tokens that the throttle holds back don't count toward the store, so `peak_store`
-leaves them out. The settings `throttle` and `store_capacity` have no limit unless you give one. A
-run can fail in two ways:
+leaves them out. The settings `throttle`, `store_capacity` and `step_limit` have no limit unless you
+give one. A run can fail in three ways:
 
 - `:store_full` says which step left more tokens waiting than the store has room for.
 - `:stalled` lists the tokens whose partners can never arrive.
+- `:out_of_steps` shows where a run had got to when it reached its `step_limit`.
 
-To watch a run, or to limit one that may never end, make a `Machine(graph, settings)` and call
-`step()` until `is_finished()`. After each step you can read `fired`, `emitted`, `store_use()`,
-`waiting_tokens()` and `in_flight()`. `run` keeps every output, but a Machine keeps no history. Its
-memory follows the size of the graph and the most tokens that have been live at once.
+To watch a run, make a `Machine(graph, settings)` and call `step()` until `is_finished()`. After
+each step you can read `fired`, `emitted`, `store_use()`, `waiting_tokens()` and `in_flight()`.
+`run` keeps every output, but a Machine keeps no history. Its memory follows the size of the graph
+and the most tokens that have been live at once.
+
+### Giving up on an endless loop
+
+A slip in a loop's test can make it endless, and then `run` never comes back. Here, Newton's method
+waits for the square to equal 2, which no F64's does. A `step_limit`, which is 1 or more, stops it.
+
+```stet
+import local/dataflow { Graph, Settings }
+
+fn main() {
+  var graph = Graph()
+
+  // until x * x == 2 { x = (x + 2 / x) * 0.5 }
+  x = graph.start(1.0)
+  (root, guess) = graph.switch(graph.equal(graph.multiply(x, x), :constant(2.0)), x)
+  sum = graph.add(guess, graph.divide(:constant(2.0), guess))
+  graph.next(x, graph.multiply(sum, :constant(0.5)))
+  (roots, _) = (graph.output(root), graph.output(guess))
+
+  report = dataflow.run(graph, Settings { step_limit: 70 }) catch error {
+    Console.print("{error}")
+    if error is :out_of_steps(out) {
+      for entry in out.latest {
+        Console.print("output {entry.output.number}, iteration {entry.iteration}: {entry.value}")
+      }
+    }
+
+    return
+  }
+
+  Console.print("the root is {report.values(roots)[0]}")
+}
+```
+
+```text
+the run hadn't finished after 70 steps
+output 1, iteration 9: 1.414213562373095
+```
+
+So the root was never output, though the guess had all but reached it. It's the test that's wrong.
+
+A run that has taken `step_limit` steps and hasn't finished fails with `:out_of_steps`, which has:
+
+- `statistics`, for the steps that were taken.
+- `latest`, with one entry for each output that has emitted anything, in the order in which the
+  outputs were added. An entry gives the `output`, the highest `iteration` that it has emitted, and
+  its `value` there.
+
+A run that finishes in exactly that many steps succeeds, and if the last one stalls or fills the
+store, that's the error. The limit combines freely with the other settings, and holds for a Machine
+too. Until it gives up, `run` still keeps every output, so a very high limit can take a lot of memory.
 
 ### Processors and latencies
 
@@ -268,10 +320,14 @@ and setting, in both ways of matching, and for `run` as well as `step`.
   failed by then. No run finishes before that.
 - **The throttle.** Only iterations inside its window fire, the window is never wider than the
   limit, and tokens are only held back while it's full.
-- **Errors.** A step fails exactly when the oldest iteration has nothing ready or running, or more
-  tokens are waiting than the store has room for. The tokens in a stall are ones whose partners the
-  graph never gives a value, and `run` never succeeds on a graph that has such a token. A machine
-  that has failed gives the same error again, and isn't finished.
+- **Errors.** A step fails exactly when the oldest iteration has nothing ready or running, more
+  tokens are waiting than the store has room for, or it's the last that the limit allows and the run
+  hasn't finished. The first of those that applies is the error. The tokens in a stall are ones whose
+  partners the graph never gives a value, and `run` never succeeds on a graph that has such a token.
+  A machine that has failed gives the same error again, and isn't finished.
+- **The step limit.** No run takes more steps than its limit, or runs out of steps before it. The
+  error has the machine's statistics, and `latest` has just the highest iteration that each output
+  has emitted, with its value, in order of output.
 - **Statistics.** A machine's statistics are the totals and peaks of the steps that it has taken.
   `run` returns just the statistics or the error that its own machine ended with, and that machine
   has the graph and the settings that you gave.
@@ -323,7 +379,9 @@ a minute or two the first time.
   on random processors and latencies too. Without those, they're also compared with a list of tokens,
   and are made to change between the two ways as they run.
 - That `run` and a Machine that you step end with the same statistics or the same error.
-- That every setting gives the same number of firings, or reports the same stall.
+- That every setting gives the same number of firings, or reports the same stall, given room in the
+  store and enough steps.
+- That a run which ends within its step limit has the same statistics or error as with no limit.
 - That each kind of instruction takes the latency that has its name, and the arithmetic of the means
   and the utilization.
 - Speed, and the rest of the memory. The scripts in test/ run the built benchmarks, and compare the
