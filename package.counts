@@ -103,10 +103,10 @@
 =step_of#4e07c6f6 7fbf93aa 262144 10dd80cacd7f00007c
 @./core/machines
 =Machine_is_finished#ee2404e5 21e6d4cb 33554432 10dd803e80801a7070000080
-=Machine_step#1d9f6568 327115e3 8388608 10dd8000010100018010dd803e80800001013e8080abc30100010100000110dd80abc301000101000001000380585b66cb1080cb1073cb1073756973000173000173000001000001f0808043af811b7484c0d4836c6e83bb3483f0807695b801dbd3782d86019d69011aff78ffa10167450100010151e50162eb018da101605c01585b01585b01000283000183788b8300000100017e0001809dac8186b981cb1080cdcb80000280585b010002800001807e348035628075698000015e00028010dd01253e01000101000280000280d15a80585b803e807a10dd01585b01abc37a00010100017a10dd7a00017a00010110dd800001800001800001800000800000010000010000010000016d977ec54d7eb70b7e000001000001000001
+=Machine_step#1d9f6568 af9e0e38 8388608 10dd8000010100018010dd803e80800001013e8080abc30100010100000110dd80abc301000101000001000380585b66cb1080cb1073cb1073756973000173000173000001000001f0808043af811b7484c0d4836c6e83bb3483f0807695b801dbd3782d86019d69011aff78ffa10167450100010151e50162eb018da101605c01585b01585b01000283000183788b8300000100017e0001809dac8186b981cb1080cdcb8000028043af010002800001807e348035628075698000015e00028010dd01253e01000101000280000280d15a80585b803e807a10dd0143af01abc37a00010100017a10dd7a00017a00010110dd800001800001800001800000800000010000010000010000016d977ec54d7eb70b7e000001000001000001
 =Machine_store_use#f16c2cb1 4f99c18e 8388608 2a3280
 =Settings_timing#a3e2dbff 00000000 65536 000080
-=advance#15d42ec4 a074dfdd 65536 10dd8000010100018010dd800001803e808c1b748c3e808c82510100010100000110dd8cabc301000101000001000390585b8acb1090cb1083cb1083756983000183000183000001000001f0809043af911b7494c0d4936c6e92bb3492f0808595b801dbd3872d86019d69011aff87ffa10167450100010151e50162eb018da101605c01585b01585b7b000292000101788b9200000100018e0001909dac9186b991cb1090cdcb90000290585b010002900001017e349035629075699000018400029010dd01253e01000101000290000290d15a90585b903e808c10dd01585b01abc38c00010100018c10dd8c00018c00010110dd9000029000018c0000010000010000010000016d978e4af901b70b8e000001000001000080000001
+=advance#15d42ec4 b8670509 65536 10dd8000010100018010dd800001803e808c1b748c3e808c82510100010100000110dd8cabc301000101000001000390585b8acb1090cb1083cb1083756983000183000183000001000001f0809043af911b7494c0d4936c6e92bb3492f0808595b801dbd3872d86019d69011aff87ffa10167450100010151e50162eb018da101605c01585b01585b7b000292000101788b9200000100018e0001909dac9186b991cb1090cdcb9000029043af010002900001017e349035629075699000018400029010dd01253e01000101000290000290d15a90585b903e808c10dd0143af01abc38c00010100018c10dd8c00018c00010110dd9000029000018c0000010000010000010000016d978e4af901b70b8e000001000001000080000001
 =end_step#f722fdd2 a8ca2588 4194304 567f809daa0110dd801b740100000193a2806f9480000001
 =load#06b7209d 0b24171a 65536 ba8a801b748321e482fd098000000110dd8000010104ab80
 @./core/marks
