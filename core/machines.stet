@@ -2,7 +2,6 @@
 
 part proofs/machines
 
-import hint
 import ./accounts {
   are_all_consumed, are_within, consumed_by, emissions_of, has_no_partner, is_right, is_whole_run,
   made_by, may_wait, needs_pair, operand_at, started_by, takes_token, value_at, value_on,
@@ -558,7 +557,6 @@ fn Machine.take_limited_step(edit self, is_watched: Bool) fails RunError {
     identical(@error, some(error)) and is_deserved(error, @wiring.graph, @settings)
   }
 
-  hint.no_inline()
   _ = @take_step(is_watched, is_limited: true)
 }
 
