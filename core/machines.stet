@@ -529,8 +529,9 @@ fn Machine.take_scheduled_step(edit self) fails RunError {
   @busy = activity.busy
   @queued = activity.queued
   @statistics.add_steps(1, activity)
-  @error = end_step(edit @engine, edit @statistics, edit @policy, @wiring, @settings)
-  if @settings.step_limit == @statistics.steps and @error is none {
+  if end_step(edit @engine, edit @statistics, edit @policy, @wiring, @settings) is some(error) {
+    @error = error
+  } else if @settings.step_limit == @statistics.steps {
     @error =
       out_of_steps(@engine, @statistics, @latest, proof_only(emissions_of(@wiring, @history)))
   }
