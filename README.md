@@ -310,33 +310,35 @@ and setting, in both ways of matching, and for `run` as well as `step`.
   order of iteration. So they're the same at every setting.
 - **Iterations never mix.** Every firing has the operands that the graph defines for its own
   iteration. Its result stays in that iteration, or goes to the following one for `next`.
-- **Each token is consumed exactly once.** After every step, each token that has been made is
-  waiting, held, part of a firing that's ready or running, or consumed, and is only one of those. A
-  finished run has none left.
+- **Each token is consumed exactly once.** After every step, each token that has been made is in
+  just one place: waiting in the store, held back by the throttle, part of a firing that's ready or
+  running, or consumed. A finished run has consumed them all.
 - **A step starts all that it can of what's ready,** and nothing else. No step has more processors
   busy than there are, or leaves one free while a firing is queued. The oldest iteration goes first,
   and then the lowest instruction. An instruction is never left with both its operands waiting.
 - **Latencies.** A firing delivers its result once, after exactly its latency, unless the run has
   failed by then. No run finishes before that.
-- **The throttle.** Only iterations inside its window fire, the window is never wider than the
-  limit, and tokens are only held back while it's full.
-- **Errors.** A step fails exactly when the oldest iteration has nothing ready or running, more
-  tokens are waiting than the store has room for, or it's the last that the limit allows and the run
-  hasn't finished. The first of those that applies is the error. The tokens in a stall are ones whose
-  partners the graph never gives a value, and `run` never succeeds on a graph that has such a token.
+- **The throttle.** No more iterations are in flight than it allows, and only those fire. It holds
+  tokens back only while that many are in flight.
+- **Errors.** A step fails exactly when one of these applies, and the first that does is the error:
+  1. `:stalled`: the oldest iteration in flight has nothing ready or running.
+  2. `:store_full`: more tokens are waiting than the store has room for.
+  3. `:out_of_steps`: it's the last step that the limit allows, and the run hasn't finished.
+
   A machine that has failed gives the same error again, and isn't finished.
+- **Stalls.** A stall lists only tokens that the graph never gives a partner, and `run` never
+  succeeds on a graph that has such a token.
 - **The step limit.** No run takes more steps than its limit, or runs out of steps before it. The
   error has the machine's statistics, and `latest` has just the highest iteration that each output
   has emitted, with its value, in order of output.
 - **Statistics.** A machine's statistics are the totals and peaks of the steps that it has taken.
   `run` returns just the statistics or the error that its own machine ended with, and that machine
   has the graph and the settings that you gave.
-- **The shortcuts.** A route or a link does what matching its tokens one by one would. Shelving,
-  reusing a frame, merging batches and changing between the two ways all keep every token. A step
-  that skips its end hasn't stalled, finished an iteration or filled the store. Wires that share a
-  slot never have different values in one iteration, so no result overwrites an operand, and the
-  vector arithmetic gives the plain results.
+- **The shortcuts.** A batch pairs the same tokens as matching them one at a time would, and its
+  vector arithmetic gives the plain results. No token is lost or changed when an iteration is packed
+  down, or when a run changes between the two ways of matching.
 - **The hash table's size.** Beyond 1,024 slots, it has at most 16 for each token that's waiting.
+  The limit on the memory that batches take isn't proved.
 - **Wires.** A graph's starts and instructions only have wires and outputs whose numbers and marks
   are its own, and no later call changes those.
 - A graph-building call that fails leaves the graph as it was.
@@ -353,6 +355,8 @@ a minute or two the first time.
 - The definition and the machine share `Operation.apply` and `is_true`, so a slip in one of those
   would be in both. So would one in `latency_of`, which looks up an instruction's latency.
 - They start from the graph as it was built, and not from the calls that built it.
+- The starting tokens can fill the store before the first step. That's proved never to be missed,
+  but it's only tested that it isn't reported falsely, and that the error has the right count.
 - The claims on statistics are about one machine at a time. The one inside `run` may fire a step's
   instructions in another order than yours, and change to batches at other times. That the two still
   end alike is only tested.
