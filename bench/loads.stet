@@ -100,6 +100,27 @@ pub fn backlog(iterations: Size) -> Load {
   Load { graph, outputs: [output] }
 }
 
+// Adds up those of 20 waves that are above zero, and then passes the total down a chain. The hours
+// pile up behind the sum, and hardly any two are waiting for the same things.
+pub fn waves(hours: Size, chain_length: Size) -> Load {
+  var graph = Graph()
+  (hour, is_running) = add_counter(edit graph, hours)
+  total = graph.start(0.0)
+  (so_far, final) = graph.switch(is_running, total)
+  var sum = so_far, last = final
+  for k in 2..22 {
+    wave = graph.sin(graph.multiply(hour, :constant(F64(k).ln() + F64(k).sqrt())))
+    is_up = graph.less(:constant(0.0), wave)
+    raised = graph.add(graph.switch(is_up, sum).0, graph.switch(is_up, wave).0)
+    sum = graph.merge(is_up, raised, graph.switch(is_up, sum).1)
+  }
+
+  graph.next(total, sum)
+  for _ in 0..chain_length { last = graph.add(last, :constant(1.0)) }
+  output = graph.output(last)
+  Load { graph, outputs: [output] }
+}
+
 // A wide branch that's taken just once, beside a narrow one that keeps changing.
 pub fn rare_branch(width: Size, iterations: Size) -> Load {
   var graph = Graph()
