@@ -334,6 +334,8 @@ pub fn Policy.new(instruction_count: Size) -> Policy {
   Policy { next_try: 2048 + instruction_count, wait: base_bytes / 32, base_bytes }
 }
 
+fn Policy.budget(self, peak_tokens: Size) -> Size { @base_bytes + bytes_per_token * peak_tokens }
+
 // Changes to the other engine if it's time to. `peak_tokens` is the most that have been live.
 pub fn Engine.review(
   edit self,
@@ -358,7 +360,10 @@ pub fn Engine.review(
   // empty places.
   claim if policy.keeps_order { @places_to_search() <= max(1024, 16 * @token_count()) }
 
-  budget = policy.base_bytes + bytes_per_token * peak_tokens
+  // No run goes on in batches that are over their budget, even if it has only just changed to them.
+  claim if self is :by_batch(batcher) { batcher.bytes() <= (old policy).budget(peak_tokens) }
+
+  budget = policy.budget(peak_tokens)
   is_sparse = @has_sparse_frames(wiring, firings) or (policy.keeps_order and @has_sparse_window())
   match self {
     :by_token(_, some(_)) => {}
@@ -399,6 +404,9 @@ fn Policy.back_off(edit self, firings: Size) {
 fn batcher_for(wiring: Wiring, matcher: Matcher, budget: Size, keeps_order: Bool) -> Batcher? {
   proved require identical(matcher.wiring, wiring)
   claim if result is some(batcher) { batcher.has_taken_over(matcher) }
+
+  // Even one that's given up never takes in another iteration once it's over its budget.
+  claim before frames.FrameStore.frame_of(store, _, _) { store.bytes <= budget }
 
   if not layouts.can_lay_out(wiring) { return none }
   if matcher.window.in_flight() > budget / frames.iteration_bytes { return none }
