@@ -80,19 +80,24 @@ pub spec fn Batcher.has_taken_over(self, matcher: Matcher) -> Bool {
     }
 }
 
-// Takes over from a matcher whose throttle is holding nothing.
-pub fn Batcher.new(
+// Takes over from a matcher whose throttle is holding nothing. It gives up as soon as that has
+// taken more than `budget` bytes, since there's no telling beforehand how well the iterations will
+// pack.
+pub fn Batcher.taking_over(
   wiring: Wiring,
   take layout: Layout,
   matcher: Matcher,
   keeps_order: Bool,
-) -> Batcher {
+  budget: Size,
+) -> Batcher? {
   require not matcher.is_holding()
   proved require identical(matcher.wiring, wiring) and identical(layout.wiring, wiring)
-  claim result.has_taken_over(matcher)
+  claim if result is some(batcher) {
+    batcher.has_taken_over(matcher) and batcher.bytes() <= budget
+  }
 
   window = matcher.window
-  store = store_with(layout, window, matcher.store.tokens())
+  store = try store_with(layout, window, matcher.store.tokens(), budget)
   var batcher = Batcher {
     window,
     token_count: matcher.store.size,
@@ -104,6 +109,7 @@ pub fn Batcher.new(
   runs = matcher.ready.chunks_by(firing => firing.iteration)
   for done, firings in runs {
     invariant batcher.is_valid(wiring) and identical(batcher.window, window)
+    invariant batcher.bytes() <= budget
     invariant every tag: Tag {
       batcher.waiting_count(tag) == matcher.store.count(tag)
         and batcher.count(tag)
@@ -111,6 +117,7 @@ pub fn Batcher.new(
     }
 
     batcher.load_ready(wiring, firings)
+    if batcher.bytes() > budget { return none }
   }
 
   prove identical(runs.flat_map(run => run), matcher.ready)
@@ -119,14 +126,19 @@ pub fn Batcher.new(
 }
 
 // The tokens are in order of iteration.
-fn store_with(layout: Layout, window: Window, tokens: [Token]) -> FrameStore {
+fn store_with(layout: Layout, window: Window, tokens: [Token], budget: Size) -> FrameStore? {
   proved require every token in tokens {
     may_wait(layout.wiring, token) and window.first <= token.iteration < window.end
   }
 
   proved require are_in_order(tokens)
-  claim result.is_valid(layout) and result.first == window.first and result.end == window.end
-  claim has_just(layout, result, tokens)
+  claim if result is some(filled) {
+    filled.is_valid(layout)
+      and filled.first == window.first
+      and filled.end == window.end
+      and has_just(layout, filled, tokens)
+      and filled.bytes <= budget
+  }
 
   var store = FrameStore(layout, window.first), at = 0
   for iteration in window.first..window.end {
@@ -157,6 +169,7 @@ fn store_with(layout: Layout, window: Window, tokens: [Token]) -> FrameStore {
     }
 
     store.rest(id)
+    if store.bytes > budget { return none }
   }
 
   store

@@ -6,6 +6,11 @@ fn bits_of(firings: [Firing]) -> List<(Size, Size, u64, u64)> {
   firings.map(f => (f.instruction, f.iteration, f.left.bits(), f.right.bits()))
 }
 
+fn batcher_of(wiring: Wiring, matcher: Matcher, keeps_order: Bool) -> Batcher {
+  Batcher.taking_over(wiring, Layout(wiring), matcher, keeps_order, budget: 1 << 30)
+    else panic("these graphs are small")
+}
+
 test "a batcher can take over after any step, and hand back after any later one" (
   seed: u32,
   handover: u8,
@@ -26,7 +31,15 @@ test "a batcher can take over after any step, and hand back after any later one"
     steps += 1
   }
 
-  var batcher = Batcher(wiring, Layout(wiring), matcher, keeps_order: true)
+  var batcher = batcher_of(wiring, matcher, keeps_order: true)
+
+  // It takes over just if the budget has room for it.
+  budget = batcher.bytes()
+  expect Batcher.taking_over(wiring, Layout(wiring), matcher, true, budget) is not none
+  if budget > 0 {
+    expect Batcher.taking_over(wiring, Layout(wiring), matcher, true, budget - 1) is none
+  }
+
   while batcher.has_ready() and batcher.stuck_tokens() is none {
     var returned = batcher.to_matcher(wiring)
     expect bits_of(returned.ready) == bits_of(matcher.ready)
@@ -57,7 +70,7 @@ test "a batcher never holds much more memory than it counts" (seed: u32, throttl
     matcher.send(wiring.destinations_of(start.wire.number), 0, start.value)
   }
 
-  var batcher = Batcher(wiring, Layout(wiring), matcher, keeps_order: each(true, false))
+  var batcher = batcher_of(wiring, matcher, keeps_order: each(true, false))
   var fired = List<Firing>(), emitted = List<Emission>()
   while batcher.has_ready() and batcher.stuck_tokens() is none {
     (measured, counted) = (bytes_in(batcher.catalog.batches), batcher.catalog.bytes)

@@ -400,10 +400,12 @@ fn Policy.back_off(edit self, firings: Size) {
   @wait *= 4
 }
 
-// Returns none if too many iterations are in flight, or too many of them would need a frame.
+// Returns none if it would be over the budget. The tests here only save work where that's plain.
 fn batcher_for(wiring: Wiring, matcher: Matcher, budget: Size, keeps_order: Bool) -> Batcher? {
   proved require identical(matcher.wiring, wiring)
-  claim if result is some(batcher) { batcher.has_taken_over(matcher) }
+  claim if result is some(batcher) {
+    batcher.has_taken_over(matcher) and batcher.bytes() <= budget
+  }
 
   // Even one that's given up never takes in another iteration once it's over its budget.
   claim before frames.FrameStore.frame_of(store, _, _) { store.bytes <= budget }
@@ -414,5 +416,5 @@ fn batcher_for(wiring: Wiring, matcher: Matcher, budget: Size, keeps_order: Bool
   layout = Layout(wiring)
   busy = Set.of(matcher.ready.map(firing => firing.iteration))
   if busy.size > budget / frames.frame_bytes(layout) { return none }
-  Batcher(wiring, layout, matcher, keeps_order)
+  Batcher.taking_over(wiring, layout, matcher, keeps_order, budget)
 }
