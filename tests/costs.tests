@@ -55,6 +55,28 @@ test "a wire with many readers doesn't take more memory for each way that the br
   expect bytes_in(machine) < 12_000_000
 }
 
+// In some steps, the loops take turns at sending tokens to two iterations that have nothing ready.
+test "one step of many loops at two speeds takes no more memory than batches are allowed" {
+  var graph = Graph()
+  _ = add_counter(edit graph, 20)
+  slow = add_counter(edit graph, 20, delay: 100)
+  for number in 0..3000 {
+    delay = 4 + 8 * (number % 2)
+    previous = graph.start(0.0)
+    graph.next(previous, delayed(edit graph, add_counter(edit graph, 20, delay), delay))
+    _ = graph.add(previous, slow)
+  }
+
+  // This gives batches the room to take over.
+  _ = delayed(edit graph, graph.switch(graph.start(0.0), :constant(0.0)).0, 20_000)
+
+  var machine = Machine(graph)
+  for _ in 0..100 {
+    allocated = sim.bytes_allocated(() => machine.step())
+    expect allocated < 1024 * (256 + graph.instructions.size) + 128 * machine.statistics.peak_store
+  }
+}
+
 // Steps a graph to its end, and returns the total of the tokens that were listed after each step.
 fn list_every_step(graph: Graph) -> Int {
   var machine = Machine(graph), total = 0
