@@ -43,6 +43,29 @@ test "tokens stay with their own iterations as frames are shelved and reused" (s
   expect store.frames.size == 1
 }
 
+// The budget is only reviewed between steps, so this is all that limits one of them.
+test "a step takes a few frames' worth for each iteration, however often it visits them" (
+  seed: u32,
+) {
+  layout = layout_of_pairs(200)
+  var rng = random.new(seed), store = FrameStore(layout, 0)
+  count = 1 + rng.below(8)
+  for instruction in 0..200 {
+    for _ in 0..1 + rng.below(4) {
+      iteration = rng.below(min(count, store.end + 1))
+      id = store.frame_of(layout, iteration)
+      (word, bit) = layout.bit_of(instruction, :left)
+      if store.frames[id].presence[word] & bit == 0 {
+        store.frames[id].put(layout, Token { instruction, side: :left, iteration, value: 0.0 })
+      }
+
+      store.rest(id)
+    }
+  }
+
+  expect store.bytes <= 3 * count * frame_bytes(layout)
+}
+
 test "a frame that a batch needs isn't shelved or retired" {
   layout = layout_of_pairs(1)
   var store = FrameStore(layout, 0)
