@@ -904,6 +904,7 @@ pub simd fn Batcher.slide_window(edit self, wiring: Wiring) {
   }
 
   @has_news = false
+  @store.end_step()
   if @should_merge { @merge_batches(wiring) }
   while @window.in_flight() > 0 and @retire_oldest(proof_only(wiring)) {
     invariant @is_valid(wiring)

@@ -67,6 +67,7 @@ pub type FrameStore {
   patterns: List<Pattern> = [],
   pattern_by_words: Map<List<Word>, u16> = Map(),
   latest_pattern: u16 = 0,
+  unpacked_count: Size = 0,  // How many times this step has taken an iteration off its shelf.
 
   // About how much memory all this takes.
   pub readonly bytes: Size = 0,
@@ -227,6 +228,7 @@ inline fn FrameStore.move_in(edit self, layout: Layout, iteration: Size, id: Fra
   if replace(edit shelf.homes[iteration % iterations_per_shelf], :framed(id))
       is :shelved(pattern, at) {
     @patterns[pattern].unpack(shelf.values, at, edit frame, proof_only(layout), proof_only(shelved))
+    @unpacked_count += 1
   }
 
   frame.iteration = iteration
@@ -266,6 +268,13 @@ pub fn FrameStore.rest(edit self, id: FrameId) {
   if frame.batch_count > 0 or frame.is_listed_as_idle { return }
   frame.is_listed_as_idle = true
   @idle.push(id)
+}
+
+pub fn FrameStore.end_step(edit self) {
+  proved require @is_valid(@layout)
+  claim @is_valid(@layout) and (old self).is_kept_in(@layout, self)
+
+  @unpacked_count = 0
 }
 
 pub fn FrameStore.is_oldest_busy(self) -> Bool {
@@ -482,8 +491,10 @@ fn FrameStore.vacant_frame(edit self, layout: Layout) -> FrameId {
 
   if @free.pop() is some(id) { return id }
 
-  // The frame that went idle last is usually the one with the longest wait ahead of it.
-  while @idle.pop() is some(id) {
+  // A step that has unpacked more often than there are frames keeps going back to the same
+  // iterations, and would fill their shelves with copies. Otherwise the frame that went idle last
+  // is usually the one with the longest wait ahead of it.
+  while @unpacked_count <= @frames.size and @idle.pop() is some(id) {
     invariant @is_valid(layout) and (old self).is_kept_in(layout, self)
     invariant @free.is_empty() and identical(@places, old @places)
 

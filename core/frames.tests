@@ -10,10 +10,12 @@ fn layout_of_pairs(count: Size) -> Layout {
   Layout(Wiring(graph))
 }
 
+// Each token arrives in a step of its own.
 fn FrameStore.put(edit self, layout: Layout, token: Token) {
   id = @frame_of(layout, token.iteration)
   @frames[id].put(layout, token)
   @rest(id)
+  @end_step()
 }
 
 test "tokens stay with their own iterations as frames are shelved and reused" (seed: u32) {
