@@ -121,6 +121,19 @@ pub fn waves(hours: Size, chain_length: Size) -> Load {
   Load { graph, outputs: [output] }
 }
 
+// A loop with an inner one that's unrolled, so that only a tiny part of the graph is ever active.
+pub fn unrolled(rounds: Size, inner_rounds: Size) -> Load {
+  var graph = Graph()
+  (_, is_running) = add_counter(edit graph, rounds)
+  x = graph.start(0.3)
+  (first, final) = graph.switch(is_running, x)
+  var value = first
+  for _ in 0..inner_rounds { value = graph.cos(graph.multiply(value, :constant(1.1))) }
+  graph.next(x, value)
+  output = graph.output(final)
+  Load { graph, outputs: [output] }
+}
+
 // A wide branch that's taken just once, beside a narrow one that keeps changing.
 pub fn rare_branch(width: Size, iterations: Size) -> Load {
   var graph = Graph()
