@@ -134,6 +134,34 @@ pub fn unrolled(rounds: Size, inner_rounds: Size) -> Load {
   Load { graph, outputs: [output] }
 }
 
+// A few long loops of random stretches, with few tokens waiting at most times. Each stretch is a
+// chain that keeps nothing or a token waiting, or a burst that fills the store for one step.
+pub fn stretches(seed: Int, size: Size, rounds: Size) -> Load {
+  var graph = Graph(), rng = random.new(seed)
+  (_, is_running) = add_counter(edit graph, rounds)
+  variables = List.filled_by(1 + rng.below(3), _ => graph.start(0.3))
+  for number, variable in variables {
+    var value = graph.switch(is_running, variable).0
+    while graph.instructions.size < size * (number + 1) / variables.size {
+      (first, length, kind) = (value, 1 + rng.below(size / 10), rng.below(4))
+      value = graph.negate(value)
+      for _ in 0..length {
+        match kind {
+          0 | 1 => value = graph.negate(value)
+          2 => value = graph.min(graph.negate(value), value)
+          else => _ = graph.add(first, value)
+        }
+      }
+
+      if kind == 1 { value = graph.max(value, first) }
+    }
+
+    graph.next(variable, value)
+  }
+
+  Load { graph, outputs: [] }
+}
+
 // A wide branch that's taken just once, beside a narrow one that keeps changing.
 pub fn rare_branch(width: Size, iterations: Size) -> Load {
   var graph = Graph()

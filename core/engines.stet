@@ -114,12 +114,14 @@ pub spec fn Engine.has_in_oldest(self, tokens: [Token]) -> Bool {
   }
 }
 
-// How many slots or iterations `tokens` has to look in.
-spec fn Engine.places_to_search(self) -> Int {
-  match self {
+// Whether `tokens` can do without a search through far more empty slots or iterations.
+pub spec fn Engine.is_quick_to_list(self) -> Bool {
+  places = match self {
     :by_token(matcher, _) => matcher.store.slot_count()
     :by_batch(batcher) => batcher.window.in_flight()
   }
+
+  places <= max(1024, 16 * @token_count())
 }
 
 pub fn Engine.new(timing: Timing, take matcher: Matcher) -> Engine {
@@ -356,9 +358,7 @@ pub fn Engine.review(
       and consumed_by(@active(), tag) == consumed_by((old self).active(), tag)
   }
 
-  // A caller who watches the steps can list the waiting tokens without a search through far more
-  // empty places.
-  claim if policy.keeps_order { @places_to_search() <= max(1024, 16 * @token_count()) }
+  claim if policy.keeps_order { @is_quick_to_list() }
 
   // No run goes on in batches that are over their budget, even if it has only just changed to them.
   claim if self is :by_batch(batcher) { batcher.bytes() <= (old policy).budget(peak_tokens) }

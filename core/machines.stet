@@ -416,6 +416,9 @@ pub fn Machine.step(edit self) fails RunError {
       and identical(@emitted, emissions_of(@wiring, @engine.ended()))
   }
 
+  // A caller who watches can list the waiting tokens quickly after any step, reviewed or not.
+  claim if succeeds and @policy.keeps_order { @engine.is_quick_to_list() }
+
   claim if succeeds and @settings.store_capacity is some(capacity) { @store_use() <= capacity }
   claim if fails { not @is_finished() }
   claim fails == (@error is not none)

@@ -103,6 +103,26 @@ test "a few tokens are quick to list, however far a fast loop is ahead of a slow
   expect list_every_step(graph) == 40_000
 }
 
+// Every step of the slow loop's last round is like one of the round before, so none is reviewed.
+test "a store is quick to list when it has just emptied, with a fast loop far ahead" {
+  var graph = Graph()
+  fast = add_counter(edit graph, 20_000)
+  for _ in 0..200 { _ = graph.negate(fast) }
+
+  variable = graph.start(0.0)
+  (index, _) = graph.switch(graph.less(variable, :constant(4.0)), variable)
+  graph.next(variable, delayed(edit graph, graph.add(index, :constant(1.0)), 90_000))
+  (early, _) = graph.switch(graph.less(fast, :constant(4.0)), fast)
+  late = delayed(edit graph, index, 10)
+  for _ in 0..6000 { _ = graph.add(early, late) }
+
+  var machine = Machine(graph)
+  while not machine.is_finished() {
+    machine.step()
+    if machine.store_use() == 0 { expect machine.waiting_tokens().is_empty() }
+  }
+}
+
 test "a step with latencies is quick and small, however far a fast loop is ahead of a slow one" {
   var graph = Graph()
   _ = [add_counter(edit graph, 40_000), add_counter(edit graph, 40_000, delay: 4)]
