@@ -190,7 +190,8 @@ pub fn Engine.tokens(self, wiring: ProofOnly<Wiring>) -> List<Token> {
 }
 
 // Fires everything that's ready. Returns how many instructions that was, and whether the step has
-// news for the window. Unless it's watched, it may leave nothing of use in `fired`.
+// news for the window or for `review`. Unless it's watched, it may leave nothing of use in
+// `fired`.
 pub inline fn Engine.fire(
   edit self,
   wiring: Wiring,
@@ -216,6 +217,8 @@ pub inline fn Engine.fire(
     }
   }
 
+  claim if is_watched and not result.1 { @is_quick_to_list() }
+
   match edit self {
     :by_token(matcher, _) => {
       matcher.fire(wiring, edit fired, edit emitted)
@@ -223,7 +226,10 @@ pub inline fn Engine.fire(
     }
     :by_batch(batcher) => {
       count = batcher.fire(wiring, is_watched, edit fired, edit emitted)
-      (count, batcher.has_news)
+      (
+        count,
+        batcher.has_news or is_watched and is_sparse_window(batcher.window, batcher.token_count),
+      )
     }
   }
 }
@@ -364,7 +370,8 @@ pub fn Engine.review(
   claim if self is :by_batch(batcher) { batcher.bytes() <= (old policy).budget(peak_tokens) }
 
   budget = policy.budget(peak_tokens)
-  is_sparse = @has_sparse_frames(wiring, firings) or (policy.keeps_order and @has_sparse_window())
+  is_sparse = @has_sparse_frames(wiring, firings)
+    or (policy.keeps_order and is_sparse_window(@window(), @token_count()))
   match self {
     :by_token(_, some(_)) => {}
     :by_token(matcher, none) => {
@@ -393,7 +400,9 @@ fn Engine.has_sparse_frames(self, wiring: Wiring, firings: Size) -> Bool {
 }
 
 // To list its tokens, a batcher visits every iteration in flight, even one that has none.
-fn Engine.has_sparse_window(self) -> Bool { @window().in_flight() > max(128, 4 * @token_count()) }
+fn is_sparse_window(window: Window, token_count: Size) -> Bool {
+  window.in_flight() > max(128, 4 * token_count)
+}
 
 fn Policy.back_off(edit self, firings: Size) {
   @next_try = firings + @wait

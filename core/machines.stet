@@ -561,6 +561,8 @@ fn Machine.take_limited_step(edit self, is_watched: Bool) fails RunError {
     identical(@error, some(error)) and is_deserved(error, @wiring.graph, @settings)
   }
 
+  claim if succeeds and is_watched and @policy.keeps_order { @engine.is_quick_to_list() }
+
   _ = @take_step(is_watched, is_limited: true)
 }
 
@@ -587,6 +589,7 @@ inline fn Machine.take_step(edit self, is_watched: Bool, is_limited: Bool) -> Bo
   }
 
   claim if succeeds and not result { @engine.active().size > 0 }
+  claim if succeeds and is_watched and @policy.keeps_order { @engine.is_quick_to_list() }
 
   proof describes(@engine, @wiring)
   earlier = @emitted.size
@@ -671,6 +674,7 @@ fn end_step(
   claim has_new_peaks(engine, old statistics, statistics)
     and is_verdict(result, engine, statistics, settings)
   claim result is not some(:out_of_steps(_))
+  claim if result is none and policy.keeps_order { engine.is_quick_to_list() }
   claim every tag: Tag {
     if takes_token(wiring, tag) { engine.count(tag) == (old engine).count(tag) }
   }
