@@ -55,6 +55,8 @@ pub spec fn Batcher.is_valid(self, wiring: Wiring) -> Bool { @is_valid_but_for(w
 
 pub spec fn Batcher.wiring(self) -> Wiring { @layout.wiring }
 
+pub spec fn Batcher.is_indexed(self) -> Bool { @layout.is_indexed }
+
 // What will fire in the next step.
 pub spec fn Batcher.ready(self) -> [Firing] { @firings_before(@queue.size) }
 
@@ -93,7 +95,9 @@ pub fn Batcher.taking_over(
   require not matcher.is_holding()
   proved require identical(matcher.wiring, wiring) and identical(layout.wiring, wiring)
   claim if result is some(batcher) {
-    batcher.has_taken_over(matcher) and batcher.bytes() <= budget
+    batcher.has_taken_over(matcher)
+      and batcher.bytes() <= budget
+      and batcher.is_indexed() == old layout.is_indexed
   }
 
   window = matcher.window
@@ -388,7 +392,7 @@ pub inline fn Batcher.fire(
   edit emitted: List<Emission>,
 ) -> Size {
   spec ready = (old self).ready()
-  proved require @is_valid(wiring)
+  proved require @is_valid(wiring) and (is_watched or not @is_indexed())
   claim @is_valid(wiring) and identical(@window, old @window)
   claim result == ready.size
     and identical(fired, if is_watched { old fired + ready } else { old fired })
@@ -423,7 +427,7 @@ inline fn Batcher.fire_queue(
   edit fired: List<Firing>,
   edit emitted: List<Emission>,
 ) -> Size {
-  proved require @is_valid(wiring)
+  proved require @is_valid(wiring) and (is_watched or not @is_indexed())
   claim @has_fired(wiring, old self, old @queue.size)
     and @first_ready == old @queue.size
     and result == (old self).ready().size
@@ -465,6 +469,7 @@ inline fn Batcher.fire_links(
   edit fired: List<Firing>,
 ) {
   proved require @is_valid(wiring) and @first_ready <= end <= @queue.size
+  proved require is_watched or not @is_indexed()
   claim @first_ready <= end
     and @has_fired(wiring, old self, @first_ready)
     and (old self).firings_before(@first_ready).size == @first_ready - old @first_ready
@@ -506,6 +511,7 @@ inline fn fire_links(
   proved require identical(links, before.catalog.links)
     and identical(frames, before.store.frames)
     and identical(queue, before.queue)
+    and (is_watched or not before.is_indexed())
   claim result.0 <= end and before.has_linked(frames, queue, result.0, result.1)
   claim identical(
     fired,
@@ -530,7 +536,7 @@ inline fn fire_links(
     proof links_fire_one(before.catalog, ready.batch, frame)
     proof one_more(before.queue, start, at)
     firing = firing_of(link.member, frame)
-    link.fire(edit frame, proof_only(before.catalog), proof_only(ready.batch))
+    link.fire(edit frame, is_watched, proof_only(before.catalog), proof_only(ready.batch))
     if is_watched { fired.push(firing) }
     queue.push(Ready {
       frame: ready.frame,

@@ -20,6 +20,7 @@ import ./layouts {
 import ./matchers { Emission, Firing }
 import ./operations { Operation, is_true }
 import ./presence { flipping_masked, flipping_one, ones, ones_in }
+import ./sparse_sets { SparseSet }
 import ./stores { Side, Tag }
 import ./wirings { Destination, Wiring, count_for, is_reader, other_side }
 
@@ -358,7 +359,23 @@ pub inline fn Route.deliver(
   }
 
   frame.token_count += @added_tokens
+  proof replays_bits(layout, @outcome, @added_tokens, old frame.presence, frame.presence)
+  if frame.is_indexed {
+    add_blocks(edit frame.index, @changes)
+    frame.tidy_index()
+  }
+
   proof replays(layout, instructions, @outcome, @added_tokens, old frame, frame)
+}
+
+fn add_blocks(edit index: SparseSet, changes: [Change]) {
+  claim every block: Int {
+    if (old index).has(block) { index.has(block) }
+  }
+
+  claim every change in changes { index.has(change.first_word / block_size) }
+
+  for change in changes { index.add(change.first_word / block_size) }
 }
 
 // A batch and its latest route in one flat record, for the commonest kind of batch: a link in a
@@ -377,16 +394,18 @@ pub data Link {
 
 pub inline fn Link.fits(self, frame: Frame) -> Bool { frame.presence[@word] & @mask == @expected }
 
-// Does a link's calculation, and delivers its tokens.
+// Does a link's calculation, and delivers its tokens. Only a watched step looks for an index.
 pub inline fn Link.fire(
   self,
   edit frame: Frame,
+  is_watched: Bool,
   catalog: ProofOnly<Catalog>,
   id: ProofOnly<BatchId>,
 ) {
   spec layout = catalog.layout
   spec instructions = catalog.lists.get(id) else []
   proved require identical(catalog.links.get(id), some(self))
+    and (is_watched or not layout.is_indexed)
   proved require frame.presence.get(@word) is some(bits) and bits & @mask == @expected
   proved require frame.is_valid(layout)
     and has_operands(layout, instructions, frame.values, frame.iteration)
@@ -410,11 +429,16 @@ pub inline fn Link.fire(
     layout, @member.instruction, frame.iteration, frame.iteration, left, right,
   )
   frame.values[@result] = @operation.apply(left, right)
+  proof if catalog.batches[id].route is some(route) {
+    link_follows(layout, self, route, old frame.presence, frame.presence)
+    replays_bits(layout, route.outcome, @added_tokens, old frame.presence, frame.presence)
+  }
+
+  if is_watched and frame.is_indexed and @flipped != 0 { frame.index_word(@word) }
 
   spec computed = Frame { ..old frame, values: frame.values }
   proof results_are_in(layout, instructions, old frame, old frame, computed)
   proof if catalog.batches[id].route is some(route) {
-    link_follows(layout, self, route, old frame.presence, frame.presence)
     replays(layout, instructions, route.outcome, @added_tokens, computed, frame)
     share_operands(layout, catalog.lists, route.made_ready, route.outcome.ready, frame)
     prove every instruction: Int {

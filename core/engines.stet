@@ -124,6 +124,9 @@ pub spec fn Engine.is_quick_to_list(self) -> Bool {
   places <= max(1024, 16 * @token_count())
 }
 
+// Whether its steps have to keep its frames' indexes up to date, which only a watched step does.
+pub spec fn Engine.is_indexed(self) -> Bool { self is :by_batch(batcher) and batcher.is_indexed() }
+
 pub fn Engine.new(timing: Timing, take matcher: Matcher) -> Engine {
   claim result.is_valid(old matcher.wiring) and identical(result.window(), old matcher.window)
   claim every tag: Tag { result.count(tag) == (old matcher).count(tag) }
@@ -201,6 +204,8 @@ pub inline fn Engine.fire(
 ) -> (Size, Bool) {
   spec ready = (old self).active()
   proved require @is_valid(wiring) and @work() is none and (fired.is_empty() or not is_watched)
+  proved require is_watched or not @is_indexed()
+  claim @is_indexed() == (old self).is_indexed()
   claim @is_valid(wiring) and @work() is none and identical(@window(), (old self).window())
   claim result.0 == ready.size and (identical(fired, ready) or not is_watched)
   claim identical(emitted, old emitted + emissions_of(wiring, ready))
@@ -365,6 +370,7 @@ pub fn Engine.review(
   }
 
   claim if policy.keeps_order { @is_quick_to_list() }
+  claim if @is_indexed() { policy.keeps_order or (old self).is_indexed() }
 
   // No run goes on in batches that are over their budget, even if it has only just changed to them.
   claim if self is :by_batch(batcher) { batcher.bytes() <= (old policy).budget(peak_tokens) }
@@ -413,7 +419,9 @@ fn Policy.back_off(edit self, firings: Size) {
 fn batcher_for(wiring: Wiring, matcher: Matcher, budget: Size, keeps_order: Bool) -> Batcher? {
   proved require identical(matcher.wiring, wiring)
   claim if result is some(batcher) {
-    batcher.has_taken_over(matcher) and batcher.bytes() <= budget
+    batcher.has_taken_over(matcher)
+      and batcher.bytes() <= budget
+      and (keeps_order or not batcher.is_indexed())
   }
 
   // Even one that's given up never takes in another iteration once it's over its budget.
@@ -422,7 +430,7 @@ fn batcher_for(wiring: Wiring, matcher: Matcher, budget: Size, keeps_order: Bool
   if not layouts.can_lay_out(wiring) { return none }
   if matcher.window.in_flight() > budget / frames.iteration_bytes { return none }
 
-  layout = Layout(wiring)
+  layout = Layout(wiring, is_watched: keeps_order)
   busy = Set.of(matcher.ready.map(firing => firing.iteration))
   if busy.size > budget / frames.frame_bytes(layout) { return none }
   Batcher.taking_over(wiring, layout, matcher, keeps_order, budget)

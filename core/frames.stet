@@ -7,10 +7,12 @@
 
 part proofs/frames
 
+import hint
 import ./accounts { is_right, may_wait, needs_pair, value_at }
-import ./layouts { Layout, Slot, has_constants, is_loaded, keeps_values }
+import ./layouts { Layout, Slot, block_size, has_constants, is_loaded, keeps_values }
 import ./matchers { Firing }
 import ./presence { flipping_one, ones, ones_in }
+import ./sparse_sets { SparseSet }
 import ./stores { Side, Tag, Token, partner_of }
 import ./wirings { other_side }
 
@@ -21,6 +23,11 @@ pub data Frame {
   presence: List<u64>,
   iteration: Size = 0,
   token_count: Int = 0,  // How many presence bits are set.
+
+  // The blocks of `presence` that may have a bit set, so that tokens can be listed without a
+  // search. The layout says whether frames keep one.
+  index: SparseSet = SparseSet(0),
+  is_indexed: Bool = false,
 
   // How many batches need these values. A frame that has any can't be shelved.
   batch_count: Int = 0,
@@ -41,6 +48,8 @@ pub spec fn Frame.is_valid(self, layout: Layout) -> Bool {
     and has_constants(layout.origins, @values)
     and @presence.size == layout.word_count()
     and @token_count == ones_in(@presence)
+    and @is_indexed == layout.is_indexed
+    and @has_sound_index()
     and every instruction in 0..layout.cells.size {
       every side: Side {
         if @has(layout, instruction, side) {
@@ -50,6 +59,51 @@ pub spec fn Frame.is_valid(self, layout: Layout) -> Bool {
         }
       }
     }
+}
+
+// An index misses no token, and its size follows how many there are, however large the frame is.
+pub spec fn Frame.has_sound_index(self) -> Bool {
+  not @is_indexed or covers(@index, @presence) and @index.members.size <= 2 * @token_count + 8
+}
+
+spec fn covers(index: SparseSet, presence: [u64]) -> Bool {
+  every number, bits in presence { bits == 0 or index.has(number / block_size) }
+}
+
+// Brings the index up to date after a change to one word.
+pub fn Frame.index_word(edit self, word: u32) {
+  proved require @token_count == ones_in(@presence)
+  proved require every number, bits in @presence {
+    bits == 0 or number == word or @index.has(number / block_size)
+  }
+
+  claim @has_sound_index()
+
+  hint.no_inline()  // It would crowd the loop that fires links, and slow it for small graphs too.
+  @index.add(word / block_size)
+  @tidy_index()
+}
+
+// Blocks stay in the index when they're emptied, until they're most of it.
+pub inline fn Frame.tidy_index(edit self) {
+  proved require covers(@index, @presence) and @token_count == ones_in(@presence)
+  claim covers(@index, @presence) and @index.members.size <= 2 * @token_count + 8
+
+  if @index.members.size > 2 * @token_count + 8 { rebuild(edit @index, @presence) }
+}
+
+fn rebuild(edit index: SparseSet, presence: [u64]) {
+  proved require covers(index, presence)
+  claim covers(index, presence) and index.members.size <= ones_in(presence)
+
+  words = indexed_words(index, presence)
+  index.clear()
+  for done, word in words {
+    invariant index.members.size <= ones_of(words[..done])
+    invariant every earlier in words[..done] { index.has(earlier.number / block_size) }
+
+    index.add(word.number / block_size)
+  }
 }
 
 // Where an iteration's tokens are. For one that's shelved, proofs keep its frame as it was.
@@ -192,7 +246,9 @@ pub fn FrameStore.new(layout: Layout, first: Size) -> FrameStore {
   }
 }
 
-pub fn frame_bytes(layout: Layout) -> Size { 8 * (layout.blank_values.size + layout.word_count()) }
+pub fn frame_bytes(layout: Layout) -> Size {
+  8 * (layout.blank_values.size + layout.word_count() + layout.index_size())
+}
 
 // Returns an iteration's frame, and takes its tokens off their shelf if they're on one. The
 // iteration may be the one after the newest. Call `rest` when you've finished with the frame.
@@ -334,6 +390,7 @@ pub fn Frame.put(edit self, layout: Layout, token: Token) {
   (word, bit) = layout.bit_of(token.instruction, token.side)
   proof flipping_one(@presence[word], layout.place_of(token.instruction, token.side))
   @presence[word] ^= bit
+  if @is_indexed { @index.add(word / block_size) }
   @set(layout, token.instruction, token.side, token.value)
   @token_count += 1
 }
@@ -470,15 +527,45 @@ fn operands_of(layout: Layout, words: [Word]) -> List<(Size, Side)> {
 }
 
 fn Frame.words(self) -> List<Word> {
+  proved require @has_sound_index()
   claim are_words_of(result, @presence)
     and are_ascending(result)
     and ones_of(result) == ones_in(@presence)
+
+  if @is_indexed { return indexed_words(@index, @presence) }
 
   var words = List<Word>()
   for number, bits in @presence {
     if bits != 0 { words.push(Word { number: u32(number), bits }) }
   }
 
+  words
+}
+
+fn indexed_words(index: SparseSet, presence: [u64]) -> List<Word> {
+  proved require covers(index, presence)
+  claim every word in result { word.bits != 0 }
+  claim are_words_of(result, presence)
+    and are_ascending(result)
+    and ones_of(result) == ones_in(presence)
+
+  var words = List<Word>()
+  blocks = index.in_order()
+  for done, block in blocks {
+    invariant are_words_below(
+      words,
+      presence,
+      if done == 0 { 0 } else { (blocks[done - 1] + 1) * block_size },
+    )
+
+    for number in block * block_size..(block + 1) * block_size {
+      invariant are_words_below(words, presence, number)
+
+      if presence[number] != 0 { words.push(Word { number, bits: presence[number] }) }
+    }
+  }
+
+  proof have_all_ones(words, presence)
   words
 }
 
@@ -502,7 +589,13 @@ fn FrameStore.vacant_frame(edit self, layout: Layout) -> FrameId {
     if @frames[id].batch_count == 0 and @shelve(layout, id) { return id }
   }
 
-  @frames.push(Frame { values: layout.blank_values, presence: List.filled(layout.word_count(), 0) })
+  @frames.push(Frame {
+    values: layout.blank_values,
+    presence: List.filled(layout.word_count(), 0),
+    index: SparseSet(layout.index_size()),
+    is_indexed: layout.is_indexed,
+  })
+
   prove @frames[@frames.size - 1].is_valid(layout)
   @bytes += frame_bytes(layout)
   u32(@frames.size - 1)
@@ -621,6 +714,7 @@ fn Pattern.pack(self, edit frame: Frame, edit values: List<F64>, layout: ProofOn
 
   prove every bits in frame.presence { bits == 0 }
   frame.token_count = 0
+  frame.index.clear()
   for done, slot in @slots {
     invariant (old values).is_prefix_of(values) and values.size == old values.size + done
 
@@ -646,12 +740,15 @@ fn Pattern.unpack(
 
   for word in @words {
     invariant every number, bits in frame.presence { bits == 0 or bits == shelved.presence[number] }
+    invariant not frame.is_indexed or covers(frame.index, frame.presence)
 
     frame.presence[word.number] = word.bits
+    if frame.is_indexed { frame.index.add(word.number / block_size) }
   }
 
   prove frame.presence == shelved.presence
   frame.token_count = @token_count
+  if frame.is_indexed { frame.tidy_index() }
   for done, slot in @slots {
     invariant frame.values.size == shelved.values.size
       and has_constants(layout.origins, frame.values)

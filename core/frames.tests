@@ -7,7 +7,7 @@ import ./wirings { Wiring }
 fn layout_of_pairs(count: Size) -> Layout {
   var graph = Graph()
   for _ in 0..count { _ = graph.add(graph.start(0.0), graph.start(0.0)) }
-  Layout(Wiring(graph))
+  Layout(Wiring(graph), is_watched: true)
 }
 
 // Each token arrives in a step of its own.
@@ -19,7 +19,7 @@ fn FrameStore.put(edit self, layout: Layout, token: Token) {
 }
 
 test "tokens stay with their own iterations as frames are shelved and reused" (seed: u32) {
-  layout = layout_of_pairs(70)
+  layout = layout_of_pairs(each(70, 2100))  // The larger one is indexed.
   var rng = random.new(seed), store = FrameStore(layout, 120), model = List<List<Token>>()
   for serial in 0..80 {
     at = rng.below(model.size + 1)

@@ -132,6 +132,7 @@ pub type Machine {
   claim is_measured(@engine, @statistics)
     and is_on_schedule(@engine.work(), @statistics, @settings, @history)
   claim @engine.is_scheduled() or @queued == 0
+  claim @policy.keeps_order or not @engine.is_indexed()
 
   // The statistics are those of the steps that it has taken, however it was driven.
   claim sums_up(@statistics, @measures) and @statistics.processors == @settings.processors
@@ -282,6 +283,7 @@ spec fn sums_up(statistics: Statistics, measures: [Measure]) -> Bool {
 }
 
 pub spec fn settings_of(machine: Machine) -> Settings { machine.settings }
+pub spec fn policy_of(machine: Machine) -> Policy { machine.policy }
 pub spec fn wiring_of(machine: Machine) -> Wiring { machine.wiring }
 pub spec fn history_of(machine: Machine) -> [Firing] { machine.history }
 
@@ -311,6 +313,7 @@ pub fn load(graph: Graph, settings: Settings, policy: Policy) -> Machine fails R
   claim if succeeds {
     identical(wiring_of(result).graph, graph)
       and settings_of(result) == settings
+      and policy_of(result).keeps_order == policy.keeps_order
       and history_of(result).size == 0
       and result.measures == [measure_of(result.engine, 0, 0, 0)]
   }
@@ -449,6 +452,8 @@ pub fn Machine.step(edit self) fails RunError {
 // `step`, and leaves nothing of use in `fired`, `busy` or `queued`.
 pub fn advance(edit machine: Machine) fails RunError {
   spec done = (old machine.history).size
+  proved require not policy_of(machine).keeps_order
+  claim not policy_of(machine).keeps_order
   claim identical(machine.wiring, old machine.wiring) and machine.settings == old machine.settings
   claim if succeeds {
     (old machine.history).is_prefix_of(machine.history)
@@ -551,7 +556,7 @@ fn Machine.take_limited_step(edit self, is_watched: Bool) fails RunError {
     and @settings.step_limit is not none
     and not @engine.is_scheduled()
     and @engine.active().size > 0
-    and (@fired.is_empty() or not is_watched)
+    and if is_watched { @fired.is_empty() } else { not @policy.keeps_order }
   claim identical(@history, old @history + ready)
     and (identical(@fired, ready) and @busy == ready.size or not is_watched)
   claim not @engine.is_scheduled()
@@ -574,7 +579,7 @@ inline fn Machine.take_step(edit self, is_watched: Bool, is_limited: Bool) -> Bo
     and is_limited == (@settings.step_limit is not none)
     and not @engine.is_scheduled()
     and @engine.active().size > 0
-    and (@fired.is_empty() or not is_watched)
+    and if is_watched { @fired.is_empty() } else { not @policy.keeps_order }
   claim identical(@history, old @history + ready)
     and (identical(@fired, ready) and @busy == ready.size or not is_watched)
   claim not @engine.is_scheduled()

@@ -292,6 +292,20 @@ test "a wide loop does what it does on the plain machine" (seed: u32, choice: u3
   expect_same(graph, settings_of(choice))
 }
 
+// Its frames are large enough to keep an index of where their tokens are. The idle instructions
+// spread the others over many words of presence bits.
+test "a loop in a large graph does what it does on the plain machine" (seed: u32, choice: u32) {
+  var graph = random_wide_graph(seed, 40)
+  never_taken = graph.switch(graph.start(0.0), :constant(0.0)).0
+  for _ in 0..70 {
+    var value = never_taken
+    for _ in 0..30 { value = graph.negate(value) }
+  }
+
+  policy = Policy { next_try: 0, wait: 1, base_bytes: 1 << 30, route_limit: 1000 }
+  expect_same_steps(graph, settings_of(choice), policy)
+}
+
 // The claims only cover calls that return, so these look for a panic or a hang. The random loops
 // are too short to fill a shelf, which has 64 iterations.
 test "a slow loop behind a fast one does what it does on the plain machine" {

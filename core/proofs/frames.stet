@@ -138,6 +138,26 @@ spec fn are_words_of(words: [Word], presence: [u64]) -> Bool {
     }
 }
 
+// The same for the words below `end`, which are in order.
+spec fn are_words_below(words: [Word], presence: [u64], end: Int) -> Bool {
+  are_ascending(words)
+    and (every word in words {
+      word.bits != 0 and word.number < end and presence.get(word.number) == word.bits
+    })
+    and every number, bits in presence {
+      number >= end or bits == 0 or any word in words { word.number == number }
+    }
+}
+
+proof fn have_all_ones(words: [Word], presence: [u64]) {
+  require are_words_of(words, presence) and are_ascending(words)
+  claim ones_of(words) == ones_in(presence)
+
+  if words.last() is some(last) {
+    have_all_ones(words[..words.size - 1], presence.with_item_at(last.number, 0))
+  }
+}
+
 // How many tokens are in the iterations before `end`.
 spec fn total_before(frames: [Frame], places: [Place], end: Int) -> Int {
   frames.sum(frame => if frame.iteration < end { frame.token_count } else { 0 })
