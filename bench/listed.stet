@@ -8,6 +8,7 @@ fn main() {
   time("empty", loads.unrolled(20, 250_000), throttle: 1)
   time("shelved", loads.unrolled(20, 250_000), throttle: none)
   time("shorter", loads.unrolled(100, 50_000), throttle: 1)
+  time("outrun", loads.outrun(5, 1_000_000, 125), throttle: none)
   for seed in 0..12 { time_calls(seed, throttle: Throttle.of(seed % 3)) }
 }
 

@@ -134,6 +134,13 @@ pub fn unrolled(rounds: Size, inner_rounds: Size) -> Load {
   Load { graph, outputs: [output] }
 }
 
+// The same beside a quick loop, whose iterations stay in flight with no tokens in them.
+pub fn outrun(rounds: Size, inner_rounds: Size, quick_rounds: Size) -> Load {
+  var load = unrolled(rounds, inner_rounds)
+  _ = add_counter(edit load.graph, quick_rounds)
+  load
+}
+
 // A few long loops of random stretches, with few tokens waiting at most times. Each stretch is a
 // chain that keeps nothing or a token waiting, or a burst that fills the store for one step.
 pub fn stretches(seed: Int, size: Size, rounds: Size) -> Load {

@@ -21,4 +21,5 @@ done < "$work/out"
 grep -q '^empty: .* 40 tokens, 10000063 steps, 10000124 firings$' "$work/out"
 grep -q '^shelved: .* 104999600 tokens, 10000043 steps, 10000124 firings$' "$work/out"
 grep -q '^shorter: .* 200 tokens,' "$work/out"
+grep -q '^outrun: .* 30000100 tokens,' "$work/out"
 test "$(grep -c '^random: ' "$work/out")" -eq 12
