@@ -13,8 +13,8 @@ import ./batches {
   share_operands, stay_fired, times_listed,
 }
 import ./frames {
-  Frame, FrameId, FrameStore, Place, are_placed, are_undisturbed, has_token, is_in_use,
-  totals_add_up, totals_start_and_end, waits_alone,
+  Frame, FrameId, FrameStore, Listing, Place, are_all_before, are_placed, are_undisturbed,
+  has_token, is_in_use, totals_add_up, totals_start_and_end, waits_alone,
 }
 import ./layouts { Layout, keeps_values }
 import ./matchers { Emission, Firing, Matcher, are_held, count_held, count_to }
@@ -319,7 +319,8 @@ pub fn Batcher.tokens(self) -> List<Token> {
   }
 
   proof totals_start_and_end(@store, @layout)
-  var tokens = List<Token>()
+  var tokens = List<Token>(), listing = Listing()
+  tokens.reserve(@token_count)
   for iteration in @window.first..@window.end {
     invariant tokens.size == @store.total_before(iteration)
 
@@ -328,8 +329,15 @@ pub fn Batcher.tokens(self) -> List<Token> {
         == if tag.iteration < iteration { @waiting_count(tag) } else { 0 }
     }
 
+    if tokens.size == @token_count {
+      proof are_all_before(@store, @layout, iteration)
+      break
+    }
+
     proof totals_add_up(@store, @layout, iteration)
-    tokens.append(@store.tokens_in(@layout, iteration))
+    if @store.is_empty_in(iteration) { continue }
+    listing.fill(@store, @layout, iteration)
+    for token in listing.tokens { tokens.push(token) }
   }
 
   proof waits_within_window(self, @wiring())

@@ -426,78 +426,105 @@ inline fn Frame.set(edit self, layout: Layout, instruction: Size, side: Side, va
   @values[slot] = value
 }
 
-// Returns an iteration's waiting tokens, in order of instruction.
-pub fn FrameStore.tokens_in(self, layout: Layout, iteration: Size) -> List<Token> {
-  proved require @is_valid(layout)
-  claim result.size == @total_in(iteration)
-  claim every token in result {
+pub inline fn FrameStore.is_empty_in(self, iteration: Size) -> Bool {
+  proved require @is_valid(@layout)
+  claim result == (@total_in(iteration) == 0)
+  claim if result {
+    every tag: Tag { tag.iteration != iteration or not @has(@layout, tag) }
+  }
+
+  match @home_of(iteration) {
+    :framed(id) => @frames[id].token_count == 0
+    :shelved(number, _) => @patterns[number].token_count == 0
+  }
+}
+
+// An iteration's waiting tokens, in order of instruction. Its memory is reused for the next one's,
+// since most have only a few.
+pub type Listing { pub readonly tokens: List<Token> = [], operands: List<(Size, Side)> = [] }
+
+pub fn Listing.new() -> Listing { Listing {} }
+
+pub inline fn Listing.fill(edit self, store: FrameStore, layout: Layout, iteration: Size) {
+  proved require store.is_valid(layout)
+  claim @tokens.size == store.total_in(iteration)
+  claim every token in @tokens {
     token.iteration == iteration and may_wait(layout.wiring, token)
   }
 
   claim every tag: Tag {
-    result.count(token => tag.is_on(token)) == Int(tag.iteration == iteration and @has(layout, tag))
+    @tokens.count(token => tag.is_on(token))
+      == Int(tag.iteration == iteration and store.has(layout, tag))
   }
 
-  tokens = match @home_of(iteration) {
-    :framed(id) => tokens_in_frame(layout, @frames[id])
+  match store.home_of(iteration) {
+    :framed(id) => @fill_from_frame(layout, store.frames[id])
     :shelved(number, at) => {
-      values = @shelves[@shelf_number(iteration)].values
-      @patterns[number].tokens(layout, values, at, iteration, proof_only(@frame_for(iteration)))
+      values = store.shelves[store.shelf_number(iteration)].values
+      @fill_from_shelf(
+        layout,
+        store.patterns[number],
+        values,
+        at,
+        iteration,
+        proof_only(store.frame_for(iteration)),
+      )
     }
   }
 
-  tokens.sorted_by(token => token.instruction)
+  if @tokens.size > 1 { @tokens.sort_by(token => token.instruction) }
 }
 
-fn tokens_in_frame(layout: Layout, frame: Frame) -> List<Token> {
+pub fn FrameStore.tokens_in(self, layout: Layout, iteration: Size) -> List<Token> {
+  proved require @is_valid(layout)
+
+  var listing = Listing()
+  listing.fill(self, layout, iteration)
+  listing.tokens
+}
+
+fn Listing.fill_from_frame(edit self, layout: Layout, frame: Frame) {
   proved require frame.is_valid(layout)
-  claim are_tokens_of(layout, frame, result)
+  claim are_tokens_of(layout, frame, @tokens)
 
-  operands = operands_of(layout, frame.words())
-  tokens = operands.map(((instruction, side)) => {
-    Token {
-      instruction,
-      side,
-      iteration: frame.iteration,
-      value: frame.values[layout.slot_of(instruction, side)],
-    }
-  })
+  find_operands(layout, frame.words(), edit @operands)
+  @tokens.clear()
+  for (instruction, side) in @operands {
+    value = frame.values[layout.slot_of(instruction, side)]
+    @tokens.push(Token { instruction, side, iteration: frame.iteration, value })
+  }
 
-  proof operands_are_tokens(frame.iteration, operands, tokens)
-  tokens
+  proof operands_are_tokens(frame.iteration, @operands, @tokens)
 }
 
-fn Pattern.tokens(
-  self,
+inline fn Listing.fill_from_shelf(
+  edit self,
   layout: Layout,
+  pattern: Pattern,
   values: [F64],
   at: Size,
   iteration: Size,
   frame: ProofOnly<Frame>,
-) -> List<Token> {
-  proved require @is_valid(layout) and is_packed(self, values, at, frame)
+) {
+  proved require pattern.is_valid(layout) and is_packed(pattern, values, at, frame)
   proved require frame.is_valid(layout) and frame.iteration == iteration
-  claim are_tokens_of(layout, frame, result)
+  claim are_tokens_of(layout, frame, @tokens)
 
-  operands = operands_of(layout, @words)
-  tokens = operands.map(((instruction, side)) => {
-    Token {
-      instruction,
-      side,
-      iteration,
-      value: values[at + place_in(@slots, layout.slot_of(instruction, side))],
-    }
-  })
-
-  prove every i, (instruction, side) in operands {
-    identical(frame.values.get(layout.slot_at(instruction, side)), some(tokens[i].value))
-  } by {
-    spec tag = Tag { instruction, side, iteration }
-    prove is_in_words(layout, @words, tag.instruction, tag.side)
+  find_operands(layout, pattern.words, edit @operands)
+  @tokens.clear()
+  for (instruction, side) in @operands {
+    value = values[at + place_in(pattern.slots, layout.slot_of(instruction, side))]
+    @tokens.push(Token { instruction, side, iteration, value })
   }
 
-  proof operands_are_tokens(frame.iteration, operands, tokens)
-  tokens
+  prove every i, (instruction, side) in @operands {
+    identical(frame.values.get(layout.slot_at(instruction, side)), some(@tokens[i].value))
+  } by {
+    spec tag = Tag { instruction, side, iteration }
+    prove is_in_words(layout, pattern.words, tag.instruction, tag.side)
+  }
+
+  proof operands_are_tokens(frame.iteration, @operands, @tokens)
 }
 
 fn place_in(slots: [Slot], slot: Slot) -> Size {
@@ -510,20 +537,18 @@ fn place_in(slots: [Slot], slot: Slot) -> Size {
   slots.partition_point(other => other < slot)
 }
 
-// Returns the instruction and the side of each bit that's set.
-fn operands_of(layout: Layout, words: [Word]) -> List<(Size, Side)> {
+// Replaces `operands` with the instruction and the side of each bit that's set.
+inline fn find_operands(layout: Layout, words: [Word], edit operands: List<(Size, Side)>) {
   proved require are_ascending(words)
-  claim result.size == ones_of(words)
-  claim every (instruction, side) in result { is_in_words(layout, words, instruction, side) }
+  claim operands.size == ones_of(words)
+  claim every (instruction, side) in operands { is_in_words(layout, words, instruction, side) }
   claim every tag: Tag {
-    result.count_of((tag.instruction, tag.side))
+    operands.count_of((tag.instruction, tag.side))
       == Int(is_in_words(layout, words, tag.instruction, tag.side))
   }
 
-  var operands = List<(Size, Side)>()
-  for word in words { operands.append(layout.operands_in(word.number, word.bits)) }
-
-  operands
+  operands.clear()
+  for word in words { layout.add_operands(word.number, word.bits, edit operands) }
 }
 
 fn Frame.words(self) -> List<Word> {
@@ -682,7 +707,8 @@ fn Pattern.new(layout: Layout, take words: List<Word>) -> Pattern {
     and result.words == old words
     and result.token_count == ones_of(old words)
 
-  operands = operands_of(layout, words)
+  var operands = List<(Size, Side)>()
+  find_operands(layout, words, edit operands)
   var slots = operands.map(((instruction, side)) => layout.slot_of(instruction, side)).sorted()
   slots.dedup()
   prove every (instruction, side) in operands { slots.has(layout.slot_of(instruction, side)) }

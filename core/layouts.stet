@@ -288,18 +288,22 @@ pub fn Layout.bit_of(self, instruction: Size, side: Side) -> (u32, u64) {
   (position / 32, u64(1) << (2 * Int(position % 32) + Int(side == :right)))
 }
 
-// Returns the instruction and the side of each operand whose bit is set in a word.
-pub fn Layout.operands_in(self, word: Size, bits: u64) -> List<(Size, Side)> {
-  claim result.size == ones(bits)
-  claim every (instruction, side) in result { @is_in_word(word, bits, instruction, side) }
-  claim every tag: Tag {
-    result.count_of((tag.instruction, tag.side))
-      == Int(@is_in_word(word, bits, tag.instruction, tag.side))
+// Adds the instruction and the side of each operand whose bit is set in a word.
+pub inline fn Layout.add_operands(self, word: Size, bits: u64, edit operands: List<(Size, Side)>) {
+  claim operands.size == old operands.size + ones(bits)
+  claim every (instruction, side) in operands {
+    (old operands).has((instruction, side)) or @is_in_word(word, bits, instruction, side)
   }
 
-  var operands = List<(Size, Side)>(), rest = bits
+  claim every tag: Tag {
+    operands.count_of((tag.instruction, tag.side))
+      == (old operands).count_of((tag.instruction, tag.side))
+        + Int(@is_in_word(word, bits, tag.instruction, tag.side))
+  }
+
+  var rest = bits
   while rest != 0 {
-    invariant operands.size + ones(rest) == ones(bits)
+    invariant operands.size + ones(rest) == old operands.size + ones(bits)
     invariant every k in 0..64 {
       if has_bit(rest, k) { has_bit(bits, k) }
     }
@@ -307,7 +311,8 @@ pub fn Layout.operands_in(self, word: Size, bits: u64) -> List<(Size, Side)> {
     invariant every tag: Tag {
       operands.count_of((tag.instruction, tag.side))
           + Int(@is_in_word(word, rest, tag.instruction, tag.side))
-        == Int(@is_in_word(word, bits, tag.instruction, tag.side))
+        == (old operands).count_of((tag.instruction, tag.side))
+          + Int(@is_in_word(word, bits, tag.instruction, tag.side))
     }
 
     proof clearing_lowest(rest)
@@ -316,8 +321,6 @@ pub fn Layout.operands_in(self, word: Size, bits: u64) -> List<(Size, Side)> {
     operands.push((@by_position[word * 32 + bit / 2], if bit % 2 == 0 { :left } else { :right }))
     rest &= rest - 1
   }
-
-  operands
 }
 
 pub spec fn Layout.slot_at(self, instruction: Int, side: Side) -> Int {

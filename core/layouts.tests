@@ -6,7 +6,9 @@ test "every operand has a presence bit of its own" (seed: u32) {
   for instruction in 0..layout.cells.size {
     for side in Side.all {
       (word, bit) = layout.bit_of(instruction, side)
-      expect word < layout.word_count() and layout.operands_in(word, bit) == [(instruction, side)]
+      var operands = List<(Size, Side)>()
+      layout.add_operands(word, bit, edit operands)
+      expect word < layout.word_count() and operands == [(instruction, side)]
     }
   }
 }

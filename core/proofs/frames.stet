@@ -175,6 +175,22 @@ pub proof fn totals_start_and_end(store: FrameStore, layout: Layout) {
   claim store.total_before(store.first) == 0 and store.total_before(store.end) == store.total()
 }
 
+// If the iterations before one have all the tokens, none is waiting from there on.
+pub proof fn are_all_before(store: FrameStore, layout: Layout, iteration: Int) {
+  require store.is_valid(layout) and store.first <= iteration <= store.end
+  claim store.total_before(iteration) <= store.total()
+  claim store.total_before(iteration) < store.total()
+    or every tag: Tag { tag.iteration < iteration or not store.has(layout, tag) }
+
+  decreases store.end - iteration
+
+  totals_start_and_end(store, layout)
+  if iteration < store.end {
+    totals_add_up(store, layout, iteration)
+    are_all_before(store, layout, iteration + 1)
+  }
+}
+
 pub spec fn FrameStore.total_before(self, end: Int) -> Int { total_before(@frames, @places, end) }
 
 spec fn are_tokens_of(layout: Layout, frame: Frame, tokens: [Token]) -> Bool {
