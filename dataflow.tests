@@ -48,6 +48,23 @@ test "a constant can be either operand" {
   expect report.values(left) == [0.25] and report.values(right) == [4.0]
 }
 
+test "a listing tells -0 from 0, as a run does" {
+  (zero, text, quotient) = each((-0.0, "-0", -F64.infinity()), (0.0, "0", F64.infinity()))
+  var graph = Graph()
+  by_constant = graph.output(graph.divide(graph.start(1.0), :constant(zero)))
+  by_start = graph.output(graph.divide(:constant(1.0), graph.start(zero)))
+  report = run(graph)
+  expect report.values(by_constant) == [quotient] and report.values(by_start) == [quotient]
+  expect graph.listing().lines() == [
+    "start 1 -> w0",
+    "start {text} -> w2",
+    "0: divide w0 {text} -> w1",
+    "1: output w1",
+    "2: divide 1 w2 -> w3",
+    "3: output w3",
+  ]
+}
+
 test "an empty graph finishes in no steps" {
   statistics = run(Graph()).statistics
   expect statistics.steps == 0 and statistics.firings_per_step() == 0.0
