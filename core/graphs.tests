@@ -12,6 +12,25 @@ test "each call adds one instruction, with its operands in order" {
   ]
 }
 
+test "each number in a listing reads back as the one that was given, sign and all" (bits: u64) {
+  size = each(F64.from_bits(bits), 0.0, 5e-324, F64.max_value(), F64.infinity(), F64.nan())
+  value = each(size, -size)
+  var graph = Graph()
+  x = graph.start(value)
+  _ = [graph.add(:constant(value), x), graph.add(x, :constant(value))]
+
+  // These are the positions of the starting value, the left operand and the right one.
+  lines = graph.listing().lines()
+  for line, position in [1, 2, 3] {
+    text = lines[line].words().list()[position]
+    if value.is_nan() {
+      expect text == "NaN"
+    } else {
+      expect (text.to_float() else text.to_inf_or_nan())?.bits() == value.bits()
+    }
+  }
+}
+
 test "each call adds the operation that it's named after" {
   var graph = Graph()
   x = graph.start(0.0)
