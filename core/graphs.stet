@@ -429,7 +429,10 @@ fn Graph.check_known(self, operand: Operand) fails BuildError {
 // Lists the starting tokens and then the numbered instructions, one on each line.
 pub fn Graph.listing(self) -> Text {
   var text = ""
-  for start in @starts { text.add("start {start.value} -> {start.wire}\n") }
+  for start in @starts {
+    text.add("start {signed_text(start.value)} -> {start.wire}\n")
+  }
+
   for number, instruction in @instructions { text.add("{number}: {instruction}\n") }
   text
 }
@@ -442,9 +445,14 @@ Operand is Shown {
   fn text(self) -> Text {
     match self {
       :wire(wire) => "{wire}"
-      :constant(value) => "{value}"
+      :constant(value) => signed_text(value)
     }
   }
+}
+
+// Stet writes -0 as 0, but a graph can tell them apart.
+fn signed_text(value: F64) -> Text {
+  if value.bits() == (-0.0).bits() { "-0" } else { "{value}" }
 }
 
 Instruction is Shown {
