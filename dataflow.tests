@@ -85,6 +85,30 @@ test "a store is full only when more tokens have to wait than it has room for" {
     == "the matching store is full: step 0 needs room for 1 token, and it has room for 0"
 }
 
+test "a full store's text has commas in both counts, and none in the step" {
+  var graph = Graph()
+  var a = graph.start(1.0)
+  for _ in 0..1201 { a = graph.negate(a) }
+  b = graph.negate(a)
+  for _ in 0..1500 { _ = graph.add(a, b) }
+
+  (store_capacity, room) = each((1499, "1,499"), (999, "999"))
+  start = "the matching store is full: step 1201 needs room for 1,500 tokens"
+  expect run(graph, Settings { store_capacity }) fails error
+    and "{error}" == "{start}, and it has room for {room}"
+  expect run(graph, Settings { store_capacity: 1500 }) succeeds
+}
+
+test "the other errors' texts have commas in a count, and none in an iteration or an instruction" {
+  token = Token { instruction: 1234, side: :left, iteration: 5678, value: 0.0 }
+  expect "{RunError.stalled(Stall { tokens: List.filled(1000, token) })}"
+    == "the graph stalled in iteration 5678 with 1,000 tokens waiting: "
+      + "instruction 1234 has only its left operand"
+
+  out = OutOfSteps { statistics: Statistics { steps: 1_000_000 }, latest: [] }
+  expect "{RunError.out_of_steps(out)}" == "the run hadn't finished after 1,000,000 steps"
+}
+
 test "a machine that has failed stays failed" {
   var graph = Graph()
   x = graph.negate(graph.start(1.0))
