@@ -68,7 +68,8 @@ RunError is Shown {
     match self {
       :store_full(full) => {
         "the matching store is full: step {full.step} needs room for "
-          + "{full.needed.with_noun("token", "tokens")}, and it has room for {full.capacity}"
+          + "{full.needed.with_noun("token", "tokens")}, "
+          + "and it has room for {full.capacity.with_commas()}"
       }
       :stalled(stall) => {
         first = stall.tokens[0]
