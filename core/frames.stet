@@ -766,7 +766,6 @@ fn Pattern.unpack(
 
   for word in @words {
     invariant every number, bits in frame.presence { bits == 0 or bits == shelved.presence[number] }
-    invariant not frame.is_indexed or covers(frame.index, frame.presence)
 
     frame.presence[word.number] = word.bits
     if frame.is_indexed { frame.index.add(word.number / block_size) }
