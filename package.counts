@@ -4,18 +4,19 @@
 =ring#2cee6617 907f3ffe 2 8251800001801b7494722c940001801b7494abc39400019400010110dd94bb349400010100018010dd800001801b74942fb594abc394abc394bb34940000010000010000010001801b7494abc39400019400010110dd94bb349400010100018010dd80000080000001000001000001
 @./core/batchers
 =Batcher_bytes#1db75555 a6cece4b 4194304 93a280b78280000001
-=Batcher_fire_batch#b942ba0b 26c72398 16777216 5c3f802a327be1837f585b7d10dd7f585b7a00017f1b748034427dbb347af0807895b801dbd3582d86759d69741aff6dffa10167450100017951e50162eb018da101605c01585b01585b6fbb347d00000100017f1b7480ccc079585b7fd1a27f00017f1b7482463f801b74855ee984a3b88000015abb348000017f1b74804de07bbb347b00016100017f00017f00027f43af7f1b7482463f801b74855b7584bb348048857fffa17f1b7481c6417fc5c87f00000100016200016b00027fcad97f412e771b747f00026e00016e00017f00007f9e0e6b
+=Batcher_fire_batch#b942ba0b 9d5efabf 16777216 5c3f802a327be1837f585b7d10dd7f585b7a00017f1b748034427dbb347af0807895b801dbd3582d86759d69741aff6dffa10167450100017951e50162eb018da101605c01585b01585b6fbb347d00000100017f1b7480ccc079585b7fd1a27f00017f1b7482463f801b74855ee984a3b88000015abb348000017f1b74804de07bbb347b00016100017f00017f00027f43af7f1b7482463f801b74855b7584bb348030f77f414d01585b010001019dac7fffa17f1b7481c6417fc5c87f00000100016200016b00027fcad97f412e771b747f00026e00016e00017f00007f9e0e6b
 =Batcher_has_ready#16611da7 580693b2 33554432 c7c680
 =Batcher_is_holding#84d42a49 f0e05795 4194304 22f780
 =Batcher_load_ready#aea847c4 126a1fb6 512 988c801b7489572589be48801b7482c64180b2a980
 =Batcher_merge_batches#0a74e22b 6b90ede9 16384 cb1080cb1080756980000180585b801b74820001801b748410dd83bb34831b7480585b7fec7a801b7482c641807f4480000080000001000001
 =Batcher_most_routes#54ef9666 00000000 4194304 000080
-=Batcher_new#48eeaeb7 f224d635 64 ba8a80cb108f10dd8fa3b88f0001861b748fbb348f0001801b7487c64186000080
-=Batcher_send_to_next#3e56d900 db85a66a 4194304 5c3f8056b8808a0a8015d78079e280f94d7ff94d7daf2080585b7dd1a27d00017d1b747f463f7d1b74825ee981a3b87d000101bb347d00017d1b747d4de001bb340100010100017d00017d00027d43af7d1b747f463f7d1b74825b7581bb347d48857dffa17d1b747fc6417dc5c87d00000100010100015f00027dcad97d412e011b747d00027000017000017d00017d9e0e5f00017f0001800000010000010000012c5301a11280
-=Batcher_slide_window#9bcdd54f 5c242f28 4194304 000280585b7000018012168175c281585b7e0002813e80803e807f585b7e1b7480585b7eaa1d7e00017e1b7480463f7f1b74835ee983a3b87f000101bb347f00017e1b747e4de001bb340100010100017e00017e00027e43af7e1b7480463f7f1b74835b7583bb347f48857effa17e1b7480c6417ec5c87e00000100010100016100027ecad97e412e011b747e00027100017100017ebb347e9e0e6100017e000080
+=Batcher_send_to_next#3e56d900 9a82cb35 4194304 5c3f8056b8808a0a8015d78079e280f94d7ff94d7daf2080585b7dd1a27d00017d1b747f463f7d1b74825ee981a3b87d000101bb347d00017d1b747d4de001bb340100010100017d00017d00027d43af7d1b747f463f7d1b74825b7581bb347d30f77d414d01585b010001019dac7dffa17d1b747fc6417dc5c87d00000100010100015f00027dcad97d412e011b747d00027000017000017d00017d9e0e5f00017f0001800000010000010000012c5301a11280
+=Batcher_slide_window#9bcdd54f 8e82cb6d 4194304 3e8080585b7000018012168175c281585b7e0002813e80803e807f585b7e1b7480585b7eaa1d7e00017e1b7480463f7f1b74835ee983a3b87f000101bb347f00017e1b747e4de001bb340100010100017e00017e00027e43af7e1b7480463f7f1b74835b7583bb347f30f77e414d01585b010001019dac7effa17e1b7480c6417ec5c87e00000100010100016100027ecad97e412e011b747e00027100017100017ebb347e9e0e6100017e000080
 =Batcher_stuck_tokens#3cb03fd2 aea19759 4194304 abc3803e80800000802a3201
+=Batcher_taking_over#eba5c5ca 067feaff 64 825180585b80cb108f10dd8fa3b88f0001861b748fbb348f0001801b7487702786000001bb3486000080000001
+=Batcher_tokens#dc46b734 f1f18ec4 16 585b801b748610dd86cb1086f5a286001186acf3865d6d865d6d01000286dc94856308859e0e85dc9401a15a011b7401c93b01a3b801bed601000101000101cb1d01bb34010001011b74015e4e010001011b74851b74840001841b748c00028b000101bb348b000184000184585b840001851b748cbb348bbb3486000001000001000001000001000001000001000001000080
 =list_firings#9627ad13 e8244b06 8388608 0001801b74880a2388000080
-=store_with#6a003aae 080f38f4 64 585b801b7487585b87cb10901b749010dd90e4cf90c64187000080
+=store_with#6a003aae dc38a02a 64 585b801b7487585b87cb10901b749010dd90e4cf90121687000001bb3487000080
 @./core/batches
 =Batch_new#bbea72b9 8f359ea1 8192 0001801b7487117c87000186abc380000180000180bb34870000010001801b7487ccc087dc0d80
 =Catalog_add#9233e77a 6a9e2f7d 8192 ece880b78280000001
@@ -31,34 +32,34 @@
 @./core/engines
 =Engine_has_active#3d092d88 0570e99f 33554432 00038010dd7910dd70bb01010001700000792a3280000001
 =Engine_has_sparse_frames#ce770987 54dc2332 4194304 e15b80
-=Engine_has_sparse_window#bc98c1ad 405650a8 2097152 ed6780
 =Engine_is_scheduled#c6b54eae 35fa07e5 16777216 10dd80253e7a000080
 =Engine_new#46fcd5d8 f7ab4e2a 65536 3e808000008030fd01
-=Engine_review#1f515429 864fbf72 4194304 de7c80000280585b7c00018010dd8010dd7d10dd8010dd7d1b747d3e806d1b745f00007d00025f000001cb105f8e3f5f00015f585b5500015f00000110dd7ed15a7e29df7e00027e00027e00007e43af5b000160000060000001
+=Engine_review#1f515429 75181707 4194304 75c280000280ba8a7c00018010dd8010dd7d10dd8010dd7d1b747d3e806d1b745f00007d00025f000001abc35f00015f585b5500015f10dd7ed15a7e29df7e00027e00027e00007e43af5b000160000060000001
 =Engine_slide_window#b429405f 5acb4455 4194304 10dd8010dd7d585b7d10dd7e10dd01ba8a0110dd7e585b7e00017e000080000001
 =Engine_stuck_tokens#1bf3e6c2 2ff19cf3 4194304 10dd8010dd7d3e800100000110dd802a327d10dd7e2a327e000001
 =Engine_token_count#570ce949 fe233303 33554432 000380000078000080000001
 =Engine_window#37e41efc fe233303 16777216 00038000007d00007f000001
+=Policy_budget#88b3265d cd312deb 4194304 848780b78280000001
 =Policy_new#e6df52e4 f8596eca 65536 300b800ad880b78280000001000001
 =batcher_for#35ce6264 6cdc466a 64 3e8080a7da80000001585b801b748fbb348fb6c080000076f4a980000001
+=is_sparse_window#24354874 6209a29e 8388608 d25880
 @./core/frames
-=FrameStore_frame_of#3f1727fe 38ba0337 4194304 1b7480cb107ef5a27e00117e25a37e00007c000001000001000001abc37f10dd7e405b7e585b72fe627f00117f6ce87fc54d7c10dd7f93a27e35627effa17e000001000001585b7c00007f000001000001
+=FrameStore_end_step#a6dd9e05 00000000 4194304 000080
+=FrameStore_frame_of#3f1727fe b25d5f6e 4194304 1b7480cb107ef5a27e00117e25a37e00007c000001000001000001abc37f10dd7e405b7e585b72fe627f00117f6ce87f1c727ccdcb7c00000110dd7f93a27e35627effa17e000001000001585b7c00007f000001000001
 =FrameStore_is_oldest_busy#0596a340 c9a249ce 4194304 cb1080f5a28000118025a38067cb80000001000001000001000001
 =FrameStore_pattern_for#72da0b83 f80da63c 32768 abc380000080cb1073cb107300017300010110dd73c93b7300010110dd73c5d7736f9473000001000001
 =FrameStore_rest#028924d0 5d5c8d2d 4194304 5de08000027e00007f00007d
 =FrameStore_retire_oldest#ed4bd0c0 6f26d2c0 4194304 cb1080f5a280001180acf3805de080af207e00007f00017d5de070000001cd597d12c27dabc3713d5871cdcb7100000100010100007d000001000001000001000001000001
 =FrameStore_shelve#4a584ff8 52f21448 1048576 909d801b7480c996800002807a02770001774cad80001180e66080cb108000018000010110dd80c93b8000010110dd80bf7680585b74b56e80cdcb80000001000101000080000001000001000001
-=FrameStore_tokens_in#24485111 9565991b 256 cb1080f5a280001180acf380ec7a80dc940165b6011b748000017c1b7483000283000101bb348300017c00017c2a3280000001000001000001000001000001
-=FrameStore_vacant_frame#d226fd2e 38aabe55 2097152 1b7480f0807f00017d10dd8000007f1b747ef0807e00016810dd7e6e577e3e807d00007d00017ca36f68a55568000001
+=FrameStore_vacant_frame#d226fd2e eaa9ec84 2097152 1b7480f0807f00017d10dd8000007fcb107e1b747ef0807e00016810dd7e6e577e3e807d00007d00017cabb468a55568000001
 =Frame_load#82ad16d2 eecfc74c 512 0001801b7489873389000080
-=Frame_put#1fd6eae4 84d43db0 16384 0c3280
-=Frame_words#83b46fe9 208d9025 32768 0001801b7487a3b886fc7280bb3486000080
+=Frame_put#1fd6eae4 a768ee0f 16384 ce76804323011b740110dd01000101fc6e0100010151fa80
+=Frame_words#83b46fe9 e70735db 32768 0002802a32010001801b7487a3b886fc7280bb3486000080
+=Listing_fill_from_frame#2c492d06 03421120 64 585b801b7482c93b81a3b887bed68700017c000187cb1d87bb34810001801b74873e5b87000080
 =Pattern_fits#936461d7 aeba3cc3 1048576 10dd800001801b74836e5782bb3482000101000180000080000077
-=Pattern_new#f5ed08d2 2202948c 256 585b801b748bc6418b30fd80
-=Pattern_pack#23fc6744 2d5ce037 1048576 0001801b7483ccc0820001801b7484ccc083000080
-=Pattern_unpack#62aa449b 6926dc63 1048576 0001801b7483ccc0820001801b7484d74c83000080
-=operands_of#fc9e6c09 7cd46484 512 0001801b748425c183000080
-=tokens_in_frame#ac833c65 a839ac47 256 43af801b74843e5b83000080
+=Pattern_new#f5ed08d2 62d9371e 256 0001801b7485c93b85a3b88bbed68b000188000189cb1d8bbb34850001801b748bc6418b30fd80
+=Pattern_pack#23fc6744 8ce36640 1048576 0001801b7483ccc082585b801b7484ccc083000080
+=Pattern_unpack#62aa449b 414f10c7 1048576 0001801b74835c3f824323011b740110dd01000101fc6e01000101bb348200028035d501585b010001010001801b7484d74c83000080
 @./core/graphs
 =Graph_add#4bb7ce86 226fa55c 8192 abc380000080000001
 =Graph_add_switch#c8be6e9d 0cf8c9cf 2048 fe4580
@@ -90,8 +91,8 @@
 =Latest_new#d14989c5 00000000 65536 000080
 @./core/layouts
 =Layout_bit_of#d8731ec2 aa1f8a47 262144 4ff680
-=Layout_new#7da29bb2 bae660ea 64 412e801b74963abe964f398910dd964f3994bb34960001801b74966e57964f3995bb34960001801b749610dd9643af9510dd9643af930005962b0b8f43af8ebb349600000130fd80
-=Layout_operands_in#17046905 6820e44f 2048 000180a3b887bed686000183000185cb1d86000080
+=Layout_index_size#3f85b244 294a02dd 1024 000280e7df01000080
+=Layout_new#7da29bb2 63684eb0 64 412e801b74963abe964f398910dd964f3994bb34960001801b74966e57964f3995bb34960001801b749610dd9643af9510dd9643af930005962b0b8f43af8ebb34960000010002807d977a30fd80
 =Layout_slot_of#93bd10d7 64b10fc9 65536 10dd80cacd7ecacd7e
 =Layout_word_count#cf35109a 3d3958b1 1024 f42f80cb1080cb1080c78a8054b3801b7401cb1001d029018cd101090301bb3401000101f080010001801b7401cb1001d029018cd101090301bb340100010110dd01f08001bb3401000080
 =Slots_add#aa59d5df 6002949b 131072 6b1280
@@ -103,10 +104,10 @@
 =step_of#4e07c6f6 7fbf93aa 262144 10dd80cacd7f00007c
 @./core/machines
 =Machine_is_finished#ee2404e5 21e6d4cb 33554432 10dd803e80801a7070000080
-=Machine_step#1d9f6568 af9e0e38 8388608 10dd8000010100018010dd803e80800001013e8080abc30100010100000110dd80abc301000101000001000380585b66cb1080cb1073cb1073756973000173000173000001000001f0808043af811b7484c0d4836c6e83bb3483f0807695b801dbd3782d86019d69011aff78ffa10167450100010151e50162eb018da101605c01585b01585b01000283000183788b8300000100017e0001809dac8186b981cb1080cdcb8000028043af010002800001807e348035628075698000015e00028010dd01253e01000101000280000280d15a80585b803e807a10dd0143af01abc37a00010100017a10dd7a00017a00010110dd800001800001800001800000800000010000010000010000016d977ec54d7eb70b7e000001000001000001
+=Machine_step#1d9f6568 c9350a83 8388608 10dd8000010100018010dd803e80800001013e8080abc30100010100000110dd80abc301000101000001000380585b66cb1080cb1073cb1073756973000173000173000001000001f0808043af811b7484c0d4836c6e83bb3483f0807695b801dbd3782d86019d69011aff78ffa10167450100010151e50162eb018da101605c01585b01585b01000283000283a3b801585b01000283000183788b8300000100017e00017f9dac8186b981cb107fcdcb7f0000016d977ec54d7e5f887ecb107ccdcb7c000280000280585b8000018000018000028043af010002800001807e348035628075698000015e00028010dd01253e01000101000280000280d15a80585b803e807a10dd0143af01abc37a00010100017a10dd7a00017a00010110dd80000180000180000180000080000001000001000001000001000001000001000001
 =Machine_store_use#f16c2cb1 4f99c18e 8388608 2a3280
 =Settings_timing#a3e2dbff 00000000 65536 000080
-=advance#15d42ec4 b8670509 65536 10dd8000010100018010dd800001803e808c1b748c3e808c82510100010100000110dd8cabc301000101000001000390585b8acb1090cb1083cb1083756983000183000183000001000001f0809043af911b7494c0d4936c6e92bb3492f0808595b801dbd3872d86019d69011aff87ffa10167450100010151e50162eb018da101605c01585b01585b7b000292000101788b9200000100018e0001909dac9186b991cb1090cdcb9000029043af010002900001017e349035629075699000018400029010dd01253e01000101000290000290d15a90585b903e808c10dd0143af01abc38c00010100018c10dd8c00018c00010110dd9000029000018c0000010000010000010000016d978e4af901b70b8e000001000001000080000001
+=advance#15d42ec4 efd5e988 65536 10dd8000010100018010dd800001803e808c1b748c3e808c82510100010100000110dd8cabc301000101000001000390585b8acb1090cb1083cb1083756983000183000183000001000001f0809043af911b7494c0d4936c6e92bb3492f0808595b801dbd3872d86019d69011aff87ffa10167450100010151e50162eb018da101605c01585b01585b7b000292000201a3b801585b01000292000101788b9200000100018e00018f9dac9186b991cb108fcdcb8f0000016d978e4af9015f888ecb108ccdcb8c000290000290585b0100019000019000029043af010002900001017e349035629075699000018400029010dd01253e01000101000290000290d15a90585b903e808c10dd0143af01abc38c00010100018c10dd8c00018c00010110dd9000029000018c000001000001000001000001000001000001000080000001
 =end_step#f722fdd2 a8ca2588 4194304 567f809daa0110dd801b740100000193a2806f9480000001
 =load#06b7209d 0b24171a 65536 ba8a801b748321e482fd098000000110dd8000010104ab80
 @./core/marks
@@ -134,6 +135,8 @@
 @./core/runs
 =run#18ac60da 5014d4ac 65536 82518043af803e80822a3280abc38143af811b748910df89000181000001000001
 =values_of#2a2fb483 96709370 65536 dbd3801b74822273800001801b748336e382000080
+@./core/sparse_sets
+=SparseSet_clear#40dd7b1b 00000000 1048576 000080
 @./core/stores
 =Store_has_any_in#df14c316 5d204aa7 262144 2f4f80
 =Store_meet#ea9e7701 77e9c8e3 8388608 abc38010dd7e00000164d67e12f37e90bc5a00007e00000193a27ed9127e6f756200007e000001
@@ -151,7 +154,7 @@
 =Timing_is_ideal#560aa3de 52a0584b 65536 10dd802a3280000001
 @./core/windows
 =Window_admit_next#9724f3c2 208b85d4 2097152 3e808000000193a280b78280000001
-=Window_in_flight#92491233 78e9e6fb 16777216 70f680b78280000001
+=Window_in_flight#92491233 78e9e6fb 33554432 70f680b78280000001
 =Window_is_full#4b8ae568 e7e07f7a 4194304 10dd8074b77f00007b
 =Window_new#7d4e6f37 00000000 65536 000080
 =Window_retire_oldest#c9c5bb91 ddb0f0f7 2097152 f9e580

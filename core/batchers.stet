@@ -82,9 +82,8 @@ pub spec fn Batcher.has_taken_over(self, matcher: Matcher) -> Bool {
     }
 }
 
-// Takes over from a matcher whose throttle is holding nothing. It gives up as soon as that has
-// taken more than `budget` bytes, since there's no telling beforehand how well the iterations will
-// pack.
+// Takes over from a matcher whose throttle is holding nothing. There's no telling beforehand how
+// well the iterations will pack, so it gives up as soon as it has taken more than `budget` bytes.
 pub fn Batcher.taking_over(
   wiring: Wiring,
   take layout: Layout,
@@ -465,6 +464,7 @@ inline fn Batcher.fire_queue(
     spec before_batch = self
     count += @fire_first(wiring, is_watched, edit fired, edit emitted) - 1
     proof fires_on(wiring, old self, before_batch, self)
+    if @first_ready == end { return count }
   }
 }
 
