@@ -335,7 +335,7 @@ pub data Policy {
   route_limit: Size = 24,
 
   // Whether a step's firings have to come in the order that they would one at a time. They do
-  // if a caller is watching the steps.
+  // if a caller is watching the steps, and then the waiting tokens are kept quick to list too.
   keeps_order: Bool = true,
 }
 

@@ -326,6 +326,7 @@ pub fn FrameStore.rest(edit self, id: FrameId) {
   @idle.push(id)
 }
 
+// Lets the next step shelve iterations again, if this one had stopped.
 pub fn FrameStore.end_step(edit self) {
   proved require @is_valid(@layout)
   claim @is_valid(@layout) and (old self).is_kept_in(@layout, self)
@@ -475,6 +476,7 @@ pub inline fn Listing.fill(edit self, store: FrameStore, layout: Layout, iterati
   if @tokens.size > 1 { @tokens.sort_by(token => token.instruction) }
 }
 
+// Returns an iteration's waiting tokens, in order of instruction.
 pub fn FrameStore.tokens_in(self, layout: Layout, iteration: Size) -> List<Token> {
   proved require @is_valid(layout)
 

@@ -450,7 +450,8 @@ pub fn Machine.step(edit self) fails RunError {
 }
 
 // Steps a machine until it finishes or has a good many outputs in `emitted`. This is quicker than
-// `step`, and leaves nothing of use in `fired`, `busy` or `queued`.
+// `step`, and leaves nothing of use in `fired`, `busy` or `queued`. It keeps no index up to date,
+// so the machine's policy has to be one for a run that isn't watched.
 pub fn advance(edit machine: Machine) fails RunError {
   spec done = (old machine.history).size
   proved require not policy_of(machine).keeps_order
@@ -609,6 +610,8 @@ inline fn Machine.take_step(edit self, is_watched: Bool, is_limited: Bool) -> Bo
   @statistics.add_ideal_step(firings)
   is_last = is_limited and @settings.step_limit == @statistics.steps
   if not is_last and not has_news and @engine.token_count() <= @statistics.peak_store {
+    // Without this step, it takes a long search to see that something is still active.
+    prove any later in @engine.active() { later.iteration == ready[0].iteration }
     @measures = proof_only(@measures + [measure_of(@engine, firings, firings, 0)])
     return false
   }
