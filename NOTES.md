@@ -10,8 +10,10 @@ None.
 4. Each step starts as much of what's ready as there are free processors, the oldest iteration first
    and then the lowest instruction. No more iterations are in flight than the throttle allows.
 5. A full store or a stalled graph is reported as an error, and never as a finished run.
-6. Ten million firings take seconds, however long the queue, and memory follows the most tokens that
-   have been live at once, not the length of the run.
+6. Ten million firings take seconds, however long the queue, and even if they're watched. Whatever a
+   graph's shape, memory follows its size and the most tokens that have been live at once, not the
+   length of the run, and batches keep to what README.md allows them. The outputs that `run` keeps
+   come on top, until it finishes or is out of steps.
 7. No graph or report takes a wire or an output that doesn't belong to it, as README.md defines
    that, but for a chance of less than one in 10^18.
 8. A wire or an output that does belong is never refused as another graph's.
@@ -23,6 +25,10 @@ None.
 13. No run takes more steps than its `step_limit`, or runs out of steps before it.
 14. A run that finishes, stalls or fills the store within its `step_limit` gives just what it gives
     with no limit.
+15. The time spent on listing the waiting tokens follows the number of calls and of tokens listed,
+    and not the size of the graph.
+16. Each starting value and constant in a listing reads as the number that was given, with its sign.
+    A NaN is just "NaN".
 
 ## Other rules
 - A step's tokens arrive together, and the store is measured after that. Partners that arrive in the
@@ -38,7 +44,10 @@ None.
 - A Machine runs out of steps in the call that takes its last step, and not in the one after.
 - An output that's still queued or running when the steps run out hasn't emitted, so it doesn't count
   toward `latest`.
-- An error's text writes a large count of steps as it does one of tokens: "after 1,000 steps".
+- In an error's text, every count has commas: "after 1,000 steps". A number that names a step, an
+  iteration or an instruction stays plain, as it is in a listing.
+- Batches' memory is measured after each iteration that they take over, and then between steps. So
+  the one step that takes them over their allowance is finished before the run leaves them.
 - Arithmetic follows IEEE 754, so dividing by zero isn't an error. A NaN is a true condition, and
   `min` and `max` give one if either operand is one.
 - A merge's condition has to be a wire, even if its branches are.

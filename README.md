@@ -56,7 +56,7 @@ one wire. A wire can have any number of readers, and each gets its own token.
 | `merge(condition, a, b)` | Joins a switch's branches. It's made of a switch and two gates. |
 | `next(variable, value)` | Sends `value` to a wire from `start`, in the following iteration. |
 | `output(value)` | Records the wire's values, and returns a handle for reading them. |
-| `listing()` | Returns the instructions as text, with the numbers that errors use. |
+| `listing()` | Returns the instructions as text, with the numbers that errors use. It writes -0 as `-0`. |
 
 A loop ends when no token reaches a `next`, so send each loop variable through a switch. What leaves
 by the switch's other wire belongs to the last iteration, where code after the loop can use it. A
@@ -94,7 +94,8 @@ give one. A run can fail in three ways:
 To watch a run, make a `Machine(graph, settings)` and call `step()` until `is_finished()`. After
 each step you can read `fired`, `emitted`, `store_use()`, `waiting_tokens()` and `in_flight()`.
 `run` keeps every output, but a Machine keeps no history. Its memory follows the size of the graph
-and the most tokens that have been live at once.
+and the most tokens that have been live at once. A call of `waiting_tokens()` takes a time that
+follows the tokens that it lists, however large the graph is.
 
 ### Giving up on an endless loop
 
@@ -263,7 +264,8 @@ There are two ways, which give the same steps. A run changes between them by its
   became ready together fire together, a vector at a time. The first time, their tokens are matched
   one by one, and the outcome is kept. After that it's reused whenever the same partners' bits and
   the same branch conditions are found, which is tested in every step. An iteration with nothing
-  ready is packed down to the values that are waiting.
+  ready is packed down to the values that are waiting. In a Machine with over 2,048 instructions,
+  each frame also keeps an index of where its tokens are, for `waiting_tokens()`.
 
 A run keeps to the hash table, or goes back to it, if:
 
@@ -271,7 +273,7 @@ A run keeps to the hash table, or goes back to it, if:
   ([core/schedulers.stet](core/schedulers.stet)).
 - Its steps seldom repeat.
 - Batches need more than about 256 KB, plus 1 KB for each instruction and 128 bytes for each token
-  at the run's peak.
+  at the run's peak. That's measured as they take over, and then between steps.
 - Its mean iteration fires fewer than one in 512 of the graph's instructions.
 - It's a Machine with over 128 iterations in flight, and over four for each waiting token. Batches
   would make `waiting_tokens()` slow there.
@@ -338,7 +340,14 @@ and setting, in both ways of matching, and for `run` as well as `step`.
   vector arithmetic gives the plain results. No token is lost or changed when an iteration is packed
   down, or when a run changes between the two ways of matching.
 - **The hash table's size.** Beyond 1,024 slots, it has at most 16 for each token that's waiting.
-  The limit on the memory that batches take isn't proved.
+- **The memory of batches,** by their own count of it. A change to batches takes in no more
+  iterations once its frames and shelves are over the limit, and the check between steps never leaves
+  a run in batches that are over it. That the count is about right, that the check comes after every
+  step that adds to it, and how much one step can add, are only tested.
+- **Where a list of waiting tokens has to look.** After each step of a Machine that succeeds, the
+  table has at most 1,024 slots, or batches that many iterations, or else 16 for each waiting token.
+  A frame's index misses no token, and has at most 8 entries, plus 2 for each. The time that a list
+  takes is only tested.
 - **Wires.** A graph's starts and instructions only have wires and outputs whose numbers and marks
   are its own, and no later call changes those.
 - A graph-building call that fails leaves the graph as it was.
@@ -390,3 +399,4 @@ a minute or two the first time.
   and the utilization.
 - Speed, and the rest of the memory. The scripts in test/ run the built benchmarks, and compare the
   sweep's results with those from before it was tuned. tests/costs.tests tries awkward shapes.
+- The text of listings and errors. Random numbers are read back from a listing, bit for bit.
