@@ -7,7 +7,6 @@
 
 part proofs/frames
 
-import hint
 import ./accounts { is_right, may_wait, needs_pair, value_at }
 import ./layouts { Layout, Slot, block_size, has_constants, is_loaded, keeps_values }
 import ./matchers { Firing }
@@ -79,7 +78,6 @@ pub fn Frame.index_word(edit self, word: u32) {
 
   claim @has_sound_index()
 
-  hint.no_inline()  // It would crowd the loop that fires links, and slow it for small graphs too.
   @index.add(word / block_size)
   @tidy_index()
 }
