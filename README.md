@@ -273,7 +273,8 @@ A run keeps to the hash table, or goes back to it, if:
   ([core/schedulers.stet](core/schedulers.stet)).
 - Its steps seldom repeat.
 - Batches need more than about 256 KB, plus 1 KB for each instruction and 128 bytes for each token
-  at the run's peak. That's measured as they take over, and then between steps.
+  at the run's peak. That's measured after each iteration that they take over, and then between
+  steps, so the one step that takes them over is finished before the run leaves them.
 - Its mean iteration fires fewer than one in 512 of the graph's instructions.
 - It's a Machine with over 128 iterations in flight, and over four for each waiting token. Batches
   would make `waiting_tokens()` slow there.
