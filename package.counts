@@ -4,14 +4,14 @@
 =ring#2cee6617 907f3ffe 2 8251800001801b7494722c940001801b7494abc39400019400010110dd94bb349400010100018010dd800001801b74942fb594abc394abc394bb34940000010000010000010001801b7494abc39400019400010110dd94bb349400010100018010dd80000080000001000001000001
 @./core/batchers
 =Batcher_bytes#1db75555 a6cece4b 4194304 93a280b78280000001
-=Batcher_fire_batch#b942ba0b 9d5efabf 16777216 5c3f802a327be1837f585b7d10dd7f585b7a00017f1b748034427dbb347af0807895b801dbd3582d86759d69741aff6dffa10167450100017951e50162eb018da101605c01585b01585b6fbb347d00000100017f1b7480ccc079585b7fd1a27f00017f1b7482463f801b74855ee984a3b88000015abb348000017f1b74804de07bbb347b00016100017f00017f00027f43af7f1b7482463f801b74855b7584bb348030f77f414d01585b010001019dac7fffa17f1b7481c6417fc5c87f00000100016200016b00027fcad97f412e771b747f00026e00016e00017f00007f9e0e6b
+=Batcher_fire_batch#b942ba0b 3dcac40e 16777216 5c3f802a327be1837f585b7d10dd7f585b7a00017f1b748034427dbb347af0807895b801dbd3582d86759d69741aff6dffa10167450100017951e50162eb018da101605c01585b01585b6fbb347d00000100017f1b7480ccc079585b7fd1a27f00017f1b7482463f801b74855ee984a3b88000015abb348000017f1b74804de07bbb347b00016100017f00017f00027f43af7f1b7482463f801b74855b7584bb34809d4d7f414d01585b010001019dac7fffa17f1b7481c6417fc5c87f00000100016200016b00027fcad97f412e771b747f00026e00016e00017f00007f9e0e6b
 =Batcher_has_ready#16611da7 580693b2 33554432 c7c680
 =Batcher_is_holding#84d42a49 f0e05795 4194304 22f780
 =Batcher_load_ready#aea847c4 126a1fb6 512 988c801b7489572589be48801b7482c64180b2a980
 =Batcher_merge_batches#0a74e22b 6b90ede9 16384 cb1080cb1080756980000180585b801b74820001801b748410dd83bb34831b7480585b7fec7a801b7482c641807f4480000080000001000001
 =Batcher_most_routes#54ef9666 00000000 4194304 000080
-=Batcher_send_to_next#3e56d900 9a82cb35 4194304 5c3f8056b8808a0a8015d78079e280f94d7ff94d7daf2080585b7dd1a27d00017d1b747f463f7d1b74825ee981a3b87d000101bb347d00017d1b747d4de001bb340100010100017d00017d00027d43af7d1b747f463f7d1b74825b7581bb347d30f77d414d01585b010001019dac7dffa17d1b747fc6417dc5c87d00000100010100015f00027dcad97d412e011b747d00027000017000017d00017d9e0e5f00017f0001800000010000010000012c5301a11280
-=Batcher_slide_window#9bcdd54f 8e82cb6d 4194304 3e8080585b7000018012168175c281585b7e0002813e80803e807f585b7e1b7480585b7eaa1d7e00017e1b7480463f7f1b74835ee983a3b87f000101bb347f00017e1b747e4de001bb340100010100017e00017e00027e43af7e1b7480463f7f1b74835b7583bb347f30f77e414d01585b010001019dac7effa17e1b7480c6417ec5c87e00000100010100016100027ecad97e412e011b747e00027100017100017ebb347e9e0e6100017e000080
+=Batcher_send_to_next#3e56d900 d318c502 4194304 5c3f8056b8808a0a8015d78079e280f94d7ff94d7daf2080585b7dd1a27d00017d1b747f463f7d1b74825ee981a3b87d000101bb347d00017d1b747d4de001bb340100010100017d00017d00027d43af7d1b747f463f7d1b74825b7581bb347d9d4d7d414d01585b010001019dac7dffa17d1b747fc6417dc5c87d00000100010100015f00027dcad97d412e011b747d00027000017000017d00017d9e0e5f00017f0001800000010000010000012c5301a11280
+=Batcher_slide_window#9bcdd54f d4f5d3cc 4194304 3e8080585b7000018012168175c281585b7e0002813e80803e807f585b7e1b7480585b7eaa1d7e00017e1b7480463f7f1b74835ee983a3b87f000101bb347f00017e1b747e4de001bb340100010100017e00017e00027e43af7e1b7480463f7f1b74835b7583bb347f9d4d7e414d01585b010001019dac7effa17e1b7480c6417ec5c87e00000100010100016100027ecad97e412e011b747e00027100017100017ebb347e9e0e6100017e000080
 =Batcher_stuck_tokens#3cb03fd2 aea19759 4194304 abc3803e80800000802a3201
 =Batcher_taking_over#eba5c5ca 067feaff 64 825180585b80cb108f10dd8fa3b88f0001861b748fbb348f0001801b7487702786000001bb3486000080000001
 =Batcher_tokens#dc46b734 f1f18ec4 16 585b801b748610dd86cb1086f5a286001186acf3865d6d865d6d01000286dc94856308859e0e85dc9401a15a011b7401c93b01a3b801bed601000101000101cb1d01bb34010001011b74015e4e010001011b74851b74840001841b748c00028b000101bb348b000184000184585b840001851b748cbb348bbb3486000001000001000001000001000001000001000001000080
@@ -51,15 +51,15 @@
 =FrameStore_rest#028924d0 5d5c8d2d 4194304 5de08000027e00007f00007d
 =FrameStore_retire_oldest#ed4bd0c0 6f26d2c0 4194304 cb1080f5a280001180acf3805de080af207e00007f00017d5de070000001cd597d12c27dabc3713d5871cdcb7100000100010100007d000001000001000001000001000001
 =FrameStore_shelve#4a584ff8 52f21448 1048576 909d801b7480c996800002807a02770001774cad80001180e66080cb108000018000010110dd80c93b8000010110dd80bf7680585b74b56e80cdcb80000001000101000080000001000001000001
-=FrameStore_vacant_frame#d226fd2e eaa9ec84 2097152 1b7480f0807f00017d10dd8000007fcb107e1b747ef0807e00016810dd7e6e577e3e807d00007d00017cabb468a55568000001
+=FrameStore_vacant_frame#d226fd2e f6412ec2 2097152 1b7480f0807f00017d10dd8000007fcb107e1b747ef0807e00016810dd7e6e577e3e807d00007d00017c75c26843af010001687e3468a55568000001
 =Frame_load#82ad16d2 eecfc74c 512 0001801b7489873389000080
-=Frame_put#1fd6eae4 a768ee0f 16384 ce76804323011b740110dd01000101fc6e0100010151fa80
-=Frame_words#83b46fe9 e70735db 32768 0002802a32010001801b7487a3b886fc7280bb3486000080
+=Frame_put#1fd6eae4 f892c269 16384 cb41804323011b740110dd01000101fc6e0100010151fa80
+=Frame_words#83b46fe9 5eb00057 32768 10dd802a32010001801b7487a3b886fc7280bb3486000080
 =Listing_fill_from_frame#2c492d06 03421120 64 585b801b7482c93b81a3b887bed68700017c000187cb1d87bb34810001801b74873e5b87000080
 =Pattern_fits#936461d7 aeba3cc3 1048576 10dd800001801b74836e5782bb3482000101000180000080000077
 =Pattern_new#f5ed08d2 62d9371e 256 0001801b7485c93b85a3b88bbed68b000188000189cb1d8bbb34850001801b748bc6418b30fd80
-=Pattern_pack#23fc6744 8ce36640 1048576 0001801b7483ccc082585b801b7484ccc083000080
-=Pattern_unpack#62aa449b 414f10c7 1048576 0001801b74835c3f824323011b740110dd01000101fc6e01000101bb348200028035d501585b010001010001801b7484d74c83000080
+=Pattern_pack#23fc6744 eb33683f 1048576 0001801b7483ccc08210dd80585b010001801b7484ccc083000080
+=Pattern_unpack#62aa449b 9b410c5f 1048576 0001801b74836e57824323011b740110dd01000101fc6e01000101bb348210dd8035d501585b010001010001801b7484d74c83000080
 @./core/graphs
 =Graph_add#4bb7ce86 226fa55c 8192 abc380000080000001
 =Graph_add_switch#c8be6e9d 0cf8c9cf 2048 fe4580
@@ -91,8 +91,9 @@
 =Latest_new#d14989c5 00000000 65536 000080
 @./core/layouts
 =Layout_bit_of#d8731ec2 aa1f8a47 262144 4ff680
-=Layout_index_size#3f85b244 294a02dd 1024 000280e7df01000080
-=Layout_new#7da29bb2 63684eb0 64 412e801b74963abe964f398910dd964f3994bb34960001801b74966e57964f3995bb34960001801b749610dd9643af9510dd9643af930005962b0b8f43af8ebb34960000010002807d977a30fd80
+=Layout_index_size#3f85b244 287ae596 512 3e8080e7df01000080
+=Layout_is_indexed#0b9d3c02 8167b351 1024 000280c7c67a000080
+=Layout_new#7da29bb2 bae660ea 64 412e801b74963abe964f398910dd964f3994bb34960001801b74966e57964f3995bb34960001801b749610dd9643af9510dd9643af930005962b0b8f43af8ebb349600000130fd80
 =Layout_slot_of#93bd10d7 64b10fc9 65536 10dd80cacd7ecacd7e
 =Layout_word_count#cf35109a 3d3958b1 1024 f42f80cb1080cb1080c78a8054b3801b7401cb1001d029018cd101090301bb3401000101f080010001801b7401cb1001d029018cd101090301bb340100010110dd01f08001bb3401000080
 =Slots_add#aa59d5df 6002949b 131072 6b1280
@@ -104,10 +105,10 @@
 =step_of#4e07c6f6 7fbf93aa 262144 10dd80cacd7f00007c
 @./core/machines
 =Machine_is_finished#ee2404e5 21e6d4cb 33554432 10dd803e80801a7070000080
-=Machine_step#1d9f6568 c9350a83 8388608 10dd8000010100018010dd803e80800001013e8080abc30100010100000110dd80abc301000101000001000380585b66cb1080cb1073cb1073756973000173000173000001000001f0808043af811b7484c0d4836c6e83bb3483f0807695b801dbd3782d86019d69011aff78ffa10167450100010151e50162eb018da101605c01585b01585b01000283000283a3b801585b01000283000183788b8300000100017e00017f9dac8186b981cb107fcdcb7f0000016d977ec54d7e5f887ecb107ccdcb7c000280000280585b8000018000018000028043af010002800001807e348035628075698000015e00028010dd01253e01000101000280000280d15a80585b803e807a10dd0143af01abc37a00010100017a10dd7a00017a00010110dd80000180000180000180000080000001000001000001000001000001000001000001
+=Machine_step#1d9f6568 6004a1f8 8388608 10dd8000010100018010dd803e80800001013e8080abc30100010100000110dd80abc301000101000001000380585b66cb1080cb1073cb1073756973000173000173000001000001f0808043af811b7484c0d4836c6e83bb3483f0807695b801dbd3782d86019d69011aff78ffa10167450100010151e50162eb018da101605c01585b01585b0110dd8310dd83a3b801585b0110dd83000183788b8300000100017e00017f9dac8186b981cb107fcdcb7f00000146ba7ec54d7e5f887ecb107ccdcb7c00028010dd80585b8000018000018000028043af0110dd800001807e348035628075698000015e00028010dd01253e01000101000280000280d15a80585b803e807a10dd0143af01abc37a00010100017a10dd7a00017a00010110dd80000180000180000180000080000001000001000001000001000001000001000001
 =Machine_store_use#f16c2cb1 4f99c18e 8388608 2a3280
 =Settings_timing#a3e2dbff 00000000 65536 000080
-=advance#15d42ec4 efd5e988 65536 10dd8000010100018010dd800001803e808c1b748c3e808c82510100010100000110dd8cabc301000101000001000390585b8acb1090cb1083cb1083756983000183000183000001000001f0809043af911b7494c0d4936c6e92bb3492f0808595b801dbd3872d86019d69011aff87ffa10167450100010151e50162eb018da101605c01585b01585b7b000292000201a3b801585b01000292000101788b9200000100018e00018f9dac9186b991cb108fcdcb8f0000016d978e4af9015f888ecb108ccdcb8c000290000290585b0100019000019000029043af010002900001017e349035629075699000018400029010dd01253e01000101000290000290d15a90585b903e808c10dd0143af01abc38c00010100018c10dd8c00018c00010110dd9000029000018c000001000001000001000001000001000001000080000001
+=advance#15d42ec4 774a2667 65536 10dd8000010100018010dd800001803e808c1b748c3e808c82510100010100000110dd8cabc301000101000001000390585b8acb1090cb1083cb1083756983000183000183000001000001f0809043af911b7494c0d4936c6e92bb3492f0808595b801dbd3872d86019d69011aff87ffa10167450100010151e50162eb018da101605c01585b01585b7b10dd9210dd01a3b801585b0110dd92000101788b9200000100018e00018f9dac9186b991cb108fcdcb8f00000146ba8e4af9015f888ecb108ccdcb8c00029010dd90585b0100019000019000029043af0110dd900001017e349035629075699000018400029010dd01253e01000101000290000290d15a90585b903e808c10dd0143af01abc38c00010100018c10dd8c00018c00010110dd9000029000018c000001000001000001000001000001000001000080000001
 =end_step#f722fdd2 a8ca2588 4194304 567f809daa0110dd801b740100000193a2806f9480000001
 =load#06b7209d 0b24171a 65536 ba8a801b748321e482fd098000000110dd8000010104ab80
 @./core/marks
@@ -135,8 +136,6 @@
 @./core/runs
 =run#18ac60da 5014d4ac 65536 82518043af803e80822a3280abc38143af811b748910df89000181000001000001
 =values_of#2a2fb483 96709370 65536 dbd3801b74822273800001801b748336e382000080
-@./core/sparse_sets
-=SparseSet_clear#40dd7b1b 00000000 1048576 000080
 @./core/stores
 =Store_has_any_in#df14c316 5d204aa7 262144 2f4f80
 =Store_meet#ea9e7701 77e9c8e3 8388608 abc38010dd7e00000164d67e12f37e90bc5a00007e00000193a27ed9127e6f756200007e000001

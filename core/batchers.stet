@@ -19,6 +19,7 @@ import ./frames {
 import ./layouts { Layout, keeps_values }
 import ./matchers { Emission, Firing, Matcher, are_held, count_held, count_to }
 import ./stores { Side, Tag, Token, are_in_order, partner_of }
+import ./watching { Detail }
 import ./windows { Window }
 import ./wirings { Destination, Wiring, count_for }
 
@@ -41,7 +42,7 @@ pub type Batcher {
   // route. If it hasn't, the window needn't slide.
   pub readonly has_news: Bool = false,
 
-  // Whether an iteration has more batches than `most_parts`, and their order needn't be kept.
+  // Whether an iteration has more batches than `most_parts`, in a run that isn't watched.
   should_merge: Bool = false,
   parts: List<BatchId> = [],  // Scratch space for merging.
 }
@@ -55,7 +56,7 @@ pub spec fn Batcher.is_valid(self, wiring: Wiring) -> Bool { @is_valid_but_for(w
 
 pub spec fn Batcher.wiring(self) -> Wiring { @layout.wiring }
 
-pub spec fn Batcher.is_indexed(self) -> Bool { @layout.is_indexed }
+pub spec fn Batcher.is_watched(self) -> Bool { @layout.is_watched }
 
 // What will fire in the next step.
 pub spec fn Batcher.ready(self) -> [Firing] { @firings_before(@queue.size) }
@@ -88,7 +89,6 @@ pub fn Batcher.taking_over(
   wiring: Wiring,
   take layout: Layout,
   matcher: Matcher,
-  keeps_order: Bool,
   budget: Size,
 ) -> Batcher? {
   require not matcher.is_holding()
@@ -96,7 +96,7 @@ pub fn Batcher.taking_over(
   claim if result is some(batcher) {
     batcher.has_taken_over(matcher)
       and batcher.bytes() <= budget
-      and batcher.is_indexed() == old layout.is_indexed
+      and batcher.is_watched() == old layout.is_watched
   }
 
   window = matcher.window
@@ -104,7 +104,7 @@ pub fn Batcher.taking_over(
   var batcher = Batcher {
     window,
     token_count: matcher.store.size,
-    catalog: Catalog(layout, keeps_order),
+    catalog: Catalog(layout),
     layout,
     store,
   }
@@ -389,20 +389,20 @@ inline fn firing_of(member: Member, frame: Frame) -> Firing {
   }
 }
 
-// Fires everything that's ready, and returns how many instructions that was. If the step is
-// watched, they're added to `fired`.
+// Fires everything that's ready, and returns how many instructions that was. A full step adds
+// them to `fired`.
 pub inline fn Batcher.fire(
   edit self,
   wiring: Wiring,
-  is_watched: Bool,
+  detail: Detail,
   edit fired: List<Firing>,
   edit emitted: List<Emission>,
 ) -> Size {
   spec ready = (old self).ready()
-  proved require @is_valid(wiring) and (is_watched or not @is_indexed())
+  proved require @is_valid(wiring) and detail.suits(@is_watched())
   claim @is_valid(wiring) and identical(@window, old @window)
   claim result == ready.size
-    and identical(fired, if is_watched { old fired + ready } else { old fired })
+    and identical(fired, if detail == :full { old fired + ready } else { old fired })
   claim identical(emitted, old emitted + emissions_of(wiring, ready))
   claim every tag: Tag {
     if takes_token(wiring, tag) {
@@ -422,7 +422,7 @@ pub inline fn Batcher.fire(
     @first_ready = 0
   }
 
-  count = @fire_queue(wiring, is_watched, edit fired, edit emitted)
+  count = @fire_queue(wiring, detail, edit fired, edit emitted)
   proof if not @has_news { stays_busy(wiring, old self, self) }
   count
 }
@@ -430,15 +430,15 @@ pub inline fn Batcher.fire(
 inline fn Batcher.fire_queue(
   edit self,
   wiring: Wiring,
-  is_watched: Bool,
+  detail: Detail,
   edit fired: List<Firing>,
   edit emitted: List<Emission>,
 ) -> Size {
-  proved require @is_valid(wiring) and (is_watched or not @is_indexed())
+  proved require @is_valid(wiring) and detail.suits(@is_watched())
   claim @has_fired(wiring, old self, old @queue.size)
     and @first_ready == old @queue.size
     and result == (old self).ready().size
-  claim identical(fired, if is_watched { old fired + (old self).ready() } else { old fired })
+  claim identical(fired, if detail == :full { old fired + (old self).ready() } else { old fired })
   claim identical(emitted, old emitted + emissions_of(wiring, (old self).ready()))
 
   end = @queue.size
@@ -449,7 +449,7 @@ inline fn Batcher.fire_queue(
     invariant count == (old self).firings_before(@first_ready).size + end - @first_ready
     invariant identical(
       fired,
-      if is_watched { old fired + (old self).firings_before(@first_ready) } else { old fired },
+      if detail == :full { old fired + (old self).firings_before(@first_ready) } else { old fired },
     )
     invariant identical(
       emitted,
@@ -457,12 +457,12 @@ inline fn Batcher.fire_queue(
     )
 
     spec before_links = self
-    @fire_links(proof_only(wiring), end, is_watched, edit fired)
+    @fire_links(proof_only(wiring), end, detail, edit fired)
     proof fires_on(wiring, old self, before_links, self)
     if @first_ready == end { return count }
 
     spec before_batch = self
-    count += @fire_first(wiring, is_watched, edit fired, edit emitted) - 1
+    count += @fire_first(wiring, detail, edit fired, edit emitted) - 1
     proof fires_on(wiring, old self, before_batch, self)
     if @first_ready == end { return count }
   }
@@ -473,17 +473,17 @@ inline fn Batcher.fire_links(
   edit self,
   wiring: ProofOnly<Wiring>,
   end: Size,
-  is_watched: Bool,
+  detail: Detail,
   edit fired: List<Firing>,
 ) {
   proved require @is_valid(wiring) and @first_ready <= end <= @queue.size
-  proved require is_watched or not @is_indexed()
+  proved require detail.suits(@is_watched())
   claim @first_ready <= end
     and @has_fired(wiring, old self, @first_ready)
     and (old self).firings_before(@first_ready).size == @first_ready - old @first_ready
   claim identical(
     fired,
-    if is_watched { old fired + (old self).firings_before(@first_ready) } else { old fired },
+    if detail == :full { old fired + (old self).firings_before(@first_ready) } else { old fired },
   )
   claim emissions_of(wiring, (old self).firings_before(@first_ready)).size == 0
 
@@ -494,7 +494,7 @@ inline fn Batcher.fire_links(
     edit @queue,
     @first_ready,
     end,
-    is_watched,
+    detail,
     edit fired,
     before,
   )
@@ -509,7 +509,7 @@ inline fn fire_links(
   edit queue: List<Ready>,
   start: Size,
   end: Size,
-  is_watched: Bool,
+  detail: Detail,
   edit fired: List<Firing>,
   before: ProofOnly<Batcher>,
 ) -> (Size, Int) {
@@ -519,11 +519,11 @@ inline fn fire_links(
   proved require identical(links, before.catalog.links)
     and identical(frames, before.store.frames)
     and identical(queue, before.queue)
-    and (is_watched or not before.is_indexed())
+    and detail.suits(before.is_watched())
   claim result.0 <= end and before.has_linked(frames, queue, result.0, result.1)
   claim identical(
     fired,
-    if is_watched { old fired + before.firings_before(result.0) } else { old fired },
+    if detail == :full { old fired + before.firings_before(result.0) } else { old fired },
   )
 
   var added_tokens = 0
@@ -531,7 +531,7 @@ inline fn fire_links(
     invariant before.has_linked(frames, queue, at, added_tokens)
     invariant identical(
       fired,
-      if is_watched { old fired + before.firings_before(at) } else { old fired },
+      if detail == :full { old fired + before.firings_before(at) } else { old fired },
     )
 
     spec (frames_before, queue_before) = (frames, queue)
@@ -544,8 +544,8 @@ inline fn fire_links(
     proof links_fire_one(before.catalog, ready.batch, frame)
     proof one_more(before.queue, start, at)
     firing = firing_of(link.member, frame)
-    link.fire(edit frame, is_watched, proof_only(before.catalog), proof_only(ready.batch))
-    if is_watched { fired.push(firing) }
+    link.fire(edit frame, detail, proof_only(before.catalog), proof_only(ready.batch))
+    if detail == :full { fired.push(firing) }
     queue.push(Ready {
       frame: ready.frame,
       batch: link.made_ready,
@@ -574,7 +574,7 @@ inline fn fire_links(
 inline fn Batcher.fire_first(
   edit self,
   wiring: Wiring,
-  is_watched: Bool,
+  detail: Detail,
   edit fired: List<Firing>,
   edit emitted: List<Emission>,
 ) -> Size {
@@ -584,7 +584,7 @@ inline fn Batcher.fire_first(
     and result == (old self).firings_before(@first_ready).size
   claim identical(
     fired,
-    if is_watched { old fired + (old self).firings_before(@first_ready) } else { old fired },
+    if detail == :full { old fired + (old self).firings_before(@first_ready) } else { old fired },
   )
   claim identical(
     emitted,
@@ -595,7 +595,7 @@ inline fn Batcher.fire_first(
   ready = @queue[@first_ready]
   @first_ready += 1
   prove identical((old self).firings_before(@first_ready), ready.firings)
-  if is_watched {
+  if detail == :full {
     list_firings(
       @catalog.batches[ready.batch].members,
       @store.frames[ready.frame],
@@ -775,7 +775,7 @@ inline fn Batcher.deliver(edit self, wiring: Wiring, fired: Ready, in_transit: P
   batch_count = @store.frames[fired.frame].batch_count
   if batch_count == 0 {
     @rest(fired.frame, proof_only(wiring), proof_only(fired.frame), proof_only(in_transit - 1))
-  } else if batch_count > most_parts and not @catalog.keeps_order {
+  } else if batch_count > most_parts and not @layout.is_watched {
     @should_merge = true
     @has_news = true
   }

@@ -6,8 +6,8 @@ fn bits_of(firings: [Firing]) -> List<(Size, Size, u64, u64)> {
   firings.map(f => (f.instruction, f.iteration, f.left.bits(), f.right.bits()))
 }
 
-fn batcher_of(wiring: Wiring, matcher: Matcher, keeps_order: Bool) -> Batcher {
-  Batcher.taking_over(wiring, Layout(wiring), matcher, keeps_order, budget: 1 << 30)
+fn batcher_of(wiring: Wiring, matcher: Matcher, is_watched: Bool) -> Batcher {
+  Batcher.taking_over(wiring, Layout(wiring, is_watched), matcher, budget: 1 << 30)
     else panic("these graphs are small")
 }
 
@@ -31,13 +31,13 @@ test "a batcher can take over after any step, and hand back after any later one"
     steps += 1
   }
 
-  var batcher = batcher_of(wiring, matcher, keeps_order: true)
+  var batcher = batcher_of(wiring, matcher, is_watched: true)
 
   // It takes over just if the budget has room for it.
-  budget = batcher.bytes()
-  expect Batcher.taking_over(wiring, Layout(wiring), matcher, true, budget) is not none
+  (layout, budget) = (Layout(wiring, is_watched: true), batcher.bytes())
+  expect Batcher.taking_over(wiring, layout, matcher, budget) is not none
   if budget > 0 {
-    expect Batcher.taking_over(wiring, Layout(wiring), matcher, true, budget - 1) is none
+    expect Batcher.taking_over(wiring, layout, matcher, budget - 1) is none
   }
 
   while batcher.has_ready() and batcher.stuck_tokens() is none {
@@ -50,7 +50,7 @@ test "a batcher can take over after any step, and hand back after any later one"
     returned.slide_window()
     expect bits_of(returned.ready) == bits_of(matcher.ready)
     var listed = List<Firing>()
-    expect batcher.fire(wiring, true, edit listed, edit emitted) == fired.size
+    expect batcher.fire(wiring, :full, edit listed, edit emitted) == fired.size
     expect bits_of(listed) == bits_of(fired)
     batcher.slide_window(wiring)
     expect batcher.token_count == matcher.store.size and returned.store.size == matcher.store.size
@@ -70,11 +70,12 @@ test "a batcher never holds much more memory than it counts" (seed: u32, throttl
     matcher.send(wiring.destinations_of(start.wire.number), 0, start.value)
   }
 
-  var batcher = batcher_of(wiring, matcher, keeps_order: each(true, false))
+  is_watched = each(true, false)
+  var batcher = batcher_of(wiring, matcher, is_watched)
   var fired = List<Firing>(), emitted = List<Emission>()
   while batcher.has_ready() and batcher.stuck_tokens() is none {
     (measured, counted) = (bytes_in(batcher.catalog.batches), batcher.catalog.bytes)
-    _ = batcher.fire(wiring, false, edit fired, edit emitted)
+    _ = batcher.fire(wiring, if is_watched { :full } else { :brief }, edit fired, edit emitted)
     batcher.slide_window(wiring)
     expect bytes_in(batcher.store) <= 2 * batcher.store.bytes + 2048
     expect bytes_in(batcher.catalog) <= 2 * batcher.catalog.bytes + 2048

@@ -22,6 +22,7 @@ import ./operations { Operation, is_true }
 import ./presence { flipping_masked, flipping_one, ones, ones_in }
 import ./sparse_sets { SparseSet }
 import ./stores { Side, Tag }
+import ./watching { Detail }
 import ./wirings { Destination, Wiring, count_for, is_reader, other_side }
 
 pub type BatchId = u32
@@ -360,9 +361,9 @@ pub inline fn Route.deliver(
 
   frame.token_count += @added_tokens
   proof replays_bits(layout, @outcome, @added_tokens, old frame.presence, frame.presence)
-  if frame.is_indexed {
-    add_blocks(edit frame.index, @changes)
-    frame.tidy_index()
+  if edit frame.index is some(index) {
+    add_blocks(edit index, @changes)
+    frames.tidy(edit index, frame.presence, frame.token_count)
   }
 
   proof replays(layout, instructions, @outcome, @added_tokens, old frame, frame)
@@ -394,18 +395,17 @@ pub data Link {
 
 pub inline fn Link.fits(self, frame: Frame) -> Bool { frame.presence[@word] & @mask == @expected }
 
-// Does a link's calculation, and delivers its tokens. Only a watched step looks for an index.
+// Does a link's calculation, and delivers its tokens.
 pub inline fn Link.fire(
   self,
   edit frame: Frame,
-  is_watched: Bool,
+  detail: Detail,
   catalog: ProofOnly<Catalog>,
   id: ProofOnly<BatchId>,
 ) {
   spec layout = catalog.layout
   spec instructions = catalog.lists.get(id) else []
-  proved require identical(catalog.links.get(id), some(self))
-    and (is_watched or not layout.is_indexed)
+  proved require identical(catalog.links.get(id), some(self)) and detail.suits(layout.is_watched)
   proved require frame.presence.get(@word) is some(bits) and bits & @mask == @expected
   proved require frame.is_valid(layout)
     and has_operands(layout, instructions, frame.values, frame.iteration)
@@ -434,7 +434,7 @@ pub inline fn Link.fire(
     replays_bits(layout, route.outcome, @added_tokens, old frame.presence, frame.presence)
   }
 
-  if is_watched and frame.is_indexed and @flipped != 0 { frame.index_word(@word) }
+  if detail == :full and frame.index is not none and @flipped != 0 { frame.index_word(@word) }
 
   spec computed = Frame { ..old frame, values: frame.values }
   proof results_are_in(layout, instructions, old frame, old frame, computed)
@@ -458,9 +458,6 @@ pub type Catalog {
   ids: Map<List<u32>, BatchId> = Map(),
   merges: Map<List<BatchId>, List<BatchId>> = Map(),
 
-  // Only a caller that watches the steps can tell in what order a step's instructions fired.
-  pub readonly keeps_order: Bool,
-
   // About how much memory it takes, and the most routes that any batch has.
   pub readonly bytes: Size = 0,
   pub readonly most_routes: Size = 0,
@@ -482,14 +479,14 @@ pub spec fn Catalog.grows_into(self, later: Catalog) -> Bool {
   identical(later.layout, @layout) and @lists.is_prefix_of(later.lists)
 }
 
-pub fn Catalog.new(layout: Layout, keeps_order: Bool) -> Catalog {
+pub fn Catalog.new(layout: Layout) -> Catalog {
   claim identical(result.layout, layout)
 
-  Catalog { keeps_order, layout: proof_only(layout) }
+  Catalog { layout: proof_only(layout) }
 }
 
-// Divides instructions that are ready in one iteration into batches. That takes at most two if
-// their order needn't be kept.
+// Divides instructions that are ready in one iteration into batches. Only a caller who watches the
+// steps can tell in what order they fire, so in any other run that takes at most two.
 pub fn Catalog.batches_of(
   edit self,
   wiring: Wiring,
@@ -499,7 +496,7 @@ pub fn Catalog.batches_of(
   proved require @is_for(wiring, layout)
   claim (old self).grows_into(self) and are_batches_of(@lists, result, old ready)
 
-  if not @keeps_order {
+  if not layout.is_watched {
     ready.sort_by_int(instruction => (Int(is_next(wiring, instruction)) << 32) + instruction)
   }
 

@@ -4,9 +4,9 @@ type Bench { wiring: Wiring, layout: Layout, frame: Frame, catalog: Catalog }
 
 fn Bench.new(graph: Graph) -> Bench {
   wiring = Wiring(graph)
-  layout = Layout(wiring)
+  layout = Layout(wiring, is_watched: true)
   frame = Frame { values: layout.blank_values, presence: List.filled(layout.word_count(), 0) }
-  Bench { wiring, layout, frame, catalog: Catalog(layout, keeps_order: true) }
+  Bench { wiring, layout, frame, catalog: Catalog(layout) }
 }
 
 // Delivers the tokens of one batch, and returns the instructions of each batch that's made ready.
@@ -76,9 +76,9 @@ test "batches whose order doesn't matter merge into two, with every next in the 
   graph.next(a, graph.negate(a))
   graph.next(b, graph.negate(b))
   wiring = Wiring(graph)
-  layout = Layout(wiring)
+  layout = Layout(wiring, is_watched: false)
 
-  var catalog = Catalog(layout, keeps_order: false)
+  var catalog = Catalog(layout)
   for _ in 0..2 {
     var parts = List<BatchId>()
     for instruction in reverse 0..4 {

@@ -19,6 +19,7 @@ import ./layouts { Layout }
 import ./matchers { Emission, Firing, Matcher }
 import ./schedulers { Activity, Scheduler, Work, is_front_of, keeps_time, uses_processors }
 import ./stores { Tag, Token, has_what_it_counts, partner_of }
+import ./watching { Detail }
 import ./windows { Window }
 import ./wirings { Wiring }
 import ./timings { Timing }
@@ -124,8 +125,10 @@ pub spec fn Engine.is_quick_to_list(self) -> Bool {
   places <= max(1024, 16 * @token_count())
 }
 
-// Whether its steps have to keep its frames' indexes up to date, which only a watched step does.
-pub spec fn Engine.is_indexed(self) -> Bool { self is :by_batch(batcher) and batcher.is_indexed() }
+// Whether any batches that it has were laid out for a run with this policy.
+pub spec fn Engine.follows(self, policy: Policy) -> Bool {
+  self is not :by_batch(batcher) or batcher.is_watched() == policy.is_watched
+}
 
 pub fn Engine.new(timing: Timing, take matcher: Matcher) -> Engine {
   claim result.is_valid(old matcher.wiring) and identical(result.window(), old matcher.window)
@@ -193,21 +196,20 @@ pub fn Engine.tokens(self, wiring: ProofOnly<Wiring>) -> List<Token> {
 }
 
 // Fires everything that's ready. Returns how many instructions that was, and whether the step has
-// news for the window or for `review`. Unless it's watched, it may leave nothing of use in
-// `fired`.
+// news for the window or for `review`. A brief step may leave nothing of use in `fired`.
 pub inline fn Engine.fire(
   edit self,
   wiring: Wiring,
-  is_watched: Bool,
+  detail: Detail,
   edit fired: List<Firing>,
   edit emitted: List<Emission>,
 ) -> (Size, Bool) {
   spec ready = (old self).active()
-  proved require @is_valid(wiring) and @work() is none and (fired.is_empty() or not is_watched)
-  proved require is_watched or not @is_indexed()
-  claim @is_indexed() == (old self).is_indexed()
+  proved require @is_valid(wiring) and @work() is none and (fired.is_empty() or detail == :brief)
+  proved require self is not :by_batch(batcher) or detail.suits(batcher.is_watched())
+  claim every policy: Policy { @follows(policy) == (old self).follows(policy) }
   claim @is_valid(wiring) and @work() is none and identical(@window(), (old self).window())
-  claim result.0 == ready.size and (identical(fired, ready) or not is_watched)
+  claim result.0 == ready.size and (identical(fired, ready) or detail == :brief)
   claim identical(emitted, old emitted + emissions_of(wiring, ready))
   claim every tag: Tag {
     if takes_token(wiring, tag) {
@@ -222,7 +224,7 @@ pub inline fn Engine.fire(
     }
   }
 
-  claim if is_watched and not result.1 { @is_quick_to_list() }
+  claim if detail == :full and not result.1 { @is_quick_to_list() }
 
   match edit self {
     :by_token(matcher, _) => {
@@ -230,10 +232,11 @@ pub inline fn Engine.fire(
       (fired.size, true)
     }
     :by_batch(batcher) => {
-      count = batcher.fire(wiring, is_watched, edit fired, edit emitted)
+      count = batcher.fire(wiring, detail, edit fired, edit emitted)
       (
         count,
-        batcher.has_news or is_watched and is_sparse_window(batcher.window, batcher.token_count),
+        batcher.has_news
+          or detail == :full and is_sparse_window(batcher.window, batcher.token_count),
       )
     }
   }
@@ -334,9 +337,8 @@ pub data Policy {
   // A batch's routes are searched in turn, so it's slower than its tokens if it has many.
   route_limit: Size = 24,
 
-  // Whether a step's firings have to come in the order that they would one at a time. They do
-  // if a caller is watching the steps, and then the waiting tokens are kept quick to list too.
-  keeps_order: Bool = true,
+  // Whether a caller can look at each step. See watching.stet for what follows from that.
+  is_watched: Bool = true,
 }
 
 const bytes_per_token = 128
@@ -369,21 +371,21 @@ pub fn Engine.review(
       and consumed_by(@active(), tag) == consumed_by((old self).active(), tag)
   }
 
-  claim if policy.keeps_order { @is_quick_to_list() }
-  claim if @is_indexed() { policy.keeps_order or (old self).is_indexed() }
+  claim if policy.is_watched { @is_quick_to_list() }
+  claim if (old self).follows(policy) { @follows(policy) }
 
   // No run goes on in batches that are over their budget, even if it has only just changed to them.
   claim if self is :by_batch(batcher) { batcher.bytes() <= (old policy).budget(peak_tokens) }
 
   budget = policy.budget(peak_tokens)
   is_sparse = @has_sparse_frames(wiring, firings)
-    or (policy.keeps_order and is_sparse_window(@window(), @token_count()))
+    or (policy.is_watched and is_sparse_window(@window(), @token_count()))
   match self {
     :by_token(_, some(_)) => {}
     :by_token(matcher, none) => {
       if firings < policy.next_try or matcher.is_holding() or matcher.window.end < 2 { return }
       if is_sparse { return }
-      if batcher_for(wiring, matcher, budget, policy.keeps_order) is some(batcher) {
+      if batcher_for(wiring, matcher, budget, policy.is_watched) is some(batcher) {
         self = :by_batch(batcher)
         proof keeps_oldest_busy(old self, self)
       } else {
@@ -416,12 +418,12 @@ fn Policy.back_off(edit self, firings: Size) {
 }
 
 // Returns none if it would be over the budget. The tests here only save work where that's plain.
-fn batcher_for(wiring: Wiring, matcher: Matcher, budget: Size, keeps_order: Bool) -> Batcher? {
+fn batcher_for(wiring: Wiring, matcher: Matcher, budget: Size, is_watched: Bool) -> Batcher? {
   proved require identical(matcher.wiring, wiring)
   claim if result is some(batcher) {
     batcher.has_taken_over(matcher)
       and batcher.bytes() <= budget
-      and (keeps_order or not batcher.is_indexed())
+      and batcher.is_watched() == is_watched
   }
 
   // Even one that's given up never takes in another iteration once it's over its budget.
@@ -430,8 +432,8 @@ fn batcher_for(wiring: Wiring, matcher: Matcher, budget: Size, keeps_order: Bool
   if not layouts.can_lay_out(wiring) { return none }
   if matcher.window.in_flight() > budget / frames.iteration_bytes { return none }
 
-  layout = Layout(wiring, is_watched: keeps_order)
+  layout = Layout(wiring, is_watched)
   busy = Set.of(matcher.ready.map(firing => firing.iteration))
   if busy.size > budget / frames.frame_bytes(layout) { return none }
-  Batcher.taking_over(wiring, layout, matcher, keeps_order, budget)
+  Batcher.taking_over(wiring, layout, matcher, budget)
 }

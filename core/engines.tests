@@ -22,13 +22,13 @@ fn steps_in_batches(graph: Graph, steps: Size) -> Int {
   }
 
   var engine = Engine.by_token(matcher, none)
-  var policy = Policy { next_try: 0, wait: 1, base_bytes: budget, keeps_order: each(true, false) }
+  var policy = Policy { next_try: 0, wait: 1, base_bytes: budget, is_watched: each(true, false) }
   var fired = List<Firing>(), emitted = List<Emission>(), count = 0
   for step in 0..steps {
     match edit engine {
       :by_token(by_token, _) => by_token.fire(wiring, edit fired, edit emitted)
       :by_batch(batcher) => {
-        _ = batcher.fire(wiring, false, edit fired, edit emitted)
+        _ = batcher.fire(wiring, :brief, edit fired, edit emitted)
         count += 1
       }
     }

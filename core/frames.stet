@@ -24,9 +24,8 @@ pub data Frame {
   token_count: Int = 0,  // How many presence bits are set.
 
   // The blocks of `presence` that may have a bit set, so that tokens can be listed without a
-  // search. The layout says whether frames keep one.
-  index: SparseSet = SparseSet(0),
-  is_indexed: Bool = false,
+  // search. A frame has one just if its layout is indexed.
+  index: SparseSet? = none,
 
   // How many batches need these values. A frame that has any can't be shelved.
   batch_count: Int = 0,
@@ -47,7 +46,7 @@ pub spec fn Frame.is_valid(self, layout: Layout) -> Bool {
     and has_constants(layout.origins, @values)
     and @presence.size == layout.word_count()
     and @token_count == ones_in(@presence)
-    and @is_indexed == layout.is_indexed
+    and (@index is not none) == layout.is_indexed()
     and @has_sound_index()
     and every instruction in 0..layout.cells.size {
       every side: Side {
@@ -62,32 +61,35 @@ pub spec fn Frame.is_valid(self, layout: Layout) -> Bool {
 
 // An index misses no token, and its size follows how many there are, however large the frame is.
 pub spec fn Frame.has_sound_index(self) -> Bool {
-  not @is_indexed or covers(@index, @presence) and @index.members.size <= 2 * @token_count + 8
+  @index is not some(index)
+    or covers(index, @presence) and index.members.size <= 2 * @token_count + 8
 }
 
 spec fn covers(index: SparseSet, presence: [u64]) -> Bool {
   every number, bits in presence { bits == 0 or index.has(number / block_size) }
 }
 
-// Brings the index up to date after a change to one word.
+// Brings any index up to date after a change to one word.
 pub fn Frame.index_word(edit self, word: u32) {
   proved require @token_count == ones_in(@presence)
-  proved require every number, bits in @presence {
-    bits == 0 or number == word or @index.has(number / block_size)
+  proved require @index is not some(index) or every number, bits in @presence {
+    bits == 0 or number == word or index.has(number / block_size)
   }
 
-  claim @has_sound_index()
+  claim @has_sound_index() and (@index is none) == (old @index is none)
 
-  @index.add(word / block_size)
-  @tidy_index()
+  if edit @index is some(index) {
+    index.add(word / block_size)
+    tidy(edit index, @presence, @token_count)
+  }
 }
 
 // Blocks stay in the index when they're emptied, until they're most of it.
-pub inline fn Frame.tidy_index(edit self) {
-  proved require covers(@index, @presence) and @token_count == ones_in(@presence)
-  claim covers(@index, @presence) and @index.members.size <= 2 * @token_count + 8
+pub inline fn tidy(edit index: SparseSet, presence: [u64], token_count: Int) {
+  proved require covers(index, presence) and token_count == ones_in(presence)
+  claim covers(index, presence) and index.members.size <= 2 * token_count + 8
 
-  if @index.members.size > 2 * @token_count + 8 { rebuild(edit @index, @presence) }
+  if index.members.size > 2 * token_count + 8 { rebuild(edit index, presence) }
 }
 
 fn rebuild(edit index: SparseSet, presence: [u64]) {
@@ -389,7 +391,7 @@ pub fn Frame.put(edit self, layout: Layout, token: Token) {
   (word, bit) = layout.bit_of(token.instruction, token.side)
   proof flipping_one(@presence[word], layout.place_of(token.instruction, token.side))
   @presence[word] ^= bit
-  if @is_indexed { @index.add(word / block_size) }
+  if edit @index is some(index) { index.add(word / block_size) }
   @set(layout, token.instruction, token.side, token.value)
   @token_count += 1
 }
@@ -557,7 +559,7 @@ fn Frame.words(self) -> List<Word> {
     and are_ascending(result)
     and ones_of(result) == ones_in(@presence)
 
-  if @is_indexed { return indexed_words(@index, @presence) }
+  if @index is some(index) { return indexed_words(index, @presence) }
 
   var words = List<Word>()
   for number, bits in @presence {
@@ -617,8 +619,7 @@ fn FrameStore.vacant_frame(edit self, layout: Layout) -> FrameId {
   @frames.push(Frame {
     values: layout.blank_values,
     presence: List.filled(layout.word_count(), 0),
-    index: SparseSet(layout.index_size()),
-    is_indexed: layout.is_indexed,
+    index: if layout.is_indexed() { SparseSet(layout.index_size()) } else { none },
   })
 
   prove @frames[@frames.size - 1].is_valid(layout)
@@ -740,7 +741,7 @@ fn Pattern.pack(self, edit frame: Frame, edit values: List<F64>, layout: ProofOn
 
   prove every bits in frame.presence { bits == 0 }
   frame.token_count = 0
-  frame.index.clear()
+  if edit frame.index is some(index) { index.clear() }
   for done, slot in @slots {
     invariant (old values).is_prefix_of(values) and values.size == old values.size + done
 
@@ -768,12 +769,12 @@ fn Pattern.unpack(
     invariant every number, bits in frame.presence { bits == 0 or bits == shelved.presence[number] }
 
     frame.presence[word.number] = word.bits
-    if frame.is_indexed { frame.index.add(word.number / block_size) }
+    if edit frame.index is some(index) { index.add(word.number / block_size) }
   }
 
   prove frame.presence == shelved.presence
   frame.token_count = @token_count
-  if frame.is_indexed { frame.tidy_index() }
+  if edit frame.index is some(index) { tidy(edit index, frame.presence, frame.token_count) }
   for done, slot in @slots {
     invariant frame.values.size == shelved.values.size
       and has_constants(layout.origins, frame.values)

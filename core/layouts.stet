@@ -24,7 +24,8 @@ pub type Layout {
   pub readonly cells: List<Cell>,        // By instruction.
   pub readonly blank_values: List<F64>,  // A new frame's slots, with the constants filled in.
   by_position: List<u32>,
-  pub readonly is_indexed: Bool,  // Whether each frame keeps an index of where its tokens are.
+  // The run's `Policy.is_watched`, which batches all read from here.
+  pub readonly is_watched: Bool,
   pub readonly wiring: ProofOnly<Wiring>,
   // By slot, the wire or constant that it was made for.
   pub readonly origins: ProofOnly<List<Operand>>,
@@ -174,13 +175,10 @@ pub fn can_lay_out(wiring: Wiring) -> Bool {
   wiring.wire_count() + wiring.actions.size < Int(u32.max_value())
 }
 
-// Going through the presence bits of this many instructions takes about as long as listing a token.
-const most_without_index = 2048
-
-// A run that's watched may have its tokens listed after every step.
-pub fn Layout.new(wiring: Wiring, is_watched: Bool = false) -> Layout {
+pub fn Layout.new(wiring: Wiring, is_watched: Bool) -> Layout {
   claim identical(result.wiring, wiring)
-  claim result.is_indexed == (is_watched and wiring.actions.size > most_without_index)
+  claim result.is_indexed() == (is_watched and wiring.actions.size > most_without_index)
+  claim result.is_watched == is_watched
 
   sources = sources_of(wiring)
   by_position = in_likely_order(wiring, sources)
@@ -245,7 +243,7 @@ pub fn Layout.new(wiring: Wiring, is_watched: Bool = false) -> Layout {
     cells,
     blank_values: slots.values,
     by_position,
-    is_indexed: is_watched and wiring.actions.size > most_without_index,
+    is_watched,
     wiring: proof_only(wiring),
     origins: slots.origins,
     by_wire: proof_only(slots.by_wire),
@@ -258,9 +256,16 @@ pub const block_size = 4
 // How many words of presence bits a frame has. An instruction's two bits are in the same one.
 pub fn Layout.word_count(self) -> Size { (@cells.size / 32 + 1).round_up(block_size) }
 
+// Going through the presence bits of this many instructions takes about as long as listing a token.
+const most_without_index = 2048
+
+// Whether each frame keeps an index of where its tokens are. A run that's watched may have them
+// listed after every step.
+pub fn Layout.is_indexed(self) -> Bool { @is_watched and @cells.size > most_without_index }
+
 // How many blocks a frame's index has to have room for.
 pub fn Layout.index_size(self) -> Size {
-  if @is_indexed { @word_count() / block_size } else { 0 }
+  if @is_indexed() { @word_count() / block_size } else { 0 }
 }
 
 // An operand's presence bit is at this place in this word.

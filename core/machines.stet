@@ -15,6 +15,7 @@ import ./operations { is_true }
 import ./schedulers { Activity, Work, uses_processors }
 import ./stores { Tag, Token, go_together, partner_of, tag_of }
 import ./timings { Latencies, Processors, Timing }
+import ./watching { Detail }
 import ./windows { Throttle, Window }
 import ./wirings { Wiring }
 
@@ -133,7 +134,7 @@ pub type Machine {
   claim is_measured(@engine, @statistics)
     and is_on_schedule(@engine.work(), @statistics, @settings, @history)
   claim @engine.is_scheduled() or @queued == 0
-  claim @policy.keeps_order or not @engine.is_indexed()
+  claim @engine.follows(@policy)
 
   // The statistics are those of the steps that it has taken, however it was driven.
   claim sums_up(@statistics, @measures) and @statistics.processors == @settings.processors
@@ -314,7 +315,7 @@ pub fn load(graph: Graph, settings: Settings, policy: Policy) -> Machine fails R
   claim if succeeds {
     identical(wiring_of(result).graph, graph)
       and settings_of(result) == settings
-      and policy_of(result).keeps_order == policy.keeps_order
+      and policy_of(result).is_watched == policy.is_watched
       and history_of(result).size == 0
       and result.measures == [measure_of(result.engine, 0, 0, 0)]
   }
@@ -421,7 +422,7 @@ pub fn Machine.step(edit self) fails RunError {
   }
 
   // A caller who watches can list the waiting tokens quickly after any step, reviewed or not.
-  claim if succeeds and @policy.keeps_order { @engine.is_quick_to_list() }
+  claim if succeeds and @policy.is_watched { @engine.is_quick_to_list() }
 
   claim if succeeds and @settings.store_capacity is some(capacity) { @store_use() <= capacity }
   claim if fails { not @is_finished() }
@@ -443,19 +444,19 @@ pub fn Machine.step(edit self) fails RunError {
   } else if @engine.is_scheduled() {
     @take_scheduled_step()
   } else if @settings.step_limit is not none {
-    @take_limited_step(is_watched: true)
+    @take_limited_step(:full)
   } else {
-    _ = @take_step(is_watched: true, is_limited: false)
+    _ = @take_step(:full, is_limited: false)
   }
 }
 
 // Steps a machine until it finishes or has a good many outputs in `emitted`. This is quicker than
-// `step`, and leaves nothing of use in `fired`, `busy` or `queued`. It keeps no index up to date,
-// so the machine's policy has to be one for a run that isn't watched.
+// `step`, and leaves nothing of use in `fired`, `busy` or `queued`. Its steps are brief, so the
+// machine mustn't be watched.
 pub fn advance(edit machine: Machine) fails RunError {
   spec done = (old machine.history).size
-  proved require not policy_of(machine).keeps_order
-  claim not policy_of(machine).keeps_order
+  proved require not policy_of(machine).is_watched
+  claim not policy_of(machine).is_watched
   claim identical(machine.wiring, old machine.wiring) and machine.settings == old machine.settings
   claim if succeeds {
     (old machine.history).is_prefix_of(machine.history)
@@ -484,14 +485,14 @@ pub fn advance(edit machine: Machine) fails RunError {
 
     if machine.settings.step_limit is not none {
       spec before = machine.history
-      machine.take_limited_step(is_watched: false)
+      machine.take_limited_step(:brief)
       prove identical(machine.history[done..], before[done..] + machine.history[before.size..])
       continue
     }
 
     loop {
       spec before = machine.history
-      has_ended = machine.take_step(is_watched: false, is_limited: false)
+      has_ended = machine.take_step(:brief, is_limited: false)
       prove identical(machine.history[done..], before[done..] + machine.history[before.size..])
       if has_ended { break }
     }
@@ -552,15 +553,16 @@ fn Machine.take_scheduled_step(edit self) fails RunError {
 
 // This has its own copy of `take_step`, since looking for a limit there would cost other runs up to
 // 3%.
-fn Machine.take_limited_step(edit self, is_watched: Bool) fails RunError {
+fn Machine.take_limited_step(edit self, detail: Detail) fails RunError {
   spec ready = (old @engine).active()
   proved require @error is none
     and @settings.step_limit is not none
     and not @engine.is_scheduled()
     and @engine.active().size > 0
-    and if is_watched { @fired.is_empty() } else { not @policy.keeps_order }
+    and (@fired.is_empty() or detail == :brief)
+    and detail.suits(@policy.is_watched)
   claim identical(@history, old @history + ready)
-    and (identical(@fired, ready) and @busy == ready.size or not is_watched)
+    and (identical(@fired, ready) and @busy == ready.size or detail == :brief)
   claim not @engine.is_scheduled()
   claim identical(@emitted, old @emitted + emissions_of(@wiring, ready))
   claim fails == (@error is not none)
@@ -568,22 +570,23 @@ fn Machine.take_limited_step(edit self, is_watched: Bool) fails RunError {
     identical(@error, some(error)) and is_deserved(error, @wiring.graph, @settings)
   }
 
-  claim if succeeds and is_watched and @policy.keeps_order { @engine.is_quick_to_list() }
+  claim if succeeds and detail == :full and @policy.is_watched { @engine.is_quick_to_list() }
 
-  _ = @take_step(is_watched, is_limited: true)
+  _ = @take_step(detail, is_limited: true)
 }
 
 // Fires everything that's ready. Returns false if it could skip the end of the step, which means
 // that more is ready.
-inline fn Machine.take_step(edit self, is_watched: Bool, is_limited: Bool) -> Bool fails RunError {
+inline fn Machine.take_step(edit self, detail: Detail, is_limited: Bool) -> Bool fails RunError {
   spec ready = (old @engine).active()
   proved require @error is none
     and is_limited == (@settings.step_limit is not none)
     and not @engine.is_scheduled()
     and @engine.active().size > 0
-    and if is_watched { @fired.is_empty() } else { not @policy.keeps_order }
+    and (@fired.is_empty() or detail == :brief)
+    and detail.suits(@policy.is_watched)
   claim identical(@history, old @history + ready)
-    and (identical(@fired, ready) and @busy == ready.size or not is_watched)
+    and (identical(@fired, ready) and @busy == ready.size or detail == :brief)
   claim not @engine.is_scheduled()
   claim identical(@emitted, old @emitted + emissions_of(@wiring, ready))
   claim @statistics.steps == old @statistics.steps + 1
@@ -596,16 +599,16 @@ inline fn Machine.take_step(edit self, is_watched: Bool, is_limited: Bool) -> Bo
   }
 
   claim if succeeds and not result { @engine.active().size > 0 }
-  claim if succeeds and is_watched and @policy.keeps_order { @engine.is_quick_to_list() }
+  claim if succeeds and detail == :full and @policy.is_watched { @engine.is_quick_to_list() }
 
   proof describes(@engine, @wiring)
   earlier = @emitted.size
-  (firings, has_news) = @engine.fire(@wiring, is_watched, edit @fired, edit @emitted)
+  (firings, has_news) = @engine.fire(@wiring, detail, edit @fired, edit @emitted)
   if is_limited {
     @latest.add(@emitted[earlier..], proof_only(emissions_of(@wiring, @history)))
   }
 
-  if is_watched { @busy = firings }
+  if detail == :full { @busy = firings }
   @history = proof_only(@history + ready)
   @statistics.add_ideal_step(firings)
   is_last = is_limited and @settings.step_limit == @statistics.steps
@@ -683,7 +686,7 @@ fn end_step(
   claim has_new_peaks(engine, old statistics, statistics)
     and is_verdict(result, engine, statistics, settings)
   claim result is not some(:out_of_steps(_))
-  claim if result is none and policy.keeps_order { engine.is_quick_to_list() }
+  claim if result is none and policy.is_watched { engine.is_quick_to_list() }
   claim every tag: Tag {
     if takes_token(wiring, tag) { engine.count(tag) == (old engine).count(tag) }
   }

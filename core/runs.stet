@@ -69,7 +69,7 @@ pub fn run(graph: Graph, settings: Settings) -> (Statistics, List<List<F64>>) fa
   claim if succeeds { machine_finished_with(graph, settings, result.0) }
   claim if fails error { machine_failed_with(graph, settings, error) }
 
-  policy = Policy { ..Policy(graph.instructions.size), keeps_order: false }
+  policy = Policy { ..Policy(graph.instructions.size), is_watched: false }
   var machine = machines.load(graph, settings, policy)
   spec wiring = wiring_of(machine)
   var by_output = List.filled(graph.output_count, Recording())

@@ -237,10 +237,7 @@ fn expect_same_run(graph: Graph, settings: Settings) {
 // This is how `run` drives a machine. It may fire a step's instructions in any order.
 fn expect_same_unwatched(graph: Graph, settings: Settings, policy: Policy) {
   var plain = PlainMachine(graph, settings)
-  var machine = machines.load(graph, settings, Policy {
-    ..policy,
-    keeps_order: false,
-  }) catch error {
+  var machine = machines.load(graph, settings, Policy { ..policy, is_watched: false }) catch error {
     expect is_same_error(error, plain.error)
     return
   }

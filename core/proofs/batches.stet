@@ -201,7 +201,7 @@ proof fn replays(
     and has_results(layout, instructions, before.values, before.iteration)
   require identical(after.values, before.values) and after.iteration == before.iteration
   require after.token_count == before.token_count + added_tokens
-  require after.is_indexed == before.is_indexed and after.has_sound_index()
+  require (after.index is none) == (before.index is none) and after.has_sound_index()
   claim is_matched(layout, instructions, before, after, outcome.ready)
 
   replays_bits(layout, outcome, added_tokens, before.presence, after.presence)
