@@ -41,7 +41,7 @@ pub fn Latest.new(output_count: Size) -> Latest {
   Latest { by_output: List<Emission?>.filled(output_count, none) }
 }
 
-pub fn Latest.add(edit self, emitted: [Emission], earlier: ProofOnly<List<Emission>>) {
+pub inline fn Latest.add(edit self, emitted: [Emission], earlier: ProofOnly<List<Emission>>) {
   proved require @is_of(earlier)
   claim @is_of(earlier + emitted)
 

@@ -441,12 +441,8 @@ pub fn Machine.step(edit self) fails RunError {
   if @is_finished() {
     @busy = 0
     @queued = 0
-  } else if @engine.is_scheduled() {
-    @take_scheduled_step()
-  } else if @settings.step_limit is not none {
-    @take_limited_step(:full)
   } else {
-    _ = @take_step(:full, is_limited: false)
+    @go_on(:full)
   }
 }
 
@@ -472,37 +468,85 @@ pub fn advance(edit machine: Machine) fails RunError {
   machine.report_error()
 
   machine.emitted.clear()
+  spec start = machine
   while not machine.is_finished() and machine.emitted.size < 64 {
-    invariant machine.has_advanced(old machine)
+    invariant machine.has_advanced(start)
 
-    if machine.engine.is_scheduled() {
-      machine.skip_waiting()
-      spec before = machine.history
-      machine.take_scheduled_step()
-      prove identical(machine.history[done..], before[done..] + machine.history[before.size..])
-      continue
-    }
-
-    if machine.settings.step_limit is not none {
-      spec before = machine.history
-      machine.take_limited_step(:brief)
-      prove identical(machine.history[done..], before[done..] + machine.history[before.size..])
-      continue
-    }
-
-    loop {
-      spec before = machine.history
-      has_ended = machine.take_step(:brief, is_limited: false)
-      prove identical(machine.history[done..], before[done..] + machine.history[before.size..])
-      if has_ended { break }
-    }
+    spec before = machine.history
+    machine.go_on(:brief)
+    prove identical(machine.history[done..], before[done..] + machine.history[before.size..])
   }
 }
 
 spec fn Machine.has_advanced(self, before: Machine) -> Bool {
   @error is none
     and before.history.is_prefix_of(@history)
-    and identical(@emitted, emissions_of(@wiring, @history[before.history.size..]))
+    and identical(@emitted, before.emitted + emissions_of(@wiring, @history[before.history.size..]))
+}
+
+// What a run's steps have to look after. A scheduled run may have a limit on its steps too.
+type Kind = plain | limited | scheduled
+
+fn Machine.kind(self) -> Kind {
+  if @engine.is_scheduled() { return :scheduled }
+  if @settings.step_limit is none { :plain } else { :limited }
+}
+
+// Takes one full step, or one or more brief ones.
+//
+// `take_step` is always given its kind as a constant, so that each inlined copy has only what that
+// kind needs. Just looking for a limit would cost a plain run up to 3%. The other kinds' copies are
+// in functions of their own, or `step` would be too large to be inlined in its caller's loop, which
+// costs up to 16%. It's near that size already, so measure a stepped run after changing a plain
+// step.
+inline fn Machine.go_on(edit self, detail: Detail) fails RunError {
+  proved require @can_step(detail)
+
+  match @kind() {
+    :plain if detail == :full => _ = @take_step(:full, :plain)
+    :plain => @take_plain_steps()
+    :limited => @take_limited_step(detail)
+    :scheduled => {
+      if detail == :brief { @skip_waiting() }
+      @take_scheduled_step(detail)
+    }
+  }
+}
+
+// Takes brief steps until one has to be ended. Choosing the kind again for each would cost 5%.
+inline fn Machine.take_plain_steps(edit self) fails RunError {
+  spec done = (old @history).size
+  proved require @can_step(:brief) and @kind() == :plain
+  claim if succeeds { @has_advanced(old self) }
+
+  loop {
+    invariant @has_advanced(old self) and @can_step(:brief) and @kind() == :plain
+
+    spec before = @history
+    has_ended = @take_step(:brief, :plain)
+    prove identical(@history[done..], before[done..] + @history[before.size..])
+    if has_ended { return }
+  }
+}
+
+// With a copy for each detail, a narrow loop's run takes up to a fifth fewer instructions.
+fn Machine.take_limited_step(edit self, detail: Detail) fails RunError {
+  proved require @can_step(detail) and @kind() == :limited
+
+  _ = if detail == :full { @take_step(:full, :limited) } else { @take_step(:brief, :limited) }
+}
+
+fn Machine.take_scheduled_step(edit self, detail: Detail) fails RunError {
+  proved require @can_step(detail) and @kind() == :scheduled
+
+  _ = @take_step(detail, :scheduled)
+}
+
+spec fn Machine.can_step(self, detail: Detail) -> Bool {
+  @error is none
+    and @engine.active().size > 0
+    and detail.suits(@policy.is_watched)
+    and (@fired.is_empty() or detail == :brief)
 }
 
 // Takes the steps in which nothing starts or ends in one go, so that long latencies cost no time.
@@ -519,80 +563,30 @@ fn Machine.skip_waiting(edit self) {
   }
 }
 
-fn Machine.take_scheduled_step(edit self) fails RunError {
-  proved require @error is none and @engine.is_scheduled() and @engine.active().size > 0
-  claim is_scheduled_step(old @engine, @engine.work(), @wiring, @fired, @busy, @queued)
-  claim identical(@history, old @history + @engine.ended())
-  claim identical(@emitted, old @emitted + emissions_of(@wiring, @engine.ended()))
-  claim @measures == old @measures + [measure_of(@engine, @fired.size, @busy, @queued)]
-  claim fails == (@error is not none)
-  claim if fails error {
-    identical(@error, some(error)) and is_deserved(error, @wiring.graph, @settings)
-  }
-
-  earlier = @emitted.size
-  activity = @engine.fire_scheduled(@wiring, edit @fired, edit @emitted)
-  if @settings.step_limit is not none {
-    @latest.add(@emitted[earlier..], proof_only(emissions_of(@wiring, @history)))
-  }
-
-  @history = proof_only(@history + @engine.ended())
-  @busy = activity.busy
-  @queued = activity.queued
-  @statistics.add_steps(1, activity)
-  if end_step(edit @engine, edit @statistics, edit @policy, @wiring, @settings) is some(error) {
-    @error = error
-  } else if @settings.step_limit == @statistics.steps {
-    @error =
-      out_of_steps(@engine, @statistics, @latest, proof_only(emissions_of(@wiring, @history)))
-  }
-
-  @measures = proof_only(@measures + [measure_of(@engine, @fired.size, @busy, @queued)])
-  @report_error()
-}
-
-// This has its own copy of `take_step`, since looking for a limit there would cost other runs up to
-// 3%.
-fn Machine.take_limited_step(edit self, detail: Detail) fails RunError {
+// Starts what's ready, as far as there are processors for it, and delivers the results of the
+// firings that end. Returns false if it could skip the end of the step, which means that more is
+// ready.
+inline fn Machine.take_step(edit self, detail: Detail, kind: Kind) -> Bool fails RunError {
   spec ready = (old @engine).active()
-  proved require @error is none
-    and @settings.step_limit is not none
-    and not @engine.is_scheduled()
-    and @engine.active().size > 0
-    and (@fired.is_empty() or detail == :brief)
-    and detail.suits(@policy.is_watched)
-  claim identical(@history, old @history + ready)
-    and (identical(@fired, ready) and @busy == ready.size or detail == :brief)
-  claim not @engine.is_scheduled()
-  claim identical(@emitted, old @emitted + emissions_of(@wiring, ready))
-  claim fails == (@error is not none)
-  claim if fails error {
-    identical(@error, some(error)) and is_deserved(error, @wiring.graph, @settings)
+  proved require @can_step(detail) and kind == @kind()
+  claim @kind() == kind
+  claim if kind == :scheduled {
+    is_scheduled_step(old @engine, @engine.work(), @wiring, @fired, @busy, @queued)
+      and identical(@history, old @history + @engine.ended())
+      and identical(@emitted, old @emitted + emissions_of(@wiring, @engine.ended()))
+      and @measures == old @measures + [measure_of(@engine, @fired.size, @busy, @queued)]
   }
 
-  claim if succeeds and detail == :full and @policy.is_watched { @engine.is_quick_to_list() }
+  claim if kind != :scheduled {
+    (identical(@fired, ready) and @busy == ready.size or detail == :brief)
+      and identical(@history, old @history + ready)
+      and identical(@emitted, old @emitted + emissions_of(@wiring, ready))
+      and @statistics.peak_firings == max(old @statistics.peak_firings, ready.size)
+      and @measures == old @measures + [measure_of(@engine, ready.size, ready.size, 0)]
+  }
 
-  _ = @take_step(detail, is_limited: true)
-}
-
-// Fires everything that's ready. Returns false if it could skip the end of the step, which means
-// that more is ready.
-inline fn Machine.take_step(edit self, detail: Detail, is_limited: Bool) -> Bool fails RunError {
-  spec ready = (old @engine).active()
-  proved require @error is none
-    and is_limited == (@settings.step_limit is not none)
-    and not @engine.is_scheduled()
-    and @engine.active().size > 0
-    and (@fired.is_empty() or detail == :brief)
-    and detail.suits(@policy.is_watched)
-  claim identical(@history, old @history + ready)
-    and (identical(@fired, ready) and @busy == ready.size or detail == :brief)
-  claim not @engine.is_scheduled()
-  claim identical(@emitted, old @emitted + emissions_of(@wiring, ready))
   claim @statistics.steps == old @statistics.steps + 1
-    and @statistics.peak_firings == max(old @statistics.peak_firings, ready.size)
   claim has_new_peaks(@engine, old @statistics, @statistics)
-  claim @measures == old @measures + [measure_of(@engine, ready.size, ready.size, 0)]
   claim fails == (@error is not none)
   claim if fails error {
     identical(@error, some(error)) and is_deserved(error, @wiring.graph, @settings)
@@ -603,29 +597,43 @@ inline fn Machine.take_step(edit self, detail: Detail, is_limited: Bool) -> Bool
 
   proof describes(@engine, @wiring)
   earlier = @emitted.size
-  (firings, has_news) = @engine.fire(@wiring, detail, edit @fired, edit @emitted)
-  if is_limited {
+  (activity, has_news) = if kind == :scheduled {
+    (@engine.fire_scheduled(@wiring, edit @fired, edit @emitted), true)
+  } else {
+    (firings, news) = @engine.fire(@wiring, detail, edit @fired, edit @emitted)
+    (Activity { firings, busy: firings, queued: 0 }, news)
+  }
+
+  if kind != :plain and @settings.step_limit is not none {
     @latest.add(@emitted[earlier..], proof_only(emissions_of(@wiring, @history)))
   }
 
-  if detail == :full { @busy = firings }
-  @history = proof_only(@history + ready)
-  @statistics.add_ideal_step(firings)
-  is_last = is_limited and @settings.step_limit == @statistics.steps
-  if not is_last and not has_news and @engine.token_count() <= @statistics.peak_store {
+  @history = proof_only(@history + if kind == :scheduled { @engine.ended() } else { ready })
+  if kind == :scheduled {
+    (@busy, @queued) = (activity.busy, activity.queued)
+    @statistics.add_steps(1, activity)
+  } else {
+    if detail == :full { @busy = activity.busy }
+    @statistics.add_ideal_step(activity.firings)
+  }
+
+  must_end = has_news or kind == :limited and @settings.step_limit == @statistics.steps
+  if not must_end and @engine.token_count() <= @statistics.peak_store {
     // Without this step, it takes a long search to see that something is still active.
     prove any later in @engine.active() { later.iteration == ready[0].iteration }
-    @measures = proof_only(@measures + [measure_of(@engine, firings, firings, 0)])
+    @measures = proof_only(@measures + [measure_of(@engine, activity.firings, activity.busy, 0)])
     return false
   }
 
-  @error = end_step(edit @engine, edit @statistics, edit @policy, @wiring, @settings)
-  if is_last and @error is none {
+  if end_step(edit @engine, edit @statistics, edit @policy, @wiring, @settings) is some(error) {
+    @error = error
+  } else if kind != :plain and @settings.step_limit == @statistics.steps {
     @error =
       out_of_steps(@engine, @statistics, @latest, proof_only(emissions_of(@wiring, @history)))
   }
 
-  @measures = proof_only(@measures + [measure_of(@engine, firings, firings, 0)])
+  spec measure = measure_of(@engine, activity.firings, activity.busy, activity.queued)
+  @measures = proof_only(@measures + [measure])
   @report_error()
   true
 }

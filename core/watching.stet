@@ -9,7 +9,7 @@
 //
 // This is an argument, and isn't read from the run, so that it's a constant wherever a step is
 // inlined. Just looking for an index would add up to 7% to the instructions that `run` takes.
-pub type Detail = full | brief
+pub type Detail = brief | full
 
 // Any run can take a full step, and only one that isn't watched can take a brief one.
 pub spec fn Detail.suits(self, is_watched: Bool) -> Bool { self == :full or not is_watched }
