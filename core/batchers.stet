@@ -12,10 +12,11 @@ import ./batches {
   has_operands, has_results, have_fired, is_matched, links_fire_one, merges_operands, sends_nothing,
   share_operands, stay_fired, times_listed,
 }
-import ./frames {
-  Frame, FrameId, FrameStore, Listing, Place, are_all_before, are_placed, are_undisturbed,
-  has_token, is_in_use, totals_add_up, totals_start_and_end, waits_alone,
+import ./frame_stores {
+  FrameId, FrameStore, Listing, Place, are_all_before, are_placed, are_undisturbed, has_token,
+  is_in_use, totals_add_up, totals_start_and_end, waits_alone,
 }
+import ./frames { Frame }
 import ./layouts { Layout, keeps_values }
 import ./matchers { Emission, Firing, Matcher, are_held, count_held, count_to }
 import ./stores { Side, Tag, Token, are_in_order, partner_of }

@@ -11,7 +11,7 @@ import ./accounts {
   consumed_by, emission_of, emissions_of, needs_pair, operand_at, sends, sent_by, takes_token,
   value_at,
 }
-import ./frames { Frame }
+import ./frames { Frame, tidy_index }
 import ./graphs { Output }
 import ./kernels { Calculation, Kernel, has_neared, is_at_goal }
 import ./layouts {
@@ -363,7 +363,7 @@ pub inline fn Route.deliver(
   proof replays_bits(layout, @outcome, @added_tokens, old frame.presence, frame.presence)
   if edit frame.index is some(index) {
     add_blocks(edit index, @changes)
-    frames.tidy(edit index, frame.presence, frame.token_count)
+    tidy_index(edit index, frame.presence, frame.token_count)
   }
 
   proof replays(layout, instructions, @outcome, @added_tokens, old frame, frame)

@@ -14,7 +14,8 @@ import ./accounts {
   are_within, consumed_by, emissions_of, is_right, may_wait, needs_pair, sent_by, takes_token,
 }
 import ./batchers { Batcher, describes_ready, keeps_partners_apart, waits_within_window }
-import ./frames
+import ./frame_stores { FrameStore, iteration_bytes }
+import ./frames { frame_bytes }
 import ./layouts { Layout }
 import ./matchers { Emission, Firing, Matcher }
 import ./schedulers { Activity, Scheduler, Work, is_front_of, keeps_time, uses_processors }
@@ -427,13 +428,13 @@ fn batcher_for(wiring: Wiring, matcher: Matcher, budget: Size, is_watched: Bool)
   }
 
   // Even one that's given up never takes in another iteration once it's over its budget.
-  claim before frames.FrameStore.frame_of(store, _, _) { store.bytes <= budget }
+  claim before FrameStore.frame_of(store, _, _) { store.bytes <= budget }
 
   if not layouts.can_lay_out(wiring) { return none }
-  if matcher.window.in_flight() > budget / frames.iteration_bytes { return none }
+  if matcher.window.in_flight() > budget / iteration_bytes { return none }
 
   layout = Layout(wiring, is_watched)
   busy = Set.of(matcher.ready.map(firing => firing.iteration))
-  if busy.size > budget / frames.frame_bytes(layout) { return none }
+  if busy.size > budget / frame_bytes(layout) { return none }
   Batcher.taking_over(wiring, layout, matcher, budget)
 }
