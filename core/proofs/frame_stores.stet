@@ -73,49 +73,10 @@ spec fn is_home(home: Home, values: [F64], patterns: [Pattern], place: Place?) -
   }
 }
 
-// Whether a pattern and the values from `at` on are a frame's tokens.
-spec fn is_packed(pattern: Pattern, values: [F64], at: Int, frame: Frame) -> Bool {
-  opaque
-
-  are_words_of(pattern.words, frame.presence)
-    and pattern.token_count == frame.token_count
-    and 0 <= at
-    and at + pattern.slots.size <= values.size
-    and every i, slot in pattern.slots { identical(frame.values.get(slot), some(values[at + i])) }
-}
-
-proof fn stays_packed(pattern: Pattern, before: [F64], after: [F64], at: Int, frame: Frame) {
-  about is_packed(pattern, before, at, frame), is_packed(pattern, after, at, frame)
-
-  require before.is_prefix_of(after) and is_packed(pattern, before, at, frame)
-
-  claim is_packed(pattern, after, at, frame)
-}
-
 spec fn has_patterns(layout: Layout, patterns: [Pattern], by_words: Map<List<Word>, u16>) -> Bool {
   (every pattern in patterns { pattern.is_valid(layout) }) and every words, number in by_words {
     patterns.get(number) is some(pattern) and pattern.words == words
   }
-}
-
-spec fn Pattern.is_valid(self, layout: Layout) -> Bool {
-  opaque
-
-  are_ascending(@words)
-    and @token_count == ones_of(@words)
-    and (every j in 0..@slots.size {
-      every i in 0..j { @slots[i] < @slots[j] }
-    })
-    and every tag: Tag {
-      if is_in_words(layout, @words, tag.instruction, tag.side) {
-        any slot in @slots { slot == layout.slot_at(tag.instruction, tag.side) }
-      }
-    }
-}
-
-spec fn Pattern.is_for(self, frame: Frame) -> Bool {
-  frame.token_count == @token_count
-    and every word in @words { frame.presence.get(word.number) == word.bits }
 }
 
 // How many tokens are in the iterations before `end`.
