@@ -43,23 +43,20 @@
 =Policy_new#e6df52e4 f8596eca 65536 300b800ad880b78280000001000001
 =batcher_for#35ce6264 6cdc466a 64 3e8080a7da80000001585b801b748fbb348fb6c080000076f4a980000001
 =is_sparse_window#24354874 6209a29e 8388608 d25880
+@./core/frame_stores
+=FrameStore_end_step#99310e5b 00000000 4194304 000080
+=FrameStore_frame_of#a47f91a3 b25d5f6e 4194304 1b7480cb107ef5a27e00117e25a37e00007c000001000001000001abc37f10dd7e405b7e585b72fe627f00117f6ce87f1c727ccdcb7c00000110dd7f93a27e35627effa17e000001000001585b7c00007f000001000001
+=FrameStore_is_oldest_busy#166fe5a9 c9a249ce 4194304 cb1080f5a28000118025a38067cb80000001000001000001000001
+=FrameStore_pattern_for#13c2861f f80da63c 32768 abc380000080cb1073cb107300017300010110dd73c93b7300010110dd73c5d7736f9473000001000001
+=FrameStore_rest#8f031f33 5d5c8d2d 4194304 5de08000027e00007f00007d
+=FrameStore_retire_oldest#51ce5a92 6f26d2c0 4194304 cb1080f5a280001180acf3805de080af207e00007f00017d5de070000001cd597d12c27dabc3713d5871cdcb7100000100010100007d000001000001000001000001000001
+=FrameStore_shelve#dbde0e1e 52f21448 1048576 909d801b7480c996800002807a02770001774cad80001180e66080cb108000018000010110dd80c93b8000010110dd80bf7680585b74b56e80cdcb80000001000101000080000001000001000001
+=FrameStore_vacant_frame#37f2bb5f f7757088 2097152 1b7480f0807f00017d10dd8000007fcb107e1b747ef0807e00016810dd7e6e577e3e807d00007d00017ca36f68a55568000001
 @./core/frames
-=FrameStore_end_step#a6dd9e05 00000000 4194304 000080
-=FrameStore_frame_of#3f1727fe b25d5f6e 4194304 1b7480cb107ef5a27e00117e25a37e00007c000001000001000001abc37f10dd7e405b7e585b72fe627f00117f6ce87f1c727ccdcb7c00000110dd7f93a27e35627effa17e000001000001585b7c00007f000001000001
-=FrameStore_is_oldest_busy#0596a340 c9a249ce 4194304 cb1080f5a28000118025a38067cb80000001000001000001000001
-=FrameStore_pattern_for#72da0b83 f80da63c 32768 abc380000080cb1073cb107300017300010110dd73c93b7300010110dd73c5d7736f9473000001000001
-=FrameStore_rest#028924d0 5d5c8d2d 4194304 5de08000027e00007f00007d
-=FrameStore_retire_oldest#ed4bd0c0 6f26d2c0 4194304 cb1080f5a280001180acf3805de080af207e00007f00017d5de070000001cd597d12c27dabc3713d5871cdcb7100000100010100007d000001000001000001000001000001
-=FrameStore_shelve#4a584ff8 52f21448 1048576 909d801b7480c996800002807a02770001774cad80001180e66080cb108000018000010110dd80c93b8000010110dd80bf7680585b74b56e80cdcb80000001000101000080000001000001000001
-=FrameStore_vacant_frame#d226fd2e f6412ec2 2097152 1b7480f0807f00017d10dd8000007fcb107e1b747ef0807e00016810dd7e6e577e3e807d00007d00017c75c26843af010001687e3468a55568000001
 =Frame_load#82ad16d2 eecfc74c 512 0001801b7489873389000080
+=Frame_new#70ada44c 5b848b6c 512 75c28043af01000180000080
 =Frame_put#1fd6eae4 f892c269 16384 cb41804323011b740110dd01000101fc6e0100010151fa80
 =Frame_words#83b46fe9 5eb00057 32768 10dd802a32010001801b7487a3b886fc7280bb3486000080
-=Listing_fill_from_frame#2c492d06 03421120 64 585b801b7482c93b81a3b887bed68700017c000187cb1d87bb34810001801b74873e5b87000080
-=Pattern_fits#936461d7 aeba3cc3 1048576 10dd800001801b74836e5782bb3482000101000180000080000077
-=Pattern_new#f5ed08d2 62d9371e 256 0001801b7485c93b85a3b88bbed68b000188000189cb1d8bbb34850001801b748bc6418b30fd80
-=Pattern_pack#23fc6744 eb33683f 1048576 0001801b7483ccc08210dd80585b010001801b7484ccc083000080
-=Pattern_unpack#62aa449b 9b410c5f 1048576 0001801b74836e57824323011b740110dd01000101fc6e01000101bb348210dd8035d501585b010001010001801b7484d74c83000080
 @./core/graphs
 =Graph_add#4bb7ce86 226fa55c 8192 abc380000080000001
 =Graph_add_switch#c8be6e9d 0cf8c9cf 2048 fe4580
@@ -130,6 +127,11 @@
 @./core/operations
 =is_true#020340c9 f0e05795 8388608 22f780
 =truth#31dce235 06659f10 4194304 00028000007f00007c
+@./core/patterns
+=Pattern_fits#17b2e2eb aeba3cc3 1048576 10dd800001801b74836e5782bb3482000101000180000080000077
+=Pattern_new#a7753f42 62d9371e 256 0001801b7485c93b85a3b88bbed68b000188000189cb1d8bbb34850001801b748bc6418b30fd80
+=Pattern_pack#9db80b6c eb33683f 1048576 0001801b7483ccc08210dd80585b010001801b7484ccc083000080
+=Pattern_unpack#55089c0f 9b410c5f 1048576 0001801b74836e57824323011b740110dd01000101fc6e01000101bb348210dd8035d501585b010001010001801b7484d74c83000080
 @./core/recordings
 =Recording_add#196e30e7 0db3f864 1048576 1b748082dd8093a280cdcb8000000100017a000080
 =Recording_new#2528673a 00000000 65536 000080
@@ -152,6 +154,8 @@
 =Tally_new#590b0d2b 4f99c18e 65536 2a3280
 @./core/timings
 =Timing_is_ideal#560aa3de 52a0584b 65536 10dd802a3280000001
+@./core/token_buffers
+=TokenBuffer_fill_from_frame#dbc41d27 03421120 64 585b801b7482c93b81a3b887bed68700017c000187cb1d87bb34810001801b74873e5b87000080
 @./core/windows
 =Window_admit_next#9724f3c2 208b85d4 2097152 3e808000000193a280b78280000001
 =Window_in_flight#92491233 78e9e6fb 33554432 70f680b78280000001

@@ -13,13 +13,14 @@ import ./batches {
   share_operands, stay_fired, times_listed,
 }
 import ./frame_stores {
-  FrameId, FrameStore, Listing, Place, are_all_before, are_placed, are_undisturbed, has_token,
-  is_in_use, totals_add_up, totals_start_and_end, waits_alone,
+  FrameId, FrameStore, Place, are_all_before, are_placed, are_undisturbed, has_token, is_in_use,
+  totals_add_up, totals_start_and_end, waits_alone,
 }
 import ./frames { Frame }
 import ./layouts { Layout, keeps_values }
 import ./matchers { Emission, Firing, Matcher, are_held, count_held, count_to }
 import ./stores { Side, Tag, Token, are_in_order, partner_of }
+import ./token_buffers { TokenBuffer }
 import ./watching { Detail }
 import ./windows { Window }
 import ./wirings { Destination, Wiring, count_for }
@@ -319,7 +320,7 @@ pub fn Batcher.tokens(self) -> List<Token> {
   }
 
   proof totals_start_and_end(@store, @layout)
-  var tokens = List<Token>(), listing = Listing()
+  var tokens = List<Token>(), buffer = TokenBuffer()
   tokens.reserve(@token_count)
   for iteration in @window.first..@window.end {
     invariant tokens.size == @store.total_before(iteration)
@@ -336,8 +337,8 @@ pub fn Batcher.tokens(self) -> List<Token> {
 
     proof totals_add_up(@store, @layout, iteration)
     if @store.is_empty_in(iteration) { continue }
-    listing.fill(@store, @layout, iteration)
-    for token in listing.tokens { tokens.push(token) }
+    @store.list_tokens(@layout, iteration, edit buffer)
+    for token in buffer.tokens { tokens.push(token) }
   }
 
   proof waits_within_window(self, @wiring())

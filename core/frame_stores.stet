@@ -8,10 +8,11 @@
 part proofs/frame_stores
 
 import ./accounts { may_wait, needs_pair }
-import ./frames { Frame, Word, are_ascending, find_operands, frame_bytes, is_in_words, ones_of }
-import ./layouts { Layout, Slot }
+import ./frames { Frame, Word, are_ascending, frame_bytes, ones_of }
+import ./layouts { Layout }
 import ./patterns { Pattern, is_packed }
 import ./stores { Side, Tag, Token, partner_of }
+import ./token_buffers { TokenBuffer }
 import ./wirings { other_side }
 
 pub type FrameId = u32
@@ -165,6 +166,107 @@ pub fn FrameStore.frame_of(edit self, layout: Layout, iteration: Size) -> FrameI
   id
 }
 
+fn FrameStore.vacant_frame(edit self, layout: Layout) -> FrameId {
+  proved require @is_valid(layout)
+  claim @is_valid_but_for(layout, result) and (old self).is_kept_in(layout, self)
+  claim every iteration, place in @places {
+    place is not :in_frame(_) or (old @places)[iteration] is :in_frame(_)
+  }
+
+  if @free.pop() is some(id) { return id }
+
+  // A step that has unpacked more often than there are frames keeps going back to the same
+  // iterations, and would fill their shelves with copies. Otherwise the frame that went idle last
+  // is usually the one with the longest wait ahead of it.
+  while @unpacked_count <= @frames.size and @idle.pop() is some(id) {
+    invariant @is_valid(layout) and (old self).is_kept_in(layout, self)
+    invariant @free.is_empty() and identical(@places, old @places)
+
+    @frames[id].is_listed_as_idle = false
+    if @frames[id].batch_count == 0 and @shelve(layout, id) { return id }
+  }
+
+  @frames.push(Frame(layout))
+  prove @frames[@frames.size - 1].is_valid(layout)
+  @bytes += frame_bytes(layout)
+  u32(@frames.size - 1)
+}
+
+// Returns false if a Home has no number for the pattern or the position.
+fn FrameStore.shelve(edit self, layout: Layout, id: FrameId) -> Bool {
+  proved require @is_valid(layout)
+    and @free.is_empty()
+    and id < @frames.size
+    and @frames[id].batch_count == 0
+  claim @is_valid_but_for(layout, if result { id } else { -1 })
+    and (old self).is_kept_in(layout, self)
+  claim if result {
+    every iteration, place in @places {
+      place is not :in_frame(_) or (old @places)[iteration] is :in_frame(_)
+    }
+  } else {
+    identical(@places, old @places)
+  }
+
+  if @patterns.get(@latest_pattern) is not some(latest) or not latest.fits(@frames[id]) {
+    @latest_pattern = @pattern_for(layout, @frames[id].words()) else return false
+  }
+
+  prove is_in_use(@frames, @places, id)
+  @move_out(layout, id)
+}
+
+inline fn FrameStore.move_out(edit self, layout: Layout, id: FrameId) -> Bool {
+  proved require @is_valid(layout)
+    and @free.is_empty()
+    and is_in_use(@frames, @places, id)
+    and @frames[id].batch_count == 0
+  proved require @patterns.get(@latest_pattern) is some(latest) and latest.is_for(@frames[id])
+  claim @is_valid_but_for(layout, if result { id } else { -1 })
+    and (old self).is_kept_in(layout, self)
+  claim if result {
+    every iteration, place in @places {
+      place is not :in_frame(_) or (old @places)[iteration] is :in_frame(_)
+    }
+  } else {
+    identical(@places, old @places)
+  }
+
+  iteration = @frames[id].iteration
+  edit shelf = @shelves[@shelf_number(iteration)]
+  pattern = @patterns[@latest_pattern]
+  at = u32.of(shelf.values.size) else return false
+  place = iteration % iterations_per_shelf
+  shelf.homes[place] = :shelved(@latest_pattern, at)
+  @places = proof_only(@places.with_item_at(iteration, :on_shelf(@frames[id])))
+  pattern.pack(edit @frames[id], edit shelf.values, proof_only(layout))
+  if place == iterations_per_shelf - 1 { shelf.values.shrink_to_fit() }
+  @bytes += 8 * pattern.slots.size
+  prove are_placed(layout, @frames, @places, @first)
+  prove are_free(@free, @places, @frames.size, id)
+  prove has_homes(@shelves.items(), @first, @end, @patterns, @places)
+  true
+}
+
+fn FrameStore.pattern_for(edit self, layout: Layout, take words: List<Word>) -> u16? {
+  proved require @is_valid(layout) and are_ascending(words)
+  claim @is_valid(layout)
+  claim if result is some(number) {
+    @patterns.get(number) is some(pattern)
+      and pattern.words == old words
+      and pattern.token_count == ones_of(old words)
+  }
+
+  if @pattern_by_words.get(words) is some(number) { return number }
+
+  number = try u16.of(@patterns.size)
+  pattern = Pattern(layout, words)
+  @bytes += 256 + 32 * words.size + 4 * pattern.token_count
+  @pattern_by_words[words] = number
+  @patterns.push(pattern)
+  number
+}
+
 inline fn FrameStore.move_in(edit self, layout: Layout, iteration: Size, id: FrameId) {
   proved require @is_valid_but_for(layout, id) and @first <= iteration <= @end
   proved require @places.get(iteration) is not some(:in_frame(_))
@@ -283,202 +385,47 @@ pub inline fn FrameStore.is_empty_in(self, iteration: Size) -> Bool {
   }
 }
 
-// An iteration's waiting tokens, in order of instruction. Its memory is reused for the next one's,
-// since most have only a few.
-pub type Listing { pub readonly tokens: List<Token> = [], operands: List<(Size, Side)> = [] }
-
-pub fn Listing.new() -> Listing { Listing {} }
-
-pub inline fn Listing.fill(edit self, store: FrameStore, layout: Layout, iteration: Size) {
-  proved require store.is_valid(layout)
-  claim @tokens.size == store.total_in(iteration)
-  claim every token in @tokens {
+// Fills a buffer with an iteration's waiting tokens, in order of instruction.
+pub inline fn FrameStore.list_tokens(
+  self,
+  layout: Layout,
+  iteration: Size,
+  edit buffer: TokenBuffer,
+) {
+  proved require @is_valid(layout)
+  claim buffer.tokens.size == @total_in(iteration)
+  claim every token in buffer.tokens {
     token.iteration == iteration and may_wait(layout.wiring, token)
   }
 
   claim every tag: Tag {
-    @tokens.count(token => tag.is_on(token))
-      == Int(tag.iteration == iteration and store.has(layout, tag))
+    buffer.tokens.count(token => tag.is_on(token))
+      == Int(tag.iteration == iteration and @has(layout, tag))
   }
 
-  match store.home_of(iteration) {
-    :framed(id) => @fill_from_frame(layout, store.frames[id])
+  match @home_of(iteration) {
+    :framed(id) => buffer.fill_from_frame(layout, @frames[id])
     :shelved(number, at) => {
-      values = store.shelves[store.shelf_number(iteration)].values
-      @fill_from_shelf(
+      values = @shelves[@shelf_number(iteration)].values
+      buffer.fill_from_shelf(
         layout,
-        store.patterns[number],
+        @patterns[number],
         values,
         at,
         iteration,
-        proof_only(store.frame_for(iteration)),
+        proof_only(@frame_for(iteration)),
       )
     }
   }
 
-  if @tokens.size > 1 { @tokens.sort_by(token => token.instruction) }
+  buffer.sort_by_instruction()
 }
 
 // Returns an iteration's waiting tokens, in order of instruction.
 pub fn FrameStore.tokens_in(self, layout: Layout, iteration: Size) -> List<Token> {
   proved require @is_valid(layout)
 
-  var listing = Listing()
-  listing.fill(self, layout, iteration)
-  listing.tokens
-}
-
-fn Listing.fill_from_frame(edit self, layout: Layout, frame: Frame) {
-  proved require frame.is_valid(layout)
-  claim are_tokens_of(layout, frame, @tokens)
-
-  find_operands(layout, frame.words(), edit @operands)
-  @tokens.clear()
-  for (instruction, side) in @operands {
-    value = frame.values[layout.slot_of(instruction, side)]
-    @tokens.push(Token { instruction, side, iteration: frame.iteration, value })
-  }
-
-  proof operands_are_tokens(frame.iteration, @operands, @tokens)
-}
-
-inline fn Listing.fill_from_shelf(
-  edit self,
-  layout: Layout,
-  pattern: Pattern,
-  values: [F64],
-  at: Size,
-  iteration: Size,
-  frame: ProofOnly<Frame>,
-) {
-  proved require pattern.is_valid(layout) and is_packed(pattern, values, at, frame)
-  proved require frame.is_valid(layout) and frame.iteration == iteration
-  claim are_tokens_of(layout, frame, @tokens)
-
-  find_operands(layout, pattern.words, edit @operands)
-  @tokens.clear()
-  for (instruction, side) in @operands {
-    value = values[at + place_in(pattern.slots, layout.slot_of(instruction, side))]
-    @tokens.push(Token { instruction, side, iteration, value })
-  }
-
-  prove every i, (instruction, side) in @operands {
-    identical(frame.values.get(layout.slot_at(instruction, side)), some(@tokens[i].value))
-  } by {
-    spec tag = Tag { instruction, side, iteration }
-    prove is_in_words(layout, pattern.words, tag.instruction, tag.side)
-  }
-
-  proof operands_are_tokens(frame.iteration, @operands, @tokens)
-}
-
-fn place_in(slots: [Slot], slot: Slot) -> Size {
-  claim if (every j in 0..slots.size {
-    every i in 0..j { slots[i] < slots[j] }
-  }) and slots.has(slot) {
-    slots.get(result) == slot
-  }
-
-  slots.partition_point(other => other < slot)
-}
-
-fn FrameStore.vacant_frame(edit self, layout: Layout) -> FrameId {
-  proved require @is_valid(layout)
-  claim @is_valid_but_for(layout, result) and (old self).is_kept_in(layout, self)
-  claim every iteration, place in @places {
-    place is not :in_frame(_) or (old @places)[iteration] is :in_frame(_)
-  }
-
-  if @free.pop() is some(id) { return id }
-
-  // A step that has unpacked more often than there are frames keeps going back to the same
-  // iterations, and would fill their shelves with copies. Otherwise the frame that went idle last
-  // is usually the one with the longest wait ahead of it.
-  while @unpacked_count <= @frames.size and @idle.pop() is some(id) {
-    invariant @is_valid(layout) and (old self).is_kept_in(layout, self)
-    invariant @free.is_empty() and identical(@places, old @places)
-
-    @frames[id].is_listed_as_idle = false
-    if @frames[id].batch_count == 0 and @shelve(layout, id) { return id }
-  }
-
-  @frames.push(Frame(layout))
-  prove @frames[@frames.size - 1].is_valid(layout)
-  @bytes += frame_bytes(layout)
-  u32(@frames.size - 1)
-}
-
-// Returns false if a Home has no number for the pattern or the position.
-fn FrameStore.shelve(edit self, layout: Layout, id: FrameId) -> Bool {
-  proved require @is_valid(layout)
-    and @free.is_empty()
-    and id < @frames.size
-    and @frames[id].batch_count == 0
-  claim @is_valid_but_for(layout, if result { id } else { -1 })
-    and (old self).is_kept_in(layout, self)
-  claim if result {
-    every iteration, place in @places {
-      place is not :in_frame(_) or (old @places)[iteration] is :in_frame(_)
-    }
-  } else {
-    identical(@places, old @places)
-  }
-
-  if @patterns.get(@latest_pattern) is not some(latest) or not latest.fits(@frames[id]) {
-    @latest_pattern = @pattern_for(layout, @frames[id].words()) else return false
-  }
-
-  prove is_in_use(@frames, @places, id)
-  @move_out(layout, id)
-}
-
-inline fn FrameStore.move_out(edit self, layout: Layout, id: FrameId) -> Bool {
-  proved require @is_valid(layout)
-    and @free.is_empty()
-    and is_in_use(@frames, @places, id)
-    and @frames[id].batch_count == 0
-  proved require @patterns.get(@latest_pattern) is some(latest) and latest.is_for(@frames[id])
-  claim @is_valid_but_for(layout, if result { id } else { -1 })
-    and (old self).is_kept_in(layout, self)
-  claim if result {
-    every iteration, place in @places {
-      place is not :in_frame(_) or (old @places)[iteration] is :in_frame(_)
-    }
-  } else {
-    identical(@places, old @places)
-  }
-
-  iteration = @frames[id].iteration
-  edit shelf = @shelves[@shelf_number(iteration)]
-  pattern = @patterns[@latest_pattern]
-  at = u32.of(shelf.values.size) else return false
-  place = iteration % iterations_per_shelf
-  shelf.homes[place] = :shelved(@latest_pattern, at)
-  @places = proof_only(@places.with_item_at(iteration, :on_shelf(@frames[id])))
-  pattern.pack(edit @frames[id], edit shelf.values, proof_only(layout))
-  if place == iterations_per_shelf - 1 { shelf.values.shrink_to_fit() }
-  @bytes += 8 * pattern.slots.size
-  prove are_placed(layout, @frames, @places, @first)
-  prove are_free(@free, @places, @frames.size, id)
-  prove has_homes(@shelves.items(), @first, @end, @patterns, @places)
-  true
-}
-
-fn FrameStore.pattern_for(edit self, layout: Layout, take words: List<Word>) -> u16? {
-  proved require @is_valid(layout) and are_ascending(words)
-  claim @is_valid(layout)
-  claim if result is some(number) {
-    @patterns.get(number) is some(pattern)
-      and pattern.words == old words
-      and pattern.token_count == ones_of(old words)
-  }
-
-  if @pattern_by_words.get(words) is some(number) { return number }
-
-  number = try u16.of(@patterns.size)
-  pattern = Pattern(layout, words)
-  @bytes += 256 + 32 * words.size + 4 * pattern.token_count
-  @pattern_by_words[words] = number
-  @patterns.push(pattern)
-  number
+  var buffer = TokenBuffer()
+  @list_tokens(layout, iteration, edit buffer)
+  buffer.tokens
 }

@@ -114,35 +114,6 @@ pub proof fn are_all_before(store: FrameStore, layout: Layout, iteration: Int) {
 
 pub spec fn FrameStore.total_before(self, end: Int) -> Int { total_before(@frames, @places, end) }
 
-spec fn are_tokens_of(layout: Layout, frame: Frame, tokens: [Token]) -> Bool {
-  tokens.size == frame.token_count
-    and (every token in tokens {
-      token.iteration == frame.iteration and may_wait(layout.wiring, token)
-    })
-    and every tag: Tag {
-      tokens.count(token => tag.is_on(token))
-        == Int(tag.iteration == frame.iteration and frame.has(layout, tag.instruction, tag.side))
-    }
-}
-
-proof fn operands_are_tokens(iteration: Int, operands: [(Size, Side)], tokens: [Token]) {
-  require tokens.size == operands.size
-  require every i, token in tokens {
-    token.instruction == operands[i].0
-      and token.side == operands[i].1
-      and token.iteration == iteration
-  }
-
-  claim every tag: Tag {
-    tokens.count(token => tag.is_on(token))
-      == if tag.iteration == iteration { operands.count_of((tag.instruction, tag.side)) } else { 0 }
-  }
-
-  if tokens.size > 0 {
-    operands_are_tokens(iteration, operands[..tokens.size - 1], tokens[..tokens.size - 1])
-  }
-}
-
 pub proof fn waits_alone(store: FrameStore, layout: Layout, tag: Tag) {
   require store.is_valid(layout) and store.has(layout, tag)
   claim needs_pair(layout.wiring, tag.instruction) and not store.has(layout, partner_of(tag))
