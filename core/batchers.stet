@@ -52,6 +52,10 @@ pub type Batcher {
 // Each loop variable that arrives by itself starts its own line of batches, and they only divide.
 const most_parts = 3
 
+// Dropping the batches that have fired moves the rest of the queue, which a narrow step shouldn't
+// pay for each time. This many take only 2 KB, so the queue still stays in the fastest cache.
+const most_fired_in_queue = 256
+
 type Ready { frame: FrameId, batch: BatchId, firings: ProofOnly<List<Firing>> }
 
 pub spec fn Batcher.is_valid(self, wiring: Wiring) -> Bool { @is_valid_but_for(wiring, -1, 0) }
@@ -419,7 +423,7 @@ pub inline fn Batcher.fire(
     }
   }
 
-  if @first_ready >= 256 {
+  if @first_ready >= most_fired_in_queue {
     @queue.remove_range(0, @first_ready)
     @first_ready = 0
   }

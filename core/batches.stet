@@ -20,6 +20,7 @@ import ./layouts {
 import ./matchers { Emission, Firing }
 import ./operations { Operation, is_true }
 import ./presence { flipping_masked, flipping_one, ones, ones_in }
+import ./sizes
 import ./sparse_sets { SparseSet }
 import ./stores { Side, Tag }
 import ./watching { Detail }
@@ -315,7 +316,10 @@ const no_bits: Block = [0; block_size]
 
 // About how much memory it takes.
 fn Route.bytes(self) -> Size {
-  256 + 8 * @conditions.size + 104 * @changes.size + 4 * @made_ready.size
+  sizes.route
+    + sizes.condition * @conditions.size
+    + sizes.change * @changes.size
+    + sizes.number * @made_ready.size
 }
 
 pub inline fn Route.fits(self, frame: Frame) -> Bool {
@@ -539,7 +543,7 @@ pub fn Catalog.merge(edit self, wiring: Wiring, layout: Layout, edit parts: List
   spec members = ready
   merged = @batches_of(wiring, layout, ready)
   prove are_batches_of(@lists, parts, members)
-  @bytes += 128 + 4 * parts.size
+  @bytes += sizes.merge + sizes.number * parts.size
   @merges[parts] = merged
   parts = merged
 }
@@ -557,7 +561,9 @@ fn Catalog.add(edit self, wiring: Wiring, layout: Layout, instructions: [u32]) -
   @links.push(not_a_link)
   @lists = proof_only(@lists + [instructions])
   @ids[copy instructions] = id
-  @bytes += 448 + 32 * instructions.size + 8 * @batches[id].outputs.size
+  @bytes += sizes.batch
+    + sizes.member * instructions.size
+    + sizes.output * @batches[id].outputs.size
   id
 }
 

@@ -342,9 +342,11 @@ pub data Policy {
   is_watched: Bool = true,
 }
 
+// README.md gives this and `base_bytes` as the allowance for batches, so change them together.
 const bytes_per_token = 128
 
-// Preparing batches costs about as much as a few iterations do without them.
+// Preparing batches costs about as much as a few iterations do without them, so a run that's
+// shorter than that never tries.
 pub fn Policy.new(instruction_count: Size) -> Policy {
   base_bytes = 1024 * (256 + instruction_count)
   Policy { next_try: 2048 + instruction_count, wait: base_bytes / 32, base_bytes }
@@ -402,15 +404,23 @@ pub fn Engine.review(
   }
 }
 
-// Whether the mean iteration fires only a tiny part of the graph. Shelving a frame or trying a
-// route can go through the presence bits for all of it.
+// Shelving a frame or trying a route can go through the presence bits of the whole graph. Those of
+// this many instructions are 16 words, which is about as much work as one firing saves in a batch.
+const most_instructions_per_firing = 512
+
+// Whether the mean iteration fires too small a part of the graph for batches to pay.
 fn Engine.has_sparse_frames(self, wiring: Wiring, firings: Size) -> Bool {
-  firings < wiring.actions.size / 512 * @window().end
+  firings < wiring.actions.size / most_instructions_per_firing * @window().end
 }
 
-// To list its tokens, a batcher visits every iteration in flight, even one that has none.
+// To list its tokens, a batcher visits every iteration in flight, even one that has none. Passing
+// an empty one is quick, so a call can afford this many, or a few for each token that it lists.
+// Both are well inside what `is_quick_to_list` promises.
+const idle_iterations_per_list = 128
+const idle_iterations_per_token = 4
+
 fn is_sparse_window(window: Window, token_count: Size) -> Bool {
-  window.in_flight() > max(128, 4 * token_count)
+  window.in_flight() > max(idle_iterations_per_list, idle_iterations_per_token * token_count)
 }
 
 fn Policy.back_off(edit self, firings: Size) {

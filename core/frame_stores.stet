@@ -11,6 +11,7 @@ import ./accounts { may_wait, needs_pair }
 import ./frames { Frame, Word, are_ascending, frame_bytes, ones_of }
 import ./layouts { Layout }
 import ./patterns { Pattern, is_packed }
+import ./sizes
 import ./stores { Side, Tag, Token, partner_of }
 import ./token_buffers { TokenBuffer }
 import ./wirings { other_side }
@@ -241,7 +242,7 @@ inline fn FrameStore.move_out(edit self, layout: Layout, id: FrameId) -> Bool {
   @places = proof_only(@places.with_item_at(iteration, :on_shelf(@frames[id])))
   pattern.pack(edit @frames[id], edit shelf.values, proof_only(layout))
   if place == iterations_per_shelf - 1 { shelf.values.shrink_to_fit() }
-  @bytes += 8 * pattern.slots.size
+  @bytes += sizes.value * pattern.slots.size
   prove are_placed(layout, @frames, @places, @first)
   prove are_free(@free, @places, @frames.size, id)
   prove has_homes(@shelves.items(), @first, @end, @patterns, @places)
@@ -261,7 +262,7 @@ fn FrameStore.pattern_for(edit self, layout: Layout, take words: List<Word>) -> 
 
   number = try u16.of(@patterns.size)
   pattern = Pattern(layout, words)
-  @bytes += 256 + 32 * words.size + 4 * pattern.token_count
+  @bytes += sizes.pattern + sizes.pattern_word * words.size + sizes.number * pattern.token_count
   @pattern_by_words[words] = number
   @patterns.push(pattern)
   number
@@ -363,7 +364,7 @@ pub fn FrameStore.retire_oldest(edit self) -> Bool {
   @first += 1
   @bytes -= iteration_bytes
   if @first % iterations_per_shelf == 0 and @shelves.pop_front() is some(shelf) {
-    @bytes -= 8 * shelf.values.size
+    @bytes -= sizes.value * shelf.values.size
   }
 
   prove are_placed(@layout, @frames, @places, @first)

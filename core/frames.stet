@@ -64,6 +64,8 @@ pub fn Frame.new(layout: Layout) -> Frame {
   }
 }
 
+// About how much memory a frame takes. A value, a word and a block's place in the index are 8 bytes
+// each.
 pub fn frame_bytes(layout: Layout) -> Size {
   8 * (layout.blank_values.size + layout.word_count() + layout.index_size())
 }
@@ -171,10 +173,14 @@ fn indexed_words(index: SparseSet, presence: [u64]) -> List<Word> {
   words
 }
 
-// An index misses no token, and its size follows how many there are, however large the frame is.
 pub spec fn Frame.has_sound_index(self) -> Bool {
-  @index is not some(index)
-    or covers(index, @presence) and index.members.size <= 2 * @token_count + 8
+  @index is not some(index) or is_sound(index, @presence, @token_count)
+}
+
+// An index misses no token, and its size follows how many there are, however large the frame is.
+// This has its own copy of the limit, so that raising the one in `tidy_index` breaks the proof.
+spec fn is_sound(index: SparseSet, presence: [u64], token_count: Int) -> Bool {
+  covers(index, presence) and index.members.size <= 2 * token_count + 8
 }
 
 spec fn covers(index: SparseSet, presence: [u64]) -> Bool {
@@ -196,12 +202,20 @@ pub fn Frame.index_word(edit self, word: u32) {
   }
 }
 
+// Rebuilding an index leaves at most one block for each token. Waiting until it has twice that
+// means that most are dropped, which pays for the rebuilding. The spare ones keep a frame with
+// hardly any tokens from being rebuilt at each change.
+const most_blocks_per_token = 2
+const spare_blocks = 8
+
 // Blocks stay in the index when they're emptied, until they're most of it.
 pub inline fn tidy_index(edit index: SparseSet, presence: [u64], token_count: Int) {
   proved require covers(index, presence) and token_count == ones_in(presence)
-  claim covers(index, presence) and index.members.size <= 2 * token_count + 8
+  claim is_sound(index, presence, token_count)
 
-  if index.members.size > 2 * token_count + 8 { rebuild(edit index, presence) }
+  if index.members.size > most_blocks_per_token * token_count + spare_blocks {
+    rebuild(edit index, presence)
+  }
 }
 
 fn rebuild(edit index: SparseSet, presence: [u64]) {

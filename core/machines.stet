@@ -446,6 +446,10 @@ pub fn Machine.step(edit self) fails RunError {
   }
 }
 
+// This is enough that leaving `advance` to record them costs little for each, and few enough that
+// `emitted` stays small however long the run is.
+const emissions_per_advance = 64
+
 // Steps a machine until it finishes or has a good many outputs in `emitted`. This is quicker than
 // `step`, and leaves nothing of use in `fired`, `busy` or `queued`. Its steps are brief, so the
 // machine mustn't be watched.
@@ -469,7 +473,7 @@ pub fn advance(edit machine: Machine) fails RunError {
 
   machine.emitted.clear()
   spec start = machine
-  while not machine.is_finished() and machine.emitted.size < 64 {
+  while not machine.is_finished() and machine.emitted.size < emissions_per_advance {
     invariant machine.has_advanced(start)
 
     spec before = machine.history
