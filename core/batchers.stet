@@ -952,7 +952,7 @@ inline fn Batcher.admit_held(edit self, wiring: Wiring) {
     and not @is_holding()
 
   var held = @held.take()
-  _ = @window.admit_next()
+  @window.admit_next()
   spec (admitted, id) = (self, held[0].frame)
   proof admits(wiring, old self, self)
   for done, fired in held {

@@ -231,7 +231,7 @@ pub fn Matcher.slide_window(edit self, kept: Size? = none) {
   if @held.is_empty() or @window.is_full() { return }
 
   var held = @held.take()
-  _ = @window.admit_next()
+  @window.admit_next()
   for done, (destination, value) in held {
     invariant every tag: Tag {
       if takes_token(@wiring, tag) {

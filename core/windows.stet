@@ -20,20 +20,21 @@ pub fn Window.new(limit: Throttle?) -> Window {
 
 pub fn Window.in_flight(self) -> Size { @end - @first }
 
-pub fn Window.is_full(self) -> Bool { @limit is some(limit) and @in_flight() >= limit }
-
-// Lets the next iteration in, if there's room for it.
-pub fn Window.admit_next(edit self) -> Bool {
-  claim result == (@limit is not some(limit) or old @end - @first < limit)
-  claim @end == if result { old @end + 1 } else { old @end }
-  claim @first == old @first and @limit == old @limit
+pub fn Window.is_full(self) -> Bool {
+  claim result == (@limit is some(limit) and @end - @first >= limit)
 
   // The harm to rule out: a machine with nothing in flight, waiting for its own throttle.
-  claim @in_flight() >= 1
+  claim if result { @in_flight() >= 1 }
 
-  if @is_full() { return false }
+  @limit is some(limit) and @in_flight() >= limit
+}
+
+// Lets the next iteration in.
+pub fn Window.admit_next(edit self) {
+  proved require not @is_full()
+  claim @end == old @end + 1 and @first == old @first and @limit == old @limit
+
   @end += 1
-  true
 }
 
 pub fn Window.retire_oldest(edit self) {
