@@ -59,20 +59,20 @@
 =Frame_words#83b46fe9 5eb00057 32768 10dd802a32010001801b7487a3b886fc7280bb3486000080
 @./core/graphs
 =Graph_add#4bb7ce86 226fa55c 8192 abc380000080000001
-=Graph_add_switch#c8be6e9d 0cf8c9cf 2048 fe4580
+=Graph_add_switch#c8be6e9d 05b239f3 2048 396880
 =Graph_check_known#1eec0ba9 d02c521c 32768 10dd80cb10801b7480585b80000280000001000080
 =Graph_check_operands#8ac7085d eb46da35 16384 abc38010dd80abc37f00017f00000110dd8010dd7410dd74000080000001000001
-=Graph_compute#1e9fcb02 fc0877a2 16384 abc38010dd80000180000174e09280000001
+=Graph_compute#1e9fcb02 c6dfb1f5 16384 abc38010dd80000180000174a11280000001
 =Graph_max#a3a1e18f 226fa55c 1024 abc380000080000001
 =Graph_min#716ca2e0 226fa55c 1024 abc380000080000001
 =Graph_multiply#ba1b234b 226fa55c 2048 abc380000080000001
 =Graph_next#2b353d06 7c5e4f80 2048 abc380abc38010dd80abc380a112800001011b74013e8001000101bb3401000101000201000101000101000001000001000001000001
 =Graph_output#65d91c26 6ec05973 2048 abc380a36f806f9480000001000001
-=Graph_start#41de379d 1a4e926d 2048 e09280
+=Graph_start#41de379d cad7507a 2048 a11280
 =Graph_subtract#48574b66 226fa55c 1024 abc380000080000001
 =Graph_switch#f3674c88 6f62fd25 2048 abc38030fd80000001
-=add_instruction#9d4223e4 2718cca3 16384 10dd803f5e80cdcb8000000110dd8010dd7f3f5e7ecdcb7e000001000080
-=new_wire#04ce4557 56297d26 16384 7e3480b78280000001
+=Ledger_add_instruction#1b4d1eff 68a42cdf 16384 10dd803f5e80cdcb8000000110dd8010dd7f3f5e7ecdcb7e0000012a3280
+=Ledger_new_wire#dffad289 1f0defa0 16384 a36f80b78280000001
 =outputs_of#ef4e3fa0 00000000 65536 000080
 =reader_counts_of#ae4d4d2c 00000000 65536 000080
 @./core/kernels
@@ -157,9 +157,9 @@
 @./core/token_buffers
 =TokenBuffer_fill_from_frame#dbc41d27 03421120 64 585b801b7482c93b81a3b887bed68700017c000187cb1d87bb34810001801b74873e5b87000080
 @./core/windows
-=Window_admit_next#9724f3c2 208b85d4 2097152 3e808000000193a280b78280000001
+=Window_admit_next#9724f3c2 a6cece4b 2097152 93a280b78280000001
 =Window_in_flight#92491233 78e9e6fb 33554432 70f680b78280000001
-=Window_is_full#4b8ae568 e7e07f7a 4194304 10dd8074b77f00007b
+=Window_is_full#4b8ae568 e7e07f7a 4194304 10dd8074b78000007a
 =Window_new#7d4e6f37 00000000 65536 000080
 =Window_retire_oldest#c9c5bb91 ddb0f0f7 2097152 f9e580
 @./core/wirings

@@ -41,55 +41,70 @@ pub type Graph {
   pub readonly starts: List<Start> = [],
   pub readonly wire_count: Size = 0,
   pub readonly output_count: Size = 0,
-  wires: List<Wire> = [],            // By number.
   outputs: List<Output> = [],        // By number.
-  reader_counts: List<Size> = [],    // By wire. These save each run a pass over the instructions.
-  digest: Digest = Digest(),         // Of the calls that have succeeded.
   awaiting_next: Set<Size> = Set(),  // The wires from `start` that have no `next` yet.
-  origins: ProofOnly<Origins> = proof_only(Origins { definitions: [], writers: [] }),
+  ledger: Ledger = Ledger {},
 }
   // The instructions and the starting tokens carry out the wires' definitions.
-  claim @origins.definitions.size == @wire_count
-  claim every number, definition in @origins.definitions { reads_earlier(definition, number) }
-  claim every instruction in @instructions { is_part_of(@origins.definitions, instruction) }
-  claim every start in @starts { is_start_of(@origins.definitions, start) }
-  claim every wire in @awaiting_next { @origins.definitions.get(wire) is some(:variable(_, none)) }
+  claim @ledger.origins.definitions.size == @wire_count
+  claim every number, definition in @ledger.origins.definitions {
+    reads_earlier(definition, number)
+  }
+  claim every instruction in @instructions { is_part_of(@ledger.origins.definitions, instruction) }
+  claim every start in @starts { is_start_of(@ledger.origins.definitions, start) }
+  claim every wire in @awaiting_next {
+    @ledger.origins.definitions.get(wire) is some(:variable(_, none))
+  }
   claim switches_come_first(@instructions)
 
   // No call gives a wire a second source of tokens, or two outputs one number.
-  claim @origins.writers.size == @wire_count
-  claim every wire, writer in @origins.writers {
-    has_writer(@instructions, @origins.definitions, wire, writer)
+  claim @ledger.origins.writers.size == @wire_count
+    and @ledger.origins.next_writer == @instructions.size
+  claim every wire, writer in @ledger.origins.writers {
+    has_writer(@instructions, @ledger.origins.definitions, wire, writer)
   }
-  claim every wire, definition in @origins.definitions {
+  claim every wire, definition in @ledger.origins.definitions {
     start_count(@starts, wire) == Int(definition is :variable(_, _))
   }
   claim are_numbered(@instructions, @output_count)
 
   // No call lets in a wire that the graph didn't make, or forgets one that it did.
-  claim @wires.size == @wire_count and every number, wire in @wires { wire.number == number }
+  claim @ledger.wires.size == @wire_count
+    and every number, wire in @ledger.wires { wire.number == number }
   claim @outputs.size == @output_count
-  claim every start in @starts { is_among(@wires, :wire(start.wire)) }
-  claim every instruction in @instructions { uses_only(@wires, @outputs, instruction) }
+  claim every start in @starts { is_among(@ledger.wires, :wire(start.wire)) }
+  claim every instruction in @instructions { uses_only(@ledger.wires, @outputs, instruction) }
   claim every pub method {
-    (old @wires).is_prefix_of(@wires) and (old @outputs).is_prefix_of(@outputs)
+    (old @ledger.wires).is_prefix_of(@ledger.wires) and (old @outputs).is_prefix_of(@outputs)
   }
 
-  claim @reader_counts.size == @wire_count and are_counted(@instructions, @reader_counts)
+  claim @ledger.reader_counts.size == @wire_count
+    and are_counted(@instructions, @ledger.reader_counts)
 
   // A call that fails leaves the graph as it was.
   claim every pub method {
     if fails { identical(self, old self) }
   }
 
-// By wire, its definition and the number of the instruction that writes it.
-spec data Origins { definitions: List<Definition>, writers: List<Int> }
+// What a graph keeps track of as its calls add wires and instructions. A Graph's claims don't hold
+// halfway through a call, so the helpers that do one part of it have to be methods of this instead.
+type Ledger {
+  wires: List<Wire> = [],          // By number.
+  reader_counts: List<Size> = [],  // By wire. These save each run a pass over the instructions.
+  digest: Digest = Digest(),       // Of the calls that have succeeded.
+  origins: ProofOnly<Origins> =
+    proof_only(Origins { definitions: [], writers: [], next_writer: 0 }),
+}
+
+// By wire, its definition and the number of the instruction that writes it. `next_writer` is the
+// number that the next instruction will have.
+spec data Origins { definitions: List<Definition>, writers: List<Int>, next_writer: Int }
 
 pub fn outputs_of(graph: Graph) -> [Output] { graph.outputs }
-pub fn reader_counts_of(graph: Graph) -> [Size] { graph.reader_counts }
+pub fn reader_counts_of(graph: Graph) -> [Size] { graph.ledger.reader_counts }
 
-pub spec fn writers_of(graph: Graph) -> [Int] { graph.origins.writers }
-pub spec fn definitions_of(graph: Graph) -> [Definition] { graph.origins.definitions }
+pub spec fn writers_of(graph: Graph) -> [Int] { graph.ledger.origins.writers }
+pub spec fn definitions_of(graph: Graph) -> [Definition] { graph.ledger.origins.definitions }
 
 // Whether an operand is a constant, or one of these wires.
 spec fn is_among(wires: [Wire], operand: Operand) -> Bool {
@@ -97,7 +112,7 @@ spec fn is_among(wires: [Wire], operand: Operand) -> Bool {
 }
 
 spec fn has_foreign(graph: Graph, operands: [Operand]) -> Bool {
-  any operand in operands { not is_among(graph.wires, operand) }
+  any operand in operands { not is_among(graph.ledger.wires, operand) }
 }
 
 spec fn uses_only(wires: [Wire], outputs: [Output], instruction: Instruction) -> Bool {
@@ -164,16 +179,8 @@ pub fn Graph.new() -> Graph { Graph {} }
 
 // Returns a wire that has one token, in iteration 0. Pass it to `next` to make it a loop variable.
 pub fn Graph.start(edit self, value: F64) -> Operand {
-  @digest.add(:start, [:constant(value)])
-  wire = new_wire(
-    edit @wire_count,
-    edit @wires,
-    edit @reader_counts,
-    @digest.mark(),
-    edit @origins,
-    proof_only(@instructions.size),
-    proof_only(:variable(value, none)),
-  )
+  @ledger.digest.add(:start, [:constant(value)])
+  wire = @ledger.new_wire(edit @wire_count, proof_only(:variable(value, none)))
   @starts.push(Start { wire, value })
   _ = @awaiting_next.add(wire.number)
   :wire(wire)
@@ -191,15 +198,16 @@ pub fn Graph.next(edit self, variable: Operand, value: Operand) fails BuildError
     fail if @starts.any(start => start.wire == wire) { :second_next } else { :not_a_variable }
   }
 
-  @digest.add(:next, [variable, value])
+  @ledger.digest.add(:next, [variable, value])
   _ = @awaiting_next.swap_remove(wire.number)
-  @origins = proof_only(
+  @ledger.origins = proof_only(
     Origins {
-      definitions: meanings.with_next(@origins.definitions, wire.number, value),
-      writers: @origins.writers.with_item_at(wire.number, @instructions.size),
+      ..@ledger.origins,
+      definitions: meanings.with_next(@ledger.origins.definitions, wire.number, value),
+      writers: @ledger.origins.writers.with_item_at(wire.number, @instructions.size),
     }
   )
-  add_instruction(edit @instructions, edit @reader_counts, Instruction {
+  @ledger.add_instruction(edit @instructions, Instruction {
     action: :next(wire),
     left: value,
     right: none,
@@ -211,11 +219,11 @@ pub fn Graph.output(edit self, value: Operand) -> Output fails BuildError {
   claim (fails :unknown_wire) == has_foreign(old self, [value])
 
   @check_operands(value, none)
-  @digest.add(:output, [value])
-  output = Output { number: @output_count, mark: @digest.mark() }
+  @ledger.digest.add(:output, [value])
+  output = Output { number: @output_count, mark: @ledger.digest.mark() }
   @outputs.push(output)
   @output_count += 1
-  add_instruction(edit @instructions, edit @reader_counts, Instruction {
+  @ledger.add_instruction(edit @instructions, Instruction {
     action: :output(output),
     left: value,
     right: none,
@@ -289,33 +297,17 @@ pub fn Graph.switch(edit self, condition: Operand, value: Operand) -> (Operand, 
   claim (fails :unknown_wire) == has_foreign(old self, [condition, value])
 
   @check_operands(condition, value)
-  @digest.add(:switch, [condition, value])
+  @ledger.digest.add(:switch, [condition, value])
   @add_switch(condition, value)
 }
 
 fn Graph.add_switch(edit self, condition: Operand, value: Operand) -> (Operand, Operand) {
-  proved require is_among(@wires, condition) and is_among(@wires, value)
+  proved require is_among(@ledger.wires, condition) and is_among(@ledger.wires, value)
   proved require condition is :wire(_) or value is :wire(_)
 
-  if_true = new_wire(
-    edit @wire_count,
-    edit @wires,
-    edit @reader_counts,
-    @digest.mark(),
-    edit @origins,
-    proof_only(@instructions.size),
-    proof_only(:switched(condition, true, value)),
-  )
-  if_false = new_wire(
-    edit @wire_count,
-    edit @wires,
-    edit @reader_counts,
-    @digest.mark(),
-    edit @origins,
-    proof_only(@instructions.size),
-    proof_only(:switched(condition, false, value)),
-  )
-  add_instruction(edit @instructions, edit @reader_counts, Instruction {
+  if_true = @ledger.new_wire(edit @wire_count, proof_only(:switched(condition, true, value)))
+  if_false = @ledger.new_wire(edit @wire_count, proof_only(:switched(condition, false, value)))
+  @ledger.add_instruction(edit @instructions, Instruction {
     action: :switch(if_true, if_false),
     left: condition,
     right: value,
@@ -333,27 +325,21 @@ pub fn Graph.merge(edit self, condition: Operand, if_true: Operand, if_false: Op
   @check_known(if_true)
   @check_known(if_false)
   @check_operands(condition, none)
-  @digest.add(:merge, [condition, if_true, if_false])
+  @ledger.digest.add(:merge, [condition, if_true, if_false])
 
   // Both gates write to one wire, but the switch only opens one of them in each iteration.
   (true_trigger, false_trigger) = @add_switch(condition, :constant(0.0))
-  wire = new_wire(
-    edit @wire_count,
-    edit @wires,
-    edit @reader_counts,
-    @digest.mark(),
-    edit @origins,
-    proof_only(@instructions.size),
-    proof_only(:merged(condition, if_true, if_false)),
-  )
+  wire = @ledger.new_wire(edit @wire_count, proof_only(:merged(condition, if_true, if_false)))
   action = Action.compute(:gate, wire)
-  add_instruction(edit @instructions, edit @reader_counts, Instruction {
+  @ledger.add_instruction(edit @instructions, Instruction {
     action,
     left: if_true,
     right: true_trigger,
   })
 
-  add_instruction(edit @instructions, edit @reader_counts, Instruction {
+  // Without this step, it takes a long search to count both gates' operands at once.
+  prove are_counted(@instructions, @ledger.reader_counts)
+  @ledger.add_instruction(edit @instructions, Instruction {
     action,
     left: if_false,
     right: false_trigger,
@@ -367,17 +353,12 @@ fn Graph.compute(edit self, operation: Operation, left: Operand, right: Operand?
   claim (fails :unknown_wire) == has_foreign(old self, [left, right else left])
 
   @check_operands(left, right)
-  @digest.add(:compute(operation), [left, right else :constant(0.0)])
-  wire = new_wire(
+  @ledger.digest.add(:compute(operation), [left, right else :constant(0.0)])
+  wire = @ledger.new_wire(
     edit @wire_count,
-    edit @wires,
-    edit @reader_counts,
-    @digest.mark(),
-    edit @origins,
-    proof_only(@instructions.size),
     proof_only(:computed(operation, left, right else :constant(0.0))),
   )
-  add_instruction(edit @instructions, edit @reader_counts, Instruction {
+  @ledger.add_instruction(edit @instructions, Instruction {
     action: :compute(operation, wire),
     left,
     right,
@@ -386,34 +367,32 @@ fn Graph.compute(edit self, operation: Operation, left: Operand, right: Operand?
   :wire(wire)
 }
 
-// The instruction that writes it has to be added next.
-fn new_wire(
-  edit count: Size,
-  edit wires: List<Wire>,
-  edit reader_counts: List<Size>,
-  mark: Mark,
-  edit origins: ProofOnly<Origins>,
-  writer: ProofOnly<Int>,
-  definition: ProofOnly<Definition>,
-) -> Wire {
-  origins = proof_only(
-    Origins { definitions: origins.definitions + [definition], writers: origins.writers + [writer] }
+// The call has to be in the digest already, and the instruction that writes the wire has to be
+// added next.
+fn Ledger.new_wire(edit self, edit count: Size, definition: ProofOnly<Definition>) -> Wire {
+  @origins = proof_only(
+    Origins {
+      ..@origins,
+      definitions: @origins.definitions + [definition],
+      writers: @origins.writers + [@origins.next_writer],
+    }
   )
-  wire = Wire { number: count, mark }
-  wires.push(wire)
-  reader_counts.push(0)
+  wire = Wire { number: count, mark: @digest.mark() }
+  @wires.push(wire)
+  @reader_counts.push(0)
   count += 1
   wire
 }
 
-fn add_instruction(
+fn Ledger.add_instruction(
+  edit self,
   edit instructions: List<Instruction>,
-  edit reader_counts: [Size],
   instruction: Instruction,
 ) {
-  if instruction.left is :wire(wire) { reader_counts[wire.number] += 1 }
-  if instruction.right is some(:wire(wire)) { reader_counts[wire.number] += 1 }
+  if instruction.left is :wire(wire) { @reader_counts[wire.number] += 1 }
+  if instruction.right is some(:wire(wire)) { @reader_counts[wire.number] += 1 }
   instructions.push(instruction)
+  @origins = proof_only(Origins { ..@origins, next_writer: instructions.size })
 }
 
 fn Graph.check_operands(self, left: Operand, right: Operand?) fails BuildError {
@@ -423,7 +402,7 @@ fn Graph.check_operands(self, left: Operand, right: Operand?) fails BuildError {
 }
 
 fn Graph.check_known(self, operand: Operand) fails BuildError {
-  if operand is :wire(wire) and @wires.get(wire.number) != wire { fail :unknown_wire }
+  if operand is :wire(wire) and @ledger.wires.get(wire.number) != wire { fail :unknown_wire }
 }
 
 // Lists the starting tokens and then the numbered instructions, one on each line.

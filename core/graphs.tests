@@ -39,7 +39,7 @@ test "each call adds the operation that it's named after" {
   _ = [graph.equal(x, x), graph.gate(x, x), graph.negate(x), graph.abs(x)]
   _ = [graph.floor(x), graph.sqrt(x), graph.sin(x), graph.cos(x)]
   for number, operation in Operation.all {
-    expect graph.instructions[number].action == :compute(operation, graph.wires[number + 1])
+    expect graph.instructions[number].action == :compute(operation, graph.ledger.wires[number + 1])
   }
 }
 
@@ -78,7 +78,10 @@ test "next can feed only a wire from start, and only once" {
   expect graph.next(negated, variable) fails :not_a_variable
   expect graph.next(:constant(1.0), variable) fails :not_a_variable
   expect graph.next(variable, :constant(1.0)) fails :only_constants
-  expect graph.next(:wire(Wire { ..graph.wires[0], number: 2 }), variable) fails :unknown_wire
+  expect graph.next(
+    :wire(Wire { ..graph.ledger.wires[0], number: 2 }),
+    variable,
+  ) fails :unknown_wire
   graph.next(variable, negated)
   expect graph.next(variable, negated) fails :second_next
   expect graph.listing() == "start 0 -> w0\n0: negate w0 -> w1\n1: next w1 -> w0\n"
