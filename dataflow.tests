@@ -1,3 +1,5 @@
+import ./bench/loops { add_counter, delayed }
+
 // The length of (3, 4), divided by that 3. The 3 has to wait in the store for three steps.
 fn secant() -> (Graph, Output) {
   var graph = Graph()
@@ -151,22 +153,6 @@ test "a merge that gets both branches stalls, and doesn't drop one" {
   var graph = Graph()
   _ = graph.output(graph.merge(graph.start(1.0), graph.start(5.0), graph.start(6.0)))
   expect run(graph) fails :stalled(Stall { tokens: [Token { instruction: 2, side: :left, .. }] })
-}
-
-// Adds a loop that counts up to `count`. Returns its index, and a condition that's true until then.
-fn add_counter(edit graph: Graph, count: Int) -> (Operand, Operand) {
-  variable = graph.start(0.0)
-  is_running = graph.less(variable, :constant(F64(count)))
-  (index, _) = graph.switch(is_running, variable)
-  graph.next(variable, graph.add(index, :constant(1.0)))
-  (index, is_running)
-}
-
-// Returns `value` after that many more steps.
-fn delayed(edit graph: Graph, value: Operand, steps: Int) -> Operand {
-  var late = value
-  for _ in 0..steps { late = graph.add(late, :constant(0.0)) }
-  late
 }
 
 fn any_throttle() -> Throttle? { each(none, some(1), some(2), some(5), some(Int.max_value())) }

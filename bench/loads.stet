@@ -3,6 +3,7 @@
 import dataflow { Graph, Operand, Output }
 import random
 import ../demo/tides { Harbor, Term, tide_graph }
+import ./loops { add_counter }
 
 pub data Load { graph: Graph, outputs: List<Output> }
 
@@ -178,13 +179,4 @@ pub fn rare_branch(width: Size, iterations: Size) -> Load {
   (rare, _) = graph.switch(graph.equal(index, :constant(F64(iterations / 8))), is_low)
   for _ in 0..width { _ = graph.add(rare, rare) }
   Load { graph, outputs: [output] }
-}
-
-// Adds a loop that counts up to `count`. Returns its index, and a condition that's true until then.
-fn add_counter(edit graph: Graph, count: Size) -> (Operand, Operand) {
-  variable = graph.start(0.0)
-  is_running = graph.less(variable, :constant(F64(count)))
-  (index, _) = graph.switch(is_running, variable)
-  graph.next(variable, graph.add(index, :constant(1.0)))
-  (index, is_running)
 }

@@ -1,14 +1,6 @@
-import ./graphs { Graph, Operand }
+import ../bench/loops { add_endless_loop }
+import ./graphs { Graph }
 import ./matchers { Emission, Firing }
-
-// Adds a loop that never ends, and takes `steps` to go around. Returns its variable.
-fn add_endless_loop(edit graph: Graph, steps: Size) -> Operand {
-  variable = graph.start(0.0)
-  var value = variable
-  for _ in 1..steps { value = graph.add(value, :constant(1.0)) }
-  graph.next(variable, value)
-  variable
-}
 
 const budget = 16_000
 

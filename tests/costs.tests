@@ -3,22 +3,7 @@
 
 import dataflow { Graph, Latencies, Machine, Operand, Settings }
 import sim
-
-// Returns `value` after that many more steps.
-fn delayed(edit graph: Graph, value: Operand, steps: Int) -> Operand {
-  var late = value
-  for _ in 0..steps { late = graph.add(late, :constant(0.0)) }
-  late
-}
-
-// Adds a loop that counts up to `count`, and goes around in `4 + delay` steps. Returns its index.
-pub fn add_counter(edit graph: Graph, count: Int, delay: Int = 0) -> Operand {
-  variable = graph.start(0.0)
-  (index, _) = graph.switch(graph.less(variable, :constant(F64(count))), variable)
-  following = delayed(edit graph, graph.add(index, :constant(1.0)), delay)
-  graph.next(variable, following)
-  index
-}
+import ../bench/loops { add_counter, delayed }
 
 // Returns a condition that holds in about half the iterations. Each `number` gives a different one.
 fn add_coin(edit graph: Graph, index: Operand, number: Int) -> Operand {
@@ -35,7 +20,7 @@ pub fn bytes_in<T: Owned + Copy>(value: T) -> Int {
 
 test "a wire with many readers doesn't take more memory for each way that the branches go" {
   var graph = Graph()
-  index = add_counter(edit graph, 400)
+  (index, _) = add_counter(edit graph, 400)
   for number in 0..12 {
     condition = delayed(edit graph, add_coin(edit graph, index, number), number)
     _ = delayed(edit graph, graph.switch(condition, :constant(1.0)).0, 12 - number)
@@ -59,11 +44,11 @@ test "a wire with many readers doesn't take more memory for each way that the br
 test "one step of many loops at two speeds takes no more memory than batches are allowed" {
   var graph = Graph()
   _ = add_counter(edit graph, 20)
-  slow = add_counter(edit graph, 20, delay: 100)
+  (slow, _) = add_counter(edit graph, 20, delay: 100)
   for number in 0..3000 {
     delay = 4 + 8 * (number % 2)
     previous = graph.start(0.0)
-    graph.next(previous, delayed(edit graph, add_counter(edit graph, 20, delay), delay))
+    graph.next(previous, delayed(edit graph, add_counter(edit graph, 20, delay).0, delay))
     _ = graph.add(previous, slow)
   }
 
@@ -106,12 +91,10 @@ test "a few tokens are quick to list, however far a fast loop is ahead of a slow
 // Every step of the slow loop's last round is like one of the round before, so none is reviewed.
 test "a store is quick to list when it has just emptied, with a fast loop far ahead" {
   var graph = Graph()
-  fast = add_counter(edit graph, 20_000)
+  (fast, _) = add_counter(edit graph, 20_000)
   for _ in 0..200 { _ = graph.negate(fast) }
 
-  variable = graph.start(0.0)
-  (index, _) = graph.switch(graph.less(variable, :constant(4.0)), variable)
-  graph.next(variable, delayed(edit graph, graph.add(index, :constant(1.0)), 90_000))
+  (index, _) = add_counter(edit graph, 4, delay: 90_000)
   (early, _) = graph.switch(graph.less(fast, :constant(4.0)), fast)
   late = delayed(edit graph, index, 10)
   for _ in 0..6000 { _ = graph.add(early, late) }
@@ -133,7 +116,7 @@ test "a step with latencies is quick and small, however far a fast loop is ahead
 
 test "a longer run on limited processors takes no more memory" {
   var graph = Graph()
-  _ = graph.output(graph.cos(add_counter(edit graph, 1_000_000)))
+  _ = graph.output(graph.cos(add_counter(edit graph, 1_000_000).0))
   latencies = Latencies { add: 3, cos: 20 }
   var machine = Machine(graph, Settings { processors: 2, latencies, pipelined: each(false, true) })
   for _ in 0..1000 { machine.step() }
@@ -144,7 +127,7 @@ test "a longer run on limited processors takes no more memory" {
 
 test "a machine with a limit on its steps takes no more memory as it emits more" {
   var graph = Graph()
-  _ = graph.output(add_counter(edit graph, 1_000_000))
+  _ = graph.output(add_counter(edit graph, 1_000_000).0)
   var machine = Machine(graph, Settings { step_limit: 1_000_000 })
   for _ in 0..10_000 { machine.step() }
   early = bytes_in(machine)

@@ -3,8 +3,8 @@
 
 import dataflow { Graph, Machine, RunError, Settings, Statistics, StepLimit, Throttle }
 import random
+import ../bench/loops { add_counter }
 import ../demo/tides { gull_harbor, tide_graph }
-import ./costs { add_counter }
 import ./plain_machine { is_same_error, with_random_timing }
 import ./programs { graph_of, random_program }
 import ./wide_graphs { random_tangle, random_wide_graph }
@@ -30,7 +30,7 @@ fn expect_same_ending(graph: Graph, settings: Settings) -> Statistics? {
 // A fast loop draws ahead of a slow one. If they're joined, its tokens pile up in the store.
 fn two_speeds(count: Size, is_joined: Bool) -> Graph {
   var graph = Graph()
-  (fast, slow) = (add_counter(edit graph, count), add_counter(edit graph, count, delay: 8))
+  (fast, slow) = (add_counter(edit graph, count).0, add_counter(edit graph, count, delay: 8).0)
   if is_joined { _ = graph.output(graph.add(fast, slow)) }
   graph
 }

@@ -1,15 +1,14 @@
 // A loop that's large enough for a Machine to keep an index of where its tokens are.
 
 import dataflow { Graph, Machine, Output, Settings, Token }
+import ../bench/loops { add_counter }
 
 const settings = Settings { throttle: 2 }
 
 // Outputs 6 * i for each i in 0..10. Five copies of i wait while long chains catch up with them.
 fn five_chains() -> (Graph, Output) {
   var graph = Graph()
-  counter = graph.start(0.0)
-  (i, _) = graph.switch(graph.less(counter, :constant(10.0)), counter)
-  graph.next(counter, graph.add(i, :constant(1.0)))
+  (i, _) = add_counter(edit graph, 10)
   var value = i
   for _ in 0..5 {
     for _ in 0..600 { value = graph.negate(value) }

@@ -6,6 +6,7 @@ import dataflow {
   Side, Stall, Statistics, StoreFull, Processors, Throttle, Token,
 }
 import random
+import ../bench/loops { add_counter }
 import ../core/engines { Policy }
 import ../core/machines
 import ./programs { graph_of, random_program }
@@ -307,10 +308,8 @@ test "a loop in a large graph does what it does on the plain machine" (seed: u32
 // are too short to fill a shelf, which has 64 iterations.
 test "a slow loop behind a fast one does what it does on the plain machine" {
   var graph = Graph()
-  (counter, total) = (graph.start(0.0), graph.start(0.0))
-  is_running = graph.less(counter, :constant(200.0))
-  (index, _) = graph.switch(is_running, counter)
-  graph.next(counter, graph.add(index, :constant(1.0)))
+  (index, is_running) = add_counter(edit graph, 200)
+  total = graph.start(0.0)
 
   // What waits for the slow loop depends on the iteration, so the shelves have several patterns.
   (so_far, final) = graph.switch(is_running, total)

@@ -3,6 +3,7 @@
 import dataflow {
   Graph, Latencies, Latency, Machine, Output, Processors, Settings, StoreFull, Token,
 }
+import ../bench/loops { add_counter }
 
 // Returns the machine as it is after each step.
 fn steps_of(graph: Graph, settings: Settings) -> List<Machine> {
@@ -37,9 +38,7 @@ pub fn three_terms() -> (Graph, Output) {
 // Outputs -i for each i in 0..2.
 fn short_loop() -> (Graph, Output) {
   var graph = Graph()
-  counter = graph.start(0.0)
-  (i, _) = graph.switch(graph.less(counter, :constant(2.0)), counter)
-  graph.next(counter, graph.add(i, :constant(1.0)))
+  (i, _) = add_counter(edit graph, 2)
   output = graph.output(graph.negate(i))
   (graph, output)
 }

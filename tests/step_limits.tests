@@ -4,6 +4,7 @@ import dataflow {
   Emission, Graph, Latencies, Machine, OutOfSteps, Output, RunError, Settings, StepLimit, StoreFull,
   Token,
 }
+import ../bench/loops { add_counter, add_endless_loop }
 import ./processors { three_terms }
 
 // Returns the error's details, which `run` and a stepped machine have to agree on.
@@ -23,9 +24,7 @@ fn run_out(graph: Graph, settings: Settings) -> OutOfSteps {
 // Outputs 0, 1, 2 and so on, forever.
 fn endless_count() -> (Graph, Output) {
   var graph = Graph()
-  x = graph.start(0.0)
-  graph.next(x, graph.add(x, :constant(1.0)))
-  output = graph.output(x)
+  output = graph.output(add_endless_loop(edit graph, 2))
   (graph, output)
 }
 
@@ -59,9 +58,7 @@ test "Newton's method never makes the square equal 2" {
 
 test "a run that finishes in its last step succeeds" {
   var graph = Graph()
-  counter = graph.start(0.0)
-  (i, _) = graph.switch(graph.less(counter, :constant(2.0)), counter)
-  graph.next(counter, graph.add(i, :constant(1.0)))
+  (i, _) = add_counter(edit graph, 2)
   (negated, plain) = (graph.output(graph.negate(i)), graph.output(i))
 
   statistics = dataflow.run(graph, Settings { step_limit: 10 }).statistics

@@ -3,6 +3,7 @@
 
 import dataflow { Graph, Operand, Operation }
 import random
+import ../bench/loops { add_counter }
 
 type Builder { rng: random.Rng, graph: Graph = Graph(), wires: List<Operand> = [] }
 
@@ -13,10 +14,7 @@ pub fn random_wide_graph(seed: Int, iterations: Size) -> Graph {
 }
 
 fn Builder.add_loop(edit self, iterations: Size) {
-  counter = @graph.start(0.0)
-  is_running = @graph.less(counter, :constant(F64(iterations)))
-  (index, _) = @graph.switch(is_running, counter)
-  @graph.next(counter, @graph.add(index, :constant(1.0)))
+  (index, is_running) = add_counter(edit @graph, iterations)
   @wires.push(index)
 
   var variables = List<Operand>()
