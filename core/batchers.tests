@@ -1,10 +1,8 @@
-import ../tests/costs { bytes_in }
+import ../tests/helpers/comparisons { firing_bits }
+import ../tests/helpers/probes { bytes_in }
+import ../tests/helpers/starts { started }
+import ../tests/helpers/wide_graphs { random_fanned_graph, random_wide_graph }
 import ./windows { Throttle }
-import ../tests/wide_graphs { random_fanned_graph, random_wide_graph }
-
-fn bits_of(firings: [Firing]) -> List<(Size, Size, u64, u64)> {
-  firings.map(f => (f.instruction, f.iteration, f.left.bits(), f.right.bits()))
-}
 
 fn batcher_of(wiring: Wiring, matcher: Matcher, is_watched: Bool) -> Batcher {
   Batcher.taking_over(wiring, Layout(wiring, is_watched), matcher, budget: 1 << 30)
@@ -17,12 +15,7 @@ test "a batcher can take over after any step, and hand back after any later one"
   throttle: u8,
 ) {
   graph = random_wide_graph(seed, 12)
-  wiring = Wiring(graph)
-  var matcher = Matcher(wiring, Window(if throttle % 4 == 0 { none } else { Int(throttle % 4) }))
-  for start in graph.starts {
-    matcher.send(wiring.destinations_of(start.wire.number), 0, start.value)
-  }
-
+  var (wiring, matcher) = started(graph, Throttle.of(throttle % 4))
   var fired = List<Firing>(), emitted = List<Emission>(), steps = 0
   while steps < handover % 32 or matcher.is_holding() {
     if matcher.stuck_tokens() is not none { return }
@@ -42,16 +35,16 @@ test "a batcher can take over after any step, and hand back after any later one"
 
   while batcher.has_ready() and batcher.stuck_tokens() is none {
     var returned = batcher.to_matcher(wiring)
-    expect bits_of(returned.ready) == bits_of(matcher.ready)
+    expect firing_bits(returned.ready) == firing_bits(matcher.ready)
 
     matcher.fire(wiring, edit fired, edit emitted)
     matcher.slide_window()
     returned.fire(wiring, edit fired, edit emitted)
     returned.slide_window()
-    expect bits_of(returned.ready) == bits_of(matcher.ready)
+    expect firing_bits(returned.ready) == firing_bits(matcher.ready)
     var listed = List<Firing>()
     expect batcher.fire(wiring, :full, edit listed, edit emitted) == fired.size
-    expect bits_of(listed) == bits_of(fired)
+    expect firing_bits(listed) == firing_bits(fired)
     batcher.slide_window(wiring)
     expect batcher.token_count == matcher.store.size and returned.store.size == matcher.store.size
     expect batcher.window.first == matcher.window.first and batcher.window.end == matcher.window.end
@@ -64,12 +57,7 @@ test "a batcher can take over after any step, and hand back after any later one"
 // The limit on memory is only as good as this count.
 test "a batcher never holds much more memory than it counts" (seed: u32, throttle: u8) {
   graph = random_fanned_graph(seed, 12)
-  wiring = Wiring(graph)
-  var matcher = Matcher(wiring, Window(Throttle.of(throttle % 4)))
-  for start in graph.starts {
-    matcher.send(wiring.destinations_of(start.wire.number), 0, start.value)
-  }
-
+  (wiring, matcher) = started(graph, Throttle.of(throttle % 4))
   is_watched = each(true, false)
   var batcher = batcher_of(wiring, matcher, is_watched)
   var fired = List<Firing>(), emitted = List<Emission>()

@@ -1,4 +1,5 @@
 import ../bench/loops { add_endless_loop }
+import ../tests/helpers/starts { started }
 import ./graphs { Graph }
 import ./matchers { Emission, Firing }
 
@@ -7,12 +8,7 @@ const budget = 16_000
 // Runs a graph with no throttle, and checks that batches are never kept when they're over budget.
 // Returns how many of the steps were in batches.
 fn steps_in_batches(graph: Graph, steps: Size) -> Int {
-  wiring = Wiring(graph)
-  var matcher = Matcher(wiring, Window(none))
-  for start in graph.starts {
-    matcher.send(wiring.destinations_of(start.wire.number), 0, start.value)
-  }
-
+  (wiring, matcher) = started(graph, none)
   var engine = Engine.by_token(matcher, none)
   var policy = Policy { next_try: 0, wait: 1, base_bytes: budget, is_watched: each(true, false) }
   var fired = List<Firing>(), emitted = List<Emission>(), count = 0

@@ -1,5 +1,5 @@
 import ./graphs { Graph }
-import ../tests/wide_graphs { random_wide_graph }
+import ../tests/helpers/wide_graphs { random_wide_graph }
 
 test "every operand has a presence bit of its own" (seed: u32) {
   layout = Layout(Wiring(random_wide_graph(seed, 1)), is_watched: false)

@@ -1,17 +1,8 @@
 // A graph or a report takes just the wires and outputs that belong to it.
 
-import dataflow { Graph, Machine, Operand, Output, Report }
-import sim
-import tasks
+import dataflow { Graph, Machine, Operand }
 import ../demo/tides { gull_harbor, plain_height, tide_graph }
-
-// Whether the report panics when it's asked for this output's values.
-pub fn refuses(report: Report, output: Output) -> Bool {
-  before = sim.panic_count()
-  sim.allow_panics(before + 1)
-  _ = tasks.isolated(() => report.values(output).size) catch _ { 0 }
-  sim.panic_count() > before
-}
+import ./helpers/probes { refuses }
 
 fn values_on(take graph: Graph, wire: Operand) -> List<F64> {
   output = graph.output(wire)

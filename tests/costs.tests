@@ -4,18 +4,12 @@
 import dataflow { Graph, Latencies, Machine, Operand, Settings }
 import sim
 import ../bench/loops { add_counter, delayed }
+import ./helpers/probes { bytes_in }
 
 // Returns a condition that holds in about half the iterations. Each `number` gives a different one.
 fn add_coin(edit graph: Graph, index: Operand, number: Int) -> Operand {
   angle = graph.multiply(graph.multiply(index, index), :constant(F64(number + 2).sqrt()))
   graph.less(graph.sin(angle), :constant(0.0))
-}
-
-// How much memory a value really holds, which is what a copy of it has to allocate.
-pub fn bytes_in<T: Owned + Copy>(value: T) -> Int {
-  var copies = List<T>()
-  copies.reserve(1)
-  sim.bytes_allocated(() => copies.push(value))
 }
 
 test "a wire with many readers doesn't take more memory for each way that the branches go" {

@@ -5,9 +5,10 @@ import dataflow { Graph, Machine, RunError, Settings, Statistics, StepLimit, Thr
 import random
 import ../bench/loops { add_counter }
 import ../demo/tides { gull_harbor, tide_graph }
-import ./plain_machine { is_same_error, with_random_timing }
-import ./programs { graph_of, random_program }
-import ./wide_graphs { random_tangle, random_wide_graph }
+import ./helpers/comparisons { is_same_error }
+import ./helpers/programs { graph_of, random_program }
+import ./helpers/random_runs { with_random_timing }
+import ./helpers/wide_graphs { random_tangle, random_wide_graph }
 
 // Returns the statistics, unless both fail.
 fn expect_same_ending(graph: Graph, settings: Settings) -> Statistics? {

@@ -2,7 +2,7 @@
 // to it. It belongs to just the graphs whose own calls begin with that list.
 
 import dataflow { BuildError, Graph, Machine, Operand, Output, Report, Wire }
-import ./belonging { refuses }
+import ./helpers/probes { refuses }
 
 table Kind      | arity: Size {
   start         | 1
@@ -40,7 +40,7 @@ type Model {
 
 fn Model.has(self, origin: Origin) -> Bool { @calls.first_items(origin.calls.size) == origin.calls }
 
-// 0 and -0 print alike, so a constant is given by its bits.
+// A constant is given by its bits, so that the model doesn't rely on how a listing writes numbers.
 fn exact_text(operand: Operand) -> Text {
   if operand is :constant(value) { "{value.bits()}" } else { "{operand}" }
 }

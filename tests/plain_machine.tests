@@ -3,14 +3,16 @@
 
 import dataflow {
   Emission, Firing, Graph, Latencies, Latency, Operand, OutOfSteps, Output, RunError, Settings,
-  Side, Stall, Statistics, StoreFull, Processors, Throttle, Token,
+  Side, Stall, Statistics, StoreFull, Throttle, Token,
 }
 import random
 import ../bench/loops { add_counter }
 import ../core/engines { Policy }
 import ../core/machines
-import ./programs { graph_of, random_program }
-import ./wide_graphs { random_tangle, random_wide_graph }
+import ./helpers/comparisons { emission_bits, firing_bits, is_same_error, token_bits, value_bits }
+import ./helpers/programs { graph_of, random_program }
+import ./helpers/random_runs { with_random_timing }
+import ./helpers/wide_graphs { random_tangle, random_wide_graph }
 
 type PlainMachine {
   graph: Graph,
@@ -165,30 +167,6 @@ fn PlainMachine.waiting(self) -> List<Token> {
   @store.values().sorted_by(token => (token.iteration, token.instruction))
 }
 
-// Values are compared by their bits, since `==` takes -0.0 for 0.0, and never holds of a NaN.
-fn firing_bits(firings: [Firing]) -> List<(Size, Size, u64, u64)> {
-  firings.map(f => (f.instruction, f.iteration, f.left.bits(), f.right.bits()))
-}
-
-fn emission_bits(emissions: [Emission]) -> List<(Output, Size, u64)> {
-  emissions.map(emission => (emission.output, emission.iteration, emission.value.bits()))
-}
-
-fn token_bits(tokens: [Token]) -> List<(Size, Side, Size, u64)> {
-  tokens.map(token => (token.instruction, token.side, token.iteration, token.value.bits()))
-}
-
-pub fn is_same_error(a: RunError?, b: RunError?) -> Bool {
-  if (a, b) is (some(:stalled(first)), some(:stalled(second))) {
-    token_bits(first.tokens) == token_bits(second.tokens)
-  } else if (a, b) is (some(:out_of_steps(first)), some(:out_of_steps(second))) {
-    first.statistics == second.statistics
-      and emission_bits(first.latest) == emission_bits(second.latest)
-  } else {
-    a == b
-  }
-}
-
 fn expect_same_steps(graph: Graph, settings: Settings, policy: Policy) {
   var plain = PlainMachine(graph, settings)
   var machine = machines.load(graph, settings, policy) catch error {
@@ -230,8 +208,7 @@ fn expect_same_run(graph: Graph, settings: Settings) {
   for instruction in graph.instructions {
     :output(output) = instruction.action else continue
     own = emissions.filter(emission => emission.output == output)
-    expect report.values(output).map(value => value.bits())
-      == own.map(emission => emission.value.bits())
+    expect value_bits(report.values(output)) == value_bits(own.map(emission => emission.value))
   }
 }
 
@@ -330,43 +307,6 @@ test "a graph that's wired at random does what it does on the plain machine" (
   choice: u32,
 ) {
   expect_same(random_tangle(seed), settings_of(choice))
-}
-
-// Picks the processors, the latencies and whether they're pipelined.
-pub fn with_random_timing(settings: Settings, seed: u32) -> Settings {
-  var rng = random.new(seed)
-  limits: List<Processors?> = [none, none, 1, 2, 3, 5, 16, Int.max_value()]
-  Settings {
-    ..settings,
-    processors: limits[rng.below(limits.size)],
-    latencies: random_latencies(edit rng),
-    pipelined: rng.chance(0.5),
-  }
-}
-
-fn random_latencies(edit rng: random.Rng) -> Latencies {
-  longest = [1, 2, 4, 12][rng.below(4)]
-  Latencies {
-    add: 1 + rng.below(longest),
-    subtract: 1 + rng.below(longest),
-    multiply: 1 + rng.below(longest),
-    divide: 1 + rng.below(longest),
-    min: 1 + rng.below(longest),
-    max: 1 + rng.below(longest),
-    less: 1 + rng.below(longest),
-    less_or_equal: 1 + rng.below(longest),
-    equal: 1 + rng.below(longest),
-    gate: 1 + rng.below(longest),
-    negate: 1 + rng.below(longest),
-    abs: 1 + rng.below(longest),
-    floor: 1 + rng.below(longest),
-    sqrt: 1 + rng.below(longest),
-    sin: 1 + rng.below(longest),
-    cos: 1 + rng.below(longest),
-    switch: 1 + rng.below(longest),
-    next: 1 + rng.below(longest),
-    output: 1 + rng.below(longest),
-  }
 }
 
 test "a scheduled run does what it does on the plain machine" (seed: u32, choice: u32) {

@@ -4,6 +4,7 @@ import dataflow {
   Graph, Latencies, Latency, Machine, Output, Processors, Settings, StoreFull, Token,
 }
 import ../bench/loops { add_counter }
+import ./helpers/small_graphs { three_terms }
 
 // Returns the machine as it is after each step.
 fn steps_of(graph: Graph, settings: Settings) -> List<Machine> {
@@ -24,15 +25,6 @@ fn fired_in(steps: [Machine]) -> List<List<Size>> {
 // The numbers of the steps that emitted anything.
 fn emitting(steps: [Machine]) -> List<Size> {
   steps.filter(step => not step.emitted.is_empty()).map(step => step.statistics.steps)
-}
-
-// (x + 1) + 10x - x, whose three terms are all ready at once.
-pub fn three_terms() -> (Graph, Output) {
-  var graph = Graph()
-  x = graph.start(2.0)
-  (a, b, c) = (graph.add(x, :constant(1.0)), graph.multiply(x, :constant(10.0)), graph.negate(x))
-  output = graph.output(graph.add(graph.add(a, b), c))
-  (graph, output)
 }
 
 // Outputs -i for each i in 0..2.

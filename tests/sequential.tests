@@ -1,7 +1,7 @@
 // Compares the machine's results with an interpreter that has a program counter and no tokens.
 
 import dataflow { Settings, Throttle }
-import ./programs { Line, Source, calculate, graph_of, random_program }
+import ./helpers/programs { Line, Source, calculate, graph_of, random_program }
 
 type Outcome = finished(List<List<F64>>) | stalled(Int)
 

@@ -5,7 +5,7 @@ import dataflow {
   Token,
 }
 import ../bench/loops { add_counter, add_endless_loop }
-import ./processors { three_terms }
+import ./helpers/small_graphs { three_terms }
 
 // Returns the error's details, which `run` and a stepped machine have to agree on.
 fn run_out(graph: Graph, settings: Settings) -> OutOfSteps {

@@ -3,7 +3,7 @@
 import dataflow {
   Firing, Graph, Machine, Operand, RunError, Settings, Stall, Statistics, StoreFull, Token, Wire,
 }
-import ./programs { calculate, graph_of, random_program }
+import ./helpers/programs { calculate, graph_of, random_program }
 
 type Model { graph: Graph, settings: Settings, tokens: List<Token> = [], newest_started: Int = 0 }
 

@@ -3,7 +3,7 @@
 
 import dataflow { Graph, Operand, Operation }
 import random
-import ../bench/loops { add_counter }
+import ../../bench/loops { add_counter }
 
 type Builder { rng: random.Rng, graph: Graph = Graph(), wires: List<Operand> = [] }
 
