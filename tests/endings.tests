@@ -3,12 +3,8 @@
 
 import dataflow { Graph, Machine, RunError, Settings, Statistics, StepLimit, Throttle }
 import random
-import ../bench/loops { add_counter }
-import ../demo/tides { gull_harbor, tide_graph }
-import ./helpers/comparisons { is_same_error }
-import ./helpers/programs { graph_of, random_program }
-import ./helpers/random_runs { with_random_timing }
-import ./helpers/wide_graphs { random_tangle, random_wide_graph }
+import ./helpers/comparisons { is_same_error, value_bits }
+import ./helpers/random_runs { each_random_graph, random_long_loop, with_random_timing }
 
 // Returns the statistics, unless both fail.
 fn expect_same_ending(graph: Graph, settings: Settings) -> Statistics? {
@@ -28,22 +24,30 @@ fn expect_same_ending(graph: Graph, settings: Settings) -> Statistics? {
   ran
 }
 
-// A fast loop draws ahead of a slow one. If they're joined, its tokens pile up in the store.
-fn two_speeds(count: Size, is_joined: Bool) -> Graph {
-  var graph = Graph()
-  (fast, slow) = (add_counter(edit graph, count).0, add_counter(edit graph, count, delay: 8).0)
-  if is_joined { _ = graph.output(graph.add(fast, slow)) }
-  graph
+// Two runs have to give the same values or the same error. Returns each one's statistics, unless
+// both fail.
+fn expect_same_outcome(
+  graph: Graph,
+  first: Settings,
+  second: Settings,
+) -> (Statistics, Statistics)? {
+  expected = dataflow.run(graph, first) catch expected_error {
+    expect dataflow.run(graph, second) fails error and is_same_error(error, expected_error)
+    return none
+  }
+
+  report = dataflow.run(graph, second)
+  for instruction in graph.instructions {
+    :output(output) = instruction.action else continue
+    expect value_bits(report.values(output)) == value_bits(expected.values(output))
+  }
+
+  (expected.statistics, report.statistics)
 }
 
 test "a run and a stepped machine end with the same statistics or error" (seed: u32) {
   var rng = random.new(seed)
-  graph = match rng.below(3) {
-    0 => tide_graph(gull_harbor, rng.below(720)).graph
-    1 => two_speeds(rng.below(1500), is_joined: rng.chance(0.5))
-    else => random_wide_graph(seed, rng.below(300))
-  }
-
+  graph = random_long_loop(seed, edit rng)
   for throttle in [none, Throttle.of(1 + rng.below(32)), Throttle.of(1 + rng.below(600))] {
     peak = expect_same_ending(graph, Settings { throttle })?.peak_store else 100
     for capacity in [peak, peak - 1, rng.below(peak + 1)] {
@@ -56,36 +60,17 @@ test "no setting changes the outputs, the number of firings or a stall's tokens"
   seed: u32,
   choice: u32,
 ) {
-  graph = match each(0..3) {
-    0 => graph_of(random_program(seed)).0
-    1 => random_wide_graph(seed, 30)
-    else => random_tangle(seed)
-  }
-
+  graph = each_random_graph(seed, 30)
   settings = with_random_timing(Settings { throttle: Throttle.of(choice % 5) }, seed +% choice)
   _ = expect_same_ending(graph, settings)
-  ideal = dataflow.run(graph) catch stall {
-    expect dataflow.run(graph, settings) fails error and is_same_error(error, stall)
-    return
-  }
-
-  report = dataflow.run(graph, settings)
-  expect report.statistics.firings == ideal.statistics.firings
-  for instruction in graph.instructions {
-    :output(output) = instruction.action else continue
-    expect report.values(output).map(value => value.bits())
-      == ideal.values(output).map(value => value.bits())
+  if expect_same_outcome(graph, Settings {}, settings) is some((ideal, timed)) {
+    expect timed.firings == ideal.firings
   }
 }
 
 test "a run and a stepped machine run out of steps alike" (seed: u32) {
   var rng = random.new(seed)
-  graph = match rng.below(3) {
-    0 => tide_graph(gull_harbor, rng.below(720)).graph
-    1 => two_speeds(rng.below(1500), is_joined: rng.chance(0.5))
-    else => random_wide_graph(seed, rng.below(300))
-  }
-
+  graph = random_long_loop(seed, edit rng)
   for throttle in [none, Throttle.of(1 + rng.below(32))] {
     steps = expect_same_ending(graph, Settings { throttle })?.steps else 1000
     for limit in [steps - 1, rng.below(steps)] {
@@ -98,7 +83,7 @@ test "a limit changes nothing if the run ends within it, and otherwise stops it 
   seed: u32,
   choice: u32,
 ) {
-  graph = each(graph_of(random_program(seed)).0, random_wide_graph(seed, 30), random_tangle(seed))
+  graph = each_random_graph(seed, 30)
   ideal = Settings { throttle: Throttle.of(choice % 5), store_capacity: Size.of(choice % 200) }
   settings = each(ideal, with_random_timing(ideal, seed +% choice))
   needed = steps_to_end(graph, settings)
@@ -108,8 +93,8 @@ test "a limit changes nothing if the run ends within it, and otherwise stops it 
     if step_limit < needed {
       expect dataflow.run(graph, limited) fails :out_of_steps(out)
         and out.statistics.steps == step_limit
-    } else {
-      expect_same_result(graph, settings, limited)
+    } else if expect_same_outcome(graph, settings, limited) is some((without, within_limit)) {
+      expect within_limit == without
     }
   }
 }
@@ -122,19 +107,4 @@ fn steps_to_end(graph: Graph, settings: Settings) -> Size {
   }
 
   machine.statistics.steps
-}
-
-fn expect_same_result(graph: Graph, settings: Settings, other: Settings) {
-  expected = dataflow.run(graph, settings) catch expected_error {
-    expect dataflow.run(graph, other) fails error and is_same_error(error, expected_error)
-    return
-  }
-
-  report = dataflow.run(graph, other)
-  expect report.statistics == expected.statistics
-  for instruction in graph.instructions {
-    :output(output) = instruction.action else continue
-    expect report.values(output).map(value => value.bits())
-      == expected.values(output).map(value => value.bits())
-  }
 }

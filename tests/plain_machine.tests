@@ -11,7 +11,7 @@ import ../core/engines { Policy }
 import ../core/machines
 import ./helpers/comparisons { emission_bits, firing_bits, is_same_error, token_bits, value_bits }
 import ./helpers/programs { graph_of, random_program }
-import ./helpers/random_runs { with_random_timing }
+import ./helpers/random_runs { each_random_graph, with_random_timing }
 import ./helpers/wide_graphs { random_tangle, random_wide_graph }
 
 type PlainMachine {
@@ -310,12 +310,7 @@ test "a graph that's wired at random does what it does on the plain machine" (
 }
 
 test "a scheduled run does what it does on the plain machine" (seed: u32, choice: u32) {
-  graph = match each(0..3) {
-    0 => graph_of(random_program(seed)).0
-    1 => random_wide_graph(seed, 12)
-    else => random_tangle(seed)
-  }
-
+  graph = each_random_graph(seed, 12)
   settings = with_random_timing(settings_of(choice), seed +% choice)
   expect_same_run(graph, settings)
 
@@ -329,12 +324,7 @@ test "a run with a limit on its steps does what it does on the plain machine" (
   seed: u32,
   choice: u32,
 ) {
-  graph = match each(0..3) {
-    0 => graph_of(random_program(seed)).0
-    1 => random_wide_graph(seed, 12)
-    else => random_tangle(seed)
-  }
-
+  graph = each_random_graph(seed, 12)
   ideal = settings_of(choice)
   settings = each(ideal, with_random_timing(ideal, seed +% choice))
   var plain = PlainMachine(graph, settings)

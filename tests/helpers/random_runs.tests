@@ -1,7 +1,38 @@
-// Random settings to run a graph with.
+// Random graphs of several kinds, and random settings to run them with.
 
-import dataflow { Latencies, Processors, Settings }
+import dataflow { Graph, Latencies, Processors, Settings }
 import random
+import ../../bench/loops { add_counter }
+import ../../demo/tides { gull_harbor, tide_graph }
+import ./programs { graph_of, random_program }
+import ./wide_graphs { random_tangle, random_wide_graph }
+
+// The test is run once for each kind: a program with branches, a wide loop that goes around this
+// many times, and a tangle.
+pub fn each_random_graph(seed: u32, iterations: Size) -> Graph {
+  match each(0..3) {
+    0 => graph_of(random_program(seed)).0
+    1 => random_wide_graph(seed, iterations)
+    else => random_tangle(seed)
+  }
+}
+
+// A loop that may have hundreds of iterations in flight.
+pub fn random_long_loop(seed: u32, edit rng: random.Rng) -> Graph {
+  match rng.below(3) {
+    0 => tide_graph(gull_harbor, rng.below(720)).graph
+    1 => two_speeds(rng.below(1500), is_joined: rng.chance(0.5))
+    else => random_wide_graph(seed, rng.below(300))
+  }
+}
+
+// A fast loop draws ahead of a slow one. If they're joined, its tokens pile up in the store.
+fn two_speeds(count: Size, is_joined: Bool) -> Graph {
+  var graph = Graph()
+  (fast, slow) = (add_counter(edit graph, count).0, add_counter(edit graph, count, delay: 8).0)
+  if is_joined { _ = graph.output(graph.add(fast, slow)) }
+  graph
+}
 
 // Picks the processors, the latencies and whether they're pipelined.
 pub fn with_random_timing(settings: Settings, seed: u32) -> Settings {
