@@ -2,8 +2,8 @@
 
 import dataflow { Graph, Operand, Output }
 import random
-import ../demo/tides { Harbor, Term, tide_graph }
-import ./loops { add_counter }
+import ../demo/tides { Harbor, Term, gull_harbor, tide_graph }
+import ./loops { add_counter, add_endless_loop }
 
 pub data Load { graph: Graph, outputs: List<Output> }
 
@@ -15,7 +15,14 @@ pub fn tide(term_count: Size, iterations: Size) -> Load {
     terms.push(Term { amplitude: 1.0 / F64(number + 1), period, phase: 6.0 * rng.float() })
   }
 
-  built = tide_graph(Harbor { mean_level: 2.6, terms }, iterations)
+  tide_at(Harbor { mean_level: 2.6, terms }, iterations)
+}
+
+// The worked example's tide, which takes 71 firings for each hour.
+pub fn example_tide(hours: Size) -> Load { tide_at(gull_harbor, hours) }
+
+fn tide_at(harbor: Harbor, iterations: Size) -> Load {
+  built = tide_graph(harbor, iterations)
   Load { graph: built.graph, outputs: [built.heights, built.mean] }
 }
 
@@ -179,4 +186,35 @@ pub fn rare_branch(width: Size, iterations: Size) -> Load {
   (rare, _) = graph.switch(graph.equal(index, :constant(F64(iterations / 8))), is_low)
   for _ in 0..width { _ = graph.add(rare, rare) }
   Load { graph, outputs: [output] }
+}
+
+// Adds a chain of instructions that never fire.
+pub fn with_idle(take load: Load, count: Size) -> Load {
+  var never_taken = load.graph.switch(load.graph.start(0.0), :constant(0.0)).0
+  for _ in 0..count { never_taken = load.graph.negate(never_taken) }
+  load
+}
+
+// Instructions that are all ready in the first step.
+pub fn negates(count: Size) -> Load {
+  var graph = Graph()
+  x = graph.start(1.0)
+  for _ in 0..count { _ = graph.negate(x) }
+  Load { graph, outputs: [] }
+}
+
+// A loop whose index has `width` readers, with different latencies.
+pub fn wide_loop(width: Size, iterations: Size) -> Load {
+  var graph = Graph()
+  (index, _) = add_counter(edit graph, iterations)
+  for _ in 0..width / 2 { _ = [graph.cos(index), graph.add(index, :constant(1.0))] }
+  Load { graph, outputs: [] }
+}
+
+// Sends 0, 1, 2 and so on to each output, forever. So there's never a report to read them from.
+pub fn endless_count(output_count: Size) -> Load {
+  var graph = Graph()
+  x = add_endless_loop(edit graph, 2)
+  for _ in 0..output_count { _ = graph.output(x) }
+  Load { graph, outputs: [] }
 }

@@ -2,45 +2,28 @@
 // firings running, or a great many iterations in flight.
 
 import dataflow { Graph, Latencies, Settings }
-import ../demo/tides { gull_harbor, tide_graph, tide_latencies }
+import ../demo/tides { tide_latencies }
 import ./loads
 
 fn main() {
   timed = Settings { latencies: tide_latencies }
-  tide = tide_graph(gull_harbor, 141_000).graph
+  tide = loads.example_tide(141_000).graph
   time("tide", tide, Settings { ..timed, processors: 1 })
   time("unlimited", tide, timed)
-  time("negates", negates(1_000_000), Settings {
+  time("negates", loads.negates(1_000_000).graph, Settings {
     processors: 3,
     latencies: Latencies { negate: 2 },
   })
 
-  wide = wide_loop(1_000_000, 10)
+  wide = loads.wide_loop(1_000_000, 10).graph
   time("queued", wide, Settings { ..timed, processors: 3 })
   time("pipelined", wide, Settings { ..timed, processors: 1000, pipelined: true })
-  time("running", wide_loop(200_000, 50), timed)
+  time("running", loads.wide_loop(200_000, 50).graph, timed)
   time("chain", loads.chain(4000, 2500).graph, timed)
   time("backlog", loads.backlog(750_000).graph, timed)
 
   longest = Latencies { add: 1000, subtract: 1000, multiply: 1000, divide: 1000, cos: 1000 }
   time("longest", tide, Settings { processors: 1, latencies: longest })
-}
-
-fn negates(count: Size) -> Graph {
-  var graph = Graph()
-  x = graph.start(1.0)
-  for _ in 0..count { _ = graph.negate(x) }
-  graph
-}
-
-// A loop whose index has `width` readers, with different latencies.
-fn wide_loop(width: Size, iterations: Size) -> Graph {
-  var graph = Graph()
-  counter = graph.start(0.0)
-  (index, _) = graph.switch(graph.less(counter, :constant(F64(iterations))), counter)
-  graph.next(counter, graph.add(index, :constant(1.0)))
-  for _ in 0..width / 2 { _ = [graph.cos(index), graph.add(index, :constant(1.0))] }
-  graph
 }
 
 fn time(name: Str, graph: Graph, settings: Settings) {
