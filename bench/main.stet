@@ -3,6 +3,7 @@
 
 import dataflow { Machine, Settings, Throttle }
 import ../demo/tides { gull_harbor, plain_height, tide_graph }
+import ./results { timed }
 
 fn main() -> u8 {
   (hours, throttle) = parse(Env.args()) else {
@@ -11,21 +12,21 @@ fn main() -> u8 {
   }
 
   tide = tide_graph(gull_harbor, hours)
-  start = Clock.monotonic()
-  var machine = Machine(tide.graph, Settings { throttle }), same = 0
-  while not machine.is_finished() {
-    machine.step()
-    for emission in machine.emitted {
-      if emission.output != tide.heights { continue }
-      if emission.value == plain_height(gull_harbor, emission.iteration) { same += 1 }
+  var same = 0
+  (statistics, elapsed) = timed(() => {
+    var machine = Machine(tide.graph, Settings { throttle })
+    while not machine.is_finished() {
+      machine.step()
+      for emission in machine.emitted {
+        if emission.output != tide.heights { continue }
+        if emission.value == plain_height(gull_harbor, emission.iteration) { same += 1 }
+      }
     }
-  }
 
-  elapsed = Clock.monotonic() - start
-  statistics = machine.statistics
-  Console.print(
-    "{statistics.firings} firings, peak store {statistics.peak_store}, {same} of {hours} heights the same, {elapsed.ms()} ms"
-  )
+    machine.statistics
+  })
+
+  Console.print(results.line("tide", elapsed, statistics, [("same_heights", "{same}")]))
   if same == hours { 0 } else { 1 }
 }
 

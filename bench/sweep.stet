@@ -1,8 +1,10 @@
-// Times a student's sweep of the throttle. The results go to standard output and the times to the
-// log, so that two builds can be compared.
+// Times a student's sweep of the throttle. The results go to standard output and the times to
+// standard error, so that two builds can be compared.
 
 import dataflow { Machine, Settings, Statistics, Throttle }
+import io
 import ./loads { Load }
+import ./results { timed }
 
 // The first four make up the sweep. The rest are there to show what tuning for it has cost.
 type Part = tide | watched | irregular | ring | carried | branches | chain | tiny
@@ -17,7 +19,7 @@ fn main() -> u8 {
   }
 
   for _ in 0..rounds {
-    for part in parts { time(part) }
+    for part in parts { sweep_throttles(part) }
   }
 
   0
@@ -30,21 +32,20 @@ fn parse(args: [Setting]) -> (Size, List<Part>)? {
   (rounds, if parts.is_empty() { sweep } else { parts })
 }
 
-fn time(part: Part) {
+fn sweep_throttles(part: Part) {
   load = load_of(part)
   for throttle in throttles {
     settings = Settings { throttle }
-    start = Clock.monotonic()
-    summary = match part {
+    ((statistics, summary), elapsed) = timed(() => match part {
       :watched => watch(load, settings)
       :tiny => run(load, settings, 20_000)
       else => run(load, settings, 1)
-    }
+    })
 
-    elapsed = Clock.monotonic() - start
-    name = if throttle is some(limit) { "{part} {limit}" } else { "{part} none" }
-    Console.print("{name}: {summary}")
-    Log.line("{name}: {elapsed.micros()} us")
+    limit = if throttle is some(most) { "{most}" } else { "none" }
+    Console.print("{part} {limit}: {statistics} {summary}")
+    more: List<(Text, Text)> = [("throttle", limit), ("us", "{elapsed.micros()}")]
+    io.print_error(results.line(part.name, elapsed, statistics, more))
   }
 }
 
@@ -60,7 +61,7 @@ fn load_of(part: Part) -> Load {
   }
 }
 
-fn run(load: Load, settings: Settings, repeats: Size) -> Text {
+fn run(load: Load, settings: Settings, repeats: Size) -> (Statistics, Text) {
   var statistics = Statistics {}, checksum: u64 = 0
   for _ in 0..repeats {
     report = dataflow.run(load.graph, settings)
@@ -70,10 +71,10 @@ fn run(load: Load, settings: Settings, repeats: Size) -> Text {
     }
   }
 
-  "{statistics} checksum {checksum}"
+  (statistics, "checksum {checksum}")
 }
 
-fn watch(load: Load, settings: Settings) -> Text {
+fn watch(load: Load, settings: Settings) -> (Statistics, Text) {
   var machine = Machine(load.graph, settings), firings = 0, store_use = 0
   while not machine.is_finished() {
     machine.step()
@@ -81,5 +82,5 @@ fn watch(load: Load, settings: Settings) -> Text {
     store_use += machine.store_use()
   }
 
-  "{machine.statistics} firings {firings} store use {store_use}"
+  (machine.statistics, "firings {firings} store use {store_use}")
 }

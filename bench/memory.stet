@@ -2,20 +2,18 @@
 
 import dataflow { Machine, Statistics }
 import ./loads { Load }
+import ./results { timed }
 
 type Way = run | stepped
 
 fn main() -> u8 {
   (way, load) = parse(Env.args()) else {
-    Log.line("usage: piled run|stepped HOURS CHAIN_LENGTH")
+    Log.line("usage: memory run|stepped HOURS CHAIN_LENGTH")
     return 2
   }
 
-  (total, statistics) = if way == :run { run(load) } else { step(load) }
-  Console.print(
-    "{total.to_fixed(3)} after {statistics.steps} steps and {statistics.firings} firings, "
-      + "peak store {statistics.peak_store}"
-  )
+  ((total, statistics), elapsed) = timed(() => if way == :run { run(load) } else { step(load) })
+  Console.print(results.line("waves", elapsed, statistics, [("total", total.to_fixed(3))]))
   0
 }
 
