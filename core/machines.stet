@@ -303,7 +303,9 @@ spec fn is_over(full: StoreFull, settings: Settings) -> Bool {
 // Loads a graph, and delivers its starting tokens.
 pub fn Machine.new(graph: Graph, settings: Settings = Settings {}) -> Machine fails RunError {
   claim if succeeds {
-    identical(result.wiring.graph, graph) and result.settings == settings
+    identical(result.wiring.graph, graph)
+      and result.settings == settings
+      and result.policy.is_watched
   }
 
   claim if fails error { is_deserved(error, graph, settings) }
@@ -422,6 +424,7 @@ pub fn Machine.step(edit self) fails RunError {
   }
 
   // A caller who watches can list the waiting tokens quickly after any step, reviewed or not.
+  claim @policy.is_watched == old @policy.is_watched
   claim if succeeds and @policy.is_watched { @engine.is_quick_to_list() }
 
   claim if succeeds and @settings.store_capacity is some(capacity) { @store_use() <= capacity }
