@@ -1,15 +1,21 @@
 # Dataflow Tide Machine
 
-How much of a calculation could happen at once? This Stet package simulates a tagged-token
-processor, so that you can find out. You build a graph of instructions through calls, and it runs
-with no program counter. Each value is a token, tagged with the operand that it's for and with its
-loop iteration. A token waits in the matching store until its partner arrives, and each step fires
-every instruction that's ready. A throttle limits how many iterations are in flight. You can also
-limit the processors, and make instructions take time, to see how many processors are worth building.
+How much of a calculation could happen at once? This Stet package lets a student of processor design
+find out, by simulating a *dataflow* processor. You describe a calculation as a graph of
+instructions, and run it. The package gives you the results, and tells you how many instructions ran
+side by side and how much storage that took.
+
+A dataflow processor has no program counter. Each value travels along a wire as a *token*, which is
+tagged with the instruction that it's for and with its loop iteration. A token that arrives early
+waits in the *matching store* for its partner, which is that instruction's other operand in the same
+iteration. An instruction is ready when it has all its operands, and in each *step* everything
+that's ready *fires*, or runs. Several iterations of a loop can be under way, or *in flight*, at
+once, and a *throttle* limits how many.
 
 ## A first program
 
-Add the package to your project with `stet add PATH/TO/THIS/FOLDER local/dataflow`.
+Add the package to your project with `stet add PATH/TO/THIS/FOLDER local/dataflow`. Then save this as
+main.stet, and run it with `stet run main.stet`. It builds a loop, and runs it at two throttles.
 
 ```stet
 import local/dataflow { Graph, Settings }
@@ -39,9 +45,13 @@ throttle 1: 1.33 firings a step, length 5
 throttle 2: 2.00 firings a step, length 5
 ```
 
+With two iterations in flight, the second one's counting overlaps the first one's arithmetic. So more
+fires in each step, and the answer is the same.
+
 ## Building a graph
 
-Every value is an F64. An operand is either a wire that an earlier call returned, or a
+Start with `Graph()`, and make one call for each instruction. Most calls return a wire that carries
+the result. Every value is an F64. An operand is either a wire that an earlier call returned, or a
 `:constant(x)`, which is part of its instruction and needs no token. An instruction needs at least
 one wire. A wire can have any number of readers, and each gets its own token.
 
@@ -64,43 +74,78 @@ value that every iteration needs has to be a constant, or a loop variable of its
 iteration number, so loops don't nest: unroll an inner one, as the tide example does. For the same
 reason, combining the results of two loops of different lengths stalls.
 
-### Two graphs side by side
+## Running a graph
 
-A wire or an output belongs to a graph just when that graph was built by the same calls, with the
-same arguments and in the same order, up to and including the call that returned it. Calls that
-failed don't count, and nor do later ones. As arguments, 0 and -0 differ, and a NaN matches a NaN.
-So you can use a wire or an output with a copy of its graph, or with one that you've built again.
+`dataflow.run(graph, settings)` runs a graph to its end, and returns a report.
+`report.values(output)` gives the values that reached an output, in order of iteration.
+`report.statistics` says how the run went:
 
-A building call refuses a wire that doesn't belong with `:unknown_wire`, and `Report.values` panics
-for such an output. Those that you read back from a graph or from `emitted` equal the ones that its
-calls returned, and no others. There are two limits:
+| Statistic | What it is |
+|-|-|
+| `steps` | How many steps the run took. |
+| `firings` | How many times an instruction fired. |
+| `firings_per_step()` | The mean number of firings in a step, which is how much happened at once. |
+| `peak_firings` | The most firings in one step. |
+| `peak_store` | The most tokens that were waiting in the store. Those that the throttle holds back aren't in it. |
+| `peak_in_flight` | The most iterations that were in flight. |
 
-- Two graphs that begin alike share their first wires, so a mix-up of those isn't noticed.
-- Each wire and output carries a 64-bit hash of its calls, its *mark*. So a mix-up can slip through
-  by pure chance, less than once in 10^18.
+You can leave out the settings, or give any of these. They combine freely.
 
-## Running it
+| Setting | What it is | Default |
+|-|-|-|
+| `throttle` | How many iterations may be in flight, from 1 up. | No limit |
+| `store_capacity` | How many tokens the store has room for. | No limit |
+| `step_limit` | How many steps the run may take, from 1 up. | No limit |
+| `processors` | How many processors there are, from 1 up. | No limit |
+| `latencies` | How many steps each kind of instruction runs for, from 1 to 1,000. | 1 for each |
+| `pipelined` | Whether a processor is busy only in a firing's first step, and not in all of them. | `false` |
 
-`dataflow.run(graph, settings)` returns each output's `values`, in order of iteration, and
-`statistics`, such as `steps`, `firings`, `firings_per_step()`, `peak_firings`, `peak_store` and
-`peak_in_flight`. Tokens that the throttle holds back don't count toward the store, so `peak_store`
-leaves them out. The settings `throttle`, `store_capacity` and `step_limit` have no limit unless you
-give one. A run can fail in three ways:
+A run can fail in three ways. If a step meets more than one, the first of these is the error.
 
-- `:store_full` says which step left more tokens waiting than the store has room for.
-- `:stalled` lists the tokens whose partners can never arrive.
-- `:out_of_steps` shows where a run had got to when it reached its `step_limit`.
+1. `:stalled` lists the tokens whose partners can never arrive.
+2. `:store_full` says which step left more tokens waiting than the store has room for.
+3. `:out_of_steps` shows where a run had got to when it reached its `step_limit`.
 
-To watch a run, make a `Machine(graph, settings)` and call `step()` until `is_finished()`. After
-each step you can read `fired`, `emitted`, `store_use()`, `waiting_tokens()` and `in_flight()`.
-`run` keeps every output, but a Machine keeps no history. Its memory follows the size of the graph
-and the most tokens that have been live at once. A call of `waiting_tokens()` takes a time that
-follows the tokens that it lists, however large the graph is.
+### Watching each step
+
+To watch a run, make a `Machine(graph, settings)` and call `step()` until `is_finished()`. In this
+program, the 3 has to wait in the store until the other operand of the addition is ready.
+
+```stet
+import local/dataflow { Graph, Machine }
+
+fn main() {
+  var graph = Graph()
+
+  // x + sqrt(y * y)
+  (x, y) = (graph.start(3.0), graph.start(-4.0))
+  _ = graph.output(graph.add(x, graph.sqrt(graph.multiply(y, y))))
+
+  var machine = Machine(graph)
+  while not machine.is_finished() {
+    machine.step()
+    fired = machine.fired.map(firing => firing.instruction)
+    waiting = machine.waiting_tokens().map(token => token.value)
+    emitted = machine.emitted.map(emission => emission.value)
+    Console.print("fired {fired}, waiting {waiting}, emitted {emitted}")
+  }
+}
+```
+
+```text
+fired [0], waiting [3], emitted []
+fired [1], waiting [], emitted []
+fired [2], waiting [], emitted []
+fired [3], waiting [], emitted [7]
+```
+
+`fired` and `emitted` describe only the latest step, since a Machine keeps no history. You can also
+read its `statistics` so far, `store_use()` for the number of waiting tokens, and `in_flight()`.
 
 ### Giving up on an endless loop
 
 A slip in a loop's test can make it endless, and then `run` never comes back. Here, Newton's method
-waits for the square to equal 2, which no F64's does. A `step_limit`, which is 1 or more, stops it.
+waits for the square to equal 2, which no F64's does. A `step_limit` stops it.
 
 ```stet
 import local/dataflow { Graph, Settings }
@@ -145,24 +190,21 @@ A run that has taken `step_limit` steps and hasn't finished fails with `:out_of_
   its `value` there.
 
 A run that finishes in exactly that many steps succeeds, and if the last one stalls or fills the
-store, that's the error. The limit combines freely with the other settings, and holds for a Machine
-too. Until it gives up, `run` still keeps every output, so a very high limit can take a lot of memory.
+store, that's the error. The limit holds for a Machine too, whose call fails as soon as it has taken
+the last step. Until it gives up, `run` still keeps every output, so a very high limit can take a lot
+of memory.
 
 ### Processors and latencies
 
-Three more settings combine freely with those:
-
-| Setting | What it is | Default |
-|-|-|-|
-| `processors` | How many there are, from 1 up. | No limit |
-| `latencies` | How many steps each kind of instruction runs for, from 1 to 1,000. | 1 for each |
-| `pipelined` | Whether a processor is busy only in a firing's first step, and not in all of them. | `false` |
+By default, there's a processor for everything that's ready, and every instruction takes one step.
+To see how many processors are worth building, limit them, and make some instructions slower:
 
 ```stet
 Settings { processors: 4, latencies: Latencies { multiply: 4, cos: 20 }, pipelined: true }
 ```
 
-The kinds have the names that a listing gives them, so a merge is timed as its switch and gates.
+The kinds of instruction have the names that a listing gives them, so a merge is timed as its switch
+and gates.
 
 - A step starts as many ready instructions as there are free processors: the oldest iteration first,
   and then the lowest instruction number. The rest are *queued*. Nothing is interrupted.
@@ -173,6 +215,8 @@ The kinds have the names that a listing gives them, so a merge is timed as its s
   nor stalled.
 - If processors are limited or any latency is above 1, `fired` and `emitted` are in order of
   iteration, and then of instruction.
+
+These statistics say how well the processors were used:
 
 | Statistic | What it is |
 |-|-|
@@ -186,8 +230,9 @@ A Machine also has `busy` and `queued` for its latest step, which both begin at 
 
 ## The tide example
 
-[demo/tides.stet](demo/tides.stet) sums twelve invented harmonic terms for each hour of a month, and
-keeps a running mean. The demo draws the tide and the firings in each step, and prints this table.
+[demo/tides.stet](demo/tides.stet) predicts a tide. It sums twelve invented harmonic terms for each
+hour of a month, and keeps a running mean. The demo draws the tide and the firings in each step, and
+prints two tables. Their last column compares the heights with those of a plain sequential loop.
 
     stet build demo/main.stet -o tmp/demo && tmp/demo
 
@@ -206,13 +251,6 @@ throttle   steps  firings/step  peak firings  peak store  in flight  plain loop
 An hour takes 71 firings, and the running mean takes five steps to go around, so no throttle can do
 better than 71 / 5 = 14.2 firings a step. Past that point, more iterations in flight only fill the
 store.
-
-The benchmark takes a number of hours and an optional throttle. This is ten million firings:
-
-    stet build bench/main.stet -o tmp/bench && tmp/bench 141000 8
-
-On one x86-64 core, that took 0.08 s and under 1 MB, including the plain loop that checks it, and a
-run ten times as long took no more memory. With no throttle, 85,000 tokens piled up, and took 2 MB.
 
 ### How many processors are worth building?
 
@@ -246,68 +284,53 @@ processors  pipelined    steps  speedup  utilization  peak queue  peak store  pl
 - **A queue needn't mean that you need more.** With 32 plain processors, firings still queue, and the
   run is no longer for it. Adding more only fills the store with results that came early.
 
-[bench/scheduled.stet](bench/scheduled.stet) times large runs at these settings. Ten million of the
-tide's firings took 1 to 2 s, even with latencies of 1,000, since `run` takes the steps in which
-nothing starts or ends in one go. Ten million firings took about 4 s with a million queued, and up
-to 9 s with half a million running at once.
+## Which wires belong to a graph
 
-    stet build bench/scheduled.stet -o tmp/scheduled && tmp/scheduled
+If you have two graphs side by side, the package stops you from mixing up their wires and outputs.
 
-## How tokens are matched
+A wire or an output belongs to a graph just when that graph was built by the same calls, with the
+same arguments and in the same order, up to and including the call that returned it. Calls that
+failed don't count, and nor do later ones. As arguments, 0 and -0 differ, and a NaN matches a NaN.
+So you can use a wire or an output with a copy of its graph, or with one that you've built again.
 
-There are two ways, which give the same steps. A run changes between them by itself
-([core/engines.stet](core/engines.stet)).
+A building call refuses a wire that doesn't belong with `:unknown_wire`, and `Report.values` panics
+for such an output. Those that you read back from a graph or from `emitted` equal the ones that its
+calls returned, and no others. There are two limits:
 
-- **One at a time,** in a hash table. Every run starts this way.
-- **In batches,** once a loop has gone around. Each iteration has a frame, with a slot for each
-  value and a presence bit for each operand, so a token's tag is its address. Instructions that
-  became ready together fire together, a vector at a time. The first time, their tokens are matched
-  one by one, and the outcome is kept. After that it's reused whenever the same partners' bits and
-  the same branch conditions are found, which is tested in every step. An iteration with nothing
-  ready is packed down to the values that are waiting. In a Machine with over 2,048 instructions,
-  each frame also keeps an index of where its tokens are, for `waiting_tokens()`.
+- Two graphs that begin alike share their first wires, so a mix-up of those isn't noticed.
+- Each wire and output carries a 64-bit hash of its calls, its *mark*. So a mix-up can slip through
+  by pure chance, less than once in 10^18.
 
-A run keeps to the hash table, or goes back to it, if:
+## Speed and memory
 
-- Its processors are limited, or any latency is above 1. Its firings then go through a scheduler
-  ([core/schedulers.stet](core/schedulers.stet)).
-- Its steps seldom repeat.
-- Batches need more than about 256 KB, plus 1 KB for each instruction and 128 bytes for each token
-  at the run's peak. That's measured after each iteration that they take over, and then between
-  steps, so the one step that takes them over is finished before the run leaves them.
-- Its mean iteration fires fewer than one in 512 of the graph's instructions.
-- It's a Machine with over 128 iterations in flight, and over four for each waiting token. Batches
-  would make `waiting_tokens()` slow there.
+Ten million firings take seconds at most. On one x86-64 core, the tide example's took 0.08 s and
+under 1 MB at a throttle of 8. Limited processors and latencies are slower to simulate: the same
+firings then took 1 to 2 s, and other graphs took up to 9 s with half a million running at once.
 
-[bench/sweep.stet](bench/sweep.stet) runs each of these at throttles of 1, 8, 64 and none. The times
-are for all four, and are the best of several on one core with AVX-512.
+A run's memory follows the size of the graph and the most tokens that have been live at once, and
+not the length of the run. The outputs that `run` keeps come on top, so step a Machine for a run
+that's very long. The time that `waiting_tokens()` takes follows the number of tokens that it lists,
+however large the graph is.
 
-    stet build bench/sweep.stet -o tmp/sweep && tmp/sweep 5
-    tmp/sweep 5 carried branches chain tiny
+The simulator has two ways to match tokens with their partners, which give the same steps. A run
+starts by matching them one at a time, in a *hash table*. Once its loop has gone around, it may
+change by itself to *batches*, which are quicker and can take more memory. A batch is some
+instructions that became ready together. Each iteration then has a *frame* for its tokens, which is
+packed down while the iteration has nothing ready. In a Machine with over 2,048 instructions, each
+frame also keeps an index for `waiting_tokens()`, which costs some time even if you never call that.
 
-| Part | What it runs | Before tuning | Now |
-|-|-|-|-|
-| `tide` | 37 terms for 87,600 iterations | 1.12 s, 10.9 MB | 0.20 s, 2.1 MB |
-| `watched` | The same, a step at a time | 1.11 s, 6.0 MB | 0.27 s, 1.2 MB |
-| `irregular` | 2,000 randomly wired instructions, 5,000 times | 3.12 s, 0.8 MB | 0.05 s, 1.2 MB |
-| `ring` | 1,000 loop variables, 2,500 times | 0.56 s, 1.2 MB | 0.01 s, 1.8 MB |
-| | **The sweep, which is those four** | **5.9 s, 11.2 MB** | **0.53 s, 2.4 MB** |
-| `carried` | `irregular` with 16 loop variables | 3.26 s, 10.9 MB | 0.07 s, 1.3 MB |
-| `branches` | 24 branches that seldom repeat | 0.38 s, 0.9 MB | 0.35 s, 0.9 MB |
-| `chain` | 4,000 additions in a row | 0.17 s, 0.8 MB | 0.13 s, 5.7 MB |
-| `tiny` | 20,000 runs of 67 firings | 0.13 s, 0.4 MB | 0.11 s, 0.5 MB |
-
-package.counts has branch counts for the compiler, which save about 5%. After changing the busiest
-code, take them again:
-
-    stet build bench/sweep.stet -o tmp/sweep --profile --for-package -- \
-      sh -c 'tmp/sweep 3; tmp/sweep 1 carried branches chain tiny'
+**The allowance for batches** is about 256 KB, plus 1 KB for each instruction and 128 bytes for each
+token at the run's peak. If they need more, the run keeps to the hash table, or goes back to it.
+Their memory is measured after each iteration that they take over, and then between steps. So the
+one step that takes them over their allowance is finished before the run leaves them.
 
 ## What's proved
 
-[core/meanings.stet](core/meanings.stet) defines each wire's value in each iteration, with no
-tokens, steps or throttle, and the machine is proved against that. All of this holds for every graph
-and setting, in both ways of matching, and for `run` as well as `step`.
+Stet's compiler proves claims about a program for every input. Here the claims compare the simulator
+with a plain definition of what a graph means, in [core/meanings.stet](core/meanings.stet). That
+gives each wire's value in each iteration, with no tokens, steps or throttle. Unless a point says
+otherwise, it holds for every graph and setting, in both ways of matching, and for `run` as well as
+a Machine.
 
 - **Results.** If `run` succeeds, each output has just the values that the graph defines for it, in
   order of iteration. So they're the same at every setting.
@@ -328,76 +351,76 @@ and setting, in both ways of matching, and for `run` as well as `step`.
   2. `:store_full`: more tokens are waiting than the store has room for.
   3. `:out_of_steps`: it's the last step that the limit allows, and the run hasn't finished.
 
-  A machine that has failed gives the same error again, and isn't finished.
+  A machine that has failed gives the same error again, and isn't finished. If the starting tokens
+  fill the store before the first step, that's never missed.
 - **Stalls.** A stall lists only tokens that the graph never gives a partner, and `run` never
   succeeds on a graph that has such a token.
 - **The step limit.** No run takes more steps than its limit, or runs out of steps before it. The
   error has the machine's statistics, and `latest` has just the highest iteration that each output
   has emitted, with its value, in order of output.
 - **Statistics.** A machine's statistics are the totals and peaks of the steps that it has taken.
-  `run` returns just the statistics or the error that its own machine ended with, and that machine
-  has the graph and the settings that you gave.
-- **The shortcuts.** A batch pairs the same tokens as matching them one at a time would, and its
-  vector arithmetic gives the plain results. No token is lost or changed when an iteration is packed
-  down, or when a run changes between the two ways of matching.
-- **The hash table's size.** Beyond 1,024 slots, it has at most 16 for each token that's waiting.
-- **The memory of batches,** by their own count of it. A change to batches takes in no more
-  iterations once its frames and shelves are over the limit, and the check between steps never leaves
-  a run in batches that are over it. That the count is about right, that the check comes after every
-  step that adds to it, and how much one step can add, are only tested.
-- **Where a list of waiting tokens has to look.** After each step of a Machine that succeeds, the
-  table has at most 1,024 slots, or batches that many iterations, or else 16 for each waiting token.
-  A frame's index misses no token, and has at most 8 entries, plus 2 for each. The time that a list
-  takes is only tested.
-- **Wires.** A graph's starts and instructions only have wires and outputs whose numbers and marks
-  are its own, and no later call changes those.
-- A graph-building call that fails leaves the graph as it was.
+  `run` steps a machine of its own, with the graph and the settings that you gave, and returns just
+  the statistics or the error that it ended with.
+- **Batches change nothing.** A batch pairs the same tokens as matching them one at a time would, and
+  doing its arithmetic a vector at a time gives the plain results. No token is lost or changed when a
+  frame is packed down, or when a run changes between the two ways of matching.
+- **The hash table stays small.** It has at most 1,024 slots, or 16 for each waiting token if that's
+  more.
+- **Batches are held to their allowance,** by their own count of their memory. As they take over a
+  run, they take in no more iterations once their frames, packed or not, are over it. The check
+  between steps never leaves a run in batches that are over it.
+- **Waiting tokens are never far to seek.** `waiting_tokens()` goes through the hash table's slots,
+  or in batches, through the iterations in flight. After each step of a Machine that succeeds, there
+  are at most 1,024 of those, or 16 for each waiting token if that's more. A frame's index misses no
+  token, and has at most 8 entries, plus 2 for each token in the frame.
+- **Building.** A graph's starts and instructions only have wires and outputs whose numbers and marks
+  are its own, and no later call changes those. A call that fails leaves the graph as it was.
 
-The main claims are on `run` in [dataflow.stet](dataflow.stet) and on `Machine` in
-[core/machines.stet](core/machines.stet). Their terms are in
-[core/accounts.stet](core/accounts.stet) and [core/schedulers.stet](core/schedulers.stet), and the
-lemmas are in core/proofs/. A program that imports the package proves part of this again, which takes
+The proofs cover calls that return. They count all NaNs as one value, and take the claims of Stet's
+standard library as given. A program that imports the package proves part of this again, which takes
 a minute or two the first time.
-
-### Where the proofs stop
-
-- They cover calls that return. They don't show that a call never panics or hangs.
-- The definition and the machine share `Operation.apply` and `is_true`, so a slip in one of those
-  would be in both. So would one in `latency_of`, which looks up an instruction's latency.
-- They start from the graph as it was built, and not from the calls that built it.
-- The starting tokens can fill the store before the first step. That's proved never to be missed,
-  but it's only tested that it isn't reported falsely, and that the error has the right count.
-- The claims on statistics are about one machine at a time. The one inside `run` may fire a step's
-  instructions in another order than yours, and change to batches at other times. That the two still
-  end alike is only tested.
-- They count all NaNs as one value, and take std's claims as given.
 
 ## What's checked at run time
 
-- That no operand gets a second token while its first is waiting.
-- That a stall lists at least one token, and so that a finished iteration has left the window.
-- That an output given to `Report.values` has the number and mark of one of the graph's.
-- Indexes and counts, where they aren't proved to be in range.
+The simulator checks these as it goes, and panics if one doesn't hold:
+
+- No operand gets a second token while its first is waiting.
+- A stall lists at least one token. So an iteration that has finished is never taken to have stalled.
+- An output that's given to `Report.values` has the number and mark of one of the graph's.
+- Indexes and counts are in range, where that isn't proved.
 
 ## What's only tested
 
-- That each operation does the right arithmetic, and that each building call adds the operation that
-  it's named after, with its operands in order. Random programs are also compared with a sequential
-  interpreter.
-- That a wire or an output is refused just when it doesn't belong. Graphs that are nearly alike are
-  compared with a model that keeps every call. The odds of a slip assume that SipHash acts as a
-  random function.
-- That the tide graph's heights equal the plain loop's, bit for bit.
-- That the machine doesn't panic or hang, the order of `fired`, `emitted` and the tokens that are
-  listed, and the values in a stall. Random graphs are compared in every step with a plain machine,
-  on random processors and latencies too. Without those, they're also compared with a list of tokens,
-  and are made to change between the two ways as they run.
-- That `run` and a Machine that you step end with the same statistics or the same error.
-- That every setting gives the same number of firings, or reports the same stall, given room in the
-  store and enough steps.
-- That a run which ends within its step limit has the same statistics or error as with no limit.
-- That each kind of instruction takes the latency that has its name, and the arithmetic of the means
-  and the utilization.
-- Speed, and the rest of the memory. The scripts in test/ run the built benchmarks, and compare the
-  sweep's results with those from before it was tuned. tests/costs.tests tries awkward shapes.
-- The text of listings and errors. Random numbers are read back from a listing, bit for bit.
+- **The arithmetic.** Each operation gives the right answer, and a condition is true unless it's 0.
+  The definition shares that code with the simulator, so the proofs can't see a slip in it.
+- **The building calls.** Each adds the operation that it's named after, with its operands in order.
+  The proofs start from the graph as it was built, so random programs are also compared with a
+  sequential interpreter.
+- **Which wires belong.** A wire or an output is refused just when it doesn't belong. Graphs that are
+  nearly alike are compared with a model that keeps every call. The odds of a slip assume that the
+  hash, which is SipHash, acts as a random function.
+- **The tide.** The graph's heights equal the plain loop's, bit for bit.
+- **No call panics or hangs.** Random graphs are compared in every step with a plain machine that has
+  no tuning, on random processors and latencies too. At the default timing, they're also compared
+  with a plain list of tokens, and are made to change between the two ways of matching as they run.
+- **The order of lists.** Those comparisons also check the order of `fired`, `emitted` and the tokens
+  that are listed, and the values in a stall.
+- **A store that's full before the first step** is never reported falsely, and its error has the
+  right count.
+- **Two runs agree.** The proofs are about one machine at a time, so these are only tested:
+  - `run` and a Machine that you step end with the same statistics or the same error.
+  - Every setting gives the same number of firings, or reports the same stall, given room in the
+    store and enough steps.
+  - A run that ends within its step limit has the same statistics or error as with no limit.
+- **Latencies and means.** Each kind of instruction takes the latency that has its name, and the
+  means and the utilization are worked out rightly.
+- **Speed,** including the time that `waiting_tokens()` takes. The scripts in test/ run the built
+  benchmarks, and tests/costs.tests tries graphs of awkward shapes.
+- **The rest of the memory.** The tests check that batches count their memory about right, that they
+  check it after every step that adds to it, how much one step can add, and what whole runs take.
+- **The text of listings and errors.** Random numbers are read back from a listing, bit for bit.
+
+## Working on the package
+
+[NOTES.md](NOTES.md) has the rules that it must keep, and a few finer points of its behavior.
+[INTERNALS.md](INTERNALS.md) says where things are in the code, and how to run the benchmarks.
