@@ -635,6 +635,8 @@ inline fn Machine.take_step(edit self, detail: Detail, kind: Kind) -> Bool fails
   if end_step(edit @engine, edit @statistics, edit @policy, @wiring, @settings) is some(error) {
     @error = error
   } else if kind != :plain and @settings.step_limit == @statistics.steps {
+    // Without this step, the search may run out in a program that imports the package.
+    proof describes(@engine, @wiring)
     @error =
       out_of_steps(@engine, @statistics, @latest, proof_only(emissions_of(@wiring, @history)))
   }
