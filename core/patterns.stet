@@ -127,6 +127,9 @@ pub fn Pattern.unpack(
   prove frame.presence == shelved.presence
   frame.token_count = @token_count
   if edit frame.index is some(index) { tidy_index(edit index, frame.presence, frame.token_count) }
+
+  // Without this step, it takes a long search to see that the frame is valid again.
+  prove frame.has_sound_index() and (frame.index is not none) == layout.is_indexed()
   for done, slot in @slots {
     invariant frame.values.size == shelved.values.size
       and has_constants(layout.origins, frame.values)
