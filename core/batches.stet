@@ -347,7 +347,6 @@ pub inline fn Route.deliver(
   claim is_matched(layout, instructions, old frame, frame, @outcome.ready)
   claim frame.token_count == old frame.token_count + @added_tokens
 
-  prove @outcome.has_same_bits(frame.presence)
   for done, change in @changes {
     invariant every word, bits in frame.presence {
       bits

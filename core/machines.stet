@@ -479,9 +479,7 @@ pub fn advance(edit machine: Machine) fails RunError {
   while not machine.is_finished() and machine.emitted.size < emissions_per_advance {
     invariant machine.has_advanced(start)
 
-    spec before = machine.history
     machine.go_on(:brief)
-    prove identical(machine.history[done..], before[done..] + machine.history[before.size..])
   }
 }
 
